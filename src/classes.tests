@@ -1,0 +1,20 @@
+import test_tabs { css }
+import server/scenarios
+import ./main { play }
+import ./people { invited }
+
+with scenarios
+
+test "a teacher's classes are listed, and another teacher's aren't" with test_tabs {
+  play(() => {
+    _ = invited("bo").send(Server.classes.add("Year 2"))
+    tab = invited("ann").open_tab("/")
+    expect tab.is_visible("Add your first class to begin.")
+    for name in ["Year 5", "Lunch club"] {
+      tab.type("New class", name)
+      tab.click("Add class")
+    }
+
+    expect tab.texts(css(".tiles h2")) == ["Year 5", "Lunch club"]
+  })
+}

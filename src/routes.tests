@@ -1,0 +1,44 @@
+// These tests find each export by themselves, so they cover the ones that are added later too.
+import server/access_test { Customer }
+import server/scenarios { anonymous }
+import server/two_worlds
+import ./account { signed_in }
+import ./main { play }
+import ./people { invited, teacher_id }
+
+with scenarios
+
+test "each route keeps one teacher's classes apart from another's" {
+  set_time_limit(5m)
+  access_test.run(play, set_up_school, [:shared("/_calls/reset/*")])
+}
+
+// This is called for each of two teachers, on one server.
+fn set_up_school(name: Str) -> Customer {
+  (teacher, admin) = (invited(name), signed_in("admin"))
+  _ = teacher.send(Server.classes.add("{name}'s class"))
+
+  (signed_out, leaver) = (invited("old-{name}"), invited("left-{name}"))
+  expect signed_out.post("/_calls/sign_out", "").status() == 204
+  disabling = Server.people.set_disabled(teacher_id(admin, "left-{name}"), true)
+  Customer {
+    people: [teacher],
+    staff: [copy admin],
+    staff_only: ["/_calls/people/*"],
+    refused: [(signed_out, "/_calls/account/me")],
+    leavers: [(leaver, admin.new_call(disabling))],
+  }
+}
+
+test "only an admin can tell what a teacher's email address is" {
+  set_time_limit(5m)
+  two_worlds.run(play, worlds => {
+    (admin, bo) = (signed_in("admin"), invited("bo"))
+    _ = worlds.secretly_either(
+      owner: admin,
+      outsiders: [bo, anonymous()],
+      () => admin.post_call(Server.people.invite("Ann", "ann@example.com")),
+      () => admin.post_call(Server.people.invite("Ann", "amy@example.com")),
+    )
+  })
+}
