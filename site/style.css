@@ -5,13 +5,29 @@
 /* Many pupils read English as a second language, often on a tablet, so text and targets are large. */
 :root { --radius: 0.75rem; --font-size: 1rem; --spacing: 4.5px }
 
+/* Signing is amber and watching is blue on every screen, and each has its own icon too. */
+.signing { --role: light-dark(#a34a00, #ffb35c); --role-soft: light-dark(#fff0d9, #3a2711); --role-fill: #f29d2e }
+.watching { --role: light-dark(#0b5fa5, #7cc4ff); --role-soft: light-dark(#e0f0ff, #12293d); --role-fill: #3b97e3 }
+
+.welcome { display: grid; grid-template-columns: repeat(auto-fit, minmax(min(100%, 21rem), 1fr)); gap: 2rem 4rem; align-items: center; align-content: center; max-width: 62rem; min-height: 100dvh; margin-inline: auto; padding: 1.5rem }
+.welcome h1 { font-size: clamp(2rem, 5vw, 3.2rem); line-height: 1.1 }
+.how { display: grid; gap: 0.9rem; margin: 0; padding: 0; list-style: none; font-size: 1.1rem }
+.how li { display: flex; align-items: center; gap: 0.9rem }
+.how svg { flex: none; box-sizing: content-box; width: 1.6rem; height: 1.6rem; padding: 0.7rem; border-radius: 50%; color: var(--role, var(--primary-text)); background: var(--role-soft, var(--muted)) }
+.refusal { max-width: 40rem; margin: 3rem auto; padding-inline: 1rem }
+
 .doorway { padding-block: 3rem }
-.doorway .brand { display: flex; align-items: center; gap: 0.5rem; font-weight: 700; text-decoration: none }
+:is(.doorway, .welcome) .brand { display: flex; align-items: center; gap: 0.5rem; font-weight: 700; text-decoration: none }
 .me { display: flex; align-items: center; gap: 0.5rem; color: inherit; text-decoration: none }
 .short-form { max-width: 28rem }
 
 .tiles { display: grid; grid-template-columns: repeat(auto-fill, minmax(min(100%, 17rem), 1fr)); gap: 1rem; margin: 0; padding: 0; list-style: none }
 .tiles:empty { display: none }
+.tile { display: grid; gap: 0.5rem; align-content: start; height: 100%; color: inherit; text-decoration: none }
+.tile:hover { border-color: var(--primary) }
+
+.joining { justify-items: start; align-items: start }
+.class-code { font: 700 clamp(1.8rem, 4vw, 2.6rem) / 1.2 ui-monospace, monospace; letter-spacing: 0.06em; color: var(--primary-text); white-space: nowrap }
 
 .signed-out { visibility: hidden }
 .sign-in-again { width: 26rem; border: 0; background: none; box-shadow: none }

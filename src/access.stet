@@ -9,3 +9,31 @@ pub fn State.name_of(self, id: Str) -> Text { @names.get(id) else "" }
 pub fn State.classes_of(self, teacher: Staff) -> Map<Text, Class> {
   @classes.all_with_key(it => it.teacher, teacher.id).to_map()
 }
+
+// A class that the caller teaches. Only this module can make one, so whatever takes one can't be
+// called for someone else's class.
+pub check Teaching { pub readonly class_id: Text, pub readonly class: Class }
+
+pub fn State.teaching(self, teacher: Staff, class_id: Str) -> Teaching {
+  if @classes.get(class_id) is some(class) and class.teacher_id == teacher.id {
+    return Teaching { class_id, class }
+  }
+
+  fail calls.not_found("You have no such class.")
+}
+
+// ## Pupils
+
+// Whoever has a class's code may join it.
+pub fn State.class_with_code(self, code: Str) -> Text? {
+  @classes.find(it => it.code, class_code.key(code))?.0
+}
+
+pub fn State.check_may_join(self, user: User) {
+  if user.role != Role.pupil.rank() { fail calls.forbidden("Only a pupil can join a class.") }
+  if @pupils.has(user.id) { fail calls.forbidden("You're already in a class.") }
+}
+
+pub fn State.own_class_name(self, user: User) -> Text? {
+  (try @classes.get((try @pupils.get(user.id)).class_id)).name
+}

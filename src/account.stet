@@ -4,10 +4,15 @@ import ./roles
 import ./roles { Role }
 import ./state { database, State }
 
-pub data Me { name: Text, role: Role }
+// `class_name` is none for anyone but a pupil who is in a class.
+pub data Me { name: Text, role: Role, class_name: Text? }
 
 export query me(user: User, db: State) -> Me {
-  Me { name: db.name_of(user.id), role: roles.with_rank(user.role) }
+  Me {
+    name: db.name_of(user.id),
+    role: roles.with_rank(user.role),
+    class_name: db.own_class_name(user),
+  }
 }
 
 export mutation sign_in(edit session: Session, login: Text, password: Password) by anyone {

@@ -19,7 +19,7 @@ pub fn signed_in(name: Str) -> TestClient {
 }
 
 pub fn sign_in_by_form(tab: BrowserTab, login: Str, password: Str) {
-  tab.type("Email", login)
+  tab.type("Username or email", login)
   tab.type("Password", password)
   tab.click("Sign in")
 }

@@ -1,15 +1,35 @@
 // A teacher's classes.
 import server/backend { Staff, Tx }
+import ./class_code
 import ./state { Class, Name, State }
 
-pub data ListedClass { key id: Text, name: Text }
+pub data ClassSummary { key id: Text, name: Name, code: Text?, pupil_count: Int }
 
-export query list(teacher: Staff, db: State) -> List<ListedClass> {
-  db.classes_of(teacher).map((id, class) => ListedClass { id, name: class.name })
+fn summary(db: State, id: Str, class: Class) -> ClassSummary {
+  pupil_count = db.pupils.count_by(it => it.class, id)
+  ClassSummary { id, name: class.name, code: class.code, pupil_count }
+}
+
+export query list(teacher: Staff, db: State) -> List<ClassSummary> {
+  db.classes_of(teacher).map((id, class) => summary(db, id, class))
+}
+
+export query one(teacher: Staff, db: State, class_id: Text) -> ClassSummary {
+  summary(db, class_id, db.teaching(teacher, class_id).class)
 }
 
 export mutation add(teacher: Staff, edit db: State, edit tx: Tx, name: Name) -> Text {
   id = tx.new_id()
-  db.classes.insert(id, Class { teacher_id: teacher.id, name })
+  db.classes.insert(id, Class { teacher_id: teacher.id, name, code: class_code.random() })
   id
+}
+
+// Opening a class gives it a new code, so one that has got out never works again.
+export mutation set_open(teacher: Staff, edit db: State, class_id: Text, is_open: Bool) {
+  class = db.teaching(teacher, class_id).class
+  if is_open == (class.code is not none) { return }
+  db.classes.put(class_id, Class {
+    ..class,
+    code: if is_open { class_code.random() } else { none },
+  })
 }

@@ -13,6 +13,8 @@ test "a teacher's classes are listed, and another teacher's aren't" with test_ta
     for name in ["Year 5", "Lunch club"] {
       tab.type("New class", name)
       tab.click("Add class")
+      expect tab.texts(css("h1")) == [name]
+      tab.click("Classes")
     }
 
     expect tab.texts(css(".tiles h2")) == ["Year 5", "Lunch club"]

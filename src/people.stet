@@ -4,6 +4,7 @@
 // Nothing here sets a password or an address, since whoever can do that can sign in as a teacher
 // and read their classes' results. Teachers choose their own, by a link that's mailed to them.
 import calls
+import smtp
 import server/backend { After, Staff, Tx }
 import server/members
 import server/password_reset
@@ -53,6 +54,10 @@ export query list(staff: Staff) -> List<Person> {
 // `After`, and Invitation's `save` is the transaction.
 export mutation invite(staff: Staff, name: Name, email: Text) -> After<Invitation, ()> {
   roles.check_admin(staff.role)
+  if smtp.Address.parse(email) is none {
+    fail calls.invalid("Enter an email address.", field: "email")
+  }
+
   account_mail.check_can_send()
   After(Invitation { name, email })
 }

@@ -3,6 +3,7 @@ import server/access_test { Customer }
 import server/scenarios { anonymous }
 import server/two_worlds
 import ./account { signed_in }
+import ./joining { new_room }
 import ./main { play }
 import ./people { invited, teacher_id }
 
@@ -10,22 +11,31 @@ with scenarios
 
 test "each route keeps one teacher's classes apart from another's" {
   set_time_limit(5m)
-  access_test.run(play, set_up_school, [:shared("/_calls/reset/*")])
+  access_test.run(play, set_up_school, [
+    :shared("/_calls/reset/*"),
+    :shared_input("/_calls/joining/*", "code"),  // A class's code works for whoever has it.
+  ])
 }
+
+// What a pupil may use comes after `except`, so a route that's added later is refused too.
+const not_for_pupils = """
+  /_calls/* except /_calls/account/* /_calls/joining/* /_calls/reset/* /_calls/session
+  /_calls/sign_out
+  """
 
 // This is called for each of two teachers, on one server.
 fn set_up_school(name: Str) -> Customer {
-  (teacher, admin) = (invited(name), signed_in("admin"))
-  _ = teacher.send(Server.classes.add("{name}'s class"))
+  (room, admin) = (new_room(name), signed_in("admin"))
+  pupil = room.pupil("pupil-{name}")
 
   (signed_out, leaver) = (invited("old-{name}"), invited("left-{name}"))
   expect signed_out.post("/_calls/sign_out", "").status() == 204
   disabling = Server.people.set_disabled(teacher_id(admin, "left-{name}"), true)
   Customer {
-    people: [teacher],
+    people: [copy room.teacher, copy pupil],
     staff: [copy admin],
     staff_only: ["/_calls/people/*"],
-    refused: [(signed_out, "/_calls/account/me")],
+    refused: [(signed_out, "/_calls/account/me"), (pupil, not_for_pupils)],
     leavers: [(leaver, admin.new_call(disabling))],
   }
 }

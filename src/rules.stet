@@ -9,7 +9,7 @@ pub State is saved_state.Stored {
 
   fn rules(before: State, after: State, edit tx: saved_state.Tx) {
     // A new table won't compile until it's listed here.
-    State { names, classes } = after
+    State { names, classes, pupils } = after
 
     only_own_name = names.all_changes(before.names, (id, _, _) => id == tx.user_id)
     tx.guard_rule(
@@ -21,5 +21,21 @@ pub State is saved_state.Stored {
       and classes.all_new_values(before.classes, it => it.teacher_id, id => id == tx.user_id)
     kept_classes = tx.keeps_rule("only its teacher can change a class", only_own_classes)
     proved require kept_classes
+
+    only_own_pupils = pupils.all_changes(before.pupils, (id, old_place, new_place) => {
+      place = old_place else return id == tx.user_id
+      before.teaches(tx.user_id, place.class_id)
+        and (new_place is none or new_place?.class_id == place.class_id)
+    })
+
+    kept_pupils = tx.keeps_rule(
+      "a pupil joins a class themselves, and then only its teacher can change their place",
+      only_own_pupils,
+    )
+    proved require kept_pupils
   }
+}
+
+fn State.teaches(self, user_id: Str, class_id: Str) -> Bool {
+  @classes.get(class_id) is some(class) and class.teacher_id == user_id
 }

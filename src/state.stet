@@ -2,27 +2,44 @@
 // that every change has to follow.
 part access, rules
 
-import server/backend { Staff }
+import calls
+import server/backend { Staff, User }
 import server/members
 import server/saved_state
 import server/store
+import ./class_code
 import ./roles { Role }
 
 // A form shows the message that follows each `where`.
 pub type Name = Text
   where not it.is_blank() and it.char_count() <= 40, "Enter a name of up to 40 characters."
 
-pub data Class { teacher_id: Text, name: Name }
+// `code` is none while nobody new may join.
+pub data Class { teacher_id: Text, name: Name, code: Text? = none }
 
-pub data ClassIndexes { teacher: store.Index<Text> }
+pub data ClassIndexes { teacher: store.Index<Text>, code: store.Index<Text> }
 
 pub ClassIndexes is store.Indexes<Text, Class> {
-  fn add_keys(edit self, _id: Text, class: Class) { @teacher.add(class.teacher_id) }
+  fn add_keys(edit self, _id: Text, class: Class) {
+    @teacher.add(class.teacher_id)
+    if class.code is some(code) { @code.add_unique(class_code.key(code)) }
+  }
+}
+
+// A pupil's place in their class.
+pub data Pupil { class_id: Text }
+
+pub data PupilIndexes { class: store.Index<Text> }
+
+pub PupilIndexes is store.Indexes<Text, Pupil> {
+  fn add_keys(edit self, _id: Text, pupil: Pupil) { @class.add(pupil.class_id) }
 }
 
 pub type State {
   pub names: store.Table<Text, Name> = store.Table(),  // by account id
   pub classes: store.Table<Text, Class, store.InMemory, ClassIndexes> = store.Table(),
+  // by account id
+  pub pupils: store.Table<Text, Pupil, store.InMemory, PupilIndexes> = store.Table(),
 }
 
 pub State is store.Tables
@@ -32,7 +49,8 @@ pub const database = saved_state.Database<State>.new()
 pub const store_options: saved_state.Options = saved_state.Options {
   members: members.Options {
     token_transport: :cookie,
-    names: :confirmed_emails,
+    // A teacher signs in with their email address, and a pupil with a username.
+    names: :custom,
     // This lets one admin remove another who has left.
     top_role: Role.admin.rank(),
   },

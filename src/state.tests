@@ -1,10 +1,11 @@
 // These tests break each rule in rules.stet on purpose. The mutations never do, so nothing else
 // would notice if a rule were weakened or removed.
 
-// Tess teaches the class "y5".
+// Tess teaches the class "y5", which Ann and Bo are in.
 fn sample_state() -> State {
   var sample = State {}
   sample.classes.insert("y5", class_of("tess"))
+  for id in ["ann", "bo"] { sample.pupils.insert(id, Pupil { class_id: "y5" }) }
   sample
 }
 
@@ -30,4 +31,12 @@ test "only its teacher can change a class" {
   expect not is_allowed("tom", db => db.classes.put("y6", class_of("tess")))
   expect not is_allowed("tom", db => db.classes.put("y5", class_of("tom")))
   expect not is_allowed("tom", db => db.classes.remove("y5"))
+}
+
+test "a pupil joins a class themselves, and then only its teacher can change their place" {
+  expect is_allowed("cy", db => db.pupils.put("cy", Pupil { class_id: "y5" }))
+  expect not is_allowed(each("ann", "tess"), db => db.pupils.put("cy", Pupil { class_id: "y5" }))
+  expect is_allowed("tess", db => db.pupils.remove("ann"))
+  expect not is_allowed(each("ann", "tom"), db => db.pupils.remove("ann"))
+  expect not is_allowed(each("ann", "tess"), db => db.pupils.put("ann", Pupil { class_id: "y6" }))
 }

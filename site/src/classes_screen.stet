@@ -1,20 +1,29 @@
 // A teacher's first screen, which lists their classes.
+import router
 import ../../src/classes
 import ./layout { Field, Shell }
 
-view ClassList() at "/" in Shell {
+view ClassList() at "/classes" in Shell {
   live listed = await Server.classes.list()
 
+  <title>"Your classes"</title>
   <h1>"Your classes"</h1>
   if @listed.is_empty() { <p class="empty">"Add your first class to begin."</p> }
   <ul class="tiles">
-    for class in @listed { <li class="card"><h2>{class.name}</h2></li> }
+    for class in @listed {
+      <li>
+        <a class="card tile" href="/classes/{class.id}/pupils" aria-label={class.name}>
+          <h2>{class.name}</h2>
+          <p class="muted">{class.pupil_count.with_noun("pupil", "pupils")}</p>
+        </a>
+      </li>
+    }
   </ul>
   <form
     class="card short-form"
     on.submit={
-      _ = await Server.classes.add(form)
-      form.reset()
+      id = await Server.classes.add(form)
+      router.push("/classes/{id}/pupils")
     }
   >
     <Field label="New class" name="name" placeholder="Year 5 signing" required autocomplete="off"/>

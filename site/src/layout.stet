@@ -32,7 +32,6 @@ pub view Doorway(children: view()) in Layout {
 // Goes around the screens that need an account.
 pub view Shell(children: view()) in Layout {
   live me = await Server.account.me()
-  live section = router.segments().first() else ""
 
   task live { await Server.follow_changes() }
 
@@ -40,15 +39,13 @@ pub view Shell(children: view()) in Layout {
     <header>
       <Brand/>
       <nav aria-label="Main">
-        <a href="/" aria-current={if @section is "" | "classes" { "page" }}>
-          <Icon name={icons.users}/>
-          "Classes"
-        </a>
+        if @me.role is :pupil {
+          <NavLink section="play" icon={icons.hand} label="Play"/>
+        } else {
+          <NavLink section="classes" icon={icons.users} label="Classes"/>
+        }
         if @me.role is :admin {
-          <a href="/teachers" aria-current={if @section == "teachers" { "page" }}>
-            <Icon name={icons.graduation_cap}/>
-            "Teachers"
-          </a>
+          <NavLink section="teachers" icon={icons.graduation_cap} label="Teachers"/>
         }
       </nav>
       <div class="row">
@@ -68,6 +65,13 @@ pub view Shell(children: view()) in Layout {
     </header>
     <main class="flow">children()</main>
   </div>
+}
+
+view NavLink(section: Str, icon: icons.Drawing, label: Str) {
+  <a href="/{section}" aria-current={if router.segments().first() == section { "page" }}>
+    <Icon name={icon}/>
+    {label}
+  </a>
 }
 
 pub view Brand() {

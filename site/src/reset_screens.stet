@@ -8,6 +8,7 @@ view ForgotPassword() at "/forgot-password" in Doorway {
 
   <title>"Forgot your password?"</title>
   <h1>"Forgot your password?"</h1>
+  <p class="alert">"Pupils, ask your teacher. They can give you a new one."</p>
   <form
     class="card"
     on.submit={
@@ -16,7 +17,14 @@ view ForgotPassword() at "/forgot-password" in Doorway {
       @is_sent = true
     }
   >
-    <Field label="Email" name="email" type="email" required autocomplete="email" autofocus/>
+    <Field
+      label="Teacher's email"
+      name="email"
+      type="email"
+      required
+      autocomplete="email"
+      autofocus
+    />
     <button class="primary">"Send a link"</button>
     <p role="status">
       if @is_sent {

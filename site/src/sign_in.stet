@@ -5,7 +5,13 @@ import ./layout { Field }
 pub view SignInForm() {
   <form class="card" on.submit={await Server.account.sign_in(form)}>
     <h2>"Sign in"</h2>
-    <Field label="Email" name="login" required autocomplete="username" autocapitalize="none"/>
+    <Field
+      label="Username or email"
+      name="login"
+      required
+      autocomplete="username"
+      autocapitalize="none"
+    />
     <Field
       label="Password"
       name="password"

@@ -1,0 +1,55 @@
+// How a pupil gets into a class, with the code that their teacher shows them.
+import error
+import unicode
+import server/backend { Password, Session, User }
+import ./state { database, Name, Pupil, State }
+
+// It has no @, so it's never taken for a teacher's address.
+pub type Username = Text
+  where 3 <= it.size <= 30
+      and it.bytes.all(byte => byte is 'a'..='z' | 'A'..='Z' | '0'..='9' | '.' | '-' | '_'),
+    "Use 3 to 30 letters or numbers, with no spaces."
+
+// This stops someone who has got hold of a code from filling the server.
+pub const max_class_size = 60
+
+// The function that's passed last runs in the transaction that adds the account.
+export mutation sign_up(
+  edit session: Session,
+  code: Text,
+  name: Name,
+  username: Username,
+  password: Password,
+) by anyone {
+  backend.sign_up(edit session, username, password, database, (draft, _) => {
+    draft.state.names.insert(draft.tx.user_id, name)
+    enroll(edit draft.state, draft.tx.user_id, code)
+  })
+}
+
+// For a pupil who has an account but no class.
+export mutation join(user: User, edit db: State, code: Text) {
+  db.check_may_join(user)
+  enroll(edit db, user.id, code)
+}
+
+fn enroll(edit db: State, pupil_id: Str, code: Str) {
+  class_id = db.class_with_code(code)
+    else fail error.bad_request("No class has that code. Check it with your teacher.")
+
+  if db.pupils.count_by(it => it.class, class_id) >= max_class_size {
+    fail error.bad_request("That class is full. Ask your teacher.")
+  }
+
+  check_name_is_free(db, class_id, pupil_id, db.name_of(pupil_id))
+  db.pupils.insert(pupil_id, Pupil { class_id })
+}
+
+// Pupils find their partner by name, so two in a class can't share one.
+pub fn check_name_is_free(db: State, class_id: Str, pupil_id: Str, name: Str) {
+  for id in db.pupils.all_with_key(it => it.class, class_id).keys() {
+    if id != pupil_id and unicode.name_key(db.name_of(id)) == unicode.name_key(name) {
+      fail error.bad_request("Someone in this class has that name. Add a letter of the last name.")
+    }
+  }
+}

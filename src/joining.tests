@@ -1,0 +1,106 @@
+import tasks
+import test_tabs { BrowserTab, css, open_tab }
+import server/scenarios { Reply, TestClient, anonymous, as_user }
+import ./account { sign_in_by_form }
+import ./main { play }
+import ./people { invited }
+import ./classes
+
+with scenarios
+
+// A class, as its teacher knows it.
+pub data Room { teacher: TestClient, id: Text, code: Text }
+
+pub fn new_room(teacher_name: Name = "tess") -> Room {
+  teacher = invited(teacher_name)
+  id = teacher.send(Server.classes.add("{teacher_name}'s class"))
+  code = teacher.send(Server.classes.one(id)).code else panic("a new class is open")
+  Room { teacher, id, code }
+}
+
+// Returns a new pupil, whose username is their name and a 1.
+pub fn Room.pupil(self, name: Name) -> TestClient {
+  as_user(name).with_login(post_sign_up(@code, name, "{name}1"))
+}
+
+fn post_sign_up(code: Str, name: Name, username: Username) -> Reply {
+  anonymous().post_call(Server.joining.sign_up(code, name, username, "a-password"))
+}
+
+fn join_by_form(tab: BrowserTab, name: Str, username: Str) {
+  tab.type("Your name", name)
+  tab.type("Choose a username", username)
+  tab.type("Choose a password", "a-password")
+  tab.click("Join")
+}
+
+test "a pupil joins with the class code, and signs in again by their username" with test_tabs {
+  play(() => {
+    (room, tab) = (new_room(), open_tab("/"))
+    tab.click("I'm new, and I have a class code")
+    tab.type("Class code", room.code.lower_ascii().replace("-", " "))
+    join_by_form(tab, "Ann", "annie")
+    expect tab.address() == "/play"
+    tab.click("Sign out")
+    sign_in_by_form(tab, "Annie", "a-password")
+    expect tab.has_text(css("main"), "tess's class")
+    expect room.teacher.open_tab("/").texts(css(".tile")) == ["tess's class 1 pupil"]
+  })
+}
+
+test "each mistake in joining is explained" with test_tabs {
+  play(() => {
+    room = new_room()
+    (_, tab) = (room.pupil("Ann"), open_tab("/?code={room.code}"))
+    join_by_form(tab, "Bo", "bo@example.com")
+    expect tab.is_visible("Use 3 to 30 letters or numbers, with no spaces.")
+    join_by_form(tab, "Bo", "ann1")
+    expect tab.is_visible("Someone has that username. Try another.")
+    join_by_form(tab, " ann", "annie")
+    expect tab.is_visible("Someone in this class has that name. Add a letter of the last name.")
+    tab.type("Class code", "AAAA-AAAA")
+    join_by_form(tab, "Ann B", "annie")
+    expect tab.is_visible("No class has that code. Check it with your teacher.")
+    tab.type("Class code", room.code)
+    join_by_form(tab, "Ann B", "annie")
+    expect tab.address() == "/play"
+  })
+}
+
+test "a code never works again once the teacher has stopped pupils joining" with test_tabs {
+  play(() => {
+    room = new_room()
+    tab = room.teacher.open_tab("/classes/{room.id}/pupils")
+    expect tab.texts(css(".class-code")) == [room.code]
+    tab.click("Stop new pupils joining")
+    expect post_sign_up(each(room.code, ""), "Ann", "annie").contains("No class has that code")
+    tab.click("Make a new code")
+    expect post_sign_up(room.code, "Ann", "annie").contains("No class has that code")
+    expect post_sign_up(tab.texts(css(".class-code"))[0], "Ann", "annie").status() == 200
+  })
+}
+
+test "neither a teacher nor a pupil who has a class can join one" {
+  play(() => {
+    (room, other) = (new_room(), new_room("tom"))
+    for member in [room.pupil("Ann"), copy room.teacher] {
+      expect member.send(Server.joining.join(other.code)) fails e and e.kind is :forbidden
+    }
+  })
+}
+
+test "of two pupils who join under one name at once, only one gets in" {
+  play(() => {
+    room = new_room()
+    replies = tasks.map_index(2, i => post_sign_up(room.code, "Sam", "sam{i}"))
+    expect replies.count(reply => reply.status() == 200) == 1
+  })
+}
+
+test "a class takes 60 pupils" {
+  play(() => {
+    room = new_room()
+    for number in 1..=60 { _ = room.pupil("Pupil{number}") }
+    expect post_sign_up(room.code, "Ann", "annie").contains("That class is full")
+  })
+}
