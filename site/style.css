@@ -19,6 +19,8 @@
 .doorway { padding-block: 3rem }
 :is(.doorway, .welcome) .brand { display: flex; align-items: center; gap: 0.5rem; font-weight: 700; text-decoration: none }
 .me { display: flex; align-items: center; gap: 0.5rem; color: inherit; text-decoration: none }
+.beside { display: grid; gap: 2rem; align-items: start }
+@media (min-width: 56rem) { .beside { grid-template-columns: minmax(0, 1fr) 22rem } }
 .short-form { max-width: 28rem }
 
 .tiles { display: grid; grid-template-columns: repeat(auto-fill, minmax(min(100%, 17rem), 1fr)); gap: 1rem; margin: 0; padding: 0; list-style: none }

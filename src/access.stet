@@ -2,7 +2,7 @@
 // test the caller themselves.
 part of state
 
-pub fn State.name_of(self, id: Str) -> Text { @names.get(id) else "" }
+pub fn State.name_of(self, id: Str) -> Name { @names.get(id) else "Someone" }
 
 // ## Teachers
 
@@ -20,6 +20,15 @@ pub fn State.teaching(self, teacher: Staff, class_id: Str) -> Teaching {
   }
 
   fail calls.not_found("You have no such class.")
+}
+
+pub fn State.pupils_in(self, teaching: Teaching) -> Map<Text, Pupil> {
+  @pupils.all_with_key(it => it.class, teaching.class_id).to_map()
+}
+
+pub fn State.own_pupil(self, teacher: Staff, id: Str) -> Pupil {
+  if @pupils.get(id) is some(pupil) and @teaches(teacher.id, pupil.class_id) { return pupil }
+  fail calls.not_found("That pupil isn't in your class.")
 }
 
 // ## Pupils

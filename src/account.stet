@@ -1,11 +1,12 @@
 // Signing in, and a user's own account.
-import server/backend { Password, Session, User }
+import calls { Edit }
+import server/backend { Password, Session, Staff, User }
 import ./roles
 import ./roles { Role }
-import ./state { database, State }
+import ./state { database, Name, State }
 
 // `class_name` is none for anyone but a pupil who is in a class.
-pub data Me { name: Text, role: Role, class_name: Text? }
+pub data Me { name: Name, role: Role, class_name: Text? }
 
 export query me(user: User, db: State) -> Me {
   Me {
@@ -13,6 +14,13 @@ export query me(user: User, db: State) -> Me {
     role: roles.with_rank(user.role),
     class_name: db.own_class_name(user),
   }
+}
+
+// A pupil's name is their teacher's to change.
+export mutation rename(teacher: Staff, edit db: State, change: Edit<Name>) -> Name {
+  name = change.over(db.name_of(teacher.id))
+  db.names.put(teacher.id, name)
+  name
 }
 
 export mutation sign_in(edit session: Session, login: Text, password: Password) by anyone {

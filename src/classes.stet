@@ -1,4 +1,5 @@
 // A teacher's classes.
+import calls { Edit }
 import server/backend { Staff, Tx }
 import ./class_code
 import ./state { Class, Name, State }
@@ -22,6 +23,13 @@ export mutation add(teacher: Staff, edit db: State, edit tx: Tx, name: Name) -> 
   id = tx.new_id()
   db.classes.insert(id, Class { teacher_id: teacher.id, name, code: class_code.random() })
   id
+}
+
+export mutation rename(teacher: Staff, edit db: State, class_id: Text, change: Edit<Name>) -> Name {
+  class = db.teaching(teacher, class_id).class
+  name = change.over(class.name)
+  db.classes.put(class_id, Class { ..class, name })
+  name
 }
 
 // Opening a class gives it a new code, so one that has got out never works again.

@@ -2,6 +2,7 @@ import test_tabs { css }
 import server/scenarios
 import ./main { play }
 import ./people { invited }
+import ./account
 
 with scenarios
 
@@ -18,5 +19,19 @@ test "a teacher's classes are listed, and another teacher's aren't" with test_ta
     }
 
     expect tab.texts(css(".tiles h2")) == ["Year 5", "Lunch club"]
+  })
+}
+
+test "a teacher renames their class, and themselves" with test_tabs {
+  play(() => {
+    ann = invited("ann")
+    tab = ann.open_tab("/classes/{ann.send(Server.classes.add("Yaer 5"))}/pupils")
+    tab.type("Class name", "Year 5")
+    tab.click("Rename class")
+    expect tab.texts(css("h1")) == ["Year 5"]
+    tab.click("Your account")
+    tab.type("Your name", "Ms Lee")
+    tab.click("Change name")
+    expect ann.send(Server.account.me()).name == "Ms Lee"
   })
 }

@@ -1,7 +1,7 @@
 // How a pupil gets into a class, with the code that their teacher shows them.
 import error
 import unicode
-import server/backend { Password, Session, User }
+import server/backend { Password, Session, Tx, User }
 import ./state { database, Name, Pupil, State }
 
 // It has no @, so it's never taken for a teacher's address.
@@ -23,17 +23,18 @@ export mutation sign_up(
 ) by anyone {
   backend.sign_up(edit session, username, password, database, (draft, _) => {
     draft.state.names.insert(draft.tx.user_id, name)
-    enroll(edit draft.state, draft.tx.user_id, code)
+    enroll(edit draft.state, draft.tx.user_id, username, code)
   })
 }
 
 // For a pupil who has an account but no class.
-export mutation join(user: User, edit db: State, code: Text) {
+export mutation join(user: User, edit db: State, edit tx: Tx, code: Text) {
   db.check_may_join(user)
-  enroll(edit db, user.id, code)
+  member = tx.members.get(user.id) else panic("a signed-in user has an account")
+  enroll(edit db, user.id, member.name, code)
 }
 
-fn enroll(edit db: State, pupil_id: Str, code: Str) {
+fn enroll(edit db: State, pupil_id: Str, username: Str, code: Str) {
   class_id = db.class_with_code(code)
     else fail error.bad_request("No class has that code. Check it with your teacher.")
 
@@ -42,7 +43,7 @@ fn enroll(edit db: State, pupil_id: Str, code: Str) {
   }
 
   check_name_is_free(db, class_id, pupil_id, db.name_of(pupil_id))
-  db.pupils.insert(pupil_id, Pupil { class_id })
+  db.pupils.insert(pupil_id, Pupil { class_id, username })
 }
 
 // Pupils find their partner by name, so two in a class can't share one.

@@ -6,6 +6,7 @@ import ./account_mail
 import ./classes
 import ./joining
 import ./people
+import ./pupils
 import ./reset
 import ./state { database }
 
@@ -22,6 +23,7 @@ pub fn add(edit router: backend.Router) {
   classes.add_routes(edit router)
   joining.add_routes(edit router)
   people.add_routes(edit router)
+  pupils.add_routes(edit router)
   reset.add_routes(edit router)
   backend.add_sign_out(edit router, database)
   router.background(() => account_mail.send_links(database))

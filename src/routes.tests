@@ -6,6 +6,7 @@ import ./account { signed_in }
 import ./joining { new_room }
 import ./main { play }
 import ./people { invited, teacher_id }
+import ./pupils { id_in }
 
 with scenarios
 
@@ -28,7 +29,11 @@ fn set_up_school(name: Str) -> Customer {
   (room, admin) = (new_room(name), signed_in("admin"))
   pupil = room.pupil("pupil-{name}")
 
-  (signed_out, leaver) = (invited("old-{name}"), invited("left-{name}"))
+  mover = room.pupil("mover-{name}")
+  room.teacher.send(Server.pupils.remove(id_in(room, "mover-{name}")))
+  mover.send(Server.joining.join(room.code))
+
+  (signed_out, leaver) = (invited("old-{name}"), new_room("left-{name}").teacher)
   expect signed_out.post("/_calls/sign_out", "").status() == 204
   disabling = Server.people.set_disabled(teacher_id(admin, "left-{name}"), true)
   Customer {

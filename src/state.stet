@@ -27,7 +27,7 @@ pub ClassIndexes is store.Indexes<Text, Class> {
 }
 
 // A pupil's place in their class.
-pub data Pupil { class_id: Text }
+pub data Pupil { class_id: Text, username: Text }
 
 pub data PupilIndexes { class: store.Index<Text> }
 

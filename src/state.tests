@@ -5,11 +5,12 @@
 fn sample_state() -> State {
   var sample = State {}
   sample.classes.insert("y5", class_of("tess"))
-  for id in ["ann", "bo"] { sample.pupils.insert(id, Pupil { class_id: "y5" }) }
+  for id in ["ann", "bo"] { sample.pupils.insert(id, place_in("y5")) }
   sample
 }
 
 fn class_of(teacher_id: Str) -> Class { Class { teacher_id, name: "Year 5" } }
+fn place_in(class_id: Str) -> Pupil { Pupil { class_id, username: "someone" } }
 
 // Returns whether the rules let this user make the edit. Tess and Tom are teachers.
 fn is_allowed(user_id: Str, make_edit: fn(edit State)) -> Bool {
@@ -34,9 +35,9 @@ test "only its teacher can change a class" {
 }
 
 test "a pupil joins a class themselves, and then only its teacher can change their place" {
-  expect is_allowed("cy", db => db.pupils.put("cy", Pupil { class_id: "y5" }))
-  expect not is_allowed(each("ann", "tess"), db => db.pupils.put("cy", Pupil { class_id: "y5" }))
+  expect is_allowed("cy", db => db.pupils.put("cy", place_in("y5")))
+  expect not is_allowed(each("ann", "tess"), db => db.pupils.put("cy", place_in("y5")))
   expect is_allowed("tess", db => db.pupils.remove("ann"))
   expect not is_allowed(each("ann", "tom"), db => db.pupils.remove("ann"))
-  expect not is_allowed(each("ann", "tess"), db => db.pupils.put("ann", Pupil { class_id: "y6" }))
+  expect not is_allowed(each("ann", "tess"), db => db.pupils.put("ann", place_in("y6")))
 }

@@ -1,11 +1,71 @@
-// Where a teacher gets pupils into a class.
+// Where a teacher gets pupils into a class, and looks after their accounts.
+import avatar { Avatar }
+import editing { Draft }
+import icons { Icon }
+import widgets/dialog
+import widgets/menus
 import ../../src/classes { ClassSummary }
+import ../../src/pupils { ListedPupil }
 import ./class_frame { ClassFrame }
+import ./layout { Field }
+import ./pupil_dialogs { PasswordDialog, RenameDialog }
 
 view Pupils(class_id: Text) at "/classes/{class_id}/pupils" in ClassFrame {
   live class = await Server.classes.one(class_id)
+  live roster = await Server.pupils.list(class_id)
 
-  <JoiningCard class={@class}/>
+  <div class="beside">
+    <div class="stack">
+      <h2>{@roster.size.with_noun("pupil", "pupils")}</h2>
+      if @roster.is_empty() {
+        <p class="empty">"Show your pupils the class code. They appear here as they join."</p>
+      }
+      <ul class="list roster" tabindex="-1">
+        for pupil in @roster { <PupilRow pupil={pupil}/> }
+      </ul>
+    </div>
+    <div class="stack">
+      <JoiningCard class={@class}/>
+      <ClassSettings class={@class}/>
+    </div>
+  </div>
+}
+
+view PupilRow(pupil: ListedPupil) {
+  var is_renaming = false
+  var is_setting_password = false
+
+  action remove() {
+    skip if running
+
+    detail =
+      "The turns that they've played stay in your results. They can join again with the code."
+    if await dialog.confirm(
+      "Remove {pupil.name}?",
+      detail,
+      accept: "Remove",
+      is_destructive: true,
+    ) {
+      await Server.pupils.remove(pupil.id)
+    }
+  }
+
+  <li>
+    <Avatar name={pupil.name}/>
+    <div>{pupil.name} <small>{pupil.username}</small></div>
+    <menus.Menu class="ghost icon" aria-label="Options for {pupil.name}">
+      view label() { <Icon name={icons.ellipsis}/> }
+      <menus.MenuItem on.click={@is_renaming = true}>"Rename"</menus.MenuItem>
+      <menus.MenuItem on.click={@is_setting_password = true}>"Set a new password"</menus.MenuItem>
+      <menus.MenuItem on.click={remove()}>"Remove from class"</menus.MenuItem>
+    </menus.Menu>
+    if @is_renaming {
+      <RenameDialog pupil={pupil} on.close={@is_renaming = false}/>
+    }
+    if @is_setting_password {
+      <PasswordDialog pupil={pupil} on.close={@is_setting_password = false}/>
+    }
+  </li>
 }
 
 view JoiningCard(class: ClassSummary) {
@@ -26,4 +86,18 @@ view JoiningCard(class: ClassSummary) {
       <button on.click={await Server.classes.set_open(class.id, true)}>"Make a new code"</button>
     }
   </div>
+}
+
+view ClassSettings(class: ClassSummary) {
+  var draft = Draft.of(class.name)
+
+  <form
+    class="card"
+    edits={edit @draft}
+    key={class.id}
+    on.submit={await Server.classes.rename(class.id, form)}
+  >
+    <Field label="Class name" value={edit @draft} required/>
+    <footer><button>"Rename class"</button></footer>
+  </form>
 }

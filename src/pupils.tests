@@ -1,0 +1,82 @@
+import test_tabs { css, open_tab }
+import server/scenarios { TestClient, anonymous }
+import ./account { sign_in_by_form, signed_in }
+import ./joining { Room, new_room }
+import ./main { play }
+import ./reset
+import ./people
+
+with scenarios
+
+pub fn id_in(room: Room, name: Str) -> Text {
+  listed = room.teacher.send(Server.pupils.list(room.id))
+  copy (listed.first_where(pupil => pupil.name == name) else panic("not in the class")).id
+}
+
+test "pupils are listed by name, and renamed, but never to a classmate's name" with test_tabs {
+  play(() => {
+    room = new_room()
+    _ = (room.pupil("Cy"), room.pupil("ann"), room.pupil("Bo"), new_room("tom").pupil("Di"))
+    tab = room.teacher.open_tab("/classes/{room.id}/pupils")
+    expect tab.texts(css(".roster li > div")) == ["ann ann1", "Bo Bo1", "Cy Cy1"]
+    tab.click("Options for ann")
+    tab.click("Rename")
+    tab.type("Name", "BO")
+    tab.click("Save")
+    expect tab.is_visible("Someone in this class has that name. Add a letter of the last name.")
+    tab.type("Name", "Di")
+    tab.click("Save")
+    expect tab.texts(css(".roster li > div")) == ["Bo Bo1", "Cy Cy1", "Di ann1"]
+  })
+}
+
+test "a teacher replaces a pupil's forgotten password, which signs them out" with test_tabs {
+  play(() => {
+    room = new_room()
+    (ann, tab) = (room.pupil("Ann"), room.teacher.open_tab("/classes/{room.id}/pupils"))
+    expect anonymous().send(Server.reset.send_link("Ann1")) fails e
+      and e.message.contains("ask your teacher")
+    tab.click("Options for Ann")
+    tab.click("Set a new password")
+    tab.type("New password", "purple-cat-box")
+    tab.click("Save")
+    expect ann.send(Server.account.me()) fails e and e.kind is :signed_out
+
+    tablet = open_tab("/", browser: "tablet")
+    sign_in_by_form(tablet, "ann1", "purple-cat-box")
+    expect tablet.address() == "/play"
+  })
+}
+
+test "a pupil who is removed can join another class" with test_tabs {
+  play(() => {
+    (room, other) = (new_room(), new_room("tom"))
+    (ann, tab) = (room.pupil("Ann"), room.teacher.open_tab("/classes/{room.id}/pupils"))
+    tab.click("Options for Ann")
+    tab.click("Remove from class")
+    tab.click("Remove")
+    expect tab.count(css(".roster li")) == 0
+
+    tablet = ann.open_tab("/")
+    expect tablet.is_visible("You aren't in a class")
+    tablet.type("Class code", other.code)
+    tablet.click("Join")
+    expect tablet.has_text(css("main"), "tom's class")
+  })
+}
+
+test "nobody but their own teacher can change a pupil, not even an admin" {
+  play(() => {
+    room = new_room()
+    (ann, admin) = (room.pupil("Ann"), signed_in("admin"))
+    id = id_in(room, "Ann")
+    for other in [room.pupil("Bo"), new_room("tom").teacher, copy admin] {
+      expect other.send(Server.pupils.set_password(id, "purple-cat-box")) fails _
+      expect other.send(Server.pupils.rename(id, Edit.of("Ann", "Di"))) fails _
+      expect other.send(Server.pupils.remove(id)) fails _
+    }
+
+    expect admin.send(Server.people.set_admin(id, true)) fails e and e.kind is :not_found
+    expect ann.send(Server.account.me()).name == "Ann"
+  })
+}
