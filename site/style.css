@@ -36,3 +36,7 @@
 .sign-in-again[open] { display: grid; gap: 1rem }
 .sign-in-again > .row { order: -1 }
 .sign-in-again::backdrop { background: var(--background) }
+
+.message-grid { display: grid; grid-template-columns: repeat(auto-fill, minmax(min(100%, 14rem), 1fr)); gap: 1rem; margin: 0; padding: 0; list-style: none }
+.message-grid > .card { --gap: 0.5rem; padding: 0.75rem }
+.add-message { width: 100%; height: 100%; min-height: 6rem; border-style: dashed; background: none; box-shadow: none }

@@ -31,6 +31,15 @@ pub fn State.own_pupil(self, teacher: Staff, id: Str) -> Pupil {
   fail calls.not_found("That pupil isn't in your class.")
 }
 
+pub fn State.sets_of(self, teacher: Staff) -> Map<Text, MessageSet> {
+  @sets.all_with_key(it => it.teacher, teacher.id).to_map()
+}
+
+pub fn State.own_set(self, teacher: Staff, id: Str) -> MessageSet {
+  if @sets.get(id) is some(set) and set.teacher_id == teacher.id { return set }
+  fail calls.not_found("You have no such set.")
+}
+
 // ## Pupils
 
 // Whoever has a class's code may join it.

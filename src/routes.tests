@@ -7,6 +7,8 @@ import ./joining { new_room }
 import ./main { play }
 import ./people { invited, teacher_id }
 import ./pupils { id_in }
+import ./sets { cat_set }
+import ../share/messages
 
 with scenarios
 
@@ -28,6 +30,7 @@ const not_for_pupils = """
 fn set_up_school(name: Str) -> Customer {
   (room, admin) = (new_room(name), signed_in("admin"))
   pupil = room.pupil("pupil-{name}")
+  _ = room.teacher.send(Server.sets.add(messages.SetContent { ..cat_set(), title: "{name}'s set" }))
 
   mover = room.pupil("mover-{name}")
   room.teacher.send(Server.pupils.remove(id_in(room, "mover-{name}")))

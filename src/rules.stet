@@ -9,7 +9,7 @@ pub State is saved_state.Stored {
 
   fn rules(before: State, after: State, edit tx: saved_state.Tx) {
     // A new table won't compile until it's listed here.
-    State { names, classes, pupils } = after
+    State { names, classes, pupils, sets } = after
 
     only_own_name = names.all_changes(before.names, (id, _, _) => id == tx.user_id)
     tx.guard_rule(
@@ -33,6 +33,11 @@ pub State is saved_state.Stored {
       only_own_pupils,
     )
     proved require kept_pupils
+
+    only_own_sets = sets.all_old_rows(before.sets, it => it.teacher_id == tx.user_id)
+      and sets.all_new_values(before.sets, it => it.teacher_id, id => id == tx.user_id)
+    kept_sets = tx.keeps_rule("only the teacher who wrote a set can change it", only_own_sets)
+    proved require kept_sets
   }
 }
 

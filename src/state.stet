@@ -7,6 +7,7 @@ import server/backend { Staff, User }
 import server/members
 import server/saved_state
 import server/store
+import ../share/messages { SetContent }
 import ./class_code
 import ./roles { Role }
 
@@ -35,11 +36,20 @@ pub PupilIndexes is store.Indexes<Text, Pupil> {
   fn add_keys(edit self, _id: Text, pupil: Pupil) { @class.add(pupil.class_id) }
 }
 
+pub data MessageSet { teacher_id: Text, content: SetContent }
+
+pub data SetIndexes { teacher: store.Index<Text> }
+
+pub SetIndexes is store.Indexes<Text, MessageSet> {
+  fn add_keys(edit self, _id: Text, set: MessageSet) { @teacher.add(set.teacher_id) }
+}
+
 pub type State {
   pub names: store.Table<Text, Name> = store.Table(),  // by account id
   pub classes: store.Table<Text, Class, store.InMemory, ClassIndexes> = store.Table(),
   // by account id
   pub pupils: store.Table<Text, Pupil, store.InMemory, PupilIndexes> = store.Table(),
+  pub sets: store.Table<Text, MessageSet, store.InMemory, SetIndexes> = store.Table(),
 }
 
 pub State is store.Tables

@@ -1,15 +1,18 @@
 // These tests break each rule in rules.stet on purpose. The mutations never do, so nothing else
 // would notice if a rule were weakened or removed.
+import ./sets { cat_set }
 
 // Tess teaches the class "y5", which Ann and Bo are in.
 fn sample_state() -> State {
   var sample = State {}
   sample.classes.insert("y5", class_of("tess"))
   for id in ["ann", "bo"] { sample.pupils.insert(id, place_in("y5")) }
+  sample.sets.insert("cats", set_of("tess"))
   sample
 }
 
 fn class_of(teacher_id: Str) -> Class { Class { teacher_id, name: "Year 5" } }
+fn set_of(teacher_id: Str) -> MessageSet { MessageSet { teacher_id, content: cat_set() } }
 fn place_in(class_id: Str) -> Pupil { Pupil { class_id, username: "someone" } }
 
 // Returns whether the rules let this user make the edit. Tess and Tom are teachers.
@@ -40,4 +43,11 @@ test "a pupil joins a class themselves, and then only its teacher can change the
   expect is_allowed("tess", db => db.pupils.remove("ann"))
   expect not is_allowed(each("ann", "tom"), db => db.pupils.remove("ann"))
   expect not is_allowed(each("ann", "tess"), db => db.pupils.put("ann", place_in("y6")))
+}
+
+test "only the teacher who wrote a set can change it" {
+  expect is_allowed("tom", db => db.sets.put("new", set_of("tom")))
+  expect not is_allowed("tom", db => db.sets.put("new", set_of("tess")))
+  expect not is_allowed("tom", db => db.sets.put("cats", set_of("tom")))
+  expect not is_allowed("tom", db => db.sets.remove("cats"))
 }

@@ -8,6 +8,8 @@ import ./people_screen
 import ./play_screen
 import ./pupils_screen
 import ./reset_screens
+import ./set_editor
+import ./sets_screen
 import ./welcome { Welcome }
 import ../../src/account
 

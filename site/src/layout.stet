@@ -43,6 +43,7 @@ pub view Shell(children: view()) in Layout {
           <NavLink section="play" icon={icons.hand} label="Play"/>
         } else {
           <NavLink section="classes" icon={icons.users} label="Classes"/>
+          <NavLink section="sets" icon={icons.layout_grid} label="Message sets"/>
         }
         if @me.role is :admin {
           <NavLink section="teachers" icon={icons.graduation_cap} label="Teachers"/>

@@ -1,0 +1,18 @@
+// What a teacher writes: sets of similar messages.
+
+// The watcher has to take in every message at a glance, on a tablet.
+pub const max_messages = 8
+
+// A form shows the sentence that follows each `where`.
+pub type Title = Text
+  where not it.is_blank() and it.char_count() <= 60, "Enter a title of up to 60 characters."
+
+pub type Words = Text
+  where not it.is_blank() and it.char_count() <= 120, "Write the message, in up to 120 characters."
+
+// `id` tells a message from the others in its set.
+pub data Message { key id: Int, words: Words }
+
+pub type Messages = List<Message> where 2 <= it.size <= max_messages, "A set needs 2 to 8 messages."
+
+pub data SetContent { title: Title, messages: Messages }

@@ -1,0 +1,155 @@
+// The screens where a teacher writes a set, or changes one.
+import calls
+import editing { Draft }
+import icons { Icon }
+import router
+import widgets/dialog
+import ../../share/messages { max_messages, Message, SetContent }
+import ../../src/sets { ListedSet }
+import ./layout { Field, Shell }
+
+view NewSet() at "/new-set" in Shell {
+  var draft = Draft<SetContent>.blank().preset((edit new) => {
+    for id in 1..=2 { new.messages.add().id.set(id) }
+  })
+
+  <title>"New set"</title>
+  <h1>"New set"</h1>
+  <form
+    edits={edit @draft}
+    key={1}
+    on.submit={
+      _ = await Server.sets.add(form)
+      router.push("/sets")
+    }
+  >
+    <SetFields set={edit @draft}/>
+  </form>
+}
+
+view SetScreen(id: Text) at "/sets/{id}" in Shell {
+  live set = await Server.sets.one(id)
+
+  <title>{@set.content.title}</title>
+  <header>
+    <h1>{@set.content.title}</h1>
+    <DeleteButton set={@set}/>
+  </header>
+  <SetEditor set={@set}/>
+}
+
+view DeleteButton(set: ListedSet) {
+  live decision = calls.deciding_on(set)
+
+  <button
+    class="ghost"
+    on.click={
+      if await dialog.confirm("Delete this set?", accept: "Delete it", is_destructive: true) {
+        await Server.sets.delete(@decision.seen)
+        router.push("/sets")
+      }
+    }
+  >
+    <Icon name={icons.trash_2}/>
+    "Delete"
+  </button>
+}
+
+view SetEditor(set: ListedSet) {
+  var draft = Draft.of(set.content)
+
+  <form
+    edits={edit @draft}
+    key={set.id}
+    on.submit={
+      await Server.sets.update(set.id, form)
+      router.push("/sets")
+    }
+  >
+    <SetFields set={edit @draft}/>
+  </form>
+}
+
+view SetFields(edit set: Draft<SetContent>) {
+  live has_room = @set.messages.size < max_messages
+
+  // Messages are alike, so the quick way to write one is to change a copy of another.
+  fn duplicate(position: Int) {
+    var twin = copy @set.messages[position]
+    twin.id.set(new_message_id())
+    @set.messages.insert(position + 1, twin)
+  }
+
+  <Field label="Title" value={edit @set.title} placeholder="Where is the cat?" required/>
+  <ol class="message-grid">
+    for i, message in @set.messages {
+      <MessageFields
+        message={edit @set.messages[i]}
+        number={i + 1}
+        may_duplicate={@has_room}
+        may_remove={@set.messages.size > 2}
+        on.duplicate={duplicate(i)}
+        on.remove={_ = @set.messages.remove(i)}
+      />
+    }
+    if @has_room {
+      <li>
+        <button
+          type="button"
+          class="add-message"
+          on.click={@set.messages.add().id.set(new_message_id())}
+        >
+          <Icon name={icons.plus}/>
+          "Add a message"
+        </button>
+      </li>
+    }
+  </ol>
+  <footer>
+    <button type="button" on.click={router.push("/sets")}>"Cancel"</button>
+    <button class="primary">"Save set"</button>
+  </footer>
+}
+
+fn new_message_id() -> Int { Random.below(1 << 50) }
+
+view MessageFields(
+  edit message: Draft<Message>,
+  number: Int,
+  may_duplicate: Bool,
+  may_remove: Bool,
+  on.duplicate,
+  on.remove,
+) {
+  <li class="card stack">
+    <div>
+      <textarea
+        aria-label="Message {number}"
+        placeholder="Message {number}"
+        value={edit @message.words}
+        required
+      ></textarea>
+    </div>
+    <div class="row">
+      <button
+        type="button"
+        class="ghost small"
+        aria-label="Duplicate message {number}"
+        disabled={not may_duplicate}
+        on.click={on.duplicate()}
+      >
+        <Icon name={icons.copy_icon}/>
+        "Duplicate"
+      </button>
+      <button
+        type="button"
+        class="ghost small icon end"
+        aria-label="Remove message {number}"
+        disabled={not may_remove}
+        on.click={on.remove()}
+      >
+        <Icon name={icons.trash_2}/>
+      </button>
+    </div>
+  </li>
+}

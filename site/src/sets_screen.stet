@@ -1,0 +1,30 @@
+// A teacher's list of their sets.
+import icons { Icon }
+import ../../src/sets { ListedSet }
+import ./layout { Shell }
+
+view SetList() at "/sets" in Shell {
+  live listed = await Server.sets.list()
+
+  <title>"Message sets"</title>
+  <header>
+    <hgroup>
+      <h1>"Message sets"</h1>
+      <p>"In a good set, the messages differ in just the thing that you're teaching."</p>
+    </hgroup>
+    <a class="button primary" href="/new-set"><Icon name={icons.plus}/>"New set"</a>
+  </header>
+  if @listed.is_empty() { <p class="empty">"You have no sets yet."</p> }
+  <ul class="tiles">
+    for set in @listed { <SetTile set={set}/> }
+  </ul>
+}
+
+view SetTile(set: ListedSet) {
+  <li>
+    <a class="card tile" href="/sets/{set.id}" aria-label={set.content.title}>
+      <h2>{set.content.title}</h2>
+      <p class="muted">"{set.content.messages.size} messages"</p>
+    </a>
+  </li>
+}

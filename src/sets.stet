@@ -1,0 +1,57 @@
+// A teacher's sets of messages, which all their classes can play.
+import calls { Edit, Seen }
+import unicode
+import server/backend { Staff, Tx }
+import ../share/messages { SetContent }
+import ./state { MessageSet, State }
+
+pub data ListedSet { key id: Text, content: SetContent }
+
+fn listed(id: Str, set: MessageSet) -> ListedSet { ListedSet { id, content: set.content } }
+
+export query list(teacher: Staff, db: State) -> List<ListedSet> {
+  db.sets_of(teacher).map((id, set) => listed(id, set))
+}
+
+export query one(teacher: Staff, db: State, id: Text) -> ListedSet {
+  listed(id, db.own_set(teacher, id))
+}
+
+export mutation add(teacher: Staff, edit db: State, edit tx: Tx, content: SetContent) -> Text {
+  check_can_be_told_apart(content)
+  id = tx.new_id()
+  db.sets.insert(id, MessageSet { teacher_id: teacher.id, content })
+  id
+}
+
+export mutation update(
+  teacher: Staff,
+  edit db: State,
+  id: Text,
+  change: Edit<SetContent>,
+) -> SetContent {
+  set = db.own_set(teacher, id)
+  content = change.over(set.content)
+  check_can_be_told_apart(content)
+  db.sets.put(id, MessageSet { ..set, content })
+  content
+}
+
+export mutation delete(teacher: Staff, edit db: State, seen: Seen<ListedSet>) {
+  id = seen.value.id
+  seen.check_unchanged(listed(id, db.own_set(teacher, id)))
+  db.sets.remove(id)
+}
+
+// If two messages looked the same, pupils would be marked down for a miss that they couldn't avoid.
+fn check_can_be_told_apart(content: SetContent) {
+  for i, message in content.messages {
+    for j, earlier in content.messages[..i] {
+      both = "Messages {j + 1} and {i + 1}"
+      if earlier.id == message.id { fail calls.invalid("{both} have the same id.") }
+      if unicode.name_key(earlier.words) == unicode.name_key(message.words) {
+        fail calls.invalid("{both} say the same thing. Change one of them.")
+      }
+    }
+  }
+}

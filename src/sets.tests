@@ -1,0 +1,76 @@
+import test_tabs { css }
+import server/scenarios { TestClient }
+import ../share/messages { Message }
+import ./main { play }
+import ./people { invited }
+
+with scenarios
+
+// The messages' ids are 1 to 4.
+pub fn cat_set() -> SetContent {
+  places = ["on", "in", "under", "behind"]
+  messages = List.filled_by(4, i => Message { id: i + 1, words: "cat {places[i]} box" })
+  SetContent { title: "Cats", messages }
+}
+
+fn saved_words(teacher: TestClient) -> List<Text> {
+  teacher.send(Server.sets.list())[0].content.messages.map(message => Text(message.words))
+}
+
+test "a teacher writes a set, changes it and deletes it" with test_tabs {
+  play(() => {
+    tess = invited("tess")
+    tab = tess.open_tab("/sets")
+    tab.click("New set")
+    tab.type("Title", "When?")
+    tab.type("Message 1", "Today")
+    tab.type("Message 2", "Tomorrow")
+    tab.click("Add a message")
+    tab.type("Message 3", "Yesterday")
+    tab.click("Save set")
+    expect tab.has_text(css(".tile"), "3 messages")
+
+    tab.click("When?")
+    tab.click("Remove message 2")
+    expect tab.is_disabled("Remove message 1")
+    tab.click("Duplicate message 1")
+    expect tab.value("Message 2") == "Today"
+    tab.click("Save set")
+    expect tab.is_visible("Messages 1 and 2 say the same thing. Change one of them.")
+    tab.type("Message 2", "Next week")
+    tab.click("Save set")
+    expect saved_words(tess) == ["Today", "Next week", "Yesterday"]
+
+    tab.click("When?")
+    tab.click("Delete")
+    tab.click("Delete it")
+    expect tab.address() == "/sets" and tab.count(css(".tile")) == 0
+  })
+}
+
+test "a set is refused if it has one message, or two that can't be told apart" {
+  play(() => {
+    tess = invited("tess")
+    lone = `{"content":{"title":"Cats","messages":[{"id":1,"words":"cat"}]}}`
+    expect tess.with_header("idempotency-key", "k")
+      .post("/_calls/sets/add", lone)
+      .contains("2 to 8")
+    for twin in [Message { id: 1, words: "dog" }, Message { id: 2, words: " CAT" }] {
+      content = SetContent { title: "Cats", messages: [Message { id: 1, words: "cat" }, twin] }
+      expect tess.send(Server.sets.add(content)) fails e and e.message.contains("Messages 1 and 2")
+    }
+  })
+}
+
+test "a screen that's out of date can't overwrite or delete a set" {
+  play(() => {
+    tess = invited("tess")
+    id = tess.send(Server.sets.add(cat_set()))
+    seen = tess.send(Server.sets.one(id))
+    retitle = Edit.of(cat_set(), SetContent { ..cat_set(), title: "Kittens" })
+    _ = tess.send(Server.sets.update(id, retitle))
+    late = Edit.of(cat_set(), SetContent { ..cat_set(), title: "Boxes" })
+    expect tess.send(Server.sets.update(id, late)) fails e and e.code == "changed_elsewhere"
+    expect tess.send(Server.sets.delete(Seen.of(seen))) fails e and e.code == "changed_elsewhere"
+  })
+}
