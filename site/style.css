@@ -40,3 +40,28 @@
 .message-grid { display: grid; grid-template-columns: repeat(auto-fill, minmax(min(100%, 14rem), 1fr)); gap: 1rem; margin: 0; padding: 0; list-style: none }
 .message-grid > .card { --gap: 0.5rem; padding: 0.75rem }
 .add-message { width: 100%; height: 100%; min-height: 6rem; border-style: dashed; background: none; box-shadow: none }
+
+/* A message is on light paper in dark mode too, since its stickers have dark outlines. */
+.message { display: grid; align-content: start; overflow: hidden; border-radius: calc(var(--radius) * 0.8); background: #f3f0ea; color: #2b2435; text-align: center; container-type: inline-size }
+.message .words { padding: 0.45em 0.6em; font-size: clamp(0.7rem, 7.5cqi, 1.5rem); font-weight: 600; line-height: 1.25; white-space: normal; overflow-wrap: anywhere }
+.message.only-words { align-content: center; aspect-ratio: 4 / 3; min-height: min-content }
+.message.only-words .words { font-size: clamp(0.65rem, 9.5cqi, 2.2rem) }
+svg.stage { display: block; width: 100%; height: auto; background: #f4f9fd }
+.stage .floor { fill: #e4dccb; pointer-events: none }
+.set-preview { display: grid; grid-template-columns: 1fr 1fr; gap: 0.4rem }
+
+.picture-button { position: relative; display: block; width: 100%; padding: 0; overflow: hidden; border-radius: calc(var(--radius) * 0.8) }
+.picture-button .badge { position: absolute; inset: 0.4rem 0.4rem auto auto; background: var(--card) }
+.picture-editor { width: min(58rem, 100vw - 1rem); max-width: none }
+.picture-editor[open] { display: grid; gap: 1rem }
+.workbench { display: grid; gap: 1rem; align-items: start }
+@media (min-width: 48rem) { .workbench { grid-template-columns: minmax(0, 1fr) 18rem } }
+.workbench .stack { --gap: 0.5rem }
+.workbench .stage { border-radius: var(--radius); touch-action: none; user-select: none }
+.workbench image { cursor: grab; outline: none }
+.workbench image.selected { outline: 2px dashed #5b3fc4 }
+.things { display: grid; grid-template-columns: repeat(auto-fill, minmax(3.2rem, 1fr)); gap: 0.35rem }
+.things button { height: auto; padding: 0.4rem; background: #f4f9fd }
+.things img { width: 100% }
+.sticker-tools { display: grid; grid-template-columns: repeat(7, 1fr); min-height: 3.5rem }
+.sticker-tools button { flex-direction: column; gap: 0.15rem; height: auto; padding: 0.3rem 0; font-size: 0.75rem }

@@ -52,6 +52,11 @@ fn check_can_be_told_apart(content: SetContent) {
       if unicode.name_key(earlier.words) == unicode.name_key(message.words) {
         fail calls.invalid("{both} say the same thing. Change one of them.")
       }
+
+      shows_only_picture = not content.shows_words and not message.picture.is_empty()
+      if shows_only_picture and earlier.picture == message.picture {
+        fail calls.invalid("{both} have the same picture. Change one, or show pupils the words.")
+      }
     }
   }
 }

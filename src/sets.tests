@@ -1,6 +1,7 @@
 import test_tabs { css }
 import server/scenarios { TestClient }
 import ../share/messages { Message }
+import ../share/pictures { Sticker }
 import ./main { play }
 import ./people { invited }
 
@@ -72,5 +73,59 @@ test "a screen that's out of date can't overwrite or delete a set" {
     late = Edit.of(cat_set(), SetContent { ..cat_set(), title: "Boxes" })
     expect tess.send(Server.sets.update(id, late)) fails e and e.code == "changed_elsewhere"
     expect tess.send(Server.sets.delete(Seen.of(seen))) fails e and e.code == "changed_elsewhere"
+  })
+}
+
+test "a teacher arranges a picture, and it's saved as they left it" with test_tabs {
+  play(() => {
+    tess = invited("tess")
+    tab = tess.open_tab("/sets/{tess.send(Server.sets.add(cat_set()))}")
+    tab.click("Picture 2")
+    for step in [
+      "Add open box", "Bigger", "Add dog", "Remove", "Add cat", "Flip", "Turn", "Behind",
+    ] {
+      tab.click(step)
+    }
+
+    tab.press_in("cat", "up")
+    tab.click("Done")
+    tab.click("Save set")
+    expect tess.send(Server.sets.list())[0].content.messages[1].picture == [
+      Sticker { thing: :cat, x: 200, y: 190, is_flipped: true, quarter_turns: 1 },
+      Sticker { thing: :open_box, x: 100, y: 200, size: 140 },
+    ]
+    expect tab.attribute(css(`image[href="/things/cat.svg"]`), "transform")
+      == "translate(200 190) rotate(90) scale(-1 1)"
+  })
+}
+
+test "a thing follows the pointer from where it was picked up" with test_tabs {
+  play(() => {
+    tab = invited("tess").open_tab("/new-set")
+    tab.click("Picture 1")
+    tab.click("Add cat")
+    tab.point_at(css(".workbench .stage"), 110.0, 220.0)
+    tab.pointer_down()
+    tab.point_at(css(".workbench .stage"), 310.0, 120.0)
+    tab.pointer_up()
+    tab.point_at(css(".workbench .stage"), 20.0, 20.0)
+    expect tab.attribute("cat", "transform") == "translate(300 100) rotate(0) scale(1 1)"
+  })
+}
+
+test "two messages may share a picture only if pupils see their words" {
+  play(() => {
+    (tess, picture) = (invited("tess"), [Sticker { thing: :cat, x: 9, y: 9 }])
+    content = SetContent {
+      title: "Cats",
+      messages: [
+        Message { id: 1, words: "My cat", picture },
+        Message { id: 2, words: "Your cat", picture },
+      ],
+    }
+
+    _ = tess.send(Server.sets.add(content))
+    expect tess.send(Server.sets.add(SetContent { ..content, shows_words: false })) fails e
+      and e.message.contains("the same picture")
   })
 }

@@ -7,6 +7,8 @@ import widgets/dialog
 import ../../share/messages { max_messages, Message, SetContent }
 import ../../src/sets { ListedSet }
 import ./layout { Field, Shell }
+import ./message_card { PictureView }
+import ./picture_editor { PictureEditor }
 
 view NewSet() at "/new-set" in Shell {
   var draft = Draft<SetContent>.blank().preset((edit new) => {
@@ -81,6 +83,10 @@ view SetFields(edit set: Draft<SetContent>) {
   }
 
   <Field label="Title" value={edit @set.title} placeholder="Where is the cat?" required/>
+  <label>
+    <input type="checkbox" role="switch" checked={edit @set.shows_words}/>
+    "Show pupils the words under each picture"
+  </label>
   <ol class="message-grid">
     for i, message in @set.messages {
       <MessageFields
@@ -122,6 +128,7 @@ view MessageFields(
   on.remove,
 ) {
   <li class="card stack">
+    <PictureField message={edit @message} number={number}/>
     <div>
       <textarea
         aria-label="Message {number}"
@@ -152,4 +159,32 @@ view MessageFields(
       </button>
     </div>
   </li>
+}
+
+view PictureField(edit message: Draft<Message>, number: Int) {
+  live stickers = @message.picture.value() else []
+  var is_open = false
+
+  <button
+    type="button"
+    class="plain picture-button"
+    aria-label="Picture {number}"
+    on.click={@is_open = true}
+  >
+    <PictureView stickers={@stickers}/>
+    <span class="badge">
+      <Icon name={icons.pencil}/>
+      if @stickers.is_empty() { "Add a picture" } else { "Change" }
+    </span>
+  </button>
+  if @is_open {
+    <PictureEditor
+      title="Picture for message {number}"
+      start={@stickers}
+      on.done={
+        @message.picture.set(value)
+        @is_open = false
+      }
+    />
+  }
 }

@@ -2,6 +2,7 @@
 import icons { Icon }
 import ../../src/sets { ListedSet }
 import ./layout { Shell }
+import ./message_card { SetPreview }
 
 view SetList() at "/sets" in Shell {
   live listed = await Server.sets.list()
@@ -23,6 +24,7 @@ view SetList() at "/sets" in Shell {
 view SetTile(set: ListedSet) {
   <li>
     <a class="card tile" href="/sets/{set.id}" aria-label={set.content.title}>
+      <SetPreview content={set.content}/>
       <h2>{set.content.title}</h2>
       <p class="muted">"{set.content.messages.size} messages"</p>
     </a>
