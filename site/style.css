@@ -26,6 +26,7 @@
 .tiles { display: grid; grid-template-columns: repeat(auto-fill, minmax(min(100%, 17rem), 1fr)); gap: 1rem; margin: 0; padding: 0; list-style: none }
 .tiles:empty { display: none }
 .tile { display: grid; gap: 0.5rem; align-content: start; height: 100%; color: inherit; text-decoration: none }
+.tile > * { margin: 0 }
 .tile:hover { border-color: var(--primary) }
 
 .joining { justify-items: start; align-items: start }
@@ -37,6 +38,8 @@
 .sign-in-again > .row { order: -1 }
 .sign-in-again::backdrop { background: var(--background) }
 
+.set-form { max-width: none }
+.set-form textarea { min-height: 0 }
 .message-grid { display: grid; grid-template-columns: repeat(auto-fill, minmax(min(100%, 14rem), 1fr)); gap: 1rem; margin: 0; padding: 0; list-style: none }
 .message-grid > .card { --gap: 0.5rem; padding: 0.75rem }
 .add-message { width: 100%; height: 100%; min-height: 6rem; border-style: dashed; background: none; box-shadow: none }
@@ -54,6 +57,7 @@ svg.stage { display: block; width: 100%; height: auto; background: #f4f9fd }
 .picture-button .badge { position: absolute; inset: 0.4rem 0.4rem auto auto; background: var(--card) }
 .picture-editor { width: min(58rem, 100vw - 1rem); max-width: none }
 .picture-editor[open] { display: grid; gap: 1rem }
+.picture-editor > * { margin: 0 }
 .workbench { display: grid; gap: 1rem; align-items: start }
 @media (min-width: 48rem) { .workbench { grid-template-columns: minmax(0, 1fr) 18rem } }
 .workbench .stack { --gap: 0.5rem }

@@ -3,6 +3,7 @@ import calls { Edit, Seen }
 import unicode
 import server/backend { Staff, Tx }
 import ../share/messages { SetContent }
+import ./ready_made
 import ./state { MessageSet, State }
 
 pub data ListedSet { key id: Text, content: SetContent }
@@ -17,10 +18,22 @@ export query one(teacher: Staff, db: State, id: Text) -> ListedSet {
   listed(id, db.own_set(teacher, id))
 }
 
-export mutation add(teacher: Staff, edit db: State, edit tx: Tx, content: SetContent) -> Text {
+export mutation add(_: Staff, edit db: State, edit tx: Tx, content: SetContent) -> Text {
+  insert(edit db, edit tx, content)
+}
+
+// Leaves out any whose title the teacher already has, so pressing it twice does no harm.
+export mutation add_ready_made(teacher: Staff, edit db: State, edit tx: Tx) {
+  titles = db.sets_of(teacher).map((_, set) => set.content.title)
+  for content in ready_made.sets() {
+    if not titles.has(content.title) { _ = insert(edit db, edit tx, content) }
+  }
+}
+
+fn insert(edit db: State, edit tx: Tx, content: SetContent) -> Text {
   check_can_be_told_apart(content)
   id = tx.new_id()
-  db.sets.insert(id, MessageSet { teacher_id: teacher.id, content })
+  db.sets.insert(id, MessageSet { teacher_id: tx.user_id, content })
   id
 }
 

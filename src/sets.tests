@@ -1,5 +1,5 @@
 import test_tabs { css }
-import server/scenarios { TestClient }
+import server/scenarios { TestClient, wait }
 import ../share/messages { Message }
 import ../share/pictures { Sticker }
 import ./main { play }
@@ -127,5 +127,18 @@ test "two messages may share a picture only if pupils see their words" {
     _ = tess.send(Server.sets.add(content))
     expect tess.send(Server.sets.add(SetContent { ..content, shows_words: false })) fails e
       and e.message.contains("the same picture")
+  })
+}
+
+test "the ready-made sets are added once, however often that's asked for" with test_tabs {
+  play(() => {
+    tab = invited("tess").open_tab("/sets")
+    for _ in 0..2 {
+      tab.click("Add ready-made sets")
+      wait(1s)
+    }
+
+    expect tab.texts(css(".tile h2"))
+      == ["Where is the cat?", "Two cars", "Who gives what?", "How do I feel?", "When do we swim?"]
   })
 }

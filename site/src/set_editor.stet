@@ -18,6 +18,7 @@ view NewSet() at "/new-set" in Shell {
   <title>"New set"</title>
   <h1>"New set"</h1>
   <form
+    class="set-form"
     edits={edit @draft}
     key={1}
     on.submit={
@@ -61,6 +62,7 @@ view SetEditor(set: ListedSet) {
   var draft = Draft.of(set.content)
 
   <form
+    class="set-form"
     edits={edit @draft}
     key={set.id}
     on.submit={
@@ -82,7 +84,7 @@ view SetFields(edit set: Draft<SetContent>) {
     @set.messages.insert(position + 1, twin)
   }
 
-  <Field label="Title" value={edit @set.title} placeholder="Where is the cat?" required/>
+  <Field label="Title" class="short-form" value={edit @set.title} placeholder="Where is the cat?" required/>
   <label>
     <input type="checkbox" role="switch" checked={edit @set.shows_words}/>
     "Show pupils the words under each picture"

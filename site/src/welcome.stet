@@ -14,7 +14,7 @@ pub view Welcome() {
   <main class="welcome">
     <div class="stack">
       <Brand/>
-      <h1>"Sign it. See if it lands."</h1>
+      <h1>"Sign it." <br/> "See if it lands."</h1>
       <ol class="how">
         <li class="signing"><Icon name={icons.hand}/>"You get a secret message, and sign it."</li>
         <li class="watching"><Icon name={icons.eye}/>"Your partner picks what they understood."</li>
