@@ -1,0 +1,70 @@
+import ../share/groups { is_repeat }
+
+type Number = Int where 0 <= it <= 8
+
+fn names(count: Int) -> List<Text> { List.filled_by(count, i => "p{i}") }
+
+fn History.add_round(edit self, round: [Group]) {
+  @last_round = round.flat_map(group => links(group))
+  @recent.extend(@last_round)
+}
+
+// Some of nine pupils, each at most once, in the order that they're drawn.
+fn some_pupils(numbers: [Number]) -> List<Text> {
+  var ids = List<Text>()
+  for number in numbers {
+    if not ids.has("p{number}") { ids.push("p{number}") }
+  }
+
+  ids
+}
+
+// The slow way, which tries every order of the pupils.
+fn can_avoid_repeats(seated: [Text], waiting: [Text], last_round: [Link]) -> Bool {
+  if waiting.is_empty() {
+    return not in_groups(seated).any(group => is_repeat(group, last_round))
+  }
+
+  waiting.any(id => can_avoid_repeats(seated + [id], waiting.filter(it => it != id), last_round))
+}
+
+test "everyone plays, and nobody repeats a partner if that can be avoided" (
+  earlier: List<List<Number>>,
+  present: List<Number>,
+) {
+  var history = History {}
+  for round in earlier { history.add_round(in_groups(some_pupils(round))) }
+  ids = some_pupils(present)
+  suggested = suggest(ids, history)
+  if ids.size < 2 {
+    expect suggested.is_empty()
+    return
+  }
+
+  expect suggested.flat_map(group => copy group).sorted() == ids.sorted()
+  if suggested.any(group => is_repeat(group, history.last_round)) {
+    expect not can_avoid_repeats([], ids, history.last_round)
+  }
+}
+
+test "in a class of any size, partners change at every round" {
+  ids = names(each(3, 4, 5, 6, 7, 12, 59, 60))
+  var history = History {}
+  for _ in 0..12 {
+    round = suggest(ids, history)
+    expect not round.any(group => is_repeat(group, history.last_round))
+    history.add_round(round)
+  }
+}
+
+test "in three rounds, eight pupils each meet three different partners" {
+  var history = History {}
+  for _ in 0..3 { history.add_round(suggest(names(8), history)) }
+  expect Set.of(history.recent).size == 8 * 3
+}
+
+test "whoever signed last watches first" {
+  var history = History {}
+  history.add_round([["b", "a"]])
+  expect suggest(["a", "b"], history) == [["b", "a"]]
+}
