@@ -1,21 +1,22 @@
 // Who may see and do what. Queries and mutations get their rows from these functions, and don't
-// test the caller themselves.
+// test the caller themselves. A mutation passes `tx.user_id`, which is who the rules' proofs are
+// about.
 part of state
 
 pub fn State.name_of(self, id: Str) -> Name { @names.get(id) else "Someone" }
 
 // ## Teachers
 
-pub fn State.classes_of(self, teacher: Staff) -> Map<Text, Class> {
-  @classes.all_with_key(it => it.teacher, teacher.id).to_map()
+pub fn State.classes_of(self, user_id: Str) -> Map<Text, Class> {
+  @classes.all_with_key(it => it.teacher, user_id).to_map()
 }
 
 // A class that the caller teaches. Only this module can make one, so whatever takes one can't be
 // called for someone else's class.
 pub check Teaching { pub readonly class_id: Text, pub readonly class: Class }
 
-pub fn State.teaching(self, teacher: Staff, class_id: Str) -> Teaching {
-  if @classes.get(class_id) is some(class) and class.teacher_id == teacher.id {
+pub fn State.teaching(self, user_id: Str, class_id: Str) -> Teaching {
+  if @classes.get(class_id) is some(class) and class.teacher_id == user_id {
     return Teaching { class_id, class }
   }
 
@@ -26,17 +27,27 @@ pub fn State.pupils_in(self, teaching: Teaching) -> Map<Text, Pupil> {
   @pupils.all_with_key(it => it.class, teaching.class_id).to_map()
 }
 
-pub fn State.own_pupil(self, teacher: Staff, id: Str) -> Pupil {
-  if @pupils.get(id) is some(pupil) and @teaches(teacher.id, pupil.class_id) { return pupil }
+pub fn State.own_pupil(self, user_id: Str, id: Str) -> Pupil {
+  if @pupils.get(id) is some(pupil) and @teaches(user_id, pupil.class_id) { return pupil }
   fail calls.not_found("That pupil isn't in your class.")
 }
 
-pub fn State.sets_of(self, teacher: Staff) -> Map<Text, MessageSet> {
-  @sets.all_with_key(it => it.teacher, teacher.id).to_map()
+// The turns of the class's latest round, in order.
+pub fn State.current_turns(self, teaching: Teaching) -> List<Turn> {
+  @latest_turns(teaching.class_id).values()
 }
 
-pub fn State.own_set(self, teacher: Staff, id: Str) -> MessageSet {
-  if @sets.get(id) is some(set) and set.teacher_id == teacher.id { return set }
+// Newest first.
+pub fn State.newest_turns(self, teaching: Teaching, count: Size) -> List<Turn> {
+  @turns.all().under(teaching.class_id).reversed().limit(count).values()
+}
+
+pub fn State.sets_of(self, user_id: Str) -> Map<Text, MessageSet> {
+  @sets.all_with_key(it => it.teacher, user_id).to_map()
+}
+
+pub fn State.own_set(self, user_id: Str, id: Str) -> MessageSet {
+  if @sets.get(id) is some(set) and set.teacher_id == user_id { return set }
   fail calls.not_found("You have no such set.")
 }
 

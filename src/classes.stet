@@ -12,29 +12,35 @@ fn summary(db: State, id: Str, class: Class) -> ClassSummary {
 }
 
 export query list(teacher: Staff, db: State) -> List<ClassSummary> {
-  db.classes_of(teacher).map((id, class) => summary(db, id, class))
+  db.classes_of(teacher.id).map((id, class) => summary(db, id, class))
 }
 
 export query one(teacher: Staff, db: State, class_id: Text) -> ClassSummary {
-  summary(db, class_id, db.teaching(teacher, class_id).class)
+  summary(db, class_id, db.teaching(teacher.id, class_id).class)
 }
 
-export mutation add(teacher: Staff, edit db: State, edit tx: Tx, name: Name) -> Text {
+export mutation add(_: Staff, edit db: State, edit tx: Tx, name: Name) -> Text {
   id = tx.new_id()
-  db.classes.insert(id, Class { teacher_id: teacher.id, name, code: class_code.random() })
+  db.classes.insert(id, Class { teacher_id: tx.user_id, name, code: class_code.random() })
   id
 }
 
-export mutation rename(teacher: Staff, edit db: State, class_id: Text, change: Edit<Name>) -> Name {
-  class = db.teaching(teacher, class_id).class
+export mutation rename(
+  _: Staff,
+  edit db: State,
+  edit tx: Tx,
+  class_id: Text,
+  change: Edit<Name>,
+) -> Name {
+  class = db.teaching(tx.user_id, class_id).class
   name = change.over(class.name)
   db.classes.put(class_id, Class { ..class, name })
   name
 }
 
 // Opening a class gives it a new code, so one that has got out never works again.
-export mutation set_open(teacher: Staff, edit db: State, class_id: Text, is_open: Bool) {
-  class = db.teaching(teacher, class_id).class
+export mutation set_open(_: Staff, edit db: State, edit tx: Tx, class_id: Text, is_open: Bool) {
+  class = db.teaching(tx.user_id, class_id).class
   if is_open == (class.code is not none) { return }
   db.classes.put(class_id, Class {
     ..class,

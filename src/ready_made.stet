@@ -45,7 +45,12 @@ fn who_does_what() -> SetContent {
 }
 
 fn giving(giver: Thing, gift: Thing, taker: Thing) -> Picture {
-  [at(giver, 80, 180, 190), at(gift, 200, 120, 70), at(:arrow, 200, 200, 100), at(taker, 320, 180, 190)]
+  [
+    at(giver, 80, 180, 190),
+    at(gift, 200, 120, 70),
+    at(:arrow, 200, 200, 100),
+    at(taker, 320, 180, 190),
+  ]
 }
 
 fn feelings() -> SetContent {
@@ -72,7 +77,9 @@ fn time() -> SetContent {
   }
 }
 
-fn message(id: Int, take words: Words, take picture: Picture) -> Message { Message { id, words, picture } }
+fn message(id: Int, take words: Words, take picture: Picture) -> Message {
+  Message { id, words, picture }
+}
 
 fn at(thing: Thing, x: StageX, y: StageY, size: StickerSize = 120) -> Sticker {
   Sticker { thing, x, y, size }

@@ -8,6 +8,7 @@ import ./joining
 import ./people
 import ./pupils
 import ./reset
+import ./rounds
 import ./sets
 import ./state { database }
 
@@ -26,6 +27,7 @@ pub fn add(edit router: backend.Router) {
   people.add_routes(edit router)
   pupils.add_routes(edit router)
   reset.add_routes(edit router)
+  rounds.add_routes(edit router)
   sets.add_routes(edit router)
   backend.add_sign_out(edit router, database)
   router.background(() => account_mail.send_links(database))

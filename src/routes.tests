@@ -1,4 +1,5 @@
 // These tests find each export by themselves, so they cover the ones that are added later too.
+import calls { Edit, Seen }
 import server/access_test { Customer }
 import server/scenarios { anonymous }
 import server/two_worlds
@@ -8,7 +9,7 @@ import ./main { play }
 import ./people { invited, teacher_id }
 import ./pupils { id_in }
 import ./sets { cat_set }
-import ../share/messages
+import ../share/messages { SetContent }
 
 with scenarios
 
@@ -26,11 +27,17 @@ const not_for_pupils = """
   /_calls/sign_out
   """
 
+fn titled(title: Str) -> SetContent { SetContent { ..cat_set(), title } }
+
 // This is called for each of two teachers, on one server.
 fn set_up_school(name: Str) -> Customer {
   (room, admin) = (new_room(name), signed_in("admin"))
   pupil = room.pupil("pupil-{name}")
-  _ = room.teacher.send(Server.sets.add(messages.SetContent { ..cat_set(), title: "{name}'s set" }))
+  set_id = room.teacher.send(Server.sets.add(titled("{name}'s set")))
+
+  spare_id = room.teacher.send(Server.sets.add(cat_set()))
+  _ = room.teacher.send(Server.sets.update(spare_id, Edit.of(cat_set(), titled("{name}'s spare"))))
+  unwanted = room.teacher.send(Server.sets.one(room.teacher.send(Server.sets.add(cat_set()))))
 
   mover = room.pupil("mover-{name}")
   room.teacher.send(Server.pupils.remove(id_in(room, "mover-{name}")))
@@ -39,6 +46,11 @@ fn set_up_school(name: Str) -> Customer {
   (signed_out, leaver) = (invited("old-{name}"), new_room("left-{name}").teacher)
   expect signed_out.post("/_calls/sign_out", "").status() == 204
   disabling = Server.people.set_disabled(teacher_id(admin, "left-{name}"), true)
+
+  groups = room.teacher.send(Server.rounds.plan(room.id)).suggested
+  room.teacher.send(Server.rounds.start(room.id, 1, set_id, groups))
+  room.teacher.send(Server.sets.delete(Seen.of(unwanted)))
+
   Customer {
     people: [copy room.teacher, copy pupil],
     staff: [copy admin],

@@ -9,7 +9,7 @@ pub State is saved_state.Stored {
 
   fn rules(before: State, after: State, edit tx: saved_state.Tx) {
     // A new table won't compile until it's listed here.
-    State { names, classes, pupils, sets } = after
+    State { names, classes, pupils, sets, turns } = after
 
     only_own_name = names.all_changes(before.names, (id, _, _) => id == tx.user_id)
     tx.guard_rule(
@@ -38,7 +38,50 @@ pub State is saved_state.Stored {
       and sets.all_new_values(before.sets, it => it.teacher_id, id => id == tx.user_id)
     kept_sets = tx.keeps_rule("only the teacher who wrote a set can change it", only_own_sets)
     proved require kept_sets
+
+    played_sets_stay = sets.all_changes(before.sets, (_, old_set, new_set) => {
+      played = old_set else return true
+      not played.is_played
+        or (new_set is some(set) and set.is_played and set.content == played.content)
+    })
+
+    kept_played_sets = tx.keeps_rule("a set that has been played never changes", played_sets_stay)
+    proved require kept_played_sets
+
+    turns_go_in_order = turns.all_changes(before.turns, (key, old_turn, new_turn) => {
+      turn = new_turn else return false
+      previous = old_turn else return after.may_deal(tx.user_id, key.0, turn)
+      Turn { ..previous, stage: turn.stage } == turn
+        and before.may_advance(tx.user_id, key, previous, turn.stage)
+    })
+
+    kept_turns = tx.keeps_rule(
+      "each step of a turn is taken in order, by the person whose step it is",
+      turns_go_in_order,
+    )
+    proved require kept_turns
   }
+}
+
+fn State.may_deal(self, user_id: Str, class_id: Str, turn: Turn) -> Bool {
+  turn.stage is :dealt
+    and @teaches(user_id, class_id)
+    and @is_in(turn.signer_id, class_id)
+    and @is_in(turn.watcher_id, class_id)
+    and @sets.get(turn.set_id) is some(set)
+    and set.is_played
+    and set.teacher_id == user_id
+}
+
+fn State.may_advance(self, user_id: Str, key: TurnKey, turn: Turn, next: Stage) -> Bool {
+  match (turn.stage, next) {
+    (:dealt, :called_off) => @teaches(user_id, key.0)
+    else => turn.stage == next
+  }
+}
+
+fn State.is_in(self, pupil_id: Str, class_id: Str) -> Bool {
+  @pupils.get(pupil_id) is some(pupil) and pupil.class_id == class_id
 }
 
 fn State.teaches(self, user_id: Str, class_id: Str) -> Bool {

@@ -11,11 +11,11 @@ pub data ListedSet { key id: Text, content: SetContent }
 fn listed(id: Str, set: MessageSet) -> ListedSet { ListedSet { id, content: set.content } }
 
 export query list(teacher: Staff, db: State) -> List<ListedSet> {
-  db.sets_of(teacher).map((id, set) => listed(id, set))
+  db.sets_of(teacher.id).map((id, set) => listed(id, set))
 }
 
 export query one(teacher: Staff, db: State, id: Text) -> ListedSet {
-  listed(id, db.own_set(teacher, id))
+  listed(id, db.own_set(teacher.id, id))
 }
 
 export mutation add(_: Staff, edit db: State, edit tx: Tx, content: SetContent) -> Text {
@@ -23,8 +23,8 @@ export mutation add(_: Staff, edit db: State, edit tx: Tx, content: SetContent) 
 }
 
 // Leaves out any whose title the teacher already has, so pressing it twice does no harm.
-export mutation add_ready_made(teacher: Staff, edit db: State, edit tx: Tx) {
-  titles = db.sets_of(teacher).map((_, set) => set.content.title)
+export mutation add_ready_made(_: Staff, edit db: State, edit tx: Tx) {
+  titles = db.sets_of(tx.user_id).map((_, set) => set.content.title)
   for content in ready_made.sets() {
     if not titles.has(content.title) { _ = insert(edit db, edit tx, content) }
   }
@@ -38,22 +38,32 @@ fn insert(edit db: State, edit tx: Tx, content: SetContent) -> Text {
 }
 
 export mutation update(
-  teacher: Staff,
+  _: Staff,
   edit db: State,
+  edit tx: Tx,
   id: Text,
   change: Edit<SetContent>,
 ) -> SetContent {
-  set = db.own_set(teacher, id)
+  set = unplayed_set(db, tx.user_id, id)
   content = change.over(set.content)
   check_can_be_told_apart(content)
   db.sets.put(id, MessageSet { ..set, content })
   content
 }
 
-export mutation delete(teacher: Staff, edit db: State, seen: Seen<ListedSet>) {
+export mutation delete(_: Staff, edit db: State, edit tx: Tx, seen: Seen<ListedSet>) {
   id = seen.value.id
-  seen.check_unchanged(listed(id, db.own_set(teacher, id)))
+  seen.check_unchanged(listed(id, unplayed_set(db, tx.user_id, id)))
   db.sets.remove(id)
+}
+
+fn unplayed_set(db: State, teacher_id: Str, id: Str) -> MessageSet {
+  set = db.own_set(teacher_id, id)
+  if set.is_played {
+    fail calls.invalid("This set has been played, so results depend on it. Change a copy instead.")
+  }
+
+  set
 }
 
 // If two messages looked the same, pupils would be marked down for a miss that they couldn't avoid.

@@ -1,6 +1,6 @@
 // What the server saves. access.stet says who may see and do what, and rules.stet has the rules
 // that every change has to follow.
-part access, rules
+part access, rules, turns
 
 import calls
 import server/backend { Staff, User }
@@ -28,7 +28,7 @@ pub ClassIndexes is store.Indexes<Text, Class> {
 }
 
 // A pupil's place in their class.
-pub data Pupil { class_id: Text, username: Text }
+pub data Pupil { class_id: Text, username: Text, is_away: Bool = false }
 
 pub data PupilIndexes { class: store.Index<Text> }
 
@@ -36,7 +36,7 @@ pub PupilIndexes is store.Indexes<Text, Pupil> {
   fn add_keys(edit self, _id: Text, pupil: Pupil) { @class.add(pupil.class_id) }
 }
 
-pub data MessageSet { teacher_id: Text, content: SetContent }
+pub data MessageSet { teacher_id: Text, content: SetContent, is_played: Bool = false }
 
 pub data SetIndexes { teacher: store.Index<Text> }
 
@@ -50,6 +50,7 @@ pub type State {
   // by account id
   pub pupils: store.Table<Text, Pupil, store.InMemory, PupilIndexes> = store.Table(),
   pub sets: store.Table<Text, MessageSet, store.InMemory, SetIndexes> = store.Table(),
+  turns: store.Table<TurnKey, Turn, store.InMemory, TurnIndexes> = store.Table(),
 }
 
 pub State is store.Tables

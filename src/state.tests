@@ -2,18 +2,25 @@
 // would notice if a rule were weakened or removed.
 import ./sets { cat_set }
 
-// Tess teaches the class "y5", which Ann and Bo are in.
+// Tess teaches the class "y5", which Ann and Bo are in. They have been dealt a turn of her
+// set "cats", and she has another that hasn't been played.
 fn sample_state() -> State {
   var sample = State {}
   sample.classes.insert("y5", class_of("tess"))
   for id in ["ann", "bo"] { sample.pupils.insert(id, place_in("y5")) }
-  sample.sets.insert("cats", set_of("tess"))
+  sample.sets.insert("cats", MessageSet { ..set_of("tess"), is_played: true })
+  sample.sets.insert("draft", set_of("tess"))
+  sample.turns.insert(("y5", "dealt"), turn_at(:dealt))
   sample
 }
 
 fn class_of(teacher_id: Str) -> Class { Class { teacher_id, name: "Year 5" } }
 fn set_of(teacher_id: Str) -> MessageSet { MessageSet { teacher_id, content: cat_set() } }
 fn place_in(class_id: Str) -> Pupil { Pupil { class_id, username: "someone" } }
+
+fn turn_at(stage: Stage) -> Turn {
+  Turn { round: 1, group: 0, set_id: "cats", signer_id: "ann", watcher_id: "bo", stage }
+}
 
 // Returns whether the rules let this user make the edit. Tess and Tom are teachers.
 fn is_allowed(user_id: Str, make_edit: fn(edit State)) -> Bool {
@@ -48,6 +55,40 @@ test "a pupil joins a class themselves, and then only its teacher can change the
 test "only the teacher who wrote a set can change it" {
   expect is_allowed("tom", db => db.sets.put("new", set_of("tom")))
   expect not is_allowed("tom", db => db.sets.put("new", set_of("tess")))
-  expect not is_allowed("tom", db => db.sets.put("cats", set_of("tom")))
-  expect not is_allowed("tom", db => db.sets.remove("cats"))
+  expect not is_allowed("tom", db => db.sets.put("draft", set_of("tom")))
+  expect not is_allowed("tom", db => db.sets.remove("draft"))
+}
+
+test "a set that has been played never changes" {
+  expect is_allowed("tess", db => db.sets.remove("draft"))
+  expect not is_allowed("tess", db => db.sets.remove("cats"))
+  expect not is_allowed("tess", db => db.sets.put("cats", set_of("tess")))
+  expect not is_allowed("tess", db => {
+    _ = db.sets.update("cats", set => { set.content.messages = set.content.messages.reversed() })
+  })
+}
+
+fn may_save(user_id: Str, turn_id: Str, turn: Turn) -> Bool {
+  is_allowed(user_id, db => db.turns.put(("y5", turn_id), turn))
+}
+
+test "only the teacher deals a turn, to her own pupils, from a set that can no longer change" {
+  dealt = turn_at(:dealt)
+  expect may_save("tess", "new", dealt)
+  expect not may_save(each("tom", "ann"), "new", dealt)
+  expect not may_save("tess", "new", Turn { ..dealt, signer_id: "cy" })
+  expect not may_save("tess", "new", Turn { ..dealt, watcher_id: "cy" })
+  expect not may_save("tess", "new", Turn { ..dealt, set_id: "draft" })
+}
+
+test "only the teacher calls a turn off, and its roles never change" {
+  expect may_save("tess", "dealt", turn_at(:called_off))
+  expect not may_save(each("tom", "ann", "bo"), "dealt", turn_at(:called_off))
+  expect not may_save("tess", "dealt", Turn {
+    ..turn_at(:dealt),
+    signer_id: "bo",
+    watcher_id: "ann",
+  })
+
+  expect not is_allowed("tess", db => db.turns.remove(("y5", "dealt")))
 }

@@ -84,7 +84,13 @@ view SetFields(edit set: Draft<SetContent>) {
     @set.messages.insert(position + 1, twin)
   }
 
-  <Field label="Title" class="short-form" value={edit @set.title} placeholder="Where is the cat?" required/>
+  <Field
+    label="Title"
+    class="short-form"
+    value={edit @set.title}
+    placeholder="Where is the cat?"
+    required
+  />
   <label>
     <input type="checkbox" role="switch" checked={edit @set.shows_words}/>
     "Show pupils the words under each picture"

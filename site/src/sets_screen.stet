@@ -13,10 +13,16 @@ view SetList() at "/sets" in Shell {
       <h1>"Message sets"</h1>
       <p>"In a good set, the messages differ in just the thing that you're teaching."</p>
     </hgroup>
-    <button class="ghost" on.click={await Server.sets.add_ready_made()}>"Add ready-made sets"</button>
+    <button class="ghost" on.click={await Server.sets.add_ready_made()}>
+      "Add ready-made sets"
+    </button>
     <a class="button primary" href="/new-set"><Icon name={icons.plus}/>"New set"</a>
   </header>
-  if @listed.is_empty() { <p class="empty">"You have no sets yet. Write one, or add the ready-made sets and change them."</p> }
+  if @listed.is_empty() {
+    <p class="empty">
+      "You have no sets yet. Write one, or add the ready-made sets and change them."
+    </p>
+  }
   <ul class="tiles">
     for set in @listed { <SetTile set={set}/> }
   </ul>

@@ -1,0 +1,115 @@
+// How a teacher plans a round, starts it and ends it.
+import calls
+import server/backend { Staff, Tx }
+import ../share/groups { Group, is_repeat, Link, links }
+import ./pairing { History }
+import ./pupils { ListedPupil }
+import ./state { MessageSet, State, Teaching, Turn }
+
+// `last_set_id` is the set that the class played last.
+pub data Plan {
+  round: Int,
+  last_set_id: Text?,
+  pupils: List<ListedPupil>,
+  suggested: List<Group>,
+  last_round: List<Link>,
+}
+
+export query plan(teacher: Staff, db: State, class_id: Text) -> Plan {
+  teaching = db.teaching(teacher.id, class_id)
+  (roster, history) = (pupils.roster(db, teaching), history_of(db, teaching))
+  last_turn = db.current_turns(teaching).first()
+  Plan {
+    round: (last_turn?.round else 0) + 1,
+    last_set_id: last_turn?.set_id,
+    suggested: pairing.suggest(roster.filter(it => not it.is_away).map(it => it.id), history),
+    pupils: roster,
+    last_round: history.last_round,
+  }
+}
+
+// This is enough for everyone in a class of 30 to have met, and keeps the work from growing.
+const turns_remembered = 1_000
+
+// A turn that was called off doesn't count, so a round that's started by mistake can be redone.
+fn history_of(db: State, teaching: Teaching) -> History {
+  played = db.newest_turns(teaching, turns_remembered).filter(turn => turn.stage is not :called_off)
+  last_round = played.filter(turn => turn.round == played.first()?.round)
+  History { recent: played.reversed().map(link_of), last_round: last_round.map(link_of) }
+}
+
+fn link_of(turn: Turn) -> Link {
+  Link { signer_id: turn.signer_id, watcher_id: turn.watcher_id }
+}
+
+// `round` is the number that the teacher's screen gave it, so an old screen can't start another.
+export mutation start(
+  _: Staff,
+  edit db: State,
+  edit tx: Tx,
+  class_id: Text,
+  round: Int,
+  set_id: Text,
+  groups: List<Group>,
+) {
+  teaching = db.teaching(tx.user_id, class_id)
+  check_is_next(db.current_turns(teaching), round)
+  check_who_plays(db, teaching, groups)
+  check_partners_change(groups, history_of(db, teaching))
+
+  db.sets.put(set_id, MessageSet { ..db.own_set(tx.user_id, set_id), is_played: true })
+  for group, members in groups {
+    for link in links(members) {
+      Link { signer_id, watcher_id } = link
+      db.deal(edit tx, teaching, Turn { round, group, set_id, signer_id, watcher_id })
+    }
+  }
+}
+
+fn check_is_next(current: [Turn], round: Int) {
+  if round != (current.first()?.round else 0) + 1 {
+    fail calls.invalid("Another round has been started since you planned this one.")
+  }
+
+  if current.any(turn => turn.is_open()) {
+    fail calls.invalid("Pupils are still playing. End this round first.")
+  }
+}
+
+fn check_who_plays(db: State, teaching: Teaching, groups: [Group]) {
+  if groups.is_empty() { fail calls.invalid("A round needs at least two pupils.") }
+
+  places = db.pupils_in(teaching)
+  var seen = Set<Text>()
+  for id in groups.flat_map(group => copy group) {
+    place = places.get(id) else fail calls.invalid("One of those pupils isn't in this class.")
+    if place.is_away { fail calls.invalid("{db.name_of(id)} is marked as away.") }
+    if not seen.add(id) {
+      fail calls.invalid("{db.name_of(id)} can only be in one place at a time.")
+    }
+  }
+}
+
+// Two pupils alone have nobody else to sign to, and that can happen to three or four as well.
+fn check_partners_change(groups: [Group], history: History) {
+  if not groups.any(group => is_repeat(group, history.last_round)) { return }
+
+  best = pairing.suggest(groups.flat_map(group => copy group), history)
+  if not best.any(group => is_repeat(group, history.last_round)) {
+    fail calls.invalid("Some pupils have the same partner as last round. Swap them around.")
+  }
+}
+
+// Ends one group's turns, or with no `group`, everyone's. If a later round has begun, that's left.
+export mutation end(
+  _: Staff,
+  edit db: State,
+  edit tx: Tx,
+  class_id: Text,
+  round: Int,
+  group: Int?,
+) {
+  db.call_off(db.teaching(tx.user_id, class_id), turn => {
+    turn.round == round and (group is none or group == turn.group)
+  })
+}
