@@ -69,3 +69,19 @@ svg.stage { display: block; width: 100%; height: auto; background: #f4f9fd }
 .things img { width: 100% }
 .sticker-tools { display: grid; grid-template-columns: repeat(7, 1fr); min-height: 3.5rem }
 .sticker-tools button { flex-direction: column; gap: 0.15rem; height: auto; padding: 0.3rem 0; font-size: 0.75rem }
+
+.class-panel { --gap: 2rem }
+.class-panel .stack { --gap: 1rem }
+.register { display: grid; grid-template-columns: 1fr 1fr; gap: 0.6rem; overflow-wrap: anywhere }
+.register legend { float: left; grid-column: 1 / -1; font-weight: 600 }
+.groups { display: grid; grid-template-columns: repeat(auto-fill, minmax(min(100%, 20rem), 1fr)); gap: 0.75rem; margin: 0; padding: 0; list-style: none }
+.groups > li { display: grid; gap: 0.6rem; align-content: start; padding: 0.9rem }
+.groups > li > .link { justify-self: start }
+.groups > .pair { display: flex; flex-wrap: wrap }
+.pair button { flex: 1 1 40%; justify-content: start; min-width: 0; height: auto; padding: 0.5rem }
+.pair button[aria-pressed=true] { outline: 3px solid var(--primary) }
+.name { overflow: hidden; font-weight: 600; text-overflow: ellipsis; white-space: nowrap }
+.turn-line { display: flex; align-items: center; gap: 0.4rem; min-width: 0; margin: 0 }
+.turn-line > :is(svg, .badge) { flex: none }
+.turn-line > .badge { margin-inline-start: auto }
+.board:not(.past) .turn-line { font-size: 1.15rem }

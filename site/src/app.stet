@@ -4,6 +4,7 @@ import router
 import ./layout { Layout, Shell }
 import ./account_screen
 import ./classes_screen
+import ./lesson_screen
 import ./people_screen
 import ./play_screen
 import ./pupils_screen

@@ -12,7 +12,7 @@ view ClassList() at "/classes" in Shell {
   <ul class="tiles">
     for class in @listed {
       <li>
-        <a class="card tile" href="/classes/{class.id}/pupils" aria-label={class.name}>
+        <a class="card tile" href="/classes/{class.id}/lesson" aria-label={class.name}>
           <h2>{class.name}</h2>
           <p class="muted">{class.pupil_count.with_noun("pupil", "pupils")}</p>
         </a>

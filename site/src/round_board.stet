@@ -1,0 +1,72 @@
+// A round as the teacher sees it, which follows the pupils as they play.
+import icons { Icon }
+import widgets/dialog
+import ../../src/board { Board, BoardGroup, BoardTurn, Progress }
+import ../../src/rounds
+
+pub view RoundBoard(class_id: Str, round: Board) {
+  action end_turns(question: Text, group: Int?) {
+    skip if running
+
+    number = round.round
+    detail = "Turns that haven't been answered won't count."
+    if await dialog.confirm(question, detail, accept: "End", decline: "Keep playing") {
+      await Server.rounds.end(class_id, number, group)
+    }
+  }
+
+  <section class="stack board" class.past={not round.is_open}>
+    <header class="row">
+      <hgroup>
+        <h2>
+          if round.is_open { "Round {round.round}" } else { "How round {round.round} went" }
+        </h2>
+        <p>{round.set_title}</p>
+      </hgroup>
+      if round.is_open {
+        <button class="end" on.click={end_turns("End this round?", none)}>"End round"</button>
+      }
+    </header>
+    <ol class="groups">
+      for group in round.groups {
+        names = group.turns.map(turn => turn.signer).join(" and ")
+        <GroupCard
+          group={group}
+          names={names}
+          on.end={end_turns("End the round for {names}?", group.number)}
+        />
+      }
+    </ol>
+  </section>
+}
+
+view GroupCard(group: BoardGroup, names: Str, on.end) {
+  <li class="card">
+    for i, turn in group.turns key i { <TurnLine turn={turn}/> }
+    if group.is_open {
+      <button class="link small" aria-label="End for {names}" on.click={on.end()}>
+        "End for these pupils"
+      </button>
+    }
+  </li>
+}
+
+view TurnLine(turn: BoardTurn) {
+  <p class="turn-line">
+    <span class="name">{turn.signer}</span>
+    <Icon name={icons.arrow_right} aria-label="signs to"/>
+    <span class="name">{turn.watcher}</span>
+    <span class="badge end {tone(turn.progress)}">{label(turn.progress)}</span>
+  </p>
+}
+
+table label(progress: Progress) -> Str {
+  :later      => "Next"
+  :ready      => "Getting ready"
+  :called_off => "Not played"
+}
+
+table tone(progress: Progress) -> Literal {
+  :ready => "primary"
+  else   => "muted"
+}

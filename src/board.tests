@@ -1,0 +1,77 @@
+import test_tabs { BrowserTab, css }
+import server/scenarios { becomes_true, wait }
+import ./joining { new_room }
+import ./main { play }
+import ./pupils { id_in }
+import ./rounds { Lesson, new_lesson }
+import ./sets
+
+with scenarios, test_tabs
+
+fn open_lesson(lesson: Lesson) -> BrowserTab {
+  lesson.room.teacher.open_tab("/classes/{lesson.room.id}/lesson")
+}
+
+fn turn_lines(tab: BrowserTab) -> List<Text> { tab.texts(css(".turn-line")) }
+
+test "a teacher marks a pupil away, swaps two, picks a set and starts the round" {
+  play(() => {
+    lesson = new_lesson(["Ann", "Bo", "Cy", "Di", "Ed", "Flo"])
+    lesson.room.teacher.send(Server.sets.add_ready_made())
+    tab = open_lesson(lesson)
+    tab.click("Cy")
+    expect tab.texts(css(".pair .name")) == ["Ann", "Bo", "Di", "Ed", "Flo"]
+    tab.click("Swap Bo")
+    tab.click("Swap Flo")
+    tab.type("Message set", "Two cars")
+    tab.click("Start round")
+    expect tab.texts(css(".board hgroup")) == ["Round 1 Two cars"]
+    expect turn_lines(tab) == [
+      "Ann Flo Getting ready", "Flo Ann Next",
+      "Di Ed Getting ready", "Ed Bo Next", "Bo Di Next",
+    ]
+  })
+}
+
+test "a teacher ends the round for one pair, and then for everyone" {
+  play(() => {
+    lesson = new_lesson(["Ann", "Bo", "Cy", "Di"])
+    lesson.start(["Ann Bo", "Cy Di"])
+    tab = open_lesson(lesson)
+    tab.click("End for Cy and Di")
+    tab.click("End")
+    expect turn_lines(tab)
+      == ["Ann Bo Getting ready", "Bo Ann Next", "Cy Di Not played", "Di Cy Not played"]
+    expect not tab.is_visible("Start round")
+
+    wait(1s)
+    tab.click("End round")
+    tab.click("End")
+    expect tab.is_visible("Pairs for round 2") and tab.is_visible("How round 1 went")
+  })
+}
+
+test "removing a pupil calls off their turns, and the other two play on" {
+  play(() => {
+    lesson = new_lesson(["Ann", "Bo", "Cy"])
+    lesson.start(["Ann Bo Cy"])
+    tab = open_lesson(lesson)
+    lesson.room.teacher.send(Server.pupils.remove(id_in(lesson.room, "Ann")))
+    expected: List<Text> = ["Ann Bo Not played", "Bo Cy Getting ready", "Cy Ann Not played"]
+    expect becomes_true(5s, () => turn_lines(tab) == expected)
+  })
+}
+
+test "a lesson says what it still needs" {
+  play(() => {
+    room = new_room()
+    tab = room.teacher.open_tab("/classes/{room.id}/lesson")
+    expect tab.is_visible("Show the class code")
+    _ = (room.pupil("Ann"), room.pupil("Bo"))
+    expect becomes_true(5s, () => tab.is_visible("Add a set"))
+    room.teacher.send(Server.sets.add_ready_made())
+    wait(2s)
+    tab.click("Bo")
+    expect tab.is_disabled("Start round")
+  })
+}
