@@ -18,3 +18,7 @@ pub type Messages = List<Message> where 2 <= it.size <= max_messages, "A set nee
 
 // Without `shows_words`, pupils see only the pictures, so they don't copy a sentence's word order.
 pub data SetContent { title: Title, messages: Messages, shows_words: Bool = true }
+
+pub fn SetContent.message(self, id: Int) -> Message {
+  @messages.first_where(message => message.id == id) else panic("a played set never changes")
+}

@@ -34,7 +34,7 @@ pub fn State.own_pupil(self, user_id: Str, id: Str) -> Pupil {
 
 // The turns of the class's latest round, in order.
 pub fn State.current_turns(self, teaching: Teaching) -> List<Turn> {
-  @latest_turns(teaching.class_id).values()
+  @latest_turns(teaching.class_id).map(((_, turn)) => turn)
 }
 
 // Newest first.
@@ -63,6 +63,49 @@ pub fn State.check_may_join(self, user: User) {
   if @pupils.has(user.id) { fail calls.forbidden("You're already in a class.") }
 }
 
-pub fn State.own_class_name(self, user: User) -> Text? {
-  (try @classes.get((try @pupils.get(user.id)).class_id)).name
+// The caller's own place in a class. As with `Teaching`, only this module can make one.
+pub check Enrolled {
+  pub readonly id: Text,
+  pub readonly class_id: Text,
+  pub readonly is_away: Bool,
+}
+
+pub fn State.find_enrolled(self, user_id: Str) -> Enrolled? {
+  pupil = try @pupils.get(user_id)
+  Enrolled { id: user_id, class_id: pupil.class_id, is_away: pupil.is_away }
+}
+
+pub fn State.enrolled(self, user_id: Str) -> Enrolled {
+  @find_enrolled(user_id) else fail calls.forbidden("You aren't in a class.")
+}
+
+pub fn State.class_name(self, pupil: Enrolled) -> Text {
+  @classes.get(pupil.class_id)?.name else panic("a pupil's class exists")
+}
+
+pub fn State.own_turn(self, pupil: Enrolled, turn_id: Str) -> Turn {
+  key = (copy pupil.class_id, Text(turn_id))
+  if @turns.get(key) is some(turn) and turn.involves(pupil.id) { return turn }
+  fail calls.not_found("That isn't one of your turns.")
+}
+
+// The turn that the pupil's group is on, with its id, for as long as they have one left to play.
+pub fn State.turn_that_is_up(self, pupil: Enrolled) -> (Text, Turn)? {
+  open = @latest_turns(pupil.class_id).filter(((_, turn)) => turn.is_open())
+  (_, own) = try open.first_where(((_, turn)) => turn.involves(pupil.id))
+  open.first_where(((_, turn)) => turn.group == own.group)
+}
+
+// The id of the message that the pupil is signing in this turn. Anyone else gets none.
+pub fn State.own_secret(self, pupil: Enrolled, turn_id: Str) -> Int? {
+  spec row = @secrets.row((copy pupil.class_id, Text(turn_id)))
+  claim (result is not none) == (row is some(it) and it.owner == pupil.id)
+
+  secret = try @secrets.get((copy pupil.class_id, Text(turn_id)))
+  try secret.read(private_rows.read_as(pupil.id))
+}
+
+// Whoever may see a turn may see the set that it was dealt from.
+pub fn State.content_of(self, turn: Turn) -> SetContent {
+  @sets.get(turn.set_id)?.content else panic("a played set is never removed")
 }

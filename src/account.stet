@@ -5,15 +5,10 @@ import ./roles
 import ./roles { Role }
 import ./state { database, Name, State }
 
-// `class_name` is none for anyone but a pupil who is in a class.
-pub data Me { name: Name, role: Role, class_name: Text? }
+pub data Me { name: Name, role: Role }
 
 export query me(user: User, db: State) -> Me {
-  Me {
-    name: db.name_of(user.id),
-    role: roles.with_rank(user.role),
-    class_name: db.own_class_name(user),
-  }
+  Me { name: db.name_of(user.id), role: roles.with_rank(user.role) }
 }
 
 // A pupil's name is their teacher's to change.

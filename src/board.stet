@@ -3,7 +3,7 @@ import server/backend { Staff }
 import ./state { State, Turn }
 
 // `later` is for a turn that has to wait for another in its group.
-pub type Progress = later | ready | called_off
+pub type Progress = later | ready | signing | landed | missed | called_off
 
 pub data BoardTurn { signer: Text, watcher: Text, progress: Progress }
 pub data BoardGroup { key number: Int, is_open: Bool, turns: List<BoardTurn> }
@@ -19,7 +19,7 @@ export query latest(teacher: Staff, db: State, class_id: Text) -> Board? {
 
   Board {
     round: last.round,
-    set_title: db.own_set(teacher.id, last.set_id).content.title,
+    set_title: db.content_of(last).title,
     is_open: groups.any(group => group.is_open),
     groups,
   }
@@ -41,6 +41,8 @@ fn board_group(db: State, number: Int, turns: [Turn]) -> BoardGroup {
 fn progress_of(turn: Turn, is_up: Bool) -> Progress {
   match turn.stage {
     :dealt => if is_up { :ready } else { :later }
+    :signing => :signing
+    :answered(answer) => if answer.has_landed() { :landed } else { :missed }
     :called_off => :called_off
   }
 }

@@ -61,7 +61,8 @@ export mutation start(
   for group, members in groups {
     for link in links(members) {
       Link { signer_id, watcher_id } = link
-      db.deal(edit tx, teaching, Turn { round, group, set_id, signer_id, watcher_id })
+      shuffle_seed = u32(Random.below(1 << 32))
+      db.deal(edit tx, teaching, Turn { round, group, set_id, signer_id, watcher_id, shuffle_seed })
     }
   }
 }

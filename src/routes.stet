@@ -7,6 +7,7 @@ import ./board
 import ./classes
 import ./joining
 import ./people
+import ./playing
 import ./pupils
 import ./reset
 import ./rounds
@@ -27,6 +28,7 @@ pub fn add(edit router: backend.Router) {
   classes.add_routes(edit router)
   joining.add_routes(edit router)
   people.add_routes(edit router)
+  playing.add_routes(edit router)
   pupils.add_routes(edit router)
   reset.add_routes(edit router)
   rounds.add_routes(edit router)

@@ -7,6 +7,7 @@ import ./account { signed_in }
 import ./joining { new_room }
 import ./main { play }
 import ./people { invited, teacher_id }
+import ./playing { drawn }
 import ./pupils { id_in }
 import ./sets { cat_set }
 import ../share/messages { SetContent }
@@ -18,13 +19,16 @@ test "each route keeps one teacher's classes apart from another's" {
   access_test.run(play, set_up_school, [
     :shared("/_calls/reset/*"),
     :shared_input("/_calls/joining/*", "code"),  // A class's code works for whoever has it.
+
+    // A name can be any text, even one that's someone else's id.
+    :shared_input("/_calls/account/rename /_calls/classes/rename /_calls/pupils/rename", "now"),
   ])
 }
 
 // What a pupil may use comes after `except`, so a route that's added later is refused too.
 const not_for_pupils = """
   /_calls/* except /_calls/account/* /_calls/joining/* /_calls/reset/* /_calls/session
-  /_calls/sign_out
+  /_calls/sign_out /_calls/playing/*
   """
 
 fn titled(title: Str) -> SetContent { SetContent { ..cat_set(), title } }
@@ -32,7 +36,7 @@ fn titled(title: Str) -> SetContent { SetContent { ..cat_set(), title } }
 // This is called for each of two teachers, on one server.
 fn set_up_school(name: Str) -> Customer {
   (room, admin) = (new_room(name), signed_in("admin"))
-  pupil = room.pupil("pupil-{name}")
+  (pupil, spare) = (room.pupil("pupil-{name}"), room.pupil("spare-{name}"))
   set_id = room.teacher.send(Server.sets.add(titled("{name}'s set")))
 
   spare_id = room.teacher.send(Server.sets.add(cat_set()))
@@ -49,13 +53,16 @@ fn set_up_school(name: Str) -> Customer {
 
   groups = room.teacher.send(Server.rounds.plan(room.id)).suggested
   room.teacher.send(Server.rounds.start(room.id, 1, set_id, groups))
+  (turn_id, signed) = drawn(mover)
+  pupil.send(Server.playing.answer(turn_id, signed))
+  room.teacher.send(Server.rounds.end(room.id, 1, none))
   room.teacher.send(Server.sets.delete(Seen.of(unwanted)))
 
   Customer {
-    people: [copy room.teacher, copy pupil],
+    people: [copy room.teacher, copy pupil, mover],
     staff: [copy admin],
     staff_only: ["/_calls/people/*"],
-    refused: [(signed_out, "/_calls/account/me"), (pupil, not_for_pupils)],
+    refused: [(signed_out, "/_calls/account/me"), (spare, not_for_pupils)],
     leavers: [(leaver, admin.new_call(disabling))],
   }
 }

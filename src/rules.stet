@@ -9,7 +9,7 @@ pub State is saved_state.Stored {
 
   fn rules(before: State, after: State, edit tx: saved_state.Tx) {
     // A new table won't compile until it's listed here.
-    State { names, classes, pupils, sets, turns } = after
+    State { names, classes, pupils, sets, turns, secrets } = after
 
     only_own_name = names.all_changes(before.names, (id, _, _) => id == tx.user_id)
     tx.guard_rule(
@@ -60,6 +60,24 @@ pub State is saved_state.Stored {
       turns_go_in_order,
     )
     proved require kept_turns
+
+    answers_stay = turns.all_changes(before.turns, (_, old_turn, new_turn) => {
+      old_turn?.stage is not some(:answered(_)) or new_turn == old_turn
+    })
+
+    kept_answers = tx.keeps_rule("each turn takes one answer", answers_stay)
+    proved require kept_answers
+
+    secrets_stay = secrets.all_changes(before.secrets, (key, old_secret, new_secret) => {
+      secret = new_secret else return turns.get(key)?.stage is not some(:signing)
+      old_secret is none
+        and before.turns.get(key) is some(turn)
+        and turn.stage is :dealt
+        and secret.owner == turn.signer_id
+    })
+
+    kept_secrets = tx.keeps_rule("a secret is its signer's, and is never swapped", secrets_stay)
+    proved require kept_secrets
   }
 }
 
@@ -75,7 +93,9 @@ fn State.may_deal(self, user_id: Str, class_id: Str, turn: Turn) -> Bool {
 
 fn State.may_advance(self, user_id: Str, key: TurnKey, turn: Turn, next: Stage) -> Bool {
   match (turn.stage, next) {
-    (:dealt, :called_off) => @teaches(user_id, key.0)
+    (:dealt, :signing) => user_id == turn.signer_id
+    (:signing, :answered(answer)) => user_id == turn.watcher_id and @secret_at(key) == answer.signed
+    (:dealt | :signing, :called_off) => @teaches(user_id, key.0)
     else => turn.stage == next
   }
 }

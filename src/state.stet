@@ -5,6 +5,7 @@ part access, rules, turns
 import calls
 import server/backend { Staff, User }
 import server/members
+import server/private_rows { Private }
 import server/saved_state
 import server/store
 import ../share/messages { SetContent }
@@ -51,6 +52,9 @@ pub type State {
   pub pupils: store.Table<Text, Pupil, store.InMemory, PupilIndexes> = store.Table(),
   pub sets: store.Table<Text, MessageSet, store.InMemory, SetIndexes> = store.Table(),
   turns: store.Table<TurnKey, Turn, store.InMemory, TurnIndexes> = store.Table(),
+
+  // The id of the message that's being signed in each turn, which its signer owns.
+  secrets: store.Table<TurnKey, Private<Int>> = store.Table(),
 }
 
 pub State is store.Tables

@@ -2,7 +2,7 @@
 // would notice if a rule were weakened or removed.
 import ./sets { cat_set }
 
-// Tess teaches the class "y5", which Ann and Bo are in. They have been dealt a turn of her
+// Tess teaches the class "y5", which Ann and Bo are in. They have been dealt turns of her
 // set "cats", and she has another that hasn't been played.
 fn sample_state() -> State {
   var sample = State {}
@@ -11,6 +11,9 @@ fn sample_state() -> State {
   sample.sets.insert("cats", MessageSet { ..set_of("tess"), is_played: true })
   sample.sets.insert("draft", set_of("tess"))
   sample.turns.insert(("y5", "dealt"), turn_at(:dealt))
+  sample.turns.insert(("y5", "signing"), turn_at(:signing))
+  sample.secrets.insert(("y5", "signing"), Private("ann", 3))
+  sample.turns.insert(("y5", "answered"), answered(3, 1))
   sample
 }
 
@@ -20,6 +23,10 @@ fn place_in(class_id: Str) -> Pupil { Pupil { class_id, username: "someone" } }
 
 fn turn_at(stage: Stage) -> Turn {
   Turn { round: 1, group: 0, set_id: "cats", signer_id: "ann", watcher_id: "bo", stage }
+}
+
+fn answered(signed: Int, picked: Int) -> Turn {
+  turn_at(:answered(Answer { signed, picked, at: Moment.epoch() }))
 }
 
 // Returns whether the rules let this user make the edit. Tess and Tom are teachers.
@@ -91,4 +98,31 @@ test "only the teacher calls a turn off, and its roles never change" {
   })
 
   expect not is_allowed("tess", db => db.turns.remove(("y5", "dealt")))
+}
+
+test "only the signer draws, and only the watcher answers, against the message that was drawn" {
+  expect may_save("ann", "dealt", turn_at(:signing))
+  expect not may_save(each("bo", "tess"), "dealt", turn_at(:signing))
+  expect may_save("bo", "signing", answered(3, 1))
+  expect not may_save(each("ann", "tess"), "signing", answered(3, 1))
+  expect not may_save("bo", "signing", answered(1, 1))
+  expect not may_save("bo", "dealt", answered(3, 1))
+}
+
+test "each turn takes one answer" {
+  changed = each(answered(3, 3), turn_at(:signing), turn_at(:dealt), turn_at(:called_off))
+  expect not may_save(each("ann", "bo", "tess"), "answered", changed)
+}
+
+test "a secret is its signer's, and is never swapped" {
+  expect is_allowed("ann", db => db.secrets.put(("y5", "dealt"), Private("ann", 1)))
+  expect not is_allowed("ann", db => db.secrets.put(("y5", "dealt"), Private("bo", 1)))
+  expect not is_allowed("ann", db => db.secrets.put(("y5", "signing"), Private("ann", 1)))
+  expect not is_allowed("ann", db => db.secrets.remove(("y5", "signing")))
+}
+
+test "a signer can't draw before their turn is up" {
+  var db = sample_state()
+  db.turns.insert(("y5", "turn-2"), Turn { ..turn_at(:dealt), signer_id: "bo", watcher_id: "ann" })
+  expect db.draw(db.enrolled("bo"), "turn-2", 1) fails e and e.message.contains("isn't your turn")
 }

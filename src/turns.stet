@@ -2,20 +2,28 @@
 // the caller may see or change them.
 part of state
 
-// A turn is dealt, and then either played or called off by the teacher.
-pub type Stage = dealt | called_off
+// The ids of the message that the signer was shown, and of the one that the watcher chose.
+pub data Answer { signed: Int, picked: Int, at: Moment }
+
+pub fn Answer.has_landed(self) -> Bool { @picked == @signed }
+
+// A turn is dealt by the teacher, and is `signing` once the signer has drawn a message. That's kept
+// in `State.secrets` until the answer, so nothing here can give it away.
+pub type Stage = dealt | signing | answered(Answer) | called_off
 
 // `round` counts up through a class's life, and `group` tells that round's pairs apart.
+// `shuffle_seed` sets the order of the watcher's options.
 pub data Turn {
   round: Int,
   group: Int,
   set_id: Text,
   signer_id: Text,
   watcher_id: Text,
+  shuffle_seed: u32 = 0,
   stage: Stage = :dealt,
 } where signer_id != watcher_id
 
-pub fn Turn.is_open(self) -> Bool { @stage is :dealt }
+pub fn Turn.is_open(self) -> Bool { @stage is :dealt | :signing }
 
 pub fn Turn.involves(self, pupil_id: Str) -> Bool {
   @signer_id == pupil_id or @watcher_id == pupil_id
@@ -35,14 +43,10 @@ fn State.latest_round(self, class_id: Str) -> Int {
   @turns.all().under(class_id).reversed().limit(1).values().first()?.round else 0
 }
 
-// By id.
-fn State.latest_turns(self, class_id: Str) -> Map<Text, Turn> {
-  var found = Map<Text, Turn>()
-  for row in @turns.all_with_key(it => it.round, (class_id, @latest_round(class_id))) {
-    found[row.key().1] = row.value()
-  }
-
-  found
+// Each comes with its id.
+fn State.latest_turns(self, class_id: Str) -> List<(Text, Turn)> {
+  rows = @turns.all_with_key(it => it.round, (class_id, @latest_round(class_id))).to_list()
+  rows.map(((key, turn)) => (key.1, turn))
 }
 
 pub fn State.deal(edit self, edit tx: saved_state.Tx, teaching: Teaching, take turn: Turn) {
@@ -56,9 +60,53 @@ pub fn State.deal(edit self, edit tx: saved_state.Tx, teaching: Teaching, take t
 
 // Ends those of the latest round's open turns that `is_chosen` picks. They count for nobody.
 pub fn State.call_off(edit self, teaching: Teaching, is_chosen: fn(Turn) -> Bool) {
-  for id in @latest_turns(teaching.class_id).keys() {
+  for (id, _) in @latest_turns(teaching.class_id) {
     key = (copy teaching.class_id, id)
     turn = @turns.get(key) else continue
-    if turn.is_open() and is_chosen(turn) { @turns.put(key, Turn { ..turn, stage: :called_off }) }
+    if turn.is_open() and is_chosen(turn) {
+      @turns.put(key, Turn { ..turn, stage: :called_off })
+      @secrets.remove(key)
+    }
   }
+}
+
+pub fn State.draw(edit self, pupil: Enrolled, turn_id: Str, message_id: Int) {
+  turn = @own_turn(pupil, turn_id)
+  if turn.signer_id != pupil.id { fail calls.forbidden("You aren't signing this turn.") }
+  check_is_open(turn)
+  if turn.stage is :signing { return }
+  if @turn_that_is_up(pupil)?.0 != turn_id { fail calls.invalid("It isn't your turn to sign yet.") }
+
+  key = (copy pupil.class_id, Text(turn_id))
+  @turns.put(key, Turn { ..turn, stage: :signing })
+  @secrets.insert(key, Private(pupil.id, message_id))
+}
+
+// This looks at the secret only once nothing can refuse the answer, and ends the turn as it does.
+pub fn State.answer(edit self, pupil: Enrolled, turn_id: Str, picked: Int, at: Moment) {
+  spec row = old @turns.row((copy pupil.class_id, Text(turn_id)))
+  claim succeeds == (row is some(it) and it.watcher_id == pupil.id and it.stage is :signing)
+
+  turn = @own_turn(pupil, turn_id)
+  if turn.watcher_id != pupil.id { fail calls.forbidden("Only the watcher can answer.") }
+  check_is_open(turn)
+  if turn.stage is :dealt {
+    fail calls.invalid("Your partner hasn't seen their message yet.")
+  }
+
+  key = (copy pupil.class_id, Text(turn_id))
+  signed = @secret_at(key) else panic("drawing saves a secret")
+  @turns.put(key, Turn { ..turn, stage: :answered(Answer { signed, picked, at }) })
+  @secrets.remove(key)
+}
+
+fn check_is_open(turn: Turn) {
+  if turn.stage is :answered(_) { fail calls.invalid("This turn has already been answered.") }
+  if turn.stage is :called_off { fail calls.invalid("Your teacher has ended this turn.") }
+}
+
+// This reads anyone's secret. The claim in main.stet says who may call it.
+fn State.secret_at(self, key: TurnKey) -> Int? {
+  secret = try @secrets.get(key)
+  try secret.read(private_rows.read_as(secret.owner))
 }

@@ -1,12 +1,12 @@
 // A pupil's first screen.
 import ../../src/joining
+import ../../src/playing
 import ./layout { Field, Shell }
-import ../../src/account
 
 view Play() at "/play" in Shell {
-  live me = await Server.account.me()
+  live now = await Server.playing.now()
 
-  if @me.class_name is some(class_name) {
+  if @now?.class_name is some(class_name) {
     <h1>"You're in {class_name}"</h1>
   } else {
     <JoinAnotherClass/>

@@ -63,10 +63,15 @@ view TurnLine(turn: BoardTurn) {
 table label(progress: Progress) -> Str {
   :later      => "Next"
   :ready      => "Getting ready"
+  :signing    => "Signing"
+  :landed     => "Landed"
+  :missed     => "Mixed up"
   :called_off => "Not played"
 }
 
 table tone(progress: Progress) -> Literal {
-  :ready => "primary"
-  else   => "muted"
+  :ready or :signing => "primary"
+  :landed            => "success"
+  :missed            => "warning"
+  else               => "muted"
 }

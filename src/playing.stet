@@ -1,0 +1,72 @@
+// What a pupil sees and does during a round.
+import calls
+import random
+import server/backend { Tx, User }
+import ../share/messages { Message }
+import ./state { Enrolled, State, Turn }
+
+// `secret` is none until the signer asks to see it.
+pub data Signing { turn_id: Text, partner: Text, secret: Message?, shows_words: Bool }
+
+// `is_ready` says that the signer has seen their message.
+pub data Watching {
+  turn_id: Text,
+  partner: Text,
+  options: List<Message>,
+  shows_words: Bool,
+  is_ready: Bool,
+}
+
+// In a group of three, one rests while the other two play.
+pub data Resting { signer: Text, watcher: Text }
+
+pub type Step = waiting | resting(Resting) | signing(Signing) | watching(Watching)
+
+pub data Play { class_name: Text, is_away: Bool, step: Step }
+
+// This is none for someone who isn't in a class.
+export query now(user: User, db: State) -> Play? {
+  pupil = try db.find_enrolled(user.id)
+  Play { class_name: db.class_name(pupil), is_away: pupil.is_away, step: step_of(db, pupil) }
+}
+
+fn step_of(db: State, pupil: Enrolled) -> Step {
+  (turn_id, turn) = db.turn_that_is_up(pupil) else return :waiting
+  (signer, watcher) = (db.name_of(turn.signer_id), db.name_of(turn.watcher_id))
+  content = db.content_of(turn)
+  shows_words = content.shows_words
+  if turn.signer_id == pupil.id {
+    secret = db.own_secret(pupil, turn_id).map(id => content.message(id))
+    :signing(Signing { turn_id, partner: watcher, secret, shows_words })
+  } else if turn.watcher_id == pupil.id {
+    options = shuffled(content.messages, turn.shuffle_seed)
+    is_ready = turn.stage is :signing
+    :watching(Watching { turn_id, partner: signer, options, shows_words, is_ready })
+  } else {
+    :resting(Resting { signer, watcher })
+  }
+}
+
+// If the options were always in one order, a signer could just sign "the second one".
+fn shuffled(messages: [Message], seed: u32) -> List<Message> {
+  var options: List<Message> = copy messages, generator = random.new(seed)
+  generator.shuffle(edit options)
+  options
+}
+
+// Picks the signer's message. Each is as likely as any other, whatever has come up before, so the
+// watcher can't rule one out. Asking again changes nothing.
+export mutation draw(edit db: State, edit tx: Tx, turn_id: Text) {
+  pupil = db.enrolled(tx.user_id)
+  messages = db.content_of(db.own_turn(pupil, turn_id)).messages
+  db.draw(pupil, turn_id, messages[Random.below(messages.size)].id)
+}
+
+export mutation answer(edit db: State, edit tx: Tx, turn_id: Text, message_id: Int) {
+  pupil = db.enrolled(tx.user_id)
+  if not db.content_of(db.own_turn(pupil, turn_id)).messages.any(it => it.id == message_id) {
+    fail calls.invalid("That isn't one of this turn's messages.")
+  }
+
+  db.answer(pupil, turn_id, message_id, tx.now)
+}

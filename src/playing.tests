@@ -1,0 +1,162 @@
+import tasks
+import server/scenarios { TestClient, kill, start }
+import ./main { play }
+import ./rounds { Lesson, new_lesson }
+import ./board
+
+with scenarios
+
+pub fn pupil(lesson: Lesson, name: Str) -> TestClient {
+  copy (lesson.pupils.get(name) else panic("not in this lesson"))
+}
+
+fn step(client: TestClient) -> Step { copy (client.send(Server.playing.now()) else never).step }
+
+fn signing(client: TestClient) -> Signing {
+  :signing(turn) = step(client) else panic("they aren't signing")
+  copy turn
+}
+
+pub fn watching(client: TestClient) -> Watching {
+  :watching(turn) = step(client) else panic("they aren't watching")
+  copy turn
+}
+
+// Has the signer look at their message, and returns the turn's id and the message's.
+pub fn drawn(signer: TestClient) -> (Text, Int) {
+  turn_id = signing(signer).turn_id
+  signer.send(Server.playing.draw(turn_id))
+  (turn_id, (signing(signer).secret else panic("it was drawn")).id)
+}
+
+// Another of the cat set's messages.
+pub fn other_than(message_id: Int) -> Int { message_id % 4 + 1 }
+
+// Plays a turn, and returns the id of the message that was signed.
+pub fn play_turn(lesson: Lesson, signer: Str, watcher: Str, lands: Bool = true) -> ignorable Int {
+  (turn_id, signed) = drawn(pupil(lesson, signer))
+  picked = if lands { signed } else { other_than(signed) }
+  pupil(lesson, watcher).send(Server.playing.answer(turn_id, picked))
+  signed
+}
+
+fn progress(lesson: Lesson) -> List<board.Progress> {
+  latest = lesson.room.teacher.send(Server.board.latest(lesson.room.id)) else never
+  latest.groups.flat_map(group => group.turns.map(turn => turn.progress))
+}
+
+fn ann_and_bo() -> Lesson {
+  lesson = new_lesson(["Ann", "Bo", "Cy"])
+  lesson.start(["Ann Bo"])
+  lesson
+}
+
+test "three pupils take turns in a ring, and each signs once and watches once" {
+  play(() => {
+    lesson = new_lesson(["Ann", "Bo", "Cy"])
+    lesson.start(["Ann Bo Cy"])
+    expect step(pupil(lesson, "Cy")) == :resting(Resting { signer: "Ann", watcher: "Bo" })
+    play_turn(lesson, "Ann", "Bo")
+    play_turn(lesson, "Bo", "Cy", lands: false)
+    expect step(pupil(lesson, "Bo")) is :waiting
+    play_turn(lesson, "Cy", "Ann")
+    expect progress(lesson) == [:landed, :missed, :landed]
+  })
+}
+
+test "only the signer draws and only the watcher answers, in that order" {
+  play(() => {
+    lesson = ann_and_bo()
+    (ann, bo) = (pupil(lesson, "Ann"), pupil(lesson, "Bo"))
+    turn_id = signing(ann).turn_id
+    expect bo.send(Server.playing.draw(turn_id)) fails e
+      and e.message == "You aren't signing this turn."
+    expect bo.send(Server.playing.answer(turn_id, 1)) fails e and e.message.contains("hasn't seen")
+    (_, signed) = drawn(ann)
+    expect ann.send(Server.playing.answer(turn_id, signed)) fails e and e.kind is :forbidden
+    for outsider in [pupil(lesson, "Cy"), copy lesson.room.teacher] {
+      expect outsider.send(Server.playing.draw(turn_id)) fails _
+      expect outsider.send(Server.playing.answer(turn_id, signed)) fails _
+    }
+
+    expect bo.send(Server.playing.answer(turn_id, 5)) fails e and e.message.contains("isn't one of")
+    expect progress(lesson) == [:signing, :later]
+  })
+}
+
+test "a signer can't draw again for an easier message, even after a restart" {
+  play(() => {
+    ann = pupil(ann_and_bo(), "Ann")
+    first = drawn(ann)
+    kill()
+    start([])
+    for _ in 0..10 { expect drawn(ann) == first }
+  })
+}
+
+test "a turn takes one answer, even if the watcher sends every option at once" {
+  play(() => {
+    lesson = ann_and_bo()
+    ((turn_id, signed), bo) = (drawn(pupil(lesson, "Ann")), pupil(lesson, "Bo"))
+    replies = tasks.map_index(4, i => bo.post_call(Server.playing.answer(turn_id, i + 1)))
+    expect replies.count(reply => reply.status() == 200) == 1
+    expect replies.count(reply => reply.contains("has already been answered")) == 3
+    expect progress(lesson)[0]
+      == if replies[signed - 1].status() == 200 { :landed } else { :missed }
+  })
+}
+
+test "an answer is saved once, even if the server crashes or its disk fails" {
+  play(() => {
+    lesson = ann_and_bo()
+    ((turn_id, signed), bo) = (drawn(pupil(lesson, "Ann")), pupil(lesson, "Bo"))
+    (same_call, miss) = (bo.with_header("idempotency-key", "k"), other_than(signed))
+    _ = simulate(() => same_call.post_call(Server.playing.answer(turn_id, miss)))
+    same_call.send(Server.playing.answer(turn_id, miss))
+    expect bo.send(Server.playing.answer(turn_id, signed)) fails _
+    expect progress(lesson) == [:missed, :ready]
+  })
+}
+
+test "a turn that the teacher has ended takes no answer" {
+  play(() => {
+    lesson = ann_and_bo()
+    (turn_id, signed) = drawn(pupil(lesson, "Ann"))
+    lesson.end_round()
+    expect pupil(lesson, "Bo").send(Server.playing.answer(turn_id, signed)) fails e
+      and e.message == "Your teacher has ended this turn."
+    expect progress(lesson) == [:called_off, :called_off]
+  })
+}
+
+test "partners have to change after a round, unless two pupils are alone" {
+  play(() => {
+    lesson = new_lesson(["Ann", "Bo", "Cy", "Di"])
+    lesson.start(["Ann Bo", "Cy Di"])
+    play_turn(lesson, "Ann", "Bo")
+    lesson.end_round()
+    expect lesson.start(["Bo Ann", "Cy Di"]) fails e and e.message.contains("same partner")
+    lesson.start(each(["Ann Cy", "Bo Di"][..], ["Ann Bo"][..]))
+  })
+}
+
+test "every message comes up, and in every place on the watcher's screen" {
+  play(() => {
+    lesson = new_lesson(["Ann", "Bo"])
+    var messages = Set<Int>(), places = Set<Int>(), firsts = Set<Int>()
+    for _ in 0..50 {
+      lesson.start(["Ann Bo"])
+      options = watching(pupil(lesson, "Bo")).options.map(message => message.id)
+      expect options.sorted() == [1, 2, 3, 4]
+      signed = play_turn(lesson, "Ann", "Bo")
+      _ = (
+        messages.add(signed),
+        places.add(options.find(signed) else never),
+        firsts.add(options[0]),
+      )
+      lesson.end_round()
+    }
+
+    expect (messages.size, places.size, firsts.size) == (4, 4, 4)
+  })
+}
