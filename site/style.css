@@ -1,4 +1,5 @@
 @import "stet/look";
+@import "./play.css";
 
 @palette { color: #5b3fc4; gray: warm }
 

@@ -89,6 +89,11 @@ pub fn State.own_turn(self, pupil: Enrolled, turn_id: Str) -> Turn {
   fail calls.not_found("That isn't one of your turns.")
 }
 
+// The pupil's turns in the latest round, each with its id.
+pub fn State.own_current_turns(self, pupil: Enrolled) -> List<(Text, Turn)> {
+  @latest_turns(pupil.class_id).filter(((_, turn)) => turn.involves(pupil.id))
+}
+
 // The turn that the pupil's group is on, with its id, for as long as they have one left to play.
 pub fn State.turn_that_is_up(self, pupil: Enrolled) -> (Text, Turn)? {
   open = @latest_turns(pupil.class_id).filter(((_, turn)) => turn.is_open())

@@ -3,6 +3,7 @@ import calls
 import random
 import server/backend { Tx, User }
 import ../share/messages { Message }
+import ./outcomes { Outcome }
 import ./state { Enrolled, State, Turn }
 
 // `secret` is none until the signer asks to see it.
@@ -22,12 +23,24 @@ pub data Resting { signer: Text, watcher: Text }
 
 pub type Step = waiting | resting(Resting) | signing(Signing) | watching(Watching)
 
-pub data Play { class_name: Text, is_away: Bool, step: Step }
+// `last` is their latest answered turn in this round.
+pub data Play { class_name: Text, is_away: Bool, step: Step, last: Outcome? }
 
 // This is none for someone who isn't in a class.
 export query now(user: User, db: State) -> Play? {
   pupil = try db.find_enrolled(user.id)
-  Play { class_name: db.class_name(pupil), is_away: pupil.is_away, step: step_of(db, pupil) }
+  Play {
+    class_name: db.class_name(pupil),
+    is_away: pupil.is_away,
+    step: step_of(db, pupil),
+    last: last_outcome(db, pupil),
+  }
+}
+
+fn last_outcome(db: State, pupil: Enrolled) -> Outcome? {
+  db.own_current_turns(pupil)
+    .filter_map(((id, turn)) => outcomes.of_turn(db, pupil, id, turn))
+    .last()
 }
 
 fn step_of(db: State, pupil: Enrolled) -> Step {

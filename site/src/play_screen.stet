@@ -1,16 +1,64 @@
-// A pupil's first screen.
+// A pupil's first screen, which moves on by itself as their teacher and their partner act. It uses
+// few words and no sound, and each role has its own color and icon.
+import icons { Icon }
 import ../../src/joining
-import ../../src/playing
+import ../../src/playing { Play, Resting }
 import ./layout { Field, Shell }
+import ./outcome_view { OutcomePictures, verdict }
+import ./turn_views { SignerView, WatcherView }
 
-view Play() at "/play" in Shell {
+// The turn whose outcome the pupil has finished looking at.
+var dismissed_turn_id = ""
+
+view PlayScreen() at "/play" in Shell {
   live now = await Server.playing.now()
 
-  if @now?.class_name is some(class_name) {
-    <h1>"You're in {class_name}"</h1>
+  <div class="play" tabindex="-1">
+    if @now is some(play) { <CurrentStep play={play}/> } else { <JoinAnotherClass/> }
+  </div>
+}
+
+view CurrentStep(play: Play) {
+  if play.last is some(outcome) and outcome.turn_id != @dismissed_turn_id {
+    <header class="banner" class.landed={outcome.has_landed} role="status">
+      <Icon name={if outcome.has_landed { icons.check } else { icons.shuffle }}/>
+      <h1>{verdict(outcome)}</h1>
+    </header>
+    <OutcomePictures outcome={outcome}/>
+    if not outcome.has_landed { <p>"Show each other how you would sign these two."</p> }
+    <button class="primary big" on.click={@dismissed_turn_id = outcome.turn_id}>
+      "Next"
+      <Icon name={icons.arrow_right}/>
+    </button>
   } else {
-    <JoinAnotherClass/>
+    match play.step {
+      :signing(turn) => <SignerView key={turn.turn_id} turn={turn}/>
+      :watching(turn) => <WatcherView key={turn.turn_id} turn={turn}/>
+      :resting(others) => <RestingView others={others}/>
+      :waiting => <WaitingView play={play}/>
+    }
   }
+}
+
+view RestingView(others: Resting) {
+  <div class="idle">
+    <Icon name={icons.users}/>
+    <h1>"You're with {others.signer} and {others.watcher}"</h1>
+    <p>"{others.signer} is signing now. Your turn is next."</p>
+  </div>
+}
+
+view WaitingView(play: Play) {
+  <div class="idle">
+    <Icon name={icons.hourglass}/>
+    <span class="badge">{play.class_name}</span>
+    <h1>"Wait for your teacher"</h1>
+    if play.is_away {
+      <p>"You're marked as away. Tell your teacher that you're here."</p>
+    } else {
+      <p>"Your next partner will show here."</p>
+    }
+  </div>
 }
 
 view JoinAnotherClass() {

@@ -1,0 +1,107 @@
+// These play turns through the page, in a tab for each pupil.
+import test_tabs { BrowserTab, css }
+import server/scenarios { becomes_true, wait }
+import ./main { play }
+import ./playing { drawn, pupil }
+import ./pupils { id_in }
+import ./rounds { new_lesson }
+
+with scenarios, test_tabs
+
+fn heading(tab: BrowserTab) -> Text { tab.texts(css("h1")).join(" ") }
+
+// Has the signer look at their message, and returns its words.
+fn reveal_message(signer: BrowserTab) -> Text {
+  signer.click("Show my message")
+  wait(2s)
+  signer.texts(css(".secret"))[0]
+}
+
+fn send_answer(watcher: BrowserTab, words: Str) {
+  watcher.click(words)
+  watcher.click("Send my answer")
+  wait(2s)
+}
+
+fn other_words(words: Str) -> Text {
+  if words == "cat on box" { "cat in box" } else { "cat on box" }
+}
+
+test "two pupils play a round, see how each turn came out, and swap roles" {
+  play(() => {
+    lesson = new_lesson(["Ann", "Bo"])
+    (ann, bo) = (pupil(lesson, "Ann").open_tab("/"), pupil(lesson, "Bo").open_tab("/"))
+    expect heading(ann) == "Wait for your teacher"
+    lesson.start(["Ann Bo"])
+    wait(2s)
+    expect (heading(ann), heading(bo)) == ("Sign to Bo", "Watch Ann")
+    expect bo.is_visible("Ann is getting ready…") and bo.is_disabled("cat on box")
+
+    first = reveal_message(ann)
+    expect bo.is_disabled("Send my answer") and bo.count(css("[aria-pressed=true]")) == 0
+    send_answer(bo, first)
+    expect (heading(ann), heading(bo)) == ("Your signing landed!", "You understood Ann!")
+    for tab in [ann, bo] { tab.click("Next") }
+    expect (heading(ann), heading(bo)) == ("Watch Bo", "Sign to Ann")
+
+    second = reveal_message(bo)
+    wrong = other_words(second)
+    send_answer(ann, wrong)
+    expect (heading(ann), heading(bo)) == ("A mix-up", "A mix-up")
+    expect ann.texts(css("figure")) == ["Bo signed {second}", "You picked {wrong}"]
+    expect bo.texts(css("figure")) == ["You signed {second}", "Ann picked {wrong}"]
+    ann.click("Next")
+    expect heading(ann) == "Wait for your teacher"
+  })
+}
+
+test "a signer can cover their message, and gets the same one after a reload" {
+  play(() => {
+    lesson = new_lesson(["Ann", "Bo"])
+    lesson.start(["Ann Bo"])
+    ann = pupil(lesson, "Ann").open_tab("/play")
+    words = reveal_message(ann)
+    ann.click("Hide it")
+    expect not ann.screen().contains(words)
+    ann.reload()
+    expect not ann.screen().contains(words) and reveal_message(ann) == words
+  })
+}
+
+test "an answer counts once, whatever the network does" {
+  play(() => {
+    lesson = new_lesson(["Ann", "Bo"])
+    lesson.start(["Ann Bo"])
+    words = reveal_message(pupil(lesson, "Ann").open_tab("/play"))
+    bo = pupil(lesson, "Bo").open_tab("/play")
+    bo.set_network(each(:lost_request(1), :lost_reply(1), :repeat(5s)))
+    send_answer(bo, words)
+    wait(45s)
+    expect heading(bo) == "You understood Ann!" and not bo.screen().contains("already")
+  })
+}
+
+test "a watcher whose answer arrives after the round has ended is told so" {
+  play(() => {
+    lesson = new_lesson(["Ann", "Bo"])
+    lesson.start(["Ann Bo"])
+    _ = drawn(pupil(lesson, "Ann"))
+    bo = pupil(lesson, "Bo").open_tab("/play")
+    bo.set_network(:late_request(5s))
+    send_answer(bo, "cat on box")
+    lesson.end_round()
+    expect becomes_true(20s, () => bo.screen().contains("Your teacher has ended this turn."))
+    wait(10s)
+    expect heading(bo) == "Wait for your teacher"
+  })
+}
+
+test "the third pupil in a ring, and one who is marked away, are told why they're waiting" {
+  play(() => {
+    lesson = new_lesson(["Ann", "Bo", "Cy", "Di"])
+    lesson.room.teacher.send(Server.pupils.set_away(id_in(lesson.room, "Di"), true))
+    lesson.start(["Ann Bo Cy"])
+    expect heading(pupil(lesson, "Cy").open_tab("/play")) == "You're with Ann and Bo"
+    expect pupil(lesson, "Di").open_tab("/play").screen().contains("You're marked as away.")
+  })
+}
