@@ -1,5 +1,6 @@
 import tasks
-import server/scenarios { TestClient, kill, start }
+import server/scenarios { Reply, TestClient, anonymous, kill, start }
+import server/two_worlds
 import ./main { play }
 import ./rounds { Lesson, new_lesson }
 import ./board
@@ -159,4 +160,37 @@ test "every message comes up, and in every place on the watcher's screen" {
 
     expect (messages.size, places.size, firsts.size) == (4, 4, 4)
   })
+}
+
+// The scene is played twice, and Ann draws a different message each time. Then the others make
+// every call that the server has, and the test fails if any reply differs. Only answering may tell.
+test "nothing that the watcher, a classmate or the teacher does tells them the secret" {
+  set_time_limit(5m)
+  two_worlds.run(
+    play,
+    worlds => {
+      lesson = ann_and_bo()
+      ann = pupil(lesson, "Ann")
+      turn_id = signing(ann).turn_id
+      _ = worlds.secretly_either(
+        owner: copy ann,
+        outsiders: [
+          pupil(lesson, "Bo"),
+          pupil(lesson, "Cy"),
+          copy lesson.room.teacher,
+          anonymous(),
+        ],
+        () => draw_after(ann, turn_id, 0),
+        () => draw_after(ann, turn_id, 1),
+      )
+    },
+    except: ["POST /_calls/playing/answer"],
+  )
+}
+
+// Each request uses up some random numbers, which changes the draw. `two_worlds` fails the test if
+// the signer doesn't end up seeing something different.
+fn draw_after(signer: TestClient, turn_id: Str, other_requests: Int) -> Reply {
+  for _ in 0..other_requests { _ = step(signer) }
+  signer.post_call(Server.playing.draw(turn_id))
 }

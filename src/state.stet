@@ -1,6 +1,6 @@
 // What the server saves. access.stet says who may see and do what, and rules.stet has the rules
 // that every change has to follow.
-part access, rules, turns
+part access, rules, secrecy, turns
 
 import calls
 import server/backend { Staff, User }
@@ -9,7 +9,9 @@ import server/private_rows { Private }
 import server/saved_state
 import server/store
 import ../share/messages { SetContent }
+import ./board
 import ./class_code
+import ./playing
 import ./roles { Role }
 
 // A form shows the message that follows each `where`.
