@@ -1,5 +1,6 @@
 @import "stet/look";
 @import "./play.css";
+@import "./results.css";
 
 @palette { color: #5b3fc4; gray: warm }
 

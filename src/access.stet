@@ -42,6 +42,11 @@ pub fn State.newest_turns(self, teaching: Teaching, count: Size) -> List<Turn> {
   @turns.all().under(teaching.class_id).reversed().limit(count).values()
 }
 
+// Oldest first.
+pub fn State.results_of(self, teaching: Teaching, pupil_id: Str) -> List<Played> {
+  @turns_of(teaching.class_id, pupil_id).filter_map(((_, turn)) => turn.played())
+}
+
 pub fn State.sets_of(self, user_id: Str) -> Map<Text, MessageSet> {
   @sets.all_with_key(it => it.teacher, user_id).to_map()
 }
@@ -89,6 +94,15 @@ pub fn State.own_turn(self, pupil: Enrolled, turn_id: Str) -> Turn {
   fail calls.not_found("That isn't one of your turns.")
 }
 
+// Oldest first, each with its id.
+pub fn State.own_turns(self, pupil: Enrolled) -> List<(Text, Turn)> {
+  @turns_of(pupil.class_id, pupil.id)
+}
+
+pub fn State.own_results(self, pupil: Enrolled) -> List<Played> {
+  @own_turns(pupil).filter_map(((_, turn)) => turn.played())
+}
+
 // The pupil's turns in the latest round, each with its id.
 pub fn State.own_current_turns(self, pupil: Enrolled) -> List<(Text, Turn)> {
   @latest_turns(pupil.class_id).filter(((_, turn)) => turn.involves(pupil.id))
@@ -111,6 +125,6 @@ pub fn State.own_secret(self, pupil: Enrolled, turn_id: Str) -> Int? {
 }
 
 // Whoever may see a turn may see the set that it was dealt from.
-pub fn State.content_of(self, turn: Turn) -> SetContent {
-  @sets.get(turn.set_id)?.content else panic("a played set is never removed")
+pub fn State.content_of(self, set_id: Str) -> SetContent {
+  @sets.get(set_id)?.content else panic("a played set is never removed")
 }

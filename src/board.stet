@@ -19,7 +19,7 @@ export query latest(teacher: Staff, db: State, class_id: Text) -> Board? {
 
   Board {
     round: last.round,
-    set_title: db.content_of(last).title,
+    set_title: db.content_of(last.set_id).title,
     is_open: groups.any(group => group.is_open),
     groups,
   }

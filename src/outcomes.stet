@@ -16,7 +16,7 @@ pub data Outcome {
 // This is none for a turn that has no answer.
 pub fn of_turn(db: State, pupil: Enrolled, turn_id: Str, turn: Turn) -> Outcome? {
   :answered(answer) = turn.stage else return none
-  (content, was_signer) = (db.content_of(turn), turn.signer_id == pupil.id)
+  (content, was_signer) = (db.content_of(turn.set_id), turn.signer_id == pupil.id)
   Outcome {
     turn_id,
     was_signer,

@@ -46,7 +46,7 @@ fn last_outcome(db: State, pupil: Enrolled) -> Outcome? {
 fn step_of(db: State, pupil: Enrolled) -> Step {
   (turn_id, turn) = db.turn_that_is_up(pupil) else return :waiting
   (signer, watcher) = (db.name_of(turn.signer_id), db.name_of(turn.watcher_id))
-  content = db.content_of(turn)
+  content = db.content_of(turn.set_id)
   shows_words = content.shows_words
   if turn.signer_id == pupil.id {
     secret = db.own_secret(pupil, turn_id).map(id => content.message(id))
@@ -71,13 +71,13 @@ fn shuffled(messages: [Message], seed: u32) -> List<Message> {
 // watcher can't rule one out. Asking again changes nothing.
 export mutation draw(edit db: State, edit tx: Tx, turn_id: Text) {
   pupil = db.enrolled(tx.user_id)
-  messages = db.content_of(db.own_turn(pupil, turn_id)).messages
+  messages = db.content_of(db.own_turn(pupil, turn_id).set_id).messages
   db.draw(pupil, turn_id, messages[Random.below(messages.size)].id)
 }
 
 export mutation answer(edit db: State, edit tx: Tx, turn_id: Text, message_id: Int) {
   pupil = db.enrolled(tx.user_id)
-  if not db.content_of(db.own_turn(pupil, turn_id)).messages.any(it => it.id == message_id) {
+  if not db.content_of(db.own_turn(pupil, turn_id).set_id).messages.any(it => it.id == message_id) {
     fail calls.invalid("That isn't one of this turn's messages.")
   }
 

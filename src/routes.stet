@@ -9,6 +9,7 @@ import ./joining
 import ./people
 import ./playing
 import ./pupils
+import ./reports
 import ./reset
 import ./rounds
 import ./sets
@@ -30,6 +31,7 @@ pub fn add(edit router: backend.Router) {
   people.add_routes(edit router)
   playing.add_routes(edit router)
   pupils.add_routes(edit router)
+  reports.add_routes(edit router)
   reset.add_routes(edit router)
   rounds.add_routes(edit router)
   sets.add_routes(edit router)

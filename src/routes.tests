@@ -28,7 +28,7 @@ test "each route keeps one teacher's classes apart from another's" {
 // What a pupil may use comes after `except`, so a route that's added later is refused too.
 const not_for_pupils = """
   /_calls/* except /_calls/account/* /_calls/joining/* /_calls/reset/* /_calls/session
-  /_calls/sign_out /_calls/playing/*
+  /_calls/sign_out /_calls/playing/* /_calls/reports/own /_calls/reports/own_latest
   """
 
 fn titled(title: Str) -> SetContent { SetContent { ..cat_set(), title } }

@@ -2,8 +2,12 @@
 // swaps a secret for any other, and asks again. Nothing calls them.
 part of state
 
-pub fn play_keeps_secret(edit db: State, user: User, key: TurnKey, other_message_id: Int) -> ProofOnly<Bool>
-    fails nothing {
+pub fn play_keeps_secret(
+  edit db: State,
+  user: User,
+  key: TurnKey,
+  other_message_id: Int,
+) -> ProofOnly<Bool> fails nothing {
   claim result
 
   secret = db.secrets.get(key) else return proof_only(true)

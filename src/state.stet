@@ -13,6 +13,7 @@ import ./board
 import ./class_code
 import ./playing
 import ./roles { Role }
+import ./scoring { Played }
 
 // A form shows the message that follows each `where`.
 pub type Name = Text

@@ -29,13 +29,22 @@ pub fn Turn.involves(self, pupil_id: Str) -> Bool {
   @signer_id == pupil_id or @watcher_id == pupil_id
 }
 
+pub fn Turn.played(self) -> Played? {
+  :answered(Answer { signed, picked, .. }) = @stage else return none
+  Played { signer_id: @signer_id, watcher_id: @watcher_id, set_id: @set_id, signed, picked }
+}
+
 // The class's id and the turn's own, so a class's turns are together, in the order they were dealt.
 pub type TurnKey = (Text, Text)
 
-pub data TurnIndexes { round: store.Index<(Text, Int)> }
+pub data TurnIndexes { round: store.Index<(Text, Int)>, pupil: store.Index<(Text, Text)> }
 
 pub TurnIndexes is store.Indexes<TurnKey, Turn> {
-  fn add_keys(edit self, key: TurnKey, turn: Turn) { @round.add((key.0, turn.round)) }
+  fn add_keys(edit self, key: TurnKey, turn: Turn) {
+    @round.add((key.0, turn.round))
+    @pupil.add((key.0, turn.signer_id))
+    @pupil.add((key.0, turn.watcher_id))
+  }
 }
 
 // This is 0 before a class's first round. Only the latest round can have open turns.
@@ -46,6 +55,11 @@ fn State.latest_round(self, class_id: Str) -> Int {
 // Each comes with its id.
 fn State.latest_turns(self, class_id: Str) -> List<(Text, Turn)> {
   rows = @turns.all_with_key(it => it.round, (class_id, @latest_round(class_id))).to_list()
+  rows.map(((key, turn)) => (key.1, turn))
+}
+
+fn State.turns_of(self, class_id: Str, pupil_id: Str) -> List<(Text, Turn)> {
+  rows = @turns.all_with_key(it => it.pupil, (class_id, pupil_id)).to_list()
   rows.map(((key, turn)) => (key.1, turn))
 }
 

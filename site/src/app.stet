@@ -8,6 +8,7 @@ import ./lesson_screen
 import ./people_screen
 import ./play_screen
 import ./pupils_screen
+import ./report_screens
 import ./reset_screens
 import ./set_editor
 import ./sets_screen

@@ -41,6 +41,7 @@ pub view Shell(children: view()) in Layout {
       <nav aria-label="Main">
         if @me.role is :pupil {
           <NavLink section="play" icon={icons.hand} label="Play"/>
+          <NavLink section="results" icon={icons.star} label="My results"/>
         } else {
           <NavLink section="classes" icon={icons.users} label="Classes"/>
           <NavLink section="sets" icon={icons.layout_grid} label="Message sets"/>

@@ -1,0 +1,25 @@
+/* Scores and mix-ups. */
+.parts { display: grid; grid-template-columns: repeat(auto-fit, minmax(min(100%, 24rem), 1fr)); gap: 1rem; align-items: start }
+.part { border-top: 5px solid var(--role-fill) }
+.part h3 { margin-top: 0.5rem }
+.part-heading { display: flex; align-items: center; gap: 0.5rem; color: var(--role) }
+.total strong { font-size: 2.2rem }
+
+.meter { display: block; width: 100%; height: 0.7rem; overflow: hidden; border-radius: 1rem; background: var(--muted) }
+.meter > span { display: block; height: 100%; border-radius: inherit; background: var(--role-fill, var(--primary)) }
+.recent { display: inline-flex; gap: 0.2rem }
+.recent svg { width: 1.5em; height: 1.5em; padding: 0.2em; border: 1px solid var(--input); border-radius: 50%; color: var(--muted-foreground); stroke-width: 3 }
+.recent .landed { border-color: transparent; color: #1d1726; background: var(--role-fill) }
+
+.partners { display: flex; flex-wrap: wrap; gap: 0.4rem; margin: 0; padding: 0; list-style: none }
+.partners li { padding: 0.2rem 0.7rem; border-radius: 1rem; background: var(--role-soft) }
+
+.mix-ups { display: grid; grid-template-columns: repeat(auto-fill, minmax(min(100%, 28rem), 1fr)); gap: 1rem 2rem; margin: 0; padding: 0; list-style: none }
+.mix-ups li { display: flex; flex-wrap: wrap; gap: 0.5rem 1rem; align-items: center }
+.mix-ups li > div:last-child { flex: 1 1 9rem }
+.mix-ups p { margin: 0 }
+.taken-for { display: grid; grid-template-columns: 1fr auto 1fr; gap: 0.4rem; flex: 0 1 19rem }
+.taken-for > .muted { display: grid; align-self: center; justify-items: center; font-size: 0.75rem }
+.taken-for .muted svg { width: 1.3rem; height: 1.3rem }
+
+.tiles.latest { grid-template-columns: repeat(auto-fill, minmax(min(100%, 21rem), 1fr)) }

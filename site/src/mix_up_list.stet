@@ -1,0 +1,52 @@
+// Messages that were taken for others, for a whole class or for one pupil.
+import icons { Icon }
+import ../../src/mix_ups { MixUp, Who }
+import ../../src/scoring { Part }
+import ./message_card { MessageCard }
+
+const first_few = 4
+
+// `part` is the pupil's, or none for a class.
+pub view MixUpList(mix_ups: [MixUp], part: Part? = none) {
+  var shows_all = false
+
+  <ol class="mix-ups">
+    for i, mix_up in mix_ups if @shows_all or i < first_few key i {
+      <li>
+        <div class="taken-for">
+          <MessageCard message={mix_up.signed}/>
+          <span class="muted"><Icon name={icons.arrow_right}/>"taken for"</span>
+          <MessageCard message={mix_up.picked}/>
+        </div>
+        <div>
+          <strong>{spread(mix_up.pairs, part)}</strong>
+          <p>{mix_up.times.with_noun("time", "times")}</p>
+          <p class="muted">{mix_up.who.map(who => name(who, part)).join(", ")}</p>
+        </div>
+      </li>
+    }
+  </ol>
+  if not @shows_all and mix_ups.size > first_few {
+    <button class="ghost" on.click={@shows_all = true}>
+      "Show {mix_ups.size - first_few} more"
+    </button>
+  }
+}
+
+fn spread(pairs: Int, part: Part?) -> Text {
+  if part is none {
+    return pairs.with_noun("pair of partners", "different pairs of partners")
+  }
+
+  "With {pairs.with_noun("partner", "different partners")}"
+}
+
+fn name(who: Who, part: Part?) -> Text {
+  names = match part {
+    some(:signer) => who.watcher
+    some(:watcher) => who.signer
+    none => "{who.signer} to {who.watcher}"
+  }
+
+  if who.times > 1 { "{names} ({who.times})" } else { names }
+}

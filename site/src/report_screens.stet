@@ -1,0 +1,95 @@
+// One pupil's results, as they see them and as their teacher does.
+import icons { Icon }
+import widgets/relative_time
+import ../../src/reports { PartReport, Report }
+import ../../src/scoring { Part, Score }
+import ./class_frame { ClassFrame }
+import ./layout { Shell }
+import ./mix_up_list { MixUpList }
+import ./outcome_view { OutcomePictures, verdict }
+import ./score_views { Meter, PartHeading, part_class, RecentTurns }
+
+view OwnResults() at "/results" in Shell {
+  live report = await Server.reports.own()
+  live latest = await Server.reports.own_latest()
+
+  <title>"My results"</title>
+  <h1>"My results"</h1>
+  <BothParts report={@report} is_own={true}/>
+  if not @latest.is_empty() {
+    <h2>"My latest turns"</h2>
+    <ul class="tiles latest">
+      for outcome in @latest {
+        <li class="card tile">
+          <hgroup>
+            <h3>{verdict(outcome)}</h3>
+            <p><relative_time.RelativeTime at={outcome.at} is_past={true}/></p>
+          </hgroup>
+          <OutcomePictures outcome={outcome}/>
+        </li>
+      }
+    </ul>
+  }
+}
+
+view PupilResults(
+  class_id: Text,
+  pupil_id: Text,
+) at "/classes/{class_id}/results/{pupil_id}" in ClassFrame {
+  live report = await Server.reports.of_pupil(pupil_id)
+
+  <title>{@report.name}</title>
+  <header class="row">
+    <h2>{@report.name}</h2>
+    <a class="button ghost end" href="/classes/{class_id}/results">
+      <Icon name={icons.arrow_left}/>"Whole class"
+    </a>
+  </header>
+  <BothParts report={@report} is_own={false}/>
+}
+
+view BothParts(report: Report, is_own: Bool) {
+  <div class="parts">
+    <PartCard part={:signer} report={report.signing} is_own={is_own}/>
+    <PartCard part={:watcher} report={report.watching} is_own={is_own}/>
+  </div>
+}
+
+view PartCard(part: Part, report: PartReport, is_own: Bool) {
+  live score = report.score
+
+  <div class="card stack part {part_class(part)}">
+    <PartHeading part={part}/>
+    if @score.played == 0 {
+      <p class="empty">"No turns yet."</p>
+    } else {
+      <p class="total">
+        <strong>"{@score.landed} of {@score.played}"</strong>
+        if part is :signer { " landed" } else { " understood" }
+      </p>
+      <Meter landed={@score.landed} played={@score.played}/>
+      <div class="row"><span class="muted">"Latest"</span> <RecentTurns score={@score}/></div>
+      if @score.is_flagged { <FlagNotice score={@score} is_own={is_own}/> }
+      <h3>"With each partner"</h3>
+      <ul class="partners">
+        for i, partner in report.partners key i {
+          <li><span class="name">{partner.name}</span> " {partner.landed} of {partner.played}"</li>
+        }
+      </ul>
+      if not report.mix_ups.is_empty() {
+        <h3>"Mix-ups"</h3>
+        <MixUpList mix_ups={report.mix_ups} part={part}/>
+      }
+    }
+  </div>
+}
+
+view FlagNotice(score: Score, is_own: Bool) {
+  <p class="alert warning">
+    <Icon name={icons.flag}/>
+    <span>
+      "Mix-ups with {score.missed_with} different partners lately."
+      if is_own { " Ask your teacher to practice with you." }
+    </span>
+  </p>
+}

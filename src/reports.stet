@@ -1,0 +1,63 @@
+// One pupil's results, which they and their teacher can see.
+import server/backend { Staff, User }
+import ./mix_ups { MixUp }
+import ./outcomes { Outcome }
+import ./scoring { Part, Played, Score }
+import ./state { State }
+
+pub data WithPartner { name: Text, played: Int, landed: Int }
+pub data PartReport { score: Score, partners: List<WithPartner>, mix_ups: List<MixUp> }
+pub data Report { name: Text, signing: PartReport, watching: PartReport }
+
+export query own(user: User, db: State) -> Report {
+  pupil = db.enrolled(user.id)
+  report(db, pupil.id, db.own_results(pupil))
+}
+
+// Newest first.
+export query own_latest(user: User, db: State) -> List<Outcome> {
+  pupil = db.enrolled(user.id)
+  var latest = List<Outcome>()
+  for (id, turn) in reverse db.own_turns(pupil) {
+    if outcomes.of_turn(db, pupil, id, turn) is some(outcome) { latest.push(outcome) }
+    if latest.size == 6 { break }
+  }
+
+  latest
+}
+
+export query of_pupil(teacher: Staff, db: State, pupil_id: Text) -> Report {
+  teaching = db.teaching(teacher.id, db.own_pupil(teacher.id, pupil_id).class_id)
+  report(db, pupil_id, db.results_of(teaching, pupil_id))
+}
+
+fn report(db: State, pupil_id: Str, turns: [Played]) -> Report {
+  Report {
+    name: db.name_of(pupil_id),
+    signing: part_report(db, :signer, pupil_id, turns),
+    watching: part_report(db, :watcher, pupil_id, turns),
+  }
+}
+
+fn part_report(db: State, part: Part, pupil_id: Str, turns: [Played]) -> PartReport {
+  in_part = scoring.turns_as(part, pupil_id, turns)
+  PartReport {
+    score: scoring.score(part, pupil_id, turns),
+    partners: by_partner(db, part, in_part),
+    mix_ups: mix_ups.among(db, in_part),
+  }
+}
+
+// The partners with the most misses come first.
+fn by_partner(db: State, part: Part, turns: [Played]) -> List<WithPartner> {
+  var partners = Map<Text, WithPartner>()
+  for turn in turns {
+    id = turn.partner_of(part)
+    edit partner =
+      partners.get_or_insert(id, WithPartner { name: db.name_of(id), played: 0, landed: 0 })
+    partner.played += 1
+    if turn.has_landed() { partner.landed += 1 }
+  }
+
+  partners.values().sorted_by(it => (it.landed - it.played, it.name[..]))
+}

@@ -1,0 +1,108 @@
+import test_tabs { BrowserTab, css }
+import server/scenarios
+import ./joining { new_room }
+import ./main { play }
+import ./playing { drawn, pupil }
+import ./pupils { id_in }
+import ./rounds { Lesson, new_lesson }
+
+with scenarios
+
+// Plays one turn in a round of its own, in which these two of the cat set's messages are signed and
+// picked. A draw is random, so the teacher restarts the round until it's the one that's wanted.
+pub fn stage_turn(lesson: Lesson, signer: Str, watcher: Str, signed: Int, picked: Int) {
+  loop {
+    lesson.start(["{signer} {watcher}"])
+    (turn_id, message_id) = drawn(pupil(lesson, signer))
+    if message_id == signed {
+      pupil(lesson, watcher).send(Server.playing.answer(turn_id, picked))
+    }
+
+    lesson.end_round()
+    if message_id == signed { return }
+  }
+}
+
+// The messages are 1 "on", 2 "in", 3 "under" and 4 "behind".
+// - Ann's "on" is taken for "in" by two partners, so her signing is flagged.
+// - Bo misses three times as watcher, but always with Ann, so his watching isn't.
+// - Cy misses once as watcher, and Di never plays.
+pub fn played_lesson() -> Lesson {
+  lesson = new_lesson(["Ann", "Bo", "Cy", "Di"])
+  stage_turn(lesson, "Ann", "Bo", 3, 4)
+  stage_turn(lesson, "Ann", "Bo", 1, 2)
+  stage_turn(lesson, "Ann", "Bo", 1, 2)
+  stage_turn(lesson, "Ann", "Cy", 1, 2)
+  stage_turn(lesson, "Ann", "Cy", 1, 1)
+  stage_turn(lesson, "Bo", "Ann", 1, 2)
+  stage_turn(lesson, "Cy", "Ann", 2, 2)
+  stage_turn(lesson, "Cy", "Ann", 4, 4)
+  stage_turn(lesson, "Cy", "Bo", 3, 3)
+  lesson
+}
+
+fn expect_anns_report(tab: BrowserTab) {
+  expect tab.texts(css(".total")) == ["1 of 5 landed", "2 of 3 understood"]
+  expect tab.attribute(css(".part.signing .meter > span"), "style")?.contains("20%") == true
+  expect tab.attribute(css(".part.watching .recent"), "aria-label")
+    == "Latest turns: mixed up, landed, landed"
+  expect tab.texts(css(".signing .partners li")) == ["Bo 0 of 3", "Cy 1 of 2"]
+  expect tab.texts(css(".watching .partners li")) == ["Bo 0 of 1", "Cy 2 of 2"]
+  expect tab.texts(css(".signing .mix-ups li")) == [
+    "cat on box taken for cat in box With 2 different partners 3 times Bo (2), Cy",
+    "cat under box taken for cat behind box With 1 partner 1 time Bo",
+  ]
+  expect tab.texts(css(".watching .mix-ups li"))
+    == ["cat on box taken for cat in box With 1 partner 1 time Bo"]
+  expect tab.has_text(css(".signing .alert"), "Mix-ups with 2 different partners lately.")
+  expect tab.count(css(".watching .alert")) == 0
+}
+
+test "a pupil sees their signing and their watching apart, and their teacher sees the same"
+    with test_tabs {
+  play(() => {
+    lesson = played_lesson()
+    tab = pupil(lesson, "Ann").open_tab("/")
+    tab.click("My results")
+    expect_anns_report(tab)
+    expect tab.texts(css(".latest h3")) == [
+      "You understood Cy!",
+      "You understood Cy!",
+      "A mix-up",
+      "Your signing landed!",
+      "A mix-up",
+      "A mix-up",
+    ]
+
+    address = "/classes/{lesson.room.id}/results/{id_in(lesson.room, "Ann")}"
+    expect_anns_report(lesson.room.teacher.open_tab(address))
+
+    bo = pupil(lesson, "Bo").open_tab("/results")
+    expect bo.texts(css(".total")) == ["0 of 1 landed", "1 of 4 understood"]
+    expect bo.count(css(".alert")) == 0
+    expect pupil(lesson, "Di").open_tab("/results").texts(css(".part"))
+      == ["Signing No turns yet.", "Watching No turns yet."]
+  })
+}
+
+test "a pupil's results are refused to a classmate and to another teacher" {
+  play(() => {
+    lesson = new_lesson(["Ann", "Bo"])
+    asking = Server.reports.of_pupil(id_in(lesson.room, "Ann"))
+    expect pupil(lesson, "Bo").send(asking) fails e and e.kind is :forbidden
+    expect new_room("tom").teacher.send(asking) fails e and e.kind is :not_found
+  })
+}
+
+test "results stay with the class that they were played in" {
+  play(() => {
+    (lesson, other) = (new_lesson(["Ann", "Bo"]), new_room("tom"))
+    stage_turn(lesson, "Ann", "Bo", 1, 2)
+    (ann, ann_id) = (pupil(lesson, "Ann"), id_in(lesson.room, "Ann"))
+    lesson.room.teacher.send(Server.pupils.remove(ann_id))
+    ann.send(Server.joining.join(other.code))
+    expect other.teacher.send(Server.reports.of_pupil(ann_id)).signing.score.played == 0
+    expect ann.send(Server.reports.own()).signing.score.played == 0
+    expect pupil(lesson, "Bo").send(Server.reports.own()).watching.score.played == 1
+  })
+}
