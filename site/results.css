@@ -23,3 +23,17 @@
 .taken-for .muted svg { width: 1.3rem; height: 1.3rem }
 
 .tiles.latest { grid-template-columns: repeat(auto-fill, minmax(min(100%, 21rem), 1fr)) }
+
+.flagged { height: 100% }
+.flagged ul { display: grid; gap: 0.3rem; margin: 0; padding: 0; list-style: none }
+.flagged ul:empty { display: none }
+.flagged a { font-weight: 600 }
+
+.scores td { text-align: start }
+.scores th:not(:first-child) { width: 41% }
+.scores th, .scores th button { justify-content: start; text-align: start }
+.score { display: flex; flex-wrap: wrap; align-items: center; gap: 0.3rem 0.7rem }
+.score .meter { width: 6rem }
+.score .number { min-width: 4.2rem }
+.score .recent { font-size: 0.8rem }
+.message-scores { grid-template-columns: repeat(auto-fill, minmax(min(45%, 14rem), 1fr)) }

@@ -47,6 +47,22 @@ pub fn State.results_of(self, teaching: Teaching, pupil_id: Str) -> List<Played>
   @turns_of(teaching.class_id, pupil_id).filter_map(((_, turn)) => turn.played())
 }
 
+pub fn State.results_with_set(self, teaching: Teaching, set_id: Str) -> List<Played> {
+  answered = @turns.all_with_key(it => it.answered_set, (teaching.class_id[..], set_id))
+  answered.values().filter_map(turn => turn.played())
+}
+
+// The set that the class played last comes first.
+pub fn State.played_set_ids(self, teaching: Teaching) -> List<Text> {
+  var played = List<(TurnKey, Text)>()
+  for set_id in @sets_of(teaching.class.teacher_id).keys() {
+    answered = @turns.all_with_key(it => it.answered_set, (teaching.class_id[..], set_id[..]))
+    if answered.reversed().limit(1).keys().first() is some(latest) { played.push((latest, set_id)) }
+  }
+
+  played.sorted().reversed().map(((_, set_id)) => set_id)
+}
+
 pub fn State.sets_of(self, user_id: Str) -> Map<Text, MessageSet> {
   @sets.all_with_key(it => it.teacher, user_id).to_map()
 }

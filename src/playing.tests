@@ -1,9 +1,11 @@
+import calls { Edit, Seen }
 import tasks
 import server/scenarios { Reply, TestClient, anonymous, kill, start }
 import server/two_worlds
 import ./main { play }
 import ./rounds { Lesson, new_lesson }
 import ./board
+import ./sets
 
 with scenarios
 
@@ -183,6 +185,12 @@ test "nothing that the watcher, a classmate or the teacher does tells them the s
         () => draw_after(ann, turn_id, 0),
         () => draw_after(ann, turn_id, 1),
       )
+
+      // `two_worlds` can't make these two calls up.
+      tess = lesson.room.teacher
+      set = tess.send(Server.sets.one(lesson.set_id))
+      _ = tess.post_call(Server.sets.update(set.id, Edit.of(set.content, set.content)))
+      _ = tess.post_call(Server.sets.delete(Seen.of(set)))
     },
     except: ["POST /_calls/playing/answer"],
   )

@@ -37,13 +37,19 @@ pub fn Turn.played(self) -> Played? {
 // The class's id and the turn's own, so a class's turns are together, in the order they were dealt.
 pub type TurnKey = (Text, Text)
 
-pub data TurnIndexes { round: store.Index<(Text, Int)>, pupil: store.Index<(Text, Text)> }
+// Each index key begins with the class's id.
+pub data TurnIndexes {
+  round: store.Index<(Text, Int)>,
+  pupil: store.Index<(Text, Text)>,
+  answered_set: store.Index<(Text, Text)>,
+}
 
 pub TurnIndexes is store.Indexes<TurnKey, Turn> {
   fn add_keys(edit self, key: TurnKey, turn: Turn) {
     @round.add((key.0, turn.round))
     @pupil.add((key.0, turn.signer_id))
     @pupil.add((key.0, turn.watcher_id))
+    if turn.stage is :answered(_) { @answered_set.add((key.0, turn.set_id)) }
   }
 }
 

@@ -3,8 +3,10 @@ import calls { CallError }
 import router
 import ./layout { Layout, Shell }
 import ./account_screen
+import ./class_results_screen
 import ./classes_screen
 import ./lesson_screen
+import ./mix_ups_screen
 import ./people_screen
 import ./play_screen
 import ./pupils_screen

@@ -7,6 +7,8 @@ import ./layout { Shell }
 // A tab's name is the last part of its address.
 table ClassTab | label: Str {
   lesson       | "Lesson"
+  results      | "Results"
+  messages     | "Mix-ups"
   pupils       | "Pupils"
 }
 

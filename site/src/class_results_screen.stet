@@ -1,0 +1,105 @@
+// Every pupil's signing and watching, side by side, with those who are flagged on top.
+import fields
+import icons { Icon }
+import extra/data_table
+import ../../src/class_results { PupilScores }
+import ../../src/scoring { Part, Score }
+import ./class_frame { ClassFrame }
+import ./score_views { Meter, part_class, percent, RecentTurns }
+
+view ClassResults(class_id: Text) at "/classes/{class_id}/results" in ClassFrame {
+  live scores = await Server.class_results.by_pupil(class_id)
+
+  <div class="parts">
+    <Flagged class_id={class_id} part={:signer} scores={@scores}/>
+    <Flagged class_id={class_id} part={:watcher} scores={@scores}/>
+  </div>
+  <div class="stack">
+    <ScoreTable class_id={class_id} scores={@scores}/>
+    <p class="muted">
+      "A miss can be either partner's. So a pupil is flagged only if their latest six turns in that role have misses with at least two different partners."
+    </p>
+  </div>
+}
+
+fn score_as(part: Part, pupil: PupilScores) -> Score {
+  if part is :signer { pupil.signing } else { pupil.watching }
+}
+
+view Flagged(class_id: Str, part: Part, scores: [PupilScores]) {
+  live flagged = scores.filter(pupil => score_as(part, pupil).is_flagged)
+
+  <div class="card stack part flagged {part_class(part)}">
+    <h2 class="part-heading">
+      <Icon name={if part is :signer { icons.hand } else { icons.eye }}/>
+      if part is :signer { "Signing to look at" } else { "Watching to look at" }
+    </h2>
+    if @flagged.is_empty() { <p class="muted">"Nobody is flagged."</p> }
+    <ul>
+      for pupil in @flagged {
+        partners = score_as(part, pupil).missed_with
+        <li>
+          <a href="/classes/{class_id}/results/{pupil.id}">{pupil.name}</a>
+          if part is :signer { " was misread by" } else { " misread" }
+          " {partners} different partners"
+        </li>
+      }
+    </ul>
+  </div>
+}
+
+// What the table sorts by. The two scores are percentages.
+data Row { id: Text, name: Text, signing: Int?, watching: Int? }
+
+Row is fields.Fields
+
+view ScoreTable(class_id: Str, scores: [PupilScores]) {
+  live rows = scores.map(pupil => {
+    PupilScores { id, name, signing, watching } = pupil
+    Row {
+      id,
+      name,
+      signing: percent(signing.landed, signing.played),
+      watching: percent(watching.landed, watching.played),
+    }
+  })
+
+  live columns = [
+    data_table.column("name", "Pupil"),
+    data_table.column("signing", "Signing that landed"),
+    data_table.column("watching", "Signing they understood"),
+  ]
+  live table =
+    data_table.table(@rows, row => row.id, @columns, default_sort: "name", is_paged: false)
+
+  <data_table.Table
+    table={@table}
+    label="Results by pupil"
+    empty="No pupils have joined yet."
+    class="scores"
+  >
+    view cell(row, field) {
+      pupil = scores.first_where(it => it.id == row.id) else return
+      match field {
+        "signing" => <ScoreCell part={:signer} score={pupil.signing}/>
+        "watching" => <ScoreCell part={:watcher} score={pupil.watching}/>
+        else => <a class="row-link" href="/classes/{class_id}/results/{row.id}">{row.name}</a>
+      }
+    }
+  </data_table.Table>
+}
+
+view ScoreCell(part: Part, score: Score) {
+  <div class="score {part_class(part)}">
+    if score.played == 0 {
+      <span class="muted">"No turns yet"</span>
+    } else {
+      <Meter landed={score.landed} played={score.played}/>
+      <span class="number">"{score.landed} of {score.played}"</span>
+      <RecentTurns score={score}/>
+      if score.is_flagged {
+        <span class="badge warning"><Icon name={icons.flag}/>"Flagged"</span>
+      }
+    }
+  </div>
+}

@@ -1,0 +1,56 @@
+// A whole class's results, for its teacher.
+import server/backend { Staff }
+import ../share/messages { Message }
+import ./mix_ups { MixUp }
+import ./pupils
+import ./scoring { Played, Score }
+import ./state { State }
+
+pub data PupilScores { key id: Text, name: Text, signing: Score, watching: Score }
+
+export query by_pupil(teacher: Staff, db: State, class_id: Text) -> List<PupilScores> {
+  teaching = db.teaching(teacher.id, class_id)
+  pupils.roster(db, teaching).map(pupil => {
+    turns = db.results_of(teaching, pupil.id)
+    PupilScores {
+      id: pupil.id,
+      name: pupil.name,
+      signing: scoring.score(:signer, pupil.id, turns),
+      watching: scoring.score(:watcher, pupil.id, turns),
+    }
+  })
+}
+
+pub data PlayedSet { key id: Text, title: Text }
+pub data MessageScore { message: Message, played: Int, landed: Int }
+
+// `choices` has every set that the class has played, beginning with the latest.
+pub data SetResults {
+  set_id: Text,
+  choices: List<PlayedSet>,
+  messages: List<MessageScore>,
+  mix_ups: List<MixUp>,
+}
+
+// Gives the latest set unless `set_id` names another that the class has played, and none if it
+// hasn't played any.
+export query by_message(teacher: Staff, db: State, class_id: Text, set_id: Text) -> SetResults? {
+  teaching = db.teaching(teacher.id, class_id)
+  ids = db.played_set_ids(teaching)
+  chosen = if ids.has(set_id) { set_id } else { try ids.first() }
+  turns = db.results_with_set(teaching, chosen)
+  SetResults {
+    set_id: chosen,
+    choices: ids.map(id => PlayedSet { id, title: db.content_of(id).title }),
+    messages: db.content_of(chosen).messages.map(message => message_score(message, turns)),
+    mix_ups: mix_ups.among(db, turns),
+  }
+}
+
+fn message_score(message: Message, turns: [Played]) -> MessageScore {
+  MessageScore {
+    message,
+    played: turns.count(turn => turn.signed == message.id),
+    landed: turns.count(turn => turn.signed == message.id and turn.has_landed()),
+  }
+}

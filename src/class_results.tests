@@ -1,0 +1,72 @@
+import test_tabs { css }
+import server/scenarios
+import ./main { play }
+import ./reports { played_lesson, stage_turn }
+import ./rounds { Lesson, new_lesson }
+import ./sets { cat_set }
+
+with scenarios, test_tabs
+
+test "the teacher sees each pupil's signing and watching, and who is flagged for which" {
+  play(() => {
+    lesson = played_lesson()
+    tab = lesson.room.teacher.open_tab("/classes/{lesson.room.id}/lesson")
+    tab.click("Results")
+    expect tab.texts(css(".score.signing"))
+      == ["1 of 5 Flagged", "0 of 1", "3 of 3", "No turns yet"]
+    expect tab.texts(css(".score.watching")) == ["2 of 3", "1 of 4", "1 of 2", "No turns yet"]
+    expect tab.texts(css(".flagged")) == [
+      "Signing to look at Ann was misread by 2 different partners",
+      "Watching to look at Nobody is flagged.",
+    ]
+
+    tab.click("Signing they understood")
+    expect tab.texts(css(".row-link")) == ["Bo", "Cy", "Ann", "Di"]
+
+    stage_turn(lesson, "Di", "Bo", 2, 1)
+    tab.reload()
+    expect tab.texts(css(".flagged.watching li")) == ["Bo misread 2 different partners"]
+    tab.click(css(".flagged.watching a"))
+    expect tab.texts(css(".total")) == ["0 of 1 landed", "1 of 5 understood"]
+  })
+}
+
+test "the teacher sees which messages get confused, and by how many different pairs" {
+  play(() => {
+    lesson = played_lesson()
+    stage_turn(lesson, "Di", "Bo", 2, 1)
+    tab = lesson.room.teacher.open_tab("/classes/{lesson.room.id}/messages")
+    expect tab.texts(css(".message-scores li")) == [
+      "cat on box Landed 1 of 5",
+      "cat in box Landed 1 of 2",
+      "cat under box Landed 1 of 2",
+      "cat behind box Landed 1 of 1",
+    ]
+
+    // Ann to Bo and Bo to Ann are one pair.
+    expect tab.texts(css(".mix-ups li")) == [
+      "cat on box taken for cat in box 2 different pairs of partners 4 times Ann to Bo (2), Ann to Cy, Bo to Ann",
+      "cat under box taken for cat behind box 1 pair of partners 1 time Ann to Bo",
+      "cat in box taken for cat on box 1 pair of partners 1 time Di to Bo",
+    ]
+  })
+}
+
+test "each set's mix-ups are kept apart, and the latest set is shown first" {
+  play(() => {
+    lesson = new_lesson(["Ann", "Bo"])
+    tab = lesson.room.teacher.open_tab("/classes/{lesson.room.id}/messages")
+    expect tab.has_text(css(".empty"), "Once a turn has been played")
+
+    kittens = messages.SetContent { ..cat_set(), title: "Kittens" }
+    second = Lesson { ..lesson, set_id: lesson.room.teacher.send(Server.sets.add(kittens)) }
+    stage_turn(lesson, "Ann", "Bo", 1, 2)
+    stage_turn(second, "Ann", "Bo", 1, 1)
+    tab.reload()
+    expect tab.texts(css("option")) == ["Kittens", "Cats"]
+    expect tab.is_visible("Every message has landed so far.")
+    tab.type("Message set", "Cats")
+    expect tab.count(css(".mix-ups li")) == 1
+    expect tab.texts(css(".message-scores p"))[..2] == ["Landed 0 of 1", "Hasn't come up yet"]
+  })
+}
