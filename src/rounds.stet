@@ -57,7 +57,12 @@ export mutation start(
   check_who_plays(db, teaching, groups)
   check_partners_change(groups, history_of(db, teaching))
 
-  db.sets.put(set_id, MessageSet { ..db.own_set(tx.user_id, set_id), is_played: true })
+  set = db.own_set(tx.user_id, set_id)
+  if set.is_archived {
+    fail calls.invalid("That set has been archived. Choose another.")
+  }
+
+  db.sets.put(set_id, MessageSet { ..set, is_played: true })
   for group, members in groups {
     for link in links(members) {
       Link { signer_id, watcher_id } = link

@@ -1,5 +1,6 @@
 import calls { Edit, ExportCall, Seen }
 import tasks
+import test_tabs { css }
 import server/scenarios { TestClient }
 import ./joining { Room, new_room }
 import ./main { play }
@@ -91,5 +92,29 @@ test "a set can't be changed or deleted once it has been played" {
       and e.message.contains("has been played")
     seen = Seen.of(tess.send(Server.sets.one(lesson.set_id)))
     expect tess.send(Server.sets.delete(seen)) fails e and e.message.contains("has been played")
+  })
+}
+
+test "a set that has been played is changed as a copy, and can be archived" with test_tabs {
+  play(() => {
+    lesson = new_lesson(["Ann", "Bo"])
+    lesson.start(["Ann Bo"])
+    lesson.end_round()
+    tab = lesson.room.teacher.open_tab("/sets/{lesson.set_id}")
+    expect not tab.is_visible("Save set") and not tab.is_visible("Delete")
+    tab.click("Archive")
+    expect lesson.start(["Ann Bo"]) fails e and e.message.contains("has been archived")
+
+    tab.click("Make a copy")
+    tab.type("Message 1", "cat near box")
+    tab.click("Save set")
+    expect tab.texts(css(".tile h2")) == ["Cats (copy)"]
+    tab.visit("/classes/{lesson.room.id}/lesson")
+    expect tab.texts(css("option")) == ["Cats (copy)"]
+
+    tab.visit("/sets/{lesson.set_id}")
+    expect tab.is_visible("cat on box")
+    tab.click("Bring back")
+    lesson.start(["Ann Bo"])
   })
 }

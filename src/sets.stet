@@ -2,13 +2,15 @@
 import calls { Edit, Seen }
 import unicode
 import server/backend { Staff, Tx }
-import ../share/messages { SetContent }
+import ../share/messages { SetContent, Title }
 import ./ready_made
 import ./state { MessageSet, State }
 
-pub data ListedSet { key id: Text, content: SetContent }
+pub data ListedSet { key id: Text, content: SetContent, is_played: Bool, is_archived: Bool }
 
-fn listed(id: Str, set: MessageSet) -> ListedSet { ListedSet { id, content: set.content } }
+fn listed(id: Str, set: MessageSet) -> ListedSet {
+  ListedSet { id, content: set.content, is_played: set.is_played, is_archived: set.is_archived }
+}
 
 export query list(teacher: Staff, db: State) -> List<ListedSet> {
   db.sets_of(teacher.id).map((id, set) => listed(id, set))
@@ -28,6 +30,12 @@ export mutation add_ready_made(_: Staff, edit db: State, edit tx: Tx) {
   for content in ready_made.sets() {
     if not titles.has(content.title) { _ = insert(edit db, edit tx, content) }
   }
+}
+
+export mutation duplicate(_: Staff, edit db: State, edit tx: Tx, id: Text) -> Text {
+  content = db.own_set(tx.user_id, id).content
+  title = Title.of("{content.title} (copy)") else content.title
+  insert(edit db, edit tx, SetContent { ..content, title })
 }
 
 fn insert(edit db: State, edit tx: Tx, content: SetContent) -> Text {
@@ -55,6 +63,10 @@ export mutation delete(_: Staff, edit db: State, edit tx: Tx, seen: Seen<ListedS
   id = seen.value.id
   seen.check_unchanged(listed(id, unplayed_set(db, tx.user_id, id)))
   db.sets.remove(id)
+}
+
+export mutation set_archived(_: Staff, edit db: State, edit tx: Tx, id: Text, is_archived: Bool) {
+  db.sets.put(id, MessageSet { ..db.own_set(tx.user_id, id), is_archived })
 }
 
 fn unplayed_set(db: State, teacher_id: Str, id: Str) -> MessageSet {

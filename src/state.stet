@@ -40,7 +40,13 @@ pub PupilIndexes is store.Indexes<Text, Pupil> {
   fn add_keys(edit self, _id: Text, pupil: Pupil) { @class.add(pupil.class_id) }
 }
 
-pub data MessageSet { teacher_id: Text, content: SetContent, is_played: Bool = false }
+// A set that has been played can't be deleted, but once it's archived it isn't offered for a round.
+pub data MessageSet {
+  teacher_id: Text,
+  content: SetContent,
+  is_played: Bool = false,
+  is_archived: Bool = false,
+}
 
 pub data SetIndexes { teacher: store.Index<Text> }
 

@@ -9,7 +9,8 @@ import ./round_planner { RoundPlanner }
 view Lesson(class_id: Text) at "/classes/{class_id}/lesson" in ClassFrame {
   live latest = await Server.board.latest(class_id)
   live plan = await Server.rounds.plan(class_id)
-  live choices = await Server.sets.list()
+  live all_sets = await Server.sets.list()
+  live choices = @all_sets.filter(set => not set.is_archived)
 
   if @latest?.is_open != true {
     if @plan.pupils.size < 2 {

@@ -7,7 +7,7 @@ import widgets/dialog
 import ../../share/messages { max_messages, Message, SetContent }
 import ../../src/sets { ListedSet }
 import ./layout { Field, Shell }
-import ./message_card { PictureView }
+import ./message_card { MessageCard, PictureView }
 import ./picture_editor { PictureEditor }
 
 view NewSet() at "/new-set" in Shell {
@@ -36,9 +36,35 @@ view SetScreen(id: Text) at "/sets/{id}" in Shell {
   <title>{@set.content.title}</title>
   <header>
     <h1>{@set.content.title}</h1>
-    <DeleteButton set={@set}/>
+    if @set.is_played or @set.is_archived {
+      <button class="ghost" on.click={await Server.sets.set_archived(id, not @set.is_archived)}>
+        <Icon name={icons.archive}/>
+        if @set.is_archived { "Bring back" } else { "Archive" }
+      </button>
+    }
+    if not @set.is_played { <DeleteButton set={@set}/> }
+    <button
+      class.primary={@set.is_played}
+      on.click={
+        copy_id = await Server.sets.duplicate(id)
+        router.push("/sets/{copy_id}")
+      }
+    >
+      <Icon name={icons.copy_icon}/>
+      "Make a copy"
+    </button>
   </header>
-  <SetEditor set={@set}/>
+  if @set.is_played { <PlayedSet content={@set.content}/> } else { <SetEditor set={@set}/> }
+}
+
+view PlayedSet(content: SetContent) {
+  <p class="alert">
+    <Icon name={icons.lock}/>
+    <span>"This set has been played, so results depend on it. To change it, make a copy."</span>
+  </p>
+  <ol class="message-grid">
+    for message in content.messages { <li class="card"><MessageCard message={message}/></li> }
+  </ol>
 }
 
 view DeleteButton(set: ListedSet) {

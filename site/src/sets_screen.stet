@@ -24,8 +24,16 @@ view SetList() at "/sets" in Shell {
     </p>
   }
   <ul class="tiles">
-    for set in @listed { <SetTile set={set}/> }
+    for set in @listed if not set.is_archived { <SetTile set={set}/> }
   </ul>
+  if @listed.any(set => set.is_archived) {
+    <details>
+      <summary>"Archived sets"</summary>
+      <ul class="tiles">
+        for set in @listed if set.is_archived { <SetTile set={set}/> }
+      </ul>
+    </details>
+  }
 }
 
 view SetTile(set: ListedSet) {
@@ -33,7 +41,9 @@ view SetTile(set: ListedSet) {
     <a class="card tile" href="/sets/{set.id}" aria-label={set.content.title}>
       <SetPreview content={set.content}/>
       <h2>{set.content.title}</h2>
-      <p class="muted">"{set.content.messages.size} messages"</p>
+      <p class="muted">
+        "{set.content.messages.size} messages" if set.is_played { ", played" }
+      </p>
     </a>
   </li>
 }
