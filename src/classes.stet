@@ -1,5 +1,5 @@
 // A teacher's classes.
-import calls { Edit }
+import calls { Edit, Seen }
 import server/backend { Staff, Tx }
 import ./class_code
 import ./state { Class, Name, State }
@@ -46,4 +46,16 @@ export mutation set_open(_: Staff, edit db: State, edit tx: Tx, class_id: Text, 
     ..class,
     code: if is_open { class_code.random() } else { none },
   })
+}
+
+// Its pupils keep their accounts, and can join another class.
+export mutation delete(_: Staff, edit db: State, edit tx: Tx, seen: Seen<ClassSummary>) {
+  teaching = db.teaching(tx.user_id, seen.value.id)
+  seen.check_unchanged(summary(db, teaching.class_id, teaching.class))
+  db.remove_turns(teaching)
+  for id in db.pupils.all_with_key(it => it.class, teaching.class_id).keys() {
+    db.pupils.remove(id)
+  }
+
+  db.classes.remove(teaching.class_id)
 }

@@ -2,7 +2,11 @@ import test_tabs { css }
 import server/scenarios
 import ./main { play }
 import ./people { invited }
+import ./playing { drawn, play_turn, pupil }
+import ./rounds { new_lesson }
 import ./account
+import ./joining
+import ./reports
 
 with scenarios
 
@@ -33,5 +37,28 @@ test "a teacher renames their class, and themselves" with test_tabs {
     tab.type("Your name", "Ms Lee")
     tab.click("Change name")
     expect ann.send(Server.account.me()).name == "Ms Lee"
+  })
+}
+
+test "deleting a class in the middle of a round frees its pupils, and leaves other classes"
+    with test_tabs {
+  play(() => {
+    (lesson, other) = (new_lesson(["Ann", "Bo"]), new_lesson(["Cy", "Di"], "tom"))
+    lesson.start(["Ann Bo"])
+    other.start(["Cy Di"])
+    play_turn(lesson, "Ann", "Bo")
+    play_turn(other, "Cy", "Di")
+    (turn_id, signed) = drawn(pupil(lesson, "Bo"))
+
+    tab = lesson.room.teacher.open_tab("/classes/{lesson.room.id}/pupils")
+    tab.click("Delete class")
+    tab.click("Delete")
+    expect tab.is_visible("Add your first class to begin.")
+
+    ann = pupil(lesson, "Ann")
+    expect ann.send(Server.playing.answer(turn_id, signed)) fails e
+      and e.message == "You aren't in a class."
+    ann.send(Server.joining.join(other.room.code))
+    expect pupil(other, "Cy").send(Server.reports.own()).signing.score.landed == 1
   })
 }

@@ -49,7 +49,7 @@ pub State is saved_state.Stored {
     proved require kept_played_sets
 
     turns_go_in_order = turns.all_changes(before.turns, (key, old_turn, new_turn) => {
-      turn = new_turn else return false
+      turn = new_turn else return before.teaches(tx.user_id, key.0) and not classes.has(key.0)
       previous = old_turn else return after.may_deal(tx.user_id, key.0, turn)
       Turn { ..previous, stage: turn.stage } == turn
         and before.may_advance(tx.user_id, key, previous, turn.stage)
@@ -61,8 +61,9 @@ pub State is saved_state.Stored {
     )
     proved require kept_turns
 
-    answers_stay = turns.all_changes(before.turns, (_, old_turn, new_turn) => {
-      old_turn?.stage is not some(:answered(_)) or new_turn == old_turn
+    answers_stay = turns.all_changes(before.turns, (key, old_turn, new_turn) => {
+      is_deleted_with_class = new_turn is none and not classes.has(key.0)
+      old_turn?.stage is not some(:answered(_)) or new_turn == old_turn or is_deleted_with_class
     })
 
     kept_answers = tx.keeps_rule("each turn takes one answer", answers_stay)

@@ -126,3 +126,11 @@ test "a signer can't draw before their turn is up" {
   db.turns.insert(("y5", "turn-2"), Turn { ..turn_at(:dealt), signer_id: "bo", watcher_id: "ann" })
   expect db.draw(db.enrolled("bo"), "turn-2", 1) fails e and e.message.contains("isn't your turn")
 }
+
+test "a turn is only removed along with its class" {
+  expect not is_allowed("tess", db => db.turns.remove(("y5", "answered")))
+  expect is_allowed("tess", db => {
+    db.turns.remove(("y5", "answered"))
+    db.classes.remove("y5")
+  })
+}

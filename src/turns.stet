@@ -90,6 +90,14 @@ pub fn State.call_off(edit self, teaching: Teaching, is_chosen: fn(Turn) -> Bool
   }
 }
 
+// The rules allow this only in the change that deletes the class.
+pub fn State.remove_turns(edit self, teaching: Teaching) {
+  for key in @turns.all().under(teaching.class_id).keys() {
+    @turns.remove(key)
+    @secrets.remove(key)
+  }
+}
+
 pub fn State.draw(edit self, pupil: Enrolled, turn_id: Str, message_id: Int) {
   turn = @own_turn(pupil, turn_id)
   if turn.signer_id != pupil.id { fail calls.forbidden("You aren't signing this turn.") }

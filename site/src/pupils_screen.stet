@@ -1,7 +1,9 @@
 // Where a teacher gets pupils into a class, and looks after their accounts.
 import avatar { Avatar }
+import calls
 import editing { Draft }
 import icons { Icon }
+import router
 import widgets/dialog
 import widgets/menus
 import ../../src/classes { ClassSummary }
@@ -98,6 +100,29 @@ view ClassSettings(class: ClassSummary) {
     on.submit={await Server.classes.rename(class.id, form)}
   >
     <Field label="Class name" value={edit @draft} required/>
-    <footer><button>"Rename class"</button></footer>
+    <footer><button>"Rename class"</button> <DeleteClassButton class={class}/></footer>
   </form>
+}
+
+view DeleteClassButton(class: ClassSummary) {
+  live decision = calls.deciding_on(class)
+
+  <button
+    type="button"
+    class="ghost"
+    on.click={
+      detail = "All of its results will be gone for good. Its pupils keep their accounts."
+      if await dialog.confirm(
+        "Delete {class.name}?",
+        detail,
+        accept: "Delete",
+        is_destructive: true,
+      ) {
+        await Server.classes.delete(@decision.seen)
+        router.push("/classes")
+      }
+    }
+  >
+    "Delete class"
+  </button>
 }
