@@ -19,14 +19,14 @@ button.big { min-width: 14rem; height: 3.25rem; font-size: 1.2rem }
 
 .options { display: grid; grid-template-columns: 1fr 1fr; gap: 0.75rem; width: min(100%, max(20rem, (100dvh - 24rem) * 4 / 3)) }
 @media (min-width: 48rem) { .options.many { grid-template-columns: repeat(auto-fit, minmax(12rem, 1fr)); width: 100% } }
-.options button { position: relative; display: grid; height: auto; padding: 0; border: 4px solid var(--border); border-radius: calc(var(--radius) + 2px) }
+.options button { position: relative; display: grid; grid-template-columns: 100%; align-items: stretch; height: auto; padding: 0; border: 4px solid var(--border); border-radius: calc(var(--radius) + 2px) }
 .options button:disabled { opacity: 0.7 }
 .options button > svg { display: none }
 .options button[aria-pressed=true] { border-color: var(--role-fill); box-shadow: 0 0 0 3px var(--role-fill) }
 .options button[aria-pressed=true] > svg { display: block; position: absolute; inset: 0.4rem 0.4rem auto auto; width: 2.2rem; height: 2.2rem; padding: 0.35rem; border-radius: 50%; color: #fff; background: #0b5fa5 }
 
-.outcome { display: grid; grid-template-columns: 1fr 1fr; gap: 1rem; width: 100% }
-.outcome figure { display: grid; gap: 0.4rem; align-content: start; min-width: 0; margin: 0 }
+.outcome { display: grid; grid-template-columns: 1fr 1fr; gap: 0.4rem 1rem; width: 100% }
+.outcome figure { display: grid; grid-row: span 2; grid-template-rows: subgrid; gap: 0.4rem; min-width: 0; margin: 0 }
 .outcome figcaption { display: flex; align-items: center; justify-content: center; gap: 0.4rem; margin: 0; color: var(--role); font-size: inherit; font-weight: 600 }
 .outcome .message { border: 3px solid var(--role-fill) }
 .play .outcome { font-size: 1.2rem }

@@ -14,12 +14,14 @@
 .partners { display: flex; flex-wrap: wrap; gap: 0.4rem; margin: 0; padding: 0; list-style: none }
 .partners li { padding: 0.2rem 0.7rem; border-radius: 1rem; background: var(--role-soft) }
 
-.mix-ups { display: grid; grid-template-columns: repeat(auto-fill, minmax(min(100%, 28rem), 1fr)); gap: 1rem 2rem; margin: 0; padding: 0; list-style: none }
+.mix-ups { display: grid; grid-template-columns: repeat(auto-fill, minmax(min(100%, 28rem), 1fr)); gap: 1rem; margin: 0; padding: 0; list-style: none }
 .mix-ups li { display: flex; flex-wrap: wrap; gap: 0.5rem 1rem; align-items: center }
 .mix-ups li > div:last-child { flex: 1 1 9rem }
+.mix-ups li.card { padding: 0.75rem }
+.mix-ups .muted { font-size: 0.9rem }
 .mix-ups p { margin: 0 }
 .taken-for { display: grid; grid-template-columns: 1fr auto 1fr; gap: 0.4rem; flex: 0 1 19rem }
-.taken-for > .muted { display: grid; align-self: center; justify-items: center; font-size: 0.75rem }
+.mix-ups .taken-for > .muted { display: grid; align-self: center; justify-items: center; font-size: 0.75rem }
 .taken-for .muted svg { width: 1.3rem; height: 1.3rem }
 
 .tiles.latest { grid-template-columns: repeat(auto-fill, minmax(min(100%, 21rem), 1fr)) }
@@ -31,9 +33,9 @@
 
 .scores td { text-align: start }
 .scores th:not(:first-child) { width: 41% }
-.scores th, .scores th button { justify-content: start; text-align: start }
+.scores th, .scores th button { flex-direction: row; justify-content: start; text-align: start }
 .score { display: flex; flex-wrap: wrap; align-items: center; gap: 0.3rem 0.7rem }
 .score .meter { width: 6rem }
 .score .number { min-width: 4.2rem }
 .score .recent { font-size: 0.8rem }
-.message-scores { grid-template-columns: repeat(auto-fill, minmax(min(45%, 14rem), 1fr)) }
+.message-grid.message-scores { grid-template-columns: repeat(auto-fill, minmax(min(45%, 14rem), 1fr)) }

@@ -29,7 +29,8 @@
 .tiles:empty { display: none }
 .tile { display: grid; gap: 0.5rem; align-content: start; height: 100%; color: inherit; text-decoration: none }
 .tile > * { margin: 0 }
-.tile:hover { border-color: var(--primary) }
+.tile > svg { box-sizing: content-box; width: 1.6rem; height: 1.6rem; padding: 0.7rem; border-radius: 50%; color: var(--primary-text); background: var(--muted) }
+a.tile:hover { border-color: var(--primary) }
 
 .joining { justify-items: start; align-items: start }
 .class-code { font: 700 clamp(1.8rem, 4vw, 2.6rem) / 1.2 ui-monospace, monospace; letter-spacing: 0.06em; color: var(--primary-text); white-space: nowrap }
@@ -41,10 +42,10 @@
 .sign-in-again::backdrop { background: var(--background) }
 
 .set-form { max-width: none }
-.set-form textarea { min-height: 0 }
+.set-form textarea { width: 100%; min-height: 0; resize: none }
 .message-grid { display: grid; grid-template-columns: repeat(auto-fill, minmax(min(100%, 14rem), 1fr)); gap: 1rem; margin: 0; padding: 0; list-style: none }
 .message-grid > .card { --gap: 0.5rem; padding: 0.75rem }
-.add-message { width: 100%; height: 100%; min-height: 6rem; border-style: dashed; background: none; box-shadow: none }
+.add-message { width: 100%; height: 100%; min-height: 6rem; border: 2px dashed var(--input); background: none; box-shadow: none }
 
 /* A message is on light paper in dark mode too, since its stickers have dark outlines. */
 .message { display: grid; align-content: start; overflow: hidden; border-radius: calc(var(--radius) * 0.8); background: #f3f0ea; color: #2b2435; text-align: center; container-type: inline-size }
@@ -58,15 +59,16 @@ svg.stage { display: block; width: 100%; height: auto; background: #f4f9fd }
 .picture-button { position: relative; display: block; width: 100%; padding: 0; overflow: hidden; border-radius: calc(var(--radius) * 0.8) }
 .picture-button .badge { position: absolute; inset: 0.4rem 0.4rem auto auto; background: var(--card) }
 .picture-editor { width: min(58rem, 100vw - 1rem); max-width: none }
-.picture-editor[open] { display: grid; gap: 1rem }
+.picture-editor[open] { display: grid; grid-template-columns: minmax(0, 1fr); gap: 1rem }
 .picture-editor > * { margin: 0 }
-.workbench { display: grid; gap: 1rem; align-items: start }
+.workbench { display: grid; grid-template-columns: minmax(0, 1fr); gap: 1rem; align-items: start }
 @media (min-width: 48rem) { .workbench { grid-template-columns: minmax(0, 1fr) 18rem } }
 .workbench .stack { --gap: 0.5rem }
 .workbench .stage { border-radius: var(--radius); touch-action: none; user-select: none }
 .workbench image { cursor: grab; outline: none }
 .workbench image.selected { outline: 2px dashed #5b3fc4 }
 .things { display: grid; grid-template-columns: repeat(auto-fill, minmax(3.2rem, 1fr)); gap: 0.35rem }
+@media (max-width: 48rem) { .things { grid-auto-columns: 3.2rem; grid-auto-flow: column; grid-template: auto auto / none; overflow-x: auto } }
 .things button { height: auto; padding: 0.4rem; background: #f4f9fd }
 .things img { width: 100% }
 .sticker-tools { display: grid; grid-template-columns: repeat(7, 1fr); min-height: 3.5rem }

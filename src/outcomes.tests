@@ -105,3 +105,15 @@ test "the third pupil in a ring, and one who is marked away, are told why they'r
     expect pupil(lesson, "Di").open_tab("/play").screen().contains("You're marked as away.")
   })
 }
+
+// Measuring needs a real browser. The options once shrank to nothing, and every other test passed.
+test "the watcher's options are big enough to see, on a phone and on a tablet" {
+  play(() => {
+    lesson = new_lesson(["Ann", "Bo"])
+    lesson.start(["Ann Bo"])
+    bo = pupil(lesson, "Bo").open_tab("/play")
+    bo.resize(each(390, 1024), 768)
+    box = bo.bounding_box("cat on box")
+    expect box.width > 150.0 and box.height > 110.0
+  })
+}

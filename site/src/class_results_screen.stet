@@ -27,7 +27,9 @@ fn score_as(part: Part, pupil: PupilScores) -> Score {
 }
 
 view Flagged(class_id: Str, part: Part, scores: [PupilScores]) {
-  live flagged = scores.filter(pupil => score_as(part, pupil).is_flagged)
+  live flagged = scores
+    .filter(pupil => score_as(part, pupil).is_flagged)
+    .sorted_by(pupil => -score_as(part, pupil).missed_with)
 
   <div class="card stack part flagged {part_class(part)}">
     <h2 class="part-heading">

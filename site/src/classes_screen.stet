@@ -1,4 +1,5 @@
 // A teacher's first screen, which lists their classes.
+import icons { Icon }
 import router
 import ../../src/classes
 import ./layout { Field, Shell }
@@ -13,20 +14,25 @@ view ClassList() at "/classes" in Shell {
     for class in @listed {
       <li>
         <a class="card tile" href="/classes/{class.id}/lesson" aria-label={class.name}>
+          <Icon name={icons.users}/>
           <h2>{class.name}</h2>
           <p class="muted">{class.pupil_count.with_noun("pupil", "pupils")}</p>
         </a>
       </li>
     }
+    <li><NewClassForm/></li>
   </ul>
+}
+
+view NewClassForm() {
   <form
-    class="card short-form"
+    class="card"
     on.submit={
       id = await Server.classes.add(form)
       router.push("/classes/{id}/pupils")
     }
   >
-    <Field label="New class" name="name" placeholder="Year 5 signing" required autocomplete="off"/>
+    <Field label="New class" name="name" placeholder="Its name" required autocomplete="off"/>
     <button class="primary">"Add class"</button>
   </form>
 }

@@ -12,7 +12,7 @@ pub view MixUpList(mix_ups: [MixUp], part: Part? = none) {
 
   <ol class="mix-ups">
     for i, mix_up in mix_ups if @shows_all or i < first_few key i {
-      <li>
+      <li class.card={part is none}>
         <div class="taken-for">
           <MessageCard message={mix_up.signed}/>
           <span class="muted"><Icon name={icons.arrow_right}/>"taken for"</span>
@@ -27,9 +27,7 @@ pub view MixUpList(mix_ups: [MixUp], part: Part? = none) {
     }
   </ol>
   if not @shows_all and mix_ups.size > first_few {
-    <button class="ghost" on.click={@shows_all = true}>
-      "Show {mix_ups.size - first_few} more"
-    </button>
+    <button on.click={@shows_all = true}>"Show {mix_ups.size - first_few} more"</button>
   }
 }
 

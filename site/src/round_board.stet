@@ -15,7 +15,7 @@ pub view RoundBoard(class_id: Str, round: Board) {
     }
   }
 
-  <section class="stack board" class.past={not round.is_open}>
+  <div class="stack board" class.past={not round.is_open}>
     <header class="row">
       <hgroup>
         <h2>
@@ -37,7 +37,7 @@ pub view RoundBoard(class_id: Str, round: Board) {
         />
       }
     </ol>
-  </section>
+  </div>
 }
 
 view GroupCard(group: BoardGroup, names: Str, on.end) {
