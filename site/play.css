@@ -5,6 +5,7 @@
 button.big { min-width: 14rem; height: 3.25rem; font-size: 1.2rem }
 
 .banner { display: flex; align-items: center; justify-content: center; gap: 0.9rem; width: 100%; padding: 0.8rem 1rem; border-radius: calc(var(--radius) * 1.5); color: var(--role, var(--primary-text)); background: var(--role-soft, var(--muted)); animation: arrive 0.4s }
+a.banner { color: var(--primary-foreground); background: var(--primary); font-size: 1.3rem; font-weight: 600 }
 .banner h1 { margin: 0; color: inherit; overflow-wrap: anywhere }
 .banner svg { flex: none; width: 2.4rem; height: 2.4rem }
 .banner.landed { --role: light-dark(#16693a, #7fe0a6); --role-soft: light-dark(#dcf6e5, #12301f) }

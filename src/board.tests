@@ -2,6 +2,7 @@ import test_tabs { BrowserTab, css }
 import server/scenarios { becomes_true, wait }
 import ./joining { new_room }
 import ./main { play }
+import ./playing { drawn, play_turn, pupil }
 import ./pupils { id_in }
 import ./rounds { Lesson, new_lesson }
 import ./sets
@@ -25,7 +26,7 @@ test "a teacher marks a pupil away, swaps two, picks a set and starts the round"
     tab.click("Swap Flo")
     tab.type("Message set", "Two cars")
     tab.click("Start round")
-    expect tab.texts(css(".board hgroup")) == ["Round 1 Two cars"]
+    expect tab.texts(css(".board hgroup")) == ["Round 1 Two cars · 0 of 5 turns answered"]
     expect turn_lines(tab) == [
       "Ann Flo Getting ready", "Flo Ann Next",
       "Di Ed Getting ready", "Ed Bo Next", "Bo Di Next",
@@ -73,5 +74,35 @@ test "a lesson says what it still needs" {
     wait(2s)
     tab.click("Bo")
     expect tab.is_disabled("Start round")
+  })
+}
+
+test "the board follows the pupils, can hide their results, and then offers new partners" {
+  play(() => {
+    lesson = new_lesson(["Ann", "Bo", "Cy", "Di"])
+    lesson.start(["Ann Bo", "Cy Di"])
+    tab = open_lesson(lesson)
+    play_turn(lesson, "Ann", "Bo")
+    play_turn(lesson, "Bo", "Ann", lands: false)
+    _ = drawn(pupil(lesson, "Cy"))
+    wait(2s)
+    expect turn_lines(tab) == ["Ann Bo Landed", "Bo Ann Mixed up", "Cy Di Signing", "Di Cy Next"]
+    expect tab.is_visible("Cats · 2 of 4 turns answered")
+    tab.click("Hide results")
+    expect turn_lines(tab) == ["Ann Bo Answered", "Bo Ann Answered", "Cy Di Signing", "Di Cy Next"]
+
+    play_turn(lesson, "Cy", "Di")
+    play_turn(lesson, "Di", "Cy")
+    wait(2s)
+    expect tab.is_visible("Pairs for round 2") and tab.count(css(".pair .badge")) == 0
+
+    // The teacher puts Ann back with Bo.
+    names = tab.texts(css(".pair .name"))
+    anns_partner = names[(names.find("Ann") else never) ^ 1]
+    tab.click("Swap {anns_partner}")
+    tab.click("Swap Bo")
+    expect tab.texts(css(".pair .badge")) == ["Same as last round", "Same as last round"]
+    tab.click("Start round")
+    expect tab.screen().contains("Some pupils have the same partner as last round.")
   })
 }

@@ -45,9 +45,9 @@ test "the teacher sees which messages get confused, and by how many different pa
 
     // Ann to Bo and Bo to Ann are one pair.
     expect tab.texts(css(".mix-ups li")) == [
-      "cat on box taken for cat in box 2 different pairs of partners 4 times Ann to Bo (2), Ann to Cy, Bo to Ann",
-      "cat under box taken for cat behind box 1 pair of partners 1 time Ann to Bo",
-      "cat in box taken for cat on box 1 pair of partners 1 time Di to Bo",
+      "cat on box taken for cat in box 2 different pairs of partners 4 times, with 2 signers and 3 watchers Ann to Bo (2), Ann to Cy, Bo to Ann",
+      "cat under box taken for cat behind box 1 pair of partners 1 time, with 1 signer and 1 watcher Ann to Bo",
+      "cat in box taken for cat on box 1 pair of partners 1 time, with 1 signer and 1 watcher Di to Bo",
     ]
   })
 }

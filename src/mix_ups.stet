@@ -7,7 +7,16 @@ pub data Who { signer: Text, watcher: Text, times: Int }
 
 // `pairs` counts two pupils once, whichever way round they played. So among one pupil's turns, it's
 // how many different partners they had this mix-up with.
-pub data MixUp { signed: Message, picked: Message, times: Int, pairs: Int, who: List<Who> }
+pub data MixUp {
+  signed: Message,
+  picked: Message,
+  times: Int,
+  pairs: Int,
+  signers: Int,
+  watchers: Int,
+  who: List<Who>,
+  shows_words: Bool,
+}
 
 // Those that the most different pairs made come first, since they say the most about the signs.
 pub fn among(db: State, turns: [Played]) -> List<MixUp> {
@@ -32,6 +41,9 @@ fn describe(db: State, misses: [Played]) -> MixUp {
     picked: content.message(misses[0].picked),
     times: misses.size,
     pairs: Set.of(times.keys().map(((a, b)) => if a < b { (a, b) } else { (b, a) })).size,
+    signers: Set.of(misses.map(miss => miss.signer_id)).size,
+    watchers: Set.of(misses.map(miss => miss.watcher_id)).size,
+    shows_words: content.shows_words,
     who: times.map((ids, count) => Who {
       signer: db.name_of(ids.0),
       watcher: db.name_of(ids.1),

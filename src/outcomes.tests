@@ -5,6 +5,7 @@ import ./main { play }
 import ./playing { drawn, pupil }
 import ./pupils { id_in }
 import ./rounds { new_lesson }
+import ./sets
 
 with scenarios, test_tabs
 
@@ -115,5 +116,23 @@ test "the watcher's options are big enough to see, on a phone and on a tablet" {
     bo.resize(each(390, 1024), 768)
     box = bo.bounding_box("cat on box")
     expect box.width > 150.0 and box.height > 110.0
+  })
+}
+
+test "if a set hides its words, pupils see only its pictures" {
+  play(() => {
+    var lesson = new_lesson(["Ann", "Bo"])
+    lesson.room.teacher.send(Server.sets.add_ready_made())
+    lesson.set_id = lesson.room.teacher.send(Server.sets.list())[1].id
+    lesson.start(["Ann Bo"])
+    (ann, bo) = (pupil(lesson, "Ann").open_tab("/play"), pupil(lesson, "Bo").open_tab("/play"))
+    expect reveal_message(ann) == "" and ann.count(css(".secret image")) == 2
+    expect bo.count(css(".options .stage")) == 4 and bo.count(css(".words")) == 0
+
+    signed = ann.attribute(css(".secret .stage"), "aria-label")
+    send_answer(bo, if signed == "Cat on the box" { "Cat in the box" } else { "Cat on the box" })
+    expect bo.count(css(".outcome .stage")) == 2 and bo.count(css(".words")) == 0
+    bo.click("My results")
+    expect bo.count(css(".mix-ups .stage")) == 2 and bo.count(css(".words")) == 0
   })
 }

@@ -1,5 +1,5 @@
 import test_tabs { BrowserTab, css }
-import server/scenarios
+import server/scenarios { wait }
 import ./joining { new_room }
 import ./main { play }
 import ./playing { drawn, pupil }
@@ -104,5 +104,17 @@ test "results stay with the class that they were played in" {
     expect other.teacher.send(Server.reports.of_pupil(ann_id)).signing.score.played == 0
     expect ann.send(Server.reports.own()).signing.score.played == 0
     expect pupil(lesson, "Bo").send(Server.reports.own()).watching.score.played == 1
+  })
+}
+
+test "a pupil who is reading their results is called back when a round starts" with test_tabs {
+  play(() => {
+    lesson = new_lesson(["Ann", "Bo"])
+    tab = pupil(lesson, "Ann").open_tab("/results")
+    expect tab.count(css("a.banner")) == 0
+    lesson.start(["Ann Bo"])
+    wait(2s)
+    tab.click("Your partner is waiting. Go and play!")
+    expect tab.is_visible("Sign to Bo")
   })
 }

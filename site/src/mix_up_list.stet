@@ -7,20 +7,27 @@ import ./message_card { MessageCard }
 const first_few = 4
 
 // `part` is the pupil's, or none for a class.
-pub view MixUpList(mix_ups: [MixUp], part: Part? = none) {
+pub view MixUpList(mix_ups: [MixUp], part: Part? = none, is_for_pupil: Bool = false) {
   var shows_all = false
 
   <ol class="mix-ups">
     for i, mix_up in mix_ups if @shows_all or i < first_few key i {
+      shows_words = mix_up.shows_words or not is_for_pupil
       <li class.card={part is none}>
         <div class="taken-for">
-          <MessageCard message={mix_up.signed}/>
+          <MessageCard message={mix_up.signed} shows_words={shows_words}/>
           <span class="muted"><Icon name={icons.arrow_right}/>"taken for"</span>
-          <MessageCard message={mix_up.picked}/>
+          <MessageCard message={mix_up.picked} shows_words={shows_words}/>
         </div>
         <div>
           <strong>{spread(mix_up.pairs, part)}</strong>
-          <p>{mix_up.times.with_noun("time", "times")}</p>
+          <p>
+            {mix_up.times.with_noun("time", "times")}
+            if part is none {
+              ", with {mix_up.signers.with_noun("signer", "signers")}"
+              " and {mix_up.watchers.with_noun("watcher", "watchers")}"
+            }
+          </p>
           <p class="muted">{mix_up.who.map(who => name(who, part)).join(", ")}</p>
         </div>
       </li>

@@ -1,6 +1,7 @@
 // One pupil's results, as they see them and as their teacher does.
 import icons { Icon }
 import widgets/relative_time
+import ../../src/playing
 import ../../src/reports { PartReport, Report }
 import ../../src/scoring { Part, Score }
 import ./class_frame { ClassFrame }
@@ -12,8 +13,14 @@ import ./score_views { Meter, PartHeading, part_class, RecentTurns }
 view OwnResults() at "/results" in Shell {
   live report = await Server.reports.own()
   live latest = await Server.reports.own_latest()
+  live now = await Server.playing.now()
 
   <title>"My results"</title>
+  if @now is some(play) and play.step is not :waiting {
+    <a class="banner" href="/play">
+      <Icon name={icons.users}/>"Your partner is waiting. Go and play!"
+    </a>
+  }
   <h1>"My results"</h1>
   <BothParts report={@report} is_own={true}/>
   if not @latest.is_empty() {
@@ -78,7 +85,7 @@ view PartCard(part: Part, report: PartReport, is_own: Bool) {
       </ul>
       if not report.mix_ups.is_empty() {
         <h3>"Mix-ups"</h3>
-        <MixUpList mix_ups={report.mix_ups} part={part}/>
+        <MixUpList mix_ups={report.mix_ups} part={part} is_for_pupil={is_own}/>
       }
     }
   </div>

@@ -4,7 +4,13 @@ import widgets/dialog
 import ../../src/board { Board, BoardGroup, BoardTurn, Progress }
 import ../../src/rounds
 
+// A teacher may put the pairs on the wall, where a pupil's misses shouldn't be.
+var hides_results = false
+
 pub view RoundBoard(class_id: Str, round: Board) {
+  live turns = round.groups.flat_map(group => group.turns)
+  live answered = @turns.count(turn => turn.progress is :landed | :missed)
+
   action end_turns(question: Text, group: Int?) {
     skip if running
 
@@ -21,10 +27,14 @@ pub view RoundBoard(class_id: Str, round: Board) {
         <h2>
           if round.is_open { "Round {round.round}" } else { "How round {round.round} went" }
         </h2>
-        <p>{round.set_title}</p>
+        <p>"{round.set_title} · {@answered} of {@turns.size} turns answered"</p>
       </hgroup>
+      <label class="end">
+        <input type="checkbox" role="switch" checked={edit @hides_results}/>
+        "Hide results"
+      </label>
       if round.is_open {
-        <button class="end" on.click={end_turns("End this round?", none)}>"End round"</button>
+        <button on.click={end_turns("End this round?", none)}>"End round"</button>
       }
     </header>
     <ol class="groups">
@@ -56,7 +66,11 @@ view TurnLine(turn: BoardTurn) {
     <span class="name">{turn.signer}</span>
     <Icon name={icons.arrow_right} aria-label="signs to"/>
     <span class="name">{turn.watcher}</span>
-    <span class="badge end {tone(turn.progress)}">{label(turn.progress)}</span>
+    if @hides_results and turn.progress is :landed | :missed {
+      <span class="badge">"Answered"</span>
+    } else {
+      <span class="badge {tone(turn.progress)}">{label(turn.progress)}</span>
+    }
   </p>
 }
 
