@@ -58,10 +58,13 @@ fn watchers_seat(seat: Int, count: Int) -> Int {
   if is_in_trio or seat % 2 == 0 { seat + 1 } else { seat - 1 }
 }
 
-// Whoever has gone longest without signing goes first. Who signs to whom stays the same.
+// Someone whose last turn wasn't as signer goes first, if there is one, so that roles change from
+// one round to the next too. Who signs to whom stays the same.
 fn with_fair_start(group: Group, history: History) -> Group {
-  last_signed =
-    group.map(id => history.recent.find_last_where(link => link.signer_id == id) else -1)
-  first = last_signed.find(last_signed.min() else never) else never
+  first = group.find_where(id => not has_just_signed(id, history)) else 0
   Group.of(group[first..] + group[..first]) else never
+}
+
+fn has_just_signed(id: Str, history: History) -> Bool {
+  history.recent.last_where(link => link.signer_id == id or link.watcher_id == id)?.signer_id == id
 }

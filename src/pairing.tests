@@ -68,3 +68,9 @@ test "whoever signed last watches first" {
   history.add_round([["b", "a"]])
   expect suggest(["a", "b"], history) == [["b", "a"]]
 }
+
+test "that holds even if the two were in different groups" {
+  var history = History {}
+  history.add_round([["a", "b"], ["c", "d"]])
+  expect suggest(["b", "c"], history) == [["c", "b"]]
+}

@@ -37,6 +37,13 @@ test "an admin invites a teacher, promotes, demotes and disables them" with scen
   })
 }
 
+test "a teacher's login has to be an email address, so it never takes a pupil's" with scenarios {
+  play(() => {
+    expect signed_in("admin").send(Server.people.invite("Ann", "annie")) fails e
+      and e.message == "Enter an email address."
+  })
+}
+
 test "a teacher can't invite anyone, or change their equals or an admin" with scenarios {
   play(() => {
     (ann, _) = (invited("ann"), invited("bo"))
