@@ -46,6 +46,8 @@ fn expect_anns_report(tab: BrowserTab) {
   expect tab.attribute(css(".part.signing .meter > span"), "style")?.contains("20%") == true
   expect tab.attribute(css(".part.watching .recent"), "aria-label")
     == "Latest turns: mixed up, landed, landed"
+  expect tab.count(css(".part.signing .recent .landed:nth-child(5)")) == 1
+  expect tab.count(css(".part.signing .recent .landed")) == 1
   expect tab.texts(css(".signing .partners li")) == ["Bo 0 of 3", "Cy 1 of 2"]
   expect tab.texts(css(".watching .partners li")) == ["Bo 0 of 1", "Cy 2 of 2"]
   expect tab.texts(css(".signing .mix-ups li")) == [

@@ -10,76 +10,109 @@ pub State is saved_state.Stored {
   fn rules(before: State, after: State, edit tx: saved_state.Tx) {
     // A new table won't compile until it's listed here.
     State { names, classes, pupils, sets, turns, secrets } = after
+    user_id = copy tx.user_id
 
-    only_own_name = names.all_changes(before.names, (id, _, _) => id == tx.user_id)
+    only_own_name = names.all_changes(before.names, (id, _, _) => id == user_id)
     tx.guard_rule(
       "a pupil can't set someone else's name",
       only_own_name or tx.role >= Role.teacher.rank(),
     )
 
-    only_own_classes = classes.all_old_rows(before.classes, it => it.teacher_id == tx.user_id)
-      and classes.all_new_values(before.classes, it => it.teacher_id, id => id == tx.user_id)
+    only_own_classes = classes.all_old_rows(before.classes, it => it.teacher_id == user_id)
+      and classes.all_new_values(before.classes, it => it.teacher_id, id => id == user_id)
     kept_classes = tx.keeps_rule("only its teacher can change a class", only_own_classes)
     proved require kept_classes
 
-    only_own_pupils = pupils.all_changes(before.pupils, (id, old_place, new_place) => {
-      place = old_place else return id == tx.user_id
-      before.teaches(tx.user_id, place.class_id)
-        and (new_place is none or new_place?.class_id == place.class_id)
-    })
-
-    kept_pupils = tx.keeps_rule(
-      "a pupil joins a class themselves, and then only its teacher can change their place",
-      only_own_pupils,
-    )
-    proved require kept_pupils
-
-    only_own_sets = sets.all_old_rows(before.sets, it => it.teacher_id == tx.user_id)
-      and sets.all_new_values(before.sets, it => it.teacher_id, id => id == tx.user_id)
+    only_own_sets = sets.all_old_rows(before.sets, it => it.teacher_id == user_id)
+      and sets.all_new_values(before.sets, it => it.teacher_id, id => id == user_id)
     kept_sets = tx.keeps_rule("only the teacher who wrote a set can change it", only_own_sets)
     proved require kept_sets
 
-    played_sets_stay = sets.all_changes(before.sets, (_, old_set, new_set) => {
-      played = old_set else return true
-      not played.is_played
-        or (new_set is some(set) and set.is_played and set.content == played.content)
-    })
-
-    kept_played_sets = tx.keeps_rule("a set that has been played never changes", played_sets_stay)
+    kept_played_sets = tx.keeps_rule(
+      "a set that has been played never changes",
+      sets.all_changes(before.sets, (_, was, now) => played_set_stays(was, now)),
+    )
     proved require kept_played_sets
 
-    turns_go_in_order = turns.all_changes(before.turns, (key, old_turn, new_turn) => {
-      turn = new_turn else return before.teaches(tx.user_id, key.0) and not classes.has(key.0)
-      previous = old_turn else return after.may_deal(tx.user_id, key.0, turn)
-      Turn { ..previous, stage: turn.stage } == turn
-        and before.may_advance(tx.user_id, key, previous, turn.stage)
-    })
+    kept_pupils = tx.keeps_rule(
+      "a pupil joins a class themselves, and then only its teacher can change their place",
+      pupils.all_changes(
+        before.pupils,
+        (id, was, now) => before.may_change_place(user_id, id, was, now),
+      ),
+    )
+    proved require kept_pupils
 
     kept_turns = tx.keeps_rule(
       "each step of a turn is taken in order, by the person whose step it is",
-      turns_go_in_order,
+      turns.all_changes(
+        before.turns,
+        (key, was, now) => may_change_turn(before, after, user_id, key, was, now),
+      ),
     )
     proved require kept_turns
 
-    answers_stay = turns.all_changes(before.turns, (key, old_turn, new_turn) => {
-      is_deleted_with_class = new_turn is none and not classes.has(key.0)
-      old_turn?.stage is not some(:answered(_)) or new_turn == old_turn or is_deleted_with_class
-    })
-
-    kept_answers = tx.keeps_rule("each turn takes one answer", answers_stay)
+    // The rule above implies this one. It's stated apart so that a slip there can't break it.
+    kept_answers = tx.keeps_rule(
+      "each turn takes one answer",
+      turns.all_changes(before.turns, (key, was, now) => {
+        is_deleted_with_class = now is none and not classes.has(key.0)
+        was?.stage is not some(:answered(_)) or now == was or is_deleted_with_class
+      }),
+    )
     proved require kept_answers
 
-    secrets_stay = secrets.all_changes(before.secrets, (key, old_secret, new_secret) => {
-      secret = new_secret else return turns.get(key)?.stage is not some(:signing)
-      old_secret is none
-        and before.turns.get(key) is some(turn)
-        and turn.stage is :dealt
-        and secret.owner == turn.signer_id
-    })
-
-    kept_secrets = tx.keeps_rule("a secret is its signer's, and is never swapped", secrets_stay)
+    kept_secrets = tx.keeps_rule(
+      "a secret is its signer's, and is never swapped",
+      secrets.all_changes(
+        before.secrets,
+        (key, was, now) => secret_stays(before, after, key, was, now),
+      ),
+    )
     proved require kept_secrets
   }
+}
+
+// In each of these, `was` is none for a row that's being added, and `now` for one that's being
+// removed.
+
+fn played_set_stays(was: MessageSet?, now: MessageSet?) -> Bool {
+  previous = was else return true
+  not previous.is_played or (now is some(set) and set.is_played and set.content == previous.content)
+}
+
+fn State.may_change_place(self, user_id: Str, pupil_id: Str, was: Pupil?, now: Pupil?) -> Bool {
+  place = was else return pupil_id == user_id
+  @teaches(user_id, place.class_id) and (now is none or now?.class_id == place.class_id)
+}
+
+fn secret_stays(
+  before: State,
+  after: State,
+  key: TurnKey,
+  was: Private<Int>?,
+  now: Private<Int>?,
+) -> Bool {
+  secret = now else return after.turns.get(key)?.stage is not some(:signing)
+  was is none
+    and before.turns.get(key) is some(turn)
+    and turn.stage is :dealt
+    and secret.owner == turn.signer_id
+}
+
+// Only a turn's stage ever changes, and it's only removed along with its class.
+fn may_change_turn(
+  before: State,
+  after: State,
+  user_id: Str,
+  key: TurnKey,
+  was: Turn?,
+  now: Turn?,
+) -> Bool {
+  turn = now else return before.teaches(user_id, key.0) and not after.classes.has(key.0)
+  previous = was else return after.may_deal(user_id, key.0, turn)
+  Turn { ..previous, stage: turn.stage } == turn
+    and before.may_advance(user_id, key, previous, turn.stage)
 }
 
 fn State.may_deal(self, user_id: Str, class_id: Str, turn: Turn) -> Bool {

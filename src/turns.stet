@@ -70,12 +70,9 @@ fn State.turns_of(self, class_id: Str, pupil_id: Str) -> List<(Text, Turn)> {
 }
 
 pub fn State.deal(edit self, edit tx: saved_state.Tx, teaching: Teaching, take turn: Turn) {
-  class_id = teaching.class_id
-  if not @is_in(turn.signer_id, class_id) or not @is_in(turn.watcher_id, class_id) {
-    fail calls.invalid("One of those pupils has left the class. Check the pairs.")
-  }
+  require @is_in(turn.signer_id, teaching.class_id) and @is_in(turn.watcher_id, teaching.class_id)
 
-  @turns.insert((class_id, tx.new_id()), turn)
+  @turns.insert((teaching.class_id, tx.new_id()), turn)
 }
 
 // Ends those of the latest round's open turns that `is_chosen` picks. They count for nobody.
