@@ -106,3 +106,14 @@ test "the board follows the pupils, can hide their results, and then offers new 
     expect tab.screen().contains("Some pupils have the same partner as last round.")
   })
 }
+
+test "the next round offers the set that the class played last" {
+  play(() => {
+    var lesson = new_lesson(["Ann", "Bo"])
+    lesson.room.teacher.send(Server.sets.add_ready_made())
+    lesson.set_id = lesson.room.teacher.send(Server.sets.list())[2].id
+    lesson.start(["Ann Bo"])
+    lesson.end_round()
+    expect open_lesson(lesson).value("Message set") == lesson.set_id
+  })
+}

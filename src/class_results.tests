@@ -20,6 +20,8 @@ test "the teacher sees each pupil's signing and watching, and who is flagged for
       "Watching to look at Nobody is flagged.",
     ]
 
+    tab.click("Signing that landed")
+    expect tab.texts(css(".row-link")) == ["Bo", "Ann", "Cy", "Di"]
     tab.click("Signing they understood")
     expect tab.texts(css(".row-link")) == ["Bo", "Cy", "Ann", "Di"]
 
@@ -42,6 +44,11 @@ test "the teacher sees which messages get confused, and by how many different pa
       "cat under box Landed 1 of 2",
       "cat behind box Landed 1 of 1",
     ]
+
+    for i, width in ["20%", "50%", "50%", "100%"] {
+      bar = css(".message-scores li:nth-child({i + 1}) .meter > span")
+      expect tab.attribute(bar, "style")?.contains("width: {width}") == true
+    }
 
     // Ann to Bo and Bo to Ann are one pair.
     expect tab.texts(css(".mix-ups li")) == [

@@ -202,3 +202,14 @@ fn draw_after(signer: TestClient, turn_id: Str, other_requests: Int) -> Reply {
   for _ in 0..other_requests { _ = step(signer) }
   signer.post_call(Server.playing.draw(turn_id))
 }
+
+test "a pair can meet again once they've had a round apart" {
+  play(() => {
+    lesson = new_lesson(["Ann", "Bo", "Cy", "Di"])
+    for (partner, others) in [("Bo", "Cy Di"), ("Cy", "Bo Di"), ("Bo", "Cy Di")] {
+      lesson.start(["Ann {partner}", others])
+      play_turn(lesson, "Ann", partner)
+      lesson.end_round()
+    }
+  })
+}
