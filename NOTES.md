@@ -3,18 +3,19 @@
 ## Open questions about the spec
 - **How often do partners change?** The spec says "between turns". Pupils have to move to sit face to face, so here roles change at every turn, and partners change once each of them has signed.
 - **Does a flag last for ever?** The spec gives only the least that it takes. If old misses always counted, a whole class would end up flagged, so only a pupil's latest six turns in that role count.
-- **What are "different partners" for a whole class?** A mix-up is counted by different pairs of pupils, whichever way round they played. For one pupil, it's counted by the partners that they had it with.
+- **What are "different partners" for a whole class?** A mix-up is counted by different pairs of pupils, whichever way round they played, and also by different signers and watchers. For one pupil, it's counted by the partners that they had it with.
+- **Who takes over when a teacher leaves?** The spec has one teacher. Here a class can't be handed on, so a teacher should delete theirs before they're disabled, or their pupils need new accounts.
 
 ## Rules that must always hold
 
 ### Turns
 - Nothing that the watcher is sent tells them the secret message before they answer. Until then only the signer sees it, and the teacher doesn't, since their screen may be on the wall.
-- Each turn takes one answer. Nobody can change it afterwards.
+- Each turn takes one answer. Nobody can change it afterwards, and it goes only when its class is deleted.
 - Only the watcher answers, and only once the signer has seen the message.
 - The signer can't swap their message for another, and the answer is marked against the one that they saw.
 - Only a class's teacher pairs up its pupils. Nobody is their own partner, or in two pairs at once.
 - Everyone in a round signs once and watches once.
-- Nobody signs to the same partner two rounds running, if the pupils who are here can be paired another way.
+- Nobody signs to the same partner two rounds running, if the pupils who are here can be paired another way. Turns that the teacher ended don't count as having been played.
 
 ### Results
 - A pupil's signing is flagged only after misses with at least two different watchers, and their watching only after misses with at least two different signers. One partner alone can never get anyone flagged.
@@ -28,6 +29,16 @@
 - **An admin** is a teacher who also invites teachers, makes them admins, and disables them. That shows them nobody else's class.
 
 ## Other rules
-- Pupils need no email address. They choose a username, and their teacher replaces a forgotten password.
-- A pupil is in one class at a time, and no two in a class have the same name.
+- Pupils choose a username. Only their teacher can change their name, or replace a forgotten password.
+- A pupil is in one class at a time. A class has up to 60, and no two with the same name.
+- A class code stops working for good when the teacher stops new pupils joining.
+- Removing a pupil ends their unplayed turns. Their answered ones stay in that class's mix-ups and their partners' results, and don't follow them to another class.
+- Deleting a class erases its results. Its pupils keep their accounts.
+- A set has 2 to 8 messages that pupils can tell apart, and a picture has up to 10 things. A message with no picture always shows its words.
+- A set is locked once a round has been started with it. It can then be copied or archived.
+- A class plays one round at a time. It ends when every turn is answered, or when the teacher ends it.
+- A pupil who is marked away is left out of new rounds until they're ticked again.
 - With an odd number of pupils, three play in a ring, so that nobody sits out.
+- Every message is equally likely at every turn, so the same one can come up twice running. The watcher's options are shuffled for each turn.
+- Both pupils see what was signed and what was picked as soon as it's answered. A pupil sees their own flags too.
+- Any misses with two different partners in a pupil's latest six turns in a role flag that role, so in a class of two, nobody is ever flagged.
