@@ -6,7 +6,7 @@ A classroom game for Deaf pupils. One pupil sees a secret message and signs it f
 
     ADMIN_EMAIL=you@example.com ADMIN_PASSWORD=choose-a-long-one stet run
 
-1. Open http://127.0.0.1:8081 and sign in. The admin is the first teacher, and invites any others. `stet run` prints the mail.
+1. Open http://127.0.0.1:8080 and sign in. The admin is the first teacher, and invites any others. `stet run` prints the mail.
 2. Under **Message sets**, add the ready-made sets, or write your own, in words or with pictures that you arrange from stickers.
 3. Add a class, and show its code. Pupils join with that on their own devices, and need no email address. To try it alone, use a separate browser profile for each.
 4. On the **Lesson** tab, start a round. **Results** and **Mix-ups** fill in as pupils answer.
