@@ -15,7 +15,7 @@
 - The signer can't swap their message for another, and the answer is marked against the one that they saw.
 - Only a class's teacher pairs up its pupils. Nobody is their own partner, or in two pairs at once.
 - Everyone in a round signs once and watches once.
-- Nobody signs to the same partner two rounds running, if the pupils who are here can be paired another way. Turns that the teacher ended don't count as having been played.
+- Nobody signs to the same partner two rounds running, if the pupils who are here can be paired another way. That counts everyone who isn't marked away, even if a round leaves them out. Turns that the teacher ended don't count as having been played.
 
 ### Results
 - A pupil's signing is flagged only after misses with at least two different watchers, and their watching only after misses with at least two different signers. One partner alone can never get anyone flagged.
@@ -38,6 +38,7 @@
 - A set is locked once a round has been started with it. It can then be copied or archived.
 - A class plays one round at a time. It ends when every turn is answered, or when the teacher ends it.
 - A pupil who is marked away is left out of new rounds until they're ticked again.
+- The page puts everyone who is here in a round. The server also accepts one that leaves someone out, such as a pupil who has just joined, as long as no partner is repeated.
 - With an odd number of pupils, three play in a ring, so that nobody sits out.
 - Every message is equally likely at every turn, so the same one can come up twice running. The watcher's options are shuffled for each turn.
 - Both pupils see what was signed and what was picked as soon as it's answered. A pupil sees their own flags too.

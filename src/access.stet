@@ -37,6 +37,16 @@ pub fn State.current_turns(self, teaching: Teaching) -> List<Turn> {
   @latest_turns(teaching.class_id).map(((_, turn)) => turn)
 }
 
+// The turns that weren't called off, from the latest round that has any.
+pub fn State.last_played_turns(self, teaching: Teaching) -> List<Turn> {
+  for round in reverse 1..=@latest_round(teaching.class_id) {
+    played = @turns_in(teaching.class_id, round).filter(turn => turn.stage is not :called_off)
+    if not played.is_empty() { return played }
+  }
+
+  []
+}
+
 // Newest first.
 pub fn State.newest_turns(self, teaching: Teaching, count: Size) -> List<Turn> {
   @turns.all().under(teaching.class_id).reversed().limit(count).values()

@@ -1,8 +1,22 @@
 // Suggests who should play with whom, so that each pupil meets as many partners as they can.
-import ../share/groups { Group, in_groups, Link, links }
+import ../share/groups { Group, in_groups, is_repeat, Link, links }
 
 // The turns that have been answered lately, oldest first, and those of the last round alone.
 pub data History { recent: List<Link> = [], last_round: List<Link> = [] }
+
+// Whether all of these pupils can play without anyone signing to the same partner again. Two or
+// three can't if two of them were a pair, and four can't if three of them were a ring. More always
+// can.
+pub fn can_change_partners(pupil_ids: [Text], last_round: [Link]) -> Bool {
+  ways: List<List<Group>> = match pupil_ids {
+    [a, b] => [[[a, b]]]
+    [a, b, c] => [[[a, b, c]], [[a, c, b]]]
+    [a, b, c, d] => [[[a, b], [c, d]], [[a, c], [b, d]], [[a, d], [b, c]]]
+    else => return true
+  }
+
+  ways.any(groups => not groups.any(group => is_repeat(group, last_round)))
+}
 
 // This outweighs any number of older meetings.
 const cost_of_repeat = 1_000_000_000

@@ -1,5 +1,3 @@
-import ../share/groups { is_repeat }
-
 type Number = Int where 0 <= it <= 8
 
 fn names(count: Int) -> List<Text> { List.filled_by(count, i => "p{i}") }
@@ -42,8 +40,45 @@ test "everyone plays, and nobody repeats a partner if that can be avoided" (
   }
 
   expect suggested.flat_map(group => copy group).sorted() == ids.sorted()
-  if suggested.any(group => is_repeat(group, history.last_round)) {
-    expect not can_avoid_repeats([], ids, history.last_round)
+  has_repeat = suggested.any(group => is_repeat(group, history.last_round))
+  expect can_change_partners(ids, history.last_round) == not has_repeat
+  if has_repeat { expect not can_avoid_repeats([], ids, history.last_round) }
+}
+
+// Every way that these pupils could have signed to each other in one round, in pairs and rings.
+// Any of them may have been away, or had a turn called off.
+fn every_last_round(ids: [Text]) -> List<List<Link>> {
+  [first, ..] = ids else return [[]]
+  others = ids[1..]
+  var groups_of_first = List<Group>()
+  for second in others {
+    groups_of_first.push([first, second])
+    for third in others {
+      if third != second { groups_of_first.push([first, second, third]) }
+    }
+  }
+
+  var rounds = every_last_round(others)
+  for group in groups_of_first {
+    for rest in every_last_round(others.filter(id => not group.has(id))) {
+      for played in 1..1 << group.size {
+        kept = List.filled_by(group.size, i => i).filter(i => ((played >> i) & 1) == 1)
+        rounds.push(rest + kept.map(i => links(group)[i]))
+      }
+    }
+  }
+
+  rounds
+}
+
+// If these disagreed, the server could refuse its own suggestion, or allow a needless repeat.
+test "after any round of up to six, the check, the suggestion and a full search agree" {
+  ids = names(each(2..=6))
+  for last_round in every_last_round(ids) {
+    can_change = can_avoid_repeats([], ids, last_round)
+    expect can_change_partners(ids, last_round) == can_change
+    suggested = suggest(ids, History { recent: last_round, last_round })
+    expect suggested.any(group => is_repeat(group, last_round)) == not can_change
   }
 }
 

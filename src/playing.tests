@@ -139,7 +139,45 @@ test "partners have to change after a round, unless two pupils are alone" {
     play_turn(lesson, "Ann", "Bo")
     lesson.end_round()
     expect lesson.start(["Bo Ann", "Cy Di"]) fails e and e.message.contains("same partner")
-    lesson.start(each(["Ann Cy", "Bo Di"][..], ["Ann Bo"][..]))
+    if each(true, false) {
+      lesson.start(["Ann Cy", "Bo Di"])
+    } else {
+      lesson.set_here(["Ann", "Bo"])
+      lesson.start(["Ann Bo"])
+    }
+  })
+}
+
+test "two pupils can't keep their partner by leaving out others who are here" {
+  names: [Str] = ["Ann", "Bo", "Cy", "Di", "Ed"]
+  here = names[..each(3, 4, 5)]
+  play(() => {
+    lesson = new_lesson(here)
+    lesson.start(["Ann Bo"])
+    play_turn(lesson, "Ann", "Bo")
+    play_turn(lesson, "Bo", "Ann")
+    expect lesson.start(["Ann Bo"]) fails e and e.message.contains("same partner")
+    lesson.room.teacher.send(
+      Server.rounds.start(lesson.room.id, 2, lesson.set_id, lesson.plan().suggested)
+    )
+  })
+}
+
+test "no number of rounds that nobody played makes the last partners forgotten" {
+  set_time_limit(2m)
+  play(() => {
+    lesson = new_lesson(["Ann", "Bo", "Cy", "Di"])
+    lesson.start(["Ann Bo", "Cy Di"])
+    play_turn(lesson, "Ann", "Bo")
+    lesson.end_round()
+
+    // The suggestions look back over 1,000 turns.
+    for _ in 0..250 {
+      lesson.start(["Ann Cy", "Bo Di"])
+      lesson.end_round()
+    }
+
+    expect lesson.start(["Ann Bo", "Cy Di"]) fails e and e.message.contains("same partner")
   })
 }
 

@@ -10,7 +10,9 @@ with scenarios
 
 // Plays one turn in a round of its own, in which these two of the cat set's messages are signed and
 // picked. A draw is random, so the teacher restarts the round until it's the one that's wanted.
+// The other pupils are marked away, so that these two may play each other again.
 pub fn stage_turn(lesson: Lesson, signer: Str, watcher: Str, signed: Int, picked: Int) {
+  lesson.set_here([signer, watcher])
   loop {
     lesson.start(["{signer} {watcher}"])
     (turn_id, message_id) = drawn(pupil(lesson, signer))

@@ -34,8 +34,11 @@ const turns_remembered = 1_000
 // A turn that was called off doesn't count, so a round that's started by mistake can be redone.
 fn history_of(db: State, teaching: Teaching) -> History {
   played = db.newest_turns(teaching, turns_remembered).filter(turn => turn.stage is not :called_off)
-  last_round = played.filter(turn => turn.round == played.first()?.round)
-  History { recent: played.reversed().map(link_of), last_round: last_round.map(link_of) }
+  History { recent: played.reversed().map(link_of), last_round: last_links(db, teaching) }
+}
+
+fn last_links(db: State, teaching: Teaching) -> List<Link> {
+  db.last_played_turns(teaching).map(link_of)
 }
 
 fn link_of(turn: Turn) -> Link {
@@ -55,7 +58,7 @@ export mutation start(
   teaching = db.teaching(tx.user_id, class_id)
   check_is_next(db.current_turns(teaching), round)
   check_who_plays(db, teaching, groups)
-  check_partners_change(groups, history_of(db, teaching))
+  check_partners_change(groups, who_is_here(db, teaching), last_links(db, teaching))
 
   set = db.own_set(tx.user_id, set_id)
   if set.is_archived {
@@ -96,12 +99,27 @@ fn check_who_plays(db: State, teaching: Teaching, groups: [Group]) {
   }
 }
 
-// Two pupils alone have nobody else to sign to, and that can happen to three or four as well.
-fn check_partners_change(groups: [Group], history: History) {
-  if not groups.any(group => is_repeat(group, history.last_round)) { return }
+fn who_is_here(db: State, teaching: Teaching) -> List<Text> {
+  db.pupils_in(teaching).filter((_, place) => not place.is_away).keys()
+}
 
-  best = pairing.suggest(groups.flat_map(group => copy group), history)
-  if not best.any(group => is_repeat(group, history.last_round)) {
+// A partner is repeated only if there's no help for it, even with everyone who is here playing.
+fn check_partners_change(groups: [Group], here: [Text], last_round: [Link]) {
+  spec repeats = any group in groups {
+    any link in links(group) { last_round.has(link) }
+  }
+
+  claim if not repeats { succeeds }
+  claim if succeeds and repeats {
+    here.size <= 4 and every id in here {
+      any group in groups { group.has(id) }
+    }
+  }
+
+  if not groups.any(group => is_repeat(group, last_round)) { return }
+
+  is_anyone_left_out = here.any(id => not groups.any(group => group.has(id)))
+  if is_anyone_left_out or pairing.can_change_partners(here, last_round) {
     fail calls.invalid("Some pupils have the same partner as last round. Swap them around.")
   }
 }

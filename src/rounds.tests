@@ -33,6 +33,13 @@ fn Lesson.starting(self, groups: [Str]) -> ExportCall<()> {
 
 pub fn Lesson.start(self, groups: [Str]) { @room.teacher.send(@starting(groups)) }
 
+// Marks everyone else as away.
+pub fn Lesson.set_here(self, names: [Str]) {
+  for pupil in @plan().pupils {
+    @room.teacher.send(Server.pupils.set_away(pupil.id, not names.has(pupil.name)))
+  }
+}
+
 pub fn Lesson.end_round(self) {
   @room.teacher.send(Server.rounds.end(@room.id, @plan().round - 1, none))
 }

@@ -64,6 +64,10 @@ fn State.latest_turns(self, class_id: Str) -> List<(Text, Turn)> {
   rows.map(((key, turn)) => (key.1, turn))
 }
 
+fn State.turns_in(self, class_id: Str, round: Int) -> List<Turn> {
+  @turns.all_with_key(it => it.round, (class_id, round)).values()
+}
+
 fn State.turns_of(self, class_id: Str, pupil_id: Str) -> List<(Text, Turn)> {
   rows = @turns.all_with_key(it => it.pupil, (class_id, pupil_id)).to_list()
   rows.map(((key, turn)) => (key.1, turn))
