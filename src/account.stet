@@ -1,6 +1,6 @@
 // Signing in, and a user's own account.
 import calls { Edit }
-import server/backend { Password, Session, Staff, User }
+import server/backend { Password, Session, Staff, Tx, User }
 import ./roles
 import ./roles { Role }
 import ./state { database, Name, State }
@@ -12,9 +12,9 @@ export query me(user: User, db: State) -> Me {
 }
 
 // A pupil's name is their teacher's to change.
-export mutation rename(teacher: Staff, edit db: State, change: Edit<Name>) -> Name {
-  name = change.over(db.name_of(teacher.id))
-  db.names.put(teacher.id, name)
+export mutation rename(_: Staff, edit db: State, edit tx: Tx, change: Edit<Name>) -> Name {
+  name = change.over(db.name_of(tx.user_id))
+  db.names.put(tx.user_id, name)
   name
 }
 

@@ -21,7 +21,7 @@ pub fn add_first_admin() {
     "ADMIN_PASSWORD",
     database,
     Role.admin.rank(),
-    (draft, admin) => { draft.state.names.insert(admin.id, "Admin") },
+    (draft, _) => { draft.state.names.insert(draft.tx.user_id, "Admin") },
   )
 }
 
@@ -66,7 +66,7 @@ data Invitation { name: Name, email: Text }
 
 Invitation is backend.Change {
   fn save(self, staff: Staff, edit db: State, edit tx: Tx) {
-    roles.check_admin(staff.role)
+    roles.check_admin(tx.role)
     member = password_reset.invite(edit tx, @email, members.as_staff(staff), database)
     members.set_role(edit tx, member.id, Role.teacher.rank(), members.as_staff(staff), database)
     db.names.put(member.id, @name)
@@ -75,13 +75,13 @@ Invitation is backend.Change {
 
 // Removes someone who hasn't accepted, which ends their link and frees their address.
 export mutation withdraw(staff: Staff, edit db: State, edit tx: Tx, id: Text) {
-  check_may_change(staff, tx, id)
+  check_may_change(tx, id)
   members.withdraw_invitation(edit tx, id, members.as_staff(staff), database)
   db.names.remove(id)
 }
 
 export mutation set_admin(staff: Staff, edit _db: State, edit tx: Tx, id: Text, is_admin: Bool) {
-  check_may_change(staff, tx, id)
+  check_may_change(tx, id)
   role = if is_admin { Role.admin } else { Role.teacher }
   members.set_role(edit tx, id, role.rank(), members.as_staff(staff), database)
 }
@@ -94,7 +94,7 @@ export mutation set_disabled(
   id: Text,
   is_disabled: Bool,
 ) {
-  check_may_change(staff, tx, id)
+  check_may_change(tx, id)
   if is_disabled {
     members.disable(edit tx, id, members.as_staff(staff), database)
   } else {
@@ -102,8 +102,8 @@ export mutation set_disabled(
   }
 }
 
-fn check_may_change(staff: Staff, tx: Tx, id: Str) {
-  roles.check_admin(staff.role)
+fn check_may_change(tx: Tx, id: Str) {
+  roles.check_admin(tx.role)
   if (tx.members.get(id)?.role else 0) < Role.teacher.rank() {
     fail calls.not_found("There's no such teacher.")
   }

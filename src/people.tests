@@ -65,3 +65,19 @@ test "an admin can disable another, even the first, but not themselves" with sce
     expect ann.send(Server.people.set_disabled(ann_id, true)) fails e and e.kind is :forbidden
   })
 }
+
+test "an admin can correct or withdraw an invitation, but only until it's accepted" with scenarios {
+  play(() => {
+    (admin, ann) = (signed_in("admin"), invited("ann"))
+    admin.send(Server.people.invite("Ob", "bo@example.com"))
+    admin.send(Server.people.invite("Bo", "bo@example.com"))
+    expect admin.send(Server.people.list()).map(it => it.name).sorted() == ["Admin", "Bo", "ann"]
+    admin.send(Server.people.withdraw(teacher_id(admin, "bo")))
+    expect admin.send(Server.people.list()).size == 2
+
+    expect admin.send(Server.people.invite("Nan", "ann@example.com")) fails e and e.kind is :invalid
+    expect admin.send(Server.people.withdraw(teacher_id(admin, "ann"))) fails e
+      and e.kind is :invalid
+    expect ann.send(Server.account.me()).name == "ann"
+  })
+}

@@ -12,11 +12,21 @@ pub State is saved_state.Stored {
     State { names, classes, pupils, sets, turns, secrets } = after
     user_id = copy tx.user_id
 
-    only_own_name = names.all_changes(before.names, (id, _, _) => id == user_id)
-    tx.guard_rule(
-      "a pupil can't set someone else's name",
-      only_own_name or tx.role >= Role.teacher.rank(),
+    kept_names = tx.keeps_rule(
+      "a name is set only by its owner, a pupil's own teacher or an admin",
+      names.all_changes(before.names, (id, was, _) => {
+        before.may_set_name(user_id, tx.role, id, was) or tx.role >= Role.admin.rank()
+      }),
     )
+    proved require kept_names
+
+    // This is only checked as each change is made, since a proof can't see into the accounts. An
+    // invitation that has been withdrawn leaves no account.
+    only_invited_names = names.all_changes(before.names, (id, was, _) => {
+      before.may_set_name(user_id, tx.role, id, was) or (tx.members.get(id)?.invited else true)
+    })
+
+    tx.guard_rule("an admin names only someone who has yet to accept", only_invited_names)
 
     only_own_classes = classes.all_old_rows(before.classes, it => it.teacher_id == user_id)
       and classes.all_new_values(before.classes, it => it.teacher_id, id => id == user_id)
@@ -75,6 +85,12 @@ pub State is saved_state.Stored {
 
 // In each of these, `was` is none for a row that's being added, and `now` for one that's being
 // removed.
+
+// A pupil gives their own name just once, as they sign up.
+fn State.may_set_name(self, user_id: Str, rank: Int, id: Str, was: Name?) -> Bool {
+  if id == user_id { return was is none or rank >= Role.teacher.rank() }
+  @pupils.get(id) is some(pupil) and @teaches(user_id, pupil.class_id)
+}
 
 fn played_set_stays(was: MessageSet?, now: MessageSet?) -> Bool {
   previous = was else return true

@@ -1,5 +1,6 @@
 // These tests break each rule in rules.stet on purpose. The mutations never do, so nothing else
 // would notice if a rule were weakened or removed.
+import system { FakeDisk }
 import ./sets { cat_set }
 
 // Tess teaches the class "y5", which Ann and Bo are in. They have been dealt turns of her
@@ -7,6 +8,7 @@ import ./sets { cat_set }
 fn sample_state() -> State {
   var sample = State {}
   sample.classes.insert("y5", class_of("tess"))
+  for id in ["tess", "ann", "bo"] { sample.names.insert(id, "Someone") }
   for id in ["ann", "bo"] { sample.pupils.insert(id, place_in("y5")) }
   sample.sets.insert("cats", MessageSet { ..set_of("tess"), is_played: true })
   sample.sets.insert("draft", set_of("tess"))
@@ -39,9 +41,40 @@ fn is_allowed(user_id: Str, make_edit: fn(edit State)) -> Bool {
   tx.broken_rule is none
 }
 
-test "a pupil can't set someone else's name" {
-  expect is_allowed(each("ann", "tess"), db => db.names.put("ann", "Ann"))
-  expect not is_allowed("bo", db => db.names.put("ann", "Ann"))
+test "a pupil names themselves once, and then only their own teacher can rename them" {
+  expect is_allowed("cy", db => db.names.put("cy", "Cy"))
+  expect is_allowed("tess", db => db.names.put("ann", "Ann"))
+  other = each("ann", "bo", "tom")
+  expect not is_allowed(other, db => db.names.put("ann", "Ann"))
+  expect not is_allowed(other, db => db.names.remove("ann"))
+}
+
+test "a teacher renames themselves, but not another teacher" {
+  expect is_allowed("tess", db => db.names.put("tess", "Ms Lee"))
+  expect not is_allowed(each("tom", "ann"), db => db.names.put("tess", "Ms Lee"))
+  expect not is_allowed("tess", db => db.names.put("tom", "Mr Lee"))
+}
+
+test "an admin names someone who has been invited, but nobody who has a password" {
+  is_invited = each(true, false)
+  var tx = saved_state.fake_tx("admin", Moment.epoch(), Role.admin.rank())
+  with Fs, Disk = FakeDisk() {
+    with saved_state.Store = database.open_in("data", store_options) {
+      hash = if is_invited {
+        members.no_password()
+      } else {
+        members.hash_password("a-password", database)
+      }
+
+      id = members.add_account(edit tx, "tom@example.com", hash, database).id
+      before = sample_state()
+      var after = copy before
+      after.names.put(id, "Mr Lee")
+      saved_state.run_rules(before, after, edit tx)
+    }
+  }
+
+  expect (tx.broken_rule is none) == is_invited
 }
 
 test "only its teacher can change a class" {
