@@ -80,6 +80,18 @@ pub State is saved_state.Stored {
       ),
     )
     proved require kept_secrets
+
+    // An answer's `signed` is the secret, and the set can't change, so this covers that too.
+    only_own_messages = secrets.all_changes(before.secrets, (key, _, now) => {
+      now is none or before.offers(key, after.secret_at(key))
+    })
+      and turns.all_changes(before.turns, (key, _, now) => {
+        now?.stage is not some(:answered(answer)) or before.offers(key, answer.picked)
+      })
+
+    kept_messages =
+      tx.keeps_rule("what's drawn and what's picked are from the turn's own set", only_own_messages)
+    proved require kept_messages
   }
 }
 
@@ -148,6 +160,12 @@ fn State.may_advance(self, user_id: Str, key: TurnKey, turn: Turn, next: Stage) 
     (:dealt | :signing, :called_off) => @teaches(user_id, key.0)
     else => turn.stage == next
   }
+}
+
+fn State.offers(self, key: TurnKey, message_id: Int?) -> Bool {
+  @turns.get(key) is some(turn)
+    and @sets.get(turn.set_id) is some(set)
+    and set.content.messages.any(message => message.id == message_id)
 }
 
 fn State.is_in(self, pupil_id: Str, class_id: Str) -> Bool {

@@ -154,6 +154,14 @@ test "a secret is its signer's, and is never swapped" {
   expect not is_allowed("ann", db => db.secrets.remove(("y5", "signing")))
 }
 
+test "what's drawn and what's picked are from the turn's own set" {
+  (inside, outside) = (each(1, 4), each(0, 5))
+  expect is_allowed("ann", db => db.secrets.put(("y5", "dealt"), Private("ann", inside)))
+  expect not is_allowed("ann", db => db.secrets.put(("y5", "dealt"), Private("ann", outside)))
+  expect may_save("bo", "signing", answered(3, inside))
+  expect not may_save("bo", "signing", answered(3, outside))
+}
+
 test "a signer can't draw before their turn is up" {
   var db = sample_state()
   db.turns.insert(("y5", "turn-2"), Turn { ..turn_at(:dealt), signer_id: "bo", watcher_id: "ann" })
