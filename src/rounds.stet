@@ -56,7 +56,7 @@ export mutation start(
   groups: List<Group>,
 ) {
   teaching = db.teaching(tx.user_id, class_id)
-  check_is_next(db.current_turns(teaching), round)
+  db.check_may_start(teaching, round)
   check_who_plays(db, teaching, groups)
   check_partners_change(groups, who_is_here(db, teaching), last_links(db, teaching))
 
@@ -72,16 +72,6 @@ export mutation start(
       shuffle_seed = u32(Random.below(1 << 32))
       db.deal(edit tx, teaching, Turn { round, group, set_id, signer_id, watcher_id, shuffle_seed })
     }
-  }
-}
-
-fn check_is_next(current: [Turn], round: Int) {
-  if round != (current.first()?.round else 0) + 1 {
-    fail calls.invalid("Another round has been started since you planned this one.")
-  }
-
-  if current.any(turn => turn.is_open()) {
-    fail calls.invalid("Pupils are still playing. End this round first.")
   }
 }
 

@@ -72,6 +72,16 @@ pub State is saved_state.Stored {
     )
     proved require kept_answers
 
+    // A turn never opens again, so a class's open turns are all in its latest round.
+    kept_rounds = tx.keeps_rule(
+      "a round is dealt all at once, after the last one has ended",
+      turns.all_changes(before.turns, (key, was, now) => {
+        was is not none
+          or (not before.has_open_turns(key.0) and now?.round == before.latest_round(key.0) + 1)
+      }),
+    )
+    proved require kept_rounds
+
     kept_secrets = tx.keeps_rule(
       "a secret is its signer's, and is never swapped",
       secrets.all_changes(

@@ -31,14 +31,17 @@ fn answered(signed: Int, picked: Int) -> Turn {
   turn_at(:answered(Answer { signed, picked, at: Moment.epoch() }))
 }
 
-// Returns whether the rules let this user make the edit. Tess and Tom are teachers.
-fn is_allowed(user_id: Str, make_edit: fn(edit State)) -> Bool {
+// Returns the first rule that stops this user making the edit. Tess and Tom are teachers.
+fn broken_rule(before: State, user_id: Str, make_edit: fn(edit State)) -> Text? {
   role = if user_id is "tess" | "tom" { Role.teacher } else { Role.pupil }
-  before = sample_state()
   var after = copy before, tx = saved_state.fake_tx(user_id, Moment.epoch(), role.rank())
   make_edit(edit after)
   saved_state.run_rules(before, after, edit tx)
-  tx.broken_rule is none
+  tx.broken_rule.map(rule => Text(rule.text()))
+}
+
+fn is_allowed(user_id: Str, make_edit: fn(edit State)) -> Bool {
+  broken_rule(sample_state(), user_id, make_edit) is none
 }
 
 test "a pupil names themselves once, and then only their own teacher can rename them" {
@@ -112,13 +115,53 @@ fn may_save(user_id: Str, turn_id: Str, turn: Turn) -> Bool {
   is_allowed(user_id, db => db.turns.put(("y5", turn_id), turn))
 }
 
+// The sample once its first round has ended, and with four more pupils.
+fn between_rounds() -> State {
+  var sample = sample_state()
+  sample.call_off(sample.teaching("tess", "y5") catch _ { never }, _ => true)
+  for id in ["cy", "di", "ed", "flo"] { sample.pupils.insert(id, place_in("y5")) }
+  sample
+}
+
+// Each turn is written as its signer, its watcher and its group, such as "ann bo 0".
+fn second_round(turns: [Str]) -> List<Turn> {
+  turns.map(text => {
+    [signer_id, watcher_id, group] = text.words().list() else panic("not a turn")
+    Turn { round: 2, group: group.to_int() else never, set_id: "cats", signer_id, watcher_id }
+  })
+}
+
+fn ann_with_bo() -> List<Turn> { second_round(["ann bo 0", "bo ann 0"]) }
+
+fn rule_against_dealing(before: State, user_id: Str, turns: [Turn]) -> Text? {
+  broken_rule(before, user_id, db => {
+    for i, turn in turns { db.turns.insert(("y5", "new-{i}"), turn) }
+  })
+}
+
 test "only the teacher deals a turn, to her own pupils, from a set that can no longer change" {
-  dealt = turn_at(:dealt)
-  expect may_save("tess", "new", dealt)
-  expect not may_save(each("tom", "ann"), "new", dealt)
-  expect not may_save("tess", "new", Turn { ..dealt, signer_id: "cy" })
-  expect not may_save("tess", "new", Turn { ..dealt, watcher_id: "cy" })
-  expect not may_save("tess", "new", Turn { ..dealt, set_id: "draft" })
+  (db, rule) =
+    (between_rounds(), "each step of a turn is taken in order, by the person whose step it is")
+  expect rule_against_dealing(db, "tess", ann_with_bo()) is none
+  expect rule_against_dealing(db, each("tom", "ann"), ann_with_bo()) == rule
+  expect rule_against_dealing(db, "tess", second_round([each("gus bo 0", "ann gus 0")])) == rule
+  expect rule_against_dealing(db, "tess", ann_with_bo().map(it => Turn { ..it, set_id: "draft" }))
+    == rule
+}
+
+test "a round is dealt all at once, after the last one has ended" {
+  rule = "a round is dealt all at once, after the last one has ended"
+  var db = between_rounds()
+  misnumbered = each(0, 1, 3)
+  expect rule_against_dealing(db, "tess", ann_with_bo()
+      .map(it => Turn { ..it, round: misnumbered }))
+    == rule
+
+  third_round = second_round(["cy di 1", "di cy 1"]).map(it => Turn { ..it, round: 3 })
+  expect rule_against_dealing(db, "tess", ann_with_bo() + third_round) == rule
+
+  db.turns.put(("y5", "dealt"), turn_at(each(:dealt, :signing)))
+  expect rule_against_dealing(db, "tess", ann_with_bo()) == rule
 }
 
 test "only the teacher calls a turn off, and its roles never change" {

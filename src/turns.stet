@@ -42,6 +42,7 @@ pub data TurnIndexes {
   round: store.Index<(Text, Int)>,
   pupil: store.Index<(Text, Text)>,
   answered_set: store.Index<(Text, Text)>,
+  open: store.Index<Text>,
 }
 
 pub TurnIndexes is store.Indexes<TurnKey, Turn> {
@@ -50,12 +51,35 @@ pub TurnIndexes is store.Indexes<TurnKey, Turn> {
     @pupil.add((key.0, turn.signer_id))
     @pupil.add((key.0, turn.watcher_id))
     if turn.stage is :answered(_) { @answered_set.add((key.0, turn.set_id)) }
+    if turn.is_open() { @open.add(key.0) }
   }
 }
 
 // This is 0 before a class's first round. Only the latest round can have open turns.
 fn State.latest_round(self, class_id: Str) -> Int {
-  @turns.all().under(class_id).reversed().limit(1).values().first()?.round else 0
+  claim every key: TurnKey {
+    if key.0 == class_id and @turns.row(key) is some(turn) { turn.round <= result }
+  }
+
+  @turns.all_by(it => it.round).under(class_id).reversed().limit(1).values().first()?.round else 0
+}
+
+fn State.has_open_turns(self, class_id: Str) -> Bool {
+  claim result == any key: TurnKey {
+    key.0 == class_id and @turns.row(key)?.stage is some(:dealt | :signing)
+  }
+
+  not @turns.all_with_key(it => it.open, class_id).keys().is_empty()
+}
+
+pub fn State.check_may_start(self, teaching: Teaching, round: Int) {
+  if round != @latest_round(teaching.class_id) + 1 {
+    fail calls.invalid("Another round has been started since you planned this one.")
+  }
+
+  if @has_open_turns(teaching.class_id) {
+    fail calls.invalid("Pupils are still playing. End this round first.")
+  }
 }
 
 // Each comes with its id.
