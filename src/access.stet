@@ -40,7 +40,8 @@ pub fn State.current_turns(self, teaching: Teaching) -> List<Turn> {
 // The turns that weren't called off, from the latest round that has any.
 pub fn State.last_played_turns(self, teaching: Teaching) -> List<Turn> {
   for round in reverse 1..=@latest_round(teaching.class_id) {
-    played = @turns_in(teaching.class_id, round).filter(turn => turn.stage is not :called_off)
+    turns = @turns_in(teaching.class_id, round).map(((_, turn)) => turn)
+    played = turns.filter(turn => turn.stage is not :called_off)
     if not played.is_empty() { return played }
   }
 

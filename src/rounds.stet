@@ -2,9 +2,10 @@
 import calls
 import server/backend { Staff, Tx }
 import ../share/groups { Group, is_repeat, Link, links }
+import ./dealing { has_nobody_twice }
 import ./pairing { History }
 import ./pupils { ListedPupil }
-import ./state { MessageSet, State, Teaching, Turn }
+import ./state { MessageSet, State, Teaching }
 
 // `last_set_id` is the set that the class played last.
 pub data Plan {
@@ -34,15 +35,14 @@ const turns_remembered = 1_000
 // A turn that was called off doesn't count, so a round that's started by mistake can be redone.
 fn history_of(db: State, teaching: Teaching) -> History {
   played = db.newest_turns(teaching, turns_remembered).filter(turn => turn.stage is not :called_off)
-  History { recent: played.reversed().map(link_of), last_round: last_links(db, teaching) }
+  History {
+    recent: played.reversed().map(turn => turn.link()),
+    last_round: last_links(db, teaching),
+  }
 }
 
 fn last_links(db: State, teaching: Teaching) -> List<Link> {
-  db.last_played_turns(teaching).map(link_of)
-}
-
-fn link_of(turn: Turn) -> Link {
-  Link { signer_id: turn.signer_id, watcher_id: turn.watcher_id }
+  db.last_played_turns(teaching).map(turn => turn.link())
 }
 
 // `round` is the number that the teacher's screen gave it, so an old screen can't start another.
@@ -66,25 +66,35 @@ export mutation start(
   }
 
   db.sets.put(set_id, MessageSet { ..set, is_played: true })
-  for group, members in groups {
-    for link in links(members) {
-      Link { signer_id, watcher_id } = link
-      shuffle_seed = u32(Random.below(1 << 32))
-      db.deal(edit tx, teaching, Turn { round, group, set_id, signer_id, watcher_id, shuffle_seed })
-    }
-  }
+  db.deal(edit tx, teaching, dealing.turns_for(round, set_id, groups))
 }
 
 fn check_who_plays(db: State, teaching: Teaching, groups: [Group]) {
+  claim if succeeds { has_nobody_twice(groups) }
+
   if groups.is_empty() { fail calls.invalid("A round needs at least two pupils.") }
 
   places = db.pupils_in(teaching)
   var seen = Set<Text>()
-  for id in groups.flat_map(group => copy group) {
-    place = places.get(id) else fail calls.invalid("One of those pupils isn't in this class.")
-    if place.is_away { fail calls.invalid("{db.name_of(id)} is marked as away.") }
-    if not seen.add(id) {
-      fail calls.invalid("{db.name_of(id)} can only be in one place at a time.")
+  for g, group in groups {
+    invariant has_nobody_twice(groups[..g])
+    invariant every earlier in groups[..g] {
+      every id in earlier { seen.has(id) }
+    }
+
+    for i, id in group {
+      invariant every earlier in groups[..g] {
+        every other in earlier { seen.has(other) and not group[..i].has(other) }
+      }
+
+      invariant every other in group[..i] { seen.has(other) }
+      invariant group[..i].all_distinct(it => it)
+
+      place = places.get(id) else fail calls.invalid("One of those pupils isn't in this class.")
+      if place.is_away { fail calls.invalid("{db.name_of(id)} is marked as away.") }
+      if not seen.add(id) {
+        fail calls.invalid("{db.name_of(id)} can only be in one place at a time.")
+      }
     }
   }
 }

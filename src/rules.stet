@@ -82,6 +82,15 @@ pub State is saved_state.Stored {
     )
     proved require kept_rounds
 
+    kept_groups = tx.keeps_rule(
+      "everyone in a round signs once and watches once, in one pair or ring of three",
+      turns.all_changes(before.turns, (key, was, now) => {
+        was is not none
+          or (now is some(turn) and fits_round(key, turn, after.turns_in(key.0, turn.round)))
+      }),
+    )
+    proved require kept_groups
+
     kept_secrets = tx.keeps_rule(
       "a secret is its signer's, and is never swapped",
       secrets.all_changes(
@@ -161,6 +170,29 @@ fn State.may_deal(self, user_id: Str, class_id: Str, turn: Turn) -> Bool {
     and @sets.get(turn.set_id) is some(set)
     and set.is_played
     and set.teacher_id == user_id
+}
+
+// `round` has all of the turns in this one's round, including itself.
+fn fits_round(key: TurnKey, turn: Turn, round: [(TurnKey, Turn)]) -> Bool {
+  round.all(((other_key, other)) => other_key == key or fit_together(turn, other))
+    and round.any(((_, other)) => other.watcher_id == turn.signer_id)
+    and round.any(((_, other)) => other.signer_id == turn.watcher_id)
+}
+
+// The same, for turns that have yet to be saved.
+pub spec fn make_a_round(turns: [Turn]) -> Bool {
+  every i in 0..turns.size {
+    (every j in 0..turns.size { i == j or fit_together(turns[i], turns[j]) })
+      and turns.any(other => other.watcher_id == turns[i].signer_id)
+      and turns.any(other => other.signer_id == turns[i].watcher_id)
+  }
+}
+
+// Any two turns of a pair or a ring of three share a pupil, which isn't so of a longer ring.
+fn fit_together(a: Turn, b: Turn) -> Bool {
+  a.signer_id != b.signer_id
+    and a.watcher_id != b.watcher_id
+    and (a.group == b.group) == (a.signer_id == b.watcher_id or a.watcher_id == b.signer_id)
 }
 
 fn State.may_advance(self, user_id: Str, key: TurnKey, turn: Turn, next: Stage) -> Bool {

@@ -124,14 +124,14 @@ fn between_rounds() -> State {
 }
 
 // Each turn is written as its signer, its watcher and its group, such as "ann bo 0".
-fn second_round(turns: [Str]) -> List<Turn> {
-  turns.map(text => {
+fn second_round(turns: Str) -> List<Turn> {
+  turns.split(',').list().map(text => {
     [signer_id, watcher_id, group] = text.words().list() else panic("not a turn")
     Turn { round: 2, group: group.to_int() else never, set_id: "cats", signer_id, watcher_id }
   })
 }
 
-fn ann_with_bo() -> List<Turn> { second_round(["ann bo 0", "bo ann 0"]) }
+fn ann_with_bo() -> List<Turn> { second_round("ann bo 0, bo ann 0") }
 
 fn rule_against_dealing(before: State, user_id: Str, turns: [Turn]) -> Text? {
   broken_rule(before, user_id, db => {
@@ -144,7 +144,7 @@ test "only the teacher deals a turn, to her own pupils, from a set that can no l
     (between_rounds(), "each step of a turn is taken in order, by the person whose step it is")
   expect rule_against_dealing(db, "tess", ann_with_bo()) is none
   expect rule_against_dealing(db, each("tom", "ann"), ann_with_bo()) == rule
-  expect rule_against_dealing(db, "tess", second_round([each("gus bo 0", "ann gus 0")])) == rule
+  expect rule_against_dealing(db, "tess", second_round(each("gus bo 0", "ann gus 0"))) == rule
   expect rule_against_dealing(db, "tess", ann_with_bo().map(it => Turn { ..it, set_id: "draft" }))
     == rule
 }
@@ -157,12 +157,34 @@ test "a round is dealt all at once, after the last one has ended" {
       .map(it => Turn { ..it, round: misnumbered }))
     == rule
 
-  third_round = second_round(["cy di 1", "di cy 1"]).map(it => Turn { ..it, round: 3 })
+  third_round = second_round("cy di 1, di cy 1").map(it => Turn { ..it, round: 3 })
   expect rule_against_dealing(db, "tess", ann_with_bo() + third_round) == rule
 
   db.turns.put(("y5", "dealt"), turn_at(each(:dealt, :signing)))
   expect rule_against_dealing(db, "tess", ann_with_bo()) == rule
 }
+
+test "everyone in a round signs once and watches once, in one pair or ring of three" {
+  db = between_rounds()
+  fair = second_round("ann bo 0, bo ann 0, cy di 1, di ed 1, ed cy 1")
+  expect rule_against_dealing(db, "tess", fair) is none
+
+  rule = "everyone in a round signs once and watches once, in one pair or ring of three"
+  for (_mistake, turns) in unfair_rounds {
+    expect rule_against_dealing(db, "tess", second_round(turns)) == rule
+  }
+}
+
+const unfair_rounds: [(Str, Str)] = [
+  ("Ann never watches", "ann bo 0"),
+  ("she signs twice", "ann bo 0, bo ann 0, ann bo 0"),
+  ("she signs to two", "ann bo 0, bo ann 0, ann cy 0"),
+  ("she watches twice", "ann bo 0, bo ann 0, cy ann 0"),
+  ("she's in two pairs", "ann bo 0, bo ann 0, ann cy 1, cy ann 1"),
+  ("both of her turns are up at once", "ann bo 0, bo ann 1"),
+  ("one pair waits for another", "ann bo 0, bo ann 0, cy di 0, di cy 0"),
+  ("a ring has four", "ann bo 0, bo cy 0, cy di 0, di ann 0"),
+]
 
 test "only the teacher calls a turn off, and its roles never change" {
   expect may_save("tess", "dealt", turn_at(:called_off))

@@ -29,6 +29,8 @@ pub fn Turn.involves(self, pupil_id: Str) -> Bool {
   @signer_id == pupil_id or @watcher_id == pupil_id
 }
 
+pub fn Turn.link(self) -> Link { Link { signer_id: @signer_id, watcher_id: @watcher_id } }
+
 pub fn Turn.played(self) -> Played? {
   :answered(Answer { signed, picked, .. }) = @stage else return none
   Played { signer_id: @signer_id, watcher_id: @watcher_id, set_id: @set_id, signed, picked }
@@ -88,8 +90,18 @@ fn State.latest_turns(self, class_id: Str) -> List<(Text, Turn)> {
   rows.map(((key, turn)) => (key.1, turn))
 }
 
-fn State.turns_in(self, class_id: Str, round: Int) -> List<Turn> {
-  @turns.all_with_key(it => it.round, (class_id, round)).values()
+fn State.turns_in(self, class_id: Str, round: Int) -> List<(TurnKey, Turn)> {
+  claim every (key, turn) in result {
+    key.0 == class_id and turn.round == round and identical(@turns.row(key), some(turn))
+  }
+
+  claim every key: TurnKey {
+    if key.0 == class_id and @turns.row(key) is some(turn) and turn.round == round {
+      result.has((key, turn))
+    }
+  }
+
+  @turns.all_with_key(it => it.round, (class_id, round)).to_list()
 }
 
 fn State.turns_of(self, class_id: Str, pupil_id: Str) -> List<(Text, Turn)> {
@@ -97,10 +109,53 @@ fn State.turns_of(self, class_id: Str, pupil_id: Str) -> List<(Text, Turn)> {
   rows.map(((key, turn)) => (key.1, turn))
 }
 
-pub fn State.deal(edit self, edit tx: saved_state.Tx, teaching: Teaching, take turn: Turn) {
-  require @is_in(turn.signer_id, teaching.class_id) and @is_in(turn.watcher_id, teaching.class_id)
+spec fn State.is_new_round(self, class_id: Str, round: Int) -> Bool {
+  every key: TurnKey { key.0 != class_id or @turns.row(key)?.round != round }
+}
 
-  @turns.insert((teaching.class_id, tx.new_id()), turn)
+// Adds a whole round.
+pub fn State.deal(edit self, edit tx: saved_state.Tx, teaching: Teaching, turns: [Turn]) {
+  require turns.all(
+    turn => @is_in(turn.signer_id, teaching.class_id) and @is_in(turn.watcher_id, teaching.class_id)
+  )
+  proved require make_a_round(turns)
+  proved require every turn in turns {
+    turn.round == turns[0].round and @is_new_round(teaching.class_id, turn.round)
+  }
+
+  claim every key: TurnKey {
+    if (old self).turns.row(key) is none and @turns.row(key) is some(turn) {
+      fits_round(key, turn, @turns_in(key.0, turn.round))
+    }
+  }
+
+  // Each turn gets a key of its own, and no other row changes.
+  spec before = @turns
+  spec var keys = List<TurnKey>()
+  for done, turn in turns {
+    invariant keys.size == done
+    invariant every i in 0..done {
+      keys[i].0 == teaching.class_id
+        and before.row(keys[i]) is none
+        and identical(@turns.row(keys[i]), some(turns[i]))
+    }
+
+    invariant every key: TurnKey { keys.has(key) or identical(@turns.row(key), before.row(key)) }
+
+    key = (copy teaching.class_id, tx.new_id())
+    @turns.insert(key, turn)
+    spec keys = keys + [key]
+  }
+
+  // So the round has these turns, and no others.
+  prove every i in 0..turns.size {
+    fits_round(keys[i], turns[i], @turns_in(teaching.class_id, turns[i].round))
+  } by {
+    spec saved = @turns_in(teaching.class_id, turns[i].round)
+    prove every j in 0..turns.size { saved.has((keys[j], turns[j])) }
+    prove every (key, _) in saved { keys.has(key) }
+    prove every (key, other) in saved { key == keys[i] or fit_together(turns[i], other) }
+  }
 }
 
 // Ends those of the latest round's open turns that `is_chosen` picks. They count for nobody.
