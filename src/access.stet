@@ -27,6 +27,16 @@ pub fn State.pupils_in(self, teaching: Teaching) -> Map<Text, Pupil> {
   @pupils.all_with_key(it => it.class, teaching.class_id).to_map()
 }
 
+pub fn State.who_is_here(self, teaching: Teaching) -> List<Text> {
+  claim every id: Text {
+    result.has(id)
+      == (@pupils.row(id) is some(it) and it.class_id == teaching.class_id and not it.is_away)
+  }
+
+  places = @pupils.all_with_key(it => it.class, teaching.class_id).to_list()
+  places.filter(((_, place)) => not place.is_away).map(((id, _)) => id)
+}
+
 pub fn State.own_pupil(self, user_id: Str, id: Str) -> Pupil {
   if @pupils.get(id) is some(pupil) and @teaches(user_id, pupil.class_id) { return pupil }
   fail calls.not_found("That pupil isn't in your class.")
@@ -39,6 +49,12 @@ pub fn State.current_turns(self, teaching: Teaching) -> List<Turn> {
 
 // The turns that weren't called off, from the latest round that has any.
 pub fn State.last_played_turns(self, teaching: Teaching) -> List<Turn> {
+  claim every link: Link {
+    if @was_played(teaching.class_id, @latest_round(teaching.class_id), link) {
+      result.any(turn => turn.link() == link)
+    }
+  }
+
   for round in reverse 1..=@latest_round(teaching.class_id) {
     turns = @turns_in(teaching.class_id, round).map(((_, turn)) => turn)
     played = turns.filter(turn => turn.stage is not :called_off)

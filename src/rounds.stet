@@ -55,10 +55,22 @@ export mutation start(
   set_id: Text,
   groups: List<Group>,
 ) {
+  // Someone signs to the same partner as in the round before only if four pupils at most are here,
+  // and all of them play.
+  claim if succeeds
+      and groups.any(
+        group => links(group).any(link => (old db).was_played(class_id, round - 1, link))
+      ) {
+    here = (old db).who_is_here((old db).teaching(old tx.user_id, class_id))
+    here.size <= 4 and every id in here {
+      any group in groups { group.has(id) }
+    }
+  }
+
   teaching = db.teaching(tx.user_id, class_id)
   db.check_may_start(teaching, round)
   check_who_plays(db, teaching, groups)
-  check_partners_change(groups, who_is_here(db, teaching), last_links(db, teaching))
+  check_partners_change(groups, db.who_is_here(teaching), last_links(db, teaching))
 
   set = db.own_set(tx.user_id, set_id)
   if set.is_archived {
@@ -97,10 +109,6 @@ fn check_who_plays(db: State, teaching: Teaching, groups: [Group]) {
       }
     }
   }
-}
-
-fn who_is_here(db: State, teaching: Teaching) -> List<Text> {
-  db.pupils_in(teaching).filter((_, place) => not place.is_away).keys()
 }
 
 // A partner is repeated only if there's no help for it, even with everyone who is here playing.

@@ -109,6 +109,16 @@ fn State.turns_of(self, class_id: Str, pupil_id: Str) -> List<(Text, Turn)> {
   rows.map(((key, turn)) => (key.1, turn))
 }
 
+pub spec fn State.was_played(self, class_id: Str, round: Int, link: Link) -> Bool {
+  round >= 1 and any key: TurnKey {
+    key.0 == class_id
+      and @turns.row(key) is some(turn)
+      and turn.round == round
+      and turn.link() == link
+      and turn.stage is :answered(_)
+  }
+}
+
 spec fn State.is_new_round(self, class_id: Str, round: Int) -> Bool {
   every key: TurnKey { key.0 != class_id or @turns.row(key)?.round != round }
 }
