@@ -13,6 +13,7 @@ import server/http
 import server/private_rows
 import server/saved_state
 import ./people
+import ./playing
 import ./routes
 import ./state { database }
 
@@ -23,6 +24,13 @@ claim never uses private_rows.read_as except [
   state.State.answer,
   state.State.rules,
 ]
+
+// So no export but this one can read it for its signer, whoever it might pass off as that pupil.
+claim never uses state.State.own_secret except [playing.now]
+
+// And only these two, which secrecy.stet has proofs about, can draw it or mark against it.
+claim never uses state.State.draw except [playing.draw]
+claim never uses state.State.answer except [playing.answer]
 
 fn main() {
   system.private_file_modes()  // so that this machine's other users can't read what it saves

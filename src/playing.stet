@@ -70,6 +70,18 @@ fn shuffled(messages: [Message], seed: u32) -> List<Message> {
 // Picks the signer's message. Each is as likely as any other, whatever has come up before, so the
 // watcher can't rule one out. Asking again changes nothing.
 export mutation draw(edit db: State, edit tx: Tx, turn_id: Text) {
+  claim if succeeds {
+    db.has_only_drawn(old db, tx.user_id, turn_id) and identical(tx, old tx)
+  }
+
+  // The choice rests on a new random number alone, and on nothing that the watcher has been sent.
+  claim before State.draw(_, pupil, _, message_id) {
+    messages = (old db).content_of((old db).own_turn(pupil, turn_id).set_id).messages
+    last Random.below(count) returned at
+      and count == messages.size
+      and message_id == messages[at].id
+  }
+
   pupil = db.enrolled(tx.user_id)
   messages = db.content_of(db.own_turn(pupil, turn_id).set_id).messages
   db.draw(pupil, turn_id, messages[Random.below(messages.size)].id)

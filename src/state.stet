@@ -10,11 +10,18 @@ import server/saved_state
 import server/store
 import ../share/groups { Link }
 import ../share/messages { SetContent }
+import ./account
 import ./board
 import ./class_code
+import ./class_results
+import ./classes
 import ./playing
+import ./pupils
+import ./reports
+import ./rounds
 import ./roles { Role }
 import ./scoring { Played }
+import ./sets
 
 // A form shows the message that follows each `where`.
 pub type Name = Text
