@@ -3,6 +3,7 @@ import tasks
 import server/scenarios { Reply, TestClient, anonymous, kill, start }
 import server/two_worlds
 import ./main { play }
+import ./reports { stage_turn }
 import ./rounds { Lesson, new_lesson }
 import ./board
 import ./sets
@@ -30,6 +31,15 @@ pub fn drawn(signer: TestClient) -> (Text, Int) {
   turn_id = signing(signer).turn_id
   signer.send(Server.playing.draw(turn_id))
   (turn_id, (signing(signer).secret else panic("it was drawn")).id)
+}
+
+// Has the signer draw this one of the cat set's messages, by scripting the server's random number.
+pub fn post_draw(signer: TestClient, message_id: Int) -> ignorable Reply {
+  turn_id = signing(signer).turn_id
+  Random.below.answer_next(message_id - 1)
+  reply = signer.post_call(Server.playing.draw(turn_id))
+  expect signing(signer).secret?.id == message_id
+  reply
 }
 
 // Another of the cat set's messages.
@@ -209,9 +219,13 @@ test "nothing that the watcher, a classmate or the teacher does tells them the s
   two_worlds.run(
     play,
     worlds => {
-      lesson = ann_and_bo()
+      // Everyone has results to look at, with one of those messages and not the other.
+      lesson = new_lesson(["Ann", "Bo", "Cy"])
+      stage_turn(lesson, "Ann", "Bo", 1, 2)
+      stage_turn(lesson, "Bo", "Cy", 1, 1)
+      lesson.set_here(["Ann", "Bo", "Cy"])
+      lesson.start(["Ann Bo"])
       ann = pupil(lesson, "Ann")
-      turn_id = signing(ann).turn_id
       _ = worlds.secretly_either(
         owner: copy ann,
         outsiders: [
@@ -220,8 +234,8 @@ test "nothing that the watcher, a classmate or the teacher does tells them the s
           copy lesson.room.teacher,
           anonymous(),
         ],
-        () => draw_after(ann, turn_id, 0),
-        () => draw_after(ann, turn_id, 1),
+        () => post_draw(ann, 1),
+        () => post_draw(ann, 4),
       )
 
       // `two_worlds` can't make these two calls up.
@@ -232,13 +246,6 @@ test "nothing that the watcher, a classmate or the teacher does tells them the s
     },
     except: ["POST /_calls/playing/answer"],
   )
-}
-
-// Each request uses up some random numbers, which changes the draw. `two_worlds` fails the test if
-// the signer doesn't end up seeing something different.
-fn draw_after(signer: TestClient, turn_id: Str, other_requests: Int) -> Reply {
-  for _ in 0..other_requests { _ = step(signer) }
-  signer.post_call(Server.playing.draw(turn_id))
 }
 
 test "a pair can meet again once they've had a round apart" {

@@ -2,27 +2,21 @@ import test_tabs { BrowserTab, css }
 import server/scenarios { wait }
 import ./joining { new_room }
 import ./main { play }
-import ./playing { drawn, pupil }
+import ./playing { post_draw, pupil, watching }
 import ./pupils { id_in }
 import ./rounds { Lesson, new_lesson }
 
 with scenarios
 
 // Plays one turn in a round of its own, in which these two of the cat set's messages are signed and
-// picked. A draw is random, so the teacher restarts the round until it's the one that's wanted.
-// The other pupils are marked away, so that these two may play each other again.
+// picked. The other pupils are marked away, so that these two may play each other again.
 pub fn stage_turn(lesson: Lesson, signer: Str, watcher: Str, signed: Int, picked: Int) {
   lesson.set_here([signer, watcher])
-  loop {
-    lesson.start(["{signer} {watcher}"])
-    (turn_id, message_id) = drawn(pupil(lesson, signer))
-    if message_id == signed {
-      pupil(lesson, watcher).send(Server.playing.answer(turn_id, picked))
-    }
-
-    lesson.end_round()
-    if message_id == signed { return }
-  }
+  lesson.start(["{signer} {watcher}"])
+  post_draw(pupil(lesson, signer), signed)
+  watchers_turn = watching(pupil(lesson, watcher))
+  pupil(lesson, watcher).send(Server.playing.answer(watchers_turn.turn_id, picked))
+  lesson.end_round()
 }
 
 // The messages are 1 "on", 2 "in", 3 "under" and 4 "behind".
