@@ -71,6 +71,8 @@ pub fn State.newest_turns(self, teaching: Teaching, count: Size) -> List<Turn> {
 
 // Oldest first.
 pub fn State.results_of(self, teaching: Teaching, pupil_id: Str) -> List<Played> {
+  claim identical(result, @answers_of(teaching.class_id, pupil_id))
+
   @turns_of(teaching.class_id, pupil_id).filter_map(((_, turn)) => turn.played())
 }
 
@@ -139,11 +141,13 @@ pub fn State.own_turn(self, pupil: Enrolled, turn_id: Str) -> Turn {
 
 // Oldest first, each with its id.
 pub fn State.own_turns(self, pupil: Enrolled) -> List<(Text, Turn)> {
-  @turns_of(pupil.class_id, pupil.id)
+  @turns_of(pupil.class_id, pupil.id).map(((key, turn)) => (key.1, turn))
 }
 
 pub fn State.own_results(self, pupil: Enrolled) -> List<Played> {
-  @own_turns(pupil).filter_map(((_, turn)) => turn.played())
+  claim identical(result, @answers_of(pupil.class_id, pupil.id))
+
+  @turns_of(pupil.class_id, pupil.id).filter_map(((_, turn)) => turn.played())
 }
 
 // The pupil's turns in the latest round, each with its id.

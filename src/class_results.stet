@@ -9,6 +9,21 @@ import ./state { State }
 pub data PupilScores { key id: Text, name: Text, signing: Score, watching: Score }
 
 export query by_pupil(teacher: Staff, db: State, class_id: Text) -> List<PupilScores> {
+  claim succeeds == (db.classes.row(class_id)?.teacher_id == teacher.id)
+  claim if succeeds {
+    every row in result {
+      db.bears_out(row.signing, :signer, class_id, row.id)
+        and db.bears_out(row.watching, :watcher, class_id, row.id)
+    }
+  }
+
+  // No pupil is left out, so no flag is.
+  claim if succeeds {
+    every id: Text {
+      result.any(row => row.id == id) == (db.pupils.row(id)?.class_id == class_id)
+    }
+  }
+
   teaching = db.teaching(teacher.id, class_id)
   pupils.roster(db, teaching).map(pupil => {
     turns = db.results_of(teaching, pupil.id)
@@ -35,6 +50,8 @@ pub data SetResults {
 // Gives the latest set unless `set_id` names another that the class has played, and none if it
 // hasn't played any.
 export query by_message(teacher: Staff, db: State, class_id: Text, set_id: Text) -> SetResults? {
+  claim succeeds == (db.classes.row(class_id)?.teacher_id == teacher.id)
+
   teaching = db.teaching(teacher.id, class_id)
   ids = db.played_set_ids(teaching)
   chosen = if ids.has(set_id) { set_id } else { try ids.first() }

@@ -10,6 +10,9 @@ pub data PartReport { score: Score, partners: List<WithPartner>, mix_ups: List<M
 pub data Report { name: Text, signing: PartReport, watching: PartReport }
 
 export query own(user: User, db: State) -> Report {
+  claim succeeds == db.pupils.has(user.id)
+  claim if succeeds { is_borne_out(db, user.id, result) }
+
   pupil = db.enrolled(user.id)
   report(db, pupil.id, db.own_results(pupil))
 }
@@ -27,8 +30,19 @@ export query own_latest(user: User, db: State) -> List<Outcome> {
 }
 
 export query of_pupil(teacher: Staff, db: State, pupil_id: Text) -> Report {
+  claim succeeds
+    == (db.pupils.row(pupil_id) is some(place)
+      and db.classes.row(place.class_id)?.teacher_id == teacher.id)
+  claim if succeeds { is_borne_out(db, pupil_id, result) }
+
   teaching = db.teaching(teacher.id, db.own_pupil(teacher.id, pupil_id).class_id)
   report(db, pupil_id, db.results_of(teaching, pupil_id))
+}
+
+spec fn is_borne_out(db: State, pupil_id: Str, sent: Report) -> Bool {
+  db.pupils.row(pupil_id) is some(place)
+    and db.bears_out(sent.signing.score, :signer, place.class_id, pupil_id)
+    and db.bears_out(sent.watching.score, :watcher, place.class_id, pupil_id)
 }
 
 fn report(db: State, pupil_id: Str, turns: [Played]) -> Report {

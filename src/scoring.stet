@@ -18,6 +18,25 @@ const recent_count = 6
 // and `missed_with` is how many different partners the others were with.
 pub data Score { played: Int, landed: Int, recent: List<Bool>, missed_with: Int, is_flagged: Bool }
 
+// The counts are right, and it's flagged just if two of the latest six were missed with different
+// partners. This shares no helper or constant with `score`, so that one slip can't change both.
+pub spec fn is_right(score: Score, part: Part, answers: [Played]) -> Bool {
+  latest = answers[max(0, answers.size - 6)..]
+  score.played == answers.size
+    and score.landed == answers.count(it => it.picked == it.signed)
+    and score.is_flagged == any a in latest {
+      any b in latest {
+        a.picked != a.signed
+          and b.picked != b.signed
+          and if part is :signer {
+            a.watcher_id != b.watcher_id
+          } else {
+            a.signer_id != b.signer_id
+          }
+      }
+    }
+}
+
 // The turns in which the pupil had this part.
 pub fn turns_as(part: Part, pupil_id: Str, turns: [Played]) -> List<Played> {
   turns.filter(turn => if part is :signer {
@@ -53,6 +72,12 @@ pub fn score(part: Part, pupil_id: Str, turns: [Played]) -> Score {
       }
     }
   }
+
+  claim is_right(result, part, turns.filter(it => if part is :signer {
+    it.signer_id == pupil_id
+  } else {
+    it.watcher_id == pupil_id
+  }))
 
   own = turns_as(part, pupil_id, turns)
   recent = own[max(0, own.size - recent_count)..]

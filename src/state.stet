@@ -1,6 +1,6 @@
 // What the server saves. access.stet says who may see and do what, and rules.stet has the rules
 // that every change has to follow.
-part access, rules, secrecy, turns
+part access, flags, rules, secrecy, turns
 
 import calls
 import server/backend { Staff, User }
@@ -20,7 +20,7 @@ import ./pupils
 import ./reports
 import ./rounds
 import ./roles { Role }
-import ./scoring { Played }
+import ./scoring { Part, Played, Score }
 import ./sets
 
 // A form shows the message that follows each `where`.

@@ -32,6 +32,12 @@ pub fn Turn.involves(self, pupil_id: Str) -> Bool {
 pub fn Turn.link(self) -> Link { Link { signer_id: @signer_id, watcher_id: @watcher_id } }
 
 pub fn Turn.played(self) -> Played? {
+  claim match (@stage, result) {
+    (:answered(answer), some(it)) => (it.signer_id, it.watcher_id, it.set_id, it.signed, it.picked)
+      == (@signer_id, @watcher_id, @set_id, answer.signed, answer.picked)
+    (stage, _) => stage is not :answered(_) and result is none
+  }
+
   :answered(Answer { signed, picked, .. }) = @stage else return none
   Played { signer_id: @signer_id, watcher_id: @watcher_id, set_id: @set_id, signed, picked }
 }
@@ -104,9 +110,17 @@ fn State.turns_in(self, class_id: Str, round: Int) -> List<(TurnKey, Turn)> {
   @turns.all_with_key(it => it.round, (class_id, round)).to_list()
 }
 
-fn State.turns_of(self, class_id: Str, pupil_id: Str) -> List<(Text, Turn)> {
+// Oldest first.
+fn State.turns_of(self, class_id: Str, pupil_id: Str) -> List<(TurnKey, Turn)> {
+  spec saved = @turns.entries().filter(
+    ((key, turn)) => key.0 == class_id
+      and (turn.signer_id == pupil_id or turn.watcher_id == pupil_id)
+  )
+  claim identical(result, saved)
+
   rows = @turns.all_with_key(it => it.pupil, (class_id, pupil_id)).to_list()
-  rows.map(((key, turn)) => (key.1, turn))
+  proof same_members_sorted(rows, saved, (a, b) => a.0 < b.0)
+  rows
 }
 
 pub spec fn State.was_played(self, class_id: Str, round: Int, link: Link) -> Bool {
