@@ -3,6 +3,8 @@
 import system { FakeDisk }
 import ./sets { cat_set }
 
+pub fn empty_state() -> State { State {} }
+
 // Tess teaches the class "y5", which Ann and Bo are in. They have been dealt turns of her
 // set "cats", and she has another that hasn't been played.
 fn sample_state() -> State {
