@@ -18,7 +18,7 @@ fn some_pupils(numbers: [Number]) -> List<Text> {
 }
 
 // The slow way, which tries every order of the pupils.
-fn can_avoid_repeats(seated: [Text], waiting: [Text], last_round: [Link]) -> Bool {
+pub fn can_avoid_repeats(seated: [Text], waiting: [Text], last_round: [Link]) -> Bool {
   if waiting.is_empty() {
     return not in_groups(seated).any(group => is_repeat(group, last_round))
   }
