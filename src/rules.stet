@@ -33,6 +33,14 @@ pub State is saved_state.Stored {
     kept_classes = tx.keeps_rule("only its teacher can change a class", only_own_classes)
     proved require kept_classes
 
+    kept_nothing_of_class = tx.keeps_rule(
+      "deleting a class erases its turns, and frees its pupils",
+      classes.all_changes(before.classes, (id, _, now) => {
+        now is not none or after.has_nothing_of(id)
+      }),
+    )
+    proved require kept_nothing_of_class
+
     only_own_sets = sets.all_old_rows(before.sets, it => it.teacher_id == user_id)
       and sets.all_new_values(before.sets, it => it.teacher_id, id => id == user_id)
     kept_sets = tx.keeps_rule("only the teacher who wrote a set can change it", only_own_sets)
@@ -99,6 +107,14 @@ pub State is saved_state.Stored {
       ),
     )
     proved require kept_secrets
+
+    kept_no_stray_secret = tx.keeps_rule(
+      "a secret is saved as its turn is drawn, and goes as it ends",
+      turns.all_changes(before.turns, (key, was, now) => {
+        was is none or secrets.has(key) == (now?.stage is some(:signing))
+      }),
+    )
+    proved require kept_no_stray_secret
 
     // An answer's `signed` is the secret, and the set can't change, so this covers that too.
     only_own_messages = secrets.all_changes(before.secrets, (key, _, now) => {
@@ -202,6 +218,15 @@ fn State.may_advance(self, user_id: Str, key: TurnKey, turn: Turn, next: Stage) 
     (:dealt | :signing, :called_off) => @teaches(user_id, key.0)
     else => turn.stage == next
   }
+}
+
+fn State.has_nothing_of(self, class_id: Str) -> Bool {
+  claim result
+    == ((every key: TurnKey { key.0 != class_id or @turns.row(key) is none })
+      and every id: Text { @pupils.row(id)?.class_id != class_id })
+
+  @turns.all().under(class_id).keys().is_empty()
+    and @pupils.all_with_key(it => it.class, class_id).keys().is_empty()
 }
 
 fn State.offers(self, key: TurnKey, message_id: Int?) -> Bool {

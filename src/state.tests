@@ -86,7 +86,8 @@ test "only its teacher can change a class" {
   expect is_allowed("tom", db => db.classes.put("y6", class_of("tom")))
   expect not is_allowed("tom", db => db.classes.put("y6", class_of("tess")))
   expect not is_allowed("tom", db => db.classes.put("y5", class_of("tom")))
-  expect not is_allowed("tom", db => db.classes.remove("y5"))
+  expect broken_rule(sample_state(), "tom", db => db.classes.remove("y5"))
+    == "only its teacher can change a class"
 }
 
 test "a pupil joins a class themselves, and then only its teacher can change their place" {
@@ -113,8 +114,16 @@ test "a set that has been played never changes" {
   })
 }
 
+// Adds or removes the turn's secret to match, so that it's the turn itself that's judged.
 fn may_save(user_id: Str, turn_id: Str, turn: Turn) -> Bool {
-  is_allowed(user_id, db => db.turns.put(("y5", turn_id), turn))
+  is_allowed(user_id, db => {
+    db.turns.put(("y5", turn_id), turn)
+    if turn.stage is :signing {
+      db.secrets.put(("y5", turn_id), Private("ann", 3))
+    } else {
+      db.secrets.remove(("y5", turn_id))
+    }
+  })
 }
 
 // The sample once its first round has ended, and with four more pupils.
@@ -221,6 +230,12 @@ test "a secret is its signer's, and is never swapped" {
   expect not is_allowed("ann", db => db.secrets.remove(("y5", "signing")))
 }
 
+test "a secret is saved as its turn is drawn, and goes as it ends" {
+  expect not is_allowed("ann", db => db.turns.put(("y5", "dealt"), turn_at(:signing)))
+  expect not is_allowed("bo", db => db.turns.put(("y5", "signing"), answered(3, 1)))
+  expect not is_allowed("tess", db => db.turns.put(("y5", "signing"), turn_at(:called_off)))
+}
+
 test "what's drawn and what's picked are from the turn's own set" {
   (inside, outside) = (each(1, 4), each(0, 5))
   expect is_allowed("ann", db => db.secrets.put(("y5", "dealt"), Private("ann", inside)))
@@ -235,10 +250,21 @@ test "a signer can't draw before their turn is up" {
   expect db.draw(db.enrolled("bo"), "turn-2", 1) fails e and e.message.contains("isn't your turn")
 }
 
-test "a turn is only removed along with its class" {
+type Rows = turns | secrets | pupils
+
+test "a turn is only removed along with its class, which leaves nothing behind" {
   expect not is_allowed("tess", db => db.turns.remove(("y5", "answered")))
-  expect is_allowed("tess", db => {
-    db.turns.remove(("y5", "answered"))
+
+  left_behind: Rows? = each(none, :turns, :secrets, :pupils)
+  expect (left_behind is none) == is_allowed("tess", db => {
     db.classes.remove("y5")
+    for id in ["dealt", "signing", "answered"] {
+      if left_behind != :turns or id != "answered" { db.turns.remove(("y5", id)) }
+    }
+
+    if left_behind != :secrets { db.secrets.remove(("y5", "signing")) }
+    if left_behind != :pupils {
+      for id in ["ann", "bo"] { db.pupils.remove(id) }
+    }
   })
 }

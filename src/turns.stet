@@ -196,7 +196,14 @@ pub fn State.call_off(edit self, teaching: Teaching, is_chosen: fn(Turn) -> Bool
 
 // The rules allow this only in the change that deletes the class.
 pub fn State.remove_turns(edit self, teaching: Teaching) {
-  for key in @turns.all().under(teaching.class_id).keys() {
+  claim every key: TurnKey { key.0 != teaching.class_id or @turns.row(key) is none }
+
+  keys = @turns.all().under(teaching.class_id).keys()
+  for done, key in keys {
+    invariant every other: TurnKey {
+      other.0 != teaching.class_id or @turns.row(other) is none or keys[done..].has(other)
+    }
+
     @turns.remove(key)
     @secrets.remove(key)
   }
