@@ -15,6 +15,9 @@ pub data Outcome {
 
 // This is none for a turn that has no answer.
 pub fn of_turn(db: State, pupil: Enrolled, turn_id: Str, turn: Turn) -> Outcome? {
+  // A pupil sees nothing of a classmate's turns with anyone else.
+  proved require turn.signer_id == pupil.id or turn.watcher_id == pupil.id
+
   :answered(answer) = turn.stage else return none
   (content, was_signer) = (db.content_of(turn.set_id), turn.signer_id == pupil.id)
   Outcome {

@@ -77,6 +77,19 @@ test "three pupils take turns in a ring, and each signs once and watches once" {
   })
 }
 
+test "a pupil isn't shown how a turn between two others came out" {
+  play(() => {
+    lesson = new_lesson(["Ann", "Bo", "Cy", "Di", "Ed"])
+    lesson.start(["Ann Bo Cy", "Di Ed"])
+    play_turn(lesson, "Ann", "Bo", lands: false)
+    for name, client in lesson.pupils {
+      has_played = name is "Ann" | "Bo"
+      expect (client.send(Server.playing.now())?.last is not none) == has_played
+      expect client.send(Server.reports.own_latest()).is_empty() == not has_played
+    }
+  })
+}
+
 test "only the signer draws and only the watcher answers, in that order" {
   play(() => {
     lesson = ann_and_bo()
