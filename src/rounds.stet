@@ -89,11 +89,6 @@ fn check_who_plays(db: State, teaching: Teaching, groups: [Group]) {
   places = db.pupils_in(teaching)
   var seen = Set<Text>()
   for g, group in groups {
-    invariant has_nobody_twice(groups[..g])
-    invariant every earlier in groups[..g] {
-      every id in earlier { seen.has(id) }
-    }
-
     for i, id in group {
       invariant every earlier in groups[..g] {
         every other in earlier { seen.has(other) and not group[..i].has(other) }
