@@ -2,6 +2,7 @@
 
 ## Open questions about the spec
 - **How often do partners change?** The spec says "between turns". Pupils have to move to sit face to face, so here roles change at every turn, and partners change once each of them has signed.
+- **May a round leave out a pupil who is here?** The page never does, but a pupil may join just as the teacher starts one. So the server accepts it, as long as nobody repeats a partner.
 - **Does a flag last for ever?** The spec gives only the least that it takes. If old misses always counted, a whole class would end up flagged, so only a pupil's latest six turns in that role count.
 - **What are "different partners" for a whole class?** A mix-up is counted by different pairs of pupils, whichever way round they played, and also by different signers and watchers. For one pupil, it's counted by the partners that they had it with.
 - **Who takes over when a teacher leaves?** The spec has one teacher. Here a class can't be handed on, so a teacher should delete theirs before they're disabled, or their pupils need new accounts.
@@ -12,7 +13,7 @@
 - Nothing that the watcher is sent tells them the secret message before they answer. Until then only the signer sees it, and the teacher doesn't, since their screen may be on the wall.
 - Each turn takes one answer. Nobody can change it afterwards, and it goes only when its class is deleted.
 - Only the watcher answers, and only once the signer has seen the message.
-- The signer can't swap their message for another, and the answer is marked against the one that they saw.
+- The signer can't swap their message for another, and the answer is marked against the one that they saw. Both are messages of the turn's set.
 - Only a class's teacher pairs up its pupils. Nobody is their own partner, or in two pairs at once.
 - Everyone in a round signs once and watches once.
 - Nobody signs to the same partner two rounds running, if the pupils who are here can be paired another way. That counts everyone who isn't marked away, even if a round leaves them out. Turns that the teacher ended don't count as having been played.
@@ -30,6 +31,7 @@
 
 ## Other rules
 - Pupils choose a username. Only their teacher can change their name, or replace a forgotten password.
+- An admin names a teacher when inviting them. Once they've accepted, only they can change it.
 - A pupil is in one class at a time. A class has up to 60, and no two with the same name.
 - A class code stops working for good when the teacher stops new pupils joining.
 - Removing a pupil ends their unplayed turns. Their answered ones stay in that class's mix-ups and their partners' results, and don't follow them to another class.
@@ -38,7 +40,6 @@
 - A set is locked once a round has been started with it. It can then be copied or archived.
 - A class plays one round at a time. It ends when every turn is answered, or when the teacher ends it.
 - A pupil who is marked away is left out of new rounds until they're ticked again.
-- The page puts everyone who is here in a round. The server also accepts one that leaves someone out, such as a pupil who has just joined, as long as no partner is repeated.
 - With an odd number of pupils, three play in a ring, so that nobody sits out.
 - Every message is equally likely at every turn, so the same one can come up twice running. The watcher's options are shuffled for each turn.
 - Both pupils see what was signed and what was picked as soon as it's answered. A pupil sees their own flags too.

@@ -14,29 +14,44 @@ A classroom game for Deaf pupils. One pupil sees a secret message and signs it f
 It needs Node 22.15 or later, and the tests need Chromium. To check a change, run `stet prove --thorough` and `stet test --thorough --scripts`.
 
 ## What's proved
-These hold for every mutation (src/rules.stet):
-- Each turn takes one answer, which stays as it is until its class is deleted.
-- Only the signer draws a turn's message, and they can't swap it. Only the watcher answers, after that, and the answer is saved with the message that was drawn.
+**Saved data.** These hold for every mutation, including any that's added later (src/rules.stet). They're about changes, so rows that an earlier release saved aren't checked again.
+- Each turn takes one answer, which stays as it is until its class is deleted. That erases all of the class's turns, and frees its pupils.
+- Only the signer draws a turn's message, and they can't swap it. Only the watcher answers, after that, and the answer is saved with the message that was drawn. Both messages are from the turn's own set, and the stored secret goes when the turn ends.
 - Only a class's teacher deals its turns or calls them off, and only between two of its pupils.
+- A class plays one round at a time. Everyone who is dealt into it signs once and watches once, in just one pair or ring of three.
 - A set that has been played never changes, and only its own teacher can change a class or a set.
+- A pupil gives their name once. After that only their own teacher or an admin can change it, and only a teacher themselves or an admin can change a teacher's.
 
-And these are proved of one function each:
-- What a pupil's Play screen is sent doesn't depend on anyone else's stored secret, and what the teacher's board is sent doesn't depend on any (src/secrecy.stet). The compiler also checks that a stored secret is read only to show it to its signer, to mark an answer and to check the rules. That the draw is random, and leaves no other trace, is only tested.
-- A pupil's signing or watching is flagged only if they've missed in that role with two different partners (src/scoring.stet). Finding their turns, taking the latest six and showing the flag are only tested.
+**The secret** (src/secrecy.stet, and the claims on `playing.draw` and in src/main.stet).
+- What a pupil's Play screen is sent doesn't depend on anyone else's secret. What the other screens are sent doesn't depend on any, which covers a pupil's results and the teacher's Lesson, Results and Mix-ups. Nor does the reply to an answer. Refusals count as replies.
+- A draw picks from the whole set by a new random number alone. It saves the signer's secret and marks the turn as being signed, and changes nothing else, such as the order of the watcher's options.
+- The compiler checks that a secret is opened only for the Play screen, to mark an answer and to check the rules.
+- These proofs list the queries by hand, and leave out the admin's list of teachers and the other mutations' replies. They say nothing of how long a reply takes.
 
-The proofs assume that Stet's store works as documented.
+**Flags** (src/flags.stet, and the claims on the three queries that send a score).
+- A pupil's signing or watching is sent as flagged exactly when, among their latest six saved answers in that role in that class, two were misses with different partners. So one partner alone never flags anyone. Their totals played and landed are right too, and the class's results leave no pupil out. "Latest" is by the order of the turns' ids. Showing a flag on the page is only tested.
+- Only a class's own teacher is sent its Results, its Mix-ups or a report on one of its pupils, apart from that pupil. The outcomes that a pupil is sent are of their own turns.
+
+**Partners** (the claim on `rounds.start`).
+- A round repeats an answered turn of the round before, with the same signer and watcher, only if at most four pupils are here and all of them play. That those few really can't be paired another way is only tested, after every possible round. So is looking back past rounds that nobody played.
+
+The proofs assume that Stet's store, sign-in and random numbers work as documented, and say nothing of a call that panics.
+
+## What's checked at run time
+- An admin can name or rename someone else only while that person has been invited and hasn't accepted, unless it's a pupil of their own. A proof can't see into the accounts, so this is checked as each change is saved.
 
 ## What's only tested
-- That no other call gives away the secret. One test plays a scene with two different secrets, and compares every reply to the watcher, a classmate, the teacher and a visitor.
-- That teachers can't see each other's classes, and pupils can't see each other's results.
-- The pairing: that everyone plays once in each role, and that partners change.
-- Every count, list and screen, and what happens with lost replies, old screens, races and crashes.
+- That no other call gives away the secret. One test plays a scene with two chosen secrets, and compares every reply to the watcher, a classmate, the teacher and a visitor.
+- That the other calls keep teachers' classes and sets apart, and pupils out of the teachers' screens.
+- That a fair round is accepted, that a pupil who is away is left out, and the suggested pairs.
+- The counts of mix-ups, of each message and of each partner. src/mix_ups.tests compares mix-ups with a slow tally of drawn turns. src/lessons.tests plays drawn lessons on the server, with absences, leavers and crashes, and compares the results with a plain list.
+- Every screen, and what happens with lost replies, old screens, races and crashes.
 - A class of 60 on the built server (test/full_class.mjs). After 30,000 turns, its slowest results query took about 40 ms.
 
 Nothing stops a pupil from looking at their partner's screen. A teacher can set their pupils' passwords, and so could sign in as one.
 
 ## Finding your way
-Start at src/state.stet and its parts: turns, rules, access and secrecy. The other files in src/ export what the screens in site/src/ call, and share/ has what both sides need. The stickers in site/public/things were drawn for this app.
+Start at src/state.stet and its parts: turns, rules, access, secrecy and flags. The other files in src/ export what the screens in site/src/ call, and share/ has what both sides need. The stickers in site/public/things were drawn for this app.
 
 The page uses Stet's look, data table, tabs, menus, dialogs, toasts, avatars and icons. It leaves out these parts:
 - extra/sortable, since moving one pupil along a list would change every pair after them, where a swap changes two. Stickers move freely, and not in a list.
