@@ -28,12 +28,13 @@ It needs Node 22.15 or later, and the tests need Chromium. To check a change, ru
 - The compiler checks that a secret is opened only for the Play screen, to mark an answer and to check the rules.
 - These proofs list the queries by hand, and leave out the admin's list of teachers and the other mutations' replies. They say nothing of how long a reply takes.
 
-**Flags** (src/flags.stet, and the claims on the three queries that send a score).
+**Flags and results** (src/flags.stet, and the claims in src/reports.stet, src/class_results.stet and src/outcomes.stet).
 - A pupil's signing or watching is sent as flagged exactly when, among their latest six saved answers in that role in that class, two were misses with different partners. So one partner alone never flags anyone. Their totals played and landed are right too, and the class's results leave no pupil out. "Latest" is by the order of the turns' ids. Showing a flag on the page is only tested.
-- Only a class's own teacher is sent its Results, its Mix-ups or a report on one of its pupils, apart from that pupil. The outcomes that a pupil is sent are of their own turns.
+- A teacher who asks for a class's Results, its Mix-ups or a report on one of its pupils is answered exactly when they teach it. That Mix-ups has only that class's turns is only tested.
+- A turn's outcome is only ever worked out for one of its two pupils. That it's the one who asked is only tested.
 
 **Partners** (the claim on `rounds.start`).
-- A round repeats an answered turn of the round before, with the same signer and watcher, only if at most four pupils are here and all of them play. That those few really can't be paired another way is only tested, after every possible round. So is looking back past rounds that nobody played.
+- Groups that would repeat an answered turn of the round before, with the same signer and watcher, are accepted only if at most four pupils are here and all of them play. That those few really can't be paired another way is only tested, after every possible round. So is looking back past rounds that nobody played.
 
 The proofs assume that Stet's store, sign-in and random numbers work as documented, and say nothing of a call that panics.
 
