@@ -104,3 +104,10 @@ test "a class takes 60 pupils" {
     expect post_sign_up(room.code, "Ann", "annie").contains("That class is full")
   })
 }
+
+test "a visitor who has no code isn't told that a username is taken" {
+  play(() => {
+    _ = new_room().pupil("Ann")
+    expect post_sign_up("AAAA-AAAA", "Bo", "Ann1").contains("No class has that code")
+  })
+}
