@@ -23,7 +23,7 @@ pub fn Room.pupil(self, name: Name) -> TestClient {
   as_user(name).with_login(post_sign_up(@code, name, "{name}1"))
 }
 
-fn post_sign_up(code: Str, name: Name, username: Username) -> Reply {
+pub fn post_sign_up(code: Str, name: Name, username: Username) -> Reply {
   anonymous().post_call(Server.joining.sign_up(code, name, username, "a-password"))
 }
 

@@ -4,7 +4,7 @@ import server/access_test { Customer }
 import server/scenarios { anonymous }
 import server/two_worlds
 import ./account { signed_in }
-import ./joining { new_room }
+import ./joining { new_room, post_sign_up }
 import ./main { play }
 import ./people { invited, teacher_id }
 import ./playing { drawn }
@@ -77,5 +77,27 @@ test "only an admin can tell what a teacher's email address is" {
       () => admin.post_call(Server.people.invite("Ann", "ann@example.com")),
       () => admin.post_call(Server.people.invite("Ann", "amy@example.com")),
     )
+  })
+}
+
+// Only someone who has a class's code is told that a username is taken.
+test "a visitor can't tell what a pupil's username is, whatever password they try" {
+  set_time_limit(5m)
+  password = each("a-password", "short", "password")
+  two_worlds.run(play, worlds => {
+    (room, visitor) = (new_room(), anonymous())
+    _ = worlds.secretly_either(
+      owner: copy room.teacher,
+      outsiders: [copy visitor],
+      () => post_sign_up(room.code, "Ann", "annie"),
+      () => post_sign_up(room.code, "Ann", "nancy"),
+    )
+
+    room.teacher.send(Server.classes.set_open(room.id, false))
+    for code in [copy room.code, "", "AAAA-AAAA"] {
+      _ = visitor.post_call(Server.joining.sign_up(code, "Bo", "annie", password))
+    }
+
+    _ = visitor.post_call(Server.account.sign_in("annie", "not-{password}"))
   })
 }
