@@ -2,6 +2,7 @@
 import error
 import unicode
 import server/backend { Password, Session, Tx, User }
+import server/rate
 import ./state { database, Name, Pupil, State }
 
 // It has no @, so it's never taken for a teacher's address.
@@ -21,6 +22,8 @@ export mutation sign_up(
   username: Username,
   password: Password,
 ) by anyone {
+  // This comes first, or a visitor who has no code would be told which usernames are taken.
+  check_code("{session.request.source()}", code)
   backend.sign_up(edit session, username, password, database, (draft, _) => {
     draft.state.names.insert(draft.tx.user_id, name)
     enroll(edit draft.state, draft.tx.user_id, username, code)
@@ -34,10 +37,25 @@ export mutation join(user: User, edit db: State, edit tx: Tx, code: Text) {
   enroll(edit db, user.id, member.name, code)
 }
 
-fn enroll(edit db: State, pupil_id: Str, username: Str, code: Str) {
-  class_id = db.class_with_code(code)
-    else fail error.bad_request("No class has that code. Check it with your teacher.")
+// A whole school may share one address, so this allows ten slips each for a full class.
+const wrong_codes = rate.Rate { name: "wrong_codes", n: 600, per: 1h, burst: 600 }
 
+// Only a wrong code counts against the guesser.
+fn check_code(guesser: Str, code: Str) {
+  receipt =
+    rate.try_charge(wrong_codes, guesser, 1) else fail rate.over_limit_error(wrong_codes, guesser)
+  if database.state().class_with_code(code) is none {
+    rate.commit(take receipt)
+    fail error.bad_request(no_such_class)
+  }
+
+  rate.refund(wrong_codes, take receipt)
+}
+
+const no_such_class = "No class has that code. Check it with your teacher."
+
+fn enroll(edit db: State, pupil_id: Str, username: Str, code: Str) {
+  class_id = db.class_with_code(code) else fail error.bad_request(no_such_class)
   if db.pupils.count_by(it => it.class, class_id) >= max_class_size {
     fail error.bad_request("That class is full. Ask your teacher.")
   }

@@ -1,6 +1,6 @@
 import tasks
 import test_tabs { BrowserTab, css, open_tab }
-import server/scenarios { Reply, TestClient, anonymous, as_user }
+import server/scenarios { Reply, TestClient, anonymous, as_user, wait }
 import ./account { sign_in_by_form }
 import ./main { play }
 import ./people { invited }
@@ -109,5 +109,22 @@ test "a visitor who has no code isn't told that a username is taken" {
   play(() => {
     _ = new_room().pupil("Ann")
     expect post_sign_up("AAAA-AAAA", "Bo", "Ann1").contains("No class has that code")
+  })
+}
+
+test "a visitor gets 600 wrong codes an hour, whether or not their username is taken" {
+  username = each("Ann1", "Bo1")
+  play(() => {
+    room = new_room()
+    for _ in 0..599 {
+      expect post_sign_up("AAAA-AAAA", "Bo", username).status() == 400
+    }
+
+    _ = (room.pupil("Ann"), room.pupil("Cy"))
+    statuses = List.filled_by(20, _ => post_sign_up("AAAA-AAAA", "Bo", username).status())
+    expect statuses[0] == 400 and statuses[19] == 429
+    expect post_sign_up(room.code, "Di", "Di1").status() == 429
+    wait(1m)
+    expect post_sign_up(room.code, "Di", "Di1").status() == 200
   })
 }
