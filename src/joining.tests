@@ -4,6 +4,7 @@ import server/scenarios { Reply, TestClient, anonymous, as_user, wait }
 import ./account { sign_in_by_form }
 import ./main { play }
 import ./people { invited }
+import ./pupils { id_in }
 import ./classes
 
 with scenarios
@@ -126,5 +127,17 @@ test "a visitor gets 600 wrong codes an hour, whether or not their username is t
     expect post_sign_up(room.code, "Di", "Di1").status() == 429
     wait(1m)
     expect post_sign_up(room.code, "Di", "Di1").status() == 200
+  })
+}
+
+test "a pupil who has no class gets 600 wrong codes an hour too" {
+  play(() => {
+    room = new_room()
+    ann = room.pupil("Ann")
+    room.teacher.send(Server.pupils.remove(id_in(room, "Ann")))
+    statuses = List.filled_by(620, _ => ann.post_call(Server.joining.join("AAAA-AAAA")).status())
+    expect statuses[599] == 400 and statuses[619] == 429
+    wait(1m)
+    ann.send(Server.joining.join(room.code))
   })
 }
