@@ -1,7 +1,7 @@
 // How a pupil gets into a class, with the code that their teacher shows them.
 import error
 import unicode
-import server/backend { Password, Session, Tx, User }
+import server/backend { After, Password, Session, Tx, User }
 import server/rate
 import ./state { database, Name, Pupil, State }
 
@@ -30,11 +30,22 @@ export mutation sign_up(
   })
 }
 
-// For a pupil who has an account but no class.
-export mutation join(user: User, edit db: State, edit tx: Tx, code: Text) {
-  db.check_may_join(user)
-  member = tx.members.get(user.id) else panic("a signed-in user has an account")
-  enroll(edit db, user.id, member.name, code)
+// For a pupil who has an account but no class. A transaction can't count wrong codes, so this
+// returns `After`.
+export mutation join(user: User, code: Text) -> After<Joining, ()> {
+  database.state().check_may_join(user)
+  check_code(user.id, code)
+  After(Joining { code })
+}
+
+data Joining { code: Text }
+
+Joining is backend.Change {
+  fn save(self, user: User, edit db: State, edit tx: Tx) {
+    db.check_may_join(user)
+    member = tx.members.get(user.id) else panic("a signed-in user has an account")
+    enroll(edit db, user.id, member.name, @code)
+  }
 }
 
 // A whole school may share one address, so this allows ten slips each for a full class.
