@@ -1,9 +1,9 @@
 import tasks
 import test_tabs { BrowserTab, css, open_tab }
 import server/scenarios { Reply, TestClient, anonymous, as_user, wait }
-import ./account { sign_in_by_form }
+import ./account { sign_in_by_form, signed_in }
 import ./main { play }
-import ./people { invited }
+import ./people { invited, teacher_id }
 import ./pupils { id_in }
 import ./classes
 
@@ -139,5 +139,13 @@ test "a pupil who has no class gets 600 wrong codes an hour too" {
     expect statuses[599] == 400 and statuses[619] == 429
     wait(1m)
     ann.send(Server.joining.join(room.code))
+  })
+}
+
+test "nobody can join the class of a teacher who has been disabled" {
+  play(() => {
+    (room, admin) = (new_room(), signed_in("admin"))
+    admin.send(Server.people.set_disabled(teacher_id(admin, "tess"), true))
+    expect post_sign_up(room.code, "Ann", "annie").contains("No class has that code")
   })
 }
