@@ -1,3 +1,4 @@
+import calls { Seen }
 import tasks
 import test_tabs { BrowserTab, css, open_tab }
 import server/scenarios { Reply, TestClient, anonymous, as_user, wait }
@@ -148,4 +149,49 @@ test "nobody can join the class of a teacher who has been disabled" {
     admin.send(Server.people.set_disabled(teacher_id(admin, "tess"), true))
     expect post_sign_up(room.code, "Ann", "annie").contains("No class has that code")
   })
+}
+
+type ClassChange = close | open | disable_teacher | enable_teacher | delete
+
+test "a code lets a pupil in just while a teacher who can sign in is shown it" {
+  changes = List.filled_by(3, _ => each(ClassChange.all))
+  has_account = each(false, true)
+  play(() => {
+    (room, other, admin) = (new_room(), new_room("tom"), signed_in("admin"))
+    (ann, tess_id) = (other.pupil("Ann"), teacher_id(admin, "tess"))
+    other.teacher.send(Server.pupils.remove(id_in(other, "Ann")))
+
+    var tess = copy room.teacher, codes = Set.of([copy room.code])
+    for change in changes {
+      match change {
+        :close | :open => _ = tess.post_call(Server.classes.set_open(room.id, change is :open))
+        :disable_teacher => admin.send(Server.people.set_disabled(tess_id, true))
+        :enable_teacher => {
+          admin.send(Server.people.set_disabled(tess_id, false))
+          tess = signed_in("tess")
+        }
+        :delete => if shown_to(tess) is some(class) {
+          tess.send(Server.classes.delete(Seen.of(class)))
+        }
+      }
+
+      if shown_to(tess)?.code is some(code) { _ = codes.add(code) }
+    }
+
+    // Only the newest can work, and it's tried last.
+    for code in codes {
+      reply = if has_account {
+        ann.post_call(Server.joining.join(code))
+      } else {
+        post_sign_up(code, "Bo", "Bo1")
+      }
+
+      expect reply.status() == if shown_to(tess)?.code == code { 200 } else { 400 }
+    }
+  })
+}
+
+fn shown_to(teacher: TestClient) -> classes.ClassSummary? {
+  listed = teacher.send(Server.classes.list()) catch _ { return none }
+  listed.first()
 }
