@@ -33,7 +33,8 @@
 - Pupils choose a username. Only their teacher can change their name, or replace a forgotten password.
 - An admin names a teacher when inviting them. Once they've accepted, only they can change it.
 - A pupil is in one class at a time. A class has up to 60, and no two with the same name.
-- A class code stops working for good when the teacher stops new pupils joining.
+- A class code stops working for good when the teacher stops new pupils joining. It doesn't work while they're disabled.
+- Each network address, and each signed-in pupil, may try 600 wrong codes an hour. Only someone who has a right one is told that a username is taken.
 - Removing a pupil ends their unplayed turns. Their answered ones stay in that class's mix-ups and their partners' results, and don't follow them to another class.
 - Deleting a class erases its results. Its pupils keep their accounts.
 - A set has 2 to 8 messages that pupils can tell apart, and a picture has up to 10 things. A message with no picture always shows its words.

@@ -26,7 +26,7 @@ export mutation sign_up(
   check_code("{session.request.source()}", code)
   backend.sign_up(edit session, username, password, database, (draft, _) => {
     draft.state.names.insert(draft.tx.user_id, name)
-    enroll(edit draft.state, draft.tx.user_id, username, code)
+    enroll(edit draft.state, draft.tx, username, code)
   })
 }
 
@@ -44,7 +44,7 @@ Joining is backend.Change {
   fn save(self, user: User, edit db: State, edit tx: Tx) {
     db.check_may_join(user)
     member = tx.members.get(user.id) else panic("a signed-in user has an account")
-    enroll(edit db, user.id, member.name, @code)
+    enroll(edit db, tx, member.name, @code)
   }
 }
 
@@ -55,7 +55,7 @@ const wrong_codes = rate.Rate { name: "wrong_codes", n: 600, per: 1h, burst: 600
 fn check_code(guesser: Str, code: Str) {
   receipt =
     rate.try_charge(wrong_codes, guesser, 1) else fail rate.over_limit_error(wrong_codes, guesser)
-  if database.state().class_with_code(code) is none {
+  if database.state().class_with_code(database.members(), code) is none {
     rate.commit(take receipt)
     fail error.bad_request(no_such_class)
   }
@@ -65,14 +65,14 @@ fn check_code(guesser: Str, code: Str) {
 
 const no_such_class = "No class has that code. Check it with your teacher."
 
-fn enroll(edit db: State, pupil_id: Str, username: Str, code: Str) {
-  class_id = db.class_with_code(code) else fail error.bad_request(no_such_class)
+fn enroll(edit db: State, tx: Tx, username: Str, code: Str) {
+  class_id = db.class_with_code(tx.members, code) else fail error.bad_request(no_such_class)
   if db.pupils.count_by(it => it.class, class_id) >= max_class_size {
     fail error.bad_request("That class is full. Ask your teacher.")
   }
 
-  check_name_is_free(db, class_id, pupil_id, db.name_of(pupil_id))
-  db.pupils.insert(pupil_id, Pupil { class_id, username })
+  check_name_is_free(db, class_id, tx.user_id, db.name_of(tx.user_id))
+  db.pupils.insert(tx.user_id, Pupil { class_id, username })
 }
 
 // Pupils find their partner by name, so two in a class can't share one.
