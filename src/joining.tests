@@ -195,3 +195,11 @@ fn shown_to(teacher: TestClient) -> classes.ClassSummary? {
   listed = teacher.send(Server.classes.list()) catch _ { return none }
   listed.first()
 }
+
+test "a second space doesn't make a classmate's name free" {
+  play(() => {
+    room = new_room()
+    expect post_sign_up(room.code, "Sam B", "sam1").status() == 200
+    expect post_sign_up(room.code, "Sam  B", "sam2").contains("has that name")
+  })
+}

@@ -142,3 +142,12 @@ test "the ready-made sets are added once, however often that's asked for" with t
       == ["Where is the cat?", "Two cars", "Who gives what?", "How do I feel?", "When do we swim?"]
   })
 }
+
+test "a set is refused if two messages differ only by a space that a page doesn't show" {
+  play(() => {
+    var content = cat_set()
+    content.messages[1].words = "cat on  box"
+    expect invited("tess").send(Server.sets.add(content)) fails e
+      and e.message.contains("Messages 1 and 2 say the same thing")
+  })
+}
