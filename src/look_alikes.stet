@@ -1,0 +1,1 @@
+// When two texts would look the same to a pupil.

@@ -1,0 +1,77 @@
+import calls { Edit }
+import server/scenarios { Reply }
+import ../share/messages { Message, SetContent }
+import ./joining { new_room, post_sign_up }
+import ./main { play }
+import ./people { invited }
+import ./pupils { id_in }
+import ./classes
+import ./sets
+
+with scenarios
+
+// Ways to write "Zoé B" that a pupil can't tell from it.
+fn any_twin() -> Text {
+  gap = each(" ", "  ", "\n", " \t", "\u{a0}", " \u{200b} ")
+  unseen = each("", "\u{ad}", "\u{200b}", "\u{200e}", "\u{2060}")
+  "{unseen} {each("zo", "Zo{unseen}")}{each("é", "e\u{301}")}{gap}B{unseen}"
+}
+
+// The last two differ only by characters that are unseen themselves, but change an emoji.
+const different: List<(Text, Text)> = [
+  ("Zoé B", "ZoéB"),
+  ("Zoé B", "Zoe B"),
+  ("👩\u{200d}🍳", "👩🍳"),
+  (
+    "🏴\u{e0067}\u{e0062}\u{e0073}\u{e0063}\u{e0074}\u{e007f}",
+    "🏴\u{e0067}\u{e0062}\u{e0077}\u{e006c}\u{e0073}\u{e007f}",
+  ),
+]
+
+test "texts that look the same are refused by every call that puts two side by side" {
+  twin = any_twin()
+  play(() => {
+    for reply in put_side_by_side("Zoé B", twin) {
+      expect reply.contains("say the same thing") or reply.contains("Someone in this class has")
+    }
+  })
+}
+
+test "texts that look different are accepted by them all" {
+  (first, second) = each(different)
+  play(() => {
+    for reply in put_side_by_side(first, second) { expect reply.status() == 200 }
+  })
+}
+
+fn put_side_by_side(first: Str, second: Str) -> List<Reply> {
+  tess = invited("tess")
+  (apart, both) = (set_of(first, "other"), set_of(first, second))
+  set_id = tess.send(Server.sets.add(apart))
+
+  rooms = ["ria", "rob", "roy"].map(teacher => new_room(teacher))
+  for i, room in rooms {
+    expect post_sign_up(room.code, first, "first{i}").status() == 200
+  }
+
+  _ = rooms[1].pupil("Bo")
+
+  old_room = new_room("ona")
+  mover = scenarios.as_user("mover").with_login(post_sign_up(old_room.code, second, "mover"))
+  old_room.teacher.send(Server.pupils.remove(id_in(old_room, second)))
+
+  [
+    tess.post_call(Server.sets.add(both)),
+    tess.post_call(Server.sets.update(set_id, Edit.of(apart, both))),
+    post_sign_up(rooms[0].code, second, "second"),
+    rooms[1].teacher.post_call(Server.pupils.rename(id_in(rooms[1], "Bo"), Edit.of("Bo", second))),
+    mover.post_call(Server.joining.join(rooms[2].code)),
+  ]
+}
+
+fn set_of(first: Str, second: Str) -> SetContent {
+  SetContent {
+    title: "Two",
+    messages: [Message { id: 1, words: first }, Message { id: 2, words: second }],
+  }
+}
