@@ -37,7 +37,8 @@
 - Each network address, and each signed-in pupil, may try 600 wrong codes an hour. Only someone who has a right one is told that a username is taken.
 - Removing a pupil ends their unplayed turns. Their answered ones stay in that class's mix-ups and their partners' results, and don't follow them to another class.
 - Deleting a class erases its results. Its pupils keep their accounts.
-- A set has 2 to 8 messages that pupils can tell apart, and a picture has up to 10 things. A message with no picture always shows its words.
+- A set has 2 to 8 messages, and a picture has up to 10 things. A message with no picture always shows its words.
+- No two messages in a set have the same words, or the very same picture if the words are hidden. Words and names count as the same whatever their case, spacing or invisible characters.
 - A set is locked once a round has been started with it. It can then be copied or archived.
 - A class plays one round at a time. It ends when every turn is answered, or when the teacher ends it.
 - A pupil who is marked away is left out of new rounds until they're ticked again.

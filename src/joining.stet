@@ -1,8 +1,8 @@
 // How a pupil gets into a class, with the code that their teacher shows them.
 import error
-import unicode
 import server/backend { After, Password, Session, Tx, User }
 import server/rate
+import ./look_alikes { look_the_same }
 import ./state { database, Name, Pupil, State }
 
 // It has no @, so it's never taken for a teacher's address.
@@ -78,7 +78,7 @@ fn enroll(edit db: State, tx: Tx, username: Str, code: Str) {
 // Pupils find their partner by name, so two in a class can't share one.
 pub fn check_name_is_free(db: State, class_id: Str, pupil_id: Str, name: Str) {
   for id in db.pupils.all_with_key(it => it.class, class_id).keys() {
-    if id != pupil_id and unicode.name_key(db.name_of(id)) == unicode.name_key(name) {
+    if id != pupil_id and look_the_same(db.name_of(id), name) {
       fail error.bad_request("Someone in this class has that name. Add a letter of the last name.")
     }
   }

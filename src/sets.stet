@@ -1,8 +1,8 @@
 // A teacher's sets of messages, which all their classes can play.
 import calls { Edit, Seen }
-import unicode
 import server/backend { Staff, Tx }
 import ../share/messages { SetContent, Title }
+import ./look_alikes { look_the_same }
 import ./ready_made
 import ./state { MessageSet, State }
 
@@ -32,10 +32,13 @@ export mutation add_ready_made(_: Staff, edit db: State, edit tx: Tx) {
   }
 }
 
+// This doesn't check the messages again, since a copy is the only way to mend a played set.
 export mutation duplicate(_: Staff, edit db: State, edit tx: Tx, id: Text) -> Text {
-  content = db.own_set(tx.user_id, id).content
-  title = Title.of("{content.title} (copy)") else content.title
-  insert(edit db, edit tx, SetContent { ..content, title })
+  var content = db.own_set(tx.user_id, id).content
+  content.title = Title.of("{content.title} (copy)") else content.title
+  copy_id = tx.new_id()
+  db.sets.insert(copy_id, MessageSet { teacher_id: tx.user_id, content })
+  copy_id
 }
 
 fn insert(edit db: State, edit tx: Tx, content: SetContent) -> Text {
@@ -84,7 +87,7 @@ fn check_can_be_told_apart(content: SetContent) {
     for j, earlier in content.messages[..i] {
       both = "Messages {j + 1} and {i + 1}"
       if earlier.id == message.id { fail calls.invalid("{both} have the same id.") }
-      if unicode.name_key(earlier.words) == unicode.name_key(message.words) {
+      if look_the_same(earlier.words, message.words) {
         fail calls.invalid("{both} say the same thing. Change one of them.")
       }
 
