@@ -1,7 +1,7 @@
 import test_tabs { css, open_tab }
-import server/scenarios { TestClient, anonymous }
+import server/scenarios { TestClient, anonymous, wait }
 import ./account { sign_in_by_form, signed_in }
-import ./joining { Room, new_room }
+import ./joining { Room, new_room, post_sign_up }
 import ./main { play }
 import ./reset
 import ./people
@@ -78,5 +78,25 @@ test "nobody but their own teacher can change a pupil, not even an admin" {
 
     expect admin.send(Server.people.set_admin(id, true)) fails e and e.kind is :not_found
     expect ann.send(Server.account.me()).name == "Ann"
+  })
+}
+
+test "a pupil whose name is taken in their next class is told how to get in" with test_tabs {
+  play(() => {
+    (room, next) = (new_room(), new_room("tom"))
+    sam = room.pupil("Sam")
+    expect post_sign_up(next.code, "Sam", "sam2").status() == 200
+    room.teacher.send(Server.pupils.remove(id_in(room, "Sam")))
+
+    tablet = sam.open_tab("/")
+    tablet.type("Class code", next.code)
+    tablet.click("Join")
+    expect tablet.is_visible(
+      "Someone in this class has your name. Ask the teacher to change theirs."
+    )
+    _ = next.teacher.send(Server.pupils.rename(id_in(next, "Sam"), Edit.of("Sam", "Sam T")))
+    wait(1s)
+    tablet.click("Join")
+    expect tablet.has_text(css("main"), "tom's class")
   })
 }
