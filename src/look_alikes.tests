@@ -31,8 +31,9 @@ const different: List<(Text, Text)> = [
 test "texts that look the same are refused by every call that puts two side by side" {
   twin = any_twin()
   play(() => {
-    for reply in put_side_by_side("Zoé B", twin) {
-      expect reply.contains("say the same thing") or reply.contains("Someone in this class has")
+    // Each refusal asks for something that the caller is able to do.
+    for (reply, advice) in put_side_by_side("Zoé B", twin) {
+      expect reply.status() == 400 and reply.contains(advice)
     }
   })
 }
@@ -40,11 +41,12 @@ test "texts that look the same are refused by every call that puts two side by s
 test "texts that look different are accepted by them all" {
   (first, second) = each(different)
   play(() => {
-    for reply in put_side_by_side(first, second) { expect reply.status() == 200 }
+    for (reply, _) in put_side_by_side(first, second) { expect reply.status() == 200 }
   })
 }
 
-fn put_side_by_side(first: Str, second: Str) -> List<Reply> {
+// Each reply comes with what its caller could do about a clash.
+fn put_side_by_side(first: Str, second: Str) -> List<(Reply, Text)> {
   tess = invited("tess")
   (apart, both) = (set_of(first, "other"), set_of(first, second))
   set_id = tess.send(Server.sets.add(apart))
@@ -60,12 +62,13 @@ fn put_side_by_side(first: Str, second: Str) -> List<Reply> {
   mover = scenarios.as_user("mover").with_login(post_sign_up(old_room.code, second, "mover"))
   old_room.teacher.send(Server.pupils.remove(id_in(old_room, second)))
 
+  renaming = Server.pupils.rename(id_in(rooms[1], "Bo"), Edit.of("Bo", second))
   [
-    tess.post_call(Server.sets.add(both)),
-    tess.post_call(Server.sets.update(set_id, Edit.of(apart, both))),
-    post_sign_up(rooms[0].code, second, "second"),
-    rooms[1].teacher.post_call(Server.pupils.rename(id_in(rooms[1], "Bo"), Edit.of("Bo", second))),
-    mover.post_call(Server.joining.join(rooms[2].code)),
+    (tess.post_call(Server.sets.add(both)), "Change one of them"),
+    (tess.post_call(Server.sets.update(set_id, Edit.of(apart, both))), "Change one of them"),
+    (post_sign_up(rooms[0].code, second, "second"), "Add a letter"),
+    (rooms[1].teacher.post_call(renaming), "Add a letter"),
+    (mover.post_call(Server.joining.join(rooms[2].code)), "Ask the teacher"),
   ]
 }
 
