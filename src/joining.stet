@@ -26,7 +26,7 @@ export mutation sign_up(
   check_code("{session.request.source()}", code)
   backend.sign_up(edit session, username, password, database, (draft, _) => {
     draft.state.names.insert(draft.tx.user_id, name)
-    enroll(edit draft.state, draft.tx, username, code)
+    enroll(edit draft.state, draft.tx, username, code, if_name_is_taken: choose_another_name)
   })
 }
 
@@ -44,7 +44,11 @@ Joining is backend.Change {
   fn save(self, user: User, edit db: State, edit tx: Tx) {
     db.check_may_join(user)
     member = tx.members.get(user.id) else panic("a signed-in user has an account")
-    enroll(edit db, tx, member.name, @code)
+
+    // They can't rename themselves, and until they're in a class, no teacher can either.
+    advice: error.Sentence =
+      "Someone in this class has your name. Ask the teacher to change theirs."
+    enroll(edit db, tx, member.name, @code, if_name_is_taken: advice)
   }
 }
 
@@ -65,21 +69,24 @@ fn check_code(guesser: Str, code: Str) {
 
 const no_such_class = "No class has that code. Check it with your teacher."
 
-fn enroll(edit db: State, tx: Tx, username: Str, code: Str) {
+fn enroll(edit db: State, tx: Tx, username: Str, code: Str, if_name_is_taken: error.Sentence) {
   class_id = db.class_with_code(tx.members, code) else fail error.bad_request(no_such_class)
   if db.pupils.count_by(it => it.class, class_id) >= max_class_size {
     fail error.bad_request("That class is full. Ask your teacher.")
   }
 
-  check_name_is_free(db, class_id, tx.user_id, db.name_of(tx.user_id))
+  if is_name_taken(db, class_id, tx.user_id, db.name_of(tx.user_id)) {
+    fail error.bad_request(if_name_is_taken)
+  }
+
   db.pupils.insert(tx.user_id, Pupil { class_id, username })
 }
 
+pub const choose_another_name: error.Sentence =
+  "Someone in this class has that name. Add a letter of the last name."
+
 // Pupils find their partner by name, so two in a class can't share one.
-pub fn check_name_is_free(db: State, class_id: Str, pupil_id: Str, name: Str) {
-  for id in db.pupils.all_with_key(it => it.class, class_id).keys() {
-    if id != pupil_id and look_the_same(db.name_of(id), name) {
-      fail error.bad_request("Someone in this class has that name. Add a letter of the last name.")
-    }
-  }
+pub fn is_name_taken(db: State, class_id: Str, pupil_id: Str, name: Str) -> Bool {
+  classmates = db.pupils.all_with_key(it => it.class, class_id).keys()
+  classmates.any(id => id != pupil_id and look_the_same(db.name_of(id), name))
 }

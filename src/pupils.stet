@@ -1,5 +1,6 @@
 // What a teacher does for the pupils in their class.
 import calls { Edit }
+import error
 import unicode
 import server/backend { After, Password, Staff, Tx }
 import server/members
@@ -33,7 +34,10 @@ export mutation rename(
 ) -> Name {
   pupil = db.own_pupil(tx.user_id, id)
   name = change.over(db.name_of(id))
-  joining.check_name_is_free(db, pupil.class_id, id, name)
+  if joining.is_name_taken(db, pupil.class_id, id, name) {
+    fail error.bad_request(joining.choose_another_name)
+  }
+
   db.names.put(id, name)
   name
 }
