@@ -1,6 +1,8 @@
 // These play turns through the page, in a tab for each pupil.
 import test_tabs { BrowserTab, css }
 import server/scenarios { becomes_true, wait }
+import ../share/messages { Message, SetContent }
+import ../share/pictures { Sticker }
 import ./main { play }
 import ./playing { drawn, pupil }
 import ./pupils { id_in }
@@ -134,5 +136,26 @@ test "if a set hides its words, pupils see only its pictures" {
     expect bo.count(css(".outcome .stage")) == 2 and bo.count(css(".words")) == 0
     bo.click("My results")
     expect bo.count(css(".mix-ups .stage")) == 2 and bo.count(css(".words")) == 0
+  })
+}
+
+test "an option that's only words isn't covered by one that has a picture" {
+  play(() => {
+    var lesson = new_lesson(["Ann", "Bo"])
+    picture = [Sticker { thing: :cat, x: 200, y: 150 }]
+    messages = [
+      Message { id: 1, words: "The cat has gone" },
+      Message {
+        id: 2,
+        words: "The cat is sitting all by itself in the middle of the room",
+        picture,
+      },
+    ]
+
+    lesson.set_id = lesson.room.teacher.send(Server.sets.add(SetContent { title: "Cat", messages }))
+    lesson.start(["Ann Bo"])
+    bo = pupil(lesson, "Bo").open_tab("/play")
+    bo.resize(390, 800)
+    expect bo.bounding_box(css(".only-words")).width <= bo.bounding_box("The cat has gone").width
   })
 }
