@@ -1,10 +1,10 @@
 // These play turns through the page, in a tab for each pupil.
-import test_tabs { BrowserTab, css }
+import test_tabs { BoundingBox, BrowserTab, css }
 import server/scenarios { becomes_true, wait }
 import ../share/messages { Message, SetContent }
 import ../share/pictures { Sticker }
 import ./main { play }
-import ./playing { drawn, pupil }
+import ./playing { drawn, post_draw, pupil }
 import ./pupils { id_in }
 import ./rounds { new_lesson }
 import ./sets
@@ -158,4 +158,71 @@ test "an option that's only words isn't covered by one that has a picture" {
     bo.resize(390, 800)
     expect bo.bounding_box(css(".only-words")).width <= bo.bounding_box("The cat has gone").width
   })
+}
+
+// The set has short words and the longest, each with a picture and without.
+test "whatever a message is put beside, all of its words can be read, on every screen" {
+  set_time_limit(2m)
+  (width, signed, picked) = (each(390, 1024), each(1, 3), each(2, 4))
+  long = "The little black cat is sitting on top of the big brown box that stands next to the old table in the kitchen"
+  picture = [Sticker { thing: :cat, x: 200, y: 150 }]
+  messages = [
+    Message { id: 1, words: "Gone" },
+    Message { id: 2, words: "Here", picture },
+    Message { id: 3, words: "{long} at night" },
+    Message { id: 4, words: "{long} by day", picture },
+  ]
+
+  play(() => {
+    var lesson = new_lesson(["Ann", "Bo"])
+    lesson.set_id = lesson.room.teacher.send(Server.sets.add(SetContent { title: "Cat", messages }))
+    lesson.start(["Ann Bo"])
+    (bo, tess) = (pupil(lesson, "Bo").open_tab("/play"), lesson.room.teacher.open_tab("/sets"))
+    for tab in [bo, tess] {
+      tab.resize(width, 800)
+      expect_readable_messages(tab)
+    }
+
+    post_draw(pupil(lesson, "Ann"), signed)
+    ann = pupil(lesson, "Ann").open_tab("/play")
+    ann.resize(width, 800)
+    _ = reveal_message(ann)
+    expect_readable_messages(ann)
+
+    send_answer(bo, messages[picked - 1].words)
+    expect_readable_messages(bo)
+
+    class = "/classes/{lesson.room.id}"
+    for (tab, address) in [
+      (bo, "/results"),
+      (tess, "{class}/lesson"),
+      (tess, "{class}/messages"),
+      (tess, "/sets/{lesson.set_id}"),
+    ] {
+      tab.visit(address)
+      expect_readable_messages(tab)
+    }
+  })
+}
+
+fn expect_readable_messages(tab: BrowserTab) {
+  (cards, holders) =
+    (tab.bounding_boxes(css(".message")), tab.bounding_boxes(css(":has(> .message)")))
+  expect not cards.is_empty()
+  for i, card in cards {
+    expect holders.any(holder => is_inside(card, holder))
+    expect not cards[..i].any(other => other.overlaps(card))
+  }
+
+  for words in tab.bounding_boxes(css(".words")) {
+    expect cards.any(card => is_inside(words, card))
+  }
+}
+
+// A box's edges may be rounded to a pixel.
+fn is_inside(inner: BoundingBox, outer: BoundingBox) -> Bool {
+  inner.x >= outer.x - 1.0
+    and inner.y >= outer.y - 1.0
+    and inner.x + inner.width <= outer.x + outer.width + 1.0
+    and inner.y + inner.height <= outer.y + outer.height + 1.0
 }
