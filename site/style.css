@@ -50,8 +50,9 @@ a.tile:hover { border-color: var(--primary) }
 /* A message is on light paper in dark mode too, since its stickers have dark outlines. */
 .message { display: grid; align-content: start; overflow: hidden; border-radius: calc(var(--radius) * 0.8); background: #f3f0ea; color: #2b2435; text-align: center; container-type: inline-size }
 .message .words { padding: 0.45em 0.6em; font-size: clamp(0.7rem, 7.5cqi, 1.5rem); font-weight: 600; line-height: 1.25; white-space: normal; overflow-wrap: anywhere }
-.message.only-words { align-content: center; aspect-ratio: 4 / 3; min-height: min-content }
-.message.only-words .words { font-size: clamp(0.65rem, 9.5cqi, 2.2rem) }
+.message.only-words { align-content: center }
+/* It's at least as tall as a picture. An aspect-ratio would widen it beside a taller card, and cut long words off. */
+.message.only-words .words { display: grid; align-content: center; min-height: 75cqi; font-size: clamp(0.65rem, 9.5cqi, 2.2rem) }
 svg.stage { display: block; width: 100%; height: auto; background: #f4f9fd }
 .stage .floor { fill: #e4dccb; pointer-events: none }
 .set-preview { display: grid; grid-template-columns: 1fr 1fr; gap: 0.4rem }

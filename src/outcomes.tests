@@ -192,6 +192,7 @@ test "whatever a message is put beside, all of its words can be read, on every s
     send_answer(bo, messages[picked - 1].words)
     expect_readable_messages(bo)
 
+    lesson.end_round()
     class = "/classes/{lesson.room.id}"
     for (tab, address) in [
       (bo, "/results"),
