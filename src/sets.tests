@@ -151,3 +151,14 @@ test "a set is refused if two messages differ only by a space that a page doesn'
       and e.message.contains("Messages 1 and 2 say the same thing")
   })
 }
+
+test "a set that's being written still has its pictures after a reload" with test_tabs {
+  play(() => {
+    tab = invited("tess").open_tab("/new-set")
+    tab.type("Title", "Cats")
+    for step in ["Picture 1", "Add cat", "Done"] { tab.click(step) }
+    wait(2s)
+    tab.reload()
+    expect tab.count(css("image")) == 1 and tab.value("Title") == "Cats"
+  })
+}
