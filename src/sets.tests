@@ -162,3 +162,57 @@ test "a set that's being written still has its pictures after a reload" with tes
     expect tab.count(css("image")) == 1 and tab.value("Title") == "Cats"
   })
 }
+
+type Interruption = reload | link_and_back | link_and_return | closed_tab
+
+// Types, adds a message and arranges a picture, and is interrupted after any one of those clicks.
+test "nothing that's made in the set editor is lost, whenever it's interrupted" with test_tabs {
+  steps: [Str] = ["Picture 3", "Add cat", "Flip", "Add box", "Done", "Remove message 2"]
+  (is_new, interruption) = (each(true, false), each(Interruption.all))
+  done = each(0, 3, 5, 6)
+  if done == 3 and interruption is :link_and_back | :link_and_return { return }  // It's modal.
+
+  play(() => {
+    tess = invited("tess")
+    address = if is_new { "/new-set" } else { "/sets/{tess.send(Server.sets.add(two_messages()))}" }
+    var tab = tess.open_tab(address)
+    tab.click("Add a message")
+    tab.type("Title", "Boxes")
+    for number in 1..=3 { tab.type("Message {number}", "box {number}") }
+    for step in steps[..done] { tab.click(step) }
+
+    wait(2s)
+    match interruption {
+      :reload => tab.reload()
+      :link_and_back => {
+        tab.click("Classes")
+        tab.back()
+      }
+      :link_and_return => {
+        tab.click("Message sets")
+        tab.click(if is_new { "New set" } else { "Cats" })
+      }
+      :closed_tab => {
+        tab.close()
+        tab = tess.open_tab(address)
+      }
+    }
+
+    wait(2s)
+    if done == 3 { tab.click("Picture 3") }
+    for step in steps[done..] { tab.click(step) }
+    tab.click("Save set")
+    [saved] = tess.send(Server.sets.list()).map(set => set.content) else panic("one set is saved")
+    expect saved.title == "Boxes" and saved_words(tess) == ["box 1", "box 3"]
+    expect saved.messages[1].picture == [
+      Sticker { thing: :cat, x: 100, y: 200, is_flipped: true },
+      Sticker { thing: :box, x: 200, y: 200 },
+    ]
+  })
+}
+
+fn two_messages() -> SetContent {
+  var content = cat_set()
+  content.messages = copy content.messages[..2]
+  content
+}
