@@ -40,6 +40,7 @@
 - A set has 2 to 8 messages, and a picture has up to 10 things. A message with no picture always shows its words.
 - No two messages in a set have the same words, or the very same picture if the words are hidden. Words and names count as the same whatever their case, spacing or invisible characters.
 - A set is locked once a round has been started with it. It can then be copied or archived.
+- Unsaved changes to a set are kept on that device, for that teacher, until they save or cancel. If the set is locked meanwhile, only the words that they typed can still be read.
 - A class plays one round at a time. It ends when every turn is answered, or when the teacher ends it.
 - A pupil who is marked away is left out of new rounds until they're ticked again.
 - With an odd number of pupils, three play in a ring, so that nobody sits out.

@@ -216,3 +216,18 @@ fn two_messages() -> SetContent {
   content.messages = copy content.messages[..2]
   content
 }
+
+test "a set's draft goes once it has been saved or canceled" with test_tabs {
+  (is_new, button) = (each(true, false), each("Save set", "Cancel"))
+  play(() => {
+    tess = invited("tess")
+    address = if is_new { "/new-set" } else { "/sets/{tess.send(Server.sets.add(two_messages()))}" }
+    tab = tess.open_tab(address)
+    for field in ["Title", "Message 1", "Message 2"] { tab.type(field, "New {field}") }
+    wait(2s)
+    tab.click(button)
+    wait(2s)
+    tab.visit(address)
+    expect tab.screen() == tess.open_tab(address, browser: "other").screen()
+  })
+}

@@ -1,12 +1,13 @@
 // The dialog in which a teacher arranges a message's picture, by pointer, finger or keys.
+import editing { Draft }
 import icons { Icon }
 import widgets/dialog
 import ../../share/pictures { max_stickers, Picture, stage_height, stage_width, Sticker, Thing }
 import ./message_card { Floor, StickerView }
 
-// Closing it in any way keeps the picture, since the set's own form has the Cancel.
-pub view PictureEditor(title: Str, start: [Sticker], on.done: Picture) {
-  var stickers: List<Sticker> = copy start
+// Each change goes straight into the set's draft, which is kept. The set's own form has the Cancel.
+pub view PictureEditor(title: Str, edit picture: Draft<Picture>, on.close) {
+  var stickers: List<Sticker> = @picture.value() else []
   var selected: Int? = none
 
   // Each lands to the right of the one before, so that it doesn't hide it.
@@ -17,11 +18,13 @@ pub view PictureEditor(title: Str, start: [Sticker], on.done: Picture) {
     @stickers.push(sticker)
   }
 
-  fn finish() {
-    on.done(Picture.of(@stickers) else panic("the palette stops at the limit"))
+  task update_draft {
+    restart on @stickers
+
+    @picture.set(Picture.of(@stickers) else panic("the palette stops at the limit"))
   }
 
-  <dialog.Dialog class="picture-editor" aria-label={title} on.close={finish()}>
+  <dialog.Dialog class="picture-editor" aria-label={title} on.close={on.close()}>
     <h2>{title}</h2>
     <div class="workbench">
       <div class="stack">
@@ -44,7 +47,7 @@ pub view PictureEditor(title: Str, start: [Sticker], on.done: Picture) {
     </div>
     <footer class="row">
       <p class="muted">"Tap a thing to add it. Drag it into place, or use the arrow keys."</p>
-      <button type="button" class="primary end" on.click={finish()}>"Done"</button>
+      <button type="button" class="primary end" on.click={on.close()}>"Done"</button>
     </footer>
   </dialog.Dialog>
 }

@@ -1,5 +1,6 @@
 // The screens where a teacher writes a set, or changes one.
 import calls
+import drafts
 import editing { Draft }
 import icons { Icon }
 import router
@@ -26,6 +27,7 @@ view NewSet() at "/new-set" in Shell {
       router.push("/sets")
     }
   >
+    <drafts.Autosave name="set"/>
     <SetFields set={edit @draft}/>
   </form>
 }
@@ -96,6 +98,7 @@ view SetEditor(set: ListedSet) {
       router.push("/sets")
     }
   >
+    <drafts.Autosave name="set"/>
     <SetFields set={edit @draft}/>
   </form>
 }
@@ -146,7 +149,7 @@ view SetFields(edit set: Draft<SetContent>) {
     }
   </ol>
   <footer>
-    <button type="button" on.click={router.push("/sets")}>"Cancel"</button>
+    <button type="button" on.click={form.reset(); router.push("/sets")}>"Cancel"</button>
     <button class="primary">"Save set"</button>
   </footer>
 }
@@ -214,11 +217,8 @@ view PictureField(edit message: Draft<Message>, number: Int) {
   if @is_open {
     <PictureEditor
       title="Picture for message {number}"
-      start={@stickers}
-      on.done={
-        @message.picture.set(value)
-        @is_open = false
-      }
+      picture={edit @message.picture}
+      on.close={@is_open = false}
     />
   }
 }
