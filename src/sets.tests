@@ -1,4 +1,4 @@
-import test_tabs { css }
+import test_tabs { BrowserTab, css }
 import server/scenarios { TestClient, wait }
 import ../share/messages { Message }
 import ../share/pictures { Sticker }
@@ -230,4 +230,24 @@ test "a set's draft goes once it has been saved or canceled" with test_tabs {
     tab.visit(address)
     expect tab.screen() == tess.open_tab(address, browser: "other").screen()
   })
+}
+
+test "the keyboard removes the thing that was chosen, and not the last one it passed"
+    with test_tabs {
+  play(() => {
+    tab = invited("tess").open_tab("/new-set")
+    for step in ["Picture 1", "Add cat", "Add box", "Add dog"] { tab.click(step) }
+    tab.press_in("box", "enter")
+    tab_to(tab, "Remove")
+    tab.press("enter")
+    expect ["cat", "box", "dog"].map(thing => tab.count(thing)) == [1, 0, 1]
+  })
+}
+
+fn tab_to(tab: BrowserTab, target: Str) {
+  for _ in 0..50 {
+    if not tab.is_focused(target) { tab.press("tab") }
+  }
+
+  expect tab.is_focused(target)
 }
