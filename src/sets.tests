@@ -251,3 +251,34 @@ fn tab_to(tab: BrowserTab, target: Str) {
 
   expect tab.is_focused(target)
 }
+
+test "each tool does the same to any thing by keyboard as by pointer" with test_tabs {
+  set_time_limit(2m)
+  (thing, key) = (each("cat", "box", "dog"), each("enter", "space"))
+  play(() => {
+    tess = invited("tess")
+    for tool in ["Bigger", "Smaller", "Flip", "Turn", "In front", "Behind", "Remove"] {
+      tabs = ["pointer", "keyboard"].map(
+        browser => tess.open_tab("/new-set", browser: "{browser} {tool}")
+      )
+      for tab in tabs {
+        for step in ["Picture 1", "Add cat", "Add box", "Add dog"] { tab.click(step) }
+      }
+
+      tabs[0].click(thing)
+      tabs[0].click(tool)
+      tabs[1].press_in(thing, key)
+      tab_to(tabs[1], tool)
+      tabs[1].press(key)
+      expect drawn_things(tabs[1]) == drawn_things(tabs[0])
+    }
+  })
+}
+
+// From back to front.
+fn drawn_things(tab: BrowserTab) -> List<List<Text?>> {
+  List.filled_by(tab.count(css(".workbench image")), i => {
+    image = css(".workbench image:nth-of-type({i + 1})")
+    ["href", "width", "transform"].map(name => tab.attribute(image, name))
+  })
+}
