@@ -67,6 +67,7 @@ svg.stage { display: block; width: 100%; height: auto; background: #f4f9fd }
 .workbench .stack { --gap: 0.5rem }
 .workbench .stage { border-radius: var(--radius); touch-action: none; user-select: none }
 .workbench image { cursor: grab; outline: none }
+.workbench image:focus-visible { outline: 2px dotted #2b2435 }
 .workbench image.selected { outline: 2px dashed #5b3fc4 }
 .things { display: grid; grid-template-columns: repeat(auto-fill, minmax(3.2rem, 1fr)); gap: 0.35rem }
 @media (max-width: 48rem) { .things { grid-auto-columns: 3.2rem; grid-auto-flow: column; grid-template: auto auto / none; overflow-x: auto } }

@@ -46,7 +46,7 @@ pub view PictureEditor(title: Str, edit picture: Draft<Picture>, on.close) {
       </div>
     </div>
     <footer class="row">
-      <p class="muted">"Tap a thing to add it. Drag it into place, or use the arrow keys."</p>
+      <p class="muted">"Tap a thing to add it. Drag it into place, or use the arrow keys. Enter selects it."</p>
       <button type="button" class="primary end" on.click={on.close()}>"Done"</button>
     </footer>
   </dialog.Dialog>
@@ -70,6 +70,7 @@ view Stage(edit stickers: List<Sticker>, edit selected: Int?) {
   }
 
   fn nudge(position: Int, dx: Int, dy: Int) {
+    @selected = position
     (x, y) = (@stickers[position].x, @stickers[position].y)
     @stickers[position].move_to(x + dx, y + dy)
   }
@@ -85,6 +86,7 @@ view Stage(edit stickers: List<Sticker>, edit selected: Int?) {
     on.pointercancel={@grip = none}
   >
     <Floor/>
+    // The focus doesn't select a thing, since Tab passes the others on its way to the tools.
     for i, sticker in @stickers key i {
       <StickerView
         sticker={sticker}
@@ -92,8 +94,10 @@ view Stage(edit stickers: List<Sticker>, edit selected: Int?) {
         role="button"
         tabindex="0"
         aria-label={sticker.thing.label()}
+        aria-pressed={@selected == i}
         on.pointerdown={@selected = i}
-        on.focus={@selected = i}
+        on.keydown.enter.prevent={@selected = i}
+        on.keydown.space.prevent={@selected = i}
         on.keydown.left.prevent={nudge(i, -10, 0)}
         on.keydown.right.prevent={nudge(i, 10, 0)}
         on.keydown.up.prevent={nudge(i, 0, -10)}
