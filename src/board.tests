@@ -117,3 +117,15 @@ test "the next round offers the set that the class played last" {
     expect open_lesson(lesson).value("Message set") == lesson.set_id
   })
 }
+
+test "results that were hidden stay off the wall after a reload" {
+  play(() => {
+    lesson = new_lesson(["Ann", "Bo"])
+    lesson.start(["Ann Bo"])
+    tab = open_lesson(lesson)
+    tab.click("Hide results")
+    play_turn(lesson, "Ann", "Bo", lands: false)
+    tab.reload()
+    expect turn_lines(tab) == ["Ann Bo Answered", "Bo Ann Getting ready"]
+  })
+}
