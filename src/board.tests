@@ -129,3 +129,30 @@ test "results that were hidden stay off the wall after a reload" {
     expect turn_lines(tab) == ["Ann Bo Answered", "Bo Ann Getting ready"]
   })
 }
+
+test "Hide results stays as the teacher left it, however they come back to the board" {
+  (presses, way) = (each(1, 2), each("reload", "link", "second tab", "next day"))
+  play(() => {
+    lesson = new_lesson(["Ann", "Bo"])
+    lesson.start(["Ann Bo"])
+    play_turn(lesson, "Ann", "Bo", lands: false)
+    var tab = open_lesson(lesson)
+    for _ in 0..presses {
+      tab.click("Hide results")
+      wait(1s)
+    }
+
+    match way {
+      "reload" => tab.reload()
+      "link" => for link in ["Pupils", "Lesson"] { tab.click(link) }
+      "second tab" => tab = open_lesson(lesson)
+      else => {
+        tab.close()
+        wait(24h)
+        tab = open_lesson(lesson)
+      }
+    }
+
+    expect turn_lines(tab)[0] == if presses == 1 { "Ann Bo Answered" } else { "Ann Bo Mixed up" }
+  })
+}
