@@ -42,6 +42,7 @@
 - A set is locked once a round has been started with it. It can then be copied or archived.
 - Unsaved changes to a set are kept on that device, for that teacher, until they save or cancel. If the set is locked meanwhile, only the words that they typed can still be read.
 - A class plays one round at a time. It ends when every turn is answered, or when the teacher ends it.
+- The Lesson tab shows how each turn came out, unless Hide results is on. That stays on for the device until it's turned off.
 - A pupil who is marked away is left out of new rounds until they're ticked again.
 - With an odd number of pupils, three play in a ring, so that nobody sits out.
 - Every message is equally likely at every turn, so the same one can come up twice running. The watcher's options are shuffled for each turn.

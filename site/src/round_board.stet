@@ -1,11 +1,12 @@
 // A round as the teacher sees it, which follows the pupils as they play.
 import icons { Icon }
+import storage
 import widgets/dialog
 import ../../src/board { Board, BoardGroup, BoardTurn, Progress }
 import ../../src/rounds
 
 // A teacher may put the pairs on the wall, where a pupil's misses shouldn't be.
-var hides_results = false
+live hides_results = storage.slot("hides_results", false, area: :device)
 
 pub view RoundBoard(class_id: Str, round: Board) {
   live turns = round.groups.flat_map(group => group.turns)
@@ -30,7 +31,7 @@ pub view RoundBoard(class_id: Str, round: Board) {
         <p>"{round.set_title} · {@answered} of {@turns.size} turns answered"</p>
       </hgroup>
       <label class="end">
-        <input type="checkbox" role="switch" checked={edit @hides_results}/>
+        <input type="checkbox" role="switch" checked={@hides_results.value} on.change={@hides_results.set(checked)}/>
         "Hide results"
       </label>
       if round.is_open {
@@ -66,7 +67,7 @@ view TurnLine(turn: BoardTurn) {
     <span class="name">{turn.signer}</span>
     <Icon name={icons.arrow_right} aria-label="signs to"/>
     <span class="name">{turn.watcher}</span>
-    if @hides_results and turn.progress is :landed | :missed {
+    if @hides_results.value and turn.progress is :landed | :missed {
       <span class="badge">"Answered"</span>
     } else {
       <span class="badge {tone(turn.progress)}">{label(turn.progress)}</span>
