@@ -246,10 +246,11 @@ test "the keyboard removes the thing that was chosen, and not the last one it pa
 
 fn tab_to(tab: BrowserTab, target: Str) {
   for _ in 0..50 {
-    if not tab.is_focused(target) { tab.press("tab") }
+    if tab.is_focused(target) { return }
+    tab.press("tab")
   }
 
-  expect tab.is_focused(target)
+  panic("Tab never reaches it")
 }
 
 test "each tool does the same to any thing by keyboard as by pointer" with test_tabs {
@@ -257,14 +258,12 @@ test "each tool does the same to any thing by keyboard as by pointer" with test_
   (thing, key) = (each("cat", "box", "dog"), each("enter", "space"))
   play(() => {
     tess = invited("tess")
-    for tool in ["Bigger", "Smaller", "Flip", "Turn", "In front", "Behind", "Remove"] {
-      tabs = ["pointer", "keyboard"].map(
-        browser => tess.open_tab("/new-set", browser: "{browser} {tool}")
-      )
-      for tab in tabs {
-        for step in ["Picture 1", "Add cat", "Add box", "Add dog"] { tab.click(step) }
-      }
+    tabs = ["pointer", "keyboard"].map(browser => tess.open_tab("/new-set", browser: browser))
+    for tab in tabs {
+      for step in ["Picture 1", "Add cat", "Add box", "Add dog"] { tab.click(step) }
+    }
 
+    for tool in ["Bigger", "Flip", "Turn", "Smaller", "Behind", "In front", "Remove"] {
       tabs[0].click(thing)
       tabs[0].click(tool)
       tabs[1].press_in(thing, key)
