@@ -5,6 +5,7 @@ import ./main { play }
 import ./playing { post_draw, pupil, watching }
 import ./pupils { id_in }
 import ./rounds { Lesson, new_lesson }
+import ./classes
 
 with scenarios
 
@@ -114,5 +115,20 @@ test "a pupil who is reading their results is called back when a round starts" w
     wait(2s)
     tab.click("Your partner is waiting. Go and play!")
     expect tab.is_visible("Sign to Bo")
+  })
+}
+
+test "a pupil's results in one class aren't shown under the name of another" with test_tabs {
+  play(() => {
+    lesson = new_lesson(["Ann", "Bo"])
+    stage_turn(lesson, "Ann", "Bo", 1, 2)
+    (tess, ann_id) = (lesson.room.teacher, id_in(lesson.room, "Ann"))
+    next = tess.send(Server.classes.one(tess.send(Server.classes.add("Year 6"))))
+    tess.send(Server.pupils.remove(ann_id))
+    pupil(lesson, "Ann").send(Server.joining.join(next.code else panic("a new class is open")))
+
+    expect tess.open_tab("/classes/{lesson.room.id}/results/{ann_id}")
+      .is_visible("That pupil isn't in your class.")
+    expect tess.open_tab("/classes/{next.id}/results/{ann_id}").count(css(".part")) == 2
   })
 }
