@@ -103,8 +103,8 @@ pub fn State.own_set(self, user_id: Str, id: Str) -> MessageSet {
 
 // ## Pupils
 
-// Whoever has a class's code may join it, unless its teacher is disabled. Nobody could then stop the
-// code, or let the pupil out again.
+// Whoever has a class's code may join it, unless its teacher is disabled. Nobody could then stop
+// the code, or let the pupil out again.
 pub fn State.class_with_code(self, accounts: members.Members, code: Str) -> Text? {
   (id, class) = try @classes.find(it => it.code, class_code.key(code))
   if accounts.get(class.teacher_id)?.disabled == false { id } else { none }

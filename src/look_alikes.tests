@@ -5,7 +5,6 @@ import ./joining { new_room, post_sign_up }
 import ./main { play }
 import ./people { invited }
 import ./pupils { id_in }
-import ./classes
 import ./sets
 
 with scenarios

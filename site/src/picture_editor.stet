@@ -46,7 +46,9 @@ pub view PictureEditor(title: Str, edit picture: Draft<Picture>, on.close) {
       </div>
     </div>
     <footer class="row">
-      <p class="muted">"Tap a thing to add it. Drag it into place, or use the arrow keys. Enter selects it."</p>
+      <p class="muted">
+        "Tap a thing to add it. Drag it into place, or use the arrow keys. Enter selects it."
+      </p>
       <button type="button" class="primary end" on.click={on.close()}>"Done"</button>
     </footer>
   </dialog.Dialog>

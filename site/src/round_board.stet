@@ -31,7 +31,12 @@ pub view RoundBoard(class_id: Str, round: Board) {
         <p>"{round.set_title} · {@answered} of {@turns.size} turns answered"</p>
       </hgroup>
       <label class="end">
-        <input type="checkbox" role="switch" checked={@hides_results.value} on.change={@hides_results.set(checked)}/>
+        <input
+          type="checkbox"
+          role="switch"
+          checked={@hides_results.value}
+          on.change={@hides_results.set(checked)}
+        />
         "Hide results"
       </label>
       if round.is_open {

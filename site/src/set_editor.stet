@@ -149,7 +149,15 @@ view SetFields(edit set: Draft<SetContent>) {
     }
   </ol>
   <footer>
-    <button type="button" on.click={form.reset(); router.push("/sets")}>"Cancel"</button>
+    <button
+      type="button"
+      on.click={
+        form.reset()
+        router.push("/sets")
+      }
+    >
+      "Cancel"
+    </button>
     <button class="primary">"Save set"</button>
   </footer>
 }
