@@ -166,7 +166,7 @@ fn Model.expect_results(self) {
   rows = tess.send(Server.class_results.by_pupil(@lesson.room.id))
   expect rows.map(row => row.id) == members
   for row in rows {
-    report = tess.send(Server.reports.of_pupil(row.id))
+    report = tess.send(Server.reports.of_pupil(@lesson.room.id, row.id))
     expect pupil(@lesson, row.name).send(Server.reports.own()) == report
     expect (row.signing, row.watching) == (report.signing.score, report.watching.score)
     @expect_part(report.signing, @answers.filter(it => it.signer_id == row.id), it => it.watcher_id)

@@ -29,10 +29,10 @@ export query own_latest(user: User, db: State) -> List<Outcome> {
   latest
 }
 
-export query of_pupil(teacher: Staff, db: State, pupil_id: Text) -> Report {
+export query of_pupil(teacher: Staff, db: State, class_id: Text, pupil_id: Text) -> Report {
   claim succeeds
-    == (db.pupils.row(pupil_id) is some(place)
-      and db.classes.row(place.class_id)?.teacher_id == teacher.id)
+    == (db.classes.row(class_id)?.teacher_id == teacher.id
+      and db.pupils.row(pupil_id)?.class_id == class_id)
   claim if succeeds { is_borne_out(db, pupil_id, result) }
 
   teaching = db.teaching(teacher.id, db.own_pupil(teacher.id, pupil_id).class_id)

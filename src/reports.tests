@@ -87,7 +87,7 @@ test "a pupil sees their signing and their watching apart, and their teacher see
 test "a pupil's results are refused to a classmate and to another teacher" {
   play(() => {
     lesson = new_lesson(["Ann", "Bo"])
-    asking = Server.reports.of_pupil(id_in(lesson.room, "Ann"))
+    asking = Server.reports.of_pupil(lesson.room.id, id_in(lesson.room, "Ann"))
     expect pupil(lesson, "Bo").send(asking) fails e and e.kind is :forbidden
     expect new_room("tom").teacher.send(asking) fails e and e.kind is :not_found
   })
@@ -100,7 +100,7 @@ test "results stay with the class that they were played in" {
     (ann, ann_id) = (pupil(lesson, "Ann"), id_in(lesson.room, "Ann"))
     lesson.room.teacher.send(Server.pupils.remove(ann_id))
     ann.send(Server.joining.join(other.code))
-    expect other.teacher.send(Server.reports.of_pupil(ann_id)).signing.score.played == 0
+    expect other.teacher.send(Server.reports.of_pupil(other.id, ann_id)).signing.score.played == 0
     expect ann.send(Server.reports.own()).signing.score.played == 0
     expect pupil(lesson, "Bo").send(Server.reports.own()).watching.score.played == 1
   })

@@ -27,7 +27,7 @@ pub type Query =
   | own_latest(User)
   | board(Staff, Text)
   | plan(Staff, Text)
-  | pupil_report(Staff, Text)
+  | pupil_report(Staff, Text, Text)
   | results(Staff, Text)
   | mix_ups(Staff, Text, Text)
   | class_list(Staff)
@@ -47,7 +47,8 @@ pub fn other_queries_keep_secrets(db: State, other: State, query: Query) -> Proo
     :own_latest(user) => agree(db, other, it => reports.own_latest(user, it))
     :board(teacher, id) => agree(db, other, it => board.latest(teacher, it, id))
     :plan(teacher, id) => agree(db, other, it => rounds.plan(teacher, it, id))
-    :pupil_report(teacher, id) => agree(db, other, it => reports.of_pupil(teacher, it, id))
+    :pupil_report(teacher, id, pupil_id) =>
+      agree(db, other, it => reports.of_pupil(teacher, it, id, pupil_id))
     :results(teacher, id) => agree(db, other, it => class_results.by_pupil(teacher, it, id))
     :mix_ups(teacher, id, set_id) =>
       agree(db, other, it => class_results.by_message(teacher, it, id, set_id))

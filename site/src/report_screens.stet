@@ -43,7 +43,7 @@ view PupilResults(
   class_id: Text,
   pupil_id: Text,
 ) at "/classes/{class_id}/results/{pupil_id}" in ClassFrame {
-  live report = await Server.reports.of_pupil(pupil_id)
+  live report = await Server.reports.of_pupil(class_id, pupil_id)
 
   <title>{@report.name}</title>
   <header class="row">
