@@ -1,4 +1,5 @@
 // One pupil's results, which they and their teacher can see.
+import calls
 import server/backend { Staff, User }
 import ./mix_ups { MixUp }
 import ./outcomes { Outcome }
@@ -35,7 +36,11 @@ export query of_pupil(teacher: Staff, db: State, class_id: Text, pupil_id: Text)
       and db.pupils.row(pupil_id)?.class_id == class_id)
   claim if succeeds { is_borne_out(db, pupil_id, result) }
 
-  teaching = db.teaching(teacher.id, db.own_pupil(teacher.id, pupil_id).class_id)
+  teaching = db.teaching(teacher.id, class_id)
+  if db.own_pupil(teacher.id, pupil_id).class_id != class_id {
+    fail calls.not_found("That pupil isn't in this class.")
+  }
+
   report(db, pupil_id, db.results_of(teaching, pupil_id))
 }
 

@@ -128,7 +128,7 @@ test "a pupil's results in one class aren't shown under the name of another" wit
     pupil(lesson, "Ann").send(Server.joining.join(next.code else panic("a new class is open")))
 
     expect tess.open_tab("/classes/{lesson.room.id}/results/{ann_id}")
-      .is_visible("That pupil isn't in your class.")
+      .is_visible("That pupil isn't in this class.")
     expect tess.open_tab("/classes/{next.id}/results/{ann_id}").count(css(".part")) == 2
   })
 }
