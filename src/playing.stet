@@ -28,6 +28,11 @@ pub data Play { class_name: Text, is_away: Bool, step: Step, last: Outcome? }
 
 // This is none for someone who isn't in a class.
 export query now(user: User, db: State) -> Play? {
+  // The signer is shown the message that the answer will be marked against.
+  claim if succeeds and result?.step is some(:signing(turn)) and turn.secret is some(shown) {
+    db.pupils.row(user.id) is some(place) and db.drawn_in(place.class_id, turn.turn_id) == shown.id
+  }
+
   pupil = try db.find_enrolled(user.id)
   Play {
     class_name: db.class_name(pupil),
@@ -88,6 +93,12 @@ export mutation draw(edit db: State, edit tx: Tx, turn_id: Text) {
 }
 
 export mutation answer(edit db: State, edit tx: Tx, turn_id: Text, message_id: Int) {
+  claim if succeeds {
+    db.pupils.row(tx.user_id) is some(place)
+      and db.stage_of(place.class_id, turn_id) is some(:answered(saved))
+      and saved.picked == message_id
+  }
+
   pupil = db.enrolled(tx.user_id)
   if not db.content_of(db.own_turn(pupil, turn_id).set_id).messages.any(it => it.id == message_id) {
     fail calls.invalid("That isn't one of this turn's messages.")

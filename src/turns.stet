@@ -209,7 +209,19 @@ pub fn State.remove_turns(edit self, teaching: Teaching) {
   }
 }
 
+pub spec fn State.stage_of(self, class_id: Str, turn_id: Str) -> Stage? {
+  @turns.row((Text(class_id), Text(turn_id)))?.stage
+}
+
+pub spec fn State.drawn_in(self, class_id: Str, turn_id: Str) -> Int? {
+  @secret_at((Text(class_id), Text(turn_id)))
+}
+
 pub fn State.draw(edit self, pupil: Enrolled, turn_id: Str, message_id: Int) {
+  claim if succeeds and (old self).stage_of(pupil.class_id, turn_id) is some(:dealt) {
+    @drawn_in(pupil.class_id, turn_id) == message_id
+  }
+
   turn = @own_turn(pupil, turn_id)
   if turn.signer_id != pupil.id { fail calls.forbidden("You aren't signing this turn.") }
   check_is_open(turn)
@@ -225,6 +237,9 @@ pub fn State.draw(edit self, pupil: Enrolled, turn_id: Str, message_id: Int) {
 pub fn State.answer(edit self, pupil: Enrolled, turn_id: Str, picked: Int, at: Moment) {
   spec row = old @turns.row((copy pupil.class_id, Text(turn_id)))
   claim succeeds == (row is some(it) and it.watcher_id == pupil.id and it.stage is :signing)
+  claim if succeeds {
+    @stage_of(pupil.class_id, turn_id) is some(:answered(it)) and it.picked == picked
+  }
 
   turn = @own_turn(pupil, turn_id)
   if turn.watcher_id != pupil.id { fail calls.forbidden("Only the watcher can answer.") }
