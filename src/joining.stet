@@ -1,4 +1,5 @@
 // How a pupil gets into a class, with the code that their teacher shows them.
+import calls
 import error
 import server/backend { After, Password, Session, Tx, User }
 import server/rate
@@ -57,8 +58,9 @@ const wrong_codes = rate.Rate { name: "wrong_codes", n: 600, per: 1h, burst: 600
 
 // Only a wrong code counts against the guesser.
 fn check_code(guesser: Str, code: Str) {
-  receipt =
-    rate.try_charge(wrong_codes, guesser, 1) else fail rate.over_limit_error(wrong_codes, guesser)
+  receipt = rate.try_charge(wrong_codes, guesser, 1)
+    else fail calls.invalid("There have been too many wrong codes. Try again in a minute.")
+
   if database.state().class_with_code(database.members(), code) is none {
     rate.commit(take receipt)
     fail error.bad_request(no_such_class)
