@@ -119,13 +119,13 @@ test "a visitor gets 600 wrong codes an hour, whether or not their username is t
   play(() => {
     room = new_room()
     for _ in 0..599 {
-      expect post_sign_up("AAAA-AAAA", "Bo", username).status() == 400
+      expect post_sign_up("AAAA-AAAA", "Bo", username).contains("No class has")
     }
 
     _ = (room.pupil("Ann"), room.pupil("Cy"))
-    statuses = List.filled_by(20, _ => post_sign_up("AAAA-AAAA", "Bo", username).status())
-    expect statuses[0] == 400 and statuses[19] == 429
-    expect post_sign_up(room.code, "Di", "Di1").status() == 429
+    replies = List.filled_by(20, _ => post_sign_up("AAAA-AAAA", "Bo", username))
+    expect replies[0].contains("No class has") and replies[19].contains("too many wrong codes")
+    expect post_sign_up(room.code, "Di", "Di1").contains("too many wrong codes")
     wait(1m)
     expect post_sign_up(room.code, "Di", "Di1").status() == 200
   })
@@ -136,8 +136,8 @@ test "a pupil who has no class gets 600 wrong codes an hour too" {
     room = new_room()
     ann = room.pupil("Ann")
     room.teacher.send(Server.pupils.remove(id_in(room, "Ann")))
-    statuses = List.filled_by(620, _ => ann.post_call(Server.joining.join("AAAA-AAAA")).status())
-    expect statuses[599] == 400 and statuses[619] == 429
+    replies = List.filled_by(620, _ => ann.post_call(Server.joining.join("AAAA-AAAA")))
+    expect replies[599].contains("No class has") and replies[619].contains("too many wrong codes")
     wait(1m)
     ann.send(Server.joining.join(room.code))
   })
