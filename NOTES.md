@@ -1,11 +1,15 @@
 # Notes
 
 ## Open questions about the spec
-- **How often do partners change?** The spec says "between turns". Pupils have to move to sit face to face, so here roles change at every turn, and partners change once each of them has signed.
-- **May a round leave out a pupil who is here?** The page never does, but a pupil may join just as the teacher starts one. So the server accepts it, as long as nobody repeats a partner.
+- **How often do partners change?** The spec says "between turns". Pupils have to move to sit face to face, so here a pair swaps roles, and partners change once each of them has signed. New partners come first, so between rounds a pupil can have one role twice running. In a class of eight, that was about one time in five. Strict alternation would keep each pupil from ever meeting half the class.
+- **May a round leave out a pupil who is here?** The page never does, but a pupil may join just as the teacher starts one. So the server accepts it, as long as nobody repeats a partner. That pupil waits for the next round. The alternative is to refuse it, and have the teacher press Start again.
 - **Does a flag last for ever?** The spec gives only the least that it takes. If old misses always counted, a whole class would end up flagged, so only a pupil's latest six turns in that role count.
 - **What are "different partners" for a whole class?** A mix-up is counted by different pairs of pupils, whichever way round they played, and also by different signers and watchers. For one pupil, it's counted by the partners that they had it with.
-- **Who takes over when a teacher leaves?** The spec has one teacher. Here a class can't be handed on, so a teacher should delete theirs before they're disabled, or their pupils need new accounts.
+- **Who takes over when a teacher leaves?** The spec has one teacher. Here a class can't be handed on, so a teacher should delete theirs before they're disabled, or their pupils are stuck in it and need new accounts. The alternative is to let an admin release them.
+- **Should a teacher be able to sign in as a pupil?** Pupils have no email, so their teacher sets a forgotten password. One who keeps it can see that pupil's secret and answer for them, even after the pupil has moved to another teacher. The alternative is a code that works once, with which the pupil chooses their own.
+- **Who looks after a pupil who has no class?** Nobody can reset their password, rename them or delete their account. So a child's name and username stay on the server for good.
+- **How alike may two pictures be?** Only identical ones are refused. Two that differ in a way that doesn't show, such as the order of things that don't overlap, are left for the teacher to notice, and pupils can be flagged for confusing them.
+- **Should inviting someone again keep their role?** Someone who is made an admin before they've accepted goes back to being a teacher if they're invited again.
 
 ## Rules that must always hold
 

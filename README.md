@@ -22,15 +22,16 @@ It needs Node 22.15 or later, and the tests need Chromium. To check a change, ru
 - A set that has been played never changes, and only its own teacher can change a class or a set.
 - A pupil gives their name once. After that only their own teacher or an admin can change it, and only a teacher themselves or an admin can change a teacher's.
 
-**The secret** (src/secrecy.stet, and the claims on `playing.draw` and in src/main.stet).
+**The secret** (src/secrecy.stet, and the claims in src/playing.stet, src/turns.stet and src/main.stet).
 - What a pupil's Play screen is sent doesn't depend on anyone else's secret. What the other screens are sent doesn't depend on any, which covers a pupil's results and the teacher's Lesson, Results and Mix-ups. Nor does the reply to an answer. Refusals count as replies.
-- A draw picks from the whole set by a new random number alone. It saves the signer's secret and marks the turn as being signed, and changes nothing else, such as the order of the watcher's options.
+- A draw picks from the whole set by a new random number alone. It saves that message as the signer's secret and marks the turn as being signed, and changes nothing else, such as the order of the watcher's options.
+- Any message that the signer is sent as their secret is the saved one, and an answer is saved with the pick that the watcher sent. That both reach the right place on the page is only tested.
 - The compiler checks that a secret is opened only for the Play screen, to mark an answer and to check the rules.
 - These proofs list the queries by hand, and leave out the admin's list of teachers and the other mutations' replies. They say nothing of how long a reply takes.
 
 **Flags and results** (src/flags.stet, and the claims in src/reports.stet, src/class_results.stet and src/outcomes.stet).
 - A pupil's signing or watching is sent as flagged exactly when, among their latest six saved answers in that role in that class, two were misses with different partners. So one partner alone never flags anyone. Their totals played and landed are right too, and the class's results leave no pupil out. "Latest" is by the order of the turns' ids. Showing a flag on the page is only tested.
-- A teacher who asks for a class's Results, its Mix-ups or a report on one of its pupils is answered exactly when they teach it. That Mix-ups has only that class's turns is only tested.
+- A teacher who asks for a class's Results or its Mix-ups is answered exactly when they teach it. For a report on a pupil, that pupil has to be in the class too. That Mix-ups has only that class's turns is only tested.
 - A turn's outcome is only ever worked out for one of its two pupils. That it's the one who asked is only tested.
 
 **Partners** (the claim on `rounds.start`).
@@ -44,9 +45,11 @@ The proofs assume that Stet's store, sign-in and random numbers work as document
 ## What's only tested
 - That no other call gives away the secret. One test plays a scene with two chosen secrets, and compares every reply to the watcher, a classmate, the teacher and a visitor.
 - That the other calls keep teachers' classes and sets apart, and pupils out of the teachers' screens.
+- Joining: which codes work, the limit on wrong ones, and that a visitor with no code can't tell which usernames are taken.
+- That names and messages which look the same are refused. Letters from different alphabets always count as different.
 - That a fair round is accepted, that a pupil who is away is left out, and the suggested pairs.
 - The counts of mix-ups, of each message and of each partner. src/mix_ups.tests compares mix-ups with a slow tally of drawn turns. src/lessons.tests plays drawn lessons on the server, with absences, leavers and crashes, and compares the results with a plain list.
-- Every screen, and what happens with lost replies, old screens, races and crashes.
+- Every screen, and what happens with lost replies, old screens, races and crashes. That includes a set's unsaved draft, the picture editor's keys, and that each message fits its card.
 - A class of 60 on the built server (test/full_class.mjs). After 30,000 turns, its slowest results query took about 40 ms.
 
 Nothing stops a pupil from looking at their partner's screen. A teacher can set their pupils' passwords, and so could sign in as one.
