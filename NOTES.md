@@ -1,14 +1,9 @@
 # Notes
 
 ## Open questions about the spec
-- **How often do partners change?** The spec says "between turns". Pupils have to move to sit face to face, so here a pair swaps roles, and partners change once each of them has signed. New partners come first, so between rounds a pupil can have one role twice running. In a class of eight, that was about one time in five. Strict alternation would keep each pupil from ever meeting half the class.
-- **May a round leave out a pupil who is here?** The page never does, but a pupil may join just as the teacher starts one. So the server accepts it, as long as nobody repeats a partner. That pupil waits for the next round. The alternative is to refuse it, and have the teacher press Start again.
-- **Does a flag last for ever?** The spec gives only the least that it takes. If old misses always counted, a whole class would end up flagged, so only a pupil's latest six turns in that role count.
-- **What are "different partners" for a whole class?** A mix-up is counted by different pairs of pupils, whichever way round they played, and also by different signers and watchers. For one pupil, it's counted by the partners that they had it with.
 - **Who takes over when a teacher leaves?** The spec has one teacher. Here a class can't be handed on, so a teacher should delete theirs before they're disabled, or their pupils are stuck in it and need new accounts. The alternative is to let an admin release them.
 - **Should a teacher be able to sign in as a pupil?** Pupils have no email, so their teacher sets a forgotten password. One who keeps it can see that pupil's secret and answer for them, even after the pupil has moved to another teacher. The alternative is a code that works once, with which the pupil chooses their own.
 - **Who looks after a pupil who has no class?** Nobody can reset their password, rename them or delete their account. So a child's name and username stay on the server for good.
-- **How alike may two pictures be?** Only identical ones are refused. Two that differ in a way that doesn't show, such as the order of things that don't overlap, are left for the teacher to notice, and pupils can be flagged for confusing them.
 - **Should inviting someone again keep their role?** Someone who is made an admin before they've accepted goes back to being a teacher if they're invited again.
 
 ## Rules that must always hold
@@ -40,15 +35,19 @@
 - A class code stops working for good when the teacher stops new pupils joining. It doesn't work while they're disabled.
 - Each network address, and each signed-in pupil, may try 600 wrong codes an hour. Only someone who has a right one is told that a username is taken.
 - Removing a pupil ends their unplayed turns. Their answered ones stay in that class's mix-ups and their partners' results, and don't follow them to another class.
+- A class is never handed to another teacher.
 - Deleting a class erases its results. Its pupils keep their accounts.
 - A set has 2 to 8 messages, and a picture has up to 10 things. A message with no picture always shows its words.
-- No two messages in a set have the same words, or the very same picture if the words are hidden. Words and names count as the same whatever their case, spacing or invisible characters.
+- No two messages in a set have the same words, or identical pictures if the words are hidden. Pictures that only look the same are accepted. Words and names count as the same whatever their case, spacing or invisible characters.
 - A set is locked once a round has been started with it. It can then be copied or archived.
 - Unsaved changes to a set are kept on that device, for that teacher, until they save or cancel. If the set is locked meanwhile, only the words that they typed can still be read.
 - A class plays one round at a time. It ends when every turn is answered, or when the teacher ends it.
+- A pair swaps roles within a round, and partners change each round. So a pupil may have one role twice running.
+- A round may leave out a pupil who is here, such as one who joined just as it was started, so long as nobody repeats a partner.
 - The Lesson tab shows how each turn came out, unless Hide results is on. That stays on for the device until it's turned off.
 - A pupil who is marked away is left out of new rounds until they're ticked again.
 - With an odd number of pupils, three play in a ring, so that nobody sits out.
 - Every message is equally likely at every turn, so the same one can come up twice running. The watcher's options are shuffled for each turn.
 - Both pupils see what was signed and what was picked as soon as it's answered. A pupil sees their own flags too.
-- Any misses with two different partners in a pupil's latest six turns in a role flag that role, so in a class of two, nobody is ever flagged.
+- Only a pupil's latest six turns in a role can flag it, and any misses with two different partners among them do. So in a class of two, nobody is ever flagged.
+- A class's mix-ups count different pairs, whichever way round they played, and also different signers and watchers. One pupil's count the partners that they had them with.

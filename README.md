@@ -52,7 +52,10 @@ The proofs assume that Stet's store, sign-in and random numbers work as document
 - Every screen, and what happens with lost replies, old screens, races and crashes. That includes a set's unsaved draft, the picture editor's keys, and that each message fits its card.
 - A class of 60 on the built server (test/full_class.mjs). After 30,000 turns, its slowest results query took about 40 ms.
 
-Nothing stops a pupil from looking at their partner's screen. A teacher can set their pupils' passwords, and so could sign in as one.
+## Limits
+- Nothing stops a pupil from looking at their partner's screen.
+- A teacher can set their pupils' passwords, and so could sign in as one.
+- Only identical pictures are refused in a set. Two that differ in a way that doesn't show, such as the order of things that don't overlap, are left for the teacher to notice, and pupils can be flagged for confusing them.
 
 ## Finding your way
 Start at src/state.stet and its parts: turns, rules, access, secrecy and flags. The other files in src/ export what the screens in site/src/ call, and share/ has what both sides need. The stickers in site/public/things were drawn for this app.
