@@ -1,5 +1,5 @@
 import test_tabs
-import server/scenarios { TestClient, anonymous, checkpoint }
+import server/scenarios { TestClient, anonymous, checkpoint, wait }
 import ./account { mailed_code, signed_in }
 import ./main { play }
 import ./reset
@@ -79,5 +79,25 @@ test "an admin can correct or withdraw an invitation, but only until it's accept
     expect admin.send(Server.people.withdraw(teacher_id(admin, "ann"))) fails e
       and e.kind is :invalid
     expect ann.send(Server.account.me()).name == "ann"
+  })
+}
+
+fn listed(admin: TestClient, name: Str) -> Person? {
+  admin.send(Server.people.list()).first_where(it => it.email == "{name}@example.com")
+}
+
+test "an invited admin is still one after a second invitation" with scenarios {
+  play(() => {
+    admin = signed_in("admin")
+    admin.send(Server.people.invite("Ivy", "ivy@example.com"))
+    expect listed(admin, "ivy") is some(ivy) and ivy.is_invited and not ivy.is_admin
+    admin.send(Server.people.set_admin(teacher_id(admin, "ivy"), true))
+    wait(1m)
+
+    since = checkpoint()
+    admin.send(Server.people.invite("Ivy", "ivy@example.com"))
+    expect listed(admin, "ivy") is some(again) and again.is_invited and again.is_admin
+    anonymous().send(Server.reset.set_password(mailed_code("ivy", since), "a-password"))
+    expect signed_in("ivy").send(Server.account.me()).role is :admin
   })
 }
