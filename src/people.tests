@@ -101,3 +101,29 @@ test "an invited admin is still one after a second invitation" with scenarios {
     expect signed_in("ivy").send(Server.account.me()).role is :admin
   })
 }
+
+type AccountChange = invite | make_admin | make_teacher | disable | enable
+
+test "a role is whatever an admin last chose, whatever else is done to the account" with scenarios {
+  changes = List.filled_by(3, _ => each(AccountChange.all))
+  has_accepted = each(false, true)
+  play(() => {
+    (admin, inviting) = (signed_in("admin"), Server.people.invite("ivy", "ivy@example.com"))
+    if has_accepted { _ = invited("ivy") } else { admin.send(inviting) }
+
+    id = teacher_id(admin, "ivy")
+    var is_admin = false
+    for change in changes {
+      match change {
+        :invite => _ = admin.post_call(inviting)
+        :disable | :enable => admin.send(Server.people.set_disabled(id, change is :disable))
+        :make_admin | :make_teacher => {
+          is_admin = change is :make_admin
+          admin.send(Server.people.set_admin(id, is_admin))
+        }
+      }
+
+      expect listed(admin, "ivy")?.is_admin == is_admin
+    }
+  })
+}
