@@ -4,7 +4,6 @@
 - **Who takes over when a teacher leaves?** The spec has one teacher. Here a class can't be handed on, so a teacher should delete theirs before they're disabled, or their pupils are stuck in it and need new accounts. The alternative is to let an admin release them.
 - **Should a teacher be able to sign in as a pupil?** Pupils have no email, so their teacher sets a forgotten password. One who keeps it can see that pupil's secret and answer for them, even after the pupil has moved to another teacher. The alternative is a code that works once, with which the pupil chooses their own.
 - **Who looks after a pupil who has no class?** Nobody can reset their password, rename them or delete their account. So a child's name and username stay on the server for good.
-- **Should inviting someone again keep their role?** Someone who is made an admin before they've accepted goes back to being a teacher if they're invited again.
 
 ## Rules that must always hold
 
@@ -31,6 +30,7 @@
 ## Other rules
 - Pupils choose a username. Only their teacher can change their name, or replace a forgotten password.
 - An admin names a teacher when inviting them. Once they've accepted, only they can change it.
+- Inviting someone again keeps their role.
 - A pupil is in one class at a time. A class has up to 60, and no two with the same name.
 - A class code stops working for good when the teacher stops new pupils joining. It doesn't work while they're disabled.
 - Each network address, and each signed-in pupil, may try 600 wrong codes an hour. Only someone who has a right one is told that a username is taken.

@@ -68,7 +68,12 @@ Invitation is backend.Change {
   fn save(self, staff: Staff, edit db: State, edit tx: Tx) {
     roles.check_admin(tx.role)
     member = password_reset.invite(edit tx, @email, members.as_staff(staff), database)
-    members.set_role(edit tx, member.id, Role.teacher.rank(), members.as_staff(staff), database)
+
+    // A new account starts with a pupil's rank. Someone who is invited again keeps their own.
+    if member.role < Role.teacher.rank() {
+      members.set_role(edit tx, member.id, Role.teacher.rank(), members.as_staff(staff), database)
+    }
+
     db.names.put(member.id, @name)
   }
 }
