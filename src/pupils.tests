@@ -1,10 +1,17 @@
 import test_tabs { css, open_tab }
-import server/scenarios { TestClient, anonymous, wait }
+import server/scenarios { Reply, TestClient, anonymous, wait }
 import ./account { sign_in_by_form, signed_in }
 import ./joining { Room, new_room, post_sign_up }
 import ./main { play }
+import ./mix_ups { Who }
+import ./people { teacher_id }
+import ./playing { drawn, play_turn, pupil }
+import ./rounds { Lesson, new_lesson }
+import ./board
+import ./class_results
+import ./classes
+import ./reports
 import ./reset
-import ./people
 
 with scenarios
 
@@ -98,5 +105,51 @@ test "a pupil whose name is taken in their next class is told how to get in" wit
     wait(1s)
     tablet.click("Join")
     expect tablet.has_text(css("main"), "tom's class")
+  })
+}
+
+// Tess teaches Oak, and Omar teaches Elm. Neither is an admin.
+pub fn oak_and_elm() -> (Lesson, Lesson) {
+  (new_lesson(["Ann", "Ben", "Cy"]), new_lesson(["Dev"], "omar"))
+}
+
+pub fn class_of(client: TestClient) -> Text? { client.send(Server.playing.now())?.class_name }
+
+fn post_release(caller: TestClient, id: Str) -> Reply {
+  caller.post("/_calls/people/release_pupils", "\{\"id\": \"{id}\"}")
+}
+
+test "an admin releases a teacher's pupils, but only once she's disabled" {
+  play(() => {
+    ((oak, elm), admin) = (oak_and_elm(), signed_in("admin"))
+    ash_id = oak.room.teacher.send(Server.classes.add("Ash"))
+    ash_code = oak.room.teacher.send(Server.classes.one(ash_id)).code else panic("it's open")
+    eve = Room { ..oak.room, id: ash_id, code: ash_code }.pupil("Eve")
+    (ben, tess_id) = (pupil(oak, "Ben"), teacher_id(admin, "tess"))
+    oak.start(["Ann Ben"])
+    play_turn(oak, "Ann", "Ben", lands: false)
+    _ = drawn(ben)
+
+    expect post_release(admin, tess_id).status() != 200
+    admin.send(Server.people.set_disabled(tess_id, true))
+    expect ben.send(Server.joining.join(elm.room.code)) fails e
+      and e.message == "You're already in a class."
+    expect post_release(elm.room.teacher, tess_id).status() != 200
+
+    _ = post_release(admin, tess_id)
+    for released in oak.pupils.values() + [eve] { expect class_of(released) is none }
+    expect class_of(pupil(elm, "Dev")) == "omar's class"
+    ben.send(Server.joining.join(elm.room.code))
+    report = ben.send(Server.reports.own())
+    expect (report.signing.score.played, report.watching.score.played) == (0, 0)
+
+    admin.send(Server.people.set_disabled(tess_id, false))
+    tess = signed_in("tess")
+    expect tess.send(Server.classes.list()).map(class => class.pupil_count) == [0, 0]
+    round = tess.send(Server.board.latest(oak.room.id)) else panic("it was started")
+    expect round.groups[0].turns.map(turn => turn.progress) == [:missed, :called_off]
+    expect not round.is_open
+    results = tess.send(Server.class_results.by_message(oak.room.id, "")) else panic("one is in")
+    expect results.mix_ups.map(it => it.who) == [[Who { signer: "Ann", watcher: "Ben", times: 1 }]]
   })
 }
