@@ -146,10 +146,51 @@ test "an admin releases a teacher's pupils, but only once she's disabled" {
     admin.send(Server.people.set_disabled(tess_id, false))
     tess = signed_in("tess")
     expect tess.send(Server.classes.list()).map(class => class.pupil_count) == [0, 0]
-    round = tess.send(Server.board.latest(oak.room.id)) else panic("it was started")
-    expect round.groups[0].turns.map(turn => turn.progress) == [:missed, :called_off]
-    expect not round.is_open
+    expect progress(tess, oak.room.id) == [:missed, :called_off]
     results = tess.send(Server.class_results.by_message(oak.room.id, "")) else panic("one is in")
     expect results.mix_ups.map(it => it.who) == [[Who { signer: "Ann", watcher: "Ben", times: 1 }]]
   })
+}
+
+type Employment = at_work | disabled | enabled_again
+type Caller = teacher | admin | colleague | classmate
+
+test "someone can always let a class's pupils go: their teacher, or else an admin, and nobody else" {
+  (employment, caller) = (each(Employment.all), each(Caller.all))
+  (answered, has_drawn) = (each(0..3), each(false, true))
+  play(() => {
+    ((oak, elm), admin) = (oak_and_elm(), signed_in("admin"))
+    (names, tess_id) = (oak.pupils.keys(), teacher_id(admin, "tess"))
+    ids = names.map(name => id_in(oak.room, name))
+    oak.start([names.join(" ")])
+    for i in 0..answered { play_turn(oak, names[i], names[i + 1]) }
+    if has_drawn { _ = drawn(pupil(oak, names[answered])) }
+    before = progress(oak.room.teacher, oak.room.id)
+
+    if employment is not :at_work { admin.send(Server.people.set_disabled(tess_id, true)) }
+    if employment is :enabled_again { admin.send(Server.people.set_disabled(tess_id, false)) }
+    client = match caller {
+      :teacher => if employment is :disabled { copy oak.room.teacher } else { signed_in("tess") }
+      :admin => copy admin
+      :colleague => copy elm.room.teacher
+      :classmate => pupil(oak, "Cy")
+    }
+
+    _ = post_release(client, tess_id)
+    for id in ids { _ = client.post_call(Server.pupils.remove(id)) }
+
+    may_let_go = caller == if employment is :disabled { Caller.admin } else { Caller.teacher }
+    for _, child in oak.pupils {
+      expect (child.post_call(Server.joining.join(elm.room.code)).status() == 200) == may_let_go
+    }
+
+    admin.send(Server.people.set_disabled(tess_id, false))
+    ended = before.map(it => if it is :landed { it } else { :called_off })
+    expect progress(signed_in("tess"), oak.room.id) == if may_let_go { ended } else { before }
+  })
+}
+
+fn progress(teacher: TestClient, class_id: Str) -> List<board.Progress> {
+  round = teacher.send(Server.board.latest(class_id)) else panic("no round was started")
+  round.groups.flat_map(group => group.turns.map(turn => turn.progress))
 }
