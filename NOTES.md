@@ -1,7 +1,6 @@
 # Notes
 
 ## Open questions about the spec
-- **Who takes over when a teacher leaves?** The spec has one teacher. Here a class can't be handed on, so a teacher should delete theirs before they're disabled, or their pupils are stuck in it and need new accounts. The alternative is to let an admin release them.
 - **Should a teacher be able to sign in as a pupil?** Pupils have no email, so their teacher sets a forgotten password. One who keeps it can see that pupil's secret and answer for them, even after the pupil has moved to another teacher. The alternative is a code that works once, with which the pupil chooses their own.
 - **Who looks after a pupil who has no class?** Nobody can reset their password, rename them or delete their account. So a child's name and username stay on the server for good.
 
@@ -25,7 +24,8 @@
 - **A visitor** can sign in, or join a class with its code. They see nothing else.
 - **A pupil** plays their own turns, and sees their own results. Of a classmate, they see only the name, and the turns that the two played together.
 - **A teacher** writes sets, and runs their own classes. They see those classes' results, and nothing of another teacher's classes or sets.
-- **An admin** is a teacher who also invites teachers, makes them admins, and disables them. That shows them nobody else's class.
+- **An admin** is a teacher who also invites teachers, makes them admins, disables them, and releases a disabled one's pupils. They never see another teacher's classes, sets or results.
+- Unless a teacher is disabled, nobody else can remove their pupils or end their turns.
 
 ## Other rules
 - Pupils choose a username. Only their teacher can change their name, or replace a forgotten password.
@@ -35,7 +35,7 @@
 - A class code stops working for good when the teacher stops new pupils joining. It doesn't work while they're disabled.
 - Each network address, and each signed-in pupil, may try 600 wrong codes an hour. Only someone who has a right one is told that a username is taken.
 - Removing a pupil ends their unplayed turns. Their answered ones stay in that class's mix-ups and their partners' results, and don't follow them to another class.
-- A class is never handed to another teacher.
+- A class is never handed to another teacher. Releasing a disabled teacher's pupils removes them from all of that teacher's classes, just as if the teacher had, and disabling alone releases nobody. If they're enabled again, they still have their classes and results.
 - Deleting a class erases its results. Its pupils keep their accounts.
 - A set has 2 to 8 messages, and a picture has up to 10 things. A message with no picture always shows its words.
 - No two messages in a set have the same words, or identical pictures if the words are hidden. Pictures that only look the same are accepted. Words and names count as the same whatever their case, spacing or invisible characters.

@@ -17,7 +17,8 @@ It needs Node 22.15 or later, and the tests need Chromium. To check a change, ru
 **Saved data.** These hold for every mutation, including any that's added later (src/rules.stet). They're about changes, so rows that an earlier release saved aren't checked again.
 - Each turn takes one answer, which stays as it is until its class is deleted. That erases all of the class's turns, and frees its pupils.
 - Only the signer draws a turn's message, and they can't swap it. Only the watcher answers, after that, and the answer is saved with the message that was drawn. Both messages are from the turn's own set, and the stored secret goes when the turn ends.
-- Only a class's teacher deals its turns or calls them off, and only between two of its pupils.
+- Only a class's teacher deals its turns, and only between two of its pupils.
+- Nobody else removes its pupils or calls off its turns, except an admin while that teacher is disabled.
 - A class plays one round at a time. Everyone who is dealt into it signs once and watches once, in just one pair or ring of three.
 - A set that has been played never changes, and only its own teacher can change a class or a set.
 - A pupil gives their name once. After that only their own teacher or an admin can change it, and only a teacher themselves or an admin can change a teacher's.
@@ -46,6 +47,7 @@ The proofs assume that Stet's store, sign-in and random numbers work as document
 - That no other call gives away the secret. One test plays a scene with two chosen secrets, and compares every reply to the watcher, a classmate, the teacher and a visitor.
 - That the other calls keep teachers' classes and sets apart, and pupils out of the teachers' screens.
 - Joining: which codes work, the limit on wrong ones, and that a visitor with no code can't tell which usernames are taken.
+- That releasing a teacher's pupils frees every one of them, and leaves no turn open.
 - That names and messages which look the same are refused. Letters from different alphabets always count as different.
 - That a fair round is accepted, that a pupil who is away is left out, and the suggested pairs.
 - The counts of mix-ups, of each message and of each partner. src/mix_ups.tests compares mix-ups with a slow tally of drawn turns. src/lessons.tests plays drawn lessons on the server, with absences, leavers and crashes, and compares the results with a plain list.

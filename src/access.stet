@@ -101,10 +101,27 @@ pub fn State.own_set(self, user_id: Str, id: Str) -> MessageSet {
   fail calls.not_found("You have no such set.")
 }
 
+// ## Admins
+
+// Takes every pupil out of a disabled teacher's classes. It makes the change itself, since an admin
+// who was handed a `Teaching` could read the class's results.
+pub fn State.release_pupils(edit self, tx: saved_state.Tx, teacher_id: Str) {
+  roles.check_admin(tx.role)
+  if tx.members.get(teacher_id)?.disabled != true {
+    fail calls.invalid("Only a disabled teacher's pupils can be released.")
+  }
+
+  for class_id in @classes_of(teacher_id).keys() {
+    teaching = @teaching(teacher_id, class_id)
+    for id in @pupils_in(teaching).keys() { @pupils.remove(id) }
+    @call_off(teaching, _ => true)
+  }
+}
+
 // ## Pupils
 
 // Whoever has a class's code may join it, unless its teacher is disabled. Nobody could then stop
-// the code, or let the pupil out again.
+// the code.
 pub fn State.class_with_code(self, accounts: members.Members, code: Str) -> Text? {
   (id, class) = try @classes.find(it => it.code, class_code.key(code))
   if accounts.get(class.teacher_id)?.disabled == false { id } else { none }

@@ -107,6 +107,12 @@ export mutation set_disabled(
   }
 }
 
+// Lets a disabled teacher's pupils join other classes. The teacher keeps their classes and results.
+export mutation release_pupils(_: Staff, edit db: State, edit tx: Tx, id: Text) {
+  check_may_change(tx, id)
+  db.release_pupils(tx, id)
+}
+
 fn check_may_change(tx: Tx, id: Str) {
   roles.check_admin(tx.role)
   if (tx.members.get(id)?.role else 0) < Role.teacher.rank() {

@@ -1,5 +1,5 @@
 import test_tabs { css, open_tab }
-import server/scenarios { Reply, TestClient, anonymous, wait }
+import server/scenarios { TestClient, anonymous, wait }
 import ./account { sign_in_by_form, signed_in }
 import ./joining { Room, new_room, post_sign_up }
 import ./main { play }
@@ -115,10 +115,6 @@ pub fn oak_and_elm() -> (Lesson, Lesson) {
 
 pub fn class_of(client: TestClient) -> Text? { client.send(Server.playing.now())?.class_name }
 
-fn post_release(caller: TestClient, id: Str) -> Reply {
-  caller.post("/_calls/people/release_pupils", "\{\"id\": \"{id}\"}")
-}
-
 test "an admin releases a teacher's pupils, but only once she's disabled" {
   play(() => {
     ((oak, elm), admin) = (oak_and_elm(), signed_in("admin"))
@@ -130,13 +126,15 @@ test "an admin releases a teacher's pupils, but only once she's disabled" {
     play_turn(oak, "Ann", "Ben", lands: false)
     _ = drawn(ben)
 
-    expect post_release(admin, tess_id).status() != 200
+    releasing = Server.people.release_pupils(tess_id)
+    expect admin.send(releasing) fails e
+      and e.message == "Only a disabled teacher's pupils can be released."
     admin.send(Server.people.set_disabled(tess_id, true))
     expect ben.send(Server.joining.join(elm.room.code)) fails e
       and e.message == "You're already in a class."
-    expect post_release(elm.room.teacher, tess_id).status() != 200
+    expect elm.room.teacher.send(releasing) fails e and e.kind is :forbidden
 
-    _ = post_release(admin, tess_id)
+    admin.send(releasing)
     for released in oak.pupils.values() + [eve] { expect class_of(released) is none }
     expect class_of(pupil(elm, "Dev")) == "omar's class"
     ben.send(Server.joining.join(elm.room.code))
@@ -176,7 +174,7 @@ test "someone can always let a class's pupils go: their teacher, or else an admi
       :classmate => pupil(oak, "Cy")
     }
 
-    _ = post_release(client, tess_id)
+    _ = client.post_call(Server.people.release_pupils(tess_id))
     for id in ids { _ = client.post_call(Server.pupils.remove(id)) }
 
     may_let_go = caller == if employment is :disabled { Caller.admin } else { Caller.teacher }
@@ -193,4 +191,19 @@ test "someone can always let a class's pupils go: their teacher, or else an admi
 fn progress(teacher: TestClient, class_id: Str) -> List<board.Progress> {
   round = teacher.send(Server.board.latest(class_id)) else panic("no round was started")
   round.groups.flat_map(group => group.turns.map(turn => turn.progress))
+}
+
+test "Release pupils is offered beside a disabled teacher, and asks first" with test_tabs {
+  play(() => {
+    (ann, office) = (new_room().pupil("Ann"), signed_in("admin").open_tab("/teachers"))
+    expect not office.is_visible("Release pupils")
+    office.click("Disable tess@example.com")
+    office.click("Release pupils of tess@example.com")
+    office.click("Cancel")
+    expect class_of(ann) == "tess's class"
+    office.click("Release pupils of tess@example.com")
+    office.click("Release")
+    expect office.is_visible("tess's pupils have been released.")
+    expect class_of(ann) is none
+  })
 }

@@ -53,20 +53,20 @@ pub State is saved_state.Stored {
     proved require kept_played_sets
 
     kept_pupils = tx.keeps_rule(
-      "a pupil joins a class themselves, and then only its teacher can change their place",
-      pupils.all_changes(
-        before.pupils,
-        (id, was, now) => before.may_change_place(user_id, id, was, now),
-      ),
+      "a pupil joins a class themselves, and until they're released only its teacher has a say",
+      pupils.all_changes(before.pupils, (id, was, now) => {
+        before.may_change_place(user_id, id, was, now)
+          or (was is some(place) and now is none and before.may_release(tx, place.class_id))
+      }),
     )
     proved require kept_pupils
 
     kept_turns = tx.keeps_rule(
       "each step of a turn is taken in order, by the person whose step it is",
-      turns.all_changes(
-        before.turns,
-        (key, was, now) => may_change_turn(before, after, user_id, key, was, now),
-      ),
+      turns.all_changes(before.turns, (key, was, now) => {
+        may_change_turn(before, after, user_id, key, was, now)
+          or (is_calling_off(was, now) and before.may_release(tx, key.0))
+      }),
     )
     proved require kept_turns
 
@@ -147,6 +147,16 @@ fn played_set_stays(was: MessageSet?, now: MessageSet?) -> Bool {
 fn State.may_change_place(self, user_id: Str, pupil_id: Str, was: Pupil?, now: Pupil?) -> Bool {
   place = was else return pupil_id == user_id
   @teaches(user_id, place.class_id) and (now is none or now?.class_id == place.class_id)
+}
+
+fn State.may_release(self, tx: saved_state.Tx, class_id: Str) -> Bool {
+  tx.role >= Role.admin.rank()
+    and @classes.get(class_id) is some(class)
+    and tx.members.get(class.teacher_id)?.disabled == true
+}
+
+fn is_calling_off(was: Turn?, now: Turn?) -> Bool {
+  was is some(turn) and turn.is_open() and now == Turn { ..turn, stage: :called_off }
 }
 
 fn secret_stays(

@@ -268,3 +268,34 @@ test "a turn is only removed along with its class, which leaves nothing behind" 
     }
   })
 }
+
+test "an admin removes a pupil or ends a turn only if the teacher is disabled, and does no more" {
+  (is_disabled, role) = (each(true, false), each(Role.all))
+  var tx = saved_state.fake_tx("other", Moment.epoch(), role.rank()), before = sample_state()
+  with Fs, Disk = FakeDisk() {
+    with saved_state.Store = database.open_in("data", store_options) {
+      id = members.add_account(edit tx, "tess@example.com", members.no_password(), database).id
+      if is_disabled {
+        members.disable(edit tx, id, members.allowed_by_app(), database)
+      }
+
+      before.classes.put("y5", class_of(id))
+    }
+  }
+
+  var after = copy before
+  meddling = each(Meddling.all)
+  match meddling {
+    :remove_pupil => after.pupils.remove("ann")
+    :end_turn => after.turns.put(("y5", "dealt"), turn_at(:called_off))
+    :mark_away => after.pupils.put("ann", Pupil { ..place_in("y5"), is_away: true })
+    :undo_answer => after.turns.put(("y5", "answered"), turn_at(:called_off))
+    :remove_turn => after.turns.remove(("y5", "dealt"))
+  }
+
+  saved_state.run_rules(before, after, edit tx)
+  expect (tx.broken_rule is none)
+    == (is_disabled and role is :admin and meddling is :remove_pupil | :end_turn)
+}
+
+type Meddling = remove_pupil | end_turn | mark_away | undo_answer | remove_turn

@@ -1,5 +1,7 @@
 // The admins' list of teachers. For anyone else the query is refused, and they get the error page.
 import avatar { Avatar }
+import widgets/dialog
+import widgets/toasts
 import ../../src/people { Person }
 import ./layout { Field, Shell }
 
@@ -31,6 +33,22 @@ view Teachers() at "/teachers" in Shell {
 }
 
 view PersonRow(person: Person) {
+  action release_pupils() {
+    skip if running
+
+    detail =
+      "Every pupil leaves this teacher's classes, and can join another. The classes and their results stay."
+    if await dialog.confirm(
+      "Release {person.name}'s pupils?",
+      detail,
+      accept: "Release",
+      is_destructive: true,
+    ) {
+      await Server.people.release_pupils(person.id)
+      toasts.show("{person.name}'s pupils have been released.", kind: :success)
+    }
+  }
+
   <li tabindex="-1">
     <Avatar name={person.name}/>
     <div>{person.name} <small>{person.email}</small></div>
@@ -54,6 +72,11 @@ view PersonRow(person: Person) {
       >
         {verb}
       </button>
+      if person.is_disabled {
+        <button class="ghost" aria-label="Release pupils of {person.email}" on.click={release_pupils()}>
+          "Release pupils"
+        </button>
+      }
       if person.is_invited {
         <button
           class="ghost"
