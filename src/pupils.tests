@@ -207,3 +207,21 @@ test "Release pupils is offered beside a disabled teacher, and asks first" with 
     expect class_of(ann) is none
   })
 }
+
+test "a teacher can't choose a password, and sign in with it once the pupil has left" {
+  play(() => {
+    (oak, elm) = oak_and_elm()
+    (tess, id) = (oak.room.teacher, id_in(oak.room, "Ann"))
+
+    // This is what an earlier release's page sends.
+    _ = tess.post(
+      "/_calls/pupils/set_password",
+      `{"password": "purple-cat-box", "id": "` + id + `"}`,
+    )
+    tess.send(Server.pupils.remove(id))
+
+    signing_in = anonymous().post_call(Server.account.sign_in("Ann1", "purple-cat-box"))
+    expect signing_in.contains("Those details don't match an account.")
+    pupil(oak, "Ann").send(Server.joining.join(elm.room.code))
+  })
+}
