@@ -10,6 +10,7 @@ import server/compression
 import server/config
 import server/earlier_pages
 import server/http
+import server/members
 import server/private_rows
 import server/saved_state
 import ./people
@@ -31,6 +32,10 @@ claim never uses state.State.own_secret except [playing.now]
 // And only these two, which secrecy.stet has proofs about, can draw it or mark against it.
 claim never uses state.State.draw except [playing.draw]
 claim never uses state.State.answer except [playing.answer]
+
+// Whoever chooses a password can sign in with it for good, so no role is enough to set one. Stet's
+// own ways to change it take the old password, or a link that was mailed to the account's owner.
+claim never uses members.set_password
 
 fn main() {
   system.private_file_modes()  // so that this machine's other users can't read what it saves
