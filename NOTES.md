@@ -1,7 +1,6 @@
 # Notes
 
 ## Open questions about the spec
-- **Should a teacher be able to sign in as a pupil?** Pupils have no email, so their teacher sets a forgotten password. One who keeps it can see that pupil's secret and answer for them, even after the pupil has moved to another teacher. The alternative is a code that works once, with which the pupil chooses their own.
 - **Who looks after a pupil who has no class?** Nobody can reset their password, rename them or delete their account. So a child's name and username stay on the server for good.
 
 ## Rules that must always hold
@@ -25,10 +24,11 @@
 - **A pupil** plays their own turns, and sees their own results. Of a classmate, they see only the name, and the turns that the two played together.
 - **A teacher** writes sets, and runs their own classes. They see those classes' results, and nothing of another teacher's classes or sets.
 - **An admin** is a teacher who also invites teachers, makes them admins, disables them, and releases a disabled one's pupils. They never see another teacher's classes, sets or results.
+- A teacher never sets a pupil's password.
 - Unless a teacher is disabled, nobody else can remove their pupils or end their turns.
 
 ## Other rules
-- Pupils choose a username. Only their teacher can change their name, or replace a forgotten password.
+- Pupils choose a username. Only their teacher can change their name.
 - An admin names a teacher when inviting them. Once they've accepted, only they can change it.
 - Inviting someone again keeps their role.
 - A pupil is in one class at a time. A class has up to 60, and no two with the same name.

@@ -56,7 +56,6 @@ The proofs assume that Stet's store, sign-in and random numbers work as document
 
 ## Limits
 - Nothing stops a pupil from looking at their partner's screen.
-- A teacher can set their pupils' passwords, and so could sign in as one.
 - Only identical pictures are refused in a set. Two that differ in a way that doesn't show, such as the order of things that don't overlap, are left for the teacher to notice, and pupils can be flagged for confusing them.
 
 ## Finding your way

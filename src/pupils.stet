@@ -2,10 +2,9 @@
 import calls { Edit }
 import error
 import unicode
-import server/backend { After, Password, Staff, Tx }
-import server/members
+import server/backend { Staff, Tx }
 import ./joining
-import ./state { database, Name, Pupil, State, Teaching }
+import ./state { Name, Pupil, State, Teaching }
 
 pub data ListedPupil { key id: Text, name: Name, username: Text, is_away: Bool }
 
@@ -45,20 +44,6 @@ export mutation rename(
 // A pupil who is away is left out of new rounds.
 export mutation set_away(_: Staff, edit db: State, edit tx: Tx, id: Text, is_away: Bool) {
   db.pupils.put(id, Pupil { ..db.own_pupil(tx.user_id, id), is_away })
-}
-
-// Pupils have no address to mail a link to. This signs the pupil out everywhere.
-export mutation set_password(_: Staff, id: Text, password: Password) -> After<NewPassword, ()> {
-  After(NewPassword { id, hash: backend.hash_password(password, database) })
-}
-
-data NewPassword { id: Text, hash: members.PasswordHash }
-
-NewPassword is backend.Change {
-  fn save(self, teacher: Staff, edit db: State, edit tx: Tx) {
-    _ = db.own_pupil(teacher.id, @id)
-    members.set_password(edit tx, @id, @hash, members.as_staff(teacher), database)
-  }
 }
 
 // The pupil keeps their account, and can join a class again with its code.

@@ -11,7 +11,6 @@ import ./board
 import ./class_results
 import ./classes
 import ./reports
-import ./reset
 
 with scenarios
 
@@ -34,24 +33,6 @@ test "pupils are listed by name, and renamed, but never to a classmate's name" w
     tab.type("Name", "Di")
     tab.click("Save")
     expect tab.texts(css(".roster li > div")) == ["Bo Bo1", "Cy Cy1", "Di ann1"]
-  })
-}
-
-test "a teacher replaces a pupil's forgotten password, which signs them out" with test_tabs {
-  play(() => {
-    room = new_room()
-    (ann, tab) = (room.pupil("Ann"), room.teacher.open_tab("/classes/{room.id}/pupils"))
-    expect anonymous().send(Server.reset.send_link("Ann1")) fails e
-      and e.message.contains("ask your teacher")
-    tab.click("Options for Ann")
-    tab.click("Set a new password")
-    tab.type("New password", "purple-cat-box")
-    tab.click("Save")
-    expect ann.send(Server.account.me()) fails e and e.kind is :signed_out
-
-    tablet = open_tab("/", browser: "tablet")
-    sign_in_by_form(tablet, "ann1", "purple-cat-box")
-    expect tablet.address() == "/play"
   })
 }
 
@@ -78,7 +59,6 @@ test "nobody but their own teacher can change a pupil, not even an admin" {
     (ann, admin) = (room.pupil("Ann"), signed_in("admin"))
     id = id_in(room, "Ann")
     for other in [room.pupil("Bo"), new_room("tom").teacher, copy admin] {
-      expect other.send(Server.pupils.set_password(id, "purple-cat-box")) fails _
       expect other.send(Server.pupils.rename(id, Edit.of("Ann", "Di"))) fails _
       expect other.send(Server.pupils.remove(id)) fails _
     }

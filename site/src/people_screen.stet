@@ -36,8 +36,7 @@ view PersonRow(person: Person) {
   action release_pupils() {
     skip if running
 
-    detail =
-      "Every pupil leaves this teacher's classes, and can join another. The classes and their results stay."
+    detail = "Every pupil leaves this teacher's classes, and can join another. The classes and their results stay."
     if await dialog.confirm(
       "Release {person.name}'s pupils?",
       detail,
@@ -73,7 +72,11 @@ view PersonRow(person: Person) {
         {verb}
       </button>
       if person.is_disabled {
-        <button class="ghost" aria-label="Release pupils of {person.email}" on.click={release_pupils()}>
+        <button
+          class="ghost"
+          aria-label="Release pupils of {person.email}"
+          on.click={release_pupils()}
+        >
           "Release pupils"
         </button>
       }

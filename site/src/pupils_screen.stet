@@ -10,7 +10,7 @@ import ../../src/classes { ClassSummary }
 import ../../src/pupils { ListedPupil }
 import ./class_frame { ClassFrame }
 import ./layout { Field }
-import ./pupil_dialogs { PasswordDialog, RenameDialog }
+import ./pupil_dialogs { RenameDialog }
 
 view Pupils(class_id: Text) at "/classes/{class_id}/pupils" in ClassFrame {
   live class = await Server.classes.one(class_id)
@@ -35,7 +35,6 @@ view Pupils(class_id: Text) at "/classes/{class_id}/pupils" in ClassFrame {
 
 view PupilRow(pupil: ListedPupil) {
   var is_renaming = false
-  var is_setting_password = false
 
   action remove() {
     skip if running
@@ -58,14 +57,10 @@ view PupilRow(pupil: ListedPupil) {
     <menus.Menu class="ghost icon" aria-label="Options for {pupil.name}">
       view label() { <Icon name={icons.ellipsis}/> }
       <menus.MenuItem on.click={@is_renaming = true}>"Rename"</menus.MenuItem>
-      <menus.MenuItem on.click={@is_setting_password = true}>"Set a new password"</menus.MenuItem>
       <menus.MenuItem on.click={remove()}>"Remove from class"</menus.MenuItem>
     </menus.Menu>
     if @is_renaming {
       <RenameDialog pupil={pupil} on.close={@is_renaming = false}/>
-    }
-    if @is_setting_password {
-      <PasswordDialog pupil={pupil} on.close={@is_setting_password = false}/>
     }
   </li>
 }
