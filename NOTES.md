@@ -20,20 +20,23 @@
 - The messages of a set that has been played never change, so an old result still means what it did.
 
 ### Who may see and do what
-- **A visitor** can sign in, or join a class with its code. They see nothing else.
+- **A visitor** can sign in, reset a password with a link or a code, or join a class with its code. They see nothing else.
 - **A pupil** plays their own turns, and sees their own results. Of a classmate, they see only the name, and the turns that the two played together.
 - **A teacher** writes sets, and runs their own classes. They see those classes' results, and nothing of another teacher's classes or sets.
 - **An admin** is a teacher who also invites teachers, makes them admins, disables them, and releases a disabled one's pupils. They never see another teacher's classes, sets or results.
-- A teacher never sets a pupil's password.
+- A teacher never sets a pupil's password, and makes reset codes only for their own pupils. A reset code never opens any account but that of a pupil who is still in the class it was made in.
 - Unless a teacher is disabled, nobody else can remove their pupils or end their turns.
 
 ## Other rules
 - Pupils choose a username. Only their teacher can change their name.
+- A pupil replaces a forgotten password with their username and a reset code. That ends all of their sessions, and doesn't sign them in. Until then the old password works.
+- A reset code works once, for an hour, and a password that's refused doesn't use it up. It ends for good when a newer one is made, or the pupil leaves the class in any way. It doesn't work while the teacher is disabled.
+- A reset code is shown to the teacher just once. A wrong username, a wrong code and an ended code get the same refusal.
 - An admin names a teacher when inviting them. Once they've accepted, only they can change it.
 - Inviting someone again keeps their role.
 - A pupil is in one class at a time. A class has up to 60, and no two with the same name.
 - A class code stops working for good when the teacher stops new pupils joining. It doesn't work while they're disabled.
-- Each network address, and each signed-in pupil, may try 600 wrong codes an hour. Only someone who has a right one is told that a username is taken.
+- Each network address, and each signed-in pupil, may try 600 wrong codes an hour. Reset codes count against the address, together with its class codes. Only someone who has a class's code is told that a username is taken.
 - Removing a pupil ends their unplayed turns. Their answered ones stay in that class's mix-ups and their partners' results, and don't follow them to another class.
 - A class is never handed to another teacher. Releasing a disabled teacher's pupils removes them from all of that teacher's classes, just as if the teacher had, and disabling alone releases nobody. If they're enabled again, they still have their classes and results.
 - Deleting a class erases its results. Its pupils keep their accounts.

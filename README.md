@@ -23,6 +23,10 @@ It needs Node 22.15 or later, and the tests need Chromium. To check a change, ru
 - A set that has been played never changes, and only its own teacher can change a class or a set.
 - A pupil gives their name once. After that only their own teacher or an admin can change it, and only a teacher themselves or an admin can change a teacher's.
 
+**Reset codes** (the claims in src/reset.stet and src/main.stet, and src/rules.stet).
+- Only a pupil's own teacher makes their code. It's kept with their place in the class, and a new place never has one, so leaving in any way ends it for good.
+- The app sets a password in just one place, apart from Stet's own change of password and mailed links. It does so only for the pupil whose username was given, if the code matches the one in their place, that's under an hour old, and their teacher isn't disabled. The code is then gone.
+
 **The secret** (src/secrecy.stet, and the claims in src/playing.stet, src/turns.stet and src/main.stet).
 - What a pupil's Play screen is sent doesn't depend on anyone else's secret. What the other screens are sent doesn't depend on any, which covers a pupil's results and the teacher's Lesson, Results and Mix-ups. Nor does the reply to an answer. Refusals count as replies.
 - A draw picks from the whole set by a new random number alone. It saves that message as the signer's secret and marks the turn as being signed, and changes nothing else, such as the order of the watcher's options.
@@ -47,6 +51,7 @@ The proofs assume that Stet's store, sign-in and random numbers work as document
 - That no other call gives away the secret. One test plays a scene with two chosen secrets, and compares every reply to the watcher, a classmate, the teacher and a visitor.
 - That the other calls keep teachers' classes and sets apart, and pupils out of the teachers' screens.
 - Joining: which codes work, the limit on wrong ones, and that a visitor with no code can't tell which usernames are taken.
+- That a right reset code is accepted and ends the pupil's sessions, that a newer one ends it, that every wrong guess gets one refusal and is limited, and that only a code's hash is saved.
 - That releasing a teacher's pupils frees every one of them, and leaves no turn open.
 - That names and messages which look the same are refused. Letters from different alphabets always count as different.
 - That a fair round is accepted, that a pupil who is away is left out, and the suggested pairs.
@@ -56,6 +61,8 @@ The proofs assume that Stet's store, sign-in and random numbers work as document
 
 ## Limits
 - Nothing stops a pupil from looking at their partner's screen.
+- A teacher could still use a reset code themselves, and sign in as that pupil. The pupil would be signed out, and find that their own password no longer works.
+- A password that a teacher set in an earlier release keeps working, so have those pupils change theirs.
 - Only identical pictures are refused in a set. Two that differ in a way that doesn't show, such as the order of things that don't overlap, are left for the teacher to notice, and pupils can be flagged for confusing them.
 
 ## Finding your way

@@ -127,6 +127,25 @@ pub fn State.class_with_code(self, accounts: members.Members, code: Str) -> Text
   if accounts.get(class.teacher_id)?.disabled == false { id } else { none }
 }
 
+const reset_code_lifetime = 1h
+
+// The id of the pupil who has this username, if this is their reset code and it works now.
+pub fn State.pupil_with_reset_code(
+  self,
+  accounts: members.Members,
+  username: Str,
+  code: Str,
+  now: Moment,
+) -> Text? {
+  id = try accounts.by_name(username.trim())?.id
+  place = try @pupils.get(id)
+  (saved, class) = (try place.reset_code, try @classes.get(place.class_id))
+  works = saved.hash == class_code.hash(code)
+    and now < saved.made_at + reset_code_lifetime
+    and accounts.get(class.teacher_id)?.disabled == false
+  if works { id } else { none }
+}
+
 pub fn State.check_may_join(self, user: User) {
   if user.role != Role.pupil.rank() { fail calls.forbidden("Only a pupil can join a class.") }
   if @pupils.has(user.id) { fail calls.forbidden("You're already in a class.") }

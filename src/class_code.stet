@@ -1,4 +1,7 @@
-// The codes that pupils type to join a class, such as K7QM-2X9D.
+// The codes that pupils type to join a class or to reset their password, such as K7QM-2X9D.
+import calls
+import sha256
+import server/rate
 
 // It leaves out the characters that look alike on a board, such as 0 and O.
 const alphabet = "ABCDEFGHJKMNPQRSTUVWXYZ23456789"
@@ -18,3 +21,22 @@ pub fn key(code: Str) -> Text { code.upper_ascii().replace("-", "").replace(" ",
 
 expect key(" k7qm 2x9d") == key("K7QM-2X9D")
 expect key("K7QM-2X9E") != key("K7QM-2X9D")
+
+pub fn hash(code: Str) -> [u8; 32] { sha256.sha256(key(code)) }
+
+// A whole school may share one address, so this allows ten slips each for a full class.
+const wrong_codes = rate.Rate { name: "wrong_codes", n: 600, per: 1h, burst: 600 }
+
+// Returns whether a guess is right. Only a wrong one counts against the guesser.
+pub fn try_guess(guesser: Str, is_right: fn() -> Bool) -> Bool {
+  receipt = rate.try_charge(wrong_codes, guesser, 1)
+    else fail calls.invalid("There have been too many wrong codes. Try again in a minute.")
+
+  if not is_right() {
+    rate.commit(take receipt)
+    return false
+  }
+
+  rate.refund(wrong_codes, take receipt)
+  true
+}

@@ -2,7 +2,7 @@
 import calls
 import error
 import server/backend { After, Password, Session, Tx, User }
-import server/rate
+import ./class_code
 import ./look_alikes { look_the_same }
 import ./state { database, Name, Pupil, State }
 
@@ -53,20 +53,12 @@ Joining is backend.Change {
   }
 }
 
-// A whole school may share one address, so this allows ten slips each for a full class.
-const wrong_codes = rate.Rate { name: "wrong_codes", n: 600, per: 1h, burst: 600 }
-
-// Only a wrong code counts against the guesser.
 fn check_code(guesser: Str, code: Str) {
-  receipt = rate.try_charge(wrong_codes, guesser, 1)
-    else fail calls.invalid("There have been too many wrong codes. Try again in a minute.")
+  is_right = class_code.try_guess(guesser, () => {
+    database.state().class_with_code(database.members(), code) is not none
+  })
 
-  if database.state().class_with_code(database.members(), code) is none {
-    rate.commit(take receipt)
-    fail error.bad_request(no_such_class)
-  }
-
-  rate.refund(wrong_codes, take receipt)
+  if not is_right { fail error.bad_request(no_such_class) }
 }
 
 const no_such_class = "No class has that code. Check it with your teacher."

@@ -15,6 +15,7 @@ import server/private_rows
 import server/saved_state
 import ./people
 import ./playing
+import ./reset
 import ./routes
 import ./state { database }
 
@@ -35,7 +36,8 @@ claim never uses state.State.answer except [playing.answer]
 
 // Whoever chooses a password can sign in with it for good, so no role is enough to set one. Stet's
 // own ways to change it take the old password, or a link that was mailed to the account's owner.
-claim never uses members.set_password
+// The only other is a pupil's reset code.
+claim never uses members.set_password except [reset.set_by_code]
 
 fn main() {
   system.private_file_modes()  // so that this machine's other users can't read what it saves

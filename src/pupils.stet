@@ -2,9 +2,11 @@
 import calls { Edit }
 import error
 import unicode
-import server/backend { Staff, Tx }
+import client/new_token
+import server/backend { ShownOnce, Staff, Tx }
+import ./class_code
 import ./joining
-import ./state { Name, Pupil, State, Teaching }
+import ./state { Name, Pupil, ResetCode, State, Teaching }
 
 pub data ListedPupil { key id: Text, name: Name, username: Text, is_away: Bool }
 
@@ -44,6 +46,17 @@ export mutation rename(
 // A pupil who is away is left out of new rounds.
 export mutation set_away(_: Staff, edit db: State, edit tx: Tx, id: Text, is_away: Bool) {
   db.pupils.put(id, Pupil { ..db.own_pupil(tx.user_id, id), is_away })
+}
+
+// Pupils have no address to mail a link to, so their teacher hands them a code. It's shown just
+// this once, and ends any earlier one.
+export mutation make_reset_code(_: Staff, edit db: State, edit tx: Tx, id: Text) -> ShownOnce {
+  (place, code) = (db.own_pupil(tx.user_id, id), class_code.random())
+  hash = class_code.hash(code)
+  db.pupils.put(id, Pupil { ..place, reset_code: ResetCode { hash, made_at: tx.now } })
+
+  // Stet's own tokens have at least 20 characters, which is too many for a child to copy.
+  backend.show_once(new_token.any_new(code, hash))
 }
 
 // The pupil keeps their account, and can join a class again with its code.

@@ -59,6 +59,7 @@ test "nobody but their own teacher can change a pupil, not even an admin" {
     (ann, admin) = (room.pupil("Ann"), signed_in("admin"))
     id = id_in(room, "Ann")
     for other in [room.pupil("Bo"), new_room("tom").teacher, copy admin] {
+      expect other.send(Server.pupils.make_reset_code(id)) fails _
       expect other.send(Server.pupils.rename(id, Edit.of("Ann", "Di"))) fails _
       expect other.send(Server.pupils.remove(id)) fails _
     }

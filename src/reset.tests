@@ -1,10 +1,18 @@
+import calls { Seen }
+import tasks
 import test_tabs { open_tab }
-import server/scenarios { anonymous, checkpoint }
-import ./account { mailed_code, sign_in_by_form }
+import server/scenarios { Reply, anonymous, as_user, checkpoint, kill, start, wait }
+import ./account { mailed_code, sign_in_by_form, signed_in }
+import ./joining { Room, new_room, post_sign_up }
 import ./main { play }
-import ./people { invited }
+import ./people { invited, teacher_id }
+import ./playing { pupil }
+import ./pupils { class_of, id_in, oak_and_elm }
+import ./classes
 
-test "a mailed link replaces a forgotten password, and works once" with scenarios, test_tabs {
+with scenarios
+
+test "a mailed link replaces a forgotten password, and works once" with test_tabs {
   play(() => {
     (old_session, tab, since) = (invited("ann"), open_tab("/"), checkpoint())
     tab.click("Forgot your password?")
@@ -20,5 +28,194 @@ test "a mailed link replaces a forgotten password, and works once" with scenario
     expect tab.is_visible("Sign out")
     expect old_session.send(Server.account.me()) fails e and e.kind is :signed_out
     expect anonymous().send(Server.reset.set_password(code, "a-third-password")) fails _
+  })
+}
+
+fn code_for(room: Room, name: Str) -> Text {
+  room.teacher.send(Server.pupils.make_reset_code(id_in(room, name)))
+}
+
+fn post_reset(username: Str, code: Str, password: Str = "green-frog-hat") -> Reply {
+  anonymous().post_call(Server.reset.use_code(username, code, password))
+}
+
+fn is_refusal(reply: Reply) -> Bool {
+  reply.status() == 403
+    and reply.text_at("message")
+      == "That username and code don't work. Check them with your teacher."
+}
+
+fn can_sign_in(username: Str, password: Str) -> Bool {
+  anonymous().post_call(Server.account.sign_in(username, password)).status() == 200
+}
+
+test "a pupil's code works once, and a password that's refused doesn't use it up" {
+  play(() => {
+    room = new_room()
+    (ann, code) = (room.pupil("Ann"), code_for(room, "Ann"))
+    expect anonymous().send(Server.reset.use_code("Ann1", code, "abc")) fails e
+      and e.field == "password"
+    expect can_sign_in("Ann1", "a-password") and class_of(ann) == "tess's class"
+
+    expect post_reset("Ann1", code).status() == 200
+    expect ann.send(Server.account.me()) fails e and e.kind is :signed_out
+    expect is_refusal(post_reset("Ann1", code, "purple-cat-box"))
+    expect not can_sign_in("Ann1", "a-password") and can_sign_in("Ann1", "green-frog-hat")
+  })
+}
+
+test "only the newest code works, for that pupil alone, for an hour, even after a restart" {
+  play(() => {
+    room = oak_and_elm().0.room
+    (a, b) = (code_for(room, "Ann"), code_for(room, "Ann"))
+    refusal = post_reset("Ann1", a)
+    expect is_refusal(refusal)
+    for username in ["Ben1", "nobody", "tess@example.com", ""] {
+      for password in ["green-frog-hat", "abc"] {
+        expect post_reset(username, b, password).body == refusal.body
+      }
+    }
+
+    kill()
+    start([])
+    wait(59m)
+    expect post_reset("Ann1", b).status() == 200
+
+    third = code_for(room, "Ann")
+    wait(61m)
+    expect post_reset("Ann1", third).body == refusal.body
+  })
+}
+
+type Event =
+  | new_code
+  | use_it
+  | mark_away
+  | remove
+  | join_oak
+  | join_elm
+  | delete_oak
+  | disable
+  | release
+  | enable
+  | wait_40m
+
+type Events = List<Event> where it.size <= 12
+
+test "a code works just while it's the latest, unused, fresh, and its pupil has never left" (
+  events: Events,
+) {
+  play(() => {
+    ((oak, elm), admin) = (oak_and_elm(), signed_in("admin"))
+    (ann_id, tess_id) = (id_in(oak.room, "Ann"), teacher_id(admin, "tess"))
+    var ann = pupil(oak, "Ann")
+    var tess = copy oak.room.teacher
+    var codes: List<Text> = [code_for(oak.room, "Ann")]
+    var minutes_left = 60, is_disabled = false
+    for event in events + [:use_it] {
+      match event {
+        :new_code => {
+          codes.push(tess.send(Server.pupils.make_reset_code(ann_id)) catch _ { continue })
+          minutes_left = 60
+        }
+        :use_it => for i, code in codes {
+          reply = post_reset("Ann1", code)
+          if i == codes.size - 1 and minutes_left > 0 and not is_disabled {
+            expect reply.status() == 200
+            ann = as_user("Ann")
+              .with_login(anonymous().post_call(Server.account.sign_in("Ann1", "green-frog-hat")))
+            minutes_left = 0
+          } else {
+            expect is_refusal(reply)
+          }
+        }
+        :mark_away => _ = tess.post_call(Server.pupils.set_away(ann_id, true))
+        :remove => _ = tess.post_call(Server.pupils.remove(ann_id))
+        :join_oak => _ = ann.post_call(Server.joining.join(oak.room.code))
+        :join_elm => _ = ann.post_call(Server.joining.join(elm.room.code))
+        :delete_oak => if not is_disabled {
+          for class in tess.send(Server.classes.list()) {
+            tess.send(Server.classes.delete(Seen.of(class)))
+          }
+        }
+        :disable | :release => {
+          admin.send(Server.people.set_disabled(tess_id, true))
+          if event is :release { admin.send(Server.people.release_pupils(tess_id)) }
+          is_disabled = true
+        }
+        :enable => {
+          admin.send(Server.people.set_disabled(tess_id, false))
+          tess = signed_in("tess")
+          is_disabled = false
+        }
+        :wait_40m => {
+          wait(40m)
+          minutes_left -= 40
+        }
+      }
+
+      if class_of(ann) != "tess's class" { minutes_left = 0 }
+    }
+  })
+}
+
+test "a removed pupil's code stays ended, in another class or back in the same one" {
+  play(() => {
+    (oak, elm) = oak_and_elm()
+    code = code_for(oak.room, "Ann")
+    oak.room.teacher.send(Server.pupils.remove(id_in(oak.room, "Ann")))
+    expect is_refusal(post_reset("Ann1", code))
+    pupil(oak, "Ann").send(Server.joining.join(each(elm.room.code, oak.room.code)))
+    expect is_refusal(post_reset("Ann1", code))
+  })
+}
+
+test "a code doesn't work while the teacher is disabled, and does once she's enabled" {
+  play(() => {
+    (room, admin) = (oak_and_elm().0.room, signed_in("admin"))
+    code = code_for(room, "Ann")
+    admin.send(Server.people.set_disabled(teacher_id(admin, "tess"), true))
+    expect is_refusal(post_reset("Ann1", code))
+    admin.send(Server.people.set_disabled(teacher_id(admin, "tess"), false))
+    expect post_reset("Ann1", code).status() == 200
+  })
+}
+
+test "of three who use one code at once, just one chooses the password" {
+  play(() => {
+    code = code_for(oak_and_elm().0.room, "Ann")
+    replies = tasks.map_index(3, i => post_reset("Ann1", code, "green-frog-{i}"))
+    expect replies.count(reply => is_refusal(reply)) == 2
+    for i, reply in replies {
+      expect can_sign_in("Ann1", "green-frog-{i}") == (reply.status() == 200)
+    }
+  })
+}
+
+test "wrong reset codes and wrong class codes share 600 an hour, and a right one is free" {
+  username = each("Ann1", "nobody")
+  play(() => {
+    room = oak_and_elm().0.room
+    (anns, bens) = (code_for(room, "Ann"), code_for(room, "Ben"))
+    for _ in 0..599 { expect is_refusal(post_reset(username, "AAAA-AAAA")) }
+
+    expect post_reset("Ben1", bens).status() == 200
+    replies = List.filled_by(20, _ => post_reset(username, "AAAA-AAAA"))
+    expect is_refusal(replies[0]) and replies[19].contains("too many wrong codes")
+    expect post_reset("Ann1", anns).contains("too many wrong codes")
+    expect post_sign_up(room.code, "Di", "Di1").contains("too many wrong codes")
+    wait(1m)
+    expect post_reset("Ann1", anns).status() == 200
+  })
+}
+
+test "a code itself is never saved or logged" {
+  play(() => {
+    (room, since) = (oak_and_elm().0.room, checkpoint())
+    code = code_for(room, "Ann")
+    expect post_reset("Ann1", code).status() == 200
+    for text in [class_code.key(code), code] {
+      expect scenarios.count_writes_containing(text) == 0 and since.places_reached(text).is_empty()
+    }
   })
 }

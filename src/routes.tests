@@ -10,6 +10,7 @@ import ./people { invited, teacher_id }
 import ./playing { drawn }
 import ./pupils { id_in }
 import ./sets { cat_set }
+import ./reset
 import ../share/messages { SetContent }
 
 with scenarios
@@ -98,6 +99,7 @@ test "a visitor can't tell what a pupil's username is, whatever password they tr
       room.teacher.send(Server.classes.set_open(room.id, false))
       for code in [copy room.code, "", "AAAA-AAAA"] {
         _ = visitor.post_call(Server.joining.sign_up(code, "Bo", "annie", password))
+        _ = visitor.post_call(Server.reset.use_code("annie", code, password))
       }
 
       _ = visitor.post_call(Server.account.sign_in("annie", "not-{password}"))

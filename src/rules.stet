@@ -61,6 +61,12 @@ pub State is saved_state.Stored {
     )
     proved require kept_pupils
 
+    kept_reset_codes = tx.keeps_rule(
+      "a reset code is made by the pupil's own teacher, and never follows them to a new place",
+      pupils.all_changes(before.pupils, (_, was, now) => before.may_have_reset_code(tx, was, now)),
+    )
+    proved require kept_reset_codes
+
     kept_turns = tx.keeps_rule(
       "each step of a turn is taken in order, by the person whose step it is",
       turns.all_changes(before.turns, (key, was, now) => {
@@ -146,7 +152,18 @@ fn played_set_stays(was: MessageSet?, now: MessageSet?) -> Bool {
 
 fn State.may_change_place(self, user_id: Str, pupil_id: Str, was: Pupil?, now: Pupil?) -> Bool {
   place = was else return pupil_id == user_id
+
+  // A pupil who uses up their reset code needn't be signed in.
+  if now == (Pupil { ..place, reset_code: none }) { return true }
   @teaches(user_id, place.class_id) and (now is none or now?.class_id == place.class_id)
+}
+
+fn State.may_have_reset_code(self, tx: saved_state.Tx, was: Pupil?, now: Pupil?) -> Bool {
+  code = now?.reset_code else return true
+  was is some(place)
+    and place.class_id == now?.class_id
+    and (place.reset_code == code
+      or (@teaches(tx.user_id, place.class_id) and code.made_at == tx.now))
 }
 
 fn State.may_release(self, tx: saved_state.Tx, class_id: Str) -> Bool {

@@ -39,8 +39,15 @@ pub ClassIndexes is store.Indexes<Text, Class> {
   }
 }
 
-// A pupil's place in their class.
-pub data Pupil { class_id: Text, username: Text, is_away: Bool = false }
+// A pupil's place in their class. Their reset code is kept here, so it ends however they leave.
+pub data Pupil {
+  class_id: Text,
+  username: Text,
+  is_away: Bool = false,
+  reset_code: ResetCode? = none,
+}
+
+pub data ResetCode { hash: [u8; 32], made_at: Moment }
 
 pub data PupilIndexes { class: store.Index<Text> }
 

@@ -98,6 +98,22 @@ test "a pupil joins a class themselves, and then only its teacher can change the
   expect not is_allowed(each("ann", "tess"), db => db.pupils.put("ann", place_in("y6")))
 }
 
+test "a reset code is made by the pupil's own teacher, and never follows them to a new place" {
+  code = ResetCode { hash: class_code.hash("K7QM-2X9D"), made_at: Moment.epoch() }
+  with_code = Pupil { ..place_in("y5"), reset_code: code }
+  expect is_allowed("tess", db => db.pupils.put("ann", with_code))
+  expect not is_allowed(each("ann", "tom", ""), db => db.pupils.put("ann", with_code))
+  expect not is_allowed("cy", db => db.pupils.put("cy", with_code))
+
+  postdated = Pupil { ..with_code, reset_code: ResetCode { ..code, made_at: code.made_at + 1m } }
+  expect not is_allowed("tess", db => db.pupils.put("ann", postdated))
+
+  var before = sample_state()
+  before.pupils.put("ann", with_code)
+  expect broken_rule(before, "", db => db.pupils.put("ann", place_in("y5"))) is none
+  expect broken_rule(before, "", db => db.pupils.put("ann", place_in("y6"))) is not none
+}
+
 test "only the teacher who wrote a set can change it" {
   expect is_allowed("tom", db => db.sets.put("new", set_of("tom")))
   expect not is_allowed("tom", db => db.sets.put("new", set_of("tess")))
