@@ -1,6 +1,6 @@
 import calls { Seen }
 import tasks
-import test_tabs { open_tab }
+import test_tabs { css, open_tab }
 import server/scenarios { Reply, anonymous, as_user, checkpoint, kill, start, wait }
 import ./account { mailed_code, sign_in_by_form, signed_in }
 import ./joining { Room, new_room, post_sign_up }
@@ -217,5 +217,68 @@ test "a code itself is never saved or logged" {
     for text in [class_code.key(code), code] {
       expect scenarios.count_writes_containing(text) == 0 and since.places_reached(text).is_empty()
     }
+  })
+}
+
+test "a teacher shows a code, and the pupil chooses a password with it on anyone's tablet"
+    with test_tabs {
+  (owner, is_reply_lost) = (each("nobody", "Ann", "Ben"), each(false, true))
+  play(() => {
+    oak = oak_and_elm().0
+    tab = oak.room.teacher.open_tab("/classes/{oak.room.id}/pupils")
+    tab.click("Options for Ann")
+    if is_reply_lost { tab.set_network(:lost_reply(1)) }
+    tab.click("Make a reset code")
+    wait(10s)
+    expect tab.has_text(css("dialog"), "with their username, Ann1.")
+    code = copy tab.texts(css("dialog .class-code"))[0]
+    tab.click("Done")
+    expect not tab.screen().contains(code)
+
+    tablet = if oak.pupils.get(owner) is some(child) {
+      child.open_tab("/forgot-password")
+    } else {
+      open_tab("/forgot-password", browser: "tablet")
+    }
+
+    tablet.type("Username", "ann1 ")
+    tablet.type("Reset code", oak.room.code)
+    tablet.type("New password", "green-frog-hat")
+    tablet.click("Set password")
+    expect tablet.is_visible("That username and code don't work. Check them with your teacher.")
+
+    tablet.type("Reset code", code.lower_ascii().replace("-", " "))
+    if is_reply_lost { tablet.set_network(:lost_reply(1)) }
+    tablet.click("Set password")
+    wait(10s)
+
+    if owner == "Ann" and is_reply_lost {
+      // The page tried again with the session that the first try had ended.
+      expect tablet.is_visible("Your session has ended.")
+      sign_in_by_form(tablet, "ann1", "green-frog-hat")
+      tablet.click("Back")
+    } else {
+      tablet.click("Sign in with it")
+      sign_in_by_form(tablet, "ann1", "green-frog-hat")
+    }
+
+    expect tablet.address() == "/play" and tablet.has_text(css(".me"), "Ann")
+  })
+}
+
+test "a code that was typed isn't left on the tablet for the next pupil" with test_tabs {
+  play(() => {
+    tablet = open_tab("/forgot-password")
+    tablet.type("Reset code", "K7QM-2X9D")
+    wait(5s)
+    tablet.reload()
+    expect tablet.value("Reset code") == ""
+  })
+}
+
+test "a pupil who asks for a link is sent to their teacher" {
+  play(() => {
+    expect anonymous().send(Server.reset.send_link("Ann1")) fails e
+      and e.message == "Pupils, ask your teacher for a reset code."
   })
 }

@@ -25,3 +25,21 @@ pub view RenameDialog(pupil: ListedPupil, on.close) {
     </form>
   </dialog.Dialog>
 }
+
+pub view ResetCodeDialog(pupil: ListedPupil, code: Str, on.close) {
+  <dialog.Dialog aria-label="Reset code for {pupil.name}" on.close={on.close()}>
+    <div class="stack">
+      <h2>"Reset code for {pupil.name}"</h2>
+      <p class="class-code">{code}</p>
+      <p>
+        "They choose “Forgot your password?”, and give this code with their username, "
+        <strong>{pupil.username}</strong>
+        "."
+      </p>
+      <p class="muted">
+        "Show it only to them. It works once, for an hour, or until you make another."
+      </p>
+      <button class="primary" on.click={on.close()}>"Done"</button>
+    </div>
+  </dialog.Dialog>
+}

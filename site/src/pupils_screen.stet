@@ -10,7 +10,7 @@ import ../../src/classes { ClassSummary }
 import ../../src/pupils { ListedPupil }
 import ./class_frame { ClassFrame }
 import ./layout { Field }
-import ./pupil_dialogs { RenameDialog }
+import ./pupil_dialogs { RenameDialog, ResetCodeDialog }
 
 view Pupils(class_id: Text) at "/classes/{class_id}/pupils" in ClassFrame {
   live class = await Server.classes.one(class_id)
@@ -35,6 +35,13 @@ view Pupils(class_id: Text) at "/classes/{class_id}/pupils" in ClassFrame {
 
 view PupilRow(pupil: ListedPupil) {
   var is_renaming = false
+  var reset_code: Text? = none
+
+  action make_reset_code() {
+    skip if running
+
+    @reset_code = await Server.pupils.make_reset_code(pupil.id)
+  }
 
   action remove() {
     skip if running
@@ -57,10 +64,14 @@ view PupilRow(pupil: ListedPupil) {
     <menus.Menu class="ghost icon" aria-label="Options for {pupil.name}">
       view label() { <Icon name={icons.ellipsis}/> }
       <menus.MenuItem on.click={@is_renaming = true}>"Rename"</menus.MenuItem>
+      <menus.MenuItem on.click={make_reset_code()}>"Make a reset code"</menus.MenuItem>
       <menus.MenuItem on.click={remove()}>"Remove from class"</menus.MenuItem>
     </menus.Menu>
     if @is_renaming {
       <RenameDialog pupil={pupil} on.close={@is_renaming = false}/>
+    }
+    if @reset_code is some(code) {
+      <ResetCodeDialog pupil={pupil} code={code} on.close={@reset_code = none}/>
     }
   </li>
 }
