@@ -206,3 +206,18 @@ test "a teacher can't choose a password, and sign in with it once the pupil has 
     pupil(oak, "Ann").send(Server.joining.join(elm.room.code))
   })
 }
+
+fn post_delete(id: Str) {
+  _ = signed_in("admin").post("/_calls/classless/delete", "\{\"id\": \"{id}\"}")
+}
+
+test "a removed pupil's account can be deleted, which frees the username" {
+  play(() => {
+    room = new_room()
+    (ben, id) = (room.pupil("Ben"), id_in(room, "Ben"))
+    room.teacher.send(Server.pupils.remove(id))
+    post_delete(id)
+    expect post_sign_up(room.code, "Benny", "Ben1").status() == 200
+    expect ben.send(Server.account.me()) fails e and e.kind is :signed_out
+  })
+}
