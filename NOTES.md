@@ -1,7 +1,7 @@
 # Notes
 
 ## Open questions about the spec
-- **Who looks after a pupil who has no class?** Nobody can reset their password, rename them or delete their account. So a child's name and username stay on the server for good.
+There are none.
 
 ## Rules that must always hold
 
@@ -18,12 +18,13 @@
 - A pupil's signing is flagged only after misses with at least two different watchers, and their watching only after misses with at least two different signers. One partner alone can never get anyone flagged.
 - Signing and watching are counted apart. A turn that wasn't answered counts for neither.
 - The messages of a set that has been played never change, so an old result still means what it did.
+- Deleting an account changes nobody else's counts or flags.
 
 ### Who may see and do what
 - **A visitor** can sign in, reset a password with a link or a code, or join a class with its code. They see nothing else.
 - **A pupil** plays their own turns, and sees their own results. Of a classmate, they see only the name, and the turns that the two played together.
 - **A teacher** writes sets, and runs their own classes. They see those classes' results, and nothing of another teacher's classes or sets.
-- **An admin** is a teacher who also invites teachers, makes them admins, disables them, and releases a disabled one's pupils. They never see another teacher's classes, sets or results.
+- **An admin** is a teacher who also invites teachers, makes them admins, disables them, and releases a disabled one's pupils. They see the name and username of each pupil who has no class, and can delete those accounts. They never see another teacher's classes, sets or results.
 - A teacher never sets a pupil's password, and makes reset codes only for their own pupils. A reset code never opens any account but that of a pupil who is still in the class it was made in.
 - Unless a teacher is disabled, nobody else can remove their pupils or end their turns.
 
@@ -40,6 +41,8 @@
 - Removing a pupil ends their unplayed turns. Their answered ones stay in that class's mix-ups and their partners' results, and don't follow them to another class.
 - A class is never handed to another teacher. Releasing a disabled teacher's pupils removes them from all of that teacher's classes, just as if the teacher had, and disabling alone releases nobody. If they're enabled again, they still have their classes and results.
 - Deleting a class erases its results. Its pupils keep their accounts.
+- Deleting a pupil's account signs them out, erases their name and frees their username. Their turns stay, shown as "A former pupil". It's refused once they're in a class again.
+- A pupil with no class can't get a reset code. If they forget their password, an admin deletes the account, and they sign up afresh.
 - A set has 2 to 8 messages, and a picture has up to 10 things. A message with no picture always shows its words.
 - No two messages in a set have the same words, or identical pictures if the words are hidden. Pictures that only look the same are accepted. Words and names count as the same whatever their case, spacing or invisible characters.
 - A set is locked once a round has been started with it. It can then be copied or archived.

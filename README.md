@@ -11,6 +11,8 @@ A classroom game for Deaf pupils. One pupil sees a secret message and signs it f
 3. Add a class, and show its code. Pupils join with that on their own devices, and need no email address. To try it alone, use a separate browser profile for each.
 4. On the **Lesson** tab, start a round. **Results** and **Mix-ups** fill in as pupils answer.
 
+If a pupil forgets their password, make them a reset code from their menu on the **Pupils** tab. When a teacher leaves, an admin disables them under **Teachers**, and releases their pupils. From there, **Pupils with no class** lists the accounts that an admin can delete.
+
 It needs Node 22.15 or later, and the tests need Chromium. To check a change, run `stet prove --thorough` and `stet test --thorough --scripts`.
 
 ## What's proved
@@ -26,6 +28,9 @@ It needs Node 22.15 or later, and the tests need Chromium. To check a change, ru
 **Reset codes** (the claims in src/reset.stet and src/main.stet, and src/rules.stet).
 - Only a pupil's own teacher makes their code. It's kept with their place in the class, and a new place never has one, so leaving in any way ends it for good.
 - The app sets a password in just one place, apart from Stet's own change of password and mailed links. It does so only for the pupil whose username was given, if the code matches the one in their place, that's under an hour old, and their teacher isn't disabled. The code is then gone.
+
+**Deleting a pupil** (the claim in src/classless.stet).
+- It succeeds only for an admin, and only on a pupil who has no class. It erases their name, and changes no other row in the app's tables, so everyone else's totals and flags stay as they were.
 
 **The secret** (src/secrecy.stet, and the claims in src/playing.stet, src/turns.stet and src/main.stet).
 - What a pupil's Play screen is sent doesn't depend on anyone else's secret. What the other screens are sent doesn't depend on any, which covers a pupil's results and the teacher's Lesson, Results and Mix-ups. Nor does the reply to an answer. Refusals count as replies.
@@ -45,7 +50,7 @@ It needs Node 22.15 or later, and the tests need Chromium. To check a change, ru
 The proofs assume that Stet's store, sign-in and random numbers work as documented, and say nothing of a call that panics.
 
 ## What's checked at run time
-- An admin can name or rename someone else only while that person has been invited and hasn't accepted, unless it's a pupil of their own. A proof can't see into the accounts, so this is checked as each change is saved.
+- An admin can name or rename someone else only while that person has been invited and hasn't accepted, unless it's a pupil of their own. They can also erase a name along with its account. A proof can't follow a change to the accounts, so this is checked as each change is saved.
 
 ## What's only tested
 - That no other call gives away the secret. One test plays a scene with two chosen secrets, and compares every reply to the watcher, a classmate, the teacher and a visitor.
@@ -53,6 +58,8 @@ The proofs assume that Stet's store, sign-in and random numbers work as document
 - Joining: which codes work, the limit on wrong ones, and that a visitor with no code can't tell which usernames are taken.
 - That a right reset code is accepted and ends the pupil's sessions, that a newer one ends it, that every wrong guess gets one refusal and is limited, and that only a code's hash is saved.
 - That releasing a teacher's pupils frees every one of them, and leaves no turn open.
+- The list of pupils with no class. That deleting one signs them out, frees the username, takes their name out of every reply and the store's files, and leaves the counts of mix-ups and partners alone.
+- That inviting someone again keeps their role.
 - That names and messages which look the same are refused. Letters from different alphabets always count as different.
 - That a fair round is accepted, that a pupil who is away is left out, and the suggested pairs.
 - The counts of mix-ups, of each message and of each partner. src/mix_ups.tests compares mix-ups with a slow tally of drawn turns. src/lessons.tests plays drawn lessons on the server, with absences, leavers and crashes, and compares the results with a plain list.
@@ -63,6 +70,7 @@ The proofs assume that Stet's store, sign-in and random numbers work as document
 - Nothing stops a pupil from looking at their partner's screen.
 - A teacher could still use a reset code themselves, and sign in as that pupil. The pupil would be signed out, and find that their own password no longer works.
 - A password that a teacher set in an earlier release keeps working, so have those pupils change theirs.
+- A deleted pupil's name can stay in the server's files for a day, or about two if they had just been renamed. It stays in any backup that was made before.
 - Only identical pictures are refused in a set. Two that differ in a way that doesn't show, such as the order of things that don't overlap, are left for the teacher to notice, and pupils can be flagged for confusing them.
 
 ## Finding your way
@@ -71,6 +79,7 @@ Start at src/state.stet and its parts: turns, rules, access, secrecy and flags. 
 The page uses Stet's look, data table, tabs, menus, dialogs, toasts, avatars and icons. It leaves out these parts:
 - extra/sortable, since moving one pupil along a list would change every pair after them, where a swap changes two. Stickers move freely, and not in a list.
 - uploads, since stickers let a teacher copy a picture and change just one thing, and keep photos of children off the server.
+- extra/data_table for the pupils with no class, since that's a list of names in one order, like the lists of teachers and of a class's pupils.
 - combobox, since a teacher's sets fit in a plain select, and the register is quicker as boxes to tick.
 
 ## Putting it online

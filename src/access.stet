@@ -3,7 +3,8 @@
 // about.
 part of state
 
-pub fn State.name_of(self, id: Str) -> Name { @names.get(id) else "Someone" }
+// Every account has a name, and only a pupil's turns outlive theirs.
+pub fn State.name_of(self, id: Str) -> Name { @names.get(id) else "A former pupil" }
 
 // ## Teachers
 
@@ -115,6 +116,21 @@ pub fn State.release_pupils(edit self, tx: saved_state.Tx, teacher_id: Str) {
     teaching = @teaching(teacher_id, class_id)
     for id in @pupils_in(teaching).keys() { @pupils.remove(id) }
     @call_off(teaching, _ => true)
+  }
+}
+
+pub fn State.is_classless_pupil(self, member: members.Member) -> Bool {
+  member.role == Role.pupil.rank() and not @pupils.has(member.id)
+}
+
+pub fn State.check_may_delete(self, tx: saved_state.Tx, id: Str) {
+  roles.check_admin(tx.role)
+  if tx.members.get(id)?.role != Role.pupil.rank() {
+    fail calls.not_found("There's no such pupil.")
+  }
+
+  if @pupils.has(id) {
+    fail calls.invalid("That pupil is in a class, so can't be deleted.")
   }
 }
 

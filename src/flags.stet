@@ -24,6 +24,19 @@ pub spec fn State.bears_out(self, score: Score, part: Part, class_id: Str, pupil
   scoring.is_right(score, part, @answers_as(part, class_id, pupil_id))
 }
 
+// All that deleting an account changes. Counts and flags come from the turns, which stay.
+pub spec fn State.has_only_lost_name(self, before: State, id: Str) -> Bool {
+  // A new table won't compile until it's listed here.
+  State { names, classes, pupils, sets, turns, secrets } = self
+  names.row(id) is none
+    and names.differs_only_at(before.names, id)
+    and identical(classes, before.classes)
+    and identical(pupils, before.pupils)
+    and identical(sets, before.sets)
+    and identical(turns, before.turns)
+    and identical(secrets, before.secrets)
+}
+
 // Whatever "recent" comes to mean, nobody is flagged without these two saved misses.
 pub spec fn State.has_two_misses(self, part: Part, class_id: Str, pupil_id: Str) -> Bool {
   any a: TurnKey {

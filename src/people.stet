@@ -1,5 +1,5 @@
 // What admins do to teachers' accounts, and to each other's. Nobody can change their own, so an
-// admin is always left. Pupils aren't listed here, since each belongs to their own teacher.
+// admin is always left. Pupils are looked after in pupils.stet and classless.stet.
 //
 // Nothing here sets a password or an address, since whoever can do that can sign in as a teacher
 // and read their classes' results. Teachers choose their own, by a link that's mailed to them.

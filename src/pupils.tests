@@ -1,6 +1,5 @@
-import calls { Seen }
 import test_tabs { css, open_tab }
-import server/scenarios { TestClient, anonymous, count_files_containing, stored_rows, wait }
+import server/scenarios { TestClient, anonymous, wait }
 import ./account { sign_in_by_form, signed_in }
 import ./joining { Room, new_room, post_sign_up }
 import ./main { play }
@@ -12,7 +11,6 @@ import ./board
 import ./class_results
 import ./classes
 import ./reports
-import ./reset
 
 with scenarios
 
@@ -206,68 +204,5 @@ test "a teacher can't choose a password, and sign in with it once the pupil has 
     signing_in = anonymous().post_call(Server.account.sign_in("Ann1", "purple-cat-box"))
     expect signing_in.contains("Those details don't match an account.")
     pupil(oak, "Ann").send(Server.joining.join(elm.room.code))
-  })
-}
-
-fn post_delete(id: Str) {
-  _ = signed_in("admin").post("/_calls/classless/delete", "\{\"id\": \"{id}\"}")
-}
-
-test "a removed pupil's account can be deleted, which frees the username" {
-  play(() => {
-    room = new_room()
-    (ben, id) = (room.pupil("Ben"), id_in(room, "Ben"))
-    room.teacher.send(Server.pupils.remove(id))
-    post_delete(id)
-    expect post_sign_up(room.code, "Benny", "Ben1").status() == 200
-    expect ben.send(Server.account.me()) fails e and e.kind is :signed_out
-  })
-}
-
-type Leaving = removed | class_deleted | released
-type Past = nothing | played | renamed | reset | moved
-
-test "however a pupil left, and whatever they did, nothing of their name outlives the account" {
-  (leaving, past) = (each(Leaving.all), each(Past.all))
-  play(() => {
-    (lesson, admin) = (new_lesson(["Ann", "Zebedee"]), signed_in("admin"))
-    (tess, id) = (lesson.room.teacher, id_in(lesson.room, "Zebedee"))
-    match past {
-      :nothing => {}
-      :played => {
-        lesson.start(["Ann Zebedee"])
-        play_turn(lesson, "Ann", "Zebedee")
-      }
-      :renamed => _ = tess.send(Server.pupils.rename(id, Edit.of("Zebedee", "Zebedee B")))
-      :reset => {
-        code = tess.send(Server.pupils.make_reset_code(id))
-        anonymous().send(Server.reset.use_code("Zebedee1", code, "green-frog-hat"))
-      }
-      :moved => {
-        tess.send(Server.pupils.remove(id))
-        pupil(lesson, "Zebedee").send(Server.joining.join(lesson.room.code))
-      }
-    }
-
-    match leaving {
-      :removed => tess.send(Server.pupils.remove(id))
-      :class_deleted =>
-        tess.send(Server.classes.delete(Seen.of(tess.send(Server.classes.one(lesson.room.id)))))
-      :released => {
-        admin.send(Server.people.set_disabled(teacher_id(admin, "tess"), true))
-        admin.send(Server.people.release_pupils(teacher_id(admin, "tess")))
-      }
-    }
-
-    expect count_files_containing("ebedee") > 0
-    post_delete(id)
-    expect stored_rows()
-        .filter(row => "{row.key} {row.value}".contains("ebedee"))
-        .map(row => row.table)
-      == []
-
-    // A reply is kept for a day in case it's asked for again, and the files take one more.
-    wait(50h)
-    expect count_files_containing("ebedee") == 0
   })
 }

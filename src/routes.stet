@@ -6,6 +6,7 @@ import ./account_mail
 import ./board
 import ./class_results
 import ./classes
+import ./classless
 import ./joining
 import ./people
 import ./playing
@@ -29,6 +30,7 @@ pub fn add(edit router: backend.Router) {
   board.add_routes(edit router)
   class_results.add_routes(edit router)
   classes.add_routes(edit router)
+  classless.add_routes(edit router)
   joining.add_routes(edit router)
   people.add_routes(edit router)
   playing.add_routes(edit router)

@@ -62,7 +62,7 @@ fn set_up_school(name: Str) -> Customer {
   Customer {
     people: [copy room.teacher, copy pupil, mover],
     staff: [copy admin],
-    staff_only: ["/_calls/people/*"],
+    staff_only: ["/_calls/people/*", "/_calls/classless/*"],
     refused: [(signed_out, "/_calls/account/me"), (spare, not_for_pupils)],
     leavers: [(leaver, admin.new_call(disabling))],
   }

@@ -20,8 +20,8 @@ pub State is saved_state.Stored {
     )
     proved require kept_names
 
-    // This is only checked as each change is made, since a proof can't see into the accounts. An
-    // invitation that has been withdrawn leaves no account.
+    // This is only checked as each change is made, since a proof can't follow a change to the
+    // accounts. Withdrawing an invitation or deleting a pupil leaves no account.
     only_invited_names = names.all_changes(before.names, (id, was, _) => {
       before.may_set_name(user_id, tx.role, id, was) or (tx.members.get(id)?.invited else true)
     })

@@ -33,6 +33,7 @@ pub type Query =
   | class_list(Staff)
   | class(Staff, Text)
   | pupil_list(Staff, Text)
+  | classless_list(List<members.Member>)
   | set_list(Staff)
   | set(Staff, Text)
 
@@ -55,6 +56,7 @@ pub fn other_queries_keep_secrets(db: State, other: State, query: Query) -> Proo
     :class_list(teacher) => agree(db, other, it => classes.list(teacher, it))
     :class(teacher, id) => agree(db, other, it => classes.one(teacher, it, id))
     :pupil_list(teacher, id) => agree(db, other, it => pupils.list(teacher, it, id))
+    :classless_list(accounts) => agree(db, other, it => classless.among(it, accounts))
     :set_list(teacher) => agree(db, other, it => sets.list(teacher, it))
     :set(teacher, id) => agree(db, other, it => sets.one(teacher, it, id))
   }

@@ -15,6 +15,7 @@ import ./board
 import ./class_code
 import ./class_results
 import ./classes
+import ./classless
 import ./playing
 import ./pupils
 import ./reports

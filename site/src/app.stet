@@ -5,6 +5,7 @@ import ./layout { Layout, Shell }
 import ./account_screen
 import ./class_results_screen
 import ./classes_screen
+import ./classless_screen
 import ./lesson_screen
 import ./mix_ups_screen
 import ./people_screen

@@ -9,12 +9,15 @@ view Teachers() at "/teachers" in Shell {
   live everyone = await Server.people.list()
 
   <title>"Teachers"</title>
-  <hgroup>
-    <h1>"Teachers"</h1>
-    <p>
-      "Each sees only their own classes. An admin can demote or disable any other, including you."
-    </p>
-  </hgroup>
+  <header>
+    <hgroup>
+      <h1>"Teachers"</h1>
+      <p>
+        "Each sees only their own classes. An admin can demote or disable any other, including you."
+      </p>
+    </hgroup>
+    <a class="button" href="/teachers/no-class">"Pupils with no class"</a>
+  </header>
   <ul class="list">
     for person in @everyone { <PersonRow person={person}/> }
   </ul>
