@@ -62,7 +62,7 @@ The proofs assume that Stet's store, sign-in and random numbers work as document
 - That inviting someone again keeps their role.
 - That names and messages which look the same are refused. Letters from different alphabets always count as different.
 - That a fair round is accepted, that a pupil who is away is left out, and the suggested pairs.
-- The counts of mix-ups, of each message and of each partner. src/mix_ups.tests compares mix-ups with a slow tally of drawn turns. src/lessons.tests plays drawn lessons on the server, with absences, leavers and crashes, and compares the results with a plain list.
+- The counts of mix-ups, of each message and of each partner. src/mix_ups.tests compares mix-ups with a slow tally of drawn turns. src/lessons.tests plays drawn lessons on the server, with absences, leavers, deleted accounts and crashes, and compares the results with a plain list.
 - Every screen, and what happens with lost replies, old screens, races and crashes. That includes a set's unsaved draft, the picture editor's keys, and that each message fits its card.
 - A class of 60 on the built server (test/full_class.mjs). After 30,000 turns, its slowest results query took about 40 ms.
 

@@ -3,6 +3,7 @@
 import server/scenarios { kill, start }
 import ../share/groups { Group, in_groups }
 import ../share/messages { SetContent }
+import ./account { signed_in }
 import ./main { play }
 import ./mix_ups { dog_set, expect_mix_ups, firsts }
 import ./pairing { can_avoid_repeats }
@@ -13,12 +14,13 @@ import ./rounds { Lesson, new_lesson }
 import ./scoring { Part, Played, Score }
 import ./sets { cat_set }
 import ./class_results
+import ./classless
 import ./joining
 
 with scenarios
 
 type Child = ann | bo | cy | di | ed
-type Change = none_at_all | toggle_away(Child) | leave_or_rejoin(Child) | crash
+type Change = none_at_all | toggle_away(Child) | leave_or_rejoin(Child) | delete(Child) | crash
 type Seating = suggested | same_again | chosen(List<Child>)
 type MessageId = Int where 1 <= it <= 3
 type Ending = answered(MessageId, MessageId) | landed(MessageId) | only_drawn(MessageId)
@@ -58,6 +60,8 @@ test "drawn lessons agree with a plain list of turns" (rounds: Rounds) {
   })
 }
 
+const former_pupil = "A former pupil"
+
 fn Model.id_of(self, child: Child) -> Text { copy @names.keys()[Int(child)] }
 fn Model.name_of(self, id: Str) -> Text { copy (@names.get(id) else never) }
 
@@ -77,6 +81,7 @@ fn Model.make_change(edit self, change: Change) {
     }
     :leave_or_rejoin(child) => {
       id = @id_of(child)
+      if @name_of(id) == former_pupil { return }
       _ = @away.swap_remove(id)
       if @left.add(id) {
         tess.send(Server.pupils.remove(id))
@@ -84,6 +89,13 @@ fn Model.make_change(edit self, change: Change) {
         _ = @left.swap_remove(id)
         pupil(@lesson, child.name).send(Server.joining.join(@lesson.room.code))
       }
+    }
+    :delete(child) => {
+      id = @id_of(child)
+      if @name_of(id) == former_pupil { return }
+      if @left.add(id) { tess.send(Server.pupils.remove(id)) }
+      signed_in("admin").send(Server.classless.delete(id))
+      @names[id] = former_pupil
     }
     :crash => {
       kill()
@@ -207,13 +219,13 @@ fn Model.expect_part(self, sent: PartReport, turns: [Played], partner_of: fn(Pla
     is_flagged: missed_with >= 2,
   }
 
-  partners = @names.map((id, name) => WithPartner {
-    name,
+  // Former pupils share a name, so those with as many misses come in the order that they were met.
+  partners = Set.of(turns.map(it => partner_of(it))).keys().map(id => WithPartner {
+    name: @name_of(id),
     played: turns.count(it => partner_of(it) == id),
     landed: turns.count(it => partner_of(it) == id and it.picked == it.signed),
   })
 
-  expect sent.partners
-    == partners.filter(it => it.played > 0).sorted_by(it => it.landed - it.played)
+  expect sent.partners == partners.sorted_by(it => (it.landed - it.played, it.name[..]))
   expect_mix_ups(sent.mix_ups, turns, id => @content_of(id), id => @name_of(id))
 }
