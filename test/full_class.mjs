@@ -1,6 +1,7 @@
 #!/usr/bin/env node
 // Has the largest class play the largest set on the built server, with every pair at once, and checks
-// the teacher's totals after a restart. ROUNDS=500 plays a few years' worth, and prints the timings.
+// the teacher's totals after a restart. Then one pupil resets their password, and all are released and
+// deleted. ROUNDS=500 plays a few years' worth, and prints the timings.
 import assert from "node:assert/strict";
 import { spawn } from "node:child_process";
 import { once } from "node:events";
@@ -8,10 +9,10 @@ import { setTimeout as sleep } from "node:timers/promises";
 
 const { PROGRAM, URL: url } = process.env;
 const rounds = Number(process.env.ROUNDS ?? 5);
-const [email, password] = ["admin@example.com", "purple-cat-box"];
+const [email, otherEmail, password] = ["admin@example.com", "head@example.com", "purple-cat-box"];
 
-async function startServer() {
-  const env = { ...process.env, ADMIN_EMAIL: email, ADMIN_PASSWORD: password };
+async function startServer(adminEmail) {
+  const env = { ...process.env, ADMIN_EMAIL: adminEmail, ADMIN_PASSWORD: password };
   const server = spawn(PROGRAM, { env, stdio: "ignore" });
   process.on("exit", () => server.kill());
   for (let tries = 0; tries < 300; tries++) {
@@ -51,7 +52,7 @@ async function timed(caller, name, args) {
   return result;
 }
 
-const server = await startServer();
+const server = await startServer(email);
 const teacher = person();
 await teacher("account/sign_in", { login: email, password });
 const class_id = await teacher("classes/add", { name: "Everyone" });
@@ -77,7 +78,7 @@ for (let round = 1; round <= rounds; round++) {
 
 server.kill("SIGKILL");
 await once(server, "exit");
-await startServer();
+await startServer(otherEmail);
 
 const scores = await timed(teacher, "class_results/by_pupil", { class_id });
 assert.equal(scores.length, 60);
@@ -90,5 +91,28 @@ assert.equal(mix_ups.reduce((sum, { times }) => sum + times, 0), 30 * rounds);
 await timed(teacher, "rounds/plan", { class_id });
 await timed(pupils.get("pupil1"), "playing/now");
 await timed(pupils.get("pupil1"), "reports/own");
+
+const reset = { username: scores[0].name, password: "green-frog-hat" };
+reset.code = await timed(teacher, "pupils/make_reset_code", { id: scores[0].id });
+await timed(person(), "reset/use_code", reset);
+await person()("account/sign_in", { login: reset.username, password: reset.password });
+
+const { suggested } = await teacher("rounds/plan", { class_id });
+await teacher("rounds/start", { class_id, round: rounds + 1, set_id, groups: suggested });
+const admin = person();
+await admin("account/sign_in", { login: otherEmail, password });
+const { id } = (await admin("people/list")).find((listed) => listed.email === email);
+await admin("people/set_disabled", { id, is_disabled: true });
+await timed(admin, "people/release_pupils", { id });
+const classless = await timed(admin, "classless/list");
+assert.equal(classless.length, 60);
+await Promise.all(classless.map(({ id }) => admin("classless/delete", { id })));
+
+await admin("people/set_disabled", { id, is_disabled: false });
+await teacher("account/sign_in", { login: email, password });
+assert.equal((await teacher("board/latest", { class_id })).is_open, false);
+const counts = (list) => list.map(({ who, ...rest }) => rest);
+assert.deepEqual(counts((await teacher("class_results/by_message", { class_id, set_id })).mix_ups), counts(mix_ups));
+
 await timed(teacher, "classes/delete", { seen: await teacher("classes/one", { class_id }) });
 process.exit(0);
