@@ -27,7 +27,7 @@ It needs Node 22.15 or later, and the tests need Chromium. To check a change, ru
 
 **Reset codes** (the claims in src/reset.stet and src/main.stet, and src/rules.stet).
 - Only a pupil's own teacher makes their code. It's kept with their place in the class, and a new place never has one, so leaving in any way ends it for good.
-- The app sets a password in just one place, apart from Stet's own change of password and mailed links. It does so only for the pupil whose username was given, if the code matches the one in their place, that's under an hour old, and their teacher isn't disabled. The code is then gone.
+- The app sets a password in just one place, apart from Stet's own change of password and mailed links. It does so only for the pupil whose username was given, if the code matches the one in their place, that's under an hour old, and their teacher isn't disabled. The code is then gone. A match is by the code's hash, and that a different code doesn't match is only tested.
 
 **Deleting a pupil** (the claim in src/classless.stet).
 - It succeeds only for an admin, and only on a pupil who has no class. It erases their name, and changes no other row in the app's tables, so everyone else's totals and flags stay as they were.
@@ -68,7 +68,7 @@ The proofs assume that Stet's store, sign-in and random numbers work as document
 
 ## Limits
 - Nothing stops a pupil from looking at their partner's screen.
-- A teacher could still use a reset code themselves, and sign in as that pupil. The pupil would be signed out, and find that their own password no longer works.
+- A teacher could still use a reset code themselves, and sign in as that pupil until the password is next changed. The pupil would be signed out, and find that their own password no longer works.
 - A password that a teacher set in an earlier release keeps working, so have those pupils change theirs.
 - A deleted pupil's name can stay in the server's files for a day, or about two if they had just been renamed. It stays in any backup that was made before.
 - Only identical pictures are refused in a set. Two that differ in a way that doesn't show, such as the order of things that don't overlap, are left for the teacher to notice, and pupils can be flagged for confusing them.
