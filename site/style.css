@@ -86,6 +86,7 @@ svg.stage { display: block; width: 100%; height: auto; background: #f4f9fd }
 .groups > .pair { display: flex; flex-wrap: wrap }
 .pair button { flex: 1 1 40%; justify-content: start; min-width: 0; height: auto; padding: 0.5rem }
 .pair button[aria-pressed=true] { outline: 3px solid var(--primary) }
+.ring { flex-basis: 100%; margin: 0; padding-inline-start: 1.5rem; overflow-wrap: anywhere }
 .name { overflow: hidden; font-weight: 600; text-overflow: ellipsis; white-space: nowrap }
 .turn-line { display: flex; align-items: center; gap: 0.4rem; min-width: 0; margin: 0 }
 .turn-line > :is(svg, .badge) { flex: none }

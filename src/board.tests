@@ -34,6 +34,18 @@ test "a teacher marks a pupil away, swaps two, picks a set and starts the round"
   })
 }
 
+test "the planner shows who will sign to whom in a three, and the round is dealt that way" {
+  play(() => {
+    tab = open_lesson(new_lesson(["Ann", "Bo", "Cy", "Di", "Ed"]))
+    expect tab.texts(css(".ring li")) == ["Cy signs to Di", "Di signs to Ed", "Ed signs to Cy"]
+    tab.click("Swap Di")
+    tab.click("Swap Ed")
+    expect tab.texts(css(".ring li")) == ["Cy signs to Ed", "Ed signs to Di", "Di signs to Cy"]
+    tab.click("Start round")
+    expect turn_lines(tab)[2..] == ["Cy Ed Getting ready", "Ed Di Next", "Di Cy Next"]
+  })
+}
+
 test "a teacher ends the round for one pair, and then for everyone" {
   play(() => {
     lesson = new_lesson(["Ann", "Bo", "Cy", "Di"])

@@ -1,7 +1,7 @@
 // Where a teacher says who is here, picks a set, and settles the pairs.
 import avatar { Avatar }
 import icons { Icon }
-import ../../share/groups { Group, in_groups, is_repeat }
+import ../../share/groups { Group, in_groups, is_repeat, links }
 import ../../src/pupils { ListedPupil }
 import ../../src/rounds { Plan }
 import ../../src/sets { ListedSet }
@@ -87,11 +87,18 @@ view Pairs(plan: Plan, start: [Text], on.start: List<Group>) {
       for i, group in @arranged key i {
         <li class="card pair">
           for id in group {
-            name = plan.pupils.first_where(pupil => pupil.id == id)?.name else "Someone"
+            name = name_in(plan, id)
             <button aria-label="Swap {name}" aria-pressed={@held == id} on.click={press(id)}>
               <Avatar name={name}/>
               <span class="name">{name}</span>
             </button>
+          }
+          if group.size == 3 {
+            <ol class="ring muted">
+              for link in links(group) key link.signer_id {
+                <li>"{name_in(plan, link.signer_id)} signs to {name_in(plan, link.watcher_id)}"</li>
+              }
+            </ol>
           }
           if is_repeat(group, plan.last_round) {
             <span class="badge warning">"Same as last round"</span>
@@ -100,4 +107,8 @@ view Pairs(plan: Plan, start: [Text], on.start: List<Group>) {
       }
     </ol>
   </div>
+}
+
+fn name_in(plan: Plan, id: Str) -> Text {
+  plan.pupils.first_where(pupil => pupil.id == id)?.name else "Someone"
 }
