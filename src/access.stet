@@ -28,14 +28,24 @@ pub fn State.pupils_in(self, teaching: Teaching) -> Map<Text, Pupil> {
   @pupils.all_with_key(it => it.class, teaching.class_id).to_map()
 }
 
+// The id of the pupil who is with the teacher.
+pub fn State.being_checked(self, teaching: Teaching) -> Text? {
+  @open_check_in(teaching.class_id).map(((_, check)) => check.pupil_id)
+}
+
+// For a round, a pupil who is being checked counts as away.
 pub fn State.who_is_here(self, teaching: Teaching) -> List<Text> {
   claim every id: Text {
     result.has(id)
-      == (@pupils.row(id) is some(it) and it.class_id == teaching.class_id and not it.is_away)
+      == (@pupils.row(id) is some(it)
+        and it.class_id == teaching.class_id
+        and not it.is_away
+        and not @is_being_checked(teaching.class_id, id))
   }
 
   places = @pupils.all_with_key(it => it.class, teaching.class_id).to_list()
-  places.filter(((_, place)) => not place.is_away).map(((id, _)) => id)
+  checked_id = @being_checked(teaching)
+  places.filter(((id, place)) => not place.is_away and checked_id != id).map(((id, _)) => id)
 }
 
 pub fn State.own_pupil(self, user_id: Str, id: Str) -> Pupil {
@@ -116,6 +126,7 @@ pub fn State.release_pupils(edit self, tx: saved_state.Tx, teacher_id: Str) {
     teaching = @teaching(teacher_id, class_id)
     for id in @pupils_in(teaching).keys() { @pupils.remove(id) }
     @call_off(teaching, _ => true)
+    @call_off_check(teaching, (_, _) => true)
   }
 }
 
@@ -223,6 +234,19 @@ pub fn State.own_secret(self, pupil: Enrolled, turn_id: Str) -> Int? {
 
   secret = try @secrets.get((copy pupil.class_id, Text(turn_id)))
   try secret.read(private_rows.read_as(pupil.id))
+}
+
+// ## A pupil and their teacher
+
+// Only these two may play a check or see it, and the pupil only while they're in its class.
+pub fn State.own_check(self, user_id: Str, id: Str) -> Check {
+  if @checks.get(id) is some(check)
+      and (@teaches(user_id, check.class_id)
+        or (check.pupil_id == user_id and @is_in(user_id, check.class_id))) {
+    return check
+  }
+
+  fail calls.not_found("You have no such check.")
 }
 
 // Whoever may see a turn may see the set that it was dealt from.

@@ -53,6 +53,7 @@ export mutation delete(_: Staff, edit db: State, edit tx: Tx, seen: Seen<ClassSu
   teaching = db.teaching(tx.user_id, seen.value.id)
   seen.check_unchanged(summary(db, teaching.class_id, teaching.class))
   db.remove_turns(teaching)
+  db.remove_checks(teaching)
   pupil_ids = db.pupils.all_with_key(it => it.class, teaching.class_id).keys()
   for done, id in pupil_ids {
     invariant every other: Text {

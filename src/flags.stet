@@ -24,10 +24,11 @@ pub spec fn State.bears_out(self, score: Score, part: Part, class_id: Str, pupil
   scoring.is_right(score, part, @answers_as(part, class_id, pupil_id))
 }
 
-// All that deleting an account changes. Counts and flags come from the turns, which stay.
+// All that deleting an account changes. Counts and flags come from the turns and the checks, which
+// stay.
 pub spec fn State.has_only_lost_name(self, before: State, id: Str) -> Bool {
   // A new table won't compile until it's listed here.
-  State { names, classes, pupils, sets, turns, secrets } = self
+  State { names, classes, pupils, sets, turns, secrets, checks } = self
   names.row(id) is none
     and names.differs_only_at(before.names, id)
     and identical(classes, before.classes)
@@ -35,6 +36,7 @@ pub spec fn State.has_only_lost_name(self, before: State, id: Str) -> Bool {
     and identical(sets, before.sets)
     and identical(turns, before.turns)
     and identical(secrets, before.secrets)
+    and identical(checks, before.checks)
 }
 
 // Whatever "recent" comes to mean, nobody is flagged without these two saved misses.

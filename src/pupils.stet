@@ -64,4 +64,5 @@ export mutation remove(_: Staff, edit db: State, edit tx: Tx, id: Text) {
   teaching = db.teaching(tx.user_id, db.own_pupil(tx.user_id, id).class_id)
   db.pupils.remove(id)
   db.call_off(teaching, turn => turn.involves(id))
+  db.call_off_check(teaching, (_, check) => check.pupil_id == id)
 }

@@ -5,13 +5,15 @@ import ../share/groups { Group, is_repeat, Link, links }
 import ./dealing { has_nobody_twice }
 import ./pairing { History }
 import ./pupils { ListedPupil }
-import ./state { MessageSet, State, Teaching }
+import ./sets
+import ./state { State, Teaching }
 
-// `last_set_id` is the set that the class played last.
+// `last_set_id` is the set that the class played last, and `being_checked` is a pupil's id.
 pub data Plan {
   round: Int,
   last_set_id: Text?,
   pupils: List<ListedPupil>,
+  being_checked: Text?,
   suggested: List<Group>,
   last_round: List<Link>,
 }
@@ -19,12 +21,13 @@ pub data Plan {
 export query plan(teacher: Staff, db: State, class_id: Text) -> Plan {
   teaching = db.teaching(teacher.id, class_id)
   (roster, history) = (pupils.roster(db, teaching), history_of(db, teaching))
-  last_turn = db.current_turns(teaching).first()
+  (last_turn, here) = (db.current_turns(teaching).first(), db.who_is_here(teaching))
   Plan {
     round: (last_turn?.round else 0) + 1,
     last_set_id: last_turn?.set_id,
-    suggested: pairing.suggest(roster.filter(it => not it.is_away).map(it => it.id), history),
+    suggested: pairing.suggest(roster.filter(it => here.has(it.id)).map(it => it.id), history),
     pupils: roster,
+    being_checked: db.being_checked(teaching),
     last_round: history.last_round,
   }
 }
@@ -71,13 +74,7 @@ export mutation start(
   db.check_may_start(teaching, round)
   check_who_plays(db, teaching, groups)
   check_partners_change(groups, db.who_is_here(teaching), last_links(db, teaching))
-
-  set = db.own_set(tx.user_id, set_id)
-  if set.is_archived {
-    fail calls.invalid("That set has been archived. Choose another.")
-  }
-
-  db.sets.put(set_id, MessageSet { ..set, is_played: true })
+  sets.lock_for_play(edit db, tx.user_id, set_id)
   db.deal(edit tx, teaching, dealing.turns_for(round, set_id, groups))
 }
 
@@ -86,7 +83,7 @@ fn check_who_plays(db: State, teaching: Teaching, groups: [Group]) {
 
   if groups.is_empty() { fail calls.invalid("A round needs at least two pupils.") }
 
-  places = db.pupils_in(teaching)
+  (places, checked_id) = (db.pupils_in(teaching), db.being_checked(teaching))
   var seen = Set<Text>()
   for g, group in groups {
     for i, id in group {
@@ -99,6 +96,7 @@ fn check_who_plays(db: State, teaching: Teaching, groups: [Group]) {
 
       place = places.get(id) else fail calls.invalid("One of those pupils isn't in this class.")
       if place.is_away { fail calls.invalid("{db.name_of(id)} is marked as away.") }
+      if checked_id == id { fail calls.invalid("{db.name_of(id)} is with the teacher.") }
       if not seen.add(id) {
         fail calls.invalid("{db.name_of(id)} can only be in one place at a time.")
       }

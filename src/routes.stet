@@ -4,6 +4,7 @@ import server/http
 import ./account
 import ./account_mail
 import ./board
+import ./checks
 import ./class_results
 import ./classes
 import ./classless
@@ -28,6 +29,7 @@ pub fn config() -> http.Config {
 pub fn add(edit router: backend.Router) {
   account.add_routes(edit router)
   board.add_routes(edit router)
+  checks.add_routes(edit router)
   class_results.add_routes(edit router)
   classes.add_routes(edit router)
   classless.add_routes(edit router)

@@ -10,6 +10,7 @@ import ./people { invited, teacher_id }
 import ./playing { drawn }
 import ./pupils { id_in }
 import ./sets { cat_set }
+import ./checks
 import ./reset
 import ../share/messages { SetContent }
 
@@ -52,6 +53,10 @@ fn set_up_school(name: Str) -> Customer {
   expect signed_out.post("/_calls/sign_out", "").status() == 204
   disabling = Server.people.set_disabled(teacher_id(admin, "left-{name}"), true)
 
+  pupil_id = id_in(room, "pupil-{name}")
+  check_id = room.teacher.send(Server.checks.start(room.id, pupil_id, :signer, set_id))
+  room.teacher.send(Server.checks.end(check_id))
+
   groups = room.teacher.send(Server.rounds.plan(room.id)).suggested
   room.teacher.send(Server.rounds.start(room.id, 1, set_id, groups))
   (turn_id, signed) = drawn(mover)
@@ -78,6 +83,9 @@ test "only an admin can tell what a teacher's email address is" {
       () => admin.post_call(Server.people.invite("Ann", "ann@example.com")),
       () => admin.post_call(Server.people.invite("Ann", "amy@example.com")),
     )
+
+    // `two_worlds` can't make this call up.
+    _ = bo.post_call(Server.checks.start("ann@example.com", "ann@example.com", :signer, ""))
   })
 }
 

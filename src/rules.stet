@@ -9,7 +9,7 @@ pub State is saved_state.Stored {
 
   fn rules(before: State, after: State, edit tx: saved_state.Tx) {
     // A new table won't compile until it's listed here.
-    State { names, classes, pupils, sets, turns, secrets } = after
+    State { names, classes, pupils, sets, turns, secrets, checks } = after
     user_id = copy tx.user_id
 
     kept_names = tx.keeps_rule(
@@ -34,7 +34,7 @@ pub State is saved_state.Stored {
     proved require kept_classes
 
     kept_nothing_of_class = tx.keeps_rule(
-      "deleting a class erases its turns, and frees its pupils",
+      "deleting a class erases its turns and checks, and frees its pupils",
       classes.all_changes(before.classes, (id, _, now) => {
         now is not none or after.has_nothing_of(id)
       }),
@@ -133,6 +133,38 @@ pub State is saved_state.Stored {
     kept_messages =
       tx.keeps_rule("what's drawn and what's picked are from the turn's own set", only_own_messages)
     proved require kept_messages
+
+    kept_checks = tx.keeps_rule(
+      "each step of a check is taken in order, by the person whose step it is",
+      checks.all_changes(
+        before.checks,
+        (_, was, now) => may_change_check(before, after, tx, was, now),
+      ),
+    )
+    proved require kept_checks
+
+    kept_apart = tx.keeps_rule(
+      "nobody is in a check and a round at once",
+      checks.all_changes(before.checks, (_, was, now) => {
+        was is not none
+          or (now is some(check) and not after.has_turn_to_play(check.class_id, check.pupil_id))
+      })
+        and turns.all_changes(before.turns, (key, was, now) => {
+          was is not none
+            or (now is some(turn)
+              and not before.is_being_checked(key.0, turn.signer_id)
+              and not before.is_being_checked(key.0, turn.watcher_id))
+        }),
+    )
+    proved require kept_apart
+
+    kept_no_stray_check = tx.keeps_rule(
+      "a check ends when its pupil leaves the class",
+      pupils.all_changes(before.pupils, (id, was, now) => {
+        now is not none or (was is some(place) and not after.is_being_checked(place.class_id, id))
+      }),
+    )
+    proved require kept_no_stray_check
   }
 }
 
@@ -210,9 +242,7 @@ fn State.may_deal(self, user_id: Str, class_id: Str, turn: Turn) -> Bool {
     and @teaches(user_id, class_id)
     and @is_in(turn.signer_id, class_id)
     and @is_in(turn.watcher_id, class_id)
-    and @sets.get(turn.set_id) is some(set)
-    and set.is_played
-    and set.teacher_id == user_id
+    and @is_locked_by(user_id, turn.set_id)
 }
 
 // `round` has all of the turns in this one's round, including itself.
@@ -247,12 +277,46 @@ fn State.may_advance(self, user_id: Str, key: TurnKey, turn: Turn, next: Stage) 
   }
 }
 
+// A check is only removed along with its class.
+fn may_change_check(
+  before: State,
+  after: State,
+  tx: saved_state.Tx,
+  was: Check?,
+  now: Check?,
+) -> Bool {
+  previous = was else return now is some(check) and after.may_begin(tx.user_id, check)
+  is_teacher = before.teaches(tx.user_id, previous.class_id)
+  check = now else return is_teacher and not after.classes.has(previous.class_id)
+  if previous.is_open() and check == (Check { ..previous, stage: :called_off }) {
+    return is_teacher or before.may_release(tx, previous.class_id)
+  }
+
+  check == previous
+}
+
+fn State.may_begin(self, user_id: Str, check: Check) -> Bool {
+  check.stage is :dealt
+    and check.answers.is_empty()
+    and check.teacher_id == user_id
+    and @teaches(user_id, check.class_id)
+    and @is_in(check.pupil_id, check.class_id)
+    and check.after_round == @latest_round(check.class_id)
+    and @is_locked_by(user_id, check.set_id)
+}
+
+fn State.is_locked_by(self, user_id: Str, set_id: Str) -> Bool {
+  @sets.get(set_id) is some(set) and set.is_played and set.teacher_id == user_id
+}
+
 fn State.has_nothing_of(self, class_id: Str) -> Bool {
   claim result
     == ((every key: TurnKey { key.0 != class_id or @turns.row(key) is none })
+      and (every id: Text { @checks.row(id)?.class_id != class_id })
       and every id: Text { @pupils.row(id)?.class_id != class_id })
 
   @turns.all().under(class_id).keys().is_empty()
+    and @checks.all_with_key(it => it.class, class_id).keys().is_empty()
     and @pupils.all_with_key(it => it.class, class_id).keys().is_empty()
 }
 

@@ -99,11 +99,12 @@ pub fn refused_answer_keeps_secret(
 // secret. So the proofs above also cover the order of the watcher's options, and any other trace.
 pub spec fn State.has_only_drawn(self, before: State, signer_id: Str, turn_id: Str) -> Bool {
   // A new table won't compile until it's listed here.
-  State { names, classes, pupils, sets, turns, secrets } = self
+  State { names, classes, pupils, sets, turns, secrets, checks } = self
   identical(names, before.names)
     and identical(classes, before.classes)
     and identical(pupils, before.pupils)
     and identical(sets, before.sets)
+    and identical(checks, before.checks)
     and every key: TurnKey {
       if key.0 == pupils.row(signer_id)?.class_id and key.1 == turn_id {
         before.turns.row(key) is some(turn)

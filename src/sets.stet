@@ -72,6 +72,16 @@ export mutation set_archived(_: Staff, edit db: State, edit tx: Tx, id: Text, is
   db.sets.put(id, MessageSet { ..db.own_set(tx.user_id, id), is_archived })
 }
 
+// A round or a check is starting with this set, so it can never change again.
+pub fn lock_for_play(edit db: State, teacher_id: Str, id: Str) {
+  set = db.own_set(teacher_id, id)
+  if set.is_archived {
+    fail calls.invalid("That set has been archived. Choose another.")
+  }
+
+  db.sets.put(id, MessageSet { ..set, is_played: true })
+}
+
 fn unplayed_set(db: State, teacher_id: Str, id: Str) -> MessageSet {
   set = db.own_set(teacher_id, id)
   if set.is_played {

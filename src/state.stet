@@ -1,6 +1,6 @@
 // What the server saves. access.stet says who may see and do what, and rules.stet has the rules
 // that every change has to follow.
-part access, flags, rules, secrecy, turns
+part access, flags, rules, saved_checks, secrecy, turns
 
 import calls
 import server/backend { Staff, User }
@@ -8,6 +8,7 @@ import server/members
 import server/private_rows { Private }
 import server/saved_state
 import server/store
+import ../share/check_results { check_length }
 import ../share/groups { Link }
 import ../share/messages { SetContent }
 import ./account
@@ -80,6 +81,9 @@ pub type State {
 
   // The id of the message that's being signed in each turn, which its signer owns.
   secrets: store.Table<TurnKey, Private<Int>> = store.Table(),
+
+  // by id, which puts them in the order they began
+  checks: store.Table<Text, Check, store.InMemory, CheckIndexes> = store.Table(),
 }
 
 pub State is store.Tables

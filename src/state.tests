@@ -315,3 +315,75 @@ test "an admin removes a pupil or ends a turn only if the teacher is disabled, a
 }
 
 type Meddling = remove_pupil | end_turn | mark_away | undo_answer | remove_turn
+
+// Tess's check of Ann's signing.
+fn check_at(stage: CheckStage, answers: [Answer] = []) -> Check {
+  Check {
+    class_id: "y5",
+    teacher_id: "tess",
+    pupil_id: "ann",
+    part: :signer,
+    set_id: "cats",
+    after_round: 1,
+    shuffle_seeds: [1, 2, 3, 4, 5],
+    answers,
+    stage,
+  }
+}
+
+fn during(check: Check) -> State {
+  var sample = between_rounds()
+  sample.checks.insert("check", check)
+  sample
+}
+
+fn may_save_check(before: State, user_id: Str, check: Check) -> Bool {
+  broken_rule(before, user_id, db => db.checks.put("check", check)) is none
+}
+
+test "only the teacher begins a check, of her own pupil, with a set that can no longer change" {
+  (db, fair) = (between_rounds(), check_at(:dealt))
+  expect may_save_check(db, "tess", fair)
+  expect not may_save_check(db, each("tom", "ann"), fair)
+  for unfair in [
+    Check { ..fair, teacher_id: "tom" },
+    Check { ..fair, pupil_id: "gus" },
+    Check { ..fair, set_id: "draft" },
+    Check { ..fair, after_round: 0 },
+    Check { ..fair, answers: [Answer { signed: 1, picked: 1, at: Moment.epoch() }] },
+  ] {
+    expect not may_save_check(db, "tess", unfair)
+  }
+}
+
+test "nobody is in a check and a round at once" {
+  rule = "nobody is in a check and a round at once"
+  expect broken_rule(sample_state(), "tess", db => db.checks.put("check", check_at(:dealt))) == rule
+  db = during(check_at(:dealt))
+  expect rule_against_dealing(db, "tess", ann_with_bo()) == rule
+  expect rule_against_dealing(db, "tess", second_round("cy di 0, di cy 0")) is none
+}
+
+test "only the teacher ends a check, and it never opens again or changes its pupil" {
+  db = during(check_at(:dealt))
+  expect may_save_check(db, "tess", check_at(:called_off))
+  expect not may_save_check(db, each("tom", "ann"), check_at(:called_off))
+  expect not may_save_check(db, "tess", Check { ..check_at(:dealt), pupil_id: "bo" })
+  expect not may_save_check(during(check_at(:called_off)), "tess", check_at(:dealt))
+}
+
+test "a check ends when its pupil leaves, and goes only along with its class" {
+  before = during(check_at(:dealt))
+  expect broken_rule(before, "tess", db => db.pupils.remove("ann"))
+    == "a check ends when its pupil leaves the class"
+  expect broken_rule(before, "tess", db => db.checks.remove("check")) is not none
+
+  removes_check = each(true, false)
+  expect removes_check
+    == (broken_rule(during(check_at(:called_off)), "tess", db => {
+      for key in db.turns.all().keys() { db.turns.remove(key) }
+      for id in db.pupils.all().keys() { db.pupils.remove(id) }
+      if removes_check { db.checks.remove("check") }
+      db.classes.remove("y5")
+    }) is none)
+}

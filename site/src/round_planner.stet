@@ -33,13 +33,15 @@ pub view RoundPlanner(class_id: Str, plan: Plan, choices: [ListedSet]) {
       </div>
       <fieldset class="card register">
         <legend>"Who is here?"</legend>
-        for pupil in plan.pupils { <RegisterBox pupil={pupil}/> }
+        for pupil in plan.pupils {
+          <RegisterBox pupil={pupil} is_being_checked={plan.being_checked == pupil.id}/>
+        }
       </fieldset>
     </div>
   </div>
 }
 
-view RegisterBox(pupil: ListedPupil) {
+view RegisterBox(pupil: ListedPupil, is_being_checked: Bool) {
   live is_away = Server.pupils.set_away.pending_for(pupil.id)?.is_away else pupil.is_away
 
   <label>
@@ -48,7 +50,10 @@ view RegisterBox(pupil: ListedPupil) {
       checked={not @is_away}
       on.change={Server.pupils.set_away(pupil.id, not checked)}
     />
-    {pupil.name}
+    <span>
+      {pupil.name}
+      if is_being_checked { " " <span class="badge primary">"With the teacher"</span> }
+    </span>
   </label>
 }
 

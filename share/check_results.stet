@@ -1,0 +1,3 @@
+// How long a check is.
+
+pub const check_length = 5

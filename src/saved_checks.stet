@@ -1,0 +1,101 @@
+// Checks, and every way that they change. A check is five turns between a pupil and their teacher.
+// It's kept apart from `State.turns`, so it's never taken for a round or counted in a total.
+part of state
+
+// Until a check ends, this is the stage of the turn that it's on.
+pub type CheckStage = dealt | signing | finished | called_off
+
+// `part` is the pupil's. `after_round` was the class's latest round when the check began. Nobody is
+// in a check and a round at once, so that says which of the pupil's turns came before it.
+pub data Check {
+  class_id: Text,
+  teacher_id: Text,
+  pupil_id: Text,
+  part: Part,
+  set_id: Text,
+  after_round: Int,
+  shuffle_seeds: List<u32>,
+  answers: List<Answer> = [],
+  stage: CheckStage = :dealt,
+}
+  where shuffle_seeds.size == check_length
+    and if stage is :finished { answers.size == check_length } else { answers.size < check_length }
+
+pub fn Check.is_open(self) -> Bool { @stage is :dealt | :signing }
+
+pub data CheckIndexes { class: store.Index<Text>, open: store.Index<Text> }
+
+pub CheckIndexes is store.Indexes<Text, Check> {
+  fn add_keys(edit self, _id: Text, check: Check) {
+    @class.add(check.class_id)
+    if check.is_open() { @open.add_unique(check.class_id) }
+  }
+}
+
+// It comes with its id.
+fn State.open_check_in(self, class_id: Str) -> (Text, Check)? {
+  @checks.find(it => it.open, class_id)
+}
+
+fn State.is_being_checked(self, class_id: Str, pupil_id: Str) -> Bool {
+  @open_check_in(class_id) is some((_, check)) and check.pupil_id == pupil_id
+}
+
+fn State.has_turn_to_play(self, class_id: Str, pupil_id: Str) -> Bool {
+  @turns.all_with_key(it => it.open, class_id).values().any(turn => turn.involves(pupil_id))
+}
+
+// Returns the new check's id.
+pub fn State.start_check(
+  edit self,
+  edit tx: saved_state.Tx,
+  teaching: Teaching,
+  pupil_id: Str,
+  part: Part,
+  set_id: Str,
+) -> Text {
+  class_id = teaching.class_id
+  if not @is_in(pupil_id, class_id) { fail calls.not_found("That pupil isn't in this class.") }
+  if @open_check_in(class_id) is some((_, open)) {
+    fail calls.invalid("Finish or end your check with {@name_of(open.pupil_id)} first.")
+  }
+
+  name = @name_of(pupil_id)
+  if @pupils.get(pupil_id)?.is_away == true { fail calls.invalid("{name} is marked as away.") }
+  if @has_turn_to_play(class_id, pupil_id) {
+    fail calls.invalid("{name} still has a turn to play in this round.")
+  }
+
+  id = tx.new_id()
+  @checks.insert(id, Check {
+    class_id,
+    teacher_id: teaching.class.teacher_id,
+    pupil_id,
+    part,
+    set_id,
+    after_round: @latest_round(class_id),
+    shuffle_seeds: List.filled_by(check_length, _ => u32(Random.below(1 << 32))),
+  })
+
+  id
+}
+
+// Ends the class's open check, if `is_chosen` picks it. It then counts for nothing.
+pub fn State.call_off_check(edit self, teaching: Teaching, is_chosen: fn(Text, Check) -> Bool) {
+  (id, check) = @open_check_in(teaching.class_id) else return
+  if is_chosen(id, check) { @checks.put(id, Check { ..check, stage: :called_off }) }
+}
+
+// The rules allow this only in the change that deletes the class.
+pub fn State.remove_checks(edit self, teaching: Teaching) {
+  claim every id: Text { @checks.row(id)?.class_id != teaching.class_id }
+
+  ids = @checks.all_with_key(it => it.class, teaching.class_id).keys()
+  for done, id in ids {
+    invariant every other: Text {
+      @checks.row(other)?.class_id != teaching.class_id or ids[done..].has(other)
+    }
+
+    @checks.remove(id)
+  }
+}
