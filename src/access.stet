@@ -236,6 +236,15 @@ pub fn State.own_secret(self, pupil: Enrolled, turn_id: Str) -> Int? {
   try secret.read(private_rows.read_as(pupil.id))
 }
 
+// The pupil's latest check, with its id, unless they've been dealt a turn since.
+pub fn State.own_current_check(self, pupil: Enrolled) -> (Text, Check)? {
+  place = (pupil.class_id[..], pupil.id[..])
+  (id, check) =
+    try @checks.all_with_key(it => it.pupil, place).reversed().limit(1).to_list().first()
+  last_turn = @turns.all_with_key(it => it.pupil, place).reversed().limit(1).values().first()
+  if last_turn is some(turn) and turn.round > check.after_round { none } else { (id, check) }
+}
+
 // ## A pupil and their teacher
 
 // Only these two may play a check or see it, and the pupil only while they're in its class.
@@ -247,6 +256,14 @@ pub fn State.own_check(self, user_id: Str, id: Str) -> Check {
   }
 
   fail calls.not_found("You have no such check.")
+}
+
+// The id of the message that the user is signing in this check. Anyone else gets none.
+pub fn State.own_check_secret(self, user_id: Str, id: Str) -> Int? {
+  claim (result is not none) == (@check_secrets.row(id) is some(it) and it.owner == user_id)
+
+  secret = try @check_secrets.get(id)
+  try secret.read(private_rows.read_as(user_id))
 }
 
 // Whoever may see a turn may see the set that it was dealt from.

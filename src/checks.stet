@@ -1,5 +1,8 @@
-// How a teacher starts a check of one pupil, and ends it early.
+// How a teacher starts a check of one pupil, plays it with them, and ends it early.
+import calls
 import server/backend { Staff, Tx }
+import ./outcomes { Outcome }
+import ./playing { InCheck, Step }
 import ./scoring { Part }
 import ./sets
 import ./state { State }
@@ -23,4 +26,64 @@ export mutation start(
 export mutation end(_: Staff, edit db: State, edit tx: Tx, check_id: Text) {
   teaching = db.teaching(tx.user_id, db.own_check(tx.user_id, check_id).class_id)
   db.call_off_check(teaching, (id, _) => id == check_id)
+}
+
+// The teacher's side of a check. The pupil's is `playing.now`.
+pub data CheckPlay {
+  class_id: Text,
+  pupil: Text,
+  part: Part,
+  step: Step,
+  last: Outcome?,
+  in_check: InCheck,
+}
+
+export query now(teacher: Staff, db: State, check_id: Text) -> CheckPlay {
+  // The signer is shown the message that the answer will be marked against.
+  claim if succeeds and result.step is :signing(turn) and turn.secret is some(shown) {
+    db.drawn_in_check(check_id) == shown.id
+  }
+
+  check = db.own_check(teacher.id, check_id)
+  CheckPlay {
+    class_id: check.class_id,
+    pupil: db.name_of(check.pupil_id),
+    part: check.part,
+    step: playing.step_in_check(db, teacher.id, check_id, check),
+    last: playing.last_in_check(db, teacher.id, check_id, check),
+    in_check: InCheck { id: check_id, answered: check.answers.size },
+  }
+}
+
+// As `playing.draw`, for whichever of the two is signing. `number` counts the turns from 1.
+export mutation draw(edit db: State, edit tx: Tx, check_id: Text, number: Int) {
+  claim if succeeds {
+    db.has_only_drawn_in_check(old db, tx.user_id, check_id) and identical(tx, old tx)
+  }
+
+  // The choice rests on a new random number alone, and on nothing that the watcher has been sent.
+  claim before State.draw_in_check(_, user_id, _, _, message_id) {
+    messages = (old db).content_of((old db).own_check(user_id, check_id).set_id).messages
+    last Random.below(count) returned at
+      and count == messages.size
+      and message_id == messages[at].id
+  }
+
+  messages = db.content_of(db.own_check(tx.user_id, check_id).set_id).messages
+  db.draw_in_check(tx.user_id, check_id, number, messages[Random.below(messages.size)].id)
+}
+
+export mutation answer(edit db: State, edit tx: Tx, check_id: Text, number: Int, message_id: Int) {
+  claim if succeeds {
+    (old db).answers_in_check(check_id).size == number - 1
+      and db.answers_in_check(check_id).size == number
+      and db.answers_in_check(check_id)[number - 1].picked == message_id
+  }
+
+  content = db.content_of(db.own_check(tx.user_id, check_id).set_id)
+  if not content.messages.any(it => it.id == message_id) {
+    fail calls.invalid("That isn't one of this turn's messages.")
+  }
+
+  db.answer_in_check(tx.user_id, check_id, number, message_id, tx.now)
 }

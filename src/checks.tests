@@ -1,11 +1,12 @@
 import calls { Edit, ExportCall, Seen }
 import tasks
 import test_tabs { css }
-import server/scenarios
+import server/scenarios { Reply, TestClient, anonymous }
+import server/two_worlds
 import ./account { signed_in }
 import ./main { play }
 import ./people { teacher_id }
-import ./playing { play_turn, pupil }
+import ./playing { other_than, play_turn, pupil }
 import ./pupils { id_in }
 import ./rounds { Lesson, new_lesson }
 import ./sets { cat_set }
@@ -25,6 +26,37 @@ fn starting(lesson: Lesson, name: Str, part: Part) -> ExportCall<Text> {
 // Returns the check's id.
 pub fn start_check(lesson: Lesson, name: Str, part: Part) -> ignorable Text {
   lesson.room.teacher.send(starting(lesson, name, part))
+}
+
+// A check that has been started, with the clients of its two players.
+pub data Started { id: Text, signer: TestClient, watcher: TestClient }
+
+pub fn started(lesson: Lesson, name: Str, part: Part) -> Started {
+  (id, child, teacher) = (start_check(lesson, name, part), pupil(lesson, name), lesson.room.teacher)
+  if part is :signer {
+    Started { id, signer: child, watcher: teacher }
+  } else {
+    Started { id, signer: teacher, watcher: child }
+  }
+}
+
+// Has the signer draw this one of the cat set's messages, by scripting the server's random number.
+pub fn Started.post_draw(self, number: Int, message_id: Int) -> ignorable Reply {
+  Random.below.answer_next(message_id - 1)
+  reply = @signer.post_call(Server.checks.draw(@id, number))
+  expect reply.status() == 200
+  reply
+}
+
+// Plays the first turns, each of which is + if it lands or - if it doesn't.
+pub fn Started.play_turns(self, turns: Str) {
+  for i, mark in turns.bytes {
+    signed = i % 4 + 1
+    @post_draw(i + 1, signed)
+    @watcher.send(
+      Server.checks.answer(@id, i + 1, if mark == '+' { signed } else { other_than(signed) })
+    )
+  }
 }
 
 fn play_pair(lesson: Lesson, first: Str, second: Str) {
@@ -88,7 +120,7 @@ test "a check locks its set" {
   })
 }
 
-test "nobody but the teacher starts or ends a check" {
+test "nobody but the teacher starts or ends a check, and only its two players see or play it" {
   play(() => {
     (oak, omar) = (new_oak(), new_elm().room.teacher)
     others = [copy omar, signed_in("admin"), pupil(oak, "Ben"), pupil(oak, "Ann")]
@@ -99,6 +131,16 @@ test "nobody but the teacher starts or ends a check" {
     id = start_check(oak, "Ann", :signer)
     for other in others {
       expect other.send(Server.checks.end(id)) fails e and e.kind is :not_found | :forbidden
+    }
+
+    for other in others[..3] {
+      expect other.send(Server.checks.now(id)) fails e and e.kind is :not_found | :forbidden
+      expect other.send(Server.checks.draw(id, 1)) fails e and e.kind is :not_found
+    }
+
+    pupil(oak, "Ann").send(Server.checks.draw(id, 1))
+    for other in others[..3] {
+      expect other.send(Server.checks.answer(id, 1, 1)) fails e and e.kind is :not_found
     }
 
     expect oak.plan().being_checked == id_in(oak.room, "Ann")
@@ -140,7 +182,9 @@ test "a check ends however its pupil leaves, and their next teacher can check th
   play(() => {
     (oak, elm, admin) = (new_oak(), new_elm(), signed_in("admin"))
     (tess, ben) = (oak.room.teacher, pupil(oak, "Ben"))
-    start_check(oak, "Ben", :watcher)
+    check = started(oak, "Ben", :watcher)
+    check.play_turns("----")
+    check.post_draw(5, 1)
     match leaving {
       :removed => tess.send(Server.pupils.remove(id_in(oak.room, "Ben")))
       :class_deleted =>
@@ -154,9 +198,101 @@ test "a check ends however its pupil leaves, and their next teacher can check th
 
     ben.send(Server.joining.join(elm.room.code))
     expect ben.send(Server.playing.now())?.step is some(:waiting)
+    expect ben.send(Server.checks.answer(check.id, 5, 1)) fails e and e.kind is :not_found
     start_check(elm, "Ben", :watcher)
     if leaving is not :class_deleted {
       expect signed_in("tess").send(Server.rounds.plan(oak.room.id)).being_checked is none
     }
   })
+}
+
+test "in a check only the signer draws and only the watcher answers, once, and in order" {
+  part = each(Part.all)
+  play(() => {
+    Started { id, signer, watcher } = started(new_oak(), "Ann", part)
+    expect watcher.send(Server.checks.draw(id, 1)) fails e and e.kind is :forbidden
+    expect watcher.send(Server.checks.answer(id, 1, 1)) fails e
+      and e.message.contains("hasn't seen")
+    for number in [0, 2] {
+      expect signer.send(Server.checks.draw(id, number)) fails e
+        and e.message.contains("isn't time")
+    }
+
+    signer.send(Server.checks.draw(id, 1))
+    expect signer.send(Server.checks.answer(id, 1, 1)) fails e and e.kind is :forbidden
+    expect watcher.send(Server.checks.answer(id, 1, 5)) fails e
+      and e.message.contains("isn't one of")
+    replies = tasks.map_index(4, i => watcher.post_call(Server.checks.answer(id, 1, i + 1)))
+    expect replies.count(reply => reply.status() == 200) == 1
+
+    // A second answer isn't taken for the next turn's.
+    signer.send(Server.checks.draw(id, 2))
+    expect watcher.send(Server.checks.answer(id, 1, 1)) fails e
+      and e.message == "This turn has already been answered."
+  })
+}
+
+test "a check's answer is saved once, even if the server crashes or its disk fails" {
+  play(() => {
+    check = started(new_lesson(["Ann"]), "Ann", :signer)
+    check.post_draw(1, 3)
+    same_call = check.watcher.with_header("idempotency-key", "k")
+    _ = simulate(() => same_call.post_call(Server.checks.answer(check.id, 1, 2)))
+    same_call.send(Server.checks.answer(check.id, 1, 2))
+    sent = check.watcher.send(Server.checks.now(check.id))
+    expect (sent.in_check.answered, sent.last?.signed.id, sent.last?.picked.id)
+      == (1, some(3), some(2))
+  })
+}
+
+test "a check's message is drawn once for each turn, and its options are shuffled for each" {
+  play(() => {
+    oak = new_lesson(["Ann"])
+    (tess, ann) = (oak.room.teacher, pupil(oak, "Ann"))
+    var messages = Set<Int>(), most_orders = 0
+    for _ in 0..8 {
+      id = start_check(oak, "Ann", :watcher)
+      var orders = Set<List<Int>>()
+      for number in 1..=5 {
+        tess.send(Server.checks.draw(id, number))
+        :signing(turn) = tess.send(Server.checks.now(id)).step else panic("she isn't signing")
+        tess.send(Server.checks.draw(id, number))
+        expect tess.send(Server.checks.now(id)).step == :signing(turn)
+        some(:watching(seen)) =
+          ann.send(Server.playing.now())?.step else panic("she isn't watching")
+        _ = (messages.add(turn.secret?.id else never), orders.add(seen.options.map(it => it.id)))
+        ann.send(Server.checks.answer(id, number, 1))
+      }
+
+      most_orders = max(most_orders, orders.size)
+    }
+
+    expect (messages.size, most_orders) == (4, 5)
+  })
+}
+
+// The scene is played twice, with a different message each time, as in playing.tests.
+test "nothing that a check's watcher or anyone else does tells them the secret" {
+  set_time_limit(5m)
+  part = each(Part.all)
+  two_worlds.run(
+    play,
+    worlds => {
+      oak = new_lesson(["Ann", "Ben"])
+      check = started(oak, "Ann", part)
+      check.play_turns("+-")
+      _ = worlds.secretly_either(
+        owner: copy check.signer,
+        outsiders: [copy check.watcher, pupil(oak, "Ben"), anonymous()],
+        () => check.post_draw(3, 1),
+        () => check.post_draw(3, 4),
+      )
+
+      // `two_worlds` can't make these two calls up.
+      set = oak.room.teacher.send(Server.sets.one(oak.set_id))
+      _ = check.watcher.post_call(Server.sets.update(set.id, Edit.of(set.content, set.content)))
+      _ = check.watcher.post_call(Server.sets.delete(Seen.of(set)))
+    },
+    except: ["POST /_calls/checks/answer"],
+  )
 }

@@ -28,7 +28,7 @@ pub spec fn State.bears_out(self, score: Score, part: Part, class_id: Str, pupil
 // stay.
 pub spec fn State.has_only_lost_name(self, before: State, id: Str) -> Bool {
   // A new table won't compile until it's listed here.
-  State { names, classes, pupils, sets, turns, secrets, checks } = self
+  State { names, classes, pupils, sets, turns, secrets, checks, check_secrets } = self
   names.row(id) is none
     and names.differs_only_at(before.names, id)
     and identical(classes, before.classes)
@@ -37,6 +37,7 @@ pub spec fn State.has_only_lost_name(self, before: State, id: Str) -> Bool {
     and identical(turns, before.turns)
     and identical(secrets, before.secrets)
     and identical(checks, before.checks)
+    and identical(check_secrets, before.check_secrets)
 }
 
 // Whatever "recent" comes to mean, nobody is flagged without these two saved misses.

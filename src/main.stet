@@ -13,6 +13,7 @@ import server/http
 import server/members
 import server/private_rows
 import server/saved_state
+import ./checks
 import ./people
 import ./playing
 import ./reset
@@ -23,7 +24,9 @@ import ./state { database }
 // and to check the rules.
 claim never uses private_rows.read_as except [
   state.State.own_secret,
+  state.State.own_check_secret,
   state.State.answer,
+  state.State.answer_in_check,
   state.State.rules,
 ]
 
@@ -33,6 +36,11 @@ claim never uses state.State.own_secret except [playing.now]
 // And only these two, which secrecy.stet has proofs about, can draw it or mark against it.
 claim never uses state.State.draw except [playing.draw]
 claim never uses state.State.answer except [playing.answer]
+
+// The same goes for a check, where the signer may be the teacher.
+claim never uses state.State.own_check_secret except [playing.now, checks.now]
+claim never uses state.State.draw_in_check except [checks.draw]
+claim never uses state.State.answer_in_check except [checks.answer]
 
 // Whoever chooses a password can sign in with it for good, so no role is enough to set one. Stet's
 // own ways to change it take the old password, or a link that was mailed to the account's owner.

@@ -1,10 +1,10 @@
-// What a pupil sees and does during a round.
+// What a pupil sees and does during a round, and what both players see during a check.
 import calls
 import random
 import server/backend { Tx, User }
 import ../share/messages { Message }
 import ./outcomes { Outcome }
-import ./state { Enrolled, State, Turn }
+import ./state { Check, Enrolled, State, Turn }
 
 // `secret` is none until the signer asks to see it.
 pub data Signing { turn_id: Text, partner: Text, secret: Message?, shows_words: Bool }
@@ -23,22 +23,44 @@ pub data Resting { signer: Text, watcher: Text }
 
 pub type Step = waiting | resting(Resting) | signing(Signing) | watching(Watching)
 
-// `last` is their latest answered turn in this round.
-pub data Play { class_name: Text, is_away: Bool, step: Step, last: Outcome? }
+pub data InCheck { id: Text, answered: Int }
+
+// `last` is their latest answered turn in this round, or in this check.
+pub data Play {
+  class_name: Text,
+  is_away: Bool,
+  step: Step,
+  last: Outcome?,
+  in_check: InCheck? = none,
+}
 
 // This is none for someone who isn't in a class.
 export query now(user: User, db: State) -> Play? {
   // The signer is shown the message that the answer will be marked against.
   claim if succeeds and result?.step is some(:signing(turn)) and turn.secret is some(shown) {
-    db.pupils.row(user.id) is some(place) and db.drawn_in(place.class_id, turn.turn_id) == shown.id
+    if result?.in_check is some(check) {
+      db.drawn_in_check(check.id) == shown.id
+    } else {
+      db.pupils.row(user.id) is some(place)
+        and db.drawn_in(place.class_id, turn.turn_id) == shown.id
+    }
   }
 
   pupil = try db.find_enrolled(user.id)
-  Play {
-    class_name: db.class_name(pupil),
-    is_away: pupil.is_away,
+  (class_name, is_away) = (db.class_name(pupil), pupil.is_away)
+  (id, check) = db.own_current_check(pupil) else return Play {
+    class_name,
+    is_away,
     step: step_of(db, pupil),
     last: last_outcome(db, pupil),
+  }
+
+  Play {
+    class_name,
+    is_away,
+    step: step_in_check(db, pupil.id, id, check),
+    last: last_in_check(db, pupil.id, id, check),
+    in_check: InCheck { id, answered: check.answers.size },
   }
 }
 
@@ -62,6 +84,27 @@ fn step_of(db: State, pupil: Enrolled) -> Step {
     :watching(Watching { turn_id, partner: signer, options, shows_words, is_ready })
   } else {
     :resting(Resting { signer, watcher })
+  }
+}
+
+// Nothing is shown of a check that was ended early.
+pub fn last_in_check(db: State, user_id: Str, id: Str, check: Check) -> Outcome? {
+  if check.stage is :called_off { none } else { outcomes.of_check(db, user_id, id, check).last() }
+}
+
+pub fn step_in_check(db: State, user_id: Str, id: Str, check: Check) -> Step {
+  if not check.is_open() { return :waiting }
+
+  (turn_id, content) =
+    (outcomes.check_turn_id(id, check.answers.size + 1), db.content_of(check.set_id))
+  shows_words = content.shows_words
+  if check.signer_id() == user_id {
+    secret = db.own_check_secret(user_id, id).map(message_id => content.message(message_id))
+    :signing(Signing { turn_id, partner: db.name_of(check.watcher_id()), secret, shows_words })
+  } else {
+    options = shuffled(content.messages, check.shuffle_seeds[check.answers.size])
+    (partner, is_ready) = (db.name_of(check.signer_id()), check.stage is :signing)
+    :watching(Watching { turn_id, partner, options, shows_words, is_ready })
   }
 }
 

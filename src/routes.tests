@@ -31,6 +31,7 @@ test "each route keeps one teacher's classes apart from another's" {
 const not_for_pupils = """
   /_calls/* except /_calls/account/* /_calls/joining/* /_calls/reset/* /_calls/session
   /_calls/sign_out /_calls/playing/* /_calls/reports/own /_calls/reports/own_latest
+  /_calls/checks/draw /_calls/checks/answer
   """
 
 fn titled(title: Str) -> SetContent { SetContent { ..cat_set(), title } }
@@ -55,7 +56,11 @@ fn set_up_school(name: Str) -> Customer {
 
   pupil_id = id_in(room, "pupil-{name}")
   check_id = room.teacher.send(Server.checks.start(room.id, pupil_id, :signer, set_id))
+  pupil.send(Server.checks.draw(check_id, 1))
+  room.teacher.send(Server.checks.answer(check_id, 1, 1))
   room.teacher.send(Server.checks.end(check_id))
+  other_id = room.teacher.send(Server.checks.start(room.id, pupil_id, :watcher, set_id))
+  room.teacher.send(Server.checks.end(other_id))
 
   groups = room.teacher.send(Server.rounds.plan(room.id)).suggested
   room.teacher.send(Server.rounds.start(room.id, 1, set_id, groups))

@@ -9,7 +9,7 @@ pub State is saved_state.Stored {
 
   fn rules(before: State, after: State, edit tx: saved_state.Tx) {
     // A new table won't compile until it's listed here.
-    State { names, classes, pupils, sets, turns, secrets, checks } = after
+    State { names, classes, pupils, sets, turns, secrets, checks, check_secrets } = after
     user_id = copy tx.user_id
 
     kept_names = tx.keeps_rule(
@@ -138,10 +138,34 @@ pub State is saved_state.Stored {
       "each step of a check is taken in order, by the person whose step it is",
       checks.all_changes(
         before.checks,
-        (_, was, now) => may_change_check(before, after, tx, was, now),
+        (id, was, now) => may_change_check(before, after, tx, id, was, now),
       ),
     )
     proved require kept_checks
+
+    // The rule above implies this one. It's stated apart so that a slip there can't break it.
+    kept_check_answers = tx.keeps_rule(
+      "each turn of a check takes one answer",
+      checks.all_changes(before.checks, (_, was, now) => {
+        previous = was else return true
+        check = now else return not classes.has(previous.class_id)
+        begins_with(check.answers, previous.answers)
+      }),
+    )
+    proved require kept_check_answers
+
+    only_own_check_secrets = check_secrets.all_changes(before.check_secrets, (id, was, now) => {
+      check_secret_stays(before, after, id, was, now)
+    })
+      and checks.all_changes(before.checks, (id, was, now) => {
+        was is none or check_secrets.has(id) == (now?.stage is some(:signing))
+      })
+
+    kept_check_secrets = tx.keeps_rule(
+      "a check's secret is its signer's, is from its set, and stays until its turn ends",
+      only_own_check_secrets,
+    )
+    proved require kept_check_secrets
 
     kept_apart = tx.keeps_rule(
       "nobody is in a check and a round at once",
@@ -282,17 +306,47 @@ fn may_change_check(
   before: State,
   after: State,
   tx: saved_state.Tx,
+  id: Str,
   was: Check?,
   now: Check?,
 ) -> Bool {
   previous = was else return now is some(check) and after.may_begin(tx.user_id, check)
   is_teacher = before.teaches(tx.user_id, previous.class_id)
   check = now else return is_teacher and not after.classes.has(previous.class_id)
-  if previous.is_open() and check == (Check { ..previous, stage: :called_off }) {
-    return is_teacher or before.may_release(tx, previous.class_id)
-  }
+  if check != (Check { ..previous, answers: check.answers, stage: check.stage }) { return false }
 
-  check == previous
+  has_same_answers = check.answers == previous.answers
+  match (previous.stage, check.stage) {
+    (:dealt, :signing) => has_same_answers and tx.user_id == previous.signer_id()
+    (:signing, :dealt | :finished) => tx.user_id == previous.watcher_id()
+      and check.answers.size == previous.answers.size + 1
+      and begins_with(check.answers, previous.answers)
+      and check.answers.last() is some(answer)
+      and before.check_secret_at(id) == answer.signed
+      and before.set_has(previous.set_id, answer.picked)
+    (:dealt | :signing, :called_off) =>
+      has_same_answers and (is_teacher or before.may_release(tx, previous.class_id))
+    else => check == previous
+  }
+}
+
+fn begins_with(answers: [Answer], earlier: [Answer]) -> Bool {
+  answers.size >= earlier.size and answers[..earlier.size] == earlier
+}
+
+fn check_secret_stays(
+  before: State,
+  after: State,
+  id: Str,
+  was: Private<Int>?,
+  now: Private<Int>?,
+) -> Bool {
+  secret = now else return after.checks.get(id)?.stage is not some(:signing)
+  was is none
+    and before.checks.get(id) is some(check)
+    and check.stage is :dealt
+    and secret.owner == check.signer_id()
+    and before.set_has(check.set_id, after.check_secret_at(id))
 }
 
 fn State.may_begin(self, user_id: Str, check: Check) -> Bool {
@@ -321,9 +375,11 @@ fn State.has_nothing_of(self, class_id: Str) -> Bool {
 }
 
 fn State.offers(self, key: TurnKey, message_id: Int?) -> Bool {
-  @turns.get(key) is some(turn)
-    and @sets.get(turn.set_id) is some(set)
-    and set.content.messages.any(message => message.id == message_id)
+  @turns.get(key) is some(turn) and @set_has(turn.set_id, message_id)
+}
+
+fn State.set_has(self, set_id: Str, message_id: Int?) -> Bool {
+  @sets.get(set_id) is some(set) and set.content.messages.any(message => message.id == message_id)
 }
 
 fn State.is_in(self, pupil_id: Str, class_id: Str) -> Bool {

@@ -23,11 +23,25 @@ pub data Check {
 
 pub fn Check.is_open(self) -> Bool { @stage is :dealt | :signing }
 
-pub data CheckIndexes { class: store.Index<Text>, open: store.Index<Text> }
+pub fn Check.signer_id(self) -> Str {
+  if @part is :signer { @pupil_id } else { @teacher_id }
+}
+
+pub fn Check.watcher_id(self) -> Str {
+  if @part is :signer { @teacher_id } else { @pupil_id }
+}
+
+// Each index key begins with the class's id.
+pub data CheckIndexes {
+  class: store.Index<Text>,
+  pupil: store.Index<(Text, Text)>,
+  open: store.Index<Text>,
+}
 
 pub CheckIndexes is store.Indexes<Text, Check> {
   fn add_keys(edit self, _id: Text, check: Check) {
     @class.add(check.class_id)
+    @pupil.add((check.class_id, check.pupil_id))
     if check.is_open() { @open.add_unique(check.class_id) }
   }
 }
@@ -83,7 +97,10 @@ pub fn State.start_check(
 // Ends the class's open check, if `is_chosen` picks it. It then counts for nothing.
 pub fn State.call_off_check(edit self, teaching: Teaching, is_chosen: fn(Text, Check) -> Bool) {
   (id, check) = @open_check_in(teaching.class_id) else return
-  if is_chosen(id, check) { @checks.put(id, Check { ..check, stage: :called_off }) }
+  if is_chosen(id, check) {
+    @checks.put(id, Check { ..check, stage: :called_off })
+    @check_secrets.remove(id)
+  }
 }
 
 // The rules allow this only in the change that deletes the class.
@@ -97,5 +114,63 @@ pub fn State.remove_checks(edit self, teaching: Teaching) {
     }
 
     @checks.remove(id)
+    @check_secrets.remove(id)
   }
+}
+
+pub spec fn State.drawn_in_check(self, id: Str) -> Int? { @check_secret_at(id) }
+
+pub spec fn State.answers_in_check(self, id: Str) -> [Answer] { @checks.row(id)?.answers else [] }
+
+// `number` counts the check's turns from 1, so that a call that comes late can't play the next one.
+pub fn State.draw_in_check(edit self, user_id: Str, id: Str, number: Int, message_id: Int) {
+  claim if succeeds and (old self).checks.row(id)?.stage is some(:dealt) {
+    @drawn_in_check(id) == message_id
+  }
+
+  check = @own_check(user_id, id)
+  if check.signer_id() != user_id { fail calls.forbidden("You aren't signing this turn.") }
+  check_is_on_turn(check, number)
+  if check.stage is :signing { return }
+
+  @checks.put(id, Check { ..check, stage: :signing })
+  @check_secrets.insert(id, Private(user_id, message_id))
+}
+
+// This looks at the secret only once nothing can refuse the answer, and ends the turn as it does.
+pub fn State.answer_in_check(
+  edit self,
+  user_id: Str,
+  id: Str,
+  number: Int,
+  picked: Int,
+  at: Moment,
+) {
+  check = @own_check(user_id, id)
+  if check.watcher_id() != user_id { fail calls.forbidden("Only the watcher can answer.") }
+  check_is_on_turn(check, number)
+  if check.stage is :dealt {
+    fail calls.invalid("Your partner hasn't seen their message yet.")
+  }
+
+  signed = @check_secret_at(id) else panic("drawing saves a secret")
+  answers = check.answers + [Answer { signed, picked, at }]
+  stage: CheckStage = if answers.size == check_length { :finished } else { :dealt }
+  @checks.put(id, Check { ..check, answers, stage })
+  @check_secrets.remove(id)
+}
+
+fn check_is_on_turn(check: Check, number: Int) {
+  if 1 <= number <= check.answers.size {
+    fail calls.invalid("This turn has already been answered.")
+  }
+
+  if not check.is_open() { fail calls.invalid("This check has ended.") }
+  if number != check.answers.size + 1 { fail calls.invalid("It isn't time for that turn.") }
+}
+
+// This reads anyone's secret. The claim in main.stet says who may call it.
+fn State.check_secret_at(self, id: Str) -> Int? {
+  secret = try @check_secrets.get(id)
+  try secret.read(private_rows.read_as(secret.owner))
 }

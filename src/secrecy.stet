@@ -2,7 +2,7 @@
 // something twice, with different secrets, and compares what comes of it. Nothing calls them.
 part of state
 
-// A pupil's Play screen is the only one that shows a secret, and it shows only their own.
+// A pupil's Play screen is the only one that shows a round's secret, and it shows only their own.
 pub fn play_keeps_secret(
   edit db: State,
   user: User,
@@ -17,6 +17,48 @@ pub fn play_keeps_secret(
   before = reply(() => playing.now(user, db))
   db.secrets.put(key, Private(secret.owner, other_message_id))
   after = reply(() => playing.now(user, db))
+  proof_only(identical(before, after))
+}
+
+// A check's secret is shown there or on the teacher's check screen, and again only to its owner.
+pub fn play_keeps_check_secret(
+  db: State,
+  user: User,
+  id: Text,
+  other_message_id: Int,
+) -> ProofOnly<Bool> fails nothing {
+  claim result
+
+  agree_on_check(db, user.id, id, other_message_id, it => playing.now(user, it))
+}
+
+pub fn check_screen_keeps_secret(
+  db: State,
+  teacher: Staff,
+  shown_id: Text,
+  id: Text,
+  other_message_id: Int,
+) -> ProofOnly<Bool> fails nothing {
+  claim result
+
+  agree_on_check(db, teacher.id, id, other_message_id, it => checks.now(teacher, it, shown_id))
+}
+
+fn agree_on_check<T, E>(
+  db: State,
+  user_id: Str,
+  id: Str,
+  other_message_id: Int,
+  ask: fn(State) -> T fails E,
+) -> ProofOnly<Bool> {
+  secret = db.check_secrets.get(id) else return proof_only(true)
+  if secret.owner == user_id { return proof_only(true) }
+
+  var swapped = copy db
+
+  // allow(lost-edit): only the reply matters.
+  swapped.check_secrets.put(id, Private(secret.owner, other_message_id))
+  (before, after) = (reply(() => ask(db)), reply(() => ask(swapped)))
   proof_only(identical(before, after))
 }
 
@@ -71,6 +113,7 @@ fn agree<T, E>(db: State, other: State, ask: fn(State) -> T fails E) -> ProofOnl
 fn with_secrets_of(db: State, other: State) -> State {
   var swapped = copy db
   swapped.secrets = copy other.secrets
+  swapped.check_secrets = copy other.check_secrets
   swapped
 }
 
@@ -95,16 +138,38 @@ pub fn refused_answer_keeps_secret(
   proof_only(identical(before, after))
 }
 
+pub fn refused_check_answer_keeps_secret(
+  edit db: State,
+  edit tx: saved_state.Tx,
+  check_id: Text,
+  number: Int,
+  picked: Int,
+  id: Text,
+  other_message_id: Int,
+) -> ProofOnly<Bool> fails nothing {
+  claim result
+
+  secret = db.check_secrets.get(id) else return proof_only(true)
+  var unswapped = copy db
+
+  // allow(lost-edit): only the reply matters.
+  before = reply(() => checks.answer(edit unswapped, edit tx, check_id, number, picked))
+  db.check_secrets.put(id, Private(secret.owner, other_message_id))
+  after = reply(() => checks.answer(edit db, edit tx, check_id, number, picked))
+  proof_only(identical(before, after))
+}
+
 // All that a draw changes. It doesn't mention the message, which can only be inside the signer's
 // secret. So the proofs above also cover the order of the watcher's options, and any other trace.
 pub spec fn State.has_only_drawn(self, before: State, signer_id: Str, turn_id: Str) -> Bool {
   // A new table won't compile until it's listed here.
-  State { names, classes, pupils, sets, turns, secrets, checks } = self
+  State { names, classes, pupils, sets, turns, secrets, checks, check_secrets } = self
   identical(names, before.names)
     and identical(classes, before.classes)
     and identical(pupils, before.pupils)
     and identical(sets, before.sets)
     and identical(checks, before.checks)
+    and identical(check_secrets, before.check_secrets)
     and every key: TurnKey {
       if key.0 == pupils.row(signer_id)?.class_id and key.1 == turn_id {
         before.turns.row(key) is some(turn)
@@ -116,6 +181,24 @@ pub spec fn State.has_only_drawn(self, before: State, signer_id: Str, turn_id: S
           and identical(secrets.row(key), before.secrets.row(key))
       }
     }
+}
+
+pub spec fn State.has_only_drawn_in_check(self, before: State, signer_id: Str, id: Str) -> Bool {
+  // A new table won't compile until it's listed here.
+  State { names, classes, pupils, sets, turns, secrets, checks, check_secrets } = self
+  identical(names, before.names)
+    and identical(classes, before.classes)
+    and identical(pupils, before.pupils)
+    and identical(sets, before.sets)
+    and identical(turns, before.turns)
+    and identical(secrets, before.secrets)
+    and checks.differs_only_at(before.checks, id)
+    and check_secrets.differs_only_at(before.check_secrets, id)
+    and before.checks.row(id) is some(check)
+    and check.signer_id() == signer_id
+    and checks.row(id) == Check { ..check, stage: :signing }
+    and (check_secrets.row(id)?.owner == signer_id
+      or identical(check_secrets, before.check_secrets))
 }
 
 // A refusal could give a secret away too, so it's compared like any other reply.

@@ -13,6 +13,7 @@ import ../share/groups { Link }
 import ../share/messages { SetContent }
 import ./account
 import ./board
+import ./checks
 import ./class_code
 import ./class_results
 import ./classes
@@ -84,6 +85,9 @@ pub type State {
 
   // by id, which puts them in the order they began
   checks: store.Table<Text, Check, store.InMemory, CheckIndexes> = store.Table(),
+
+  // As `secrets`, for the turn that each check is on.
+  check_secrets: store.Table<Text, Private<Int>> = store.Table(),
 }
 
 pub State is store.Tables

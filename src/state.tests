@@ -331,14 +331,25 @@ fn check_at(stage: CheckStage, answers: [Answer] = []) -> Check {
   }
 }
 
+fn answer_of(signed: Int, picked: Int) -> Answer { Answer { signed, picked, at: Moment.epoch() } }
+
 fn during(check: Check) -> State {
   var sample = between_rounds()
+  if check.stage is :signing { sample.check_secrets.insert("check", Private("ann", 3)) }
   sample.checks.insert("check", check)
   sample
 }
 
+// Adds or removes the secret to match, so that it's the check itself that's judged.
 fn may_save_check(before: State, user_id: Str, check: Check) -> Bool {
-  broken_rule(before, user_id, db => db.checks.put("check", check)) is none
+  broken_rule(before, user_id, db => {
+    db.checks.put("check", check)
+    if check.stage is not :signing {
+      db.check_secrets.remove("check")
+    } else if not db.check_secrets.has("check") {
+      db.check_secrets.put("check", Private("ann", 3))
+    }
+  }) is none
 }
 
 test "only the teacher begins a check, of her own pupil, with a set that can no longer change" {
@@ -350,7 +361,7 @@ test "only the teacher begins a check, of her own pupil, with a set that can no 
     Check { ..fair, pupil_id: "gus" },
     Check { ..fair, set_id: "draft" },
     Check { ..fair, after_round: 0 },
-    Check { ..fair, answers: [Answer { signed: 1, picked: 1, at: Moment.epoch() }] },
+    Check { ..fair, answers: [answer_of(1, 1)] },
   ] {
     expect not may_save_check(db, "tess", unfair)
   }
@@ -386,4 +397,47 @@ test "a check ends when its pupil leaves, and goes only along with its class" {
       if removes_check { db.checks.remove("check") }
       db.classes.remove("y5")
     }) is none)
+}
+
+test "in a check only the signer draws, and only the watcher answers, against what was drawn" {
+  (dealt, signing) = (during(check_at(:dealt)), during(check_at(:signing)))
+  expect may_save_check(dealt, "ann", check_at(:signing))
+  expect not may_save_check(dealt, each("tess", "bo"), check_at(:signing))
+  expect not may_save_check(dealt, "tess", check_at(:dealt, [answer_of(3, 1)]))
+  expect may_save_check(signing, "tess", check_at(:dealt, [answer_of(3, 1)]))
+  expect not may_save_check(signing, each("ann", "tom"), check_at(:dealt, [answer_of(3, 1)]))
+  wrong: List<List<Answer>> = [
+    [],
+    [answer_of(1, 1)],
+    [answer_of(3, 5)],
+    [answer_of(3, 1), answer_of(3, 1)],
+  ]
+  for answers in wrong {
+    expect not may_save_check(signing, "tess", check_at(:dealt, answers))
+  }
+}
+
+test "each turn of a check takes one answer" {
+  before = during(check_at(each(:dealt, :signing), [answer_of(3, 1)]))
+  changed: List<Answer> = each([], [answer_of(3, 3)], [answer_of(3, 3), answer_of(3, 3)])
+  stage: CheckStage = each(:dealt, :signing, :called_off)
+  for user_id in ["ann", "tess"] {
+    expect not may_save_check(before, user_id, check_at(stage, changed))
+  }
+}
+
+test "a check's secret is its signer's, is from its set, and stays until its turn ends" {
+  (dealt, signing) = (during(check_at(:dealt)), during(check_at(:signing)))
+  expect broken_rule(dealt, "ann", db => db.check_secrets.put("check", Private("ann", 1))) is none
+  for broken in [
+    broken_rule(dealt, "ann", db => db.check_secrets.put("check", Private("tess", 1))),
+    broken_rule(dealt, "ann", db => db.check_secrets.put("check", Private("ann", 5))),
+    broken_rule(dealt, "ann", db => db.checks.put("check", check_at(:signing))),
+    broken_rule(signing, "ann", db => db.check_secrets.put("check", Private("ann", 1))),
+    broken_rule(signing, "ann", db => db.check_secrets.remove("check")),
+    broken_rule(signing, "tess", db => db.checks.put("check", check_at(:called_off))),
+  ] {
+    expect broken
+      == "a check's secret is its signer's, is from its set, and stays until its turn ends"
+  }
 }
