@@ -14,6 +14,10 @@ a.banner { color: var(--primary-foreground); background: var(--primary); font-si
 @keyframes arrive { from { scale: 0.9; opacity: 0 } }
 @media (prefers-reduced-motion) { .banner { animation: none } }
 
+.turn-count { font-size: 1.1rem }
+.check-bar { flex-wrap: nowrap; width: 100%; text-align: start; overflow-wrap: anywhere }
+.check-bar button { flex: none }
+
 .secret { width: min(100%, 32rem, max(16rem, (100dvh - 24rem) * 4 / 3)); border: 4px solid var(--role-fill, #f29d2e); border-radius: var(--radius) }
 .secret.cover { flex-direction: column; gap: 1rem; height: auto; aspect-ratio: 4 / 3; border-style: dashed; color: var(--role); background: var(--role-soft); font-size: 1.5rem; font-weight: 700 }
 .secret.cover svg { width: 3.5rem; height: 3.5rem }

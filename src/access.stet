@@ -33,6 +33,11 @@ pub fn State.being_checked(self, teaching: Teaching) -> Text? {
   @open_check_in(teaching.class_id).map(((_, check)) => check.pupil_id)
 }
 
+// Each comes with its id.
+pub fn State.open_checks_of(self, user_id: Str) -> List<(Text, Check)> {
+  @classes_of(user_id).keys().filter_map(class_id => @open_check_in(class_id))
+}
+
 // For a round, a pupil who is being checked counts as away.
 pub fn State.who_is_here(self, teaching: Teaching) -> List<Text> {
   claim every id: Text {

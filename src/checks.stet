@@ -28,6 +28,13 @@ export mutation end(_: Staff, edit db: State, edit tx: Tx, check_id: Text) {
   db.call_off_check(teaching, (id, _) => id == check_id)
 }
 
+pub data OpenCheck { key id: Text, pupil: Text }
+
+// There's at most one for each of the teacher's classes.
+export query open(teacher: Staff, db: State) -> List<OpenCheck> {
+  db.open_checks_of(teacher.id).map(((id, check)) => OpenCheck { id, pupil: db.name_of(check.pupil_id) })
+}
+
 // The teacher's side of a check. The pupil's is `playing.now`.
 pub data CheckPlay {
   class_id: Text,
@@ -36,6 +43,7 @@ pub data CheckPlay {
   step: Step,
   last: Outcome?,
   in_check: InCheck,
+  landed: Int?,
 }
 
 export query now(teacher: Staff, db: State, check_id: Text) -> CheckPlay {
@@ -52,6 +60,7 @@ export query now(teacher: Staff, db: State, check_id: Text) -> CheckPlay {
     step: playing.step_in_check(db, teacher.id, check_id, check),
     last: playing.last_in_check(db, teacher.id, check_id, check),
     in_check: InCheck { id: check_id, answered: check.answers.size },
+    landed: check.landed(),
   }
 }
 

@@ -34,7 +34,14 @@ pub fn of_check(db: State, user_id: Str, id: Str, check: Check) -> List<Outcome>
 // The page tells one turn from another by this.
 pub fn check_turn_id(check_id: Str, number: Int) -> Text { "{check_id}-{number}" }
 
-fn describe(db: State, user_id: Str, turn_id: Str, link: Link, set_id: Str, answer: Answer) -> Outcome {
+fn describe(
+  db: State,
+  user_id: Str,
+  turn_id: Str,
+  link: Link,
+  set_id: Str,
+  answer: Answer,
+) -> Outcome {
   (content, was_signer) = (db.content_of(set_id), link.signer_id == user_id)
   Outcome {
     turn_id,

@@ -11,22 +11,22 @@ import ./sets
 
 with scenarios, test_tabs
 
-fn heading(tab: BrowserTab) -> Text { tab.texts(css("h1")).join(" ") }
+pub fn heading(tab: BrowserTab) -> Text { tab.texts(css("h1")).join(" ") }
 
 // Has the signer look at their message, and returns its words.
-fn reveal_message(signer: BrowserTab) -> Text {
+pub fn reveal_message(signer: BrowserTab) -> Text {
   signer.click("Show my message")
   wait(2s)
   signer.texts(css(".secret"))[0]
 }
 
-fn send_answer(watcher: BrowserTab, words: Str) {
+pub fn send_answer(watcher: BrowserTab, words: Str) {
   watcher.click(words)
   watcher.click("Send my answer")
   wait(2s)
 }
 
-fn other_words(words: Str) -> Text {
+pub fn other_words(words: Str) -> Text {
   if words == "cat on box" { "cat in box" } else { "cat on box" }
 }
 

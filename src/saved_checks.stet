@@ -31,6 +31,11 @@ pub fn Check.watcher_id(self) -> Str {
   if @part is :signer { @teacher_id } else { @pupil_id }
 }
 
+// How many turns landed, or none if the check hasn't been finished.
+pub fn Check.landed(self) -> Int? {
+  if @stage is :finished { @answers.count(answer => answer.has_landed()) } else { none }
+}
+
 // Each index key begins with the class's id.
 pub data CheckIndexes {
   class: store.Index<Text>,

@@ -69,6 +69,7 @@ pub type Query =
   | own_latest(User)
   | board(Staff, Text)
   | plan(Staff, Text)
+  | open_checks(Staff)
   | pupil_report(Staff, Text, Text)
   | results(Staff, Text)
   | mix_ups(Staff, Text, Text)
@@ -90,6 +91,7 @@ pub fn other_queries_keep_secrets(db: State, other: State, query: Query) -> Proo
     :own_latest(user) => agree(db, other, it => reports.own_latest(user, it))
     :board(teacher, id) => agree(db, other, it => board.latest(teacher, it, id))
     :plan(teacher, id) => agree(db, other, it => rounds.plan(teacher, it, id))
+    :open_checks(teacher) => agree(db, other, it => checks.open(teacher, it))
     :pupil_report(teacher, id, pupil_id) =>
       agree(db, other, it => reports.of_pupil(teacher, it, id, pupil_id))
     :results(teacher, id) => agree(db, other, it => class_results.by_pupil(teacher, it, id))

@@ -3,6 +3,7 @@ import calls { CallError }
 import router
 import ./layout { Layout, Shell }
 import ./account_screen
+import ./check_screen
 import ./class_results_screen
 import ./classes_screen
 import ./classless_screen

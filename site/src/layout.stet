@@ -6,6 +6,7 @@ import router
 import widgets/dialog
 import widgets/toasts
 import ../../src/account
+import ../../src/checks
 import ./sign_in { SignInAgain }
 
 // Goes around every screen.
@@ -66,8 +67,23 @@ pub view Shell(children: view()) in Layout {
         </button>
       </div>
     </header>
-    <main class="flow"><drafts.UnsavedDrafts/> children()</main>
+    <main class="flow">
+      <drafts.UnsavedDrafts/>
+      if @me.role is not :pupil { <OpenChecks/> }
+      children()
+    </main>
   </div>
+}
+
+// This may be on the wall, so it says nothing of how a check is going.
+view OpenChecks() {
+  live open = Server.checks.open()
+
+  for check in (@open else []) if router.segments().last() != check.id {
+    <a class="banner" href="/checks/{check.id}">
+      <Icon name={icons.clipboard_check}/>"Back to your check with {check.pupil}"
+    </a>
+  }
 }
 
 view NavLink(section: Str, icon: icons.Drawing, label: Str) {

@@ -4,13 +4,13 @@ import ../../src/playing { Signing, Watching }
 import ./message_card { MessageCard }
 
 // The message starts covered, even after a reload, since the watcher is sitting opposite.
-pub view SignerView(turn: Signing) {
+pub view SignerView(turn: Signing, on.draw) {
   var is_showing = false
 
   action show() {
     skip if running
 
-    if turn.secret is none { await Server.playing.draw(turn.turn_id) }
+    if turn.secret is none { await on.draw() }
     @is_showing = true
   }
 
@@ -34,7 +34,7 @@ pub view SignerView(turn: Signing) {
 }
 
 // Picking and sending are two steps, since a slip of the finger couldn't be taken back.
-pub view WatcherView(turn: Watching) {
+pub view WatcherView(turn: Watching, on.answer: Int) {
   var picked_id: Int? = none
 
   <header class="banner watching" role="status">
@@ -65,7 +65,7 @@ pub view WatcherView(turn: Watching) {
   <button
     class="primary big"
     disabled={@picked_id is none}
-    on.click={await Server.playing.answer(turn.turn_id, @picked_id else return)}
+    on.click={await on.answer(@picked_id else return)}
   >
     <Icon name={icons.send}/>
     "Send my answer"
