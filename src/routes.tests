@@ -55,19 +55,19 @@ fn set_up_school(name: Str) -> Customer {
   disabling = Server.people.set_disabled(teacher_id(admin, "left-{name}"), true)
 
   pupil_id = id_in(room, "pupil-{name}")
-  check_id = room.teacher.send(Server.checks.start(room.id, pupil_id, :signer, set_id))
-  pupil.send(Server.checks.draw(check_id, 1))
-  room.teacher.send(Server.checks.answer(check_id, 1, 1))
-  room.teacher.send(Server.checks.end(check_id))
-  other_id = room.teacher.send(Server.checks.start(room.id, pupil_id, :watcher, set_id))
-  room.teacher.send(Server.checks.end(other_id))
-
   groups = room.teacher.send(Server.rounds.plan(room.id)).suggested
   room.teacher.send(Server.rounds.start(room.id, 1, set_id, groups))
   (turn_id, signed) = drawn(mover)
   pupil.send(Server.playing.answer(turn_id, signed))
   room.teacher.send(Server.rounds.end(room.id, 1, none))
   room.teacher.send(Server.sets.delete(Seen.of(unwanted)))
+
+  check_id = room.teacher.send(Server.checks.start(room.id, pupil_id, :signer, set_id))
+  pupil.send(Server.checks.draw(check_id, 1))
+  room.teacher.send(Server.checks.answer(check_id, 1, 1))
+  room.teacher.send(Server.checks.end(check_id))
+  other_id = room.teacher.send(Server.checks.start(room.id, pupil_id, :watcher, set_id))
+  room.teacher.send(Server.checks.end(other_id))
 
   Customer {
     people: [copy room.teacher, copy pupil, mover],
