@@ -1,7 +1,8 @@
 /* Scores and mix-ups. */
 .parts { display: grid; grid-template-columns: repeat(auto-fit, minmax(min(100%, 24rem), 1fr)); gap: 1rem; align-items: start }
 .part { border-top: 5px solid var(--role-fill) }
-.part h3 { margin-top: 0.5rem }
+.part > h3 { margin-top: 0.5rem }
+.part > header { justify-content: space-between }
 .part-heading { display: flex; align-items: center; gap: 0.5rem; color: var(--role) }
 .total strong { font-size: 2.2rem }
 
@@ -26,8 +27,13 @@
 
 .tiles.latest { grid-template-columns: repeat(auto-fill, minmax(min(100%, 21rem), 1fr)) }
 
+.check-turns { display: grid; grid-template-columns: repeat(auto-fill, minmax(min(100%, 18rem), 1fr)); gap: 1rem 2rem; margin: 0; padding: 0; list-style: none }
+.check-turns p { margin: 0 0 0.3rem }
+
 .flagged { height: 100% }
 .flagged ul { display: grid; gap: 0.3rem; margin: 0; padding: 0; list-style: none }
+.flagged li { display: flex; align-items: center; justify-content: space-between; gap: 0.5rem }
+.flagged li > button { flex: none }
 .flagged ul:empty { display: none }
 .flagged a { font-weight: 600 }
 

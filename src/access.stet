@@ -92,6 +92,14 @@ pub fn State.results_of(self, teaching: Teaching, pupil_id: Str) -> List<Played>
   @turns_of(teaching.class_id, pupil_id).filter_map(((_, turn)) => turn.played())
 }
 
+// Oldest first.
+pub fn State.check_results(self, teaching: Teaching) -> List<Checked> { @checked_in(teaching.class_id) }
+
+// Oldest first, each with its id.
+pub fn State.checks_with(self, teaching: Teaching, pupil_id: Str) -> List<(Text, Check)> {
+  @checks_of(teaching.class_id, pupil_id)
+}
+
 pub fn State.results_with_set(self, teaching: Teaching, set_id: Str) -> List<Played> {
   answered = @turns.all_with_key(it => it.answered_set, (teaching.class_id[..], set_id))
   answered.values().filter_map(turn => turn.played())
@@ -240,6 +248,9 @@ pub fn State.own_secret(self, pupil: Enrolled, turn_id: Str) -> Int? {
   secret = try @secrets.get((copy pupil.class_id, Text(turn_id)))
   try secret.read(private_rows.read_as(pupil.id))
 }
+
+// Oldest first, each with its id.
+pub fn State.own_checks(self, pupil: Enrolled) -> List<(Text, Check)> { @checks_of(pupil.class_id, pupil.id) }
 
 // The pupil's latest check, with its id, unless they've been dealt a turn since.
 pub fn State.own_current_check(self, pupil: Enrolled) -> (Text, Check)? {

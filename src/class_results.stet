@@ -1,12 +1,20 @@
 // A whole class's results, for its teacher.
 import server/backend { Staff }
 import ../share/messages { Message }
+import ./findings { Findings }
 import ./mix_ups { MixUp }
 import ./pupils
 import ./scoring { Played, Score }
 import ./state { State }
 
-pub data PupilScores { key id: Text, name: Text, signing: Score, watching: Score }
+pub data PupilScores {
+  key id: Text,
+  name: Text,
+  signing: Score,
+  watching: Score,
+  signing_findings: Findings,
+  watching_findings: Findings,
+}
 
 export query by_pupil(teacher: Staff, db: State, class_id: Text) -> List<PupilScores> {
   claim succeeds == (db.classes.row(class_id)?.teacher_id == teacher.id)
@@ -25,13 +33,18 @@ export query by_pupil(teacher: Staff, db: State, class_id: Text) -> List<PupilSc
   }
 
   teaching = db.teaching(teacher.id, class_id)
+  checks = db.check_results(teaching)
   pupils.roster(db, teaching).map(pupil => {
     turns = db.results_of(teaching, pupil.id)
+    signing = scoring.score(:signer, pupil.id, turns)
+    watching = scoring.score(:watcher, pupil.id, turns)
     PupilScores {
       id: pupil.id,
       name: pupil.name,
-      signing: scoring.score(:signer, pupil.id, turns),
-      watching: scoring.score(:watcher, pupil.id, turns),
+      signing,
+      watching,
+      signing_findings: findings.of(:signer, pupil.id, signing, checks),
+      watching_findings: findings.of(:watcher, pupil.id, watching, checks),
     }
   })
 }

@@ -16,7 +16,7 @@ test "the teacher sees each pupil's signing and watching, and who is flagged for
       == ["1 of 5 Flagged", "0 of 1", "3 of 3", "No turns yet"]
     expect tab.texts(css(".score.watching")) == ["2 of 3", "1 of 4", "1 of 2", "No turns yet"]
     expect tab.texts(css(".flagged")) == [
-      "Signing to look at Ann was misread by 2 different partners",
+      "Signing to look at Ann was misread by 2 different partners Check",
       "Watching to look at Nobody is flagged.",
     ]
 
@@ -27,7 +27,7 @@ test "the teacher sees each pupil's signing and watching, and who is flagged for
 
     stage_turn(lesson, "Di", "Bo", 2, 1)
     tab.reload()
-    expect tab.texts(css(".flagged.watching li")) == ["Bo misread 2 different partners"]
+    expect tab.texts(css(".flagged.watching li")) == ["Bo misread 2 different partners Check"]
     tab.click(css(".flagged.watching a"))
     expect tab.texts(css(".total")) == ["0 of 1 landed", "1 of 5 understood"]
   })

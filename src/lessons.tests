@@ -179,7 +179,12 @@ fn Model.expect_results(self) {
   expect rows.map(row => row.id) == members
   for row in rows {
     report = tess.send(Server.reports.of_pupil(@lesson.room.id, row.id))
-    expect pupil(@lesson, row.name).send(Server.reports.own()) == report
+    expect pupil(@lesson, row.name).send(Server.reports.own()) == reports.Report {
+      ..report,
+      signing: PartReport { ..report.signing, findings: none },
+      watching: PartReport { ..report.watching, findings: none },
+    }
+
     expect (row.signing, row.watching) == (report.signing.score, report.watching.score)
     @expect_part(report.signing, @answers.filter(it => it.signer_id == row.id), it => it.watcher_id)
     @expect_part(

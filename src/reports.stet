@@ -1,21 +1,42 @@
 // One pupil's results, which they and their teacher can see.
 import calls
 import server/backend { Staff, User }
+import ./findings { Findings }
 import ./mix_ups { MixUp }
 import ./outcomes { Outcome }
 import ./scoring { Part, Played, Score }
-import ./state { State }
+import ./state { Check, State }
 
 pub data WithPartner { name: Text, played: Int, landed: Int }
-pub data PartReport { score: Score, partners: List<WithPartner>, mix_ups: List<MixUp> }
-pub data Report { name: Text, signing: PartReport, watching: PartReport }
+
+// Only the teacher is sent `findings`.
+pub data PartReport {
+  score: Score,
+  partners: List<WithPartner>,
+  mix_ups: List<MixUp>,
+  findings: Findings? = none,
+}
+
+pub data ListedCheck {
+  key id: Text,
+  part: Part,
+  at: Moment,
+  set_title: Text,
+  landed: Int,
+  turns: List<Outcome>,
+}
+
+pub data Report { name: Text, signing: PartReport, watching: PartReport, checks: List<ListedCheck> }
 
 export query own(user: User, db: State) -> Report {
   claim succeeds == db.pupils.has(user.id)
   claim if succeeds { is_borne_out(db, user.id, result) }
+  claim if succeeds {
+    result.signing.findings is none and result.watching.findings is none
+  }
 
   pupil = db.enrolled(user.id)
-  report(db, pupil.id, db.own_results(pupil))
+  report(db, pupil.id, db.own_results(pupil), listed(db, user.id, db.own_checks(pupil)))
 }
 
 // Newest first.
@@ -41,7 +62,11 @@ export query of_pupil(teacher: Staff, db: State, class_id: Text, pupil_id: Text)
     fail calls.not_found("That pupil isn't in this class.")
   }
 
-  report(db, pupil_id, db.results_of(teaching, pupil_id))
+  (turns, checks) = (db.results_of(teaching, pupil_id), db.check_results(teaching))
+  var sent = report(db, pupil_id, turns, listed(db, teacher.id, db.checks_with(teaching, pupil_id)))
+  sent.signing.findings = findings.of(:signer, pupil_id, sent.signing.score, checks)
+  sent.watching.findings = findings.of(:watcher, pupil_id, sent.watching.score, checks)
+  sent
 }
 
 spec fn is_borne_out(db: State, pupil_id: Str, sent: Report) -> Bool {
@@ -50,11 +75,27 @@ spec fn is_borne_out(db: State, pupil_id: Str, sent: Report) -> Bool {
     and db.bears_out(sent.watching.score, :watcher, place.class_id, pupil_id)
 }
 
-fn report(db: State, pupil_id: Str, turns: [Played]) -> Report {
+// The finished ones, newest first, as this one of their two players sees them.
+fn listed(db: State, user_id: Str, checks: [(Text, Check)]) -> List<ListedCheck> {
+  checks.reversed().filter_map(((id, check)) => {
+    landed = try check.landed()
+    ListedCheck {
+      id,
+      part: check.part,
+      at: (try check.answers.last()).at,
+      set_title: db.content_of(check.set_id).title,
+      landed,
+      turns: outcomes.of_check(db, user_id, id, check),
+    }
+  })
+}
+
+fn report(db: State, pupil_id: Str, turns: [Played], own_checks: [ListedCheck]) -> Report {
   Report {
     name: db.name_of(pupil_id),
     signing: part_report(db, :signer, pupil_id, turns),
     watching: part_report(db, :watcher, pupil_id, turns),
+    checks: own_checks,
   }
 }
 

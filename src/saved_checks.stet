@@ -36,6 +36,10 @@ pub fn Check.landed(self) -> Int? {
   if @stage is :finished { @answers.count(answer => answer.has_landed()) } else { none }
 }
 
+fn Check.checked(self) -> Checked? {
+  Checked { pupil_id: @pupil_id, part: @part, after_round: @after_round, landed: try @landed() }
+}
+
 // Each index key begins with the class's id.
 pub data CheckIndexes {
   class: store.Index<Text>,
@@ -54,6 +58,16 @@ pub CheckIndexes is store.Indexes<Text, Check> {
 // It comes with its id.
 fn State.open_check_in(self, class_id: Str) -> (Text, Check)? {
   @checks.find(it => it.open, class_id)
+}
+
+// The finished ones, oldest first.
+fn State.checked_in(self, class_id: Str) -> List<Checked> {
+  @checks.all_with_key(it => it.class, class_id).to_list().filter_map(((_, check)) => check.checked())
+}
+
+// Oldest first, each with its id.
+fn State.checks_of(self, class_id: Str, pupil_id: Str) -> List<(Text, Check)> {
+  @checks.all_with_key(it => it.pupil, (class_id, pupil_id)).to_list()
 }
 
 fn State.is_being_checked(self, class_id: Str, pupil_id: Str) -> Bool {

@@ -11,6 +11,11 @@ pub fn Played.partner_of(self, part: Part) -> Str {
   if part is :signer { @watcher_id } else { @signer_id }
 }
 
+// A check that has been finished. The pupil's turns up to `after_round` came before it, and the rest after.
+pub data Checked { pupil_id: Text, part: Part, after_round: Int, landed: Int }
+
+pub fn Checked.is_of(self, pupil_id: Str, part: Part) -> Bool { @pupil_id == pupil_id and @part == part }
+
 // Only this many of a pupil's latest turns can flag them, so a flag clears as they improve.
 const recent_count = 6
 

@@ -23,7 +23,7 @@ import ./pupils
 import ./reports
 import ./rounds
 import ./roles { Role }
-import ./scoring { Part, Played, Score }
+import ./scoring { Checked, Part, Played, Score }
 import ./sets
 
 // A form shows the message that follows each `where`.

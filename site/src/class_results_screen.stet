@@ -3,7 +3,9 @@ import fields
 import icons { Icon }
 import extra/data_table
 import ../../src/class_results { PupilScores }
+import ../../src/findings { Findings }
 import ../../src/scoring { Part, Score }
+import ./check_views { CheckButton, ResultBadge }
 import ./class_frame { ClassFrame }
 import ./score_views { Meter, part_class, percent, RecentTurns }
 
@@ -26,6 +28,10 @@ fn score_as(part: Part, pupil: PupilScores) -> Score {
   if part is :signer { pupil.signing } else { pupil.watching }
 }
 
+fn findings_as(part: Part, pupil: PupilScores) -> Findings {
+  if part is :signer { pupil.signing_findings } else { pupil.watching_findings }
+}
+
 view Flagged(class_id: Str, part: Part, scores: [PupilScores]) {
   live flagged = scores
     .filter(pupil => score_as(part, pupil).is_flagged)
@@ -41,9 +47,13 @@ view Flagged(class_id: Str, part: Part, scores: [PupilScores]) {
       for pupil in @flagged {
         partners = score_as(part, pupil).missed_with
         <li>
-          <a href="/classes/{class_id}/results/{pupil.id}">{pupil.name}</a>
-          if part is :signer { " was misread by" } else { " misread" }
-          " {partners} different partners"
+          <span>
+            <a href="/classes/{class_id}/results/{pupil.id}">{pupil.name}</a>
+            if part is :signer { " was misread by" } else { " misread" }
+            " {partners} different partners "
+            if findings_as(part, pupil).is_confirmed { <FlagBadge is_confirmed={true}/> }
+          </span>
+          <CheckButton class_id={class_id} pupil_id={pupil.id} name={pupil.name} part={part}/>
         </li>
       }
     </ul>
@@ -57,7 +67,7 @@ Row is fields.Fields
 
 view ScoreTable(class_id: Str, scores: [PupilScores]) {
   live rows = scores.map(pupil => {
-    PupilScores { id, name, signing, watching } = pupil
+    PupilScores { id, name, signing, watching, .. } = pupil
     Row {
       id,
       name,
@@ -83,15 +93,15 @@ view ScoreTable(class_id: Str, scores: [PupilScores]) {
     view cell(row, field) {
       pupil = scores.first_where(it => it.id == row.id) else return
       match field {
-        "signing" => <ScoreCell part={:signer} score={pupil.signing}/>
-        "watching" => <ScoreCell part={:watcher} score={pupil.watching}/>
+        "signing" => <ScoreCell part={:signer} score={pupil.signing} findings={pupil.signing_findings}/>
+        "watching" => <ScoreCell part={:watcher} score={pupil.watching} findings={pupil.watching_findings}/>
         else => <a class="row-link" href="/classes/{class_id}/results/{row.id}">{row.name}</a>
       }
     }
   </data_table.Table>
 }
 
-view ScoreCell(part: Part, score: Score) {
+view ScoreCell(part: Part, score: Score, findings: Findings) {
   <div class="score {part_class(part)}">
     if score.played == 0 {
       <span class="muted">"No turns yet"</span>
@@ -99,9 +109,15 @@ view ScoreCell(part: Part, score: Score) {
       <Meter landed={score.landed} played={score.played}/>
       <span class="number">"{score.landed} of {score.played}"</span>
       <RecentTurns score={score}/>
-      if score.is_flagged {
-        <span class="badge warning"><Icon name={icons.flag}/>"Flagged"</span>
-      }
+      if score.is_flagged { <FlagBadge is_confirmed={findings.is_confirmed}/> }
     }
+    if findings.latest_landed is some(landed) { <ResultBadge landed={landed}/> }
   </div>
+}
+
+view FlagBadge(is_confirmed: Bool) {
+  <span class="badge {if is_confirmed { "danger" } else { "warning" }}">
+    <Icon name={icons.flag}/>
+    if is_confirmed { "Confirmed" } else { "Flagged" }
+  </span>
 }

@@ -4,11 +4,12 @@ import widgets/relative_time
 import ../../src/playing
 import ../../src/reports { PartReport, Report }
 import ../../src/scoring { Part, Score }
+import ./check_views { CheckButton, CheckList }
 import ./class_frame { ClassFrame }
 import ./layout { Shell }
 import ./mix_up_list { MixUpList }
 import ./outcome_view { OutcomePictures, verdict }
-import ./score_views { Meter, PartHeading, part_class, RecentTurns }
+import ./score_views { Meter, part_class, PartName, RecentTurns }
 
 view OwnResults() at "/results" in Shell {
   live report = await Server.reports.own()
@@ -37,6 +38,7 @@ view OwnResults() at "/results" in Shell {
       }
     </ul>
   }
+  <CheckList listed={@report.checks} is_own={true}/>
 }
 
 view PupilResults(
@@ -52,21 +54,26 @@ view PupilResults(
       <Icon name={icons.arrow_left}/>"Whole class"
     </a>
   </header>
-  <BothParts report={@report} is_own={false}/>
+  <BothParts report={@report} is_own={false}>
+    view beside_heading(part) {
+      <CheckButton class_id={class_id} pupil_id={pupil_id} name={@report.name} part={part}/>
+    }
+  </BothParts>
+  <CheckList listed={@report.checks} is_own={false}/>
 }
 
-view BothParts(report: Report, is_own: Bool) {
+view BothParts(report: Report, is_own: Bool, beside_heading: view(Part) = view(_) {}) {
   <div class="parts">
-    <PartCard part={:signer} report={report.signing} is_own={is_own}/>
-    <PartCard part={:watcher} report={report.watching} is_own={is_own}/>
+    <PartCard part={:signer} report={report.signing} is_own={is_own}>beside_heading(:signer)</PartCard>
+    <PartCard part={:watcher} report={report.watching} is_own={is_own}>beside_heading(:watcher)</PartCard>
   </div>
 }
 
-view PartCard(part: Part, report: PartReport, is_own: Bool) {
+view PartCard(part: Part, report: PartReport, is_own: Bool, children: view()) {
   live score = report.score
 
   <div class="card stack part {part_class(part)}">
-    <PartHeading part={part}/>
+    <header class="row"><h2 class="part-heading"><PartName part={part}/></h2> children()</header>
     if @score.played == 0 {
       <p class="empty">"No turns yet."</p>
     } else {
@@ -76,7 +83,7 @@ view PartCard(part: Part, report: PartReport, is_own: Bool) {
       </p>
       <Meter landed={@score.landed} played={@score.played}/>
       <div class="row"><span class="muted">"Latest"</span> <RecentTurns score={@score}/></div>
-      if @score.is_flagged { <FlagNotice score={@score} is_own={is_own}/> }
+      if @score.is_flagged { <FlagNotice score={@score} is_own={is_own} is_confirmed={report.findings?.is_confirmed == true}/> }
       <h3>"With each partner"</h3>
       <ul class="partners">
         for i, partner in report.partners key i {
@@ -91,10 +98,11 @@ view PartCard(part: Part, report: PartReport, is_own: Bool) {
   </div>
 }
 
-view FlagNotice(score: Score, is_own: Bool) {
+view FlagNotice(score: Score, is_own: Bool, is_confirmed: Bool) {
   <p class="alert warning">
     <Icon name={icons.flag}/>
     <span>
+      if is_confirmed { <strong>"Confirmed."</strong> " " }
       "Mix-ups with {score.missed_with} different partners lately."
       if is_own { " Ask your teacher to practice with you." }
     </span>

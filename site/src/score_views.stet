@@ -7,14 +7,13 @@ pub table part_class(part: Part) -> Literal {
   :watcher => "watching"
 }
 
-pub view PartHeading(part: Part) {
-  <h2 class="part-heading">
-    if part is :signer {
-      <Icon name={icons.hand}/> "Signing"
-    } else {
-      <Icon name={icons.eye}/> "Watching"
-    }
-  </h2>
+// A part's icon and name.
+pub view PartName(part: Part) {
+  if part is :signer {
+    <Icon name={icons.hand}/> "Signing"
+  } else {
+    <Icon name={icons.eye}/> "Watching"
+  }
 }
 
 // This is none if there's nothing to go on, which isn't the same as 0.
