@@ -11,6 +11,8 @@
 .recent { display: inline-flex; gap: 0.2rem }
 .recent svg { width: 1.5em; height: 1.5em; padding: 0.2em; border: 1px solid var(--input); border-radius: 50%; color: var(--muted-foreground); stroke-width: 3 }
 .recent .landed { border-color: transparent; color: #1d1726; background: var(--role-fill) }
+.recent .set-aside { border-style: dashed }
+.set-aside-reasons { margin: 0; padding-inline-start: 1.25rem; color: var(--muted-foreground) }
 
 .partners { display: flex; flex-wrap: wrap; gap: 0.4rem; margin: 0; padding: 0; list-style: none }
 .partners li { padding: 0.2rem 0.7rem; border-radius: 1rem; background: var(--role-soft) }

@@ -252,6 +252,9 @@ pub fn State.own_secret(self, pupil: Enrolled, turn_id: Str) -> Int? {
 // Oldest first, each with its id.
 pub fn State.own_checks(self, pupil: Enrolled) -> List<(Text, Check)> { @checks_of(pupil.class_id, pupil.id) }
 
+// A pupil's flags depend on their classmates' checks, but they mustn't be sent these.
+pub fn State.check_results_for_flags(self, pupil: Enrolled) -> List<Checked> { @checked_in(pupil.class_id) }
+
 // The pupil's latest check, with its id, unless they've been dealt a turn since.
 pub fn State.own_current_check(self, pupil: Enrolled) -> (Text, Check)? {
   place = (pupil.class_id[..], pupil.id[..])

@@ -36,15 +36,15 @@ export query by_pupil(teacher: Staff, db: State, class_id: Text) -> List<PupilSc
   checks = db.check_results(teaching)
   pupils.roster(db, teaching).map(pupil => {
     turns = db.results_of(teaching, pupil.id)
-    signing = scoring.score(:signer, pupil.id, turns)
-    watching = scoring.score(:watcher, pupil.id, turns)
+    signing = scoring.score(:signer, pupil.id, turns, checks)
+    watching = scoring.score(:watcher, pupil.id, turns, checks)
     PupilScores {
       id: pupil.id,
       name: pupil.name,
       signing,
       watching,
-      signing_findings: findings.of(:signer, pupil.id, signing, checks),
-      watching_findings: findings.of(:watcher, pupil.id, watching, checks),
+      signing_findings: findings.of(db, :signer, pupil.id, signing, turns, checks),
+      watching_findings: findings.of(db, :watcher, pupil.id, watching, turns, checks),
     }
   })
 }

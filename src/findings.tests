@@ -1,12 +1,15 @@
 // What checks show on Results and in reports.
 import test_tabs { BrowserTab, css }
-import server/scenarios { wait }
+import server/scenarios { TestClient, wait }
+import ./account { signed_in }
 import ./checks { new_elm, new_oak, started }
 import ./main { play }
 import ./playing { play_turn, pupil }
 import ./pupils { id_in }
 import ./rounds { Lesson }
 import ./class_results
+import ./classless
+import ./joining
 import ./reports
 import ./sets
 
@@ -170,5 +173,131 @@ test "a flag reads Confirmed for the teacher, while the latest check in that rol
       == ["Confirmed. Mix-ups with 2 different partners lately."]
     expect check.watcher.open_tab("/results").texts(css(".alert"))
       == ["Mix-ups with 2 different partners lately. Ask your teacher to practice with you."]
+  })
+}
+
+fn latest_turns(tab: BrowserTab) -> Text? {
+  tab.attribute(css(".part.signing .recent"), "aria-label")
+}
+
+fn reasons(tab: BrowserTab) -> List<Text> { tab.texts(css(".set-aside-reasons li")) }
+
+// Tess checks Ben's watching, and three turns land.
+fn after_shaky_check() -> Lesson {
+  oak = after_opening()
+  started(oak, "Ben", :watcher).play_turns("+-+-+")
+  oak
+}
+
+test "a shaky check lifts the flags of the pupil's partners, and changes no count" {
+  play(() => {
+    oak = after_shaky_check()
+    expect flags(oak) == ["Ben watching confirmed", "Cy watching"]
+    results = open_results(oak)
+    expect results.texts(css(".score.signing")) == ["0 of 2", "2 of 2", "2 of 2", "0 of 2"]
+    expect results.count(css(".signing .set-aside")) == 2
+      and results.count(css(".watching .set-aside")) == 0
+    mixed_up = oak.room.teacher.send(Server.class_results.by_message(oak.room.id, "")) else never
+    expect mixed_up.mix_ups.sum(it => it.times) == 4
+    expect open_report(oak, "Ben").texts(css(".watching .partners li"))
+      == ["Ann 0 of 1", "Dev 0 of 1"]
+
+    report = open_report(oak, "Ann")
+    expect latest_turns(report) == "Latest turns: mixed up but set aside, mixed up"
+    expect reasons(report)
+      == ["A miss with Ben is set aside. Ben's first watching check after it was shaky."]
+    for name in ["Ann", "Dev"] {
+      own = pupil(oak, name).open_tab("/results")
+      expect own.count(css(".alert, .set-aside, .set-aside-reasons, .listed-check")) == 0
+      expect latest_turns(own) == "Latest turns: mixed up, mixed up"
+    }
+  })
+}
+
+fn sent_to(client: TestClient) -> List<Text> {
+  [
+    client.post_call(Server.playing.now()).body,
+    client.post_call(Server.reports.own()).body,
+    client.post_call(Server.reports.own_latest()).body,
+  ]
+}
+
+test "a partner's check changes nothing that a pupil is sent, except by lifting a flag" {
+  has_flag = each(true, false)
+  play(() => {
+    oak = if has_flag { after_opening() } else { new_oak() }
+    if not has_flag { play_round(oak, ["Ann Ben"], missers: ["Ann"]) }
+    before = sent_to(pupil(oak, "Ann"))
+    started(oak, "Ben", :watcher).play_turns("+-+-+")
+    expect reasons(open_report(oak, "Ann")).size == 1
+    expect sent_to(pupil(oak, "Ann")) == before.map(
+      it => it
+        .replace(`"missed_with":2`, `"missed_with":0`)
+        .replace(`"is_flagged":true`, `"is_flagged":false`)
+    )
+  })
+}
+
+test "misses with a shaky partner are set aside until that partner has a clear check" {
+  play(() => {
+    oak = after_shaky_check()
+    play_round(oak, ["Ann Dev", "Ben Cy"])
+    play_round(oak, ["Ann Ben", "Cy Dev"], missers: ["Ann"])
+    expect flags(oak) == ["Ben watching confirmed", "Cy watching"]
+    started(oak, "Ben", :watcher).play_turns("+++++")
+    expect flags(oak) == ["Cy watching"]
+    expect open_report(oak, "Ben").texts(css(".listed-check .check-result"))
+      == ["Clear, 5 of 5", "Shaky, 3 of 5"]
+
+    play_round(oak, ["Ann Cy", "Ben Dev"])
+    play_round(oak, ["Ann Ben", "Cy Dev"], missers: ["Ann"])
+    expect flags(oak) == ["Ann signing", "Cy watching"]
+    report = open_report(oak, "Ann")
+    expect report.texts(css(".signing .total")) == ["2 of 6 landed"]
+    expect report.texts(css(".alert")) == ["Mix-ups with 2 different partners lately."]
+    expect reasons(report) == [
+      "A miss with Ben is set aside. Ben's first watching check after it was shaky.",
+      "A miss with Ben is set aside. Ben's last watching check before it was shaky.",
+    ]
+  })
+}
+
+test "a clear check lifts the pupil's own flag, until they miss with two partners again" {
+  play(() => {
+    oak = after_opening()
+    started(oak, "Ann", :signer).play_turns("++-++")
+    expect open_results(oak).texts(css(".score.signing"))[0] == "0 of 2 Clear, 4 of 5"
+    expect flags(oak) == four_flags[1..]
+    play_round(oak, ["Ann Dev", "Ben Cy"], missers: ["Ann"])
+    expect flags(oak) == four_flags[1..]
+    play_round(oak, ["Ann Ben", "Cy Dev"], missers: ["Ann"])
+    expect flags(oak) == four_flags
+    report = open_report(oak, "Ann")
+    expect report.texts(css(".signing .total")) == ["0 of 4 landed"]
+    expect report.texts(css(".alert")) == ["Mix-ups with 2 different partners lately."]
+    expect reasons(report) == [
+      "A miss with Ben is set aside. This pupil has had a clear signing check since.",
+      "A miss with Cy is set aside. This pupil has had a clear signing check since.",
+    ]
+  })
+}
+
+test "a check stays with its class, and sets misses aside after its pupil has been deleted" {
+  play(() => {
+    (oak, elm) = (after_shaky_check(), new_elm())
+    (ben, id) = (pupil(oak, "Ben"), id_in(oak.room, "Ben"))
+    oak.room.teacher.send(Server.pupils.remove(id))
+    ben.send(Server.joining.join(elm.room.code))
+    expect ben.send(Server.reports.own()).checks.is_empty()
+    expect ben.send(Server.playing.now())?.last is none
+    expect open_report(elm, "Ben").count(css(".listed-check")) == 0
+    expect open_results(elm).count(css(".check-result")) == 0
+
+    elm.room.teacher.send(Server.pupils.remove(id))
+    signed_in("admin").send(Server.classless.delete(id))
+    expect flags(oak) == ["Cy watching"]
+    expect reasons(open_report(oak, "Ann")) == [
+      "A miss with A former pupil is set aside. A former pupil's first watching check after it was shaky.",
+    ]
   })
 }

@@ -1,4 +1,4 @@
-// Ties a pupil's scores and flags to the saved turns. Each query that sends a score claims
+// Ties a pupil's scores and flags to the saved turns and checks. Each query that sends a score claims
 // `bears_out` of it.
 part of state
 
@@ -20,8 +20,13 @@ spec fn State.answers_of(self, class_id: Str, pupil_id: Str) -> [Played] {
     .filter_map(((_, turn)) => turn.played())
 }
 
+// In the order they began.
+spec fn State.finished_checks(self, class_id: Str) -> [Checked] {
+  @checks.entries().filter(((_, check)) => check.class_id == class_id).filter_map(((_, check)) => check.checked())
+}
+
 pub spec fn State.bears_out(self, score: Score, part: Part, class_id: Str, pupil_id: Str) -> Bool {
-  scoring.is_right(score, part, @answers_as(part, class_id, pupil_id))
+  scoring.is_right(score, part, @answers_as(part, class_id, pupil_id), @finished_checks(class_id))
 }
 
 // All that deleting an account changes. Counts and flags come from the turns and the checks, which

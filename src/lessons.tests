@@ -122,7 +122,7 @@ fn Model.play_round(edit self, round: Round) {
   first_answer = @answers.size
   if not round.endings.is_empty() {
     for number, group in seated {
-      @play_group(group, set_id, round.endings, first_ending: number)
+      @play_group(plan.round, group, set_id, round.endings, first_ending: number)
     }
   }
 
@@ -138,7 +138,14 @@ fn Model.play_round(edit self, round: Round) {
   }
 }
 
-fn Model.play_group(edit self, group: Group, set_id: Str, endings: [Ending], first_ending: Int) {
+fn Model.play_group(
+  edit self,
+  round: Int,
+  group: Group,
+  set_id: Str,
+  endings: [Ending],
+  first_ending: Int,
+) {
   for seat, signer_id in group {
     watcher_id = group[(seat + 1) % group.size]
     (signer, watcher) = (pupil(@lesson, @name_of(signer_id)), pupil(@lesson, @name_of(watcher_id)))
@@ -153,7 +160,7 @@ fn Model.play_group(edit self, group: Group, set_id: Str, endings: [Ending], fir
 
     post_draw(signer, signed)
     watcher.send(Server.playing.answer(watching(watcher).turn_id, picked))
-    @answers.push(Played { signer_id, watcher_id, set_id, signed, picked })
+    @answers.push(Played { round, signer_id, watcher_id, set_id, signed, picked })
   }
 }
 
@@ -220,7 +227,7 @@ fn Model.expect_part(self, sent: PartReport, turns: [Played], partner_of: fn(Pla
     played: turns.size,
     landed: turns.count(it => it.picked == it.signed),
     recent: recent.map(it => it.picked == it.signed),
-    missed_with,
+    missed_with: if missed_with >= 2 { missed_with } else { 0 },
     is_flagged: missed_with >= 2,
   }
 

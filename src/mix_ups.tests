@@ -87,6 +87,7 @@ test "every count of a mix-up agrees with a slow tally" (
 ) {
   turns = drawn.flat_map(((set, signed, picked, links)) => {
     links.filter(((signer, watcher)) => signer != watcher).map(((signer, watcher)) => Played {
+      round: 1,
       signer_id: signer.name,
       watcher_id: watcher.name,
       set_id: set.name,

@@ -4,7 +4,7 @@ import server/backend { Staff, User }
 import ./findings { Findings }
 import ./mix_ups { MixUp }
 import ./outcomes { Outcome }
-import ./scoring { Part, Played, Score }
+import ./scoring { Checked, Part, Played, Score }
 import ./state { Check, State }
 
 pub data WithPartner { name: Text, played: Int, landed: Int }
@@ -36,7 +36,8 @@ export query own(user: User, db: State) -> Report {
   }
 
   pupil = db.enrolled(user.id)
-  report(db, pupil.id, db.own_results(pupil), listed(db, user.id, db.own_checks(pupil)))
+  (turns, checks) = (db.own_results(pupil), db.check_results_for_flags(pupil))
+  report(db, pupil.id, turns, checks, listed(db, user.id, db.own_checks(pupil)))
 }
 
 // Newest first.
@@ -63,9 +64,10 @@ export query of_pupil(teacher: Staff, db: State, class_id: Text, pupil_id: Text)
   }
 
   (turns, checks) = (db.results_of(teaching, pupil_id), db.check_results(teaching))
-  var sent = report(db, pupil_id, turns, listed(db, teacher.id, db.checks_with(teaching, pupil_id)))
-  sent.signing.findings = findings.of(:signer, pupil_id, sent.signing.score, checks)
-  sent.watching.findings = findings.of(:watcher, pupil_id, sent.watching.score, checks)
+  var sent =
+    report(db, pupil_id, turns, checks, listed(db, teacher.id, db.checks_with(teaching, pupil_id)))
+  sent.signing.findings = findings.of(db, :signer, pupil_id, sent.signing.score, turns, checks)
+  sent.watching.findings = findings.of(db, :watcher, pupil_id, sent.watching.score, turns, checks)
   sent
 }
 
@@ -90,19 +92,31 @@ fn listed(db: State, user_id: Str, checks: [(Text, Check)]) -> List<ListedCheck>
   })
 }
 
-fn report(db: State, pupil_id: Str, turns: [Played], own_checks: [ListedCheck]) -> Report {
+fn report(
+  db: State,
+  pupil_id: Str,
+  turns: [Played],
+  checks: [Checked],
+  own_checks: [ListedCheck],
+) -> Report {
   Report {
     name: db.name_of(pupil_id),
-    signing: part_report(db, :signer, pupil_id, turns),
-    watching: part_report(db, :watcher, pupil_id, turns),
+    signing: part_report(db, :signer, pupil_id, turns, checks),
+    watching: part_report(db, :watcher, pupil_id, turns, checks),
     checks: own_checks,
   }
 }
 
-fn part_report(db: State, part: Part, pupil_id: Str, turns: [Played]) -> PartReport {
+fn part_report(
+  db: State,
+  part: Part,
+  pupil_id: Str,
+  turns: [Played],
+  checks: [Checked],
+) -> PartReport {
   in_part = scoring.turns_as(part, pupil_id, turns)
   PartReport {
-    score: scoring.score(part, pupil_id, turns),
+    score: scoring.score(part, pupil_id, turns, checks),
     partners: by_partner(db, part, in_part),
     mix_ups: mix_ups.among(db, in_part),
   }

@@ -37,6 +37,12 @@ pub fn Check.landed(self) -> Int? {
 }
 
 fn Check.checked(self) -> Checked? {
+  claim (result is not none) == (@stage is :finished)
+  claim if result is some(it) {
+    (it.pupil_id, it.part, it.after_round) == (@pupil_id, @part, @after_round)
+      and it.landed == @answers.count(answer => answer.picked == answer.signed)
+  }
+
   Checked { pupil_id: @pupil_id, part: @part, after_round: @after_round, landed: try @landed() }
 }
 
@@ -62,7 +68,11 @@ fn State.open_check_in(self, class_id: Str) -> (Text, Check)? {
 
 // The finished ones, oldest first.
 fn State.checked_in(self, class_id: Str) -> List<Checked> {
-  @checks.all_with_key(it => it.class, class_id).to_list().filter_map(((_, check)) => check.checked())
+  claim identical(result, @finished_checks(class_id))
+
+  rows = @checks.all_with_key(it => it.class, class_id).to_list()
+  proof same_members_sorted(rows, @checks.entries().filter(((_, check)) => check.class_id == class_id), (a, b) => a.0 < b.0)
+  rows.filter_map(((_, check)) => check.checked())
 }
 
 // Oldest first, each with its id.

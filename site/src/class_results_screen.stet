@@ -19,7 +19,13 @@ view ClassResults(class_id: Text) at "/classes/{class_id}/results" in ClassFrame
   <div class="stack">
     <ScoreTable class_id={class_id} scores={@scores}/>
     <p class="muted">
-      "A miss can be either partner's. So a pupil is flagged only if their latest six turns in that role have misses with at least two different partners."
+      "A miss can be either partner's. So a pupil is flagged only if their latest six turns in that role have misses with at least two different partners, leaving out any that are set aside."
+    </p>
+    <p class="muted">
+      "To settle whose trouble it is, check a pupil by playing five turns with them. A check is clear if four or five land, and otherwise shaky. It never gives anyone a flag, and its turns aren't in these totals. A flag reads Confirmed while the pupil's latest check in that role is shaky."
+    </p>
+    <p class="muted">
+      "A miss is set aside, and marked with a dash, if the pupil has had a clear check in that role since. It's also set aside if their partner's last check before it, or first check after it, was shaky in the role that the partner had. Pupils aren't told which misses are set aside."
     </p>
   </div>
 }
@@ -108,7 +114,7 @@ view ScoreCell(part: Part, score: Score, findings: Findings) {
     } else {
       <Meter landed={score.landed} played={score.played}/>
       <span class="number">"{score.landed} of {score.played}"</span>
-      <RecentTurns score={score}/>
+      <RecentTurns score={score} findings={findings}/>
       if score.is_flagged { <FlagBadge is_confirmed={findings.is_confirmed}/> }
     }
     if findings.latest_landed is some(landed) { <ResultBadge landed={landed}/> }

@@ -1,6 +1,7 @@
 // One pupil's results, as they see them and as their teacher does.
 import icons { Icon }
 import widgets/relative_time
+import ../../src/findings { SetAside }
 import ../../src/playing
 import ../../src/reports { PartReport, Report }
 import ../../src/scoring { Part, Score }
@@ -82,7 +83,14 @@ view PartCard(part: Part, report: PartReport, is_own: Bool, children: view()) {
         if part is :signer { " landed" } else { " understood" }
       </p>
       <Meter landed={@score.landed} played={@score.played}/>
-      <div class="row"><span class="muted">"Latest"</span> <RecentTurns score={@score}/></div>
+      <div class="row"><span class="muted">"Latest"</span> <RecentTurns score={@score} findings={report.findings}/></div>
+      if report.findings is some(found) and not found.set_aside.is_empty() {
+        <ul class="set-aside-reasons">
+          for miss in found.set_aside {
+            <li>"A miss with {miss.partner} is set aside. {reason_text(miss, part)}"</li>
+          }
+        </ul>
+      }
       if @score.is_flagged { <FlagNotice score={@score} is_own={is_own} is_confirmed={report.findings?.is_confirmed == true}/> }
       <h3>"With each partner"</h3>
       <ul class="partners">
@@ -96,6 +104,15 @@ view PartCard(part: Part, report: PartReport, is_own: Bool, children: view()) {
       }
     }
   </div>
+}
+
+fn reason_text(miss: SetAside, part: Part) -> Text {
+  (own, other) = if part is :signer { ("signing", "watching") } else { ("watching", "signing") }
+  match miss.reason {
+    :own_clear_check => "This pupil has had a clear {own} check since."
+    :partner_shaky_before => "{miss.partner}'s last {other} check before it was shaky."
+    :partner_shaky_after => "{miss.partner}'s first {other} check after it was shaky."
+  }
 }
 
 view FlagNotice(score: Score, is_own: Bool, is_confirmed: Bool) {

@@ -1,5 +1,6 @@
 // The pieces that a score is drawn with. They take their color from the part's class around them.
 import icons { Icon }
+import ../../src/findings { Findings }
 import ../../src/scoring { Part, Score }
 
 pub table part_class(part: Part) -> Literal {
@@ -28,12 +29,34 @@ pub view Meter(landed: Int, played: Int) {
   </span>
 }
 
-pub view RecentTurns(score: Score) {
-  live words = score.recent.map(has_landed => if has_landed { "landed" } else { "mixed up" })
+type Mark = landed | missed | set_aside
 
-  <span class="recent" role="img" aria-label="Latest turns: {@words.join(", ")}">
-    for i, has_landed in score.recent key i {
-      <Icon name={if has_landed { icons.check } else { icons.x }} class.landed={has_landed}/>
+// Only a teacher has `findings`, so a pupil's misses all look alike.
+pub view RecentTurns(score: Score, findings: Findings?) {
+  live marks = List.filled_by(score.recent.size, i => mark_at(i, score, findings))
+
+  <span class="recent" role="img" aria-label="Latest turns: {@marks.map(mark => words(mark)).join(", ")}">
+    for i, mark in @marks key i {
+      <Icon name={icon(mark)} class.landed={mark is :landed} class.set-aside={mark is :set_aside}/>
     }
   </span>
+}
+
+fn mark_at(position: Int, score: Score, findings: Findings?) -> Mark {
+  if score.recent[position] { return :landed }
+  if findings?.set_aside.any(miss => miss.position == position) == true { :set_aside } else { :missed }
+}
+
+table words(mark: Mark) -> Str {
+  :landed => "landed"
+  :missed => "mixed up"
+  :set_aside => "mixed up but set aside"
+}
+
+fn icon(mark: Mark) -> icons.Drawing {
+  match mark {
+    :landed => icons.check
+    :missed => icons.x
+    :set_aside => icons.minus
+  }
 }
