@@ -93,7 +93,9 @@ pub fn State.results_of(self, teaching: Teaching, pupil_id: Str) -> List<Played>
 }
 
 // Oldest first.
-pub fn State.check_results(self, teaching: Teaching) -> List<Checked> { @checked_in(teaching.class_id) }
+pub fn State.check_results(self, teaching: Teaching) -> List<Checked> {
+  @checked_in(teaching.class_id)
+}
 
 // Oldest first, each with its id.
 pub fn State.checks_with(self, teaching: Teaching, pupil_id: Str) -> List<(Text, Check)> {
@@ -135,11 +137,49 @@ pub fn State.release_pupils(edit self, tx: saved_state.Tx, teacher_id: Str) {
     fail calls.invalid("Only a disabled teacher's pupils can be released.")
   }
 
-  for class_id in @classes_of(teacher_id).keys() {
+  class_ids = @classes_of(teacher_id).keys()
+  for done, class_id in class_ids {
+    invariant every id: Text {
+      identical(@checks.row(id), (old self).checks.row(id))
+        or ((old self).checks.row(id) is some(was)
+          and was.is_open()
+          and @teaches(teacher_id, was.class_id)
+          and @checks.row(id) == Check { ..was, stage: :called_off })
+    }
+
+    invariant every id: Text {
+      @checks.row(id) is not some(check)
+        or not check.is_open()
+        or not class_ids[..done].has(check.class_id)
+    }
+
+    @call_off_check(@teaching(teacher_id, class_id), (_, _) => true)
+  }
+
+  for class_id in class_ids {
+    invariant every key: TurnKey {
+      @turns.row(key) is none or (old self).turns.row(key) is not none
+    }
+
+    invariant @has_lost_pupils_only_from(old self, class_ids)
+
     teaching = @teaching(teacher_id, class_id)
-    for id in @pupils_in(teaching).keys() { @pupils.remove(id) }
+    for id in @pupils_in(teaching).keys() {
+      invariant @has_lost_pupils_only_from(old self, class_ids)
+
+      @pupils.remove(id)
+    }
+
     @call_off(teaching, _ => true)
-    @call_off_check(teaching, (_, _) => true)
+  }
+}
+
+spec fn State.has_lost_pupils_only_from(self, before: State, class_ids: [Text]) -> Bool {
+  every id: Text {
+    identical(@pupils.row(id), before.pupils.row(id))
+      or (@pupils.row(id) is none
+        and before.pupils.row(id) is some(place)
+        and class_ids.has(place.class_id))
   }
 }
 
@@ -250,10 +290,14 @@ pub fn State.own_secret(self, pupil: Enrolled, turn_id: Str) -> Int? {
 }
 
 // Oldest first, each with its id.
-pub fn State.own_checks(self, pupil: Enrolled) -> List<(Text, Check)> { @checks_of(pupil.class_id, pupil.id) }
+pub fn State.own_checks(self, pupil: Enrolled) -> List<(Text, Check)> {
+  @checks_of(pupil.class_id, pupil.id)
+}
 
 // A pupil's flags depend on their classmates' checks, but they mustn't be sent these.
-pub fn State.check_results_for_flags(self, pupil: Enrolled) -> List<Checked> { @checked_in(pupil.class_id) }
+pub fn State.check_results_for_flags(self, pupil: Enrolled) -> List<Checked> {
+  @checked_in(pupil.class_id)
+}
 
 // The pupil's latest check, with its id, unless they've been dealt a turn since.
 pub fn State.own_current_check(self, pupil: Enrolled) -> (Text, Check)? {

@@ -32,7 +32,8 @@ pub data OpenCheck { key id: Text, pupil: Text }
 
 // There's at most one for each of the teacher's classes.
 export query open(teacher: Staff, db: State) -> List<OpenCheck> {
-  db.open_checks_of(teacher.id).map(((id, check)) => OpenCheck { id, pupil: db.name_of(check.pupil_id) })
+  db.open_checks_of(teacher.id)
+    .map(((id, check)) => OpenCheck { id, pupil: db.name_of(check.pupil_id) })
 }
 
 // The teacher's side of a check. The pupil's is `playing.now`.

@@ -1,5 +1,5 @@
-// Ties a pupil's scores and flags to the saved turns and checks. Each query that sends a score claims
-// `bears_out` of it.
+// Ties a pupil's scores and flags to the saved turns and checks. Each query that sends a score
+// claims `bears_out` of it.
 part of state
 
 // The answered turns in which the pupil had this part in this class, in the order they were dealt.
@@ -22,7 +22,9 @@ spec fn State.answers_of(self, class_id: Str, pupil_id: Str) -> [Played] {
 
 // In the order they began.
 spec fn State.finished_checks(self, class_id: Str) -> [Checked] {
-  @checks.entries().filter(((_, check)) => check.class_id == class_id).filter_map(((_, check)) => check.checked())
+  @checks.entries()
+    .filter(((_, check)) => check.class_id == class_id)
+    .filter_map(((_, check)) => check.checked())
 }
 
 pub spec fn State.bears_out(self, score: Score, part: Part, class_id: Str, pupil_id: Str) -> Bool {

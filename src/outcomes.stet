@@ -1,6 +1,5 @@
 // A turn that has been answered, as one of its two players sees it.
-import ../share/groups { Link }
-import ../share/messages { Message }
+import ../share/messages { Message, SetContent }
 import ./state { Answer, Check, Enrolled, State, Turn }
 
 pub data Outcome {
@@ -20,14 +19,17 @@ pub fn of_turn(db: State, pupil: Enrolled, turn_id: Str, turn: Turn) -> Outcome?
   proved require turn.signer_id == pupil.id or turn.watcher_id == pupil.id
 
   :answered(answer) = turn.stage else return none
-  describe(db, pupil.id, turn_id, turn.link(), turn.set_id, answer)
+  was_signer = turn.signer_id == pupil.id
+  partner = db.name_of(if was_signer { turn.watcher_id } else { turn.signer_id })
+  describe(turn_id, was_signer, partner, db.content_of(turn.set_id), answer)
 }
 
 // A check's answered turns, oldest first.
 pub fn of_check(db: State, user_id: Str, id: Str, check: Check) -> List<Outcome> {
-  link = Link { signer_id: check.signer_id(), watcher_id: check.watcher_id() }
+  (content, was_signer) = (db.content_of(check.set_id), check.signer_id() == user_id)
+  partner = db.name_of(if was_signer { check.watcher_id() } else { check.signer_id() })
   List.filled_by(check.answers.size, i => {
-    describe(db, user_id, check_turn_id(id, i + 1), link, check.set_id, check.answers[i])
+    describe(check_turn_id(id, i + 1), was_signer, partner, content, check.answers[i])
   })
 }
 
@@ -35,18 +37,16 @@ pub fn of_check(db: State, user_id: Str, id: Str, check: Check) -> List<Outcome>
 pub fn check_turn_id(check_id: Str, number: Int) -> Text { "{check_id}-{number}" }
 
 fn describe(
-  db: State,
-  user_id: Str,
   turn_id: Str,
-  link: Link,
-  set_id: Str,
+  was_signer: Bool,
+  partner: Str,
+  content: SetContent,
   answer: Answer,
 ) -> Outcome {
-  (content, was_signer) = (db.content_of(set_id), link.signer_id == user_id)
   Outcome {
     turn_id,
     was_signer,
-    partner: db.name_of(if was_signer { link.watcher_id } else { link.signer_id }),
+    partner,
     has_landed: answer.has_landed(),
     signed: content.message(answer.signed),
     picked: content.message(answer.picked),

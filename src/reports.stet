@@ -79,17 +79,20 @@ spec fn is_borne_out(db: State, pupil_id: Str, sent: Report) -> Bool {
 
 // The finished ones, newest first, as this one of their two players sees them.
 fn listed(db: State, user_id: Str, checks: [(Text, Check)]) -> List<ListedCheck> {
-  checks.reversed().filter_map(((id, check)) => {
-    landed = try check.landed()
-    ListedCheck {
+  var finished = List<ListedCheck>()
+  for (id, check) in reverse checks {
+    landed = check.landed() else continue
+    finished.push(ListedCheck {
       id,
       part: check.part,
-      at: (try check.answers.last()).at,
+      at: check.answers[check.answers.size - 1].at,
       set_title: db.content_of(check.set_id).title,
       landed,
       turns: outcomes.of_check(db, user_id, id, check),
-    }
-  })
+    })
+  }
+
+  finished
 }
 
 fn report(

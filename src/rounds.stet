@@ -80,6 +80,11 @@ export mutation start(
 
 fn check_who_plays(db: State, teaching: Teaching, groups: [Group]) {
   claim if succeeds { has_nobody_twice(groups) }
+  claim if succeeds {
+    every group in groups {
+      every id in group { db.being_checked(teaching) != id }
+    }
+  }
 
   if groups.is_empty() { fail calls.invalid("A round needs at least two pupils.") }
 

@@ -185,7 +185,7 @@ pub State is saved_state.Stored {
     kept_no_stray_check = tx.keeps_rule(
       "a check ends when its pupil leaves the class",
       pupils.all_changes(before.pupils, (id, was, now) => {
-        now is not none or (was is some(place) and not after.is_being_checked(place.class_id, id))
+        was is not some(place) or now is not none or not after.is_being_checked(place.class_id, id)
       }),
     )
     proved require kept_no_stray_check

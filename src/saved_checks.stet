@@ -63,6 +63,16 @@ pub CheckIndexes is store.Indexes<Text, Check> {
 
 // It comes with its id.
 fn State.open_check_in(self, class_id: Str) -> (Text, Check)? {
+  claim if result is some((id, check)) {
+    identical(@checks.row(id), some(check)) and check.class_id == class_id and check.is_open()
+  }
+
+  claim every id: Text {
+    if @checks.row(id) is some(check) and check.class_id == class_id and check.is_open() {
+      result?.0 == id
+    }
+  }
+
   @checks.find(it => it.open, class_id)
 }
 
@@ -71,7 +81,11 @@ fn State.checked_in(self, class_id: Str) -> List<Checked> {
   claim identical(result, @finished_checks(class_id))
 
   rows = @checks.all_with_key(it => it.class, class_id).to_list()
-  proof same_members_sorted(rows, @checks.entries().filter(((_, check)) => check.class_id == class_id), (a, b) => a.0 < b.0)
+  proof same_members_sorted(
+    rows,
+    @checks.entries().filter(((_, check)) => check.class_id == class_id),
+    (a, b) => a.0 < b.0,
+  )
   rows.filter_map(((_, check)) => check.checked())
 }
 
@@ -81,6 +95,13 @@ fn State.checks_of(self, class_id: Str, pupil_id: Str) -> List<(Text, Check)> {
 }
 
 fn State.is_being_checked(self, class_id: Str, pupil_id: Str) -> Bool {
+  claim result == any id: Text {
+    @checks.row(id) is some(it)
+      and it.class_id == class_id
+      and it.pupil_id == pupil_id
+      and it.is_open()
+  }
+
   @open_check_in(class_id) is some((_, check)) and check.pupil_id == pupil_id
 }
 
@@ -135,6 +156,10 @@ pub fn State.call_off_check(edit self, teaching: Teaching, is_chosen: fn(Text, C
 // The rules allow this only in the change that deletes the class.
 pub fn State.remove_checks(edit self, teaching: Teaching) {
   claim every id: Text { @checks.row(id)?.class_id != teaching.class_id }
+  claim every id: Text {
+    identical(@checks.row(id), (old self).checks.row(id))
+      or ((old self).checks.row(id)?.class_id == teaching.class_id and @checks.row(id) is none)
+  }
 
   ids = @checks.all_with_key(it => it.class, teaching.class_id).keys()
   for done, id in ids {

@@ -34,12 +34,20 @@ pub fn Turn.link(self) -> Link { Link { signer_id: @signer_id, watcher_id: @watc
 pub fn Turn.played(self) -> Played? {
   claim match (@stage, result) {
     (:answered(answer), some(it)) => (it.signer_id, it.watcher_id, it.set_id, it.signed, it.picked)
-      == (@signer_id, @watcher_id, @set_id, answer.signed, answer.picked) and it.round == @round
+        == (@signer_id, @watcher_id, @set_id, answer.signed, answer.picked)
+      and it.round == @round
     (stage, _) => stage is not :answered(_) and result is none
   }
 
   :answered(Answer { signed, picked, .. }) = @stage else return none
-  Played { round: @round, signer_id: @signer_id, watcher_id: @watcher_id, set_id: @set_id, signed, picked }
+  Played {
+    round: @round,
+    signer_id: @signer_id,
+    watcher_id: @watcher_id,
+    set_id: @set_id,
+    signed,
+    picked,
+  }
 }
 
 // The class's id and the turn's own, so a class's turns are together, in the order they were dealt.

@@ -20,7 +20,13 @@ pub view CheckButton(class_id: Str, pupil_id: Str, name: Str, part: Part) {
   </button>
   if @is_open {
     <dialog.Dialog aria-label="Check {name}" on.close={@is_open = false}>
-      <StartForm class_id={class_id} pupil_id={pupil_id} name={name} part={part} on.cancel={@is_open = false}/>
+      <StartForm
+        class_id={class_id}
+        pupil_id={pupil_id}
+        name={name}
+        part={part}
+        on.cancel={@is_open = false}
+      />
     </dialog.Dialog>
   }
 }
@@ -29,6 +35,7 @@ view StartForm(class_id: Str, pupil_id: Str, name: Str, part: Part, on.cancel) {
   live all_sets = Server.sets.list()
   live choices = (@all_sets else []).filter(set => not set.is_archived)
 
+  // allow(unchecked-edit): the role is only a suggestion, and nothing is replaced.
   <form
     data-never-store=""
     on.submit={
@@ -68,7 +75,11 @@ pub view ResultBadge(landed: Int) {
 }
 
 pub view CheckList(listed: [ListedCheck], is_own: Bool) {
-  if not listed.is_empty() { <h2>if is_own { "My checks" } else { "Checks" }</h2> }
+  if not listed.is_empty() {
+    <h2>
+      if is_own { "My checks" } else { "Checks" }
+    </h2>
+  }
   for check in listed {
     <div class="card stack part listed-check {part_class(check.part)}">
       <header class="row">
@@ -85,7 +96,9 @@ pub view CheckList(listed: [ListedCheck], is_own: Bool) {
       <ol class="check-turns">
         for i, outcome in check.turns {
           <li>
-            <p class="muted">"Turn {i + 1}: {if outcome.has_landed { "landed" } else { "mixed up" }}"</p>
+            <p class="muted">
+              "Turn {i + 1}: {if outcome.has_landed { "landed" } else { "mixed up" }}"
+            </p>
             <OutcomePictures outcome={outcome}/>
           </li>
         }

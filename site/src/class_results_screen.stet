@@ -99,8 +99,16 @@ view ScoreTable(class_id: Str, scores: [PupilScores]) {
     view cell(row, field) {
       pupil = scores.first_where(it => it.id == row.id) else return
       match field {
-        "signing" => <ScoreCell part={:signer} score={pupil.signing} findings={pupil.signing_findings}/>
-        "watching" => <ScoreCell part={:watcher} score={pupil.watching} findings={pupil.watching_findings}/>
+        "signing" => <ScoreCell
+          part={:signer}
+          score={pupil.signing}
+          findings={pupil.signing_findings}
+        />
+        "watching" => <ScoreCell
+          part={:watcher}
+          score={pupil.watching}
+          findings={pupil.watching_findings}
+        />
         else => <a class="row-link" href="/classes/{class_id}/results/{row.id}">{row.name}</a>
       }
     }

@@ -44,8 +44,16 @@ pub view CurrentStep(step: Step, last: Outcome?, in_check: InCheck?, children: v
   } else {
     if in_check is some(check) and step is not :waiting { <TurnCount number={check.answered + 1}/> }
     match step {
-      :signing(turn) => <SignerView key={turn.turn_id} turn={turn} on.draw={await draw(turn.turn_id, in_check)}/>
-      :watching(turn) => <WatcherView key={turn.turn_id} turn={turn} on.answer={await answer(turn.turn_id, in_check, value)}/>
+      :signing(turn) => <SignerView
+        key={turn.turn_id}
+        turn={turn}
+        on.draw={await draw(turn.turn_id, in_check)}
+      />
+      :watching(turn) => <WatcherView
+        key={turn.turn_id}
+        turn={turn}
+        on.answer={await answer(turn.turn_id, in_check, value)}
+      />
       :resting(others) => <RestingView others={others}/>
       :waiting => children()
     }

@@ -65,8 +65,12 @@ view PupilResults(
 
 view BothParts(report: Report, is_own: Bool, beside_heading: view(Part) = view(_) {}) {
   <div class="parts">
-    <PartCard part={:signer} report={report.signing} is_own={is_own}>beside_heading(:signer)</PartCard>
-    <PartCard part={:watcher} report={report.watching} is_own={is_own}>beside_heading(:watcher)</PartCard>
+    <PartCard part={:signer} report={report.signing} is_own={is_own}>
+      beside_heading(:signer)
+    </PartCard>
+    <PartCard part={:watcher} report={report.watching} is_own={is_own}>
+      beside_heading(:watcher)
+    </PartCard>
   </div>
 }
 
@@ -83,7 +87,9 @@ view PartCard(part: Part, report: PartReport, is_own: Bool, children: view()) {
         if part is :signer { " landed" } else { " understood" }
       </p>
       <Meter landed={@score.landed} played={@score.played}/>
-      <div class="row"><span class="muted">"Latest"</span> <RecentTurns score={@score} findings={report.findings}/></div>
+      <div class="row">
+        <span class="muted">"Latest"</span> <RecentTurns score={@score} findings={report.findings}/>
+      </div>
       if report.findings is some(found) and not found.set_aside.is_empty() {
         <ul class="set-aside-reasons">
           for miss in found.set_aside {
@@ -91,7 +97,13 @@ view PartCard(part: Part, report: PartReport, is_own: Bool, children: view()) {
           }
         </ul>
       }
-      if @score.is_flagged { <FlagNotice score={@score} is_own={is_own} is_confirmed={report.findings?.is_confirmed == true}/> }
+      if @score.is_flagged {
+        <FlagNotice
+          score={@score}
+          is_own={is_own}
+          is_confirmed={report.findings?.is_confirmed == true}
+        />
+      }
       <h3>"With each partner"</h3>
       <ul class="partners">
         for i, partner in report.partners key i {

@@ -32,24 +32,32 @@ pub view Meter(landed: Int, played: Int) {
 type Mark = landed | missed | set_aside
 
 // Only a teacher has `findings`, so a pupil's misses all look alike.
-pub view RecentTurns(score: Score, findings: Findings?) {
+pub view RecentTurns(score: Score, findings: read Findings?) {
   live marks = List.filled_by(score.recent.size, i => mark_at(i, score, findings))
 
-  <span class="recent" role="img" aria-label="Latest turns: {@marks.map(mark => words(mark)).join(", ")}">
+  <span
+    class="recent"
+    role="img"
+    aria-label="Latest turns: {@marks.map(mark => words(mark)).join(", ")}"
+  >
     for i, mark in @marks key i {
       <Icon name={icon(mark)} class.landed={mark is :landed} class.set-aside={mark is :set_aside}/>
     }
   </span>
 }
 
-fn mark_at(position: Int, score: Score, findings: Findings?) -> Mark {
+fn mark_at(position: Int, score: Score, findings: read Findings?) -> Mark {
   if score.recent[position] { return :landed }
-  if findings?.set_aside.any(miss => miss.position == position) == true { :set_aside } else { :missed }
+  if findings?.set_aside.any(miss => miss.position == position) == true {
+    :set_aside
+  } else {
+    :missed
+  }
 }
 
 table words(mark: Mark) -> Str {
-  :landed => "landed"
-  :missed => "mixed up"
+  :landed    => "landed"
+  :missed    => "mixed up"
   :set_aside => "mixed up but set aside"
 }
 
