@@ -1,9 +1,12 @@
-// Plays drawn lessons on the real server, and keeps a plain list of the turns beside it. Whether
-// each round may start, and all that the results screens are sent, have to agree with that list.
+// Plays drawn lessons on the real server, and keeps a plain list of the turns and checks beside it.
+// Whether each round may start, and all that the results screens are sent, have to agree with that
+// list.
 import server/scenarios { kill, start }
 import ../share/groups { Group, in_groups }
 import ../share/messages { SetContent }
 import ./account { signed_in }
+import ./checks { started }
+import ./findings { Findings, SetAside }
 import ./main { play }
 import ./mix_ups { dog_set, expect_mix_ups, firsts }
 import ./pairing { can_avoid_repeats }
@@ -11,7 +14,7 @@ import ./playing { post_draw, pupil, watching }
 import ./pupils { id_in }
 import ./reports { PartReport, WithPartner }
 import ./rounds { Lesson, new_lesson }
-import ./scoring { Part, Played, Score }
+import ./scoring { Part, Played, Reason, Score }
 import ./sets { cat_set }
 import ./class_results
 import ./classless
@@ -25,8 +28,22 @@ type Seating = suggested | same_again | chosen(List<Child>)
 type MessageId = Int where 1 <= it <= 3
 type Ending = answered(MessageId, MessageId) | landed(MessageId) | only_drawn(MessageId)
 
+// A check is open throughout its round if `overlaps`, and otherwise ends before it.
+type Misses = Int where 0 <= it <= 3
+data Checking { child: Child, part: Part, misses: Misses, overlaps: Bool, ends_early: Bool }
+
+// `after` is how many turns had been answered when it finished.
+data Finished { pupil_id: Text, part: Part, landed: Int, after: Int }
+
 // The turns of a round take its endings in rotation. With none, nobody plays.
-data Round { change: Change, seating: Seating, is_about_dogs: Bool, endings: List<Ending> }
+data Round {
+  change: Change,
+  checking: Checking?,
+  seating: Seating,
+  is_about_dogs: Bool,
+  endings: List<Ending>,
+}
+
 type Rounds = List<Round> where it.size <= 16
 
 // Pupils go by their ids. `answers` is oldest first, and `last_links` is the last round that had
@@ -38,6 +55,8 @@ data Model {
   away: Set<Text> = Set(),
   left: Set<Text> = Set(),
   answers: List<Played> = [],
+  checks: List<Finished> = [],
+  being_checked: Text? = none,
   last_groups: List<Group> = [],
   last_links: List<groups.Link> = [],
 }
@@ -54,7 +73,12 @@ test "drawn lessons agree with a plain list of turns" (rounds: Rounds) {
 
     for round in rounds {
       model.make_change(round.change)
-      model.play_round(round)
+      if round.checking is some(checking) and model.here().has(model.id_of(checking.child)) {
+        model.play_with_check(round, checking)
+      } else {
+        model.play_round(round)
+      }
+
       model.expect_results()
     }
   })
@@ -102,6 +126,42 @@ fn Model.make_change(edit self, change: Change) {
       start([])
     }
   }
+}
+
+fn Model.play_with_check(edit self, round: Round, checking: Checking) {
+  check = started(@lesson, checking.child.name, checking.part)
+  @being_checked = @id_of(checking.child)
+  if checking.overlaps { @play_round(round) }
+
+  flags_before = @flags()
+  marks = "-".repeat(checking.misses) + "+".repeat(5 - checking.misses)
+  if checking.ends_early {
+    check.play_turns(marks[..4])
+    @lesson.room.teacher.send(Server.checks.end(check.id))
+  } else {
+    check.play_turns(marks)
+    @checks.push(Finished {
+      pupil_id: @id_of(checking.child),
+      part: checking.part,
+      landed: 5 - checking.misses,
+      after: @answers.size,
+    })
+  }
+
+  @being_checked = none
+  expect @flags().all(flag => flags_before.has(flag))
+  if not checking.overlaps { @play_round(round) }
+}
+
+// The flags that the server sends.
+fn Model.flags(self) -> List<(Text, Part)> {
+  var flags = List<(Text, Part)>()
+  for row in @lesson.room.teacher.send(Server.class_results.by_pupil(@lesson.room.id)) {
+    if row.signing.is_flagged { flags.push((row.id, :signer)) }
+    if row.watching.is_flagged { flags.push((row.id, :watcher)) }
+  }
+
+  flags
 }
 
 fn Model.play_round(edit self, round: Round) {
@@ -165,7 +225,7 @@ fn Model.play_group(
 }
 
 fn Model.here(self) -> List<Text> {
-  @names.keys().filter(id => not @away.has(id) and not @left.has(id))
+  @names.keys().filter(id => not @away.has(id) and not @left.has(id) and @being_checked != id)
 }
 
 fn Model.may_start(self, seated: [Group]) -> Bool {
@@ -186,19 +246,25 @@ fn Model.expect_results(self) {
   expect rows.map(row => row.id) == members
   for row in rows {
     report = tess.send(Server.reports.of_pupil(@lesson.room.id, row.id))
-    expect pupil(@lesson, row.name).send(Server.reports.own()) == reports.Report {
+    own = pupil(@lesson, row.name).send(Server.reports.own())
+    expect own == reports.Report {
       ..report,
       signing: PartReport { ..report.signing, findings: none },
       watching: PartReport { ..report.watching, findings: none },
+      checks: own.checks,
     }
 
+    finished =
+      @checks.filter(it => it.pupil_id == row.id).reversed().map(it => (it.part, it.landed))
+    for listed in [own.checks, report.checks] {
+      expect listed.map(it => (it.part, it.landed)) == finished
+    }
+
+    expect (report.signing.findings, report.watching.findings)
+      == (some(row.signing_findings), some(row.watching_findings))
     expect (row.signing, row.watching) == (report.signing.score, report.watching.score)
-    @expect_part(report.signing, @answers.filter(it => it.signer_id == row.id), it => it.watcher_id)
-    @expect_part(
-      report.watching,
-      @answers.filter(it => it.watcher_id == row.id),
-      it => it.signer_id,
-    )
+    @expect_part(report.signing, row.id, :signer)
+    @expect_part(report.watching, row.id, :watcher)
   }
 
   latest_first = firsts(@answers.reversed(), (a, b) => a.set_id == b.set_id).map(it => it.set_id)
@@ -219,10 +285,52 @@ fn Model.expect_results(self) {
   }
 }
 
-fn Model.expect_part(self, sent: PartReport, turns: [Played], partner_of: fn(Played) -> Text) {
+fn player(turn: Played, part: Part) -> Text {
+  if part is :signer { copy turn.signer_id } else { copy turn.watcher_id }
+}
+
+fn partner(turn: Played, part: Part) -> Text {
+  if part is :signer { copy turn.watcher_id } else { copy turn.signer_id }
+}
+
+// This goes by the order that things happened in, where the server goes by the rounds' numbers.
+fn Model.reason_for(self, miss: Played, part: Part) -> Reason? {
+  position = @answers.find(miss) else never
+  var before: Int? = none, after: Int? = none
+  for check in @checks {
+    is_since = check.after > position
+    if check.pupil_id == player(miss, part)
+        and check.part == part
+        and is_since
+        and check.landed >= 4 {
+      return :own_clear_check
+    }
+
+    if check.pupil_id != partner(miss, part) or check.part == part { continue }
+    if not is_since { before = check.landed } else if after is none { after = check.landed }
+  }
+
+  if before is some(0..=3) { return :partner_shaky_before }
+  if after is some(0..=3) { :partner_shaky_after } else { none }
+}
+
+fn Model.expect_part(self, sent: PartReport, pupil_id: Str, part: Part) {
+  turns = @answers.filter(it => player(it, part) == pupil_id)
   recent = turns[max(0, turns.size - 6)..]
-  missed_with =
-    @names.keys().count(id => recent.any(it => partner_of(it) == id and it.picked != it.signed))
+  var missed = Set<Text>(), set_aside = List<SetAside>()
+  for position, turn in recent {
+    if turn.picked == turn.signed { continue }
+    if @reason_for(turn, part) is some(reason) {
+      set_aside.push(SetAside { position, partner: @name_of(partner(turn, part)), reason })
+    } else {
+      _ = missed.add(partner(turn, part))
+    }
+  }
+
+  missed_with = missed.size
+  latest_landed = @checks.last_where(it => it.pupil_id == pupil_id and it.part == part)?.landed
+  is_confirmed = missed_with >= 2 and latest_landed is some(0..=3)
+  expect sent.findings == Findings { latest_landed, is_confirmed, set_aside }
   expect sent.score == Score {
     played: turns.size,
     landed: turns.count(it => it.picked == it.signed),
@@ -232,10 +340,10 @@ fn Model.expect_part(self, sent: PartReport, turns: [Played], partner_of: fn(Pla
   }
 
   // Former pupils share a name, so those with as many misses come in the order that they were met.
-  partners = Set.of(turns.map(it => partner_of(it))).keys().map(id => WithPartner {
+  partners = Set.of(turns.map(it => partner(it, part))).keys().map(id => WithPartner {
     name: @name_of(id),
-    played: turns.count(it => partner_of(it) == id),
-    landed: turns.count(it => partner_of(it) == id and it.picked == it.signed),
+    played: turns.count(it => partner(it, part) == id),
+    landed: turns.count(it => partner(it, part) == id and it.picked == it.signed),
   })
 
   expect sent.partners == partners.sorted_by(it => (it.landed - it.played, it.name[..]))
