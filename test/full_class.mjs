@@ -1,7 +1,8 @@
 #!/usr/bin/env node
-// Has the largest class play the largest set on the built server, with every pair at once, and checks
-// the teacher's totals after a restart. Then one pupil resets their password, and all are released and
-// deleted. ROUNDS=500 plays a few years' worth, and prints the timings.
+// Has the largest class play the largest set on the built server, with every pair at once. After each
+// round the teacher checks one pupil, and after a restart her totals have to be right. Then one pupil
+// resets their password, and all are released and deleted.
+// ROUNDS=500 plays a few years' worth, and prints the timings.
 import assert from "node:assert/strict";
 import { spawn } from "node:child_process";
 import { once } from "node:events";
@@ -45,6 +46,16 @@ async function playPair(first, second) {
   }
 }
 
+// Checks the pupil's signing, and three turns land.
+async function playCheck(teacher, pupil, args) {
+  const check_id = await teacher("checks/start", { ...args, part: "signer" });
+  for (let number = 1; number <= 5; number++) {
+    await pupil("checks/draw", { check_id, number });
+    const { id } = (await pupil("playing/now")).step.signing.secret;
+    await teacher("checks/answer", { check_id, number, message_id: number <= 3 ? id : (id + 1) % 8 });
+  }
+}
+
 async function timed(caller, name, args) {
   const start = performance.now();
   const result = await caller(name, args);
@@ -74,6 +85,8 @@ for (let round = 1; round <= rounds; round++) {
   const byId = new Map(plan.pupils.map(({ id, name }) => [id, pupils.get(name)]));
   await teacher("rounds/start", { class_id, round, set_id, groups: plan.suggested });
   await Promise.all(plan.suggested.map(([a, b]) => playPair(byId.get(a), byId.get(b))));
+  const pupil_id = plan.pupils[(round - 1) % 60].id;
+  await playCheck(teacher, byId.get(pupil_id), { class_id, pupil_id, set_id });
 }
 
 server.kill("SIGKILL");
@@ -84,6 +97,10 @@ const scores = await timed(teacher, "class_results/by_pupil", { class_id });
 assert.equal(scores.length, 60);
 assert.ok(scores.every(({ signing, watching }) => signing.played === rounds && watching.played === rounds));
 assert.equal(scores.reduce((sum, { signing }) => sum + signing.landed, 0), 30 * rounds);
+assert.equal(scores.filter((it) => it.signing_findings.latest_landed === 3).length, Math.min(rounds, 60));
+
+const { checks } = await timed(teacher, "reports/of_pupil", { class_id, pupil_id: scores[0].id });
+assert.equal(checks.length, Math.ceil(rounds / 60));
 
 const { mix_ups } = await timed(teacher, "class_results/by_message", { class_id, set_id });
 assert.equal(mix_ups.reduce((sum, { times }) => sum + times, 0), 30 * rounds);
@@ -96,6 +113,11 @@ const reset = { username: scores[0].name, password: "green-frog-hat" };
 reset.code = await timed(teacher, "pupils/make_reset_code", { id: scores[0].id });
 await timed(person(), "reset/use_code", reset);
 await person()("account/sign_in", { login: reset.username, password: reset.password });
+
+const check_id = await timed(teacher, "checks/start", { class_id, pupil_id: scores[1].id, part: "watcher", set_id });
+await timed(teacher, "checks/draw", { check_id, number: 1 });
+await timed(teacher, "checks/now", { check_id });
+assert.equal((await timed(teacher, "checks/open")).length, 1);
 
 const { suggested } = await teacher("rounds/plan", { class_id });
 await teacher("rounds/start", { class_id, round: rounds + 1, set_id, groups: suggested });
@@ -111,6 +133,7 @@ await Promise.all(classless.map(({ id }) => admin("classless/delete", { id })));
 await admin("people/set_disabled", { id, is_disabled: false });
 await teacher("account/sign_in", { login: email, password });
 assert.equal((await teacher("board/latest", { class_id })).is_open, false);
+assert.deepEqual(await teacher("checks/open"), []);
 const counts = (list) => list.map(({ who, ...rest }) => rest);
 assert.deepEqual(counts((await teacher("class_results/by_message", { class_id, set_id })).mix_ups), counts(mix_ups));
 
