@@ -310,6 +310,11 @@ pub fn State.own_current_check(self, pupil: Enrolled) -> (Text, Check)? {
 
 // ## A pupil and their teacher
 
+pub spec fn State.is_player_in(self, user_id: Str, check_id: Str) -> Bool {
+  @checks.row(check_id) is some(check)
+    and (check.pupil_id == user_id or @classes.row(check.class_id)?.teacher_id == user_id)
+}
+
 // Only these two may play a check or see it, and the pupil only while they're in its class.
 pub fn State.own_check(self, user_id: Str, id: Str) -> Check {
   if @checks.get(id) is some(check)

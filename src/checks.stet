@@ -48,6 +48,8 @@ pub data CheckPlay {
 }
 
 export query now(teacher: Staff, db: State, check_id: Text) -> CheckPlay {
+  claim if succeeds { db.is_player_in(teacher.id, check_id) }
+
   // The signer is shown the message that the answer will be marked against.
   claim if succeeds and result.step is :signing(turn) and turn.secret is some(shown) {
     db.drawn_in_check(check_id) == shown.id

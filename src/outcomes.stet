@@ -26,6 +26,9 @@ pub fn of_turn(db: State, pupil: Enrolled, turn_id: Str, turn: Turn) -> Outcome?
 
 // A check's answered turns, oldest first.
 pub fn of_check(db: State, user_id: Str, id: Str, check: Check) -> List<Outcome> {
+  // Only its pupil and their teacher see how a check went.
+  proved require db.is_player_in(user_id, id)
+
   (content, was_signer) = (db.content_of(check.set_id), check.signer_id() == user_id)
   partner = db.name_of(if was_signer { check.watcher_id() } else { check.signer_id() })
   List.filled_by(check.answers.size, i => {

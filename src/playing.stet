@@ -89,6 +89,8 @@ fn step_of(db: State, pupil: Enrolled) -> Step {
 
 // Nothing is shown of a check that was ended early.
 pub fn last_in_check(db: State, user_id: Str, id: Str, check: Check) -> Outcome? {
+  proved require db.is_player_in(user_id, id)
+
   if check.stage is :called_off { none } else { outcomes.of_check(db, user_id, id, check).last() }
 }
 

@@ -79,6 +79,8 @@ spec fn is_borne_out(db: State, pupil_id: Str, sent: Report) -> Bool {
 
 // The finished ones, newest first, as this one of their two players sees them.
 fn listed(db: State, user_id: Str, checks: [(Text, Check)]) -> List<ListedCheck> {
+  proved require every (id, _) in checks { db.is_player_in(user_id, id) }
+
   var finished = List<ListedCheck>()
   for (id, check) in reverse checks {
     landed = check.landed() else continue
