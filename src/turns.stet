@@ -205,6 +205,9 @@ pub fn State.call_off(edit self, teaching: Teaching, is_chosen: fn(Turn) -> Bool
 // The rules allow this only in the change that deletes the class.
 pub fn State.remove_turns(edit self, teaching: Teaching) {
   claim every key: TurnKey { key.0 != teaching.class_id or @turns.row(key) is none }
+  claim every key: TurnKey {
+    key.0 == teaching.class_id or identical(@turns.row(key), (old self).turns.row(key))
+  }
 
   keys = @turns.all().under(teaching.class_id).keys()
   for done, key in keys {
