@@ -1,7 +1,7 @@
 # Notes
 
 ## Open questions about the spec
-There are none.
+- **May a check with a set of two messages give the same one twice running?** For now it may, and every turn is drawn from both. The ticket says to leave out the message just signed, but the watcher has just been shown that one, so they would know turns 2 to 5 without watching. That's four of five, so a pupil could get a clear check and lift a flag with no signing understood. The first rule below outranks the ticket there. The other way out is to refuse such sets for checks.
 
 ## Rules that must always hold
 
@@ -9,7 +9,7 @@ There are none.
 - Nothing that the watcher is sent tells them the secret message before they answer. Until then only the signer sees it. The teacher doesn't, since their screen may be on the wall, unless they're the signer in a check.
 - Each turn takes one answer. Nobody can change it afterwards, and it goes only when its class is deleted.
 - Only the watcher answers, and only once the signer has seen the message.
-- The signer can't swap their message for another, and the answer is marked against the one that they saw. Both are messages of the turn's set.
+- The signer can't swap their message for another, even by a reload or a restart, and the answer is marked against the one that they saw. Both are messages of the turn's set.
 - Only a class's teacher pairs up its pupils. Nobody is their own partner, or in two pairs at once.
 - Everyone in a round signs once and watches once.
 - Nobody signs to the same partner two rounds running, if the pupils who are here can be paired another way. That counts everyone who isn't marked away or being checked, even if a round leaves them out. Turns that the teacher ended don't count as having been played.
@@ -61,11 +61,15 @@ There are none.
 - The Lesson tab shows how each turn came out, unless Hide results is on. That stays on for the device until it's turned off.
 - A pupil who is marked away is left out of new rounds until they're ticked again.
 - With an odd number of pupils, three play in a ring, so that nobody sits out. The planner shows who will sign to whom.
-- Every message is equally likely at every turn, so the same one can come up twice running. The watcher's options are shuffled for each turn.
+- In a round, every message is equally likely at every turn, so the same one can come up twice running.
+- A check's first turn is drawn from the whole set. Each later one leaves out just the message signed in the turn before, whatever was picked, and the others are equally likely. A set of two has nothing left out.
+- A check from an earlier release keeps the messages that it has drawn, even one that came twice running.
+- The watcher is offered the whole set, shuffled for each turn, and may pick a message that the draw left out.
 - Both pupils see what was signed and what was picked as soon as it's answered. A pupil sees their own flags too.
 - Only a pupil's latest six turns in a role can flag it, and any misses with two different partners among them do, unless they're set aside. So in a class of two, nobody is ever flagged.
 - A class's mix-ups count different pairs, whichever way round they played, and also different signers and watchers. One pupil's count the partners that they had them with.
 - Any pupil can be checked, flagged or not, unless they're away or have a turn still to play. An archived set can't be used.
+- The form that starts a check opens with the set of the class's latest round, even one that was ended unplayed. If that set is archived, or there has been no round, it opens with the first in the list. An earlier check's set makes no difference.
 - Rounds go on during a check, and count its pupil as away. A check changes nobody's last partner, and marking its pupil away doesn't end it.
 - A finished check is clear if four or five turns landed, and otherwise shaky. Its pupil sees the count and the turns, but neither word. Its date is that of its last answer.
 - A check's last turn stays on the pupil's Play screen, as a round's does, until they press Next or are given another turn.
