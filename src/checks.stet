@@ -1,6 +1,7 @@
 // How a teacher starts a check of one pupil, plays it with them, and ends it early.
 import calls
 import server/backend { Staff, Tx }
+import ../share/messages { Message }
 import ./outcomes { Outcome }
 import ./playing { InCheck, Step }
 import ./scoring { Part }
@@ -67,22 +68,30 @@ export query now(teacher: Staff, db: State, check_id: Text) -> CheckPlay {
   }
 }
 
-// As `playing.draw`, for whichever of the two is signing. `number` counts the turns from 1.
+// What a turn's message is drawn from. Both players have just been shown the one that was signed in
+// the turn before, so it's left out, unless that would tell the watcher which comes next.
+fn drawable(messages: [Message], last_signed: Int?) -> List<Message> {
+  others = messages.filter(it => it.id != last_signed)
+  if others.size >= 2 { others } else { messages }
+}
+
+// Picks the message for whichever of the two is signing. Asking again changes nothing. `number`
+// counts the turns from 1.
 export mutation draw(edit db: State, edit tx: Tx, check_id: Text, number: Int) {
   claim if succeeds {
     db.has_only_drawn_in_check(old db, tx.user_id, check_id) and identical(tx, old tx)
   }
 
-  // The choice rests on a new random number alone, and on nothing that the watcher has been sent.
+  // The choice rests only on a new random number, and on what was signed in the turn before.
   claim before State.draw_in_check(_, user_id, _, _, message_id) {
-    messages = (old db).content_of((old db).own_check(user_id, check_id).set_id).messages
-    last Random.below(count) returned at
-      and count == messages.size
-      and message_id == messages[at].id
+    saved = (old db).own_check(user_id, check_id)
+    choices = drawable((old db).content_of(saved.set_id).messages, saved.answers.last()?.signed)
+    last Random.below(count) returned at and count == choices.size and message_id == choices[at].id
   }
 
-  messages = db.content_of(db.own_check(tx.user_id, check_id).set_id).messages
-  db.draw_in_check(tx.user_id, check_id, number, messages[Random.below(messages.size)].id)
+  check = db.own_check(tx.user_id, check_id)
+  choices = drawable(db.content_of(check.set_id).messages, check.answers.last()?.signed)
+  db.draw_in_check(tx.user_id, check_id, number, choices[Random.below(choices.size)].id)
 }
 
 export mutation answer(edit db: State, edit tx: Tx, check_id: Text, number: Int, message_id: Int) {

@@ -28,23 +28,43 @@ pub fn start_check(lesson: Lesson, name: Str, part: Part) -> ignorable Text {
   lesson.room.teacher.send(starting(lesson, name, part))
 }
 
-// A check that has been started, with the clients of its two players.
-pub data Started { id: Text, signer: TestClient, watcher: TestClient }
+// A check that has been started, with the clients of its two players. `part` is the pupil's.
+pub data Started { id: Text, part: Part, signer: TestClient, watcher: TestClient }
 
 pub fn started(lesson: Lesson, name: Str, part: Part) -> Started {
   (id, child, teacher) = (start_check(lesson, name, part), pupil(lesson, name), lesson.room.teacher)
   if part is :signer {
-    Started { id, signer: child, watcher: teacher }
+    Started { id, part, signer: child, watcher: teacher }
   } else {
-    Started { id, signer: teacher, watcher: child }
+    Started { id, part, signer: teacher, watcher: child }
   }
+}
+
+// The step that this player is shown, and the turn before.
+pub fn Started.shown_to(self, player: Part) -> (Step, Outcome?) {
+  client = if player is :signer { @signer } else { @watcher }
+  if player == @part {
+    sent = client.send(Server.playing.now()) else never
+    (sent.step, sent.last)
+  } else {
+    sent = client.send(Server.checks.now(@id))
+    (sent.step, sent.last)
+  }
+}
+
+// The id of the message that the signer is shown.
+pub fn Started.secret(self) -> Int {
+  :signing(turn) = @shown_to(:signer).0 else panic("they aren't signing")
+  turn.secret?.id else panic("it hasn't been drawn")
 }
 
 // Has the signer draw this one of the cat set's messages, by scripting the server's random number.
 pub fn Started.post_draw(self, number: Int, message_id: Int) -> ignorable Reply {
-  Random.below.answer_next(message_id - 1)
+  last_signed = @shown_to(:signer).1?.signed.id
+  position = [1, 2, 3, 4].filter(id => id != last_signed).find(message_id)
+  Random.below.answer_next(position else panic("that one was just signed"))
   reply = @signer.post_call(Server.checks.draw(@id, number))
-  expect reply.status() == 200
+  expect (reply.status(), @secret()) == (200, message_id)
   reply
 }
 
@@ -209,7 +229,7 @@ test "a check ends however its pupil leaves, and their next teacher can check th
 test "in a check only the signer draws and only the watcher answers, once, and in order" {
   part = each(Part.all)
   play(() => {
-    Started { id, signer, watcher } = started(new_oak(), "Ann", part)
+    Started { id, signer, watcher, .. } = started(new_oak(), "Ann", part)
     expect watcher.send(Server.checks.draw(id, 1)) fails e and e.kind is :forbidden
     expect watcher.send(Server.checks.answer(id, 1, 1)) fails e
       and e.message.contains("hasn't seen")

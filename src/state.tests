@@ -1,7 +1,9 @@
 // These tests break each rule in rules.stet on purpose. The mutations never do, so nothing else
 // would notice if a rule were weakened or removed.
 import system { FakeDisk }
+import ../share/check_results { result_text }
 import ./sets { cat_set }
+import ./outcomes
 
 pub fn empty_state() -> State { State {} }
 
@@ -440,4 +442,33 @@ test "a check's secret is its signer's, is from its set, and stays until its tur
     expect broken
       == "a check's secret is its signer's, is from its set, and stays until its turn ends"
   }
+}
+
+// An earlier release could draw a check's message twice running. 1 is "on", 2 "in" and 3 "under".
+test "an older finished check keeps its repeated messages and its result" {
+  turns = [(1, 1), (1, 1), (1, 3), (2, 2), (2, 2)]
+  db = during(check_at(:finished, turns.map(((signed, picked)) => answer_of(signed, picked))))
+  check = db.own_check("tess", "check")
+  expect outcomes.of_check(db, "tess", "check", check).map(it => (it.signed.id, it.picked.id))
+    == turns
+  expect check.landed().map(landed => result_text(landed)) == "Clear, 4 of 5"
+}
+
+test "an older open check keeps a message that it drew twice running, and doesn't draw it again" {
+  (number, next) = each((0, 1), (1, 2), (2, 4))
+  var db = during(check_at(:signing, [answer_of(3, 3)]))
+  var ann = saved_state.fake_tx("ann", Moment.epoch())
+  var tess = saved_state.fake_tx("tess", Moment.epoch(), Role.teacher.rank())
+  checks.draw(edit db, edit ann, "check", 2)
+  expect db.own_check_secret("ann", "check") == 3
+
+  before = copy db
+  checks.answer(edit db, edit tess, "check", 2, 3)
+  saved_state.run_rules(before, db, edit tess)
+  expect tess.broken_rule is none
+  expect db.own_check("tess", "check").answers == [answer_of(3, 3), answer_of(3, 3)]
+
+  Random.below.answer_next(number)
+  checks.draw(edit db, edit ann, "check", 3)
+  expect db.own_check_secret("ann", "check") == next
 }
