@@ -6,6 +6,7 @@ import widgets/dialog
 import ../../share/check_results { check_length, is_clear, result_text }
 import ../../src/checks
 import ../../src/reports { ListedCheck }
+import ../../src/rounds
 import ../../src/scoring { Part }
 import ../../src/sets
 import ./outcome_view { OutcomePictures }
@@ -33,7 +34,12 @@ pub view CheckButton(class_id: Str, pupil_id: Str, name: Str, part: Part) {
 
 view StartForm(class_id: Str, pupil_id: Str, name: Str, part: Part, on.cancel) {
   live all_sets = Server.sets.list()
-  live choices = (@all_sets else []).filter(set => not set.is_archived)
+  live plan = Server.rounds.plan(class_id)
+
+  // Nothing is offered until both have come, since an early Start would lock the wrong set.
+  live is_loaded = @all_sets is not none and @plan is not none
+  live choices = (@all_sets else []).filter(set => @is_loaded and not set.is_archived)
+  live last_played = @choices.first_where(set => set.id == @plan?.last_set_id)
 
   // allow(unchecked-edit): the role is only a suggestion, and nothing is replaced.
   <form
@@ -54,11 +60,11 @@ view StartForm(class_id: Str, pupil_id: Str, name: Str, part: Part, on.cancel) {
     </label>
     <label>
       "Message set"
-      <select name="set_id">
+      <select name="set_id" value={@last_played?.id else @choices.first()?.id else ""}>
         for set in @choices { <option value={set.id}>{set.content.title}</option> }
       </select>
     </label>
-    if @all_sets is not none and @choices.is_empty() {
+    if @is_loaded and @choices.is_empty() {
       <p>"A check needs a set of messages. " <a href="/sets">"Add a set"</a></p>
     }
     <footer>
