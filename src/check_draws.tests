@@ -1,4 +1,5 @@
 // Which messages come up in a check. The cat set's are 1 "on", 2 "in", 3 "under" and 4 "behind".
+import calls { Edit }
 import test_tabs { css }
 import server/scenarios { kill, start, wait }
 import ../share/messages { Message, SetContent }
@@ -81,6 +82,19 @@ test "with a set of two, the turn before doesn't tell the watcher the message" {
   play(() => {
     pairs = successions(play_checks(with_set_of(2), 40))
     expect is_about_one_in(2, pairs.count(((last, next)) => next == last), 160)
+  })
+}
+
+test "a set whose messages share an id is refused, since a draw tells them apart by it" {
+  play(() => {
+    oak = with_set_of(3)
+    (tess, fair) = (oak.room.teacher, numbered_set("Animals", 3))
+    var clashing = copy fair
+    clashing.messages[2].id = 3
+    refusal = "Messages 1 and 3 have the same id."
+    expect tess.send(Server.sets.add(clashing)) fails e and e.message == refusal
+    expect tess.send(Server.sets.update(oak.set_id, Edit.of(fair, clashing))) fails e
+      and e.message == refusal
   })
 }
 

@@ -71,6 +71,16 @@ export query now(teacher: Staff, db: State, check_id: Text) -> CheckPlay {
 // What a turn's message is drawn from. Both players have just been shown the one that was signed in
 // the turn before, so it's left out, unless that would tell the watcher which comes next.
 fn drawable(messages: [Message], last_signed: Int?) -> List<Message> {
+  claim if last_signed is none or messages.size == 2 { identical(result, messages) }
+  claim if messages.size > 2 and messages.all_distinct(it => it.id) {
+    identical(result, messages.filter(it => it.id != last_signed))
+  }
+
+  // Whatever the watcher has seen, there are two different messages that it could be.
+  claim if messages.size >= 2 and messages.all_distinct(it => it.id) {
+    result.size >= 2 and result[0].id != result[1].id
+  }
+
   others = messages.filter(it => it.id != last_signed)
   if others.size >= 2 { others } else { messages }
 }
@@ -87,6 +97,15 @@ export mutation draw(edit db: State, edit tx: Tx, check_id: Text, number: Int) {
     saved = (old db).own_check(user_id, check_id)
     choices = drawable((old db).content_of(saved.set_id).messages, saved.answers.last()?.signed)
     last Random.below(count) returned at and count == choices.size and message_id == choices[at].id
+  }
+
+  // With three messages or more, a new secret is never the one that was signed in the turn before.
+  claim if succeeds {
+    saved = (old db).own_check(tx.user_id, check_id)
+    messages = (old db).content_of(saved.set_id).messages
+    if saved.stage is :dealt and messages.size > 2 and messages.all_distinct(it => it.id) {
+      db.drawn_in_check(check_id) != saved.answers.last()?.signed
+    }
   }
 
   check = db.own_check(tx.user_id, check_id)
