@@ -49,9 +49,12 @@ async function playPair(first, second) {
 // Checks the pupil's signing, and three turns land.
 async function playCheck(teacher, pupil, args) {
   const check_id = await teacher("checks/start", { ...args, part: "signer" });
+  let lastId;
   for (let number = 1; number <= 5; number++) {
     await pupil("checks/draw", { check_id, number });
     const { id } = (await pupil("playing/now")).step.signing.secret;
+    assert.notEqual(id, lastId);
+    lastId = id;
     await teacher("checks/answer", { check_id, number, message_id: number <= 3 ? id : (id + 1) % 8 });
   }
 }
