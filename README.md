@@ -37,7 +37,8 @@ It needs Node 22.15 or later, and the tests need Chromium. To check a change, ru
 
 **The secret** (src/secrecy.stet, and the claims in src/playing.stet, src/checks.stet, src/turns.stet, src/saved_checks.stet and src/main.stet). These hold for a check's turns as well as a round's.
 - What a pupil's Play screen is sent doesn't depend on anyone else's secret, and the teacher's check screen doesn't depend on a message that a pupil drew in a check. What the other screens are sent doesn't depend on any, which covers a pupil's results and the teacher's Lesson, Results and Mix-ups. Nor does the reply to an answer. Refusals count as replies.
-- A draw picks from the whole set by a new random number alone. It saves that message as the signer's secret and marks the turn as being signed, and changes nothing else, such as the order of the watcher's options.
+- In a round, in a check's first turn, and with a set of two, a draw picks from the whole set by a new random number alone. In a check's other turns it picks in the same way from all but the message signed in the turn before, which so can't come twice running. There are always at least two that it could be. This takes a set's messages to have different ids, and that any other set is refused is only tested.
+- A draw saves its message as the signer's secret and marks the turn as being signed, and changes nothing else, such as the order of the watcher's options.
 - Any message that the signer is sent as their secret is the saved one, and an answer is saved with the pick that the watcher sent. That both reach the right place on the page is only tested.
 - The compiler checks that a secret is opened only for the Play screen or the check screen, to mark an answer and to check the rules.
 - These proofs list the queries by hand, and leave out the admin's list of teachers and the other mutations' replies. They say nothing of how long a reply takes.
@@ -65,6 +66,7 @@ The proofs assume that Stet's store, sign-in and random numbers work as document
 - That a right reset code is accepted and ends the pupil's sessions, that a newer one ends it, that every wrong guess gets one refusal and is limited, and that only a code's hash is saved.
 - That a check is refused for a pupil who is away or a set that's archived, and is otherwise accepted. That the Lesson tab shows nothing of how it's going.
 - The number of partners given with a flag, the marks and reasons for misses that are set aside, "Confirmed", and each pupil's latest result and list of checks.
+- Which set the form for a check opens with, and that a check from an earlier release keeps a message that it drew twice running.
 - That releasing a teacher's pupils frees every one of them, and leaves no turn open.
 - The list of pupils with no class. That deleting one signs them out, frees the username, takes their name out of every reply and the store's files, and leaves the counts of mix-ups and partners alone.
 - That inviting someone again keeps their role.
@@ -76,6 +78,7 @@ The proofs assume that Stet's store, sign-in and random numbers work as document
 
 ## Limits
 - Nothing stops a pupil from looking at their partner's screen.
+- In turns 2 to 5 of a check the watcher can rule out the message before, so a guess lands one time in three with a set of four, and one in two with a set of three. A set of two can repeat a message, since the watcher would otherwise know it (see NOTES.md). Larger sets make better checks.
 - Pupils are never told which misses are set aside. But they might guess from a flag that lifts, or whose number of partners drops, and so guess that a partner's check was shaky.
 - A teacher could still use a reset code themselves, and sign in as that pupil until the password is next changed. The pupil would be signed out, and find that their own password no longer works.
 - A password that a teacher set in an earlier release keeps working, so have those pupils change theirs.
