@@ -37,7 +37,7 @@ It needs Node 22.15 or later, and the tests need Chromium. To check a change, ru
 
 **The secret** (src/secrecy.stet, and the claims in src/playing.stet, src/checks.stet, src/turns.stet, src/saved_checks.stet and src/main.stet). These hold for a check's turns as well as a round's.
 - What a pupil's Play screen is sent doesn't depend on anyone else's secret, and the teacher's check screen doesn't depend on a message that a pupil drew in a check. What the other screens are sent doesn't depend on any, which covers a pupil's results and the teacher's Lesson, Results and Mix-ups. Nor does the reply to an answer. Refusals count as replies.
-- In a round, in a check's first turn, and with a set of two, a draw picks from the whole set by a new random number alone. In a check's other turns it picks in the same way from all but the message signed in the turn before, which so can't come twice running. There are always at least two that it could be. This takes a set's messages to have different ids, and that any other set is refused is only tested.
+- In a round, in a check's first turn, and with a set of two, a draw picks from the whole set by a new random number alone. In a check's other turns it picks in the same way from all but the message signed in the turn before, so none comes twice running. A check's draw always has at least two to pick from. The proofs about checks assume that a set's messages have different ids, and refusing a set that repeats one is only tested.
 - A draw saves its message as the signer's secret and marks the turn as being signed, and changes nothing else, such as the order of the watcher's options.
 - Any message that the signer is sent as their secret is the saved one, and an answer is saved with the pick that the watcher sent. That both reach the right place on the page is only tested.
 - The compiler checks that a secret is opened only for the Play screen or the check screen, to mark an answer and to check the rules.
