@@ -17,43 +17,44 @@ If a pupil forgets their password, make them a reset code from their menu on the
 It needs Node 22.15 or later, and the tests need Chromium. To check a change, run `stet prove --thorough` and `stet test --thorough --scripts`.
 
 ## What's proved
-**Saved data.** These hold for every mutation, including any that's added later (src/rules.stet). They're about changes, so rows that an earlier release saved aren't checked again.
-- Each turn takes one answer, which stays as it is until its class is deleted. That erases all of the class's turns and checks, and frees its pupils.
-- Only the signer draws a turn's message, and they can't swap it. Only the watcher answers, after that, and the answer is saved with the message that was drawn. Both messages are from the turn's own set, and the stored secret goes when the turn ends.
-- Only a class's teacher deals its turns, and only between two of its pupils.
-- Nobody else removes its pupils or calls off its turns or checks, except an admin while that teacher is disabled.
-- A class plays one round at a time. Everyone who is dealt into it signs once and watches once, in just one pair or ring of three.
-- Only a class's teacher starts a check, of one of its pupils, and with a set that's locked. The first two rules hold for each of its turns too, and its pupil and their role never change.
-- Nobody is dealt a turn while they're being checked, or checked while they have one to play. A check ends when its pupil leaves the class.
-- A set that has been played never changes, and only its own teacher can change a class or a set.
-- A pupil gives their name once. After that only their own teacher or an admin can change it, and only a teacher themselves or an admin can change a teacher's.
+The proofs are about the server. That the page shows what it's sent, and sends what was pressed, is only tested. Most of them say what can't happen, so it's mostly left to the tests that a proper request goes through. They assume that Stet's store, sign-in and random numbers work as documented, and say nothing of a call that panics.
 
-**Reset codes** (the claims in src/reset.stet and src/main.stet, and src/rules.stet).
-- Only a pupil's own teacher makes their code. It's kept with their place in the class, and a new place never has one, so leaving in any way ends it for good.
-- The app sets a password in just one place, apart from Stet's own change of password and mailed links. It does so only for the pupil whose username was given, if the code matches the one in their place, that's under an hour old, and their teacher isn't disabled. The code is then gone. A match is by the code's hash, and that a different code doesn't match is only tested.
+**Saved data** (src/rules.stet). These hold for every change, including any kind that's added later. Rows that an earlier release saved aren't checked again.
+- Each turn takes one answer, which stays until its class is deleted. Deleting a class erases all of its turns and checks, and frees its pupils.
+- Only the signer draws a turn's message, and they can't swap it. Only the watcher answers, after that, and the answer is marked against the message that was drawn. Both messages are from the turn's own set, and the stored secret goes when the turn ends.
+- Only a class's teacher pairs up its pupils, and only with each other.
+- Only their teacher removes pupils or ends their turns or checks early, except an admin while that teacher is disabled.
+- A class plays one round at a time. Everyone in it is given one turn to sign and one to watch, in just one pair or ring of three.
+- Only a class's teacher starts a check, and that locks its set. Its pupil and their role never change, and its turns keep the first two rules. Three things are only tested: that the pupil is in that class, that they get the role that was chosen, and that the teacher gets the other.
+- Nobody is given a turn in a round while they're being checked, and a check ends when its pupil leaves the class. A pupil who is found to have a turn still to play can't be checked. Finding those turns isn't proved, and is tested only for a turn as signer.
+- The messages of a set that has been played never change. Only its own teacher can change a class or a set.
+- A pupil gives their name once, and then only their own teacher or an admin can change it. A teacher's name can be changed only by themselves or an admin.
 
-**Deleting a pupil** (the claim in src/classless.stet).
-- It succeeds only for an admin, and only on a pupil who has no class. It erases their name, and changes no other row in the app's tables, so everyone else's totals and flags stay as they were.
+**Reset codes** (src/reset.stet, src/main.stet and src/rules.stet).
+- Only a pupil's own teacher makes their code, and it ends for good when they leave the class in any way.
+- A password can be replaced only with the old one, a mailed link or a reset code.
+- A code works only for the pupil that it was made for, once, within an hour, and while their teacher isn't disabled. Codes are compared by their hash, and it's only tested that a wrong one doesn't match.
 
-**The secret** (src/secrecy.stet, and the claims in src/playing.stet, src/checks.stet, src/turns.stet, src/saved_checks.stet and src/main.stet). These hold for a check's turns as well as a round's.
-- What a pupil's Play screen is sent doesn't depend on anyone else's secret, and the teacher's check screen doesn't depend on a message that a pupil drew in a check. What the other screens are sent doesn't depend on any, which covers a pupil's results and the teacher's Lesson, Results and Mix-ups. Nor does the reply to an answer. Refusals count as replies.
-- In a round, in a check's first turn, and with a set of two, a draw picks from the whole set by a new random number alone. In a check's other turns it picks in the same way from all but the message signed in the turn before, so none comes twice running. A check's draw always has at least two to pick from. The proofs about checks assume that a set's messages have different ids, and refusing a set that repeats one is only tested.
-- A draw saves its message as the signer's secret and marks the turn as being signed, and changes nothing else, such as the order of the watcher's options.
-- Any message that the signer is sent as their secret is the saved one, and an answer is saved with the pick that the watcher sent. That both reach the right place on the page is only tested.
-- The compiler checks that a secret is opened only for the Play screen or the check screen, to mark an answer and to check the rules.
-- These proofs list the queries by hand, and leave out the admin's list of teachers and the other mutations' replies. They say nothing of how long a reply takes.
+**Deleting a pupil** (src/classless.stet).
+- Only an admin can, and only if the pupil has no class. It erases their name and leaves every turn and check alone, so nobody else's totals or flags change.
 
-**Flags and results** (src/flags.stet, and the claims in src/scoring.stet, src/reports.stet, src/class_results.stet and src/outcomes.stet).
-- A pupil's signing or watching is sent as flagged exactly when, among their latest six saved answers in that role in that class, two were misses with different partners, and neither is set aside by that class's finished checks. So one partner alone never flags anyone. Their totals and latest six are right too, and have none of a check's turns, and the class's results leave no pupil out. "Latest" is by the order of the turns' ids. Showing a flag on the page is only tested.
-- A check that finishes never flags anyone who wasn't flagged, given that its pupil has played no round since it began. The rules above see to that, but no proof joins the two.
-- Without a flag, a pupil's score is the same whatever checks anyone has had. Their own report never has the teacher's findings, which say which misses are set aside and whether a flag is confirmed. That the rest of what they're sent gives nothing away is only tested.
-- A teacher who asks for a class's Results or its Mix-ups is answered exactly when they teach it. For a report on a pupil, that pupil has to be in the class too. That Mix-ups has only that class's turns is only tested.
-- A turn's outcome is only ever worked out for one of its two pupils. A check's are only worked out for its pupil or their teacher. That it's the one who asked is only tested, except on the check screen.
+**The secret message,** in both rounds and checks (src/secrecy.stet, src/playing.stet, src/checks.stet, src/turns.stet, src/saved_checks.stet and src/main.stet).
+- Until a turn is answered, nobody but its signer is sent anything that depends on its message, even in a refusal. That's proved for the reply to an answer, and for a hand-written list of what the screens ask for, which has all but the admin's list of teachers. Replies to other changes are only tested, and nothing covers how long a reply takes.
+- A message is drawn at random from the whole set. The exception is turns 2 to 5 of a check, which leave out the message just signed, unless the set has only two. So a check always has at least two to draw from. For checks, this assumes that a set's messages have different ids, which is only tested.
+- Drawing saves the secret and marks the turn as being signed. It changes nothing else, such as the order of the watcher's options. That those options are the whole set, shuffled, is only tested.
+- The message that the signer is sent is the saved one, and an answer is saved with the pick that the watcher sent.
+- A secret is read only for the Play screen and the check screen, to mark an answer, and to check the rules above.
 
-**Partners** (the claim on `rounds.start`).
-- Groups that would repeat an answered turn of the round before, with the same signer and watcher, are accepted only if at most four pupils are here and all of them play. One who is being checked isn't here. That those few really can't be paired another way is only tested, after every possible round. So is looking back past rounds that nobody played.
+**Flags and results** (src/flags.stet, src/scoring.stet, src/reports.stet, src/class_results.stet and src/outcomes.stet).
+- A pupil's signing or watching is flagged exactly when their latest six answered turns in that role and class have misses with two different partners. So one partner alone never flags anyone. Misses that a check has set aside don't count, and NOTES.md says which those are. That turns are kept in the order they were played is only tested.
+- A pupil's totals and latest six match their saved answers, and include no turn of a check. The class's Results leave no pupil out.
+- Finishing a check never gives anyone a new flag. This assumes the rule above, that nobody is given a turn in a round while they're being checked.
+- Checks change nothing in a pupil's score but its flag, and the number of partners given with that. A pupil is never sent the list of their misses that are set aside, or whether a flag is confirmed. They may still work some of it out (see Limits).
+- A class's Results and Mix-ups are given to its teacher, and to no other. The same goes for the teacher's report on a pupil, who has to be in that class. That Mix-ups has only that class's turns is only tested.
+- The card that shows how one turn came out is only made for one of its two players, and only a check's own teacher can open its screen. The rest of who sees results is only tested: that each card goes to the player it was made for, and that the partners and mix-ups in a pupil's report come from their own turns alone.
 
-The proofs assume that Stet's store, sign-in and random numbers work as documented, and say nothing of a call that panics.
+**Partners** (`start` in src/rounds.stet).
+- Nobody signs to the same partner as in an answered turn of the round before, unless at most four pupils are here and all of them play. A pupil who is being checked doesn't count as here. It's only tested that those few really can't be paired another way, and that a round which nobody played is skipped when looking back.
 
 ## What's checked at run time
 - A class has one check open at most. The store refuses a second, and the proofs rely on that.
