@@ -42,3 +42,33 @@ On a phone, a name of 40 letters with no space makes the teacher's screens scrol
 
 ### What's called proved
 In a scratch copy I planted three slips, in helpers that the rules share with the code, and all 107 claims were still proved. They let a check be started for another class's pupil, made a check's signer its watcher too, and let a pupil be checked while they still had a turn to watch. That last one also passed all 202 tests of `stet test`, so it needs a test. The committed program gets all three right, and README.md now says that they aren't proved.
+
+## 2027-01-09, a second review, at 549d398
+I looked where the review above didn't, again on the built server and in Chromium. I found one more bug. No code has changed since that review, so its three are still open.
+
+### Bug
+
+**1. One message's words, changed on another device, cost a teacher all of her unsaved pictures.**
+- Input: a teacher opens an unplayed copy of "Where is the cat?". She adds a dog to picture 1 and a tree to picture 2, adds a fifth message, "Sun", with a picture, and goes to Classes without saving. On a second device she changes just the words of message 1, and saves the set. Then she opens the set again on the first.
+- Right answer: her three pictures and the fifth message are back, beside the new words. NOTES.md says that unsaved changes are kept "until they save or cancel", and its only exception is a set that has been locked. This one hasn't, and the two devices changed different things. If she stays in the editor and saves, both devices' changes are kept.
+- What it did: the editor had four messages, with the old pictures. It said "These couldn't be put back: Message 5, Sun", with no word of the pictures, and offered only Discard. If she had changed only pictures, it said "You typed this earlier, and it hasn't been saved", just as it does when they are put back. The same happens if she reloads in place of leaving, or if the second device removes message 1. The only way that I found to get the work back was to save message 1's old words again.
+
+### For the owner to decide
+README.md or NOTES.md names each of these rules or gaps. I tried them, and they could hurt someone.
+- **Old shaky checks can keep a struggling pupil from ever being flagged.** In a class of four, Ben and Cy each had one shaky watching check. In the next 30 rounds they understood everyone but Ann, whose signing landed 0 of 30 with three partners. She wasn't flagged, since every miss with those two is set aside until they're checked again. Should a shaky check stop counting after a while?
+- **One child with a new account counts as two partners.** Ben missed Ann's signing, left the class, and signed up afresh, as a pupil with no class and a lost password has to. He missed it again, and Ann was flagged for "2 different partners", though she had only ever played with him. Should a teacher be able to say that two accounts are one pupil?
+- **One pupil can stop a whole school joining or resetting passwords.** After 600 wrong codes from one address, a right class code and a right reset code from there were both refused. The reset code worked seven seconds later, so it takes a script that keeps guessing.
+- **A password that a teacher set in an earlier release still opens the account,** even after she has removed the pupil. Nothing asks the pupil to change it. Should those pupils be made to?
+- **A pupil can take a classmate's name by using another alphabet.** "Ann" with a Cyrillic А joined a class that had Ann, and partners find each other by name.
+
+### What I tried that held
+- Upgrading from four earlier releases, with a round open and a message drawn, and in the latest a check too. Totals, flags, mix-ups and secrets stayed the same, and a watcher's old tab could still answer. A set's draft survived from the three releases that keep drafts.
+- 25 pupils, each in a browser of their own, playing three rounds by touch, with the server killed during the second. Every outcome and total was right.
+- Behind a proxy, 180 pupils joining from one address, and 60 each mistyping a password. On plain http with a local name, signing in, joining and starting a round.
+- Two devices adding messages past eight, removing them all, changing one picture, and removing a message that the other had changed. Each save was stopped with a reason. Two new sets in two tabs stayed apart, except on plain http, where the second tab takes over the first one's draft.
+- A session that ends under each of four open dialogs, flags that change order under an open check form, and deleting a class or a set that's open elsewhere.
+- Invitations in another case, withdrawn, disabled or expired, and a mailed link after a change of password. Ids and codes that were empty, 9,000 characters long or not valid text, and 19 odd names. Nothing panicked.
+
+I couldn't try out/backup, since `stet deploy docker` needs a tool that wasn't installed.
+
+I don't count these as bugs: a second finger on the picture editor drags whatever it lands on, Émile comes after Zoe on the Pupils tab, and a name of just U+3164, which is a blank, is accepted.
