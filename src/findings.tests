@@ -399,3 +399,93 @@ test "a check stays with its class, and sets misses aside after its pupil has be
     ]
   })
 }
+
+// Ann plays `partner`, and the other two play each other.
+fn pairs_with_ann(partner: Str) -> List<Text> {
+  ["Ann {partner}", ["Ben", "Cy", "Dev"].filter(name => name != partner).join(" ")]
+}
+
+fn miss_ann_in(oak: Lesson, round: Int) {
+  play_round(oak, pairs_with_ann(["Ben", "Dev", "Cy"][(round - 1) % 3]), missers: ["Ann"])
+}
+
+// Ben and Cy have shaky watching checks, and then nobody understands Ann for 25 rounds.
+fn after_old_checks() -> Lesson {
+  oak = new_oak()
+  for name in ["Ben", "Cy"] { started(oak, name, :watcher).play_turns("+-+--") }
+  for round in 1..=25 {
+    expect flags(oak).is_empty()
+    miss_ann_in(oak, round)
+  }
+
+  oak
+}
+
+const three_old_reasons: List<Text> = [
+  "A miss with Cy is set aside. Cy's last watching check before it was shaky.",
+  "A miss with Ben is set aside. Ben's last watching check before it was shaky.",
+  "A miss with Cy is set aside. Cy's last watching check before it was shaky.",
+]
+
+test "a shaky check sets aside no miss after 24 rounds, so a pupil who needs help is flagged" {
+  set_time_limit(2m)
+  play(() => {
+    oak = after_old_checks()
+    expect flags(oak) == ["Ann signing"]
+    report = open_report(oak, "Ann")
+    expect report.texts(css(".signing .total")) == ["0 of 25 landed"]
+    expect report.texts(css(".alert")) == ["Mix-ups with 2 different partners lately."]
+    (counts, aside) = ("mixed up", "mixed up but set aside")
+    expect latest_turns(report)
+      == "Latest turns: {[counts, aside, aside, counts, aside, counts].join(", ")}"
+    expect reasons(report) == three_old_reasons
+
+    for round in 26..=27 { miss_ann_in(oak, round) }
+    expect open_results(oak).texts(css(".flagged li"))
+      == ["Ann was misread by 3 different partners Check"]
+  })
+}
+
+test "checking a partner again settles a miss that their old check no longer covers" {
+  set_time_limit(2m)
+  is_clear = each(false, true)
+  play(() => {
+    oak = after_old_checks()
+    started(oak, "Ben", :watcher).play_turns(if is_clear { "+++++" } else { "+-+--" })
+    expect flags(oak) == if is_clear { ["Ann signing"] } else { [] }
+    latest = "A miss with Ben is set aside. Ben's first watching check after it was shaky."
+    expect reasons(open_report(oak, "Ann"))
+      == three_old_reasons + if is_clear { [] } else { [latest] }
+  })
+}
+
+test "a flag stops reading Confirmed as the 25th round since its check starts" {
+  set_time_limit(2m)
+  play(() => {
+    oak = new_oak()
+    play_round(oak, pairs_with_ann("Ben"), missers: ["Ann"])
+    play_round(oak, pairs_with_ann("Cy"), missers: ["Dev"])
+    check = started(oak, "Ben", :watcher)
+    oak.start(["Ann Cy Dev"])
+    for (signer, watcher) in [("Ann", "Cy"), ("Cy", "Dev"), ("Dev", "Ann")] {
+      play_turn(oak, signer, watcher)
+    }
+
+    check.play_turns("+-+--")
+    for round in 4..=26 {
+      (partner, signs_to_ben) = [("Ben", "Ann"), ("Cy", "Dev"), ("Dev", "Cy")][(round - 4) % 3]
+      play_round(oak, pairs_with_ann(partner), missers: [signs_to_ben])
+      expect flags(oak) == ["Ben watching confirmed"]
+    }
+
+    oak.start(pairs_with_ann("Dev"))
+    expect flags(oak) == ["Ben watching"]
+    expect open_results(oak).texts(css(".score.watching"))[1] == "0 of 25 Flagged Shaky, 2 of 5"
+    expect open_report(oak, "Ben").texts(css(".alert"))
+      == ["Mix-ups with 3 different partners lately."]
+
+    oak.end_round()
+    started(oak, "Ben", :watcher).play_turns("+----")
+    expect flags(oak) == ["Ben watching confirmed"]
+  })
+}
