@@ -23,7 +23,17 @@ import ./joining
 with scenarios
 
 type Child = ann | bo | cy | di | ed
-type Change = none_at_all | toggle_away(Child) | leave_or_rejoin(Child) | delete(Child) | crash
+
+type Change =
+  | none_at_all
+  | toggle_away(Child)
+  | leave_or_rejoin(Child)
+  | delete(Child)
+  | crash
+  | unplayed_rounds(Gap)
+
+// With a few played rounds on either side, this many reach the end of a shaky check.
+type Gap = Int where 21 <= it <= 24
 type Seating = suggested | same_again | chosen(List<Child>)
 type MessageId = Int where 1 <= it <= 3
 type Ending = answered(MessageId, MessageId) | landed(MessageId) | only_drawn(MessageId)
@@ -32,8 +42,8 @@ type Ending = answered(MessageId, MessageId) | landed(MessageId) | only_drawn(Me
 type Misses = Int where 0 <= it <= 3
 data Checking { child: Child, part: Part, misses: Misses, overlaps: Bool, ends_early: Bool }
 
-// `after` is how many turns had been answered when it finished.
-data Finished { pupil_id: Text, part: Part, landed: Int, after: Int }
+// `after` is how many turns had been answered when it finished. It lasts until `last_round`.
+data Finished { pupil_id: Text, part: Part, landed: Int, after: Int, last_round: Int }
 
 // The turns of a round take its endings in rotation. With none, nobody plays.
 data Round {
@@ -56,6 +66,7 @@ data Model {
   left: Set<Text> = Set(),
   answers: List<Played> = [],
   checks: List<Finished> = [],
+  rounds_started: Int = 0,
   being_checked: Text? = none,
   last_groups: List<Group> = [],
   last_links: List<groups.Link> = [],
@@ -63,6 +74,33 @@ data Model {
 
 test "drawn lessons agree with a plain list of turns" (rounds: Rounds) {
   set_time_limit(2m)
+  expect_agreement(rounds)
+}
+
+// Drawn lessons seldom have a miss just as its partner's check runs out.
+test "lessons agree with the list on each side of a shaky check's last round" {
+  set_time_limit(2m)
+  (part, overlaps) = (each(Part.all), each(false, true))
+  missed = Round {
+    change: :none_at_all,
+    checking: none,
+    seating: :suggested,
+    is_about_dogs: false,
+    endings: [:answered(1, 2)],
+  }
+
+  checking = Checking { child: :bo, part, misses: 2, overlaps, ends_early: false }
+  expect_agreement([
+    missed,
+    Round { ..missed, checking },
+    Round { ..missed, change: :unplayed_rounds(21) },
+    missed,
+    missed,
+    missed,
+  ])
+}
+
+fn expect_agreement(rounds: [Round]) {
   play(() => {
     lesson = new_lesson(Child.all.map(child => child.name))
     var model = Model {
@@ -125,11 +163,21 @@ fn Model.make_change(edit self, change: Change) {
       kill()
       start([])
     }
+    :unplayed_rounds(count) => {
+      if @here().size < 2 { return }
+      for _ in 0..count {
+        plan = @lesson.plan()
+        tess.send(Server.rounds.start(@lesson.room.id, plan.round, @lesson.set_id, plan.suggested))
+        tess.send(Server.rounds.end(@lesson.room.id, plan.round, none))
+        @rounds_started += 1
+      }
+    }
   }
 }
 
 fn Model.play_with_check(edit self, round: Round, checking: Checking) {
   check = started(@lesson, checking.child.name, checking.part)
+  last_round = @rounds_started + 24
   @being_checked = @id_of(checking.child)
   if checking.overlaps { @play_round(round) }
 
@@ -145,6 +193,7 @@ fn Model.play_with_check(edit self, round: Round, checking: Checking) {
       part: checking.part,
       landed: 5 - checking.misses,
       after: @answers.size,
+      last_round,
     })
   }
 
@@ -179,6 +228,7 @@ fn Model.play_round(edit self, round: Round) {
   if round.seating is :suggested { expect @may_start(seated) == (@here().size >= 2) }
   if reply.status() != 200 { return }
 
+  @rounds_started += 1
   first_answer = @answers.size
   if not round.endings.is_empty() {
     for number, group in seated {
@@ -307,7 +357,11 @@ fn Model.reason_for(self, miss: Played, part: Part) -> Reason? {
     }
 
     if check.pupil_id != partner(miss, part) or check.part == part { continue }
-    if not is_since { before = check.landed } else if after is none { after = check.landed }
+    if not is_since {
+      before = if miss.round <= check.last_round { check.landed } else { none }
+    } else if after is none {
+      after = check.landed
+    }
   }
 
   if before is some(0..=3) { return :partner_shaky_before }
@@ -328,9 +382,12 @@ fn Model.expect_part(self, sent: PartReport, pupil_id: Str, part: Part) {
   }
 
   missed_with = missed.size
-  latest_landed = @checks.last_where(it => it.pupil_id == pupil_id and it.part == part)?.landed
-  is_confirmed = missed_with >= 2 and latest_landed is some(0..=3)
-  expect sent.findings == Findings { latest_landed, is_confirmed, set_aside }
+  latest = @checks.last_where(it => it.pupil_id == pupil_id and it.part == part)
+  is_confirmed = missed_with >= 2
+    and latest is some(check)
+    and check.landed <= 3
+    and @rounds_started <= check.last_round
+  expect sent.findings == Findings { latest_landed: latest?.landed, is_confirmed, set_aside }
   expect sent.score == Score {
     played: turns.size,
     landed: turns.count(it => it.picked == it.signed),

@@ -207,6 +207,22 @@ pub proof fn a_check_never_flags(
   claim before.is_flagged or not after.is_flagged
 }
 
+// Old checks never keep a pupil from being flagged, however many there are and however they went.
+pub proof fn old_checks_hide_nobody(
+  part: Part,
+  answers: [Played],
+  checks: [Checked],
+  checked: Score,
+  never_checked: Score,
+) {
+  require every turn in answers[max(0, answers.size - 6)..] {
+    every check in checks { turn.round > check.after_round + 24 }
+  }
+
+  require is_right(checked, part, answers, checks) and is_right(never_checked, part, answers, [])
+  claim checked.is_flagged == never_checked.is_flagged
+}
+
 // Apart from a flag, nothing in a pupil's score depends on anyone's checks.
 pub proof fn only_a_flag_shows_checks(
   part: Part,
