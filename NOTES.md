@@ -74,5 +74,6 @@
 - A finished check is clear if four or five turns landed, and otherwise shaky. Its pupil sees the count and the turns, but neither word. Its date is that of its last answer.
 - A check's last turn stays on the pupil's Play screen, as a round's does, until they press Next or are given another turn.
 - A miss is set aside for a pupil if they've had a clear check in that role since. It's also set aside if their partner's last check before it, or first check after it, was shaky, counting only checks in the role that the partner had.
+- A shaky check lasts for the next 24 rounds that its class starts after it began, played or not, even if an earlier release saved it. It sets aside no miss from a later round, and those that it has set aside stay so.
 - A miss that's set aside keeps its place among the latest six, and in every count but the number of partners given with a flag. If both reasons hold, the teacher is given the pupil's own clear check.
-- For the teacher, a flag reads "Confirmed" while the pupil's latest check in that role is shaky, however old that check is.
+- For the teacher, a flag reads "Confirmed" while the pupil's latest check in that role is shaky and still lasts. Once a later round starts it's only flagged, and the check's result is still shown.

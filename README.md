@@ -49,6 +49,7 @@ The proofs are about the server. That the page shows what it's sent, and sends w
 - A pupil's signing or watching is flagged exactly when their latest six answered turns in that role and class have misses with two different partners. So one partner alone never flags anyone. Misses that a check has set aside don't count, and NOTES.md says which those are. That turns are kept in the order they were played is only tested.
 - A pupil's totals and latest six match their saved answers, and include no turn of a check. The class's Results leave no pupil out.
 - Finishing a check never gives anyone a new flag. This assumes the rule above, that nobody is given a turn in a round while they're being checked.
+- Checks that began more than 24 rounds before all of a pupil's latest six turns make no difference to whether they're flagged.
 - Checks change nothing in a pupil's score but its flag, and the number of partners given with that. A pupil is never sent the list of their misses that are set aside, or whether a flag is confirmed. They may still work some of it out (see Limits).
 - A class's Results and Mix-ups are given to its teacher, and to no other. The same goes for the teacher's report on a pupil, who has to be in that class. That Mix-ups has only that class's turns is only tested.
 - The card that shows how one turn came out is only made for one of its two players, and only a check's own teacher can open its screen. The rest of who sees results is only tested: that each card goes to the player it was made for, and that the partners and mix-ups in a pupil's report come from their own turns alone.
@@ -66,7 +67,7 @@ The proofs are about the server. That the page shows what it's sent, and sends w
 - Joining: which codes work, the limit on wrong ones, and that a visitor with no code can't tell which usernames are taken.
 - That a right reset code is accepted and ends the pupil's sessions, that a newer one ends it, that every wrong guess gets one refusal and is limited, and that only a code's hash is saved.
 - That a check is refused for a pupil who is away or a set that's archived, and is otherwise accepted. That the Lesson tab shows nothing of how it's going.
-- The number of partners given with a flag, the marks and reasons for misses that are set aside, "Confirmed", and each pupil's latest result and list of checks.
+- The number of partners given with a flag, the marks and reasons for misses that are set aside, "Confirmed" and when it runs out, and each pupil's latest result and list of checks.
 - Which set the form for a check opens with, and that a check from an earlier release keeps a message that it drew twice running.
 - That releasing a teacher's pupils frees every one of them, and leaves no turn open.
 - The list of pupils with no class. That deleting one signs them out, frees the username, takes their name out of every reply and the store's files, and leaves the counts of mix-ups and partners alone.

@@ -1,9 +1,12 @@
-// How long a check is, and what its result is called.
+// How long a check is, what its result is called, and how long that lasts.
 
 pub const check_length = 5
 
 // A finished check that isn't clear is shaky.
 pub fn is_clear(landed: Int) -> Bool { landed >= 4 }
+
+// A shaky check lasts for this many rounds of its class, counted from when it began.
+pub const shaky_check_rounds = 24
 
 // Only the teacher is shown this. A pupil sees just the count.
 pub fn result_text(landed: Int) -> Text {

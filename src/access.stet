@@ -63,6 +63,9 @@ pub fn State.current_turns(self, teaching: Teaching) -> List<Turn> {
   @latest_turns(teaching.class_id).map(((_, turn)) => turn)
 }
 
+// Whether or not they were played.
+pub fn State.rounds_started(self, teaching: Teaching) -> Int { @latest_round(teaching.class_id) }
+
 // The turns that weren't called off, from the latest round that has any.
 pub fn State.last_played_turns(self, teaching: Teaching) -> List<Turn> {
   claim every link: Link {

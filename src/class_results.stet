@@ -43,8 +43,8 @@ export query by_pupil(teacher: Staff, db: State, class_id: Text) -> List<PupilSc
       name: pupil.name,
       signing,
       watching,
-      signing_findings: findings.of(db, :signer, pupil.id, signing, turns, checks),
-      watching_findings: findings.of(db, :watcher, pupil.id, watching, turns, checks),
+      signing_findings: findings.of(db, teaching, :signer, pupil.id, signing, turns, checks),
+      watching_findings: findings.of(db, teaching, :watcher, pupil.id, watching, turns, checks),
     }
   })
 }

@@ -1,7 +1,6 @@
 // What checks have shown about a pupil's signing or watching. Only their teacher is sent this.
-import ../share/check_results { is_clear }
 import ./scoring { Checked, Part, Played, Reason, Score }
-import ./state { State }
+import ./state { State, Teaching }
 
 // `position` is the miss's place in the score's `recent`.
 pub data SetAside { key position: Int, partner: Text, reason: Reason }
@@ -12,6 +11,7 @@ pub data Findings { latest_landed: Int?, is_confirmed: Bool, set_aside: List<Set
 // `score` is the one that was worked out from these turns and checks.
 pub fn of(
   db: State,
+  teaching: Teaching,
   part: Part,
   pupil_id: Str,
   score: Score,
@@ -28,7 +28,7 @@ pub fn of(
   latest = checks.last_where(check => check.is_of(pupil_id, part))
   Findings {
     latest_landed: latest?.landed,
-    is_confirmed: score.is_flagged and latest is some(check) and not is_clear(check.landed),
+    is_confirmed: score.is_flagged and latest?.is_shaky_in(db.rounds_started(teaching)) == true,
     set_aside,
   }
 }

@@ -441,8 +441,9 @@ test "a shaky check sets aside no miss after 24 rounds, so a pupil who needs hel
     expect reasons(report) == three_old_reasons
 
     for round in 26..=27 { miss_ann_in(oak, round) }
-    expect open_results(oak).texts(css(".flagged li"))
-      == ["Ann was misread by 3 different partners Check"]
+    results = open_results(oak)
+    expect results.texts(css(".flagged li")) == ["Ann was misread by 3 different partners Check"]
+    expect results.screen().contains("A shaky check lasts for the next 24 rounds")
   })
 }
 

@@ -1,5 +1,5 @@
 // How answered turns add up to a pupil's score, and when that's flagged.
-import ../share/check_results { is_clear }
+import ../share/check_results { is_clear, shaky_check_rounds }
 
 pub type Part = signer | watcher
 
@@ -32,6 +32,11 @@ pub fn Checked.is_of(self, pupil_id: Str, part: Part) -> Bool {
 }
 
 fn Checked.is_after(self, turn: Played) -> Bool { @after_round >= turn.round }
+
+// Whether the check was shaky, and hasn't run out by this round.
+pub fn Checked.is_shaky_in(self, round: Int) -> Bool {
+  not is_clear(@landed) and round <= @after_round + shaky_check_rounds
+}
 
 // Only this many of a pupil's latest turns can flag them, so a flag clears as they improve.
 const recent_count = 6
@@ -79,7 +84,9 @@ pub spec fn is_set_aside(part: Part, miss: Played, checks: [Checked]) -> Bool {
   after = checks.filter(
     it => it.pupil_id == partner_id and it.part != part and it.after_round >= miss.round
   )
-  (before.size > 0 and before[before.size - 1].landed <= 3)
+  (before.size > 0
+      and before[before.size - 1].landed <= 3
+      and miss.round - before[before.size - 1].after_round <= 24)
     or (after.size > 0 and after[0].landed <= 3)
     or checks.any(
       it => it.pupil_id == own_id
@@ -103,7 +110,7 @@ pub fn reason_to_set_aside(part: Part, turn: Played, checks: [Checked]) -> Reaso
   }
 
   before = checks.last_where(it => it.is_of(partner_id, part.other()) and not it.is_after(turn))
-  if before is some(check) and not is_clear(check.landed) { return :partner_shaky_before }
+  if before is some(check) and check.is_shaky_in(turn.round) { return :partner_shaky_before }
 
   after = checks.first_where(it => it.is_of(partner_id, part.other()) and it.is_after(turn))
   if after is some(check) and not is_clear(check.landed) { :partner_shaky_after } else { none }

@@ -82,6 +82,12 @@ test "a partner's shaky check counts only if it's next to the miss, and in the r
   ) == [:signer]
 }
 
+test "a shaky check covers the misses of the next 24 rounds for good, and any before it" {
+  expect flags_of_a("bw0 {"dc+ ".repeat(23)} ab- ac- {"dc+ ".repeat(each(0, 50))}").is_empty()
+  expect flags_of_a("bw0 {"dc+ ".repeat(24)} ab- ac-") == [:signer]
+  expect flags_of_a("ab- ac- {"dc+ ".repeat(50)} {each("bw0", "as5")}").is_empty()
+}
+
 test "a miss that's set aside keeps its place among the six, but isn't among a flag's partners" {
   expect flags_of_a("ab- ac- ad- ad- ad- ad- ad- dw0").is_empty()
   expect score_of_a(:signer, "ab- ac- ad- dw0") == Score {
