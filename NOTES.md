@@ -1,7 +1,7 @@
 # Notes
 
 ## Open questions about the spec
-- **May a check with a set of two messages give the same one twice running?** For now it may, and every turn is drawn from both. The ticket says to leave out the message just signed, but the watcher has just been shown that one, so they would know turns 2 to 5 without watching. That's four of five, so a pupil could get a clear check and lift a flag with no signing understood. The first rule below outranks the ticket there. The other way out is to refuse such sets for checks.
+None.
 
 ## Rules that must always hold
 
@@ -62,7 +62,7 @@
 - A pupil who is marked away is left out of new rounds until they're ticked again.
 - With an odd number of pupils, three play in a ring, so that nobody sits out. The planner shows who will sign to whom.
 - In a round, every message is equally likely at every turn, so the same one can come up twice running.
-- A check's first turn is drawn from the whole set. Each later one leaves out just the message signed in the turn before, whatever was picked, and the others are equally likely. A set of two has nothing left out.
+- A check's first turn is drawn from the whole set. Each later one leaves out just the message signed in the turn before, whatever was picked, and the others are equally likely. A set of two is allowed, and every turn is drawn from both, since the watcher would otherwise know the message.
 - A check from an earlier release keeps the messages that it has drawn, even one that came twice running.
 - The watcher is offered the whole set, shuffled for each turn, and may pick a message that the draw left out.
 - Both pupils see what was signed and what was picked as soon as it's answered. A pupil sees their own flags too.

@@ -80,7 +80,7 @@ The proofs are about the server. That the page shows what it's sent, and sends w
 
 ## Limits
 - Nothing stops a pupil from looking at their partner's screen.
-- In turns 2 to 5 of a check the watcher can rule out the message before, so a guess lands one time in three with a set of four, and one in two with a set of three. A set of two can repeat a message, since the watcher would otherwise know it (see NOTES.md). Larger sets make better checks.
+- In turns 2 to 5 of a check the watcher can rule out the message before, so a guess lands one time in three with a set of four, and one in two with a set of three. A set of two can repeat a message, since the watcher would otherwise know it. Larger sets make better checks.
 - Pupils are never told which misses are set aside. But they might guess from a flag that lifts, or whose number of partners drops, and so guess that a partner's check was shaky.
 - A teacher could still use a reset code themselves, and sign in as that pupil until the password is next changed. The pupil would be signed out, and find that their own password no longer works.
 - A password that a teacher set in an earlier release keeps working, so have those pupils change theirs.
