@@ -68,3 +68,68 @@ test "a teacher who had already changed that picture is asked which to keep" {
       == if keeps_own { [:box, :cat, :dog] } else { [:box, :cat, :tree, :sun] }
   })
 }
+
+table Tool | label: Str {
+  add      | "Add dog"
+  grow     | "Bigger"
+  shrink   | "Smaller"
+  flip     | "Flip"
+  turn     | "Turn"
+  raise    | "In front"
+  lower    | "Behind"
+  remove   | "Remove"
+  nudge    | ""
+}
+
+fn use_on_cat(tab: BrowserTab, tool: Tool) {
+  tab.press_in("cat", if tool is :nudge { "left" } else { "enter" })
+  if tool is not :nudge { tab.click(tool.label) }
+}
+
+fn is_asked(tab: BrowserTab) -> Bool { tab.is_visible("Keep mine") }
+
+type StepCount = Int where 0 <= it <= 2
+
+// The tablet saves after `done` of the laptop's steps, and the laptop may not hear of it in time.
+test "whatever is done in the picture editor, a thing saved elsewhere stays or she's asked" (
+  first: Tool,
+  second: Tool,
+  done: StepCount,
+  is_offline: Bool,
+) {
+  set_time_limit(2m)
+  play(() => {
+    desk = new_desk()
+    desk.laptop.click("Picture 1")
+    for i in 0..=2 {
+      if i == done {
+        if is_offline { desk.laptop.set_network(:offline) }
+        desk.add_tree_and_sun()
+      }
+
+      if i < 2 and desk.laptop.is_visible("cat") { use_on_cat(desk.laptop, [first, second][i]) }
+    }
+
+    desk.laptop.set_network(:ok)
+    click_all(desk.laptop, ["Done", "Save set"])
+    wait(5s)
+    expect desk.saved_things(1).has(:tree) and desk.saved_things(1).has(:sun)
+    may_clash = done > 0 or is_offline
+    expect desk.laptop.address() == "/sets" or (may_clash and is_asked(desk.laptop))
+  })
+}
+
+test "an open picture editor shows what's saved elsewhere, even if its selected thing has gone" {
+  play(() => {
+    desk = new_desk()
+    desk.laptop.click("Picture 1")
+    desk.laptop.press_in("cat", "enter")
+    desk.tablet.click("Picture 1")
+    use_on_cat(desk.tablet, :remove)
+    desk.tablet.click("Done")
+    desk.save_on_tablet()
+    expect desk.laptop.count(css(".workbench image")) == 1 and not desk.laptop.is_visible("Bigger")
+    click_all(desk.laptop, ["Add dog", "Bigger", "Done", "Save set"])
+    expect desk.saved_things(1) == [:box, :dog]
+  })
+}
