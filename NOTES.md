@@ -28,6 +28,9 @@ None.
 - The messages of a set that has been played never change, so an old result still means what it did.
 - Deleting an account changes nobody else's counts or flags.
 
+### Sets
+- Saving a set never undoes a change saved on another device, unless the teacher has seen that change or been asked.
+
 ### Who may see and do what
 - **A visitor** can sign in, reset a password with a link or a code, or join a class with its code. They see nothing else.
 - **A pupil** plays their own turns, and sees their own results. Of a classmate, they see only the name, and the turns that the two played together.
@@ -54,6 +57,7 @@ None.
 - A set has 2 to 8 messages, and a picture has up to 10 things. A message with no picture always shows its words.
 - No two messages in a set have the same words, or identical pictures if the words are hidden. Pictures that only look the same are accepted. Words and names count as the same whatever their case, spacing or invisible characters.
 - A set is locked once a round or a check has been started with it. It can then be copied or archived.
+- An open set, and its picture editor, show what another device saves. If both have changed one picture or one message's words, Save set asks which to keep.
 - Unsaved changes to a set are kept on that device, for that teacher, until they save or cancel. If the set is locked meanwhile, only the words that they typed can still be read.
 - A class plays one round at a time. It ends when every turn is answered, or when the teacher ends it.
 - A pair swaps roles within a round, and partners change each round. So a pupil may have one role twice running.

@@ -5,9 +5,10 @@ import widgets/dialog
 import ../../share/pictures { max_stickers, Picture, stage_height, stage_width, Sticker, Thing }
 import ./message_card { Floor, StickerView }
 
-// Each change goes straight into the set's draft, which is kept. The set's own form has the Cancel.
+// It shows the set's draft and changes it directly, since a copy would miss what another device
+// saves. The set's own form has the Cancel.
 pub view PictureEditor(title: Str, edit picture: Draft<Picture>, on.close) {
-  var stickers: List<Sticker> = @picture.value() else []
+  live stickers = @picture.value() else []
   var selected: Int? = none
 
   // Each lands to the right of the one before, so that it doesn't hide it.
@@ -15,21 +16,15 @@ pub view PictureEditor(title: Str, edit picture: Draft<Picture>, on.close) {
     var sticker = Sticker { thing, x: 0, y: 0 }
     sticker.move_to(100 + @stickers.size % 3 * 100, 200 - @stickers.size / 3 * 40)
     @selected = @stickers.size
-    @stickers.push(sticker)
-  }
-
-  task update_draft {
-    restart on @stickers
-
-    @picture.set(Picture.of(@stickers) else panic("the palette stops at the limit"))
+    change(edit @picture, (edit all) => all.push(sticker))
   }
 
   <dialog.Dialog class="picture-editor" aria-label={title} on.close={on.close()}>
     <h2>{title}</h2>
     <div class="workbench">
       <div class="stack">
-        <Stage stickers={edit @stickers} selected={edit @selected}/>
-        <StickerTools stickers={edit @stickers} selected={edit @selected}/>
+        <Stage picture={edit @picture} selected={edit @selected}/>
+        <StickerTools picture={edit @picture} selected={edit @selected}/>
       </div>
       <div class="things" role="group" aria-label="Things to add">
         for thing in Thing.all {
@@ -54,13 +49,21 @@ pub view PictureEditor(title: Str, edit picture: Draft<Picture>, on.close) {
   </dialog.Dialog>
 }
 
-view Stage(edit stickers: List<Sticker>, edit selected: Int?) {
+fn change(edit picture: Draft<Picture>, make_change: fn(edit List<Sticker>)) {
+  var stickers: List<Sticker> = picture.value() else []
+  make_change(edit stickers)
+  picture.set(Picture.of(stickers) else panic("the palette stops at the limit"))
+}
+
+view Stage(edit picture: Draft<Picture>, edit selected: Int?) {
+  live stickers = @picture.value() else []
+
   // While a sticker is dragged, this is how far its center is from the pointer.
   var grip: (Int, Int)? = none
 
   fn grab(pointer: PointerEvent) {
     if pointer.target_is_self { @selected = none }
-    sticker = @stickers[@selected else return]
+    sticker = @stickers.get(@selected else return) else return
     (x, y) = on_stage(pointer)
     @grip = (sticker.x - x, sticker.y - y)
   }
@@ -68,13 +71,17 @@ view Stage(edit stickers: List<Sticker>, edit selected: Int?) {
   fn drag(pointer: PointerEvent) {
     (dx, dy) = @grip else return
     (x, y) = on_stage(pointer)
-    @stickers[@selected else return].move_to(x + dx, y + dy)
+
+    // Another device may have removed the thing that's being dragged.
+    if @selected is some(i) and i < @stickers.size {
+      change(edit @picture, (edit all) => all[i].move_to(x + dx, y + dy))
+    }
   }
 
   fn nudge(position: Int, dx: Int, dy: Int) {
     @selected = position
     (x, y) = (@stickers[position].x, @stickers[position].y)
-    @stickers[position].move_to(x + dx, y + dy)
+    change(edit @picture, (edit all) => all[position].move_to(x + dx, y + dy))
   }
 
   <svg
@@ -117,32 +124,32 @@ fn on_stage(pointer: PointerEvent) -> (Int, Int) {
   )
 }
 
-view StickerTools(edit stickers: List<Sticker>, edit selected: Int?) {
+view StickerTools(edit picture: Draft<Picture>, edit selected: Int?) {
   fn move_to_layer(position: Int, layer: Int) {
-    sticker = @stickers.remove(position)
-    @stickers.insert(layer, sticker)
+    sticker = @picture.remove(position)
+    @picture.insert(layer, sticker)
     @selected = layer
   }
 
   fn remove(position: Int) {
     @selected = none
-    _ = @stickers.remove(position)
+    _ = @picture.remove(position)
   }
 
   <div class="sticker-tools" role="group" aria-label="Change the selected thing">
-    if @selected is some(i) {
-      <Tool label="Bigger" icon={icons.zoom_in} on.click={@stickers[i].grow(20)}/>
-      <Tool label="Smaller" icon={icons.zoom_out} on.click={@stickers[i].grow(-20)}/>
+    if @selected is some(i) and i < @picture.size {
+      <Tool label="Bigger" icon={icons.zoom_in} on.click={change(edit @picture, (edit all) => all[i].grow(20))}/>
+      <Tool label="Smaller" icon={icons.zoom_out} on.click={change(edit @picture, (edit all) => all[i].grow(-20))}/>
       <Tool
         label="Flip"
         icon={icons.flip_horizontal_2}
-        on.click={@stickers[i].is_flipped = not @stickers[i].is_flipped}
+        on.click={change(edit @picture, (edit all) => all[i].is_flipped = not all[i].is_flipped)}
       />
-      <Tool label="Turn" icon={icons.rotate_cw} on.click={@stickers[i].turn()}/>
+      <Tool label="Turn" icon={icons.rotate_cw} on.click={change(edit @picture, (edit all) => all[i].turn())}/>
       <Tool
         label="In front"
         icon={icons.bring_to_front}
-        on.click={move_to_layer(i, @stickers.size - 1)}
+        on.click={move_to_layer(i, @picture.size - 1)}
       />
       <Tool label="Behind" icon={icons.send_to_back} on.click={move_to_layer(i, 0)}/>
       <Tool label="Remove" icon={icons.trash_2} on.click={remove(i)}/>
