@@ -133,3 +133,95 @@ test "an open picture editor shows what's saved elsewhere, even if its selected 
     expect desk.saved_things(1) == [:box, :dog]
   })
 }
+
+// How the laptop's editor is interrupted, while the tablet saves.
+type Absence = leaves | closes_tab | reloads | reloads_after_outage | stays
+
+fn Desk.go_away(self, absence: Absence) {
+  wait(2s)
+  match absence {
+    :leaves => @laptop.click("Classes")
+    :closes_tab => @laptop.close()
+    :reloads_after_outage => @laptop.set_network(:offline)
+    :reloads | :stays => {}
+  }
+}
+
+fn Desk.come_back(edit self, absence: Absence) {
+  match absence {
+    :leaves => {
+      @laptop.click("Message sets")
+      @laptop.click(css("a[href='/sets/{@id}']"))
+    }
+    :closes_tab => @laptop = @tess.open_tab("/sets/{@id}")
+    :reloads | :reloads_after_outage => {
+      @laptop.set_network(:ok)
+      @laptop.reload()
+    }
+    :stays => {}
+  }
+
+  wait(2s)
+}
+
+fn shown_words(tab: BrowserTab) -> List<Text> {
+  List.filled_by(tab.count(css("textarea")), i => tab.value("Message {i + 1}"))
+}
+
+fn with_three_new_pictures() -> Desk {
+  desk = new_desk()
+  click_all(desk.laptop, ["Picture 1", "Add dog", "Done", "Picture 2", "Add tree", "Done"])
+  click_all(desk.laptop, ["Add a message", "Picture 5", "Add sun", "Done"])
+  desk.laptop.type("Message 5", "Sun")
+  desk
+}
+
+const other_words: List<Text> = [
+  "Cat in the box",
+  "Cat next to the box",
+  "Cat under the box",
+  "Sun",
+]
+
+test "unsaved pictures come back beside words that were changed elsewhere" {
+  absence = each(Absence.leaves, :closes_tab, :reloads, :reloads_after_outage)
+  play(() => {
+    var desk = with_three_new_pictures()
+    desk.go_away(absence)
+    desk.tablet.type("Message 1", "The cat sits on the box")
+    desk.save_on_tablet()
+    desk.come_back(absence)
+    expect shown_words(desk.laptop) == ["The cat sits on the box"] + other_words
+    expect desk.laptop.count(css("image")) == 11
+
+    desk.laptop.click("Save set")
+    expect desk.saved().messages.map(it => Text(it.words))
+      == ["The cat sits on the box"] + other_words
+    expect desk.saved_things(1) == [:box, :cat, :dog]
+    expect desk.saved_things(2) == [:cat, :open_box, :tree] and desk.saved_things(5) == [:sun]
+  })
+}
+
+test "a message that was removed elsewhere costs only its own changes, and she's told" {
+  absence = each(Absence.leaves, :closes_tab, :reloads, :reloads_after_outage)
+  puts_back = each(false, true)
+  play(() => {
+    var desk = with_three_new_pictures()
+    desk.go_away(absence)
+    desk.tablet.click("Remove message 1")
+    desk.save_on_tablet()
+    desk.come_back(absence)
+    expect shown_words(desk.laptop) == other_words
+    expect desk.laptop.has_text(
+      css(".alert"),
+      "“Cat on the box” was removed on another device, so your changes to it won't be saved.",
+    )
+
+    if puts_back { desk.laptop.click("Put it back") }
+    desk.laptop.click("Save set")
+    expect desk.saved().messages.map(it => Text(it.words))
+      == other_words + if puts_back { ["Cat on the box"] } else { [] }
+    expect desk.saved_things(1) == [:cat, :open_box, :tree] and desk.saved_things(4) == [:sun]
+    if puts_back { expect desk.saved_things(5) == [:box, :cat, :dog] }
+  })
+}
