@@ -1,5 +1,5 @@
 // Tess has one set open on a laptop and a tablet.
-import test_tabs { BrowserTab, css }
+import test_tabs { BrowserTab, css, role }
 import server/scenarios { TestClient, wait }
 import ../share/messages { SetContent }
 import ../share/pictures { Thing }
@@ -9,10 +9,10 @@ import ./sets
 
 with scenarios, test_tabs
 
-data Desk { tess: TestClient, id: Text, laptop: BrowserTab, tablet: BrowserTab }
+pub data Desk { tess: TestClient, id: Text, laptop: BrowserTab, tablet: BrowserTab }
 
 // The set is a copy of "Where is the cat?", whose first picture is a box and a cat.
-fn new_desk() -> Desk {
+pub fn new_desk() -> Desk {
   tess = invited("tess")
   tess.send(Server.sets.add_ready_made())
   id = tess.send(Server.sets.duplicate(tess.send(Server.sets.list())[0].id))
@@ -20,19 +20,19 @@ fn new_desk() -> Desk {
   Desk { tess, id, laptop, tablet }
 }
 
-fn Desk.saved(self) -> SetContent { @tess.send(Server.sets.one(@id)).content }
+pub fn Desk.saved(self) -> SetContent { @tess.send(Server.sets.one(@id)).content }
 
 fn Desk.saved_things(self, number: Int) -> List<Thing> {
   @saved().messages[number - 1].picture.map(sticker => sticker.thing)
 }
 
-fn Desk.save_on_tablet(self) {
+pub fn Desk.save_on_tablet(self) {
   @tablet.click("Save set")
   wait(2s)
   expect @tablet.address() == "/sets"
 }
 
-fn click_all(tab: BrowserTab, targets: [Str]) {
+pub fn click_all(tab: BrowserTab, targets: [Str]) {
   for target in targets { tab.click(target) }
 }
 
@@ -86,7 +86,7 @@ fn use_on_cat(tab: BrowserTab, tool: Tool) {
   if tool is not :nudge { tab.click(tool.label) }
 }
 
-fn is_asked(tab: BrowserTab) -> Bool { tab.is_visible("Keep mine") }
+pub fn is_asked(tab: BrowserTab) -> Bool { tab.is_visible("Keep mine") }
 
 type StepCount = Int where 0 <= it <= 2
 
@@ -107,7 +107,7 @@ test "whatever is done in the picture editor, a thing saved elsewhere stays or s
         desk.add_tree_and_sun()
       }
 
-      if i < 2 and desk.laptop.is_visible("cat") { use_on_cat(desk.laptop, [first, second][i]) }
+      if i < 2 and desk.laptop.is_visible(role(:button, "cat")) { use_on_cat(desk.laptop, [first, second][i]) }
     }
 
     desk.laptop.set_network(:ok)
@@ -135,9 +135,9 @@ test "an open picture editor shows what's saved elsewhere, even if its selected 
 }
 
 // How the laptop's editor is interrupted, while the tablet saves.
-type Absence = leaves | closes_tab | reloads | reloads_after_outage | stays
+pub type Absence = leaves | closes_tab | reloads | reloads_after_outage | stays
 
-fn Desk.go_away(self, absence: Absence) {
+pub fn Desk.go_away(self, absence: Absence) {
   wait(2s)
   match absence {
     :leaves => @laptop.click("Classes")
@@ -147,7 +147,7 @@ fn Desk.go_away(self, absence: Absence) {
   }
 }
 
-fn Desk.come_back(edit self, absence: Absence) {
+pub fn Desk.come_back(edit self, absence: Absence) {
   match absence {
     :leaves => {
       @laptop.click("Message sets")
@@ -164,7 +164,7 @@ fn Desk.come_back(edit self, absence: Absence) {
   wait(2s)
 }
 
-fn shown_words(tab: BrowserTab) -> List<Text> {
+pub fn shown_words(tab: BrowserTab) -> List<Text> {
   List.filled_by(tab.count(css("textarea")), i => tab.value("Message {i + 1}"))
 }
 
