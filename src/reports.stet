@@ -66,8 +66,10 @@ export query of_pupil(teacher: Staff, db: State, class_id: Text, pupil_id: Text)
   (turns, checks) = (db.results_of(teaching, pupil_id), db.check_results(teaching))
   var sent =
     report(db, pupil_id, turns, checks, listed(db, teacher.id, db.checks_with(teaching, pupil_id)))
-  sent.signing.findings = findings.of(db, teaching, :signer, pupil_id, sent.signing.score, turns, checks)
-  sent.watching.findings = findings.of(db, teaching, :watcher, pupil_id, sent.watching.score, turns, checks)
+  sent.signing.findings =
+    findings.of(db, teaching, :signer, pupil_id, sent.signing.score, turns, checks)
+  sent.watching.findings =
+    findings.of(db, teaching, :watcher, pupil_id, sent.watching.score, turns, checks)
   sent
 }
 

@@ -138,14 +138,26 @@ view StickerTools(edit picture: Draft<Picture>, edit selected: Int?) {
 
   <div class="sticker-tools" role="group" aria-label="Change the selected thing">
     if @selected is some(i) and i < @picture.size {
-      <Tool label="Bigger" icon={icons.zoom_in} on.click={change(edit @picture, (edit all) => all[i].grow(20))}/>
-      <Tool label="Smaller" icon={icons.zoom_out} on.click={change(edit @picture, (edit all) => all[i].grow(-20))}/>
+      <Tool
+        label="Bigger"
+        icon={icons.zoom_in}
+        on.click={change(edit @picture, (edit all) => all[i].grow(20))}
+      />
+      <Tool
+        label="Smaller"
+        icon={icons.zoom_out}
+        on.click={change(edit @picture, (edit all) => all[i].grow(-20))}
+      />
       <Tool
         label="Flip"
         icon={icons.flip_horizontal_2}
         on.click={change(edit @picture, (edit all) => all[i].is_flipped = not all[i].is_flipped)}
       />
-      <Tool label="Turn" icon={icons.rotate_cw} on.click={change(edit @picture, (edit all) => all[i].turn())}/>
+      <Tool
+        label="Turn"
+        icon={icons.rotate_cw}
+        on.click={change(edit @picture, (edit all) => all[i].turn())}
+      />
       <Tool
         label="In front"
         icon={icons.bring_to_front}
