@@ -58,7 +58,8 @@ None.
 - No two messages in a set have the same words, or identical pictures if the words are hidden. Pictures that only look the same are accepted. Words and names count as the same whatever their case, spacing or invisible characters.
 - A set is locked once a round or a check has been started with it. It can then be copied or archived.
 - An open set, and its picture editor, show what another device saves. If both have changed one picture or one message's words, Save set asks which to keep.
-- Unsaved changes to a set are kept on that device, for that teacher, until they save or cancel. If the set is locked meanwhile, only the words that they typed can still be read.
+- Unsaved changes to a set are kept on that device, for that teacher, until they save or cancel. They come back beside whatever another device has saved since. If the set is locked meanwhile, only the words that they typed can still be read.
+- If another device has removed a message that they had changed, it's left out when the set is reopened. They're told once, and can put it back as the last message. If the set has stayed open, Save set asks instead.
 - A class plays one round at a time. It ends when every turn is answered, or when the teacher ends it.
 - A pair swaps roles within a round, and partners change each round. So a pupil may have one role twice running.
 - A round may leave out a pupil who is here, such as one who joined just as it was started, so long as nobody repeats a partner.

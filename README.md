@@ -76,6 +76,7 @@ The proofs are about the server. That the page shows what it's sent, and sends w
 - That a fair round is accepted, that a pupil who is away is left out, and the suggested pairs.
 - The counts of mix-ups, of each message and of each partner. src/mix_ups.tests compares mix-ups with a slow tally of drawn turns. src/lessons.tests plays drawn lessons on the server, with checks, absences, leavers, deleted accounts and crashes, and compares the results with a plain list.
 - Every screen, and what happens with lost replies, old screens, races and crashes. That includes a set's unsaved draft, the picture editor's keys, and that each message fits its card.
+- That saving a set keeps what another device has saved, or asks, and that unsaved changes come back beside it. src/set_drafts.tests compares drawn changes on two devices with a plain list.
 - A class of 60 on the built server (test/full_class.mjs). After 30,000 turns and 500 checks, its slowest results query took about 50 ms.
 
 ## Limits
@@ -85,6 +86,7 @@ The proofs are about the server. That the page shows what it's sent, and sends w
 - A teacher could still use a reset code themselves, and sign in as that pupil until the password is next changed. The pupil would be signed out, and find that their own password no longer works.
 - A password that a teacher set in an earlier release keeps working, so have those pupils change theirs.
 - A deleted pupil's name can stay in the server's files for a day, or about two if they had just been renamed. It stays in any backup that was made before.
+- Unsaved changes to a set can't be put back if they were last open in an earlier release, and another device has since changed one of the same messages. Only their words are then shown.
 - Only identical pictures are refused in a set. Two that differ in a way that doesn't show, such as the order of things that don't overlap, are left for the teacher to notice, and pupils can be flagged for confusing them.
 
 ## Finding your way

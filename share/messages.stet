@@ -1,4 +1,5 @@
 // What a teacher writes: sets of similar messages.
+import json { Json }
 import ./pictures { Picture }
 
 // The watcher has to take in every message at a glance, on a tablet.
@@ -18,6 +19,9 @@ pub type Messages = List<Message> where 2 <= it.size <= max_messages, "A set nee
 
 // Without `shows_words`, pupils see only the pictures, so they don't copy a sentence's word order.
 pub data SetContent { title: Title, messages: Messages, shows_words: Bool = true }
+
+// A device keeps this beside a set's unsaved changes.
+pub SetContent is Json
 
 pub fn SetContent.message(self, id: Int) -> Message {
   @messages.first_where(message => message.id == id) else panic("a played set never changes")

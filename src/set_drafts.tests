@@ -134,7 +134,14 @@ fn save_with_theirs(tab: BrowserTab) {
   tab.click("Save set")
   wait(2s)
   if tab.address() == "/sets" { return }
-  while is_asked(tab) { tab.click("Use theirs") }
+
+  // There may be several such buttons, so she goes to each with the keyboard.
+  tab.focus("Title")
+  while is_asked(tab) {
+    tab.press("tab")
+    if tab.is_visible(css("button:focus", text: "Use theirs")) { tab.press("enter") }
+  }
+
   tab.click("Save set")
   wait(2s)
   expect tab.address() == "/sets"
@@ -156,5 +163,18 @@ test "any two changes to one message leave the rest of a draft alone" {
     :on_laptop(:add),
     :on_tablet(other, :leaves),
     :on_tablet(:reword(2), :closes_tab),
+  ])
+}
+
+test "several clashes are each asked about" {
+  expect_both_kept([
+    :on_laptop(:redraw(1)),
+    :on_laptop(:reword(2)),
+    :on_laptop(:retitle),
+    :on_laptop(:add),
+    :on_tablet(:redraw(1), :leaves),
+    :on_tablet(:reword(2), :reloads),
+    :on_tablet(:retitle, :closes_tab),
+    :on_tablet(:add, :leaves),
   ])
 }

@@ -3,6 +3,7 @@ import test_tabs { BrowserTab, css, role }
 import server/scenarios { TestClient, wait }
 import ../share/messages { SetContent }
 import ../share/pictures { Thing }
+import ./account { sign_in_by_form, signed_in }
 import ./main { play }
 import ./people { invited }
 import ./sets
@@ -107,7 +108,9 @@ test "whatever is done in the picture editor, a thing saved elsewhere stays or s
         desk.add_tree_and_sun()
       }
 
-      if i < 2 and desk.laptop.is_visible(role(:button, "cat")) { use_on_cat(desk.laptop, [first, second][i]) }
+      if i < 2 and desk.laptop.is_visible(role(:button, "cat")) {
+        use_on_cat(desk.laptop, [first, second][i])
+      }
     }
 
     desk.laptop.set_network(:ok)
@@ -223,5 +226,85 @@ test "a message that was removed elsewhere costs only its own changes, and she's
       == other_words + if puts_back { ["Cat on the box"] } else { [] }
     expect desk.saved_things(1) == [:cat, :open_box, :tree] and desk.saved_things(4) == [:sun]
     if puts_back { expect desk.saved_things(5) == [:box, :cat, :dog] }
+  })
+}
+
+test "a draft comes back in a new tab, after a sign-out, and after a save that didn't go through" {
+  how = each("new tab", "sign-out", "refused", "offline")
+  play(() => {
+    var desk = with_three_new_pictures()
+    if how == "refused" { desk.laptop.type("Message 5", "Cat in the box") }
+    if how == "offline" { desk.laptop.set_network(:offline) }
+    if how == "refused" or how == "offline" { desk.laptop.click("Save set") }
+    wait(1m)
+    if how == "offline" { desk.laptop.close() } else { desk.laptop.click("Classes") }
+    if how == "sign-out" {
+      desk.laptop.click("Sign out")
+      desk.tess = signed_in("tess")
+      desk.tablet = desk.tess.open_tab("/sets/{desk.id}", browser: "phone")
+    }
+
+    desk.tablet.type("Message 1", "The cat sits on the box")
+    desk.save_on_tablet()
+
+    desk.laptop = desk.tess.open_tab("/sets/{desk.id}")
+    desk.laptop.set_network(:ok)
+    if how == "sign-out" {
+      sign_in_by_form(desk.laptop, "tess@example.com", "a-password")
+    }
+
+    wait(5s)
+    expect desk.laptop.value("Message 1") == "The cat sits on the box"
+    expect desk.laptop.count(css("image")) == 11
+  })
+}
+
+test "a picture that both devices changed comes back, and she's asked which to keep" {
+  play(() => {
+    var desk = with_three_new_pictures()
+    desk.go_away(:leaves)
+    desk.add_tree_and_sun()
+    desk.come_back(:leaves)
+    desk.laptop.click("Save set")
+    expect desk.saved_things(1) == [:box, :cat, :tree, :sun]
+    click_all(desk.laptop, ["Keep mine", "Save set"])
+    expect desk.saved_things(1) == [:box, :cat, :dog] and desk.saved_things(5) == [:sun]
+  })
+}
+
+test "nothing of a set stays on the device once its draft has been saved or canceled" {
+  button = each("Save set", "Cancel")
+  play(() => {
+    laptop = with_three_new_pictures().laptop
+    wait(2s)
+    expect stores_words(laptop)
+    laptop.click(button)
+    wait(2s)
+    expect not stores_words(laptop)
+  })
+}
+
+fn stores_words(tab: BrowserTab) -> Bool {
+  tab.stored_keys(:unsent)
+    .any(key => tab.stored(:unsent, key)?.contains("Cat under the box") == true)
+}
+
+test "she's told of a removed message just if she had changed it, even if that's all she changed" {
+  (absence, has_changed_it) = (each(Absence.leaves, :reloads), each(true, false))
+  play(() => {
+    var desk = new_desk()
+    if has_changed_it {
+      desk.laptop.type("Message 3", "Beside")
+    } else {
+      desk.laptop.click("Duplicate message 1")
+    }
+
+    desk.go_away(absence)
+    desk.tablet.click("Remove message 3")
+    desk.save_on_tablet()
+    desk.come_back(absence)
+    expect shown_words(desk.laptop).size == if has_changed_it { 3 } else { 4 }
+    expect desk.laptop.count(css(".alert", showing: "was removed"))
+      == if has_changed_it { 1 } else { 0 }
   })
 }

@@ -10,6 +10,7 @@ import ../../src/sets { ListedSet }
 import ./layout { Field, Shell }
 import ./message_card { MessageCard, PictureView }
 import ./picture_editor { PictureEditor }
+import ./set_recovery { new_message_id, SetRecovery }
 
 view NewSet() at "/new-set" in Shell {
   var draft = Draft<SetContent>.blank().preset((edit new) => {
@@ -87,20 +88,34 @@ view DeleteButton(set: ListedSet) {
 }
 
 view SetEditor(set: ListedSet) {
-  var draft = Draft.of(set.content)
+  var earlier: SetContent? = none
+  live followed = @earlier else set.content
+  var draft = Draft.of(@followed)
+  var openings = 0
 
-  <form
-    class="set-form"
-    edits={edit @draft}
+  <SetRecovery
     key={set.id}
-    on.submit={
-      await Server.sets.update(set.id, form)
-      router.push("/sets")
-    }
-  >
-    <drafts.Autosave name="set"/>
-    <SetFields set={edit @draft}/>
-  </form>
+    set={set}
+    form_id="set-form"
+    draft={edit @draft}
+    earlier={edit @earlier}
+    on.reopen={@openings += 1}
+  />
+  <div key={@openings}>
+    <form
+      id="set-form"
+      class="set-form"
+      edits={edit @draft}
+      key={set.id}
+      on.submit={
+        await Server.sets.update(set.id, form)
+        router.push("/sets")
+      }
+    >
+      <drafts.Autosave name="set"/>
+      <SetFields set={edit @draft}/>
+    </form>
+  </div>
 }
 
 view SetFields(edit set: Draft<SetContent>) {
@@ -161,8 +176,6 @@ view SetFields(edit set: Draft<SetContent>) {
     <button class="primary">"Save set"</button>
   </footer>
 }
-
-fn new_message_id() -> Int { Random.below(1 << 50) }
 
 view MessageFields(
   edit message: Draft<Message>,
