@@ -56,6 +56,7 @@ None.
 - A pupil with no class can't get a reset code. If they forget their password, an admin deletes the account, and they sign up afresh.
 - A set has 2 to 8 messages, and a picture has up to 10 things. A message with no picture always shows its words.
 - No two messages in a set have the same words, or identical pictures if the words are hidden. Pictures that only look the same are accepted. Words and names count as the same whatever their case, spacing or invisible characters.
+- A name, a title or a message's words are drawn in their own direction, and never change the order of what's around them. Characters that force a direction are ignored when they're drawn.
 - A set is locked once a round or a check has been started with it. It can then be copied or archived.
 - An open set, and its picture editor, show what another device saves. If both have changed one picture or one message's words, Save set asks which to keep.
 - Unsaved changes to a set are kept on that device, for that teacher, until they save or cancel. They come back beside whatever another device has saved since. If the set is locked meanwhile, only the words that they typed can still be read.

@@ -77,6 +77,7 @@ The proofs are about the server. That the page shows what it's sent, and sends w
 - The counts of mix-ups, of each message and of each partner. src/mix_ups.tests compares mix-ups with a slow tally of drawn turns. src/lessons.tests plays drawn lessons on the server, with checks, absences, leavers, deleted accounts and crashes, and compares the results with a plain list.
 - Every screen, and what happens with lost replies, old screens, races and crashes. That includes a set's unsaved draft, the picture editor's keys, and that each message fits its card.
 - That saving a set keeps what another device has saved, or asks, and that unsaved changes come back beside it. src/set_drafts.tests compares drawn changes on two devices with a plain list.
+- That a name, a title or a message in Arabic or Hebrew leaves the order of what's around it alone. Positions are measured in Mix-ups and a report, and elsewhere it's tested that each is isolated.
 - A class of 60 on the built server (test/full_class.mjs). After 30,000 turns and 500 checks, its slowest results query took about 50 ms.
 
 ## Limits
@@ -87,6 +88,7 @@ The proofs are about the server. That the page shows what it's sent, and sends w
 - A password that a teacher set in an earlier release keeps working, so have those pupils change theirs.
 - A deleted pupil's name can stay in the server's files for a day, or about two if they had just been renamed. It stays in any backup that was made before.
 - Unsaved changes to a set can't be put back if they were last open in an earlier release, and another device has since changed one of the same messages. Only their words are then shown.
+- When two devices' changes clash, Stet's own question quotes the text as it was typed. Arabic and Hebrew read properly there, but a pasted character that forces a direction, such as U+202E, turns the rest of that question around.
 - Only identical pictures are refused in a set. Two that differ in a way that doesn't show, such as the order of things that don't overlap, are left for the teacher to notice, and pupils can be flagged for confusing them.
 
 ## Finding your way

@@ -2,6 +2,7 @@
 import calls
 import server/backend { Staff, Tx }
 import ../share/groups { Group, is_repeat, Link, links }
+import ../share/isolation { isolated }
 import ./dealing { has_nobody_twice }
 import ./pairing { History }
 import ./pupils { ListedPupil }
@@ -100,10 +101,16 @@ fn check_who_plays(db: State, teaching: Teaching, groups: [Group]) {
       invariant group[..i].all_distinct(it => it)
 
       place = places.get(id) else fail calls.invalid("One of those pupils isn't in this class.")
-      if place.is_away { fail calls.invalid("{db.name_of(id)} is marked as away.") }
-      if checked_id == id { fail calls.invalid("{db.name_of(id)} is with the teacher.") }
+      if place.is_away {
+        fail calls.invalid("{isolated(db.name_of(id))} is marked as away.")
+      }
+
+      if checked_id == id {
+        fail calls.invalid("{isolated(db.name_of(id))} is with the teacher.")
+      }
+
       if not seen.add(id) {
-        fail calls.invalid("{db.name_of(id)} can only be in one place at a time.")
+        fail calls.invalid("{isolated(db.name_of(id))} can only be in one place at a time.")
       }
     }
   }

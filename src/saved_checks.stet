@@ -121,10 +121,10 @@ pub fn State.start_check(
   class_id = teaching.class_id
   if not @is_in(pupil_id, class_id) { fail calls.not_found("That pupil isn't in this class.") }
   if @open_check_in(class_id) is some((_, open)) {
-    fail calls.invalid("Finish or end your check with {@name_of(open.pupil_id)} first.")
+    fail calls.invalid("Finish or end your check with {isolated(@name_of(open.pupil_id))} first.")
   }
 
-  name = @name_of(pupil_id)
+  name = isolated(@name_of(pupil_id))
   if @pupils.get(pupil_id)?.is_away == true { fail calls.invalid("{name} is marked as away.") }
   if @has_turn_to_play(class_id, pupil_id) {
     fail calls.invalid("{name} still has a turn to play in this round.")

@@ -10,6 +10,7 @@ import server/saved_state
 import server/store
 import ../share/check_results { check_length }
 import ../share/groups { Link }
+import ../share/isolation { isolated }
 import ../share/messages { SetContent }
 import ./account
 import ./board

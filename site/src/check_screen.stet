@@ -2,6 +2,7 @@
 import icons { Icon }
 import widgets/dialog
 import ../../share/check_results { result_text }
+import ../../share/isolation { isolated }
 import ../../src/checks { CheckPlay }
 import ./layout { Shell }
 import ./play_screen { CurrentStep }
@@ -9,7 +10,7 @@ import ./score_views { part_class }
 
 view CheckScreen(check_id: Text) at "/checks/{check_id}" in Shell {
   live play = await Server.checks.now(check_id)
-  live title = "Check of {@play.pupil}'s {part_class(@play.part)}"
+  live title = "Check of {isolated(@play.pupil)}'s {part_class(@play.part)}"
 
   action end_early() {
     skip if running

@@ -4,6 +4,7 @@ import locale
 import router
 import widgets/dialog
 import ../../share/check_results { check_length, is_clear, result_text }
+import ../../share/isolation { isolated }
 import ../../src/checks
 import ../../src/reports { ListedCheck }
 import ../../src/rounds
@@ -49,10 +50,10 @@ view StartForm(class_id: Str, pupil_id: Str, name: Str, part: Part, on.cancel) {
       router.push("/checks/{id}")
     }
   >
-    <h2>"Check {name}"</h2>
-    <p>"You play five turns together, and {name} keeps one role."</p>
+    <h2>"Check {isolated(name)}"</h2>
+    <p>"You play five turns together, and {isolated(name)} keeps one role."</p>
     <label>
-      "{name}'s role"
+      "{isolated(name)}'s role"
       <select name="part" value={part.name}>
         <option value="signer">"Signing"</option>
         <option value="watcher">"Watching"</option>
@@ -61,7 +62,9 @@ view StartForm(class_id: Str, pupil_id: Str, name: Str, part: Part, on.cancel) {
     <label>
       "Message set"
       <select name="set_id" value={@last_played?.id else @choices.first()?.id else ""}>
-        for set in @choices { <option value={set.id}>{set.content.title}</option> }
+        for set in @choices {
+          <option value={set.id}>{isolated(set.content.title)}</option>
+        }
       </select>
     </label>
     if @is_loaded and @choices.is_empty() {
@@ -91,7 +94,7 @@ pub view CheckList(listed: [ListedCheck], is_own: Bool) {
       <header class="row">
         <hgroup>
           <h3 class="part-heading"><PartName part={check.part}/></h3>
-          <p>"{locale.moment_date(check.at)} · {check.set_title}"</p>
+          <p>"{locale.moment_date(check.at)} · {isolated(check.set_title)}"</p>
         </hgroup>
         if is_own {
           <strong>"{check.landed} of {check_length}"</strong>

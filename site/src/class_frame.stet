@@ -2,6 +2,7 @@
 import router
 import widgets/tabs
 import ../../src/classes
+import ./isolated_view { Isolated }
 import ./layout { Shell }
 
 // A tab's name is the last part of its address.
@@ -17,7 +18,7 @@ pub view ClassFrame(class_id: Text, children: view()) at "/classes/{class_id}" i
   live current = ClassTab.from_name(router.segments().get(2) else "") else ClassTab.lesson
 
   <title>{@class.name}</title>
-  <h1>{@class.name}</h1>
+  <h1><Isolated text={@class.name}/></h1>
   <tabs.Tabs
     id="class"
     aria-label="This class"

@@ -8,6 +8,7 @@ import ../../src/findings { Findings }
 import ../../src/scoring { Part, Score }
 import ./check_views { CheckButton, ResultBadge }
 import ./class_frame { ClassFrame }
+import ./isolated_view { Isolated }
 import ./score_views { Meter, part_class, percent, RecentTurns }
 
 view ClassResults(class_id: Text) at "/classes/{class_id}/results" in ClassFrame {
@@ -55,7 +56,7 @@ view Flagged(class_id: Str, part: Part, scores: [PupilScores]) {
         partners = score_as(part, pupil).missed_with
         <li>
           <span>
-            <a href="/classes/{class_id}/results/{pupil.id}">{pupil.name}</a>
+            <a href="/classes/{class_id}/results/{pupil.id}"><Isolated text={pupil.name}/></a>
             if part is :signer { " was misread by" } else { " misread" }
             " {partners} different partners "
             if findings_as(part, pupil).is_confirmed { <FlagBadge is_confirmed={true}/> }
@@ -110,7 +111,9 @@ view ScoreTable(class_id: Str, scores: [PupilScores]) {
           score={pupil.watching}
           findings={pupil.watching_findings}
         />
-        else => <a class="row-link" href="/classes/{class_id}/results/{row.id}">{row.name}</a>
+        else => <a class="row-link" href="/classes/{class_id}/results/{row.id}">
+          <Isolated text={row.name}/>
+        </a>
       }
     }
   </data_table.Table>

@@ -2,6 +2,7 @@
 import icons { Icon }
 import router
 import ../../src/classes
+import ./isolated_view { Isolated }
 import ./layout { Field, Shell }
 
 view ClassList() at "/classes" in Shell {
@@ -15,7 +16,7 @@ view ClassList() at "/classes" in Shell {
       <li>
         <a class="card tile" href="/classes/{class.id}/lesson" aria-label={class.name}>
           <Icon name={icons.users}/>
-          <h2>{class.name}</h2>
+          <h2><Isolated text={class.name}/></h2>
           <p class="muted">{class.pupil_count.with_noun("pupil", "pupils")}</p>
         </a>
       </li>

@@ -1,6 +1,8 @@
 // The admins' list of the pupils who have no class.
 import widgets/dialog
+import ../../share/isolation { isolated }
 import ../../src/classless { ClasslessPupil }
+import ./isolated_view { Isolated }
 import ./layout { Shell }
 
 view Classless() at "/teachers/no-class" in Shell {
@@ -25,7 +27,7 @@ view ClasslessRow(pupil: ClasslessPupil) {
 
     detail = "Their account and name will be gone for good. The turns that they've played stay, as “A former pupil”."
     if await dialog.confirm(
-      "Delete {pupil.name} ({pupil.username})?",
+      "Delete {isolated(pupil.name)} ({pupil.username})?",
       detail,
       accept: "Delete",
       is_destructive: true,
@@ -35,7 +37,7 @@ view ClasslessRow(pupil: ClasslessPupil) {
   }
 
   <li>
-    <div>{pupil.name} <small>{pupil.username}</small></div>
+    <div><Isolated text={pupil.name}/> <small>{pupil.username}</small></div>
     <button class="ghost" aria-label="Delete {pupil.username}" on.click={delete()}>"Delete"</button>
   </li>
 }

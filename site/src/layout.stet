@@ -5,8 +5,10 @@ import icons { Icon }
 import router
 import widgets/dialog
 import widgets/toasts
+import ../../share/isolation { isolated }
 import ../../src/account
 import ../../src/checks
+import ./isolated_view { Isolated }
 import ./sign_in { SignInAgain }
 
 // Goes around every screen.
@@ -55,7 +57,7 @@ pub view Shell(children: view()) in Layout {
       <div class="row">
         <a class="me" href="/account" aria-label="Your account">
           <Avatar name={@me.name}/>
-          <span class="wide-only">{@me.name}</span>
+          <span class="wide-only"><Isolated text={@me.name}/></span>
         </a>
         <button
           class="ghost icon"
@@ -81,7 +83,7 @@ view OpenChecks() {
 
   for check in (@open else []) if router.segments().last() != check.id {
     <a class="banner" href="/checks/{check.id}">
-      <Icon name={icons.clipboard_check}/>"Back to your check with {check.pupil}"
+      <Icon name={icons.clipboard_check}/>"Back to your check with {isolated(check.pupil)}"
     </a>
   }
 }

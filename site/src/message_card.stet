@@ -1,6 +1,7 @@
 // How a message is drawn, wherever it appears.
 import ../../share/messages { Message, SetContent }
 import ../../share/pictures { stage_height, stage_width, Sticker }
+import ./isolated_view { Isolated }
 
 // A message that has no picture always shows its words.
 pub view MessageCard(message: Message, shows_words: Bool = true) {
@@ -9,7 +10,7 @@ pub view MessageCard(message: Message, shows_words: Bool = true) {
       <PictureView stickers={message.picture} aria-label={if not shows_words { message.words }}/>
     }
     if shows_words or message.picture.is_empty() {
-      <span class="words">{message.words}</span>
+      <span class="words"><Isolated text={message.words}/></span>
     }
   </span>
 }

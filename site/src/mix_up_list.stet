@@ -2,6 +2,7 @@
 import icons { Icon }
 import ../../src/mix_ups { MixUp, Who }
 import ../../src/scoring { Part }
+import ./isolated_view { Isolated }
 import ./message_card { MessageCard }
 
 const first_few = 4
@@ -28,7 +29,12 @@ pub view MixUpList(mix_ups: [MixUp], part: Part? = none, is_for_pupil: Bool = fa
               " and {mix_up.watchers.with_noun("watcher", "watchers")}"
             }
           </p>
-          <p class="muted">{mix_up.who.map(who => name(who, part)).join(", ")}</p>
+          <p class="muted">
+            for j, who in mix_up.who key j {
+              if j > 0 { ", " }
+              <Names who={who} part={part}/>
+            }
+          </p>
         </div>
       </li>
     }
@@ -46,12 +52,13 @@ fn spread(pairs: Int, part: Part?) -> Text {
   "With {pairs.with_noun("partner", "different partners")}"
 }
 
-fn name(who: Who, part: Part?) -> Text {
-  names = match part {
-    some(:signer) => who.watcher
-    some(:watcher) => who.signer
-    none => "{who.signer} to {who.watcher}"
+view Names(who: Who, part: Part?) {
+  match part {
+    some(:signer) => <Isolated text={who.watcher}/>
+    some(:watcher) => <Isolated text={who.signer}/>
+    none => {
+      <Isolated text={who.signer}/> " to " <Isolated text={who.watcher}/>
+    }
   }
-
-  if who.times > 1 { "{names} ({who.times})" } else { names }
+  if who.times > 1 { " " <span>"({who.times})"</span> }
 }

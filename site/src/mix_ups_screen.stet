@@ -1,4 +1,5 @@
 // Which of a set's messages get through, and which are taken for others.
+import ../../share/isolation { isolated }
 import ../../src/class_results { MessageScore }
 import ./class_frame { ClassFrame }
 import ./message_card { MessageCard }
@@ -13,7 +14,9 @@ view MixUps(class_id: Text, edit set: Text = "") at "/classes/{class_id}/message
       <label class="short-form">
         "Message set"
         <select value={results.set_id} on.change={@set = value}>
-          for choice in results.choices { <option value={choice.id}>{choice.title}</option> }
+          for choice in results.choices {
+            <option value={choice.id}>{isolated(choice.title)}</option>
+          }
         </select>
       </label>
       <ul class="message-grid message-scores">

@@ -2,7 +2,9 @@
 import avatar { Avatar }
 import widgets/dialog
 import widgets/toasts
+import ../../share/isolation { isolated }
 import ../../src/people { Person }
+import ./isolated_view { Isolated }
 import ./layout { Field, Shell }
 
 view Teachers() at "/teachers" in Shell {
@@ -41,19 +43,19 @@ view PersonRow(person: Person) {
 
     detail = "Every pupil leaves this teacher's classes, and can join another. The classes and their results stay."
     if await dialog.confirm(
-      "Release {person.name}'s pupils?",
+      "Release {isolated(person.name)}'s pupils?",
       detail,
       accept: "Release",
       is_destructive: true,
     ) {
       await Server.people.release_pupils(person.id)
-      toasts.show("{person.name}'s pupils have been released.", kind: :success)
+      toasts.show("{isolated(person.name)}'s pupils have been released.", kind: :success)
     }
   }
 
   <li tabindex="-1">
     <Avatar name={person.name}/>
-    <div>{person.name} <small>{person.email}</small></div>
+    <div><Isolated text={person.name}/> <small>{person.email}</small></div>
     if person.is_admin { <span class="badge primary">"Admin"</span> }
     if person.is_invited { <span class="badge">"Invited"</span> }
     if person.is_disabled { <span class="badge danger">"Disabled"</span> }

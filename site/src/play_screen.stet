@@ -2,10 +2,12 @@
 // few words and no sound, and each role has its own color and icon.
 import icons { Icon }
 import ../../share/check_results { check_length }
+import ../../share/isolation { isolated }
 import ../../src/checks
 import ../../src/joining
 import ../../src/outcomes { Outcome }
 import ../../src/playing { InCheck, Play, Resting, Step }
+import ./isolated_view { Isolated }
 import ./layout { Field, Shell }
 import ./outcome_view { OutcomePictures, verdict }
 import ./turn_views { SignerView, WatcherView }
@@ -83,15 +85,15 @@ view TurnCount(number: Int) {
 view RestingView(others: Resting) {
   <div class="idle">
     <Icon name={icons.users}/>
-    <h1>"You're with {others.signer} and {others.watcher}"</h1>
-    <p>"{others.signer} is signing now. Your turn is next."</p>
+    <h1>"You're with {isolated(others.signer)} and {isolated(others.watcher)}"</h1>
+    <p>"{isolated(others.signer)} is signing now. Your turn is next."</p>
   </div>
 }
 
 view WaitingView(play: Play) {
   <div class="idle">
     <Icon name={icons.hourglass}/>
-    <span class="badge">{play.class_name}</span>
+    <span class="badge"><Isolated text={play.class_name}/></span>
     <h1>"Wait for your teacher"</h1>
     if play.is_away {
       <p>"You're marked as away. Tell your teacher that you're here."</p>

@@ -1,6 +1,7 @@
 // The dialogs that a teacher opens from a pupil's menu.
 import editing { Draft }
 import widgets/dialog
+import ../../share/isolation { isolated }
 import ../../src/pupils { ListedPupil }
 import ./layout { Field }
 
@@ -16,7 +17,7 @@ pub view RenameDialog(pupil: ListedPupil, on.close) {
         on.close()
       }
     >
-      <h2>"Rename {pupil.name}"</h2>
+      <h2>"Rename {isolated(pupil.name)}"</h2>
       <Field label="Name" value={edit @draft} required autofocus/>
       <footer>
         <button type="button" on.click={on.close()}>"Cancel"</button>
@@ -29,7 +30,7 @@ pub view RenameDialog(pupil: ListedPupil, on.close) {
 pub view ResetCodeDialog(pupil: ListedPupil, code: Str, on.close) {
   <dialog.Dialog aria-label="Reset code for {pupil.name}" on.close={on.close()}>
     <div class="stack">
-      <h2>"Reset code for {pupil.name}"</h2>
+      <h2>"Reset code for {isolated(pupil.name)}"</h2>
       <p class="class-code">{code}</p>
       <p>
         "They choose “Forgot your password?”, and give this code with their username, "

@@ -6,9 +6,11 @@ import icons { Icon }
 import router
 import widgets/dialog
 import widgets/menus
+import ../../share/isolation { isolated }
 import ../../src/classes { ClassSummary }
 import ../../src/pupils { ListedPupil }
 import ./class_frame { ClassFrame }
+import ./isolated_view { Isolated }
 import ./layout { Field }
 import ./pupil_dialogs { RenameDialog, ResetCodeDialog }
 
@@ -49,7 +51,7 @@ view PupilRow(pupil: ListedPupil) {
     detail =
       "The turns that they've played stay in your results. They can join again with the code."
     if await dialog.confirm(
-      "Remove {pupil.name}?",
+      "Remove {isolated(pupil.name)}?",
       detail,
       accept: "Remove",
       is_destructive: true,
@@ -60,7 +62,7 @@ view PupilRow(pupil: ListedPupil) {
 
   <li>
     <Avatar name={pupil.name}/>
-    <div>{pupil.name} <small>{pupil.username}</small></div>
+    <div><Isolated text={pupil.name}/> <small>{pupil.username}</small></div>
     <menus.Menu class="ghost icon" aria-label="Options for {pupil.name}">
       view label() { <Icon name={icons.ellipsis}/> }
       <menus.MenuItem on.click={@is_renaming = true}>"Rename"</menus.MenuItem>
@@ -119,7 +121,7 @@ view DeleteClassButton(class: ClassSummary) {
     on.click={
       detail = "All of its results will be gone for good. Its pupils keep their accounts."
       if await dialog.confirm(
-        "Delete {class.name}?",
+        "Delete {isolated(class.name)}?",
         detail,
         accept: "Delete",
         is_destructive: true,

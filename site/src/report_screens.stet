@@ -1,12 +1,14 @@
 // One pupil's results, as they see them and as their teacher does.
 import icons { Icon }
 import widgets/relative_time
+import ../../share/isolation { isolated }
 import ../../src/findings { SetAside }
 import ../../src/playing
 import ../../src/reports { PartReport, Report }
 import ../../src/scoring { Part, Score }
 import ./check_views { CheckButton, CheckList }
 import ./class_frame { ClassFrame }
+import ./isolated_view { Isolated }
 import ./layout { Shell }
 import ./mix_up_list { MixUpList }
 import ./outcome_view { OutcomePictures, verdict }
@@ -50,7 +52,7 @@ view PupilResults(
 
   <title>{@report.name}</title>
   <header class="row">
-    <h2>{@report.name}</h2>
+    <h2><Isolated text={@report.name}/></h2>
     <a class="button ghost end" href="/classes/{class_id}/results">
       <Icon name={icons.arrow_left}/>"Whole class"
     </a>
@@ -93,7 +95,7 @@ view PartCard(part: Part, report: PartReport, is_own: Bool, children: view()) {
       if report.findings is some(found) and not found.set_aside.is_empty() {
         <ul class="set-aside-reasons">
           for miss in found.set_aside {
-            <li>"A miss with {miss.partner} is set aside. {reason_text(miss, part)}"</li>
+            <li>"A miss with {isolated(miss.partner)} is set aside. {reason_text(miss, part)}"</li>
           }
         </ul>
       }
@@ -107,7 +109,10 @@ view PartCard(part: Part, report: PartReport, is_own: Bool, children: view()) {
       <h3>"With each partner"</h3>
       <ul class="partners">
         for i, partner in report.partners key i {
-          <li><span class="name">{partner.name}</span> " {partner.landed} of {partner.played}"</li>
+          <li>
+            <span class="name"><Isolated text={partner.name}/></span>
+            " {partner.landed} of {partner.played}"
+          </li>
         }
       </ul>
       if not report.mix_ups.is_empty() {
@@ -122,8 +127,8 @@ fn reason_text(miss: SetAside, part: Part) -> Text {
   (own, other) = if part is :signer { ("signing", "watching") } else { ("watching", "signing") }
   match miss.reason {
     :own_clear_check => "This pupil has had a clear {own} check since."
-    :partner_shaky_before => "{miss.partner}'s last {other} check before it was shaky."
-    :partner_shaky_after => "{miss.partner}'s first {other} check after it was shaky."
+    :partner_shaky_before => "{isolated(miss.partner)}'s last {other} check before it was shaky."
+    :partner_shaky_after => "{isolated(miss.partner)}'s first {other} check after it was shaky."
   }
 }
 

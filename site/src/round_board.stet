@@ -2,8 +2,10 @@
 import icons { Icon }
 import storage
 import widgets/dialog
+import ../../share/isolation { isolated }
 import ../../src/board { Board, BoardGroup, BoardTurn, Progress }
 import ../../src/rounds
+import ./isolated_view { Isolated }
 
 // A teacher may put the pairs on the wall, where a pupil's misses shouldn't be.
 live hides_results = storage.slot("hides_results", false, area: :device)
@@ -28,7 +30,7 @@ pub view RoundBoard(class_id: Str, round: Board) {
         <h2>
           if round.is_open { "Round {round.round}" } else { "How round {round.round} went" }
         </h2>
-        <p>"{round.set_title} · {@answered} of {@turns.size} turns answered"</p>
+        <p>"{isolated(round.set_title)} · {@answered} of {@turns.size} turns answered"</p>
       </hgroup>
       <label class="end">
         <input
@@ -45,7 +47,7 @@ pub view RoundBoard(class_id: Str, round: Board) {
     </header>
     <ol class="groups">
       for group in round.groups {
-        names = group.turns.map(turn => turn.signer).join(" and ")
+        names = group.turns.map(turn => isolated(turn.signer)).join(" and ")
         <GroupCard
           group={group}
           names={names}
@@ -69,9 +71,9 @@ view GroupCard(group: BoardGroup, names: Str, on.end) {
 
 view TurnLine(turn: BoardTurn) {
   <p class="turn-line">
-    <span class="name">{turn.signer}</span>
+    <span class="name"><Isolated text={turn.signer}/></span>
     <Icon name={icons.arrow_right} aria-label="signs to"/>
-    <span class="name">{turn.watcher}</span>
+    <span class="name"><Isolated text={turn.watcher}/></span>
     if @hides_results.value and turn.progress is :landed | :missed {
       <span class="badge">"Answered"</span>
     } else {

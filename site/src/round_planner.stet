@@ -2,9 +2,11 @@
 import avatar { Avatar }
 import icons { Icon }
 import ../../share/groups { Group, in_groups, is_repeat, links }
+import ../../share/isolation { isolated }
 import ../../src/pupils { ListedPupil }
 import ../../src/rounds { Plan }
 import ../../src/sets { ListedSet }
+import ./isolated_view { Isolated }
 import ./message_card { SetPreview }
 
 pub view RoundPlanner(class_id: Str, plan: Plan, choices: [ListedSet]) {
@@ -26,7 +28,9 @@ pub view RoundPlanner(class_id: Str, plan: Plan, choices: [ListedSet]) {
         <label>
           "Message set"
           <select value={@chosen.id} on.change={@picked_id = value}>
-            for set in choices { <option value={set.id}>{set.content.title}</option> }
+            for set in choices {
+              <option value={set.id}>{isolated(set.content.title)}</option>
+            }
           </select>
         </label>
         <SetPreview content={@chosen.content}/>
@@ -51,7 +55,7 @@ view RegisterBox(pupil: ListedPupil, is_being_checked: Bool) {
       on.change={Server.pupils.set_away(pupil.id, not checked)}
     />
     <span>
-      {pupil.name}
+      <Isolated text={pupil.name}/>
       if is_being_checked { " " <span class="badge primary">"With the teacher"</span> }
     </span>
   </label>
@@ -95,13 +99,15 @@ view Pairs(plan: Plan, start: [Text], on.start: List<Group>) {
             name = name_in(plan, id)
             <button aria-label="Swap {name}" aria-pressed={@held == id} on.click={press(id)}>
               <Avatar name={name}/>
-              <span class="name">{name}</span>
+              <span class="name"><Isolated text={name}/></span>
             </button>
           }
           if group.size == 3 {
             <ol class="ring muted">
               for link in links(group) key link.signer_id {
-                <li>"{name_in(plan, link.signer_id)} signs to {name_in(plan, link.watcher_id)}"</li>
+                <li>
+                  "{isolated(name_in(plan, link.signer_id))} signs to {isolated(name_in(plan, link.watcher_id))}"
+                </li>
               }
             </ol>
           }

@@ -7,6 +7,7 @@ import router
 import widgets/dialog
 import ../../share/messages { max_messages, Message, SetContent }
 import ../../src/sets { ListedSet }
+import ./isolated_view { Isolated }
 import ./layout { Field, Shell }
 import ./message_card { MessageCard, PictureView }
 import ./picture_editor { PictureEditor }
@@ -38,7 +39,7 @@ view SetScreen(id: Text) at "/sets/{id}" in Shell {
 
   <title>{@set.content.title}</title>
   <header>
-    <h1>{@set.content.title}</h1>
+    <h1><Isolated text={@set.content.title}/></h1>
     if @set.is_played or @set.is_archived {
       <button class="ghost" on.click={await Server.sets.set_archived(id, not @set.is_archived)}>
         <Icon name={icons.archive}/>

@@ -8,6 +8,7 @@ import editing { Draft }
 import form_state
 import icons { Icon }
 import storage
+import ../../share/isolation { isolated }
 import ../../share/messages { max_messages, Message, SetContent }
 import ../../src/sets { ListedSet }
 
@@ -96,7 +97,7 @@ pub view SetRecovery(
     <p class="alert warning" role="status">
       <Icon name={icons.trash_2}/>
       <span>
-        "“{message.words.text()}” was removed on another device, so your changes to it won't be saved."
+        "“{isolated(message.words.text())}” was removed on another device, so your changes to it won't be saved."
       </span>
       <button class="small" disabled={@draft.messages.size >= max_messages} on.click={put_back(i)}>
         "Put it back"

@@ -1,6 +1,7 @@
 // A teacher's list of their sets.
 import icons { Icon }
 import ../../src/sets { ListedSet }
+import ./isolated_view { Isolated }
 import ./layout { Shell }
 import ./message_card { SetPreview }
 
@@ -40,7 +41,7 @@ view SetTile(set: ListedSet) {
   <li>
     <a class="card tile" href="/sets/{set.id}" aria-label={set.content.title}>
       <SetPreview content={set.content}/>
-      <h2>{set.content.title}</h2>
+      <h2><Isolated text={set.content.title}/></h2>
       <p class="muted">
         "{set.content.messages.size} messages" if set.is_played { ", played" }
       </p>

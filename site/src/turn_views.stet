@@ -1,5 +1,6 @@
 // The two sides of a turn.
 import icons { Icon }
+import ../../share/isolation { isolated }
 import ../../src/playing { Signing, Watching }
 import ./message_card { MessageCard }
 
@@ -16,11 +17,11 @@ pub view SignerView(turn: Signing, on.draw) {
 
   <header class="banner signing" role="status">
     <Icon name={icons.hand}/>
-    <h1>"Sign to {turn.partner}"</h1>
+    <h1>"Sign to {isolated(turn.partner)}"</h1>
   </header>
   if @is_showing and turn.secret is some(message) {
     <div class="secret"><MessageCard message={message} shows_words={turn.shows_words}/></div>
-    <p>"Sign this. Then {turn.partner} picks an answer."</p>
+    <p>"Sign this. Then {isolated(turn.partner)} picks an answer."</p>
     <button class="big" on.click={@is_showing = false}>
       <Icon name={icons.eye_off}/>"Hide it"
     </button>
@@ -29,7 +30,7 @@ pub view SignerView(turn: Signing, on.draw) {
       <Icon name={icons.lock}/>
       "Show my message"
     </button>
-    <p>"Don't let {turn.partner} see your screen."</p>
+    <p>"Don't let {isolated(turn.partner)} see your screen."</p>
   }
 }
 
@@ -39,13 +40,13 @@ pub view WatcherView(turn: Watching, on.answer: Int) {
 
   <header class="banner watching" role="status">
     <Icon name={icons.eye}/>
-    <h1>"Watch {turn.partner}"</h1>
+    <h1>"Watch {isolated(turn.partner)}"</h1>
   </header>
   <p role="status">
     if turn.is_ready {
-      "Which one did {turn.partner} sign?"
+      "Which one did {isolated(turn.partner)} sign?"
     } else {
-      "{turn.partner} is getting ready…"
+      "{isolated(turn.partner)} is getting ready…"
     }
   </p>
   <div class="options watching" class.many={turn.options.size is 3 | 5..=8}>
