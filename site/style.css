@@ -41,6 +41,7 @@ a.tile:hover { border-color: var(--primary) }
 .sign-in-again > .row { order: -1 }
 .sign-in-again::backdrop { background: var(--background) }
 
+.alert > button { flex: none; align-self: center }
 .set-form { max-width: none }
 .set-form textarea { width: 100%; min-height: 0; resize: none }
 .message-grid { display: grid; grid-template-columns: repeat(auto-fill, minmax(min(100%, 14rem), 1fr)); gap: 1rem; margin: 0; padding: 0; list-style: none }

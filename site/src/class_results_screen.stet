@@ -24,7 +24,7 @@ view ClassResults(class_id: Text) at "/classes/{class_id}/results" in ClassFrame
       "A miss can be either partner's. So a pupil is flagged only if their latest six turns in that role have misses with at least two different partners, leaving out any that are set aside."
     </p>
     <p class="muted">
-      "To settle whose trouble it is, check a pupil by playing five turns with them. A check is clear if four or five land, and otherwise shaky. It never gives anyone a flag, and its turns aren't in these totals. A shaky check lasts for the next {shaky_check_rounds} rounds that the class starts after it began, played or not. If it's the pupil's latest in that role, their flag reads Confirmed until a later round starts. Then check them again."
+      "To settle whose trouble it is, check a pupil by playing five turns with them. A check is clear if four or five land, and otherwise shaky. It never gives anyone a flag, and its turns aren't in these totals. A shaky check lasts for the next {shaky_check_rounds} rounds that the class starts after it began, played or not. If it's the pupil's latest in that role, their flag reads Confirmed for that long. After that, check them again."
     </p>
     <p class="muted">
       "A miss is set aside, and marked with a dash, if the pupil has had a clear check in that role since. It's also set aside if their partner's last check before it, or first check after it, was shaky in the role that the partner had. A shaky check sets aside no miss from after its {shaky_check_rounds} rounds, but those that it has set aside stay so. Pupils aren't told which misses are set aside."
