@@ -29,7 +29,7 @@ pub fn post_sign_up(code: Str, name: Name, username: Username) -> Reply {
   anonymous().post_call(Server.joining.sign_up(code, name, username, "a-password"))
 }
 
-fn join_by_form(tab: BrowserTab, name: Str, username: Str) {
+pub fn join_by_form(tab: BrowserTab, name: Str, username: Str) {
   tab.type("Your name", name)
   tab.type("Choose a username", username)
   tab.type("Choose a password", "a-password")

@@ -1,7 +1,8 @@
 import calls { Edit }
+import test_tabs { css, open_tab }
 import server/scenarios { Reply }
 import ../share/messages { Message, SetContent }
-import ./joining { new_room, post_sign_up }
+import ./joining { join_by_form, new_room, post_sign_up }
 import ./main { play }
 import ./people { invited }
 import ./pupils { id_in }
@@ -76,4 +77,46 @@ fn set_of(first: Str, second: Str) -> SetContent {
     title: "Two",
     messages: [Message { id: 1, words: first }, Message { id: 2, words: second }],
   }
+}
+
+const taken = "Someone in this class has that name. Add a letter of the last name."
+
+const refused_names: List<(Text, Text)> = [
+  ("Ann\u{200d}", taken),
+  ("A\u{200c}nn", taken),
+  ("Ann\u{e0067}", taken),
+  ("\u{3164}", "That name would look blank. Type it in letters that show."),
+  ("a  FORMER pupil", "That's how a deleted pupil is shown. Choose another name."),
+]
+
+test "a pupil's name is refused if it's a classmate's, blank or a deleted pupil's" with test_tabs {
+  play(() => {
+    room = new_room()
+    _ = (room.pupil("Ann"), room.pupil("Ben"))
+    (visitor, tess) =
+      (open_tab("/?code={room.code}"), room.teacher.open_tab("/classes/{room.id}/pupils"))
+    for step in ["Options for Ben", "Rename"] { tess.click(step) }
+    for (name, refusal) in refused_names {
+      join_by_form(visitor, name, "newcomer")
+      tess.type("Name", name)
+      tess.click("Save")
+      expect visitor.is_visible(refusal) and tess.is_visible(refusal)
+    }
+
+    persian = "علی\u{200c}رضا"
+    join_by_form(visitor, persian, "newcomer")
+    expect visitor.texts(css(".me bdi")) == [persian]
+    expect room.teacher.send(Server.pupils.list(room.id)).map(it => Text(it.name))
+      == ["Ann", "Ben", persian]
+  })
+}
+
+test "a set is refused if a message is another with a joiner, or is blank" {
+  play(() => {
+    tess = invited("tess")
+    expect tess.send(Server.sets.add(set_of("cat on box", "cat on box\u{200d}"))) fails e
+      and e.message == "Messages 1 and 2 say the same thing. Change one of them."
+    expect tess.send(Server.sets.add(set_of("cat on box", "\u{3164}"))) fails e
+      and e.message == "Message 2 would look blank. Write it in letters that show."
+  })
 }
