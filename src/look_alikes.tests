@@ -2,6 +2,8 @@ import calls { Edit }
 import test_tabs { css, open_tab }
 import server/scenarios { Reply }
 import ../share/messages { Message, SetContent }
+import ./account { signed_in }
+import ./classes
 import ./joining { join_by_form, new_room, post_sign_up }
 import ./main { play }
 import ./people { invited }
@@ -118,5 +120,95 @@ test "a set is refused if a message is another with a joiner, or is blank" {
       and e.message == "Messages 1 and 2 say the same thing. Change one of them."
     expect tess.send(Server.sets.add(set_of("cat on box", "\u{3164}"))) fails e
       and e.message == "Message 2 would look blank. Write it in letters that show."
+  })
+}
+
+// Unicode's own list, with the controls that aren't spaces and four more that a browser doesn't
+// draw.
+fn invisible_characters() -> List<Char> {
+  ranges = (unicode.property_ranges("Default_Ignorable_Code_Point") else never)
+    + [0, 8, 0xe, 0x1f, 0x7f, 0x84, 0x86, 0x9f, 0xfff9, 0xfffc]
+  var found = List<Char>()
+  for range in ranges.chunks(2) {
+    for code in range[0]..=range[1] { found.push(Char.of(code) else never) }
+  }
+
+  found
+}
+
+test "no invisible character makes a difference anywhere outside an emoji" {
+  set_time_limit(2m)
+  (before, after) = each(
+    ("", "Ann"),
+    ("A", "nn"),
+    ("Ann", ""),
+    ("Ann ", " B"),
+    ("Zoe", "\u{301}"),
+    ("علی", "رضا"),
+    ("1", "2"),
+    ("a", "🍳"),
+    ("👩", "a"),
+    ("👩", ""),
+    ("👩\u{200d}🍳", ""),
+    ("🏴", ""),
+    (different[3].0, ""),
+  )
+  for character in invisible_characters() {
+    expect look_the_same("{before}{character}{after}", "{before}{after}")
+  }
+}
+
+test "only a joiner that joins two emoji, or a whole flag's tags, make a difference" {
+  for (first, second) in [("👩🏽", "🍳"), ("🏳\u{fe0f}", "🌈"), ("👩\u{200d}👩", "👧")] {
+    expect not look_the_same("{first}\u{200d}{second}", "{first}{second}")
+    for broken in ["\u{200c}", "\u{200d}\u{200d}", "\u{200b}\u{200d}", "\u{200d}\u{200b}"] {
+      expect look_the_same("{first}{broken}{second}", "{first}{second}")
+    }
+  }
+
+  expect not look_the_same(different[3].0, "🏴")
+  expect look_the_same("a\u{e0067}\u{e0062}\u{e007f}", "a")
+}
+
+test "whatever would look blank is refused by every call that saves a name, a title or words" {
+  blank = each("\u{3164}", "\u{200d}", " \u{200c}\u{e0067}\u{a0}", "\u{2800}", "\u{1}\u{fe0f}")
+  play(() => {
+    room = new_room()
+    (tess, _) = (room.teacher, room.pupil("Bo"))
+    apart = set_of("one", "two")
+    set_id = tess.send(Server.sets.add(apart))
+    var replies = [
+      post_sign_up(room.code, blank, "newcomer"),
+      tess.post_call(Server.pupils.rename(id_in(room, "Bo"), Edit.of("Bo", blank))),
+      tess.post_call(Server.account.rename(Edit.of("tess", blank))),
+      tess.post_call(Server.classes.add(blank)),
+      tess.post_call(Server.classes.rename(room.id, Edit.of("tess's class", blank))),
+      signed_in("admin").post_call(Server.people.invite(blank, "new@example.com")),
+    ].map(it => copy it)
+    for content in [set_of("one", blank), SetContent { ..apart, title: blank }] {
+      replies.push(tess.post_call(Server.sets.add(content)))
+      replies.push(tess.post_call(Server.sets.update(set_id, Edit.of(apart, content))))
+    }
+
+    for reply in replies {
+      expect reply.status() == 400 and reply.contains("would look blank")
+    }
+  })
+}
+
+test "no pupil can be given the name that a deleted one is shown by" {
+  name = each(
+    "A former pupil",
+    " a\tFormer\u{a0}PUPIL ",
+    "Aformerpupil",
+    "A for\u{200d}mer\u{3164}pupil",
+  )
+  play(() => {
+    room = new_room()
+    _ = room.pupil("Bo")
+    renaming = Server.pupils.rename(id_in(room, "Bo"), Edit.of("Bo", name))
+    for reply in [post_sign_up(room.code, name, "newcomer"), room.teacher.post_call(renaming)] {
+      expect reply.status() == 400 and reply.contains("Choose another name")
+    }
   })
 }
