@@ -31,6 +31,9 @@ None.
 ### Sets
 - Saving a set never undoes a change saved on another device, unless the teacher has seen that change or been asked.
 
+### Saved data
+- Everything already saved still opens and plays, even a name or a set that would now be refused.
+
 ### Who may see and do what
 - **A visitor** can sign in, reset a password with a link or a code, or join a class with its code. They see nothing else.
 - **A pupil** plays their own turns, and sees their own results. Of a classmate, they see only the name, and the turns that the two played together.
@@ -55,7 +58,9 @@ None.
 - Deleting a pupil's account signs them out, erases their name and frees their username. Their turns and checks stay, shown as "A former pupil". It's refused once they're in a class again.
 - A pupil with no class can't get a reset code. If they forget their password, an admin deletes the account, and they sign up afresh.
 - A set has 2 to 8 messages, and a picture has up to 10 things. A message with no picture always shows its words.
-- No two messages in a set have the same words, or identical pictures if the words are hidden. Pictures that only look the same are accepted. Words and names count as the same whatever their case, spacing or invisible characters.
+- No two messages in a set have the same words, or identical pictures if the words are hidden. Pictures that only look the same are accepted. Words and names count as the same whatever their case, spacing or invisible characters, apart from those that hold an emoji together. They're still saved as they were typed.
+- A message, a title or a name, whether a pupil's, a teacher's or a class's, is refused if it would look blank. A pupil can't be named "A former pupil", however it's cased or spaced.
+- A pupil whose saved name would now be refused can still join a class with it, unless a classmate has it. A saved set that would now be refused can be copied, and has to be mended the next time it's changed.
 - A name, a title or a message's words are drawn in their own direction, and never change the order of what's around them. Characters that force a direction are ignored when they're drawn.
 - A set is locked once a round or a check has been started with it. It can then be copied or archived.
 - An open set, and its picture editor, show what another device saves. If both have changed one picture or one message's words, Save set asks which to keep.

@@ -72,7 +72,7 @@ The proofs are about the server. That the page shows what it's sent, and sends w
 - That releasing a teacher's pupils frees every one of them, and leaves no turn open.
 - The list of pupils with no class. That deleting one signs them out, frees the username, takes their name out of every reply and the store's files, and leaves the counts of mix-ups and partners alone.
 - That inviting someone again keeps their role.
-- That names and messages which look the same are refused. Letters from different alphabets always count as different.
+- That names and messages which look the same or look blank are refused, and so is a pupil named "A former pupil". That those which an earlier release saved still play. Letters from different alphabets always count as different.
 - That a fair round is accepted, that a pupil who is away is left out, and the suggested pairs.
 - The counts of mix-ups, of each message and of each partner. src/mix_ups.tests compares mix-ups with a slow tally of drawn turns. src/lessons.tests plays drawn lessons on the server, with checks, absences, leavers, deleted accounts and crashes, and compares the results with a plain list.
 - Every screen, and what happens with lost replies, old screens, races and crashes. That includes a set's unsaved draft, the picture editor's keys, and that each message fits its card.
@@ -89,6 +89,7 @@ The proofs are about the server. That the page shows what it's sent, and sends w
 - A deleted pupil's name can stay in the server's files for a day, or about two if they had just been renamed. It stays in any backup that was made before.
 - Unsaved changes to a set can't be put back if they were last open in an earlier release, and another device has since changed one of the same messages. Only their words are then shown.
 - When two devices' changes clash, Stet's own question quotes the text as it was typed. Arabic and Hebrew read properly there, but a pasted character that forces a direction, such as U+202E, turns the rest of that question around.
+- When names or messages are compared, invisible characters are ignored everywhere but inside an emoji. There, a joiner between two emoji and the tags of a flag such as Scotland's count, so two that differ only in those are accepted, even if a device draws them alike. A selector that asks for an emoji in color never counts. Two Persian names that differ only by U+200C count as the same.
 - Only identical pictures are refused in a set. Two that differ in a way that doesn't show, such as the order of things that don't overlap, are left for the teacher to notice, and pupils can be flagged for confusing them.
 
 ## Finding your way

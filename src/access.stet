@@ -4,7 +4,9 @@
 part of state
 
 // Every account has a name, and only a pupil's turns outlive theirs.
-pub fn State.name_of(self, id: Str) -> Name { @names.get(id) else "A former pupil" }
+pub fn State.name_of(self, id: Str) -> Name { @names.get(id) else former_pupil }
+
+pub const former_pupil: Name = "A former pupil"
 
 // ## Teachers
 

@@ -3,8 +3,8 @@ import calls
 import error
 import server/backend { After, Password, Session, Tx, User }
 import ./class_code
-import ./look_alikes { look_the_same }
-import ./state { database, Name, Pupil, State }
+import ./look_alikes { check_name_shows, have_same_letters, look_the_same }
+import ./state { database, former_pupil, Name, Pupil, State }
 
 // It has no @, so it's never taken for a teacher's address.
 pub type Username = Text
@@ -25,6 +25,7 @@ export mutation sign_up(
 ) by anyone {
   // This comes first, or a visitor who has no code would be told which usernames are taken.
   check_code("{session.request.source()}", code)
+  check_new_name(name)
   backend.sign_up(edit session, username, password, database, (draft, _) => {
     draft.state.names.insert(draft.tx.user_id, name)
     enroll(edit draft.state, draft.tx, username, code, if_name_is_taken: choose_another_name)
@@ -78,6 +79,14 @@ fn enroll(edit db: State, tx: Tx, username: Str, code: Str, if_name_is_taken: er
 
 pub const choose_another_name: error.Sentence =
   "Someone in this class has that name. Add a letter of the last name."
+
+// A pupil who already has such a name may still join with it, since they couldn't change it.
+pub fn check_new_name(name: Str) {
+  check_name_shows(name)
+  if have_same_letters(name, former_pupil) {
+    fail calls.invalid("That's how a deleted pupil is shown. Choose another name.")
+  }
+}
 
 // Pupils find their partner by name, so two in a class can't share one.
 pub fn is_name_taken(db: State, class_id: Str, pupil_id: Str, name: Str) -> Bool {

@@ -171,7 +171,9 @@ test "only a joiner that joins two emoji, or a whole flag's tags, make a differe
 }
 
 test "whatever would look blank is refused by every call that saves a name, a title or words" {
-  blank = each("\u{3164}", "\u{200d}", " \u{200c}\u{e0067}\u{a0}", "\u{2800}", "\u{1}\u{fe0f}")
+  // A joiner alone never gets this far, since the types refuse it.
+  blank =
+    each("\u{3164}", "\u{200d}\u{ffa0}", " \u{200c}\u{e0067}\u{a0}", "\u{2800}", "\u{1}\u{fe0f}")
   play(() => {
     room = new_room()
     (tess, _) = (room.teacher, room.pupil("Bo"))

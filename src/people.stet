@@ -9,6 +9,7 @@ import server/backend { After, Staff, Tx }
 import server/members
 import server/password_reset
 import ./account_mail
+import ./look_alikes { check_name_shows }
 import ./roles
 import ./roles { Role }
 import ./state { database, Name, State }
@@ -54,6 +55,7 @@ export query list(staff: Staff) -> List<Person> {
 // `After`, and Invitation's `save` is the transaction.
 export mutation invite(staff: Staff, name: Name, email: Text) -> After<Invitation, ()> {
   roles.check_admin(staff.role)
+  check_name_shows(name)
   if smtp.Address.parse(email) is none {
     fail calls.invalid("Enter an email address.", field: "email")
   }

@@ -2,7 +2,7 @@
 import calls { Edit, Seen }
 import server/backend { Staff, Tx }
 import ../share/messages { SetContent, Title }
-import ./look_alikes { look_the_same }
+import ./look_alikes { look_the_same, looks_blank }
 import ./ready_made
 import ./state { MessageSet, State }
 
@@ -93,7 +93,15 @@ fn unplayed_set(db: State, teacher_id: Str, id: Str) -> MessageSet {
 
 // If two messages looked the same, pupils would be marked down for a miss that they couldn't avoid.
 fn check_can_be_told_apart(content: SetContent) {
+  if looks_blank(content.title) {
+    fail calls.invalid("That title would look blank. Write it in letters that show.")
+  }
+
   for i, message in content.messages {
+    if looks_blank(message.words) {
+      fail calls.invalid("Message {i + 1} would look blank. Write it in letters that show.")
+    }
+
     for j, earlier in content.messages[..i] {
       both = "Messages {j + 1} and {i + 1}"
       if earlier.id == message.id { fail calls.invalid("{both} have the same id.") }

@@ -2,7 +2,10 @@
 // would notice if a rule were weakened or removed.
 import system { FakeDisk }
 import ../share/check_results { result_text }
+import ../share/messages { Message, Words }
 import ./sets { cat_set }
+import ./dealing
+import ./joining
 import ./outcomes
 
 pub fn empty_state() -> State { State {} }
@@ -471,4 +474,37 @@ test "an older open check keeps a message that it drew twice running, and doesn'
   Random.below.answer_next(number)
   checks.draw(edit db, edit ann, "check", 3)
   expect db.own_check_secret("ann", "check") == next
+}
+
+test "names and a set that would now be refused still play, and can be replaced" {
+  names: List<Name> = ["Ann", "Ann\u{200d}", "A former pupil", "\u{3164}"]
+  words: List<Words> = ["cat on box", "cat on box\u{200d}", "\u{3164}"]
+  content = SetContent {
+    title: "Old",
+    messages: List.filled_by(3, id => Message { id, words: words[id] }),
+  }
+
+  var db = State {}, tess = saved_state.fake_tx("tess", Moment.epoch(), Role.teacher.rank())
+  db.classes.insert("y5", class_of("tess"))
+  db.sets.insert("old", MessageSet { teacher_id: "tess", content })
+  for i, name in names {
+    db.names.insert("p{i}", name)
+    db.pupils.insert("p{i}", place_in("y5"))
+  }
+
+  teaching = db.teaching("tess", "y5")
+  sets.lock_for_play(edit db, "tess", "old")
+  db.deal(edit tess, teaching, dealing.turns_for(1, "old", [["p0", "p1"], ["p2", "p3"]]))
+  for (key, turn) in db.turns.all().to_list() {
+    var signer = saved_state.fake_tx(turn.signer_id, Moment.epoch())
+    var watcher = saved_state.fake_tx(turn.watcher_id, Moment.epoch())
+    playing.draw(edit db, edit signer, key.1)
+    playing.answer(edit db, edit watcher, key.1, 2)
+  }
+
+  for i, name in names {
+    report = reports.own(backend.fake_user("p{i}"), db)
+    expect (report.name, report.signing.score.played, report.watching.score.played) == (name, 1, 1)
+    expect not joining.is_name_taken(db, "y5", "p{i}", "Annie")
+  }
 }
