@@ -49,7 +49,7 @@ The proofs are about the server. That the page shows what it's sent, and sends w
 - A pupil's signing or watching is flagged exactly when their latest six answered turns in that role and class have misses with two different partners. So one partner alone never flags anyone. Misses that a check has set aside don't count, and NOTES.md says which those are. That turns are kept in the order they were played is only tested.
 - A pupil's totals and latest six match their saved answers, and include no turn of a check. The class's Results leave no pupil out.
 - Finishing a check never gives anyone a new flag. This assumes the rule above, that nobody is given a turn in a round while they're being checked.
-- Checks that began more than 24 rounds before all of a pupil's latest six turns make no difference to whether they're flagged.
+- If every check in the class began more than 24 rounds before a pupil's latest six turns in a role, they're flagged just as if there had been none.
 - Checks change nothing in a pupil's score but its flag, and the number of partners given with that. A pupil is never sent the list of their misses that are set aside, or whether a flag is confirmed. They may still work some of it out (see Limits).
 - A class's Results and Mix-ups are given to its teacher, and to no other. The same goes for the teacher's report on a pupil, who has to be in that class. That Mix-ups has only that class's turns is only tested.
 - The card that shows how one turn came out is only made for one of its two players, and only a check's own teacher can open its screen. The rest of who sees results is only tested: that each card goes to the player it was made for, and that the partners and mix-ups in a pupil's report come from their own turns alone.
