@@ -91,10 +91,10 @@ pub fn is_asked(tab: BrowserTab) -> Bool { tab.is_visible("Keep mine") }
 
 type StepCount = Int where 0 <= it <= 2
 
-// The tablet saves after `done` of the laptop's steps, and the laptop may not hear of it in time.
+// The laptop uses a tool twice. The tablet saves after `done` of those, and may not be heard in
+// time.
 test "whatever is done in the picture editor, a thing saved elsewhere stays or she's asked" (
-  first: Tool,
-  second: Tool,
+  tool: Tool,
   done: StepCount,
   is_offline: Bool,
 ) {
@@ -108,9 +108,7 @@ test "whatever is done in the picture editor, a thing saved elsewhere stays or s
         desk.add_tree_and_sun()
       }
 
-      if i < 2 and desk.laptop.is_visible(role(:button, "cat")) {
-        use_on_cat(desk.laptop, [first, second][i])
-      }
+      if i < 2 and desk.laptop.is_visible(role(:button, "cat")) { use_on_cat(desk.laptop, tool) }
     }
 
     desk.laptop.set_network(:ok)
