@@ -1,10 +1,9 @@
 import test_tabs { BrowserTab, css }
 import server/scenarios { becomes_true, wait }
-import ./joining { new_room }
+import ./helpers/school { id_in, Lesson, new_lesson, new_room, pupil }
 import ./main { play }
-import ./playing { drawn, play_turn, pupil }
-import ./pupils { id_in }
-import ./rounds { Lesson, new_lesson }
+import ./playing { drawn, play_turn }
+import ./pupils
 import ./sets
 
 with scenarios, test_tabs

@@ -2,27 +2,16 @@
 import calls { Edit }
 import test_tabs { css }
 import server/scenarios { kill, start, wait }
-import ../share/messages { Message, SetContent }
 import ./checks { started }
+import ./helpers/sample_sets { numbered_set }
+import ./helpers/school { Lesson, new_lesson, new_room }
 import ./main { play }
 import ./outcomes { heading, reveal_message, send_answer }
 import ./playing { play_turn }
-import ./rounds { Lesson, new_lesson }
 import ./scoring { Part }
 import ./sets
 
 with scenarios
-
-// The messages' ids run down from `size`, so that none is mistaken for its position.
-pub fn numbered_set(title: Str, size: Int) -> SetContent {
-  messages = List.filled_by(size, i => Message { id: size - i, words: "{title} {size - i}" })
-  SetContent { title, messages }
-}
-
-fn with_set_of(size: Int) -> Lesson {
-  oak = new_lesson(["Ann"])
-  Lesson { ..oak, set_id: oak.room.teacher.send(Server.sets.add(numbered_set("Animals", size))) }
-}
 
 // Checks Ann in each role by turns, and returns each check's messages. The watcher always picks 1,
 // so some turns land and some don't.
@@ -51,7 +40,7 @@ fn is_about_one_in(ways: Int, hits: Int, tries: Int) -> Bool {
 test "no check has the same message in two turns running, and the whole set comes up" {
   size = each(3, 4, 5, 8)
   play(() => {
-    played = play_checks(with_set_of(size), 20)
+    played = play_checks(new_room().lesson(["Ann"], numbered_set("Animals", size)), 20)
     expect successions(played).all(((last, next)) => next != last)
     expect Set.of(successions(played).map(((_, next)) => next)).size == size
   })
@@ -80,14 +69,14 @@ test "a check's first turn is drawn evenly from the whole set, and later ones fr
 
 test "with a set of two, the turn before doesn't tell the watcher the message" {
   play(() => {
-    pairs = successions(play_checks(with_set_of(2), 40))
+    pairs = successions(play_checks(new_room().lesson(["Ann"], numbered_set("Animals", 2)), 40))
     expect is_about_one_in(2, pairs.count(((last, next)) => next == last), 160)
   })
 }
 
 test "a set whose messages share an id is refused, since a draw tells them apart by it" {
   play(() => {
-    oak = with_set_of(3)
+    oak = new_room().lesson(["Ann"], numbered_set("Animals", 3))
     (tess, fair) = (oak.room.teacher, numbered_set("Animals", 3))
     var clashing = copy fair
     clashing.messages[2].id = 3

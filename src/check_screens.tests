@@ -2,10 +2,11 @@
 import test_tabs { BrowserTab, css }
 import server/scenarios { kill, start, wait }
 import ./checks { start_check, started }
+import ./helpers/sample_sets { other_words }
+import ./helpers/school { new_lesson, pupil }
 import ./main { play }
-import ./outcomes { heading, other_words, reveal_message, send_answer }
-import ./playing { play_turn, pupil }
-import ./rounds { new_lesson }
+import ./outcomes { heading, reveal_message, send_answer }
+import ./playing { play_turn }
 
 with scenarios, test_tabs
 

@@ -3,21 +3,17 @@ import tasks
 import test_tabs { css }
 import server/scenarios { Reply, TestClient, anonymous }
 import server/two_worlds
-import ./account { signed_in }
-import ./main { play }
-import ./people { teacher_id }
-import ./playing { other_than, play_turn, pupil }
-import ./pupils { id_in }
-import ./rounds { Lesson, new_lesson }
-import ./sets { cat_set }
-import ./classes
+import ./helpers/accounts { signed_in, teacher_id }
+import ./helpers/sample_sets { cat_set, other_than }
+import ./helpers/school { id_in, Leaving, Lesson, new_elm, new_lesson, new_oak, pupil }
 import ./joining
+import ./main { play }
+import ./people
+import ./playing { play_turn }
+import ./pupils
+import ./rounds
 
 with scenarios
-
-// Tess teaches Oak, and Omar teaches Elm. Neither is an admin.
-pub fn new_oak() -> Lesson { new_lesson(["Ann", "Ben", "Cy", "Dev"]) }
-pub fn new_elm() -> Lesson { new_lesson(["Eve"], "omar") }
 
 fn starting(lesson: Lesson, name: Str, part: Part) -> ExportCall<Text> {
   Server.checks.start(lesson.room.id, id_in(lesson.room, name), part, lesson.set_id)
@@ -195,25 +191,17 @@ test "of two checks and a round that are started at once for the same pupils, on
   })
 }
 
-type Leaving = removed | class_deleted | released
-
 test "a check ends however its pupil leaves, and their next teacher can check them" {
   leaving = each(Leaving.all)
   play(() => {
     (oak, elm, admin) = (new_oak(), new_elm(), signed_in("admin"))
-    (tess, ben) = (oak.room.teacher, pupil(oak, "Ben"))
+    ben = pupil(oak, "Ben")
     check = started(oak, "Ben", :watcher)
     check.play_turns("----")
     check.post_draw(5, 1)
-    match leaving {
-      :removed => tess.send(Server.pupils.remove(id_in(oak.room, "Ben")))
-      :class_deleted =>
-        tess.send(Server.classes.delete(Seen.of(tess.send(Server.classes.one(oak.room.id)))))
-      :released => {
-        admin.send(Server.people.set_disabled(teacher_id(admin, "tess"), true))
-        admin.send(Server.people.release_pupils(teacher_id(admin, "tess")))
-        admin.send(Server.people.set_disabled(teacher_id(admin, "tess"), false))
-      }
+    oak.room.let_go("Ben", leaving)
+    if leaving is :released {
+      admin.send(Server.people.set_disabled(teacher_id(admin, "tess"), false))
     }
 
     ben.send(Server.joining.join(elm.room.code))

@@ -1,9 +1,9 @@
 import test_tabs { css }
 import server/scenarios
+import ./helpers/sample_sets { cat_set }
+import ./helpers/school { new_lesson }
 import ./main { play }
 import ./reports { played_lesson, stage_turn }
-import ./rounds { Lesson, new_lesson }
-import ./sets { cat_set }
 
 with scenarios, test_tabs
 
@@ -66,7 +66,7 @@ test "each set's mix-ups are kept apart, and the latest set is shown first" {
     expect tab.has_text(css(".empty"), "Once a turn has been played")
 
     kittens = messages.SetContent { ..cat_set(), title: "Kittens" }
-    second = Lesson { ..lesson, set_id: lesson.room.teacher.send(Server.sets.add(kittens)) }
+    second = lesson.with_set(kittens)
     stage_turn(lesson, "Ann", "Bo", 1, 2)
     stage_turn(second, "Ann", "Bo", 1, 1)
     tab.reload()

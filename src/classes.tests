@@ -1,11 +1,11 @@
 import test_tabs { css }
 import server/scenarios
-import ./main { play }
-import ./people { invited }
-import ./playing { drawn, play_turn, pupil }
-import ./rounds { new_lesson }
 import ./account
+import ./helpers/accounts { invited }
+import ./helpers/school { new_lesson, pupil }
 import ./joining
+import ./main { play }
+import ./playing { drawn, play_turn }
 import ./reports
 
 with scenarios

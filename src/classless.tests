@@ -1,19 +1,22 @@
-import calls { Edit, Seen }
+import calls { Edit }
 import tasks
 import test_tabs { css }
-import server/scenarios { Reply, TestClient, anonymous, count_files_containing, stored_rows, wait }
-import ./account { signed_in }
-import ./joining { new_room, post_sign_up }
-import ./main { play }
-import ./people { teacher_id }
-import ./playing { play_turn, pupil }
-import ./pupils { class_of, id_in, oak_and_elm }
-import ./reports { stage_turn }
-import ./rounds { Lesson, new_lesson }
+import server/scenarios { anonymous, count_files_containing, stored_rows, wait }
+import ./account
 import ./board
 import ./class_results
-import ./classes
+import ./helpers/accounts { signed_in, teacher_id }
+import ./helpers/school {
+  class_of, id_in, Leaving, Lesson, new_elm, new_lesson, new_oak, new_room, post_sign_up, pupil,
+}
+import ./joining
+import ./main { play }
+import ./people
+import ./playing { play_turn }
+import ./pupils
+import ./reports { stage_turn }
 import ./reset
+import ./rounds
 
 with scenarios
 
@@ -28,7 +31,6 @@ test "a removed pupil's account can be deleted, which frees the username" {
   })
 }
 
-type Leaving = removed | class_deleted | released
 type Past = nothing | played | renamed | reset | moved
 
 test "however a pupil left, and whatever they did, nothing of their name outlives the account" {
@@ -53,16 +55,7 @@ test "however a pupil left, and whatever they did, nothing of their name outlive
       }
     }
 
-    match leaving {
-      :removed => tess.send(Server.pupils.remove(id))
-      :class_deleted =>
-        tess.send(Server.classes.delete(Seen.of(tess.send(Server.classes.one(lesson.room.id)))))
-      :released => {
-        admin.send(Server.people.set_disabled(teacher_id(admin, "tess"), true))
-        admin.send(Server.people.release_pupils(teacher_id(admin, "tess")))
-      }
-    }
-
+    lesson.room.let_go(if past is :renamed { "Zebedee B" } else { "Zebedee" }, leaving)
     expect count_files_containing("ebedee") > 0
     admin.send(Server.classless.delete(id))
 
@@ -98,7 +91,7 @@ fn screens(lesson: Lesson) -> List<Text> {
 
 test "deleting a pupil's partners changes their names, and no count or flag" with test_tabs {
   play(() => {
-    oak = oak_and_elm().0
+    oak = new_oak()
     for name in ["Ben", "Cy"] { stage_turn(oak, "Ann", name, 1, 2) }
     for name in ["Cy", "Ben"] {
       oak.room.teacher.send(Server.pupils.remove(id_in(oak.room, name)))
@@ -142,7 +135,7 @@ test "the list is in order of name, and has neither teachers nor pupils who are 
 
 test "a Delete that arrives after the pupil has joined a class is refused" with test_tabs {
   play(() => {
-    (oak, elm) = oak_and_elm()
+    (oak, elm) = (new_oak(), new_elm())
     oak.room.teacher.send(Server.pupils.remove(id_in(oak.room, "Cy")))
     office = signed_in("admin").open_tab("/teachers/no-class")
     office.click("Delete Cy1")
@@ -157,7 +150,7 @@ test "a Delete that arrives after the pupil has joined a class is refused" with 
 
 test "only an admin lists or deletes, and never a teacher's account" {
   play(() => {
-    (oak, admin) = (oak_and_elm().0, signed_in("admin"))
+    (oak, _, admin) = (new_oak(), new_elm(), signed_in("admin"))
     cy_id = id_in(oak.room, "Cy")
     oak.room.teacher.send(Server.pupils.remove(cy_id))
     for other in [copy oak.room.teacher, pupil(oak, "Ann"), pupil(oak, "Cy")] {
@@ -176,7 +169,7 @@ test "only an admin lists or deletes, and never a teacher's account" {
 test "if a pupil joins just as they're deleted, only one of the two happens" {
   first = each(0, 1)
   play(() => {
-    ((oak, elm), admin) = (oak_and_elm(), signed_in("admin"))
+    (oak, elm, admin) = (new_oak(), new_elm(), signed_in("admin"))
     id = id_in(oak.room, "Cy")
     oak.room.teacher.send(Server.pupils.remove(id))
     replies = tasks.map_index(2, i => if i == first {
@@ -188,6 +181,6 @@ test "if a pupil joins just as they're deleted, only one of the two happens" {
     expect replies.count(reply => reply.status() == 200) == 1
       and replies.all(it => it.status() < 500)
     names = elm.room.teacher.send(Server.pupils.list(elm.room.id)).map(it => it.name)
-    expect names.join(" ") == if replies[first].status() == 200 { "Cy Dev" } else { "Dev" }
+    expect names.join(" ") == if replies[first].status() == 200 { "Cy Eve" } else { "Eve" }
   })
 }

@@ -1,18 +1,18 @@
 // What checks show on Results and in reports.
 import test_tabs { BrowserTab, css }
 import server/scenarios { TestClient, wait }
-import ./account { signed_in }
-import ./check_draws { numbered_set }
-import ./checks { new_elm, new_oak, started }
-import ./joining { new_room }
-import ./main { play }
-import ./playing { play_turn, pupil }
-import ./pupils { id_in }
-import ./rounds { Lesson }
-import ./sets { cat_set }
+import ./checks { started }
 import ./class_results
 import ./classless
+import ./helpers/accounts { signed_in }
+import ./helpers/sample_sets { cat_set, numbered_set }
+import ./helpers/school { id_in, Lesson, new_elm, new_oak, new_room, pupil }
+import ./joining
+import ./main { play }
+import ./playing { play_turn }
+import ./pupils
 import ./reports
+import ./sets
 
 with scenarios, test_tabs
 
@@ -90,12 +90,9 @@ test "a teacher starts a check from a flag, or from any pupil's report" {
 
 // Tess's sets are listed as Animals, Cats and Weather, and the lesson plays Cats.
 fn with_three_sets() -> Lesson {
-  room = new_room("tess")
-  pupils = Map.of(["Ann", "Ben", "Cy"], name => (Text(name), room.pupil(name)))
-  ids = [numbered_set("Animals", 8), cat_set(), numbered_set("Weather", 5)].map(
-    content => room.teacher.send(Server.sets.add(content))
-  )
-  Lesson { room, set_id: ids[1], pupils }
+  oak = new_room().lesson(["Ann", "Ben", "Cy"], numbered_set("Animals", 8)).with_set(cat_set())
+  _ = oak.with_set(numbered_set("Weather", 5))
+  oak
 }
 
 fn chosen_set(lesson: Lesson, tab: BrowserTab) -> Text? {

@@ -1,33 +1,16 @@
 import calls { Seen }
 import tasks
 import test_tabs { BrowserTab, css, open_tab }
-import server/scenarios { Reply, TestClient, anonymous, as_user, wait }
-import ./account { sign_in_by_form, signed_in }
-import ./main { play }
-import ./people { invited, teacher_id }
-import ./pupils { id_in }
+import server/scenarios { TestClient, wait }
+import ./account { sign_in_by_form }
 import ./classes
+import ./helpers/accounts { signed_in, teacher_id }
+import ./helpers/school { id_in, new_room, post_sign_up }
+import ./main { play }
+import ./people
+import ./pupils
 
 with scenarios
-
-// A class, as its teacher knows it.
-pub data Room { teacher: TestClient, id: Text, code: Text }
-
-pub fn new_room(teacher_name: Name = "tess") -> Room {
-  teacher = invited(teacher_name)
-  id = teacher.send(Server.classes.add("{teacher_name}'s class"))
-  code = teacher.send(Server.classes.one(id)).code else panic("a new class is open")
-  Room { teacher, id, code }
-}
-
-// Returns a new pupil, whose username is their name and a 1.
-pub fn Room.pupil(self, name: Name) -> TestClient {
-  as_user(name).with_login(post_sign_up(@code, name, "{name}1"))
-}
-
-pub fn post_sign_up(code: Str, name: Name, username: Username) -> Reply {
-  anonymous().post_call(Server.joining.sign_up(code, name, username, "a-password"))
-}
 
 pub fn join_by_form(tab: BrowserTab, name: Str, username: Str) {
   tab.type("Your name", name)

@@ -4,21 +4,23 @@
 import server/scenarios { kill, start }
 import ../share/groups { Group, in_groups }
 import ../share/messages { SetContent }
-import ./account { signed_in }
 import ./checks { started }
-import ./findings { Findings, SetAside }
-import ./main { play }
-import ./mix_ups { dog_set, expect_mix_ups, firsts }
-import ./pairing { can_avoid_repeats }
-import ./playing { post_draw, pupil, watching }
-import ./pupils { id_in }
-import ./reports { PartReport, WithPartner }
-import ./rounds { Lesson, new_lesson }
-import ./scoring { Part, Played, Reason, Score }
-import ./sets { cat_set }
 import ./class_results
 import ./classless
+import ./findings { Findings, SetAside }
+import ./helpers/accounts { signed_in }
+import ./helpers/sample_sets { cat_set, dog_set }
+import ./helpers/school { id_in, Lesson, new_lesson, pupil }
 import ./joining
+import ./main { play }
+import ./mix_ups { expect_mix_ups, firsts }
+import ./pairing { can_avoid_repeats }
+import ./playing { post_draw, watching }
+import ./pupils
+import ./reports { PartReport, WithPartner }
+import ./rounds
+import ./scoring { Part, Played, Reason, Score }
+import ./sets
 
 with scenarios
 

@@ -2,12 +2,14 @@ import calls { Edit }
 import test_tabs { css, open_tab }
 import server/scenarios { Reply }
 import ../share/messages { Message, SetContent }
-import ./account { signed_in }
+import ./account
 import ./classes
-import ./joining { join_by_form, new_room, post_sign_up }
+import ./helpers/accounts { invited, signed_in }
+import ./helpers/school { id_in, new_room, post_sign_up }
+import ./joining { join_by_form }
 import ./main { play }
-import ./people { invited }
-import ./pupils { id_in }
+import ./people
+import ./pupils
 import ./sets
 
 with scenarios

@@ -1,17 +1,10 @@
 import ../share/messages { SetContent }
-import ./sets { cat_set }
+import ./helpers/sample_sets { cat_set, dog_set }
 import ./state { empty_state, MessageSet }
 
 type Player = ann | bo | cy | di
 type SetName = cats | dogs
 type MessageId = Int where 1 <= it <= 3
-
-// The same message id means something else in each set.
-pub fn dog_set() -> SetContent {
-  messages =
-    cat_set().messages.map(it => Message { id: it.id, words: it.words.replace("cat", "dog") })
-  SetContent { title: "Dogs", messages }
-}
 
 // A pupil who has left may have had the same name as one who joined later.
 fn sample_state() -> State {

@@ -3,10 +3,11 @@ import test_tabs { BoundingBox, BrowserTab, css }
 import server/scenarios { becomes_true, wait }
 import ../share/messages { Message, SetContent }
 import ../share/pictures { Sticker }
+import ./helpers/sample_sets { other_words }
+import ./helpers/school { id_in, new_lesson, pupil }
 import ./main { play }
-import ./playing { drawn, post_draw, pupil }
-import ./pupils { id_in }
-import ./rounds { new_lesson }
+import ./playing { drawn, post_draw }
+import ./pupils
 import ./sets
 
 with scenarios, test_tabs
@@ -24,10 +25,6 @@ pub fn send_answer(watcher: BrowserTab, words: Str) {
   watcher.click(words)
   watcher.click("Send my answer")
   wait(2s)
-}
-
-pub fn other_words(words: Str) -> Text {
-  if words == "cat on box" { "cat in box" } else { "cat on box" }
 }
 
 test "two pupils play a round, see how each turn came out, and swap roles" {
@@ -141,7 +138,6 @@ test "if a set hides its words, pupils see only its pictures" {
 
 test "an option that's only words isn't covered by one that has a picture" {
   play(() => {
-    var lesson = new_lesson(["Ann", "Bo"])
     picture = [Sticker { thing: :cat, x: 200, y: 150 }]
     messages = [
       Message { id: 1, words: "The cat has gone" },
@@ -152,7 +148,7 @@ test "an option that's only words isn't covered by one that has a picture" {
       },
     ]
 
-    lesson.set_id = lesson.room.teacher.send(Server.sets.add(SetContent { title: "Cat", messages }))
+    lesson = new_lesson(["Ann", "Bo"]).with_set(SetContent { title: "Cat", messages })
     lesson.start(["Ann Bo"])
     bo = pupil(lesson, "Bo").open_tab("/play")
     bo.resize(390, 800)
@@ -174,8 +170,7 @@ test "whatever a message is put beside, all of its words can be read, on every s
   ]
 
   play(() => {
-    var lesson = new_lesson(["Ann", "Bo"])
-    lesson.set_id = lesson.room.teacher.send(Server.sets.add(SetContent { title: "Cat", messages }))
+    lesson = new_lesson(["Ann", "Bo"]).with_set(SetContent { title: "Cat", messages })
     lesson.start(["Ann Bo"])
     (bo, tess) = (pupil(lesson, "Bo").open_tab("/play"), lesson.room.teacher.open_tab("/sets"))
     for tab in [bo, tess] {

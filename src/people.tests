@@ -1,21 +1,9 @@
 import test_tabs
 import server/scenarios { TestClient, anonymous, checkpoint, wait }
-import ./account { mailed_code, signed_in }
+import ./account
+import ./helpers/accounts { invited, mailed_code, signed_in, teacher_id }
 import ./main { play }
 import ./reset
-
-// Returns a teacher whom the admin has invited.
-pub fn invited(name: Name) -> TestClient {
-  (admin, since) = (signed_in("admin"), checkpoint())
-  admin.send(Server.people.invite(name, "{name}@example.com"))
-  anonymous().send(Server.reset.set_password(mailed_code(name, since), "a-password"))
-  signed_in(name)
-}
-
-pub fn teacher_id(admin: TestClient, name: Str) -> Text {
-  everyone = admin.send(Server.people.list())
-  copy (everyone.first_where(it => it.email == "{name}@example.com") else panic("not listed")).id
-}
 
 test "an admin invites a teacher, promotes, demotes and disables them" with scenarios, test_tabs {
   play(() => {

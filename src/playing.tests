@@ -2,17 +2,14 @@ import calls { Edit, Seen }
 import tasks
 import server/scenarios { Reply, TestClient, anonymous, kill, start }
 import server/two_worlds
+import ./helpers/sample_sets { other_than }
+import ./helpers/school { Lesson, new_lesson, pupil }
 import ./main { play }
 import ./reports { stage_turn }
-import ./rounds { Lesson, new_lesson }
-import ./board
+import ./rounds
 import ./sets
 
 with scenarios
-
-pub fn pupil(lesson: Lesson, name: Str) -> TestClient {
-  copy (lesson.pupils.get(name) else panic("not in this lesson"))
-}
 
 fn step(client: TestClient) -> Step { copy (client.send(Server.playing.now()) else never).step }
 
@@ -42,20 +39,12 @@ pub fn post_draw(signer: TestClient, message_id: Int) -> ignorable Reply {
   reply
 }
 
-// Another of the cat set's messages.
-pub fn other_than(message_id: Int) -> Int { message_id % 4 + 1 }
-
 // Plays a turn, and returns the id of the message that was signed.
 pub fn play_turn(lesson: Lesson, signer: Str, watcher: Str, lands: Bool = true) -> ignorable Int {
   (turn_id, signed) = drawn(pupil(lesson, signer))
   picked = if lands { signed } else { other_than(signed) }
   pupil(lesson, watcher).send(Server.playing.answer(turn_id, picked))
   signed
-}
-
-fn progress(lesson: Lesson) -> List<board.Progress> {
-  latest = lesson.room.teacher.send(Server.board.latest(lesson.room.id)) else never
-  latest.groups.flat_map(group => group.turns.map(turn => turn.progress))
 }
 
 fn ann_and_bo() -> Lesson {
@@ -73,7 +62,7 @@ test "three pupils take turns in a ring, and each signs once and watches once" {
     play_turn(lesson, "Bo", "Cy", lands: false)
     expect step(pupil(lesson, "Bo")) is :waiting
     play_turn(lesson, "Cy", "Ann")
-    expect progress(lesson) == [:landed, :missed, :landed]
+    expect lesson.room.progress() == [:landed, :missed, :landed]
   })
 }
 
@@ -106,7 +95,7 @@ test "only the signer draws and only the watcher answers, in that order" {
     }
 
     expect bo.send(Server.playing.answer(turn_id, 5)) fails e and e.message.contains("isn't one of")
-    expect progress(lesson) == [:signing, :later]
+    expect lesson.room.progress() == [:signing, :later]
   })
 }
 
@@ -127,7 +116,7 @@ test "a turn takes one answer, even if the watcher sends every option at once" {
     replies = tasks.map_index(4, i => bo.post_call(Server.playing.answer(turn_id, i + 1)))
     expect replies.count(reply => reply.status() == 200) == 1
     expect replies.count(reply => reply.contains("has already been answered")) == 3
-    expect progress(lesson)[0]
+    expect lesson.room.progress()[0]
       == if replies[signed - 1].status() == 200 { :landed } else { :missed }
   })
 }
@@ -140,7 +129,7 @@ test "an answer is saved once, even if the server crashes or its disk fails" {
     _ = simulate(() => same_call.post_call(Server.playing.answer(turn_id, miss)))
     same_call.send(Server.playing.answer(turn_id, miss))
     expect bo.send(Server.playing.answer(turn_id, signed)) fails _
-    expect progress(lesson) == [:missed, :ready]
+    expect lesson.room.progress() == [:missed, :ready]
   })
 }
 
@@ -151,7 +140,7 @@ test "a turn that the teacher has ended takes no answer" {
     lesson.end_round()
     expect pupil(lesson, "Bo").send(Server.playing.answer(turn_id, signed)) fails e
       and e.message == "Your teacher has ended this turn."
-    expect progress(lesson) == [:called_off, :called_off]
+    expect lesson.room.progress() == [:called_off, :called_off]
   })
 }
 

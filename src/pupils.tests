@@ -1,23 +1,19 @@
 import test_tabs { css, open_tab }
-import server/scenarios { TestClient, anonymous, wait }
-import ./account { sign_in_by_form, signed_in }
-import ./joining { Room, new_room, post_sign_up }
-import ./main { play }
-import ./mix_ups { Who }
-import ./people { teacher_id }
-import ./playing { drawn, play_turn, pupil }
-import ./rounds { Lesson, new_lesson }
-import ./board
+import server/scenarios { anonymous, wait }
+import ./account
 import ./class_results
 import ./classes
+import ./helpers/accounts { signed_in, teacher_id }
+import ./helpers/school {
+  add_room, class_of, id_in, new_elm, new_oak, new_room, post_sign_up, pupil, Room,
+}
+import ./main { play }
+import ./mix_ups { Who }
+import ./people
+import ./playing { drawn, play_turn }
 import ./reports
 
 with scenarios
-
-pub fn id_in(room: Room, name: Str) -> Text {
-  listed = room.teacher.send(Server.pupils.list(room.id))
-  copy (listed.first_where(pupil => pupil.name == name) else panic("not in the class")).id
-}
 
 test "pupils are listed by name, and renamed, but never to a classmate's name" with test_tabs {
   play(() => {
@@ -89,19 +85,10 @@ test "a pupil whose name is taken in their next class is told how to get in" wit
   })
 }
 
-// Tess teaches Oak, and Omar teaches Elm. Neither is an admin.
-pub fn oak_and_elm() -> (Lesson, Lesson) {
-  (new_lesson(["Ann", "Ben", "Cy"]), new_lesson(["Dev"], "omar"))
-}
-
-pub fn class_of(client: TestClient) -> Text? { client.send(Server.playing.now())?.class_name }
-
 test "an admin releases a teacher's pupils, but only once she's disabled" {
   play(() => {
-    ((oak, elm), admin) = (oak_and_elm(), signed_in("admin"))
-    ash_id = oak.room.teacher.send(Server.classes.add("Ash"))
-    ash_code = oak.room.teacher.send(Server.classes.one(ash_id)).code else panic("it's open")
-    eve = Room { ..oak.room, id: ash_id, code: ash_code }.pupil("Eve")
+    (oak, elm, admin) = (new_oak(), new_elm(), signed_in("admin"))
+    flo = add_room(oak.room.teacher, "Ash").pupil("Flo")
     (ben, tess_id) = (pupil(oak, "Ben"), teacher_id(admin, "tess"))
     oak.start(["Ann Ben"])
     play_turn(oak, "Ann", "Ben", lands: false)
@@ -116,8 +103,8 @@ test "an admin releases a teacher's pupils, but only once she's disabled" {
     expect elm.room.teacher.send(releasing) fails e and e.kind is :forbidden
 
     admin.send(releasing)
-    for released in oak.pupils.values() + [eve] { expect class_of(released) is none }
-    expect class_of(pupil(elm, "Dev")) == "omar's class"
+    for released in oak.pupils.values() + [flo] { expect class_of(released) is none }
+    expect class_of(pupil(elm, "Eve")) == "omar's class"
     ben.send(Server.joining.join(elm.room.code))
     report = ben.send(Server.reports.own())
     expect (report.signing.score.played, report.watching.score.played) == (0, 0)
@@ -125,7 +112,7 @@ test "an admin releases a teacher's pupils, but only once she's disabled" {
     admin.send(Server.people.set_disabled(tess_id, false))
     tess = signed_in("tess")
     expect tess.send(Server.classes.list()).map(class => class.pupil_count) == [0, 0]
-    expect progress(tess, oak.room.id) == [:missed, :called_off]
+    expect Room { ..oak.room, teacher: tess }.progress() == [:missed, :called_off]
     results = tess.send(Server.class_results.by_message(oak.room.id, "")) else panic("one is in")
     expect results.mix_ups.map(it => it.who) == [[Who { signer: "Ann", watcher: "Ben", times: 1 }]]
   })
@@ -138,13 +125,13 @@ test "someone can always let a class's pupils go: their teacher, or else an admi
   (employment, caller) = (each(Employment.all), each(Caller.all))
   (answered, has_drawn) = (each(0..3), each(false, true))
   play(() => {
-    ((oak, elm), admin) = (oak_and_elm(), signed_in("admin"))
+    (oak, elm, admin) = (new_oak(), new_elm(), signed_in("admin"))
     (names, tess_id) = (oak.pupils.keys(), teacher_id(admin, "tess"))
     ids = names.map(name => id_in(oak.room, name))
-    oak.start([names.join(" ")])
+    oak.start(["Ann Ben Cy"])
     for i in 0..answered { play_turn(oak, names[i], names[i + 1]) }
     if has_drawn { _ = drawn(pupil(oak, names[answered])) }
-    before = progress(oak.room.teacher, oak.room.id)
+    before = oak.room.progress()
 
     if employment is not :at_work { admin.send(Server.people.set_disabled(tess_id, true)) }
     if employment is :enabled_again { admin.send(Server.people.set_disabled(tess_id, false)) }
@@ -165,13 +152,9 @@ test "someone can always let a class's pupils go: their teacher, or else an admi
 
     admin.send(Server.people.set_disabled(tess_id, false))
     ended = before.map(it => if it is :landed { it } else { :called_off })
-    expect progress(signed_in("tess"), oak.room.id) == if may_let_go { ended } else { before }
+    after = Room { ..oak.room, teacher: signed_in("tess") }.progress()
+    expect after == if may_let_go { ended } else { before }
   })
-}
-
-fn progress(teacher: TestClient, class_id: Str) -> List<board.Progress> {
-  round = teacher.send(Server.board.latest(class_id)) else panic("no round was started")
-  round.groups.flat_map(group => group.turns.map(turn => turn.progress))
 }
 
 test "Release pupils is offered beside a disabled teacher, and asks first" with test_tabs {
@@ -191,7 +174,7 @@ test "Release pupils is offered beside a disabled teacher, and asks first" with 
 
 test "a teacher can't choose a password, and sign in with it once the pupil has left" {
   play(() => {
-    (oak, elm) = oak_and_elm()
+    (oak, elm) = (new_oak(), new_elm())
     (tess, id) = (oak.room.teacher, id_in(oak.room, "Ann"))
 
     // This is what an earlier release's page sends.

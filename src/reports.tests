@@ -1,11 +1,10 @@
 import test_tabs { BrowserTab, css }
 import server/scenarios { wait }
-import ./joining { new_room }
+import ./helpers/school { add_room, id_in, Lesson, new_lesson, new_room, pupil }
+import ./joining
 import ./main { play }
-import ./playing { post_draw, pupil, watching }
-import ./pupils { id_in }
-import ./rounds { Lesson, new_lesson }
-import ./classes
+import ./playing { post_draw, watching }
+import ./pupils
 
 with scenarios
 
@@ -123,9 +122,9 @@ test "a pupil's results in one class aren't shown under the name of another" wit
     lesson = new_lesson(["Ann", "Bo"])
     stage_turn(lesson, "Ann", "Bo", 1, 2)
     (tess, ann_id) = (lesson.room.teacher, id_in(lesson.room, "Ann"))
-    next = tess.send(Server.classes.one(tess.send(Server.classes.add("Year 6"))))
+    next = add_room(tess, "Year 6")
     tess.send(Server.pupils.remove(ann_id))
-    pupil(lesson, "Ann").send(Server.joining.join(next.code else panic("a new class is open")))
+    pupil(lesson, "Ann").send(Server.joining.join(next.code))
 
     expect tess.open_tab("/classes/{lesson.room.id}/results/{ann_id}")
       .is_visible("That pupil isn't in this class.")

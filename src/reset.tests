@@ -2,13 +2,14 @@ import calls { Seen }
 import tasks
 import test_tabs { css, open_tab }
 import server/scenarios { Reply, anonymous, as_user, checkpoint, kill, start, wait }
-import ./account { mailed_code, sign_in_by_form, signed_in }
-import ./joining { Room, new_room, post_sign_up }
-import ./main { play }
-import ./people { invited, teacher_id }
-import ./playing { pupil }
-import ./pupils { class_of, id_in, oak_and_elm }
+import ./account { sign_in_by_form }
 import ./classes
+import ./helpers/accounts { invited, mailed_code, signed_in, teacher_id }
+import ./helpers/school { class_of, id_in, new_elm, new_oak, new_room, post_sign_up, pupil, Room }
+import ./joining
+import ./main { play }
+import ./people
+import ./pupils
 
 with scenarios
 
@@ -66,7 +67,7 @@ test "a pupil's code works once, and a password that's refused doesn't use it up
 
 test "only the newest code works, for that pupil alone, for an hour, even after a restart" {
   play(() => {
-    room = oak_and_elm().0.room
+    room = new_oak().room
     (a, b) = (code_for(room, "Ann"), code_for(room, "Ann"))
     refusal = post_reset("Ann1", a)
     expect is_refusal(refusal)
@@ -106,7 +107,7 @@ test "a code works just while it's the latest, unused, fresh, and its pupil has 
   events: Events,
 ) {
   play(() => {
-    ((oak, elm), admin) = (oak_and_elm(), signed_in("admin"))
+    (oak, elm, admin) = (new_oak(), new_elm(), signed_in("admin"))
     (ann_id, tess_id) = (id_in(oak.room, "Ann"), teacher_id(admin, "tess"))
     var ann = pupil(oak, "Ann")
     var tess = copy oak.room.teacher
@@ -161,7 +162,7 @@ test "a code works just while it's the latest, unused, fresh, and its pupil has 
 
 test "a removed pupil's code stays ended, in another class or back in the same one" {
   play(() => {
-    (oak, elm) = oak_and_elm()
+    (oak, elm) = (new_oak(), new_elm())
     code = code_for(oak.room, "Ann")
     oak.room.teacher.send(Server.pupils.remove(id_in(oak.room, "Ann")))
     expect is_refusal(post_reset("Ann1", code))
@@ -172,7 +173,7 @@ test "a removed pupil's code stays ended, in another class or back in the same o
 
 test "a code doesn't work while the teacher is disabled, and does once she's enabled" {
   play(() => {
-    (room, admin) = (oak_and_elm().0.room, signed_in("admin"))
+    (room, admin) = (new_oak().room, signed_in("admin"))
     code = code_for(room, "Ann")
     admin.send(Server.people.set_disabled(teacher_id(admin, "tess"), true))
     expect is_refusal(post_reset("Ann1", code))
@@ -183,7 +184,7 @@ test "a code doesn't work while the teacher is disabled, and does once she's ena
 
 test "of three who use one code at once, just one chooses the password" {
   play(() => {
-    code = code_for(oak_and_elm().0.room, "Ann")
+    code = code_for(new_oak().room, "Ann")
     replies = tasks.map_index(3, i => post_reset("Ann1", code, "green-frog-{i}"))
     expect replies.count(reply => is_refusal(reply)) == 2
     for i, reply in replies {
@@ -195,7 +196,7 @@ test "of three who use one code at once, just one chooses the password" {
 test "wrong reset codes and wrong class codes share 600 an hour, and a right one is free" {
   username = each("Ann1", "nobody")
   play(() => {
-    room = oak_and_elm().0.room
+    room = new_oak().room
     (anns, bens) = (code_for(room, "Ann"), code_for(room, "Ben"))
     for _ in 0..599 { expect is_refusal(post_reset(username, "AAAA-AAAA")) }
 
@@ -211,7 +212,7 @@ test "wrong reset codes and wrong class codes share 600 an hour, and a right one
 
 test "a code itself is never saved or logged" {
   play(() => {
-    (room, since) = (oak_and_elm().0.room, checkpoint())
+    (room, since) = (new_oak().room, checkpoint())
     code = code_for(room, "Ann")
     expect post_reset("Ann1", code).status() == 200
     for text in [class_code.key(code), code] {
@@ -224,7 +225,7 @@ test "a teacher shows a code, and the pupil chooses a password with it on anyone
     with test_tabs {
   (owner, is_reply_lost) = (each("nobody", "Ann", "Ben"), each(false, true))
   play(() => {
-    oak = oak_and_elm().0
+    oak = new_oak()
     tab = oak.room.teacher.open_tab("/classes/{oak.room.id}/pupils")
     tab.click("Options for Ann")
     if is_reply_lost { tab.set_network(:lost_reply(1)) }

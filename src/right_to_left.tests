@@ -1,28 +1,17 @@
 // Names, titles and words that are written from right to left, on screens that aren't.
 import calls { Edit }
 import test_tabs { BrowserTab, css }
-import server/scenarios { as_user, wait }
+import server/scenarios { wait }
 import ../share/messages { Message, SetContent }
-import ./account { signed_in }
+import ./account
 import ./checks { start_check, started }
 import ./classes
-import ./joining { new_room, post_sign_up, Room }
+import ./helpers/accounts { signed_in }
+import ./helpers/school { id_in, Lesson, new_lesson, new_room, pupil }
 import ./main { play }
-import ./playing { post_draw, pupil, watching }
-import ./pupils { id_in }
-import ./rounds { Lesson }
-import ./sets { cat_set }
+import ./playing { post_draw, watching }
 
 with scenarios, test_tabs
-
-fn lesson_in(room: Room, names: [Str], content: SetContent) -> Lesson {
-  var pupils = Map<Text, scenarios.TestClient>()
-  for i, name in names {
-    pupils[name] = as_user("pupil{i}").with_login(post_sign_up(room.code, name, "pupil{i}"))
-  }
-
-  Lesson { room, set_id: room.teacher.send(Server.sets.add(content)), pupils }
-}
 
 // The first message is taken for the second.
 fn mix_up(lesson: Lesson, signer: Str, watcher: Str) {
@@ -43,7 +32,7 @@ test "Mix-ups and a report keep each name in its place" {
   set_time_limit(2m)
   (ali, sara, omar, layla) = each(("علي", "سارة", "عمر", "ليلى"), ("עלי", "שרה", "עומר", "לילה"))
   play(() => {
-    lesson = lesson_in(new_room(), [ali, sara, omar, layla], cat_set())
+    lesson = new_lesson([ali, sara, omar, layla])
     lesson.start(["{ali} {sara}", "{omar} {layla}"])
     mix_up(lesson, ali, sara)
     mix_up(lesson, omar, layla)
@@ -107,7 +96,7 @@ fn typed_lesson() -> Lesson {
   _ = room.teacher.send(Server.classes.rename(room.id, Edit.of("tess's class", typed(11))))
   messages = List.filled_by(4, i => Message { id: i + 1, words: typed(20 + i) })
   names = List.filled_by(3, i => typed(i))
-  lesson_in(room, names.map(it => it[..]), SetContent { title: typed(12), messages })
+  room.lesson(names.map(it => it[..]), SetContent { title: typed(12), messages })
 }
 
 test "nothing that's typed can reorder a screen of a lesson" {

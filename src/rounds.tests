@@ -1,48 +1,13 @@
-import calls { Edit, ExportCall, Seen }
+import calls { Edit, Seen }
 import tasks
 import test_tabs { css }
-import server/scenarios { TestClient }
-import ./joining { Room, new_room }
-import ./main { play }
-import ./pupils { id_in }
-import ./sets { cat_set }
+import server/scenarios
 import ../share/messages
+import ./helpers/sample_sets { cat_set }
+import ./helpers/school { id_in, new_lesson }
+import ./main { play }
 
 with scenarios
-
-// A class that has pupils, and the cat set to play.
-pub data Lesson { room: Room, set_id: Text, pupils: Map<Text, TestClient> }
-
-pub fn new_lesson(names: [Str], teacher: Str = "tess") -> Lesson {
-  room = new_room(teacher)
-  var pupils = Map<Text, TestClient>()
-  for name in names { pupils[name] = room.pupil(name) }
-  Lesson { set_id: room.teacher.send(Server.sets.add(cat_set())), room, pupils }
-}
-
-pub fn Lesson.plan(self) -> Plan { @room.teacher.send(Server.rounds.plan(@room.id)) }
-
-// Each group is written as its pupils' names, such as "Ann Bo".
-fn Lesson.starting(self, groups: [Str]) -> ExportCall<()> {
-  ids = groups.map(group => {
-    Group.of(group.split(' ').list().map(name => id_in(@room, name))) else panic("not a group")
-  })
-
-  Server.rounds.start(@room.id, @plan().round, @set_id, ids)
-}
-
-pub fn Lesson.start(self, groups: [Str]) { @room.teacher.send(@starting(groups)) }
-
-// Marks everyone else as away.
-pub fn Lesson.set_here(self, names: [Str]) {
-  for pupil in @plan().pupils {
-    @room.teacher.send(Server.pupils.set_away(pupil.id, not names.has(pupil.name)))
-  }
-}
-
-pub fn Lesson.end_round(self) {
-  @room.teacher.send(Server.rounds.end(@room.id, @plan().round - 1, none))
-}
 
 test "a round is refused if it has nobody, someone twice, someone who is away or an outsider" {
   play(() => {

@@ -3,16 +3,14 @@ import calls { Edit, Seen }
 import server/access_test { Customer }
 import server/scenarios { anonymous }
 import server/two_worlds
-import ./account { signed_in }
-import ./joining { new_room, post_sign_up }
-import ./main { play }
-import ./people { invited, teacher_id }
-import ./playing { drawn }
-import ./pupils { id_in }
-import ./sets { cat_set }
-import ./checks
-import ./reset
 import ../share/messages { SetContent }
+import ./checks
+import ./helpers/accounts { invited, signed_in, teacher_id }
+import ./helpers/sample_sets { cat_set }
+import ./helpers/school { id_in, new_room, post_sign_up }
+import ./main { play }
+import ./playing { drawn }
+import ./reset
 
 with scenarios
 

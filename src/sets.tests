@@ -2,17 +2,11 @@ import test_tabs { BrowserTab, css }
 import server/scenarios { TestClient, wait }
 import ../share/messages { Message }
 import ../share/pictures { Sticker }
+import ./helpers/accounts { invited }
+import ./helpers/sample_sets { cat_set }
 import ./main { play }
-import ./people { invited }
 
 with scenarios
-
-// The messages' ids are 1 to 4.
-pub fn cat_set() -> SetContent {
-  places = ["on", "in", "under", "behind"]
-  messages = List.filled_by(4, i => Message { id: i + 1, words: "cat {places[i]} box" })
-  SetContent { title: "Cats", messages }
-}
 
 fn saved_words(teacher: TestClient) -> List<Text> {
   teacher.send(Server.sets.list())[0].content.messages.map(message => Text(message.words))

@@ -3,8 +3,8 @@
 import system { FakeDisk }
 import ../share/check_results { result_text }
 import ../share/messages { Message, Words }
-import ./sets { cat_set }
 import ./dealing
+import ./helpers/sample_sets { cat_set }
 import ./joining
 import ./outcomes
 

@@ -3,9 +3,9 @@ import test_tabs { BrowserTab, css, role }
 import server/scenarios { TestClient, wait }
 import ../share/messages { SetContent }
 import ../share/pictures { Thing }
-import ./account { sign_in_by_form, signed_in }
+import ./account { sign_in_by_form }
+import ./helpers/accounts { invited, signed_in }
 import ./main { play }
-import ./people { invited }
 import ./sets
 
 with scenarios, test_tabs
