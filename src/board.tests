@@ -1,8 +1,8 @@
 import test_tabs { BrowserTab, css }
 import server/scenarios { becomes_true, wait }
 import ./helpers/school { id_in, Lesson, new_lesson, new_room, pupil }
+import ./helpers/turns { drawn, play_group, play_turn }
 import ./main { play }
-import ./playing { drawn, play_turn }
 import ./pupils
 import ./sets
 
@@ -102,8 +102,7 @@ test "the board follows the pupils, can hide their results, and then offers new 
     tab.click("Hide results")
     expect turn_lines(tab) == ["Ann Bo Answered", "Bo Ann Answered", "Cy Di Signing", "Di Cy Next"]
 
-    play_turn(lesson, "Cy", "Di")
-    play_turn(lesson, "Di", "Cy")
+    play_group(lesson, "Cy Di")
     wait(2s)
     expect tab.is_visible("Pairs for round 2") and tab.count(css(".pair .badge")) == 0
 

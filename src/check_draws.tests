@@ -2,12 +2,13 @@
 import calls { Edit }
 import test_tabs { css }
 import server/scenarios { kill, start, wait }
-import ./checks { started }
+import ./checks
+import ./helpers/check_turns { started }
 import ./helpers/sample_sets { numbered_set }
 import ./helpers/school { Lesson, new_lesson, new_room }
+import ./helpers/turns { play_turn }
 import ./main { play }
 import ./outcomes { heading, reveal_message, send_answer }
-import ./playing { play_turn }
 import ./scoring { Part }
 import ./sets
 

@@ -1,12 +1,12 @@
 // These play checks through the page, in a tab for the pupil and another for the teacher.
 import test_tabs { BrowserTab, css }
 import server/scenarios { kill, start, wait }
-import ./checks { start_check, started }
+import ./helpers/check_turns { start_check, started }
 import ./helpers/sample_sets { other_words }
 import ./helpers/school { new_lesson, pupil }
+import ./helpers/turns { play_turn }
 import ./main { play }
 import ./outcomes { heading, reveal_message, send_answer }
-import ./playing { play_turn }
 
 with scenarios, test_tabs
 

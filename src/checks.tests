@@ -1,96 +1,32 @@
-import calls { Edit, ExportCall, Seen }
+import calls { Edit, Seen }
 import tasks
 import test_tabs { css }
-import server/scenarios { Reply, TestClient, anonymous }
+import server/scenarios { anonymous }
 import server/two_worlds
 import ./helpers/accounts { signed_in, teacher_id }
-import ./helpers/sample_sets { cat_set, other_than }
+import ./helpers/check_turns { start_check, Started, started, starting }
+import ./helpers/sample_sets { cat_set }
 import ./helpers/school { id_in, Leaving, Lesson, new_elm, new_lesson, new_oak, pupil }
+import ./helpers/turns { play_group }
 import ./joining
 import ./main { play }
 import ./people
-import ./playing { play_turn }
 import ./pupils
 import ./rounds
 
 with scenarios
 
-fn starting(lesson: Lesson, name: Str, part: Part) -> ExportCall<Text> {
-  Server.checks.start(lesson.room.id, id_in(lesson.room, name), part, lesson.set_id)
-}
-
-// Returns the check's id.
-pub fn start_check(lesson: Lesson, name: Str, part: Part) -> ignorable Text {
-  lesson.room.teacher.send(starting(lesson, name, part))
-}
-
-// A check that has been started, with the clients of its two players. `part` is the pupil's.
-pub data Started { id: Text, part: Part, signer: TestClient, watcher: TestClient }
-
-pub fn started(lesson: Lesson, name: Str, part: Part) -> Started {
-  (id, child, teacher) = (start_check(lesson, name, part), pupil(lesson, name), lesson.room.teacher)
-  if part is :signer {
-    Started { id, part, signer: child, watcher: teacher }
-  } else {
-    Started { id, part, signer: teacher, watcher: child }
-  }
-}
-
-// The step that this player is shown, and the turn before.
-pub fn Started.shown_to(self, player: Part) -> (Step, Outcome?) {
-  client = if player is :signer { @signer } else { @watcher }
-  if player == @part {
-    sent = client.send(Server.playing.now()) else never
-    (sent.step, sent.last)
-  } else {
-    sent = client.send(Server.checks.now(@id))
-    (sent.step, sent.last)
-  }
-}
-
-// The id of the message that the signer is shown.
-pub fn Started.secret(self) -> Int {
-  :signing(turn) = @shown_to(:signer).0 else panic("they aren't signing")
-  turn.secret?.id else panic("it hasn't been drawn")
-}
-
-// Has the signer draw this one of the cat set's messages, by scripting the server's random number.
-pub fn Started.post_draw(self, number: Int, message_id: Int) -> ignorable Reply {
-  last_signed = @shown_to(:signer).1?.signed.id
-  position = [1, 2, 3, 4].filter(id => id != last_signed).find(message_id)
-  Random.below.answer_next(position else panic("that one was just signed"))
-  reply = @signer.post_call(Server.checks.draw(@id, number))
-  expect (reply.status(), @secret()) == (200, message_id)
-  reply
-}
-
-// Plays the first turns, each of which is + if it lands or - if it doesn't.
-pub fn Started.play_turns(self, turns: Str) {
-  for i, mark in turns.bytes {
-    signed = i % 4 + 1
-    @post_draw(i + 1, signed)
-    @watcher.send(
-      Server.checks.answer(@id, i + 1, if mark == '+' { signed } else { other_than(signed) })
-    )
-  }
-}
-
-fn play_pair(lesson: Lesson, first: Str, second: Str) {
-  play_turn(lesson, first, second)
-  play_turn(lesson, second, first)
-}
-
 test "a check waits for the pupil's turns, and then rounds go on without them" with test_tabs {
   play(() => {
     oak = new_oak()
     oak.start(["Ann Ben", "Cy Dev"])
-    play_pair(oak, "Ann", "Ben")
+    play_group(oak, "Ann Ben")
     expect start_check(oak, "Cy", :signer) fails e
       and e.message == "Cy still has a turn to play in this round."
     id = start_check(oak, "Ann", :signer)
     expect start_check(oak, "Ben", :signer) fails e
       and e.message == "Finish or end your check with Ann first."
-    play_pair(oak, "Cy", "Dev")
+    play_group(oak, "Cy Dev")
 
     tab = oak.room.teacher.open_tab("/classes/{oak.room.id}/lesson")
     expect tab.is_visible("Pairs for round 2")

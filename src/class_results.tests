@@ -1,9 +1,10 @@
 import test_tabs { css }
 import server/scenarios
+import ./helpers/sample_results { played_lesson }
 import ./helpers/sample_sets { cat_set }
 import ./helpers/school { new_lesson }
+import ./helpers/turns { stage_turn }
 import ./main { play }
-import ./reports { played_lesson, stage_turn }
 
 with scenarios, test_tabs
 

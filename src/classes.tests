@@ -3,9 +3,10 @@ import server/scenarios
 import ./account
 import ./helpers/accounts { invited }
 import ./helpers/school { new_lesson, pupil }
+import ./helpers/turns { drawn, play_turn }
 import ./joining
 import ./main { play }
-import ./playing { drawn, play_turn }
+import ./playing
 import ./reports
 
 with scenarios

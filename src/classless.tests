@@ -6,15 +6,14 @@ import ./account
 import ./board
 import ./class_results
 import ./helpers/accounts { signed_in, teacher_id }
-import ./helpers/school {
-  class_of, id_in, Leaving, Lesson, new_elm, new_lesson, new_oak, new_room, post_sign_up, pupil,
-}
+import ./helpers/school { class_of, id_in, Leaving, Lesson, new_elm, new_lesson, new_oak, new_room, post_sign_up, pupil }
+import ./helpers/turns { play_turn, stage_turn }
 import ./joining
 import ./main { play }
 import ./people
-import ./playing { play_turn }
+import ./playing
 import ./pupils
-import ./reports { stage_turn }
+import ./reports
 import ./reset
 import ./rounds
 

@@ -1,57 +1,23 @@
 // What checks show on Results and in reports.
 import test_tabs { BrowserTab, css }
 import server/scenarios { TestClient, wait }
-import ./checks { started }
+import ./checks
 import ./class_results
 import ./classless
 import ./helpers/accounts { signed_in }
+import ./helpers/check_turns { started }
+import ./helpers/sample_results { after_opening, flags, four_flags }
 import ./helpers/sample_sets { cat_set, numbered_set }
 import ./helpers/school { id_in, Lesson, new_elm, new_oak, new_room, pupil }
+import ./helpers/turns { play_round }
 import ./joining
 import ./main { play }
-import ./playing { play_turn }
+import ./playing
 import ./pupils
 import ./reports
 import ./sets
 
 with scenarios, test_tabs
-
-// Each pair is written as "Ann Ben". Every turn lands, except those that are signed by `missers`.
-fn play_round(lesson: Lesson, pairs: [Str], missers: [Str] = []) {
-  lesson.start(pairs)
-  for pair in pairs {
-    [first, second] = pair.words().list() else panic("not a pair")
-    play_turn(lesson, first, second, lands: not missers.has(first))
-    play_turn(lesson, second, first, lands: not missers.has(second))
-  }
-}
-
-// This flags Ann's and Dev's signing, and Ben's and Cy's watching, each with 0 of 2.
-fn after_opening() -> Lesson {
-  oak = new_oak()
-  play_round(oak, ["Ann Ben", "Cy Dev"], missers: ["Ann", "Dev"])
-  play_round(oak, ["Ann Cy", "Ben Dev"], missers: ["Ann", "Dev"])
-  expect flags(oak) == four_flags
-  oak
-}
-
-const four_flags: List<Text> = ["Ann signing", "Ben watching", "Cy watching", "Dev signing"]
-
-fn flags(lesson: Lesson) -> List<Text> {
-  var found = List<Text>()
-  for row in lesson.room.teacher.send(Server.class_results.by_pupil(lesson.room.id)) {
-    for (word, score, shown) in [
-      ("signing", row.signing, row.signing_findings),
-      ("watching", row.watching, row.watching_findings),
-    ] {
-      if score.is_flagged {
-        found.push("{row.name} {word}{if shown.is_confirmed { " confirmed" } else { "" }}")
-      }
-    }
-  }
-
-  found
-}
 
 fn open_results(lesson: Lesson) -> BrowserTab {
   lesson.room.teacher.open_tab("/classes/{lesson.room.id}/results")
@@ -464,11 +430,7 @@ test "a flag stops reading Confirmed as the 25th round since its check starts" {
     play_round(oak, pairs_with_ann("Ben"), missers: ["Ann"])
     play_round(oak, pairs_with_ann("Cy"), missers: ["Dev"])
     check = started(oak, "Ben", :watcher)
-    oak.start(["Ann Cy Dev"])
-    for (signer, watcher) in [("Ann", "Cy"), ("Cy", "Dev"), ("Dev", "Ann")] {
-      play_turn(oak, signer, watcher)
-    }
-
+    play_round(oak, ["Ann Cy Dev"])
     check.play_turns("+-+--")
     for round in 4..=26 {
       (partner, signs_to_ben) = [("Ben", "Ann"), ("Cy", "Dev"), ("Dev", "Cy")][(round - 4) % 3]

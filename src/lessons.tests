@@ -4,18 +4,20 @@
 import server/scenarios { kill, start }
 import ../share/groups { Group, in_groups }
 import ../share/messages { SetContent }
-import ./checks { started }
+import ./checks
 import ./class_results
 import ./classless
 import ./findings { Findings, SetAside }
 import ./helpers/accounts { signed_in }
+import ./helpers/check_turns { started }
+import ./helpers/sample_results { flags }
 import ./helpers/sample_sets { cat_set, dog_set }
 import ./helpers/school { id_in, Lesson, new_lesson, pupil }
+import ./helpers/turns { play_chosen_turn, play_group, play_round, post_draw }
 import ./joining
 import ./main { play }
 import ./mix_ups { expect_mix_ups, firsts }
 import ./pairing { can_avoid_repeats }
-import ./playing { post_draw, watching }
 import ./pupils
 import ./reports { PartReport, WithPartner }
 import ./rounds
@@ -260,18 +262,17 @@ fn Model.play_group(
 ) {
   for seat, signer_id in group {
     watcher_id = group[(seat + 1) % group.size]
-    (signer, watcher) = (pupil(@lesson, @name_of(signer_id)), pupil(@lesson, @name_of(watcher_id)))
+    (signer, watcher) = (@name_of(signer_id), @name_of(watcher_id))
     (signed, picked) = match endings[(2 * first_ending + seat) % endings.size] {
       :answered(signed, picked) => (signed, picked)
       :landed(signed) => (signed, signed)
       :only_drawn(signed) => {
-        post_draw(signer, signed)
+        post_draw(pupil(@lesson, signer), signed)
         return
       }
     }
 
-    post_draw(signer, signed)
-    watcher.send(Server.playing.answer(watching(watcher).turn_id, picked))
+    play_chosen_turn(@lesson, signer, watcher, signed, picked)
     @answers.push(Played { round, signer_id, watcher_id, set_id, signed, picked })
   }
 }

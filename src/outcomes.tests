@@ -5,8 +5,8 @@ import ../share/messages { Message, SetContent }
 import ../share/pictures { Sticker }
 import ./helpers/sample_sets { other_words }
 import ./helpers/school { id_in, new_lesson, pupil }
+import ./helpers/turns { drawn, post_draw }
 import ./main { play }
-import ./playing { drawn, post_draw }
 import ./pupils
 import ./sets
 

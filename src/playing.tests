@@ -1,51 +1,18 @@
 import calls { Edit, Seen }
 import tasks
-import server/scenarios { Reply, TestClient, anonymous, kill, start }
+import server/scenarios { anonymous, kill, start }
 import server/two_worlds
 import ./helpers/sample_sets { other_than }
 import ./helpers/school { Lesson, new_lesson, pupil }
+import ./helpers/turns {
+  drawn, play_round, play_turn, post_draw, signing, stage_turn, step, watching,
+}
 import ./main { play }
-import ./reports { stage_turn }
+import ./reports
 import ./rounds
 import ./sets
 
 with scenarios
-
-fn step(client: TestClient) -> Step { copy (client.send(Server.playing.now()) else never).step }
-
-fn signing(client: TestClient) -> Signing {
-  :signing(turn) = step(client) else panic("they aren't signing")
-  copy turn
-}
-
-pub fn watching(client: TestClient) -> Watching {
-  :watching(turn) = step(client) else panic("they aren't watching")
-  copy turn
-}
-
-// Has the signer look at their message, and returns the turn's id and the message's.
-pub fn drawn(signer: TestClient) -> (Text, Int) {
-  turn_id = signing(signer).turn_id
-  signer.send(Server.playing.draw(turn_id))
-  (turn_id, (signing(signer).secret else panic("it was drawn")).id)
-}
-
-// Has the signer draw this one of the cat set's messages, by scripting the server's random number.
-pub fn post_draw(signer: TestClient, message_id: Int) -> ignorable Reply {
-  turn_id = signing(signer).turn_id
-  Random.below.answer_next(message_id - 1)
-  reply = signer.post_call(Server.playing.draw(turn_id))
-  expect signing(signer).secret?.id == message_id
-  reply
-}
-
-// Plays a turn, and returns the id of the message that was signed.
-pub fn play_turn(lesson: Lesson, signer: Str, watcher: Str, lands: Bool = true) -> ignorable Int {
-  (turn_id, signed) = drawn(pupil(lesson, signer))
-  picked = if lands { signed } else { other_than(signed) }
-  pupil(lesson, watcher).send(Server.playing.answer(turn_id, picked))
-  signed
-}
 
 fn ann_and_bo() -> Lesson {
   lesson = new_lesson(["Ann", "Bo", "Cy"])
@@ -165,9 +132,7 @@ test "two pupils can't keep their partner by leaving out others who are here" {
   here = names[..each(3, 4, 5)]
   play(() => {
     lesson = new_lesson(here)
-    lesson.start(["Ann Bo"])
-    play_turn(lesson, "Ann", "Bo")
-    play_turn(lesson, "Bo", "Ann")
+    play_round(lesson, ["Ann Bo"])
     expect lesson.start(["Ann Bo"]) fails e and e.message.contains("same partner")
     lesson.room.teacher.send(
       Server.rounds.start(lesson.room.id, 2, lesson.set_id, lesson.plan().suggested)

@@ -1,41 +1,13 @@
 import test_tabs { BrowserTab, css }
 import server/scenarios { wait }
-import ./helpers/school { add_room, id_in, Lesson, new_lesson, new_room, pupil }
+import ./helpers/sample_results { played_lesson }
+import ./helpers/school { add_room, id_in, new_lesson, new_room, pupil }
+import ./helpers/turns { stage_turn }
 import ./joining
 import ./main { play }
-import ./playing { post_draw, watching }
 import ./pupils
 
 with scenarios
-
-// Plays one turn in a round of its own, in which these two of the cat set's messages are signed and
-// picked. The other pupils are marked away, so that these two may play each other again.
-pub fn stage_turn(lesson: Lesson, signer: Str, watcher: Str, signed: Int, picked: Int) {
-  lesson.set_here([signer, watcher])
-  lesson.start(["{signer} {watcher}"])
-  post_draw(pupil(lesson, signer), signed)
-  watchers_turn = watching(pupil(lesson, watcher))
-  pupil(lesson, watcher).send(Server.playing.answer(watchers_turn.turn_id, picked))
-  lesson.end_round()
-}
-
-// The messages are 1 "on", 2 "in", 3 "under" and 4 "behind".
-// - Ann's "on" is taken for "in" by two partners, so her signing is flagged.
-// - Bo misses three times as watcher, but always with Ann, so his watching isn't.
-// - Cy misses once as watcher, and Di never plays.
-pub fn played_lesson() -> Lesson {
-  lesson = new_lesson(["Ann", "Bo", "Cy", "Di"])
-  stage_turn(lesson, "Ann", "Bo", 3, 4)
-  stage_turn(lesson, "Ann", "Bo", 1, 2)
-  stage_turn(lesson, "Ann", "Bo", 1, 2)
-  stage_turn(lesson, "Ann", "Cy", 1, 2)
-  stage_turn(lesson, "Ann", "Cy", 1, 1)
-  stage_turn(lesson, "Bo", "Ann", 1, 2)
-  stage_turn(lesson, "Cy", "Ann", 2, 2)
-  stage_turn(lesson, "Cy", "Ann", 4, 4)
-  stage_turn(lesson, "Cy", "Bo", 3, 3)
-  lesson
-}
 
 fn expect_anns_report(tab: BrowserTab) {
   expect tab.texts(css(".total")) == ["1 of 5 landed", "2 of 3 understood"]

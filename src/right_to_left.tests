@@ -4,21 +4,14 @@ import test_tabs { BrowserTab, css }
 import server/scenarios { wait }
 import ../share/messages { Message, SetContent }
 import ./account
-import ./checks { start_check, started }
 import ./classes
 import ./helpers/accounts { signed_in }
+import ./helpers/check_turns { start_check, started }
 import ./helpers/school { id_in, Lesson, new_lesson, new_room, pupil }
+import ./helpers/turns { play_chosen_turn }
 import ./main { play }
-import ./playing { post_draw, watching }
 
 with scenarios, test_tabs
-
-// The first message is taken for the second.
-fn mix_up(lesson: Lesson, signer: Str, watcher: Str) {
-  post_draw(pupil(lesson, signer), 1)
-  client = pupil(lesson, watcher)
-  client.send(Server.playing.answer(watching(client).turn_id, 2))
-}
 
 fn left_to_right(tab: BrowserTab, selector: Str) -> List<Text> {
   (texts, boxes) = (tab.texts(css(selector)), tab.bounding_boxes(css(selector)))
@@ -34,8 +27,8 @@ test "Mix-ups and a report keep each name in its place" {
   play(() => {
     lesson = new_lesson([ali, sara, omar, layla])
     lesson.start(["{ali} {sara}", "{omar} {layla}"])
-    mix_up(lesson, ali, sara)
-    mix_up(lesson, omar, layla)
+    play_chosen_turn(lesson, ali, sara, 1, 2)
+    play_chosen_turn(lesson, omar, layla, 1, 2)
     lesson.end_round()
 
     results = "/classes/{lesson.room.id}/results"
@@ -51,7 +44,7 @@ test "Mix-ups and a report keep each name in its place" {
 
     lesson.set_here([ali, sara])
     lesson.start(["{ali} {sara}"])
-    mix_up(lesson, ali, sara)
+    play_chosen_turn(lesson, ali, sara, 1, 2)
     wait(2s)
     expect tab.texts(css(".mix-ups p.muted")) == ["{ali} to {sara} (2), {omar} to {layla}"]
     expect left_to_right(tab, ".mix-ups p.muted > *") == [ali, sara, "(2)", omar, layla]
@@ -120,7 +113,7 @@ test "nothing that's typed can reorder a screen of a lesson" {
 
     for ring in [[a, b, c], [a, c, b]] {
       lesson.start([ring.join(" ")])
-      for i in 0..3 { mix_up(lesson, ring[i], ring[(i + 1) % 3]) }
+      for i in 0..3 { play_chosen_turn(lesson, ring[i], ring[(i + 1) % 3], 1, 2) }
     }
 
     expect_isolated(tabs[0])

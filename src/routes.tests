@@ -8,8 +8,8 @@ import ./checks
 import ./helpers/accounts { invited, signed_in, teacher_id }
 import ./helpers/sample_sets { cat_set }
 import ./helpers/school { id_in, new_room, post_sign_up }
+import ./helpers/turns { drawn }
 import ./main { play }
-import ./playing { drawn }
 import ./reset
 
 with scenarios
