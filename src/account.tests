@@ -1,13 +1,8 @@
-import test_tabs { BrowserTab, open_tab }
+import test_tabs { open_tab }
 import server/scenarios
 import ./helpers/accounts { invited }
+import ./helpers/screens { sign_in_by_form }
 import ./main { play }
-
-pub fn sign_in_by_form(tab: BrowserTab, login: Str, password: Str) {
-  tab.type("Username or email", login)
-  tab.type("Password", password)
-  tab.click("Sign in")
-}
 
 test "signing in takes the right password, which its owner can change" with scenarios, test_tabs {
   play(() => {

@@ -1,16 +1,13 @@
 import test_tabs { BrowserTab, css }
 import server/scenarios { becomes_true, wait }
-import ./helpers/school { id_in, Lesson, new_lesson, new_room, pupil }
+import ./helpers/school { id_in, new_lesson, new_room, pupil }
+import ./helpers/screens { open_lesson }
 import ./helpers/turns { drawn, play_group, play_turn }
 import ./main { play }
 import ./pupils
 import ./sets
 
 with scenarios, test_tabs
-
-fn open_lesson(lesson: Lesson) -> BrowserTab {
-  lesson.room.teacher.open_tab("/classes/{lesson.room.id}/lesson")
-}
 
 fn turn_lines(tab: BrowserTab) -> List<Text> { tab.texts(css(".turn-line")) }
 

@@ -6,9 +6,9 @@ import ./checks
 import ./helpers/check_turns { started }
 import ./helpers/sample_sets { numbered_set }
 import ./helpers/school { Lesson, new_lesson, new_room }
+import ./helpers/screens { heading, reveal_message, send_answer }
 import ./helpers/turns { play_turn }
 import ./main { play }
-import ./outcomes { heading, reveal_message, send_answer }
 import ./scoring { Part }
 import ./sets
 

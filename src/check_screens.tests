@@ -4,9 +4,9 @@ import server/scenarios { kill, start, wait }
 import ./helpers/check_turns { start_check, started }
 import ./helpers/sample_sets { other_words }
 import ./helpers/school { new_lesson, pupil }
+import ./helpers/screens { heading, reveal_message, send_answer }
 import ./helpers/turns { play_turn }
 import ./main { play }
-import ./outcomes { heading, reveal_message, send_answer }
 
 with scenarios, test_tabs
 

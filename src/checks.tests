@@ -7,6 +7,7 @@ import ./helpers/accounts { signed_in, teacher_id }
 import ./helpers/check_turns { start_check, Started, started, starting }
 import ./helpers/sample_sets { cat_set }
 import ./helpers/school { id_in, Leaving, Lesson, new_elm, new_lesson, new_oak, pupil }
+import ./helpers/screens { open_lesson }
 import ./helpers/turns { play_group }
 import ./joining
 import ./main { play }
@@ -28,7 +29,7 @@ test "a check waits for the pupil's turns, and then rounds go on without them" w
       and e.message == "Finish or end your check with Ann first."
     play_group(oak, "Cy Dev")
 
-    tab = oak.room.teacher.open_tab("/classes/{oak.room.id}/lesson")
+    tab = open_lesson(oak)
     expect tab.is_visible("Pairs for round 2")
     expect tab.texts(css(".ring li")) == ["Cy signs to Dev", "Dev signs to Ben", "Ben signs to Cy"]
     expect tab.texts(css(".register label")) == ["Ann With the teacher", "Ben", "Cy", "Dev"]

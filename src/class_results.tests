@@ -3,6 +3,7 @@ import server/scenarios
 import ./helpers/sample_results { played_lesson }
 import ./helpers/sample_sets { cat_set }
 import ./helpers/school { new_lesson }
+import ./helpers/screens { open_lesson }
 import ./helpers/turns { stage_turn }
 import ./main { play }
 
@@ -11,7 +12,7 @@ with scenarios, test_tabs
 test "the teacher sees each pupil's signing and watching, and who is flagged for which" {
   play(() => {
     lesson = played_lesson()
-    tab = lesson.room.teacher.open_tab("/classes/{lesson.room.id}/lesson")
+    tab = open_lesson(lesson)
     tab.click("Results")
     expect tab.texts(css(".score.signing"))
       == ["1 of 5 Flagged", "0 of 1", "3 of 3", "No turns yet"]

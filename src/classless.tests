@@ -6,7 +6,10 @@ import ./account
 import ./board
 import ./class_results
 import ./helpers/accounts { signed_in, teacher_id }
-import ./helpers/school { class_of, id_in, Leaving, Lesson, new_elm, new_lesson, new_oak, new_room, post_sign_up, pupil }
+import ./helpers/school {
+  class_of, id_in, Leaving, Lesson, new_elm, new_lesson, new_oak, new_room, post_sign_up, pupil,
+}
+import ./helpers/screens { open_report }
 import ./helpers/turns { play_turn, stage_turn }
 import ./joining
 import ./main { play }
@@ -110,8 +113,7 @@ test "deleting a pupil's partners changes their names, and no count or flag" wit
     expect screens(oak)
       == before.map(it => it.replace("Ben", "A former pupil").replace("Cy", "A former pupil"))
 
-    address = "/classes/{oak.room.id}/results/{id_in(oak.room, "Ann")}"
-    for tab in [pupil(oak, "Ann").open_tab("/results"), oak.room.teacher.open_tab(address)] {
+    for tab in [pupil(oak, "Ann").open_tab("/results"), open_report(oak, "Ann")] {
       expect tab.texts(css(".total")) == ["0 of 2 landed"]
       expect tab.has_text(css(".signing .alert"), "Mix-ups with 2 different partners lately.")
       expect tab.texts(css(".partners li")) == ["A former pupil 0 of 1", "A former pupil 0 of 1"]

@@ -9,6 +9,7 @@ import ./helpers/check_turns { started }
 import ./helpers/sample_results { after_opening, flags, four_flags }
 import ./helpers/sample_sets { cat_set, numbered_set }
 import ./helpers/school { id_in, Lesson, new_elm, new_oak, new_room, pupil }
+import ./helpers/screens { open_report, open_results }
 import ./helpers/turns { play_round }
 import ./joining
 import ./main { play }
@@ -18,14 +19,6 @@ import ./reports
 import ./sets
 
 with scenarios, test_tabs
-
-fn open_results(lesson: Lesson) -> BrowserTab {
-  lesson.room.teacher.open_tab("/classes/{lesson.room.id}/results")
-}
-
-fn open_report(lesson: Lesson, name: Str) -> BrowserTab {
-  lesson.room.teacher.open_tab("/classes/{lesson.room.id}/results/{id_in(lesson.room, name)}")
-}
 
 test "a teacher starts a check from a flag, or from any pupil's report" {
   play(() => {

@@ -1,23 +1,16 @@
 import calls { Seen }
 import tasks
-import test_tabs { BrowserTab, css, open_tab }
+import test_tabs { css, open_tab }
 import server/scenarios { TestClient, wait }
-import ./account { sign_in_by_form }
 import ./classes
 import ./helpers/accounts { signed_in, teacher_id }
 import ./helpers/school { id_in, new_room, post_sign_up }
+import ./helpers/screens { join_by_form, sign_in_by_form }
 import ./main { play }
 import ./people
 import ./pupils
 
 with scenarios
-
-pub fn join_by_form(tab: BrowserTab, name: Str, username: Str) {
-  tab.type("Your name", name)
-  tab.type("Choose a username", username)
-  tab.type("Choose a password", "a-password")
-  tab.click("Join")
-}
 
 test "a pupil joins with the class code, and signs in again by their username" with test_tabs {
   play(() => {

@@ -10,14 +10,12 @@ import ./classless
 import ./findings { Findings, SetAside }
 import ./helpers/accounts { signed_in }
 import ./helpers/check_turns { started }
-import ./helpers/sample_results { flags }
 import ./helpers/sample_sets { cat_set, dog_set }
 import ./helpers/school { id_in, Lesson, new_lesson, pupil }
+import ./helpers/slow_models { can_avoid_repeats, expect_mix_ups, firsts }
 import ./helpers/turns { play_chosen_turn, play_group, play_round, post_draw }
 import ./joining
 import ./main { play }
-import ./mix_ups { expect_mix_ups, firsts }
-import ./pairing { can_avoid_repeats }
 import ./pupils
 import ./reports { PartReport, WithPartner }
 import ./rounds

@@ -6,7 +6,8 @@ import ./account
 import ./classes
 import ./helpers/accounts { invited, signed_in }
 import ./helpers/school { id_in, new_room, post_sign_up }
-import ./joining { join_by_form }
+import ./helpers/screens { join_by_form }
+import ./joining
 import ./main { play }
 import ./people
 import ./pupils

@@ -5,27 +5,13 @@ import ../share/messages { Message, SetContent }
 import ../share/pictures { Sticker }
 import ./helpers/sample_sets { other_words }
 import ./helpers/school { id_in, new_lesson, pupil }
+import ./helpers/screens { heading, reveal_message, send_answer }
 import ./helpers/turns { drawn, post_draw }
 import ./main { play }
 import ./pupils
 import ./sets
 
 with scenarios, test_tabs
-
-pub fn heading(tab: BrowserTab) -> Text { tab.texts(css("h1")).join(" ") }
-
-// Has the signer look at their message, and returns its words.
-pub fn reveal_message(signer: BrowserTab) -> Text {
-  signer.click("Show my message")
-  wait(2s)
-  signer.texts(css(".secret"))[0]
-}
-
-pub fn send_answer(watcher: BrowserTab, words: Str) {
-  watcher.click(words)
-  watcher.click("Send my answer")
-  wait(2s)
-}
 
 test "two pupils play a round, see how each turn came out, and swap roles" {
   play(() => {

@@ -1,3 +1,5 @@
+import ./helpers/slow_models { can_avoid_repeats }
+
 type Number = Int where 0 <= it <= 8
 
 fn names(count: Int) -> List<Text> { List.filled_by(count, i => "p{i}") }
@@ -15,15 +17,6 @@ fn some_pupils(numbers: [Number]) -> List<Text> {
   }
 
   ids
-}
-
-// The slow way, which tries every order of the pupils.
-pub fn can_avoid_repeats(seated: [Text], waiting: [Text], last_round: [Link]) -> Bool {
-  if waiting.is_empty() {
-    return not in_groups(seated).any(group => is_repeat(group, last_round))
-  }
-
-  waiting.any(id => can_avoid_repeats(seated + [id], waiting.filter(it => it != id), last_round))
 }
 
 test "everyone plays, and nobody repeats a partner if that can be avoided" (

@@ -2,6 +2,7 @@ import test_tabs { BrowserTab, css }
 import server/scenarios { wait }
 import ./helpers/sample_results { played_lesson }
 import ./helpers/school { add_room, id_in, new_lesson, new_room, pupil }
+import ./helpers/screens { open_report }
 import ./helpers/turns { stage_turn }
 import ./joining
 import ./main { play }
@@ -44,8 +45,7 @@ test "a pupil sees their signing and their watching apart, and their teacher see
       "A mix-up",
     ]
 
-    address = "/classes/{lesson.room.id}/results/{id_in(lesson.room, "Ann")}"
-    expect_anns_report(lesson.room.teacher.open_tab(address))
+    expect_anns_report(open_report(lesson, "Ann"))
 
     bo = pupil(lesson, "Bo").open_tab("/results")
     expect bo.texts(css(".total")) == ["0 of 1 landed", "1 of 4 understood"]

@@ -2,10 +2,11 @@ import calls { Seen }
 import tasks
 import test_tabs { css, open_tab }
 import server/scenarios { Reply, anonymous, as_user, checkpoint, kill, start, wait }
-import ./account { sign_in_by_form }
+import ./account
 import ./classes
 import ./helpers/accounts { invited, mailed_code, signed_in, teacher_id }
 import ./helpers/school { class_of, id_in, new_elm, new_oak, new_room, post_sign_up, pupil, Room }
+import ./helpers/screens { sign_in_by_form }
 import ./joining
 import ./main { play }
 import ./people

@@ -8,6 +8,7 @@ import ./classes
 import ./helpers/accounts { signed_in }
 import ./helpers/check_turns { start_check, started }
 import ./helpers/school { id_in, Lesson, new_lesson, new_room, pupil }
+import ./helpers/screens { open_report }
 import ./helpers/turns { play_chosen_turn }
 import ./main { play }
 
@@ -31,8 +32,7 @@ test "Mix-ups and a report keep each name in its place" {
     play_chosen_turn(lesson, omar, layla, 1, 2)
     lesson.end_round()
 
-    results = "/classes/{lesson.room.id}/results"
-    report = lesson.room.teacher.open_tab("{results}/{id_in(lesson.room, sara)}")
+    report = open_report(lesson, sara)
     expect report.texts(css(".partners li")) == ["{ali} 0 of 1"]
     (row, name) =
       (report.bounding_box(css(".partners li")), report.bounding_box(css(".partners .name")))

@@ -3,8 +3,9 @@
 import test_tabs { BrowserTab, css }
 import server/scenarios { wait }
 import ../share/messages { SetContent }
+import ./helpers/desk { Absence, Desk, is_asked, new_desk, shown_words }
+import ./helpers/screens { click_all }
 import ./main { play }
-import ./two_devices { Absence, click_all, Desk, is_asked, new_desk, shown_words }
 
 with scenarios, test_tabs
 

@@ -1,46 +1,13 @@
-// Tess has one set open on a laptop and a tablet.
+// What happens to a set that's changed on two devices, while it's open or has unsaved changes.
 import test_tabs { BrowserTab, css, role }
-import server/scenarios { TestClient, wait }
-import ../share/messages { SetContent }
+import server/scenarios { wait }
 import ../share/pictures { Thing }
-import ./account { sign_in_by_form }
-import ./helpers/accounts { invited, signed_in }
+import ./helpers/accounts { signed_in }
+import ./helpers/desk { Absence, Desk, is_asked, new_desk, shown_words }
+import ./helpers/screens { click_all, sign_in_by_form }
 import ./main { play }
-import ./sets
 
 with scenarios, test_tabs
-
-pub data Desk { tess: TestClient, id: Text, laptop: BrowserTab, tablet: BrowserTab }
-
-// The set is a copy of "Where is the cat?", whose first picture is a box and a cat.
-pub fn new_desk() -> Desk {
-  tess = invited("tess")
-  tess.send(Server.sets.add_ready_made())
-  id = tess.send(Server.sets.duplicate(tess.send(Server.sets.list())[0].id))
-  (laptop, tablet) = (tess.open_tab("/sets/{id}"), tess.open_tab("/sets/{id}", browser: "tablet"))
-  Desk { tess, id, laptop, tablet }
-}
-
-pub fn Desk.saved(self) -> SetContent { @tess.send(Server.sets.one(@id)).content }
-
-fn Desk.saved_things(self, number: Int) -> List<Thing> {
-  @saved().messages[number - 1].picture.map(sticker => sticker.thing)
-}
-
-pub fn Desk.save_on_tablet(self) {
-  @tablet.click("Save set")
-  wait(2s)
-  expect @tablet.address() == "/sets"
-}
-
-pub fn click_all(tab: BrowserTab, targets: [Str]) {
-  for target in targets { tab.click(target) }
-}
-
-fn Desk.add_tree_and_sun(self) {
-  click_all(@tablet, ["Picture 1", "Add tree", "Add sun", "Done"])
-  @save_on_tablet()
-}
 
 test "an open picture editor keeps what another device has added since" {
   adds_dog = each(true, false)
@@ -87,8 +54,6 @@ fn use_on_cat(tab: BrowserTab, tool: Tool) {
   if tool is not :nudge { tab.click(tool.label) }
 }
 
-pub fn is_asked(tab: BrowserTab) -> Bool { tab.is_visible("Keep mine") }
-
 type StepCount = Int where 0 <= it <= 2
 
 // The laptop uses a tool twice. The tablet saves after `done` of those, and may not be heard in
@@ -133,40 +98,6 @@ test "an open picture editor shows what's saved elsewhere, even if its selected 
     click_all(desk.laptop, ["Add dog", "Bigger", "Done", "Save set"])
     expect desk.saved_things(1) == [:box, :dog]
   })
-}
-
-// How the laptop's editor is interrupted, while the tablet saves.
-pub type Absence = leaves | closes_tab | reloads | reloads_after_outage | stays
-
-pub fn Desk.go_away(self, absence: Absence) {
-  wait(2s)
-  match absence {
-    :leaves => @laptop.click("Classes")
-    :closes_tab => @laptop.close()
-    :reloads_after_outage => @laptop.set_network(:offline)
-    :reloads | :stays => {}
-  }
-}
-
-pub fn Desk.come_back(edit self, absence: Absence) {
-  match absence {
-    :leaves => {
-      @laptop.click("Message sets")
-      @laptop.click(css("a[href='/sets/{@id}']"))
-    }
-    :closes_tab => @laptop = @tess.open_tab("/sets/{@id}")
-    :reloads | :reloads_after_outage => {
-      @laptop.set_network(:ok)
-      @laptop.reload()
-    }
-    :stays => {}
-  }
-
-  wait(2s)
-}
-
-pub fn shown_words(tab: BrowserTab) -> List<Text> {
-  List.filled_by(tab.count(css("textarea")), i => tab.value("Message {i + 1}"))
 }
 
 fn with_three_new_pictures() -> Desk {
