@@ -6,9 +6,7 @@ import ./account
 import ./board
 import ./class_results
 import ./helpers/accounts { signed_in, teacher_id }
-import ./helpers/school {
-  class_of, id_in, Leaving, Lesson, new_elm, new_lesson, new_oak, new_room, post_sign_up, pupil,
-}
+import ./helpers/school { class_of, id_in, Leaving, Lesson, new_elm, new_lesson, new_oak, new_room, post_sign_up, pupil }
 import ./helpers/screens { open_report }
 import ./helpers/turns { play_turn, stage_turn }
 import ./joining

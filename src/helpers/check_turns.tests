@@ -7,6 +7,7 @@ import ../playing { Step }
 import ../scoring { Part }
 import ./sample_sets { other_than }
 import ./school { id_in, Lesson, pupil }
+import ./turns { post_draw }
 
 pub fn starting(lesson: Lesson, name: Str, part: Part) -> ExportCall<Text> {
   Server.checks.start(lesson.room.id, id_in(lesson.room, name), part, lesson.set_id)
