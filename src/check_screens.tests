@@ -3,8 +3,10 @@ import test_tabs { BrowserTab, css }
 import server/scenarios { kill, start, wait }
 import ./helpers/check_turns { start_check, started }
 import ./helpers/sample_sets { other_words }
-import ./helpers/school { new_lesson, pupil }
-import ./helpers/screens { heading, reveal_message, send_answer }
+import ./helpers/school { add_room, new_lesson, new_oak, pupil }
+import ./helpers/screens {
+  click_all, heading, open_lesson, open_results, reveal_message, send_answer,
+}
 import ./helpers/turns { play_turn }
 import ./main { play }
 
@@ -106,5 +108,38 @@ test "a check's last turn is shown though a round began meanwhile, until the pup
     oak.start(["Ann Ben"])
     wait(2s)
     expect (heading(ann), turn_count(ann)) == ("Sign to Ben", "")
+  })
+}
+
+test "a check goes on after its pupil is marked away, and she stays away until she's ticked" {
+  play(() => {
+    oak = new_oak()
+    (check, tab) = (started(oak, "Ann", :signer), open_lesson(oak))
+    check.play_turns("++")
+    tab.click("Ann With the teacher")
+    wait(2s)
+    expect oak.plan().pupils.filter(it => it.is_away).map(it => Text(it.name)) == ["Ann"]
+    check.play_turns("+++", first: 3)
+    expect open_results(oak).texts(css(".score.signing"))[0] == "No turns yet Clear, 5 of 5"
+
+    wait(2s)
+    expect tab.texts(css(".pair .name")).sorted() == ["Ben", "Cy", "Dev"]
+    tab.click("Ann")
+    expect tab.texts(css(".pair .name")).sorted() == ["Ann", "Ben", "Cy", "Dev"]
+  })
+}
+
+test "a teacher has a check open in each of two classes, and a link back to each" {
+  play(() => {
+    oak = new_oak()
+    ash = add_room(oak.room.teacher, "Ash").lesson(["Eve"])
+    for (lesson, name) in [(oak, "Ann"), (ash, "Eve")] { start_check(lesson, name, :signer) }
+    (to_ann, to_eve) = ("Back to your check with Ann", "Back to your check with Eve")
+    tab = oak.room.teacher.open_tab("/classes")
+    expect tab.texts(css("a.banner")) == [to_ann, to_eve]
+    tab.click(to_ann)
+    expect tab.is_visible("Check of Ann's signing") and tab.texts(css("a.banner")) == [to_eve]
+    click_all(tab, ["End check", "End", "Classes"])
+    expect tab.texts(css("a.banner")) == [to_eve]
   })
 }

@@ -8,7 +8,7 @@ import ./helpers/check_turns { start_check, Started, started, starting }
 import ./helpers/sample_sets { cat_set }
 import ./helpers/school { id_in, Leaving, Lesson, new_elm, new_lesson, new_oak, pupil }
 import ./helpers/screens { open_lesson }
-import ./helpers/turns { play_group }
+import ./helpers/turns { play_group, play_turn }
 import ./joining
 import ./main { play }
 import ./people
@@ -240,4 +240,18 @@ test "nothing that a check's watcher or anyone else does tells them the secret" 
     },
     except: ["POST /_calls/checks/answer"],
   )
+}
+
+test "a turn that's still to be watched holds up a check, but other pupils' turns don't" {
+  play(() => {
+    oak = new_oak()
+    oak.start(["Ann Ben", "Cy Dev"])
+    play_turn(oak, "Ann", "Ben")
+    expect start_check(oak, "Ann", :signer) fails e
+      and e.message == "Ann still has a turn to play in this round."
+    play_turn(oak, "Ben", "Ann")
+    start_check(oak, "Ann", :signer)
+    expect oak.plan().being_checked == id_in(oak.room, "Ann")
+    expect oak.room.progress() == [:landed, :landed, :ready, :later]
+  })
 }

@@ -2,8 +2,8 @@ import test_tabs { css }
 import server/scenarios
 import ./helpers/sample_results { played_lesson }
 import ./helpers/sample_sets { cat_set }
-import ./helpers/school { new_lesson }
-import ./helpers/screens { open_lesson }
+import ./helpers/school { new_lesson, new_oak }
+import ./helpers/screens { open_lesson, open_results }
 import ./helpers/turns { stage_turn }
 import ./main { play }
 
@@ -77,5 +77,51 @@ test "each set's mix-ups are kept apart, and the latest set is shown first" {
     tab.type("Message set", "Cats")
     expect tab.count(css(".mix-ups li")) == 1
     expect tab.texts(css(".message-scores p"))[..2] == ["Landed 0 of 1", "Hasn't come up yet"]
+  })
+}
+
+test "those who are flagged with the most partners come first, and then they go by name" {
+  play(() => {
+    oak = new_oak()
+    for (signer, watcher) in [
+      ("Ann", "Ben"), ("Ann", "Cy"), ("Dev", "Ann"), ("Dev", "Ben"), ("Dev", "Cy"),
+    ] {
+      stage_turn(oak, signer, watcher, 1, 2)
+    }
+
+    tab = open_results(oak)
+    expect tab.texts(css(".flagged.signing li")) == [
+      "Dev was misread by 3 different partners Check",
+      "Ann was misread by 2 different partners Check",
+    ]
+    expect tab.texts(css(".flagged.watching li"))
+      == ["Ben misread 2 different partners Check", "Cy misread 2 different partners Check"]
+  })
+}
+
+test "Mix-ups lists the four that the most pairs made, until the teacher asks for the rest" {
+  play(() => {
+    oak = new_oak()
+    for (signed, picked) in [(1, 2), (1, 3), (1, 4), (2, 1), (2, 3), (2, 4)] {
+      stage_turn(oak, "Ann", "Ben", signed, picked)
+    }
+
+    stage_turn(oak, "Cy", "Dev", 2, 4)
+    mixed_up: List<Text> = [
+      "cat in box taken for cat behind box",
+      "cat on box taken for cat in box",
+      "cat on box taken for cat under box",
+      "cat on box taken for cat behind box",
+      "cat in box taken for cat on box",
+      "cat in box taken for cat under box",
+    ]
+
+    tab = oak.room.teacher.open_tab("/classes/{oak.room.id}/messages")
+    expect tab.texts(css(".taken-for")) == mixed_up[..4]
+    expect tab.texts(css(".mix-ups strong"))[..2]
+      == ["2 different pairs of partners", "1 pair of partners"]
+    tab.click("Show 2 more")
+    expect tab.texts(css(".taken-for")) == mixed_up
+    expect tab.count(css("button", showing: "more")) == 0
   })
 }

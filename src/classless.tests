@@ -6,7 +6,9 @@ import ./account
 import ./board
 import ./class_results
 import ./helpers/accounts { signed_in, teacher_id }
-import ./helpers/school { class_of, id_in, Leaving, Lesson, new_elm, new_lesson, new_oak, new_room, post_sign_up, pupil }
+import ./helpers/school {
+  class_of, id_in, Leaving, Lesson, new_elm, new_lesson, new_oak, new_room, post_sign_up, pupil,
+}
 import ./helpers/screens { open_report }
 import ./helpers/turns { play_turn, stage_turn }
 import ./joining
@@ -181,5 +183,22 @@ test "if a pupil joins just as they're deleted, only one of the two happens" {
       and replies.all(it => it.status() < 500)
     names = elm.room.teacher.send(Server.pupils.list(elm.room.id)).map(it => it.name)
     expect names.join(" ") == if replies[first].status() == 200 { "Cy Eve" } else { "Eve" }
+  })
+}
+
+test "a child who signs up afresh counts as a new partner" with test_tabs {
+  play(() => {
+    var oak = new_oak()
+    stage_turn(oak, "Ann", "Ben", 1, 2)
+    id = id_in(oak.room, "Ben")
+    oak.room.teacher.send(Server.pupils.remove(id))
+    signed_in("admin").send(Server.classless.delete(id))
+    oak.pupils["Ben"] = oak.room.pupil("Ben")
+    stage_turn(oak, "Ann", "Ben", 1, 2)
+
+    for tab in [pupil(oak, "Ann").open_tab("/results"), open_report(oak, "Ann")] {
+      expect tab.has_text(css(".signing .alert"), "Mix-ups with 2 different partners lately.")
+      expect tab.texts(css(".partners li")) == ["A former pupil 0 of 1", "Ben 0 of 1"]
+    }
   })
 }

@@ -10,7 +10,6 @@ import ./classless
 import ./findings { Findings, SetAside }
 import ./helpers/accounts { signed_in }
 import ./helpers/check_turns { started }
-import ./helpers/sample_results { flags }
 import ./helpers/sample_sets { cat_set, dog_set }
 import ./helpers/school { id_in, Lesson, new_lesson, pupil }
 import ./helpers/slow_models { can_avoid_repeats, expect_mix_ups, firsts }

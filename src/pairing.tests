@@ -1,6 +1,5 @@
 import ./helpers/slow_models { can_avoid_repeats }
 
-
 type Number = Int where 0 <= it <= 8
 
 fn names(count: Int) -> List<Text> { List.filled_by(count, i => "p{i}") }

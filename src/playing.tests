@@ -4,7 +4,9 @@ import server/scenarios { anonymous, kill, start }
 import server/two_worlds
 import ./helpers/sample_sets { other_than }
 import ./helpers/school { Lesson, new_lesson, pupil }
-import ./helpers/turns { drawn, play_round, play_turn, post_draw, signing, stage_turn, step, watching }
+import ./helpers/turns {
+  drawn, play_round, play_turn, post_draw, signing, stage_turn, step, watching,
+}
 import ./main { play }
 import ./reports
 import ./rounds

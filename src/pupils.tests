@@ -4,7 +4,9 @@ import ./account
 import ./class_results
 import ./classes
 import ./helpers/accounts { signed_in, teacher_id }
-import ./helpers/school { add_room, class_of, id_in, new_elm, new_oak, new_room, post_sign_up, pupil, Room }
+import ./helpers/school {
+  add_room, class_of, id_in, new_elm, new_oak, new_room, post_sign_up, pupil, Room,
+}
 import ./helpers/turns { drawn, play_turn }
 import ./main { play }
 import ./mix_ups { Who }

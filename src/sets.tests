@@ -3,7 +3,9 @@ import server/scenarios { TestClient, wait }
 import ../share/messages { Message }
 import ../share/pictures { Sticker }
 import ./helpers/accounts { invited }
+import ./helpers/desk { new_desk }
 import ./helpers/sample_sets { cat_set }
+import ./helpers/screens { click_all }
 import ./main { play }
 
 with scenarios
@@ -273,5 +275,19 @@ fn drawn_things(tab: BrowserTab) -> List<List<Text?>> {
   List.filled_by(tab.count(css(".workbench image")), i => {
     image = css(".workbench image:nth-of-type({i + 1})")
     ["href", "width", "transform"].map(name => tab.attribute(image, name))
+  })
+}
+
+test "a picture takes ten things, and has room again once one is removed" with test_tabs {
+  play(() => {
+    desk = new_desk()
+    tab = desk.laptop
+    tab.click("Picture 1")
+    for _ in 0..7 { tab.click("Add sun") }
+    expect not tab.is_disabled("Add dog")
+    tab.click("Add sun")
+    expect tab.is_disabled("Add dog")
+    click_all(tab, ["Remove", "Add dog", "Done", "Save set"])
+    expect desk.saved_things(1) == [:box, :cat, :sun, :sun, :sun, :sun, :sun, :sun, :sun, :dog]
   })
 }

@@ -237,3 +237,28 @@ test "she's told of a removed message just if she had changed it, even if that's
       == if has_changed_it { 1 } else { 0 }
   })
 }
+
+test "a removed message can't be put back in a full set, until she has made room for it" {
+  play(() => {
+    var desk = new_desk()
+    click_all(desk.laptop, ["Picture 1", "Add dog", "Done"])
+    desk.go_away(:leaves)
+    desk.tablet.click("Remove message 1")
+    for number in 4..=8 {
+      desk.tablet.click("Add a message")
+      desk.tablet.type("Message {number}", "New {number}")
+    }
+
+    eight = shown_words(desk.tablet)
+    expect eight.size == 8 and not desk.tablet.is_visible("Add a message")
+    for number in 1..=8 { expect desk.tablet.is_disabled("Duplicate message {number}") }
+    desk.save_on_tablet()
+
+    desk.come_back(:leaves)
+    expect shown_words(desk.laptop) == eight and desk.laptop.is_disabled("Put it back")
+    expect desk.laptop.has_text(css(".alert"), "“Cat on the box” was removed on another device")
+    click_all(desk.laptop, ["Remove message 8", "Put it back", "Save set"])
+    expect desk.saved().messages.map(it => Text(it.words)) == eight[..7] + ["Cat on the box"]
+    expect desk.saved_things(8) == [:box, :cat, :dog]
+  })
+}

@@ -7,7 +7,6 @@ import ../playing { Step }
 import ../scoring { Part }
 import ./sample_sets { other_than }
 import ./school { id_in, Lesson, pupil }
-import ./turns { post_draw }
 
 pub fn starting(lesson: Lesson, name: Str, part: Part) -> ExportCall<Text> {
   Server.checks.start(lesson.room.id, id_in(lesson.room, name), part, lesson.set_id)
@@ -58,13 +57,13 @@ pub fn Started.post_draw(self, number: Int, message_id: Int) -> ignorable Reply 
   reply
 }
 
-// Plays the first turns, each of which is + if it lands or - if it doesn't.
-pub fn Started.play_turns(self, turns: Str) {
+// Plays turns from number `first` on, each of which is + if it lands or - if it doesn't.
+pub fn Started.play_turns(self, turns: Str, first: Int = 1) {
   for i, mark in turns.bytes {
-    signed = i % 4 + 1
-    @post_draw(i + 1, signed)
-    @watcher.send(
-      Server.checks.answer(@id, i + 1, if mark == '+' { signed } else { other_than(signed) })
-    )
+    number = first + i
+    signed = (number - 1) % 4 + 1
+    @post_draw(number, signed)
+    picked = if mark == '+' { signed } else { other_than(signed) }
+    @watcher.send(Server.checks.answer(@id, number, picked))
   }
 }

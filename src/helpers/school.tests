@@ -13,7 +13,6 @@ import ../rounds { Plan }
 import ../sets
 import ../state { Name }
 import ./accounts { invited, signed_in, teacher_id }
-import ./check_turns { starting }
 import ./sample_sets { cat_set }
 
 // A class, as its teacher knows it.
