@@ -98,8 +98,8 @@ pub fn State.results_of(self, teaching: Teaching, pupil_id: Str) -> List<Played>
 }
 
 // Oldest first.
-pub fn State.check_results(self, teaching: Teaching) -> List<Checked> {
-  @checked_in(teaching.class_id)
+pub fn State.finished_checks_for(self, teaching: Teaching) -> List<Checked> {
+  @finished_checks_in(teaching.class_id)
 }
 
 // Oldest first, each with its id.
@@ -137,7 +137,7 @@ pub fn State.own_set(self, user_id: Str, id: Str) -> MessageSet {
 // Takes every pupil out of a disabled teacher's classes. It makes the change itself, since an admin
 // who was handed a `Teaching` could read the class's results.
 pub fn State.release_pupils(edit self, tx: saved_state.Tx, teacher_id: Str) {
-  roles.check_admin(tx.role)
+  roles.ensure_admin(tx.role)
   if tx.members.get(teacher_id)?.disabled != true {
     fail calls.invalid("Only a disabled teacher's pupils can be released.")
   }
@@ -192,8 +192,8 @@ pub fn State.is_classless_pupil(self, member: members.Member) -> Bool {
   member.role == Role.pupil.rank() and not @pupils.has(member.id)
 }
 
-pub fn State.check_may_delete(self, tx: saved_state.Tx, id: Str) {
-  roles.check_admin(tx.role)
+pub fn State.ensure_may_delete(self, tx: saved_state.Tx, id: Str) {
+  roles.ensure_admin(tx.role)
   if tx.members.get(id)?.role != Role.pupil.rank() {
     fail calls.not_found("There's no such pupil.")
   }
@@ -231,7 +231,7 @@ pub fn State.pupil_with_reset_code(
   if works { id } else { none }
 }
 
-pub fn State.check_may_join(self, user: User) {
+pub fn State.ensure_may_join(self, user: User) {
   if user.role != Role.pupil.rank() { fail calls.forbidden("Only a pupil can join a class.") }
   if @pupils.has(user.id) { fail calls.forbidden("You're already in a class.") }
 }
@@ -300,8 +300,8 @@ pub fn State.own_checks(self, pupil: Enrolled) -> List<(Text, Check)> {
 }
 
 // A pupil's flags depend on their classmates' checks, but they mustn't be sent these.
-pub fn State.check_results_for_flags(self, pupil: Enrolled) -> List<Checked> {
-  @checked_in(pupil.class_id)
+pub fn State.checks_behind_flags(self, pupil: Enrolled) -> List<Checked> {
+  @finished_checks_in(pupil.class_id)
 }
 
 // The pupil's latest check, with its id, unless they've been dealt a turn since.

@@ -1,7 +1,7 @@
 // Signing in, and a user's own account.
 import calls { Edit }
 import server/backend { Password, Session, Staff, Tx, User }
-import ./look_alikes { check_name_shows }
+import ./look_alikes { ensure_name_shows }
 import ./roles
 import ./roles { Role }
 import ./state { database, Name, State }
@@ -15,7 +15,7 @@ export query me(user: User, db: State) -> Me {
 // A pupil's name is their teacher's to change.
 export mutation rename(_: Staff, edit db: State, edit tx: Tx, change: Edit<Name>) -> Name {
   name = change.over(db.name_of(tx.user_id))
-  check_name_shows(name)
+  ensure_name_shows(name)
   db.names.put(tx.user_id, name)
   name
 }

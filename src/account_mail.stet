@@ -7,7 +7,7 @@ import server/password_reset
 import ./mail_settings { Mailer }
 
 // Keeps someone from waiting for a mail that can't come.
-pub fn check_can_send() {
+pub fn ensure_can_send() {
   _ = read_settings() catch _ { fail calls.forbidden("This site can't send email yet.") }
 }
 

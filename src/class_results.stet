@@ -33,7 +33,7 @@ export query by_pupil(teacher: Staff, db: State, class_id: Text) -> List<PupilSc
   }
 
   teaching = db.teaching(teacher.id, class_id)
-  checks = db.check_results(teaching)
+  checks = db.finished_checks_for(teaching)
   pupils.roster(db, teaching).map(pupil => {
     turns = db.results_of(teaching, pupil.id)
     signing = scoring.score(:signer, pupil.id, turns, checks)

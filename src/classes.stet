@@ -2,7 +2,7 @@
 import calls { Edit, Seen }
 import server/backend { Staff, Tx }
 import ./class_code
-import ./look_alikes { check_name_shows }
+import ./look_alikes { ensure_name_shows }
 import ./state { Class, Name, State }
 
 pub data ClassSummary { key id: Text, name: Name, code: Text?, pupil_count: Int }
@@ -21,7 +21,7 @@ export query one(teacher: Staff, db: State, class_id: Text) -> ClassSummary {
 }
 
 export mutation add(_: Staff, edit db: State, edit tx: Tx, name: Name) -> Text {
-  check_name_shows(name)
+  ensure_name_shows(name)
   id = tx.new_id()
   db.classes.insert(id, Class { teacher_id: tx.user_id, name, code: class_code.random() })
   id
@@ -36,7 +36,7 @@ export mutation rename(
 ) -> Name {
   class = db.teaching(tx.user_id, class_id).class
   name = change.over(class.name)
-  check_name_shows(name)
+  ensure_name_shows(name)
   db.classes.put(class_id, Class { ..class, name })
   name
 }

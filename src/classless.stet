@@ -8,7 +8,7 @@ import ./state { database, Name, State }
 pub data ClasslessPupil { key id: Text, name: Name, username: Text }
 
 export query list(staff: Staff, request: Request) -> List<ClasslessPupil> {
-  roles.check_admin(staff.role)
+  roles.ensure_admin(staff.role)
   accounts = database.members().list().items
   database.read(request, db => among(db, accounts))
 }
@@ -31,7 +31,7 @@ export mutation delete(staff: Staff, edit db: State, edit tx: Tx, id: Text) {
       and db.has_only_lost_name(old db, id)
   }
 
-  db.check_may_delete(tx, id)
+  db.ensure_may_delete(tx, id)
   members.remove_account(edit tx, id, members.as_staff(staff), database)
   db.names.remove(id)
 }

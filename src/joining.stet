@@ -3,7 +3,7 @@ import calls
 import error
 import server/backend { After, Password, Session, Tx, User }
 import ./class_code
-import ./look_alikes { check_name_shows, have_same_letters, look_the_same }
+import ./look_alikes { ensure_name_shows, have_same_letters, look_the_same }
 import ./state { database, former_pupil, Name, Pupil, State }
 
 // It has no @, so it's never taken for a teacher's address.
@@ -24,8 +24,8 @@ export mutation sign_up(
   password: Password,
 ) by anyone {
   // This comes first, or a visitor who has no code would be told which usernames are taken.
-  check_code("{session.request.source()}", code)
-  check_new_name(name)
+  ensure_class_code_works("{session.request.source()}", code)
+  ensure_fit_for_pupil(name)
   backend.sign_up(edit session, username, password, database, (draft, _) => {
     draft.state.names.insert(draft.tx.user_id, name)
     enroll(edit draft.state, draft.tx, username, code, if_name_is_taken: choose_another_name)
@@ -35,8 +35,8 @@ export mutation sign_up(
 // For a pupil who has an account but no class. A transaction can't count wrong codes, so this
 // returns `After`.
 export mutation join(user: User, code: Text) -> After<Joining, ()> {
-  database.state().check_may_join(user)
-  check_code(user.id, code)
+  database.state().ensure_may_join(user)
+  ensure_class_code_works(user.id, code)
   After(Joining { code })
 }
 
@@ -44,7 +44,7 @@ data Joining { code: Text }
 
 Joining is backend.Change {
   fn save(self, user: User, edit db: State, edit tx: Tx) {
-    db.check_may_join(user)
+    db.ensure_may_join(user)
     member = tx.members.get(user.id) else panic("a signed-in user has an account")
 
     // They can't rename themselves, and until they're in a class, no teacher can either.
@@ -54,7 +54,7 @@ Joining is backend.Change {
   }
 }
 
-fn check_code(guesser: Str, code: Str) {
+fn ensure_class_code_works(guesser: Str, code: Str) {
   is_right = class_code.try_guess(guesser, () => {
     database.state().class_with_code(database.members(), code) is not none
   })
@@ -81,8 +81,8 @@ pub const choose_another_name: error.Sentence =
   "Someone in this class has that name. Add a letter of the last name."
 
 // A pupil who already has such a name may still join with it, since they couldn't change it.
-pub fn check_new_name(name: Str) {
-  check_name_shows(name)
+pub fn ensure_fit_for_pupil(name: Str) {
+  ensure_name_shows(name)
   if have_same_letters(name, former_pupil) {
     fail calls.invalid("That's how a deleted pupil is shown. Choose another name.")
   }

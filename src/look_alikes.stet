@@ -14,7 +14,7 @@ pub fn have_same_letters(a: Str, b: Str) -> Bool {
 
 pub fn looks_blank(text: Str) -> Bool { as_shown(text).is_empty() }
 
-pub fn check_name_shows(name: Str) {
+pub fn ensure_name_shows(name: Str) {
   if looks_blank(name) {
     fail calls.invalid("That name would look blank. Type it in letters that show.")
   }

@@ -21,7 +21,7 @@ import ./routes
 import ./state { database }
 
 // A secret message is read only to show it to its signer, to mark the answer that ends its turn,
-// and to check the rules.
+// and to enforce the rules.
 claim never uses private_rows.read_as except [
   state.State.own_secret,
   state.State.own_check_secret,

@@ -32,12 +32,12 @@ pub fn of_check(db: State, user_id: Str, id: Str, check: Check) -> List<Outcome>
   (content, was_signer) = (db.content_of(check.set_id), check.signer_id() == user_id)
   partner = db.name_of(if was_signer { check.watcher_id() } else { check.signer_id() })
   List.filled_by(check.answers.size, i => {
-    describe(check_turn_id(id, i + 1), was_signer, partner, content, check.answers[i])
+    describe(turn_id_in_check(id, i + 1), was_signer, partner, content, check.answers[i])
   })
 }
 
 // The page tells one turn from another by this.
-pub fn check_turn_id(check_id: Str, number: Int) -> Text { "{check_id}-{number}" }
+pub fn turn_id_in_check(check_id: Str, number: Int) -> Text { "{check_id}-{number}" }
 
 fn describe(
   turn_id: Str,

@@ -9,7 +9,7 @@ import server/backend { After, Staff, Tx }
 import server/members
 import server/password_reset
 import ./account_mail
-import ./look_alikes { check_name_shows }
+import ./look_alikes { ensure_name_shows }
 import ./roles
 import ./roles { Role }
 import ./state { database, Name, State }
@@ -37,7 +37,7 @@ pub data Person {
 }
 
 export query list(staff: Staff) -> List<Person> {
-  roles.check_admin(staff.role)
+  roles.ensure_admin(staff.role)
   teachers = database.members().list().items.filter(member => member.role >= Role.teacher.rank())
   teachers.map(member => Person {
     id: member.id,
@@ -51,16 +51,16 @@ export query list(staff: Staff) -> List<Person> {
 }
 
 // Adds a teacher, and mails them a link. Until they've used it, inviting them again sends a new
-// one. Checking the mail settings needs a port, which a transaction can't use. So this returns
+// one. Reading the mail settings needs a port, which a transaction can't use. So this returns
 // `After`, and Invitation's `save` is the transaction.
 export mutation invite(staff: Staff, name: Name, email: Text) -> After<Invitation, ()> {
-  roles.check_admin(staff.role)
-  check_name_shows(name)
+  roles.ensure_admin(staff.role)
+  ensure_name_shows(name)
   if smtp.Address.parse(email) is none {
     fail calls.invalid("Enter an email address.", field: "email")
   }
 
-  account_mail.check_can_send()
+  account_mail.ensure_can_send()
   After(Invitation { name, email })
 }
 
@@ -68,7 +68,7 @@ data Invitation { name: Name, email: Text }
 
 Invitation is backend.Change {
   fn save(self, staff: Staff, edit db: State, edit tx: Tx) {
-    roles.check_admin(tx.role)
+    roles.ensure_admin(tx.role)
     member = password_reset.invite(edit tx, @email, members.as_staff(staff), database)
 
     // A new account starts with a pupil's rank. Someone who is invited again keeps their own.
@@ -82,13 +82,13 @@ Invitation is backend.Change {
 
 // Removes someone who hasn't accepted, which ends their link and frees their address.
 export mutation withdraw(staff: Staff, edit db: State, edit tx: Tx, id: Text) {
-  check_may_change(tx, id)
+  ensure_may_change(tx, id)
   members.withdraw_invitation(edit tx, id, members.as_staff(staff), database)
   db.names.remove(id)
 }
 
 export mutation set_admin(staff: Staff, edit _db: State, edit tx: Tx, id: Text, is_admin: Bool) {
-  check_may_change(tx, id)
+  ensure_may_change(tx, id)
   role = if is_admin { Role.admin } else { Role.teacher }
   members.set_role(edit tx, id, role.rank(), members.as_staff(staff), database)
 }
@@ -101,7 +101,7 @@ export mutation set_disabled(
   id: Text,
   is_disabled: Bool,
 ) {
-  check_may_change(tx, id)
+  ensure_may_change(tx, id)
   if is_disabled {
     members.disable(edit tx, id, members.as_staff(staff), database)
   } else {
@@ -111,12 +111,12 @@ export mutation set_disabled(
 
 // Lets a disabled teacher's pupils join other classes. The teacher keeps their classes and results.
 export mutation release_pupils(_: Staff, edit db: State, edit tx: Tx, id: Text) {
-  check_may_change(tx, id)
+  ensure_may_change(tx, id)
   db.release_pupils(tx, id)
 }
 
-fn check_may_change(tx: Tx, id: Str) {
-  roles.check_admin(tx.role)
+fn ensure_may_change(tx: Tx, id: Str) {
+  roles.ensure_admin(tx.role)
   if (tx.members.get(id)?.role else 0) < Role.teacher.rank() {
     fail calls.not_found("There's no such teacher.")
   }

@@ -98,7 +98,7 @@ pub fn step_in_check(db: State, user_id: Str, id: Str, check: Check) -> Step {
   if not check.is_open() { return :waiting }
 
   (turn_id, content) =
-    (outcomes.check_turn_id(id, check.answers.size + 1), db.content_of(check.set_id))
+    (outcomes.turn_id_in_check(id, check.answers.size + 1), db.content_of(check.set_id))
   shows_words = content.shows_words
   if check.signer_id() == user_id {
     secret = db.own_check_secret(user_id, id).map(message_id => content.message(message_id))

@@ -35,7 +35,7 @@ export mutation rename(
 ) -> Name {
   pupil = db.own_pupil(tx.user_id, id)
   name = change.over(db.name_of(id))
-  joining.check_new_name(name)
+  joining.ensure_fit_for_pupil(name)
   if joining.is_name_taken(db, pupil.class_id, id, name) {
     fail error.bad_request(joining.choose_another_name)
   }

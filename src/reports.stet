@@ -36,7 +36,7 @@ export query own(user: User, db: State) -> Report {
   }
 
   pupil = db.enrolled(user.id)
-  (turns, checks) = (db.own_results(pupil), db.check_results_for_flags(pupil))
+  (turns, checks) = (db.own_results(pupil), db.checks_behind_flags(pupil))
   report(db, pupil.id, turns, checks, listed(db, user.id, db.own_checks(pupil)))
 }
 
@@ -63,7 +63,7 @@ export query of_pupil(teacher: Staff, db: State, class_id: Text, pupil_id: Text)
     fail calls.not_found("That pupil isn't in this class.")
   }
 
-  (turns, checks) = (db.results_of(teaching, pupil_id), db.check_results(teaching))
+  (turns, checks) = (db.results_of(teaching, pupil_id), db.finished_checks_for(teaching))
   var sent =
     report(db, pupil_id, turns, checks, listed(db, teacher.id, db.checks_with(teaching, pupil_id)))
   sent.signing.findings =

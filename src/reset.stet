@@ -14,7 +14,7 @@ export mutation send_link(edit session: Session, email: Text) by anyone {
     fail calls.invalid("Pupils, ask your teacher for a reset code.")
   }
 
-  account_mail.check_can_send()
+  account_mail.ensure_can_send()
   backend_password_reset.request(session, email, database)
 }
 
@@ -50,7 +50,7 @@ NewPassword is backend.Change {
   }
 }
 
-// The code is checked again here, since it may have ended while the password was being hashed.
+// The code is tested again here, since it may have ended while the password was being hashed.
 pub fn set_by_code(
   edit db: State,
   edit tx: Tx,

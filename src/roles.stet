@@ -15,6 +15,6 @@ pub fn with_rank(rank: Int) -> Role {
   Role.all.filter(role => role.rank() <= rank).max_by(role => role.rank()) else :pupil
 }
 
-pub fn check_admin(rank: Int) {
+pub fn ensure_admin(rank: Int) {
   if rank < Role.admin.rank() { fail calls.forbidden("Only an admin can do that.") }
 }

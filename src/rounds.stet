@@ -72,14 +72,14 @@ export mutation start(
   }
 
   teaching = db.teaching(tx.user_id, class_id)
-  db.check_may_start(teaching, round)
-  check_who_plays(db, teaching, groups)
-  check_partners_change(groups, db.who_is_here(teaching), last_links(db, teaching))
+  db.ensure_round_may_start(teaching, round)
+  ensure_all_may_play(db, teaching, groups)
+  ensure_partners_change(groups, db.who_is_here(teaching), last_links(db, teaching))
   sets.lock_for_play(edit db, tx.user_id, set_id)
   db.deal(edit tx, teaching, dealing.turns_for(round, set_id, groups))
 }
 
-fn check_who_plays(db: State, teaching: Teaching, groups: [Group]) {
+fn ensure_all_may_play(db: State, teaching: Teaching, groups: [Group]) {
   claim if succeeds { has_nobody_twice(groups) }
   claim if succeeds {
     every group in groups {
@@ -117,7 +117,7 @@ fn check_who_plays(db: State, teaching: Teaching, groups: [Group]) {
 }
 
 // A partner is repeated only if there's no help for it, even with everyone who is here playing.
-fn check_partners_change(groups: [Group], here: [Text], last_round: [Link]) {
+fn ensure_partners_change(groups: [Group], here: [Text], last_round: [Link]) {
   spec repeats = any group in groups {
     any link in links(group) { last_round.has(link) }
   }

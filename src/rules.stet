@@ -20,7 +20,7 @@ pub State is saved_state.Stored {
     )
     proved require kept_names
 
-    // This is only checked as each change is made, since a proof can't follow a change to the
+    // This is only enforced as each change is made, since a proof can't follow a change to the
     // accounts. Withdrawing an invitation or deleting a pupil leaves no account.
     only_invited_names = names.all_changes(before.names, (id, was, _) => {
       before.may_set_name(user_id, tx.role, id, was) or (tx.members.get(id)?.invited else true)
@@ -155,7 +155,7 @@ pub State is saved_state.Stored {
     proved require kept_check_answers
 
     only_own_check_secrets = check_secrets.all_changes(before.check_secrets, (id, was, now) => {
-      check_secret_stays(before, after, id, was, now)
+      secret_stays_in_check(before, after, id, was, now)
     })
       and checks.all_changes(before.checks, (id, was, now) => {
         was is none or check_secrets.has(id) == (now?.stage is some(:signing))
@@ -322,7 +322,7 @@ fn may_change_check(
       and check.answers.size == previous.answers.size + 1
       and begins_with(check.answers, previous.answers)
       and check.answers.last() is some(answer)
-      and before.check_secret_at(id) == answer.signed
+      and before.secret_in_check(id) == answer.signed
       and before.set_has(previous.set_id, answer.picked)
     (:dealt | :signing, :called_off) =>
       has_same_answers and (is_teacher or before.may_release(tx, previous.class_id))
@@ -334,7 +334,7 @@ fn begins_with(answers: [Answer], earlier: [Answer]) -> Bool {
   answers.size >= earlier.size and answers[..earlier.size] == earlier
 }
 
-fn check_secret_stays(
+fn secret_stays_in_check(
   before: State,
   after: State,
   id: Str,
@@ -346,7 +346,7 @@ fn check_secret_stays(
     and before.checks.get(id) is some(check)
     and check.stage is :dealt
     and secret.owner == check.signer_id()
-    and before.set_has(check.set_id, after.check_secret_at(id))
+    and before.set_has(check.set_id, after.secret_in_check(id))
 }
 
 fn State.may_begin(self, user_id: Str, check: Check) -> Bool {

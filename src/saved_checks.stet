@@ -77,7 +77,7 @@ fn State.open_check_in(self, class_id: Str) -> (Text, Check)? {
 }
 
 // The finished ones, oldest first.
-fn State.checked_in(self, class_id: Str) -> List<Checked> {
+fn State.finished_checks_in(self, class_id: Str) -> List<Checked> {
   claim identical(result, @finished_checks(class_id))
 
   rows = @checks.all_with_key(it => it.class, class_id).to_list()
@@ -172,7 +172,7 @@ pub fn State.remove_checks(edit self, teaching: Teaching) {
   }
 }
 
-pub spec fn State.drawn_in_check(self, id: Str) -> Int? { @check_secret_at(id) }
+pub spec fn State.drawn_in_check(self, id: Str) -> Int? { @secret_in_check(id) }
 
 pub spec fn State.answers_in_check(self, id: Str) -> [Answer] { @checks.row(id)?.answers else [] }
 
@@ -184,7 +184,7 @@ pub fn State.draw_in_check(edit self, user_id: Str, id: Str, number: Int, messag
 
   check = @own_check(user_id, id)
   if check.signer_id() != user_id { fail calls.forbidden("You aren't signing this turn.") }
-  check_is_on_turn(check, number)
+  ensure_check_is_on_turn(check, number)
   if check.stage is :signing { return }
 
   @checks.put(id, Check { ..check, stage: :signing })
@@ -202,19 +202,19 @@ pub fn State.answer_in_check(
 ) {
   check = @own_check(user_id, id)
   if check.watcher_id() != user_id { fail calls.forbidden("Only the watcher can answer.") }
-  check_is_on_turn(check, number)
+  ensure_check_is_on_turn(check, number)
   if check.stage is :dealt {
     fail calls.invalid("Your partner hasn't seen their message yet.")
   }
 
-  signed = @check_secret_at(id) else panic("drawing saves a secret")
+  signed = @secret_in_check(id) else panic("drawing saves a secret")
   answers = check.answers + [Answer { signed, picked, at }]
   stage: CheckStage = if answers.size == check_length { :finished } else { :dealt }
   @checks.put(id, Check { ..check, answers, stage })
   @check_secrets.remove(id)
 }
 
-fn check_is_on_turn(check: Check, number: Int) {
+fn ensure_check_is_on_turn(check: Check, number: Int) {
   if 1 <= number <= check.answers.size {
     fail calls.invalid("This turn has already been answered.")
   }
@@ -224,7 +224,7 @@ fn check_is_on_turn(check: Check, number: Int) {
 }
 
 // This reads anyone's secret. The claim in main.stet says who may call it.
-fn State.check_secret_at(self, id: Str) -> Int? {
+fn State.secret_in_check(self, id: Str) -> Int? {
   secret = try @check_secrets.get(id)
   try secret.read(private_rows.read_as(secret.owner))
 }

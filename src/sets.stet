@@ -32,7 +32,7 @@ export mutation add_ready_made(_: Staff, edit db: State, edit tx: Tx) {
   }
 }
 
-// This doesn't check the messages again, since a copy is the only way to mend a played set.
+// This doesn't test the messages again, since a copy is the only way to mend a played set.
 export mutation duplicate(_: Staff, edit db: State, edit tx: Tx, id: Text) -> Text {
   var content = db.own_set(tx.user_id, id).content
   content.title = Title.of("{content.title} (copy)") else content.title
@@ -42,7 +42,7 @@ export mutation duplicate(_: Staff, edit db: State, edit tx: Tx, id: Text) -> Te
 }
 
 fn insert(edit db: State, edit tx: Tx, content: SetContent) -> Text {
-  check_can_be_told_apart(content)
+  ensure_fit_to_save(content)
   id = tx.new_id()
   db.sets.insert(id, MessageSet { teacher_id: tx.user_id, content })
   id
@@ -57,7 +57,7 @@ export mutation update(
 ) -> SetContent {
   set = unplayed_set(db, tx.user_id, id)
   content = change.over(set.content)
-  check_can_be_told_apart(content)
+  ensure_fit_to_save(content)
   db.sets.put(id, MessageSet { ..set, content })
   content
 }
@@ -91,8 +91,9 @@ fn unplayed_set(db: State, teacher_id: Str, id: Str) -> MessageSet {
   set
 }
 
-// If two messages looked the same, pupils would be marked down for a miss that they couldn't avoid.
-fn check_can_be_told_apart(content: SetContent) {
+// The title and every message have to show, and no two messages may look the same. Pupils would
+// otherwise be marked down for a miss that they couldn't avoid.
+fn ensure_fit_to_save(content: SetContent) {
   if looks_blank(content.title) {
     fail calls.invalid("That title would look blank. Write it in letters that show.")
   }

@@ -88,7 +88,7 @@ fn State.has_open_turns(self, class_id: Str) -> Bool {
   not @turns.all_with_key(it => it.open, class_id).keys().is_empty()
 }
 
-pub fn State.check_may_start(self, teaching: Teaching, round: Int) {
+pub fn State.ensure_round_may_start(self, teaching: Teaching, round: Int) {
   if round != @latest_round(teaching.class_id) + 1 {
     fail calls.invalid("Another round has been started since you planned this one.")
   }
@@ -235,7 +235,7 @@ pub fn State.draw(edit self, pupil: Enrolled, turn_id: Str, message_id: Int) {
 
   turn = @own_turn(pupil, turn_id)
   if turn.signer_id != pupil.id { fail calls.forbidden("You aren't signing this turn.") }
-  check_is_open(turn)
+  ensure_turn_is_open(turn)
   if turn.stage is :signing { return }
   if @turn_that_is_up(pupil)?.0 != turn_id { fail calls.invalid("It isn't your turn to sign yet.") }
 
@@ -254,7 +254,7 @@ pub fn State.answer(edit self, pupil: Enrolled, turn_id: Str, picked: Int, at: M
 
   turn = @own_turn(pupil, turn_id)
   if turn.watcher_id != pupil.id { fail calls.forbidden("Only the watcher can answer.") }
-  check_is_open(turn)
+  ensure_turn_is_open(turn)
   if turn.stage is :dealt {
     fail calls.invalid("Your partner hasn't seen their message yet.")
   }
@@ -265,7 +265,7 @@ pub fn State.answer(edit self, pupil: Enrolled, turn_id: Str, picked: Int, at: M
   @secrets.remove(key)
 }
 
-fn check_is_open(turn: Turn) {
+fn ensure_turn_is_open(turn: Turn) {
   if turn.stage is :answered(_) { fail calls.invalid("This turn has already been answered.") }
   if turn.stage is :called_off { fail calls.invalid("Your teacher has ended this turn.") }
 }
