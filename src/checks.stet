@@ -4,6 +4,7 @@ import server/backend { Staff, Tx }
 import ../share/messages { Message }
 import ./outcomes { Outcome }
 import ./playing { InCheck, Step }
+import ./refusals
 import ./scoring { Part }
 import ./sets
 import ./state { State }
@@ -120,10 +121,6 @@ export mutation answer(edit db: State, edit tx: Tx, check_id: Text, number: Int,
       and db.answers_in_check(check_id)[number - 1].picked == message_id
   }
 
-  content = db.content_of(db.own_check(tx.user_id, check_id).set_id)
-  if not content.messages.any(it => it.id == message_id) {
-    fail calls.invalid("That isn't one of this turn's messages.")
-  }
-
+  refusals.ensure_offered(db.content_of(db.own_check(tx.user_id, check_id).set_id), message_id)
   db.answer_in_check(tx.user_id, check_id, number, message_id, tx.now)
 }

@@ -4,6 +4,7 @@ import random
 import server/backend { Tx, User }
 import ../share/messages { Message }
 import ./outcomes { Outcome }
+import ./refusals
 import ./state { Check, Enrolled, State, Turn }
 
 // `secret` is none until the signer asks to see it.
@@ -145,9 +146,6 @@ export mutation answer(edit db: State, edit tx: Tx, turn_id: Text, message_id: I
   }
 
   pupil = db.enrolled(tx.user_id)
-  if not db.content_of(db.own_turn(pupil, turn_id).set_id).messages.any(it => it.id == message_id) {
-    fail calls.invalid("That isn't one of this turn's messages.")
-  }
-
+  refusals.ensure_offered(db.content_of(db.own_turn(pupil, turn_id).set_id), message_id)
   db.answer(pupil, turn_id, message_id, tx.now)
 }

@@ -4,6 +4,7 @@ import server/backend { Staff, User }
 import ./findings { Findings }
 import ./mix_ups { MixUp }
 import ./outcomes { Outcome }
+import ./refusals
 import ./scoring { Checked, Part, Played, Score }
 import ./state { Check, State }
 
@@ -59,9 +60,7 @@ export query of_pupil(teacher: Staff, db: State, class_id: Text, pupil_id: Text)
   claim if succeeds { is_borne_out(db, pupil_id, result) }
 
   teaching = db.teaching(teacher.id, class_id)
-  if db.own_pupil(teacher.id, pupil_id).class_id != class_id {
-    fail calls.not_found("That pupil isn't in this class.")
-  }
+  if db.own_pupil(teacher.id, pupil_id).class_id != class_id { fail refusals.not_in_class() }
 
   (turns, checks) = (db.results_of(teaching, pupil_id), db.finished_checks_for(teaching))
   var sent =

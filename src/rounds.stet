@@ -6,6 +6,7 @@ import ../share/isolation { isolated }
 import ./dealing { has_nobody_twice }
 import ./pairing { History }
 import ./pupils { ListedPupil }
+import ./refusals
 import ./sets
 import ./state { State, Teaching }
 
@@ -101,10 +102,7 @@ fn ensure_all_may_play(db: State, teaching: Teaching, groups: [Group]) {
       invariant group[..i].all_distinct(it => it)
 
       place = places.get(id) else fail calls.invalid("One of those pupils isn't in this class.")
-      if place.is_away {
-        fail calls.invalid("{isolated(db.name_of(id))} is marked as away.")
-      }
-
+      if place.is_away { fail refusals.away(db.name_of(id)) }
       if checked_id == id {
         fail calls.invalid("{isolated(db.name_of(id))} is with the teacher.")
       }

@@ -119,15 +119,15 @@ pub fn State.start_check(
   set_id: Str,
 ) -> Text {
   class_id = teaching.class_id
-  if not @is_in(pupil_id, class_id) { fail calls.not_found("That pupil isn't in this class.") }
+  if not @is_in(pupil_id, class_id) { fail refusals.not_in_class() }
   if @open_check_in(class_id) is some((_, open)) {
     fail calls.invalid("Finish or end your check with {isolated(@name_of(open.pupil_id))} first.")
   }
 
-  name = isolated(@name_of(pupil_id))
-  if @pupils.get(pupil_id)?.is_away == true { fail calls.invalid("{name} is marked as away.") }
+  name = @name_of(pupil_id)
+  if @pupils.get(pupil_id)?.is_away == true { fail refusals.away(name) }
   if @has_turn_to_play(class_id, pupil_id) {
-    fail calls.invalid("{name} still has a turn to play in this round.")
+    fail calls.invalid("{isolated(name)} still has a turn to play in this round.")
   }
 
   id = tx.new_id()
@@ -183,7 +183,7 @@ pub fn State.draw_in_check(edit self, user_id: Str, id: Str, number: Int, messag
   }
 
   check = @own_check(user_id, id)
-  if check.signer_id() != user_id { fail calls.forbidden("You aren't signing this turn.") }
+  if check.signer_id() != user_id { fail refusals.not_signer() }
   ensure_check_is_on_turn(check, number)
   if check.stage is :signing { return }
 
@@ -201,11 +201,9 @@ pub fn State.answer_in_check(
   at: Moment,
 ) {
   check = @own_check(user_id, id)
-  if check.watcher_id() != user_id { fail calls.forbidden("Only the watcher can answer.") }
+  if check.watcher_id() != user_id { fail refusals.not_watcher() }
   ensure_check_is_on_turn(check, number)
-  if check.stage is :dealt {
-    fail calls.invalid("Your partner hasn't seen their message yet.")
-  }
+  if check.stage is :dealt { fail refusals.not_drawn() }
 
   signed = @secret_in_check(id) else panic("drawing saves a secret")
   answers = check.answers + [Answer { signed, picked, at }]
@@ -215,10 +213,7 @@ pub fn State.answer_in_check(
 }
 
 fn ensure_check_is_on_turn(check: Check, number: Int) {
-  if 1 <= number <= check.answers.size {
-    fail calls.invalid("This turn has already been answered.")
-  }
-
+  if 1 <= number <= check.answers.size { fail refusals.answered() }
   if not check.is_open() { fail calls.invalid("This check has ended.") }
   if number != check.answers.size + 1 { fail calls.invalid("It isn't time for that turn.") }
 }

@@ -21,6 +21,7 @@ import ./classes
 import ./classless
 import ./playing
 import ./pupils
+import ./refusals
 import ./reports
 import ./rounds
 import ./roles { Role }

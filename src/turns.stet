@@ -234,7 +234,7 @@ pub fn State.draw(edit self, pupil: Enrolled, turn_id: Str, message_id: Int) {
   }
 
   turn = @own_turn(pupil, turn_id)
-  if turn.signer_id != pupil.id { fail calls.forbidden("You aren't signing this turn.") }
+  if turn.signer_id != pupil.id { fail refusals.not_signer() }
   ensure_turn_is_open(turn)
   if turn.stage is :signing { return }
   if @turn_that_is_up(pupil)?.0 != turn_id { fail calls.invalid("It isn't your turn to sign yet.") }
@@ -253,11 +253,9 @@ pub fn State.answer(edit self, pupil: Enrolled, turn_id: Str, picked: Int, at: M
   }
 
   turn = @own_turn(pupil, turn_id)
-  if turn.watcher_id != pupil.id { fail calls.forbidden("Only the watcher can answer.") }
+  if turn.watcher_id != pupil.id { fail refusals.not_watcher() }
   ensure_turn_is_open(turn)
-  if turn.stage is :dealt {
-    fail calls.invalid("Your partner hasn't seen their message yet.")
-  }
+  if turn.stage is :dealt { fail refusals.not_drawn() }
 
   key = (copy pupil.class_id, Text(turn_id))
   signed = @secret_at(key) else panic("drawing saves a secret")
@@ -266,7 +264,7 @@ pub fn State.answer(edit self, pupil: Enrolled, turn_id: Str, picked: Int, at: M
 }
 
 fn ensure_turn_is_open(turn: Turn) {
-  if turn.stage is :answered(_) { fail calls.invalid("This turn has already been answered.") }
+  if turn.stage is :answered(_) { fail refusals.answered() }
   if turn.stage is :called_off { fail calls.invalid("Your teacher has ended this turn.") }
 }
 
