@@ -1,13 +1,12 @@
 // How a teacher starts a check of one pupil, plays it with them, and ends it early.
-import calls
 import server/backend { Staff, Tx }
 import ../share/messages { Message }
 import ./outcomes { Outcome }
-import ./playing { InCheck, Step }
 import ./refusals
 import ./scoring { Part }
 import ./sets
 import ./state { State }
+import ./steps { InCheck, Step }
 
 // `part` is the pupil's. Returns the check's id.
 export mutation start(
@@ -62,8 +61,8 @@ export query now(teacher: Staff, db: State, check_id: Text) -> CheckPlay {
     class_id: check.class_id,
     pupil: db.name_of(check.pupil_id),
     part: check.part,
-    step: playing.step_in_check(db, teacher.id, check_id, check),
-    last: playing.last_in_check(db, teacher.id, check_id, check),
+    step: steps.in_check(db, teacher.id, check_id, check),
+    last: steps.last_in_check(db, teacher.id, check_id, check),
     in_check: InCheck { id: check_id, answered: check.answers.size },
     landed: check.landed(),
   }

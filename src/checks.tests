@@ -14,6 +14,7 @@ import ./main { play }
 import ./people
 import ./pupils
 import ./rounds
+import ./playing
 
 with scenarios
 

@@ -1,30 +1,9 @@
-// What a pupil sees and does during a round, and what both players see during a check.
-import calls
-import random
+// A pupil's Play screen, and how they play a round's turns. A check's are played in checks.stet.
 import server/backend { Tx, User }
-import ../share/messages { Message }
 import ./outcomes { Outcome }
 import ./refusals
-import ./state { Check, Enrolled, State, Turn }
-
-// `secret` is none until the signer asks to see it.
-pub data Signing { turn_id: Text, partner: Text, secret: Message?, shows_words: Bool }
-
-// `is_ready` says that the signer has seen their message.
-pub data Watching {
-  turn_id: Text,
-  partner: Text,
-  options: List<Message>,
-  shows_words: Bool,
-  is_ready: Bool,
-}
-
-// In a group of three, one rests while the other two play.
-pub data Resting { signer: Text, watcher: Text }
-
-pub type Step = waiting | resting(Resting) | signing(Signing) | watching(Watching)
-
-pub data InCheck { id: Text, answered: Int }
+import ./state { State }
+import ./steps { InCheck, Step }
 
 // `last` is their latest answered turn in this round, or in this check.
 pub data Play {
@@ -52,70 +31,17 @@ export query now(user: User, db: State) -> Play? {
   (id, check) = db.own_current_check(pupil) else return Play {
     class_name,
     is_away,
-    step: step_of(db, pupil),
-    last: last_outcome(db, pupil),
+    step: steps.in_round(db, pupil),
+    last: steps.last_in_round(db, pupil),
   }
 
   Play {
     class_name,
     is_away,
-    step: step_in_check(db, pupil.id, id, check),
-    last: last_in_check(db, pupil.id, id, check),
+    step: steps.in_check(db, pupil.id, id, check),
+    last: steps.last_in_check(db, pupil.id, id, check),
     in_check: InCheck { id, answered: check.answers.size },
   }
-}
-
-fn last_outcome(db: State, pupil: Enrolled) -> Outcome? {
-  db.own_current_turns(pupil)
-    .filter_map(((id, turn)) => outcomes.of_turn(db, pupil, id, turn))
-    .last()
-}
-
-fn step_of(db: State, pupil: Enrolled) -> Step {
-  (turn_id, turn) = db.turn_that_is_up(pupil) else return :waiting
-  (signer, watcher) = (db.name_of(turn.signer_id), db.name_of(turn.watcher_id))
-  content = db.content_of(turn.set_id)
-  shows_words = content.shows_words
-  if turn.signer_id == pupil.id {
-    secret = db.own_secret(pupil, turn_id).map(id => content.message(id))
-    :signing(Signing { turn_id, partner: watcher, secret, shows_words })
-  } else if turn.watcher_id == pupil.id {
-    options = shuffled(content.messages, turn.shuffle_seed)
-    is_ready = turn.stage is :signing
-    :watching(Watching { turn_id, partner: signer, options, shows_words, is_ready })
-  } else {
-    :resting(Resting { signer, watcher })
-  }
-}
-
-// Nothing is shown of a check that was ended early.
-pub fn last_in_check(db: State, user_id: Str, id: Str, check: Check) -> Outcome? {
-  proved require db.is_player_in(user_id, id)
-
-  if check.stage is :called_off { none } else { outcomes.of_check(db, user_id, id, check).last() }
-}
-
-pub fn step_in_check(db: State, user_id: Str, id: Str, check: Check) -> Step {
-  if not check.is_open() { return :waiting }
-
-  (turn_id, content) =
-    (outcomes.turn_id_in_check(id, check.answers.size + 1), db.content_of(check.set_id))
-  shows_words = content.shows_words
-  if check.signer_id() == user_id {
-    secret = db.own_check_secret(user_id, id).map(message_id => content.message(message_id))
-    :signing(Signing { turn_id, partner: db.name_of(check.watcher_id()), secret, shows_words })
-  } else {
-    options = shuffled(content.messages, check.shuffle_seeds[check.answers.size])
-    (partner, is_ready) = (db.name_of(check.signer_id()), check.stage is :signing)
-    :watching(Watching { turn_id, partner, options, shows_words, is_ready })
-  }
-}
-
-// If the options were always in one order, a signer could just sign "the second one".
-fn shuffled(messages: [Message], seed: u32) -> List<Message> {
-  var options: List<Message> = copy messages, generator = random.new(seed)
-  generator.shuffle(edit options)
-  options
 }
 
 // Picks the signer's message. Each is as likely as any other, whatever has come up before, so the

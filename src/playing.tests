@@ -11,6 +11,7 @@ import ./main { play }
 import ./reports
 import ./rounds
 import ./sets
+import ./steps { Resting }
 
 with scenarios
 

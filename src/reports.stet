@@ -1,5 +1,4 @@
 // One pupil's results, which they and their teacher can see.
-import calls
 import server/backend { Staff, User }
 import ./findings { Findings }
 import ./mix_ups { MixUp }

@@ -4,8 +4,8 @@ import widgets/dialog
 import ../../share/check_results { result_text }
 import ../../share/isolation { isolated }
 import ../../src/checks { CheckPlay }
+import ./current_step { CurrentStep }
 import ./layout { Shell }
-import ./play_screen { CurrentStep }
 import ./score_views { part_class }
 
 view CheckScreen(check_id: Text) at "/checks/{check_id}" in Shell {

@@ -1,7 +1,7 @@
 // The two sides of a turn.
 import icons { Icon }
 import ../../share/isolation { isolated }
-import ../../src/playing { Signing, Watching }
+import ../../src/steps { Signing, Watching }
 import ./message_card { MessageCard }
 
 // The message starts covered, even after a reload, since the watcher is sitting opposite.

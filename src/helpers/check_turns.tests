@@ -3,8 +3,9 @@ import calls { ExportCall }
 import server/scenarios { Reply, TestClient }
 import ../checks
 import ../outcomes { Outcome }
-import ../playing { Step }
+import ../playing
 import ../scoring { Part }
+import ../steps { Step }
 import ./sample_sets { other_than }
 import ./school { id_in, Lesson, pupil }
 

@@ -1,6 +1,7 @@
 // Plays a round's turns by calling the server, as the pupils' pages would.
 import server/scenarios { Reply, TestClient }
-import ../playing { Signing, Step, Watching }
+import ../playing
+import ../steps { Signing, Step, Watching }
 import ./sample_sets { other_than }
 import ./school { Lesson, pupil }
 
