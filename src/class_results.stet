@@ -1,7 +1,7 @@
 // A whole class's results, for its teacher.
 import server/backend { Staff }
 import ../share/messages { Message }
-import ./findings { Findings }
+import ./findings { ClassChecks, Findings }
 import ./mix_ups { MixUp }
 import ./pupils
 import ./scoring { Played, Score }
@@ -33,19 +33,12 @@ export query by_pupil(teacher: Staff, db: State, class_id: Text) -> List<PupilSc
   }
 
   teaching = db.teaching(teacher.id, class_id)
-  checks = db.finished_checks_for(teaching)
+  checks = ClassChecks(db, teaching)
   pupils.roster(db, teaching).map(pupil => {
-    turns = db.results_of(teaching, pupil.id)
-    signing = scoring.score(:signer, pupil.id, turns, checks)
-    watching = scoring.score(:watcher, pupil.id, turns, checks)
-    PupilScores {
-      id: pupil.id,
-      name: pupil.name,
-      signing,
-      watching,
-      signing_findings: findings.of(db, teaching, :signer, pupil.id, signing, turns, checks),
-      watching_findings: findings.of(db, teaching, :watcher, pupil.id, watching, turns, checks),
-    }
+    (id, name, turns) = (pupil.id, pupil.name, db.results_of(teaching, pupil.id))
+    (signing, signing_findings) = checks.assess(db, :signer, id, turns)
+    (watching, watching_findings) = checks.assess(db, :watcher, id, turns)
+    PupilScores { id, name, signing, watching, signing_findings, watching_findings }
   })
 }
 

@@ -1,10 +1,10 @@
 // One pupil's results, which they and their teacher can see.
 import server/backend { Staff, User }
-import ./findings { Findings }
+import ./findings { ClassChecks, Findings }
 import ./mix_ups { MixUp }
 import ./outcomes { Outcome }
 import ./refusals
-import ./scoring { Checked, Part, Played, Score }
+import ./scoring { Part, Played, Score }
 import ./state { Check, State }
 
 pub data WithPartner { name: Text, played: Int, landed: Int }
@@ -37,7 +37,10 @@ export query own(user: User, db: State) -> Report {
 
   pupil = db.enrolled(user.id)
   (turns, checks) = (db.own_results(pupil), db.checks_behind_flags(pupil))
-  report(db, pupil.id, turns, checks, listed(db, user.id, db.own_checks(pupil)))
+  own_checks = listed(db, user.id, db.own_checks(pupil))
+  report(db, pupil.id, turns, own_checks, part => {
+    (scoring.score(part, pupil.id, turns, checks), none)
+  })
 }
 
 // Newest first.
@@ -61,14 +64,9 @@ export query of_pupil(teacher: Staff, db: State, class_id: Text, pupil_id: Text)
   teaching = db.teaching(teacher.id, class_id)
   if db.own_pupil(teacher.id, pupil_id).class_id != class_id { fail refusals.not_in_class() }
 
-  (turns, checks) = (db.results_of(teaching, pupil_id), db.finished_checks_for(teaching))
-  var sent =
-    report(db, pupil_id, turns, checks, listed(db, teacher.id, db.checks_with(teaching, pupil_id)))
-  sent.signing.findings =
-    findings.of(db, teaching, :signer, pupil_id, sent.signing.score, turns, checks)
-  sent.watching.findings =
-    findings.of(db, teaching, :watcher, pupil_id, sent.watching.score, turns, checks)
-  sent
+  (turns, checks) = (db.results_of(teaching, pupil_id), ClassChecks(db, teaching))
+  own_checks = listed(db, teacher.id, db.checks_with(teaching, pupil_id))
+  report(db, pupil_id, turns, own_checks, part => checks.assess(db, part, pupil_id, turns))
 }
 
 spec fn is_borne_out(db: State, pupil_id: Str, sent: Report) -> Bool {
@@ -97,17 +95,18 @@ fn listed(db: State, user_id: Str, checks: [(Text, Check)]) -> List<ListedCheck>
   finished
 }
 
+// `assess` gives the pupil's score in a part, with findings if the reader is their teacher.
 fn report(
   db: State,
   pupil_id: Str,
   turns: [Played],
-  checks: [Checked],
   own_checks: [ListedCheck],
+  assess: fn(Part) -> (Score, Findings?),
 ) -> Report {
   Report {
     name: db.name_of(pupil_id),
-    signing: part_report(db, :signer, pupil_id, turns, checks),
-    watching: part_report(db, :watcher, pupil_id, turns, checks),
+    signing: part_report(db, :signer, pupil_id, turns, assess),
+    watching: part_report(db, :watcher, pupil_id, turns, assess),
     checks: own_checks,
   }
 }
@@ -117,13 +116,15 @@ fn part_report(
   part: Part,
   pupil_id: Str,
   turns: [Played],
-  checks: [Checked],
+  assess: fn(Part) -> (Score, Findings?),
 ) -> PartReport {
+  (score, found) = assess(part)
   in_part = scoring.turns_as(part, pupil_id, turns)
   PartReport {
-    score: scoring.score(part, pupil_id, turns, checks),
+    score,
     partners: by_partner(db, part, in_part),
     mix_ups: mix_ups.among(db, in_part),
+    findings: found,
   }
 }
 
