@@ -8,6 +8,15 @@ pub fn State.name_of(self, id: Str) -> Name { @names.get(id) else former_pupil }
 
 pub const former_pupil: Name = "A former pupil"
 
+// The rules use these two as well.
+fn State.teaches(self, user_id: Str, class_id: Str) -> Bool {
+  @classes.get(class_id) is some(class) and class.teacher_id == user_id
+}
+
+fn State.is_in(self, pupil_id: Str, class_id: Str) -> Bool {
+  @pupils.get(pupil_id) is some(pupil) and pupil.class_id == class_id
+}
+
 // ## Teachers
 
 pub fn State.classes_of(self, user_id: Str) -> Map<Text, Class> {

@@ -1,6 +1,7 @@
-// What the server saves. access.stet says who may see and do what, and rules.stet has the rules
+// What the server saves. access.stet says who may see and do what, and rules.stet lists the rules
 // that every change has to follow.
-part access, flags, rules, saved_checks, secrecy, turns
+part access, flags, saved_checks, secrecy, turns
+part rules, name_rules, class_rules, turn_rules, check_rules
 
 import calls
 import server/backend { Staff, User }

@@ -1,5 +1,5 @@
-// These tests break each rule in rules.stet on purpose. The mutations never do, so nothing else
-// would notice if a rule were weakened or removed.
+// These tests break each rule that rules.stet runs, on purpose. The mutations never do, so nothing
+// else would notice if a rule were weakened or removed.
 import system { FakeDisk }
 import ../share/check_results { result_text }
 import ../share/messages { Message, Words }
