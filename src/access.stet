@@ -3,11 +3,6 @@
 // about.
 part of state
 
-// Every account has a name, and only a pupil's turns outlive theirs.
-pub fn State.name_of(self, id: Str) -> Name { @names.get(id) else former_pupil }
-
-pub const former_pupil: Name = "A former pupil"
-
 // The rules use these two as well.
 fn State.teaches(self, user_id: Str, class_id: Str) -> Bool {
   @classes.get(class_id) is some(class) and class.teacher_id == user_id

@@ -1,10 +1,9 @@
 // Signing in, and a user's own account.
 import calls { Edit }
 import server/backend { Password, Session, Staff, Tx, User }
-import ./look_alikes { ensure_name_shows }
 import ./roles
 import ./roles { Role }
-import ./state { database, Name, State }
+import ./state { database, ensure_name_shows, Name, State }
 
 pub data Me { name: Name, role: Role }
 

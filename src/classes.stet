@@ -2,8 +2,7 @@
 import calls { Edit, Seen }
 import server/backend { Staff, Tx }
 import ./class_code
-import ./look_alikes { ensure_name_shows }
-import ./state { Class, Name, State }
+import ./state { Class, ensure_name_shows, Name, State }
 
 pub data ClassSummary { key id: Text, name: Name, code: Text?, pupil_count: Int }
 

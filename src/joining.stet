@@ -1,10 +1,8 @@
 // How a pupil gets into a class, with the code that their teacher shows them.
-import calls
 import error
 import server/backend { After, Password, Session, Tx, User }
 import ./class_code
-import ./look_alikes { ensure_name_shows, have_same_letters, look_the_same }
-import ./state { database, former_pupil, Name, Pupil, State }
+import ./state { database, Name, Pupil, State }
 
 // It has no @, so it's never taken for a teacher's address.
 pub type Username = Text
@@ -25,10 +23,10 @@ export mutation sign_up(
 ) by anyone {
   // This comes first, or a visitor who has no code would be told which usernames are taken.
   ensure_class_code_works("{session.request.source()}", code)
-  ensure_fit_for_pupil(name)
+  state.ensure_fit_for_pupil(name)
   backend.sign_up(edit session, username, password, database, (draft, _) => {
     draft.state.names.insert(draft.tx.user_id, name)
-    enroll(edit draft.state, draft.tx, username, code, if_name_is_taken: choose_another_name)
+    enroll(edit draft.state, draft.tx, username, code, if_name_is_taken: state.choose_another_name)
   })
 }
 
@@ -46,11 +44,7 @@ Joining is backend.Change {
   fn save(self, user: User, edit db: State, edit tx: Tx) {
     db.ensure_may_join(user)
     member = tx.members.get(user.id) else panic("a signed-in user has an account")
-
-    // They can't rename themselves, and until they're in a class, no teacher can either.
-    advice: error.Sentence =
-      "Someone in this class has your name. Ask the teacher to change theirs."
-    enroll(edit db, tx, member.name, @code, if_name_is_taken: advice)
+    enroll(edit db, tx, member.name, @code, if_name_is_taken: state.ask_to_rename_classmate)
   }
 }
 
@@ -70,26 +64,9 @@ fn enroll(edit db: State, tx: Tx, username: Str, code: Str, if_name_is_taken: er
     fail error.bad_request("That class is full. Ask your teacher.")
   }
 
-  if is_name_taken(db, class_id, tx.user_id, db.name_of(tx.user_id)) {
+  if db.is_name_taken(class_id, tx.user_id, db.name_of(tx.user_id)) {
     fail error.bad_request(if_name_is_taken)
   }
 
   db.pupils.insert(tx.user_id, Pupil { class_id, username })
-}
-
-pub const choose_another_name: error.Sentence =
-  "Someone in this class has that name. Add a letter of the last name."
-
-// A pupil who already has such a name may still join with it, since they couldn't change it.
-pub fn ensure_fit_for_pupil(name: Str) {
-  ensure_name_shows(name)
-  if have_same_letters(name, former_pupil) {
-    fail calls.invalid("That's how a deleted pupil is shown. Choose another name.")
-  }
-}
-
-// Pupils find their partner by name, so two in a class can't share one.
-pub fn is_name_taken(db: State, class_id: Str, pupil_id: Str, name: Str) -> Bool {
-  classmates = db.pupils.all_with_key(it => it.class, class_id).keys()
-  classmates.any(id => id != pupil_id and look_the_same(db.name_of(id), name))
 }

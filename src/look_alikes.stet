@@ -1,7 +1,6 @@
 // When two texts would look the same to a pupil, or one would look like nothing. These are tested
 // as a text is saved, and not by its type, so that whatever an earlier release accepted still
 // opens.
-import calls
 import unicode
 
 // Case doesn't count, and nor does what a page leaves unshown, such as a second space or a line
@@ -13,12 +12,6 @@ pub fn have_same_letters(a: Str, b: Str) -> Bool {
 }
 
 pub fn looks_blank(text: Str) -> Bool { as_shown(text).is_empty() }
-
-pub fn ensure_name_shows(name: Str) {
-  if looks_blank(name) {
-    fail calls.invalid("That name would look blank. Type it in letters that show.")
-  }
-}
 
 fn as_shown(text: Str) -> Text {
   var characters = List<Char>(), shown = ""

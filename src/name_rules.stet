@@ -1,5 +1,46 @@
-// The rules on who may set a name.
+// The rules on names: what one may be, who may set it, and what's shown once it has been erased.
+// look_alikes.stet says when two texts look the same.
 part of state
+
+// ## What a name may be
+
+// This goes for a teacher's name and a class's too.
+pub fn ensure_name_shows(name: Str) {
+  if looks_blank(name) {
+    fail calls.invalid("That name would look blank. Type it in letters that show.")
+  }
+}
+
+// A pupil who already has such a name may still join with it, since they couldn't change it.
+pub fn ensure_fit_for_pupil(name: Str) {
+  ensure_name_shows(name)
+  if have_same_letters(name, former_pupil) {
+    fail calls.invalid("That's how a deleted pupil is shown. Choose another name.")
+  }
+}
+
+// Pupils find their partner by name, so two in a class can't share one.
+pub fn State.is_name_taken(self, class_id: Str, pupil_id: Str, name: Str) -> Bool {
+  classmates = @pupils.all_with_key(it => it.class, class_id).keys()
+  classmates.any(id => id != pupil_id and look_the_same(@name_of(id), name))
+}
+
+pub const choose_another_name: error.Sentence =
+  "Someone in this class has that name. Add a letter of the last name."
+
+// A pupil who already has an account can't rename themselves, and until they're in a class, no
+// teacher can either.
+pub const ask_to_rename_classmate: error.Sentence =
+  "Someone in this class has your name. Ask the teacher to change theirs."
+
+// ## A name that has been erased
+
+// Every account has a name, and only a pupil's turns outlive theirs.
+pub fn State.name_of(self, id: Str) -> Name { @names.get(id) else former_pupil }
+
+const former_pupil: Name = "A former pupil"
+
+// ## Who may set a name
 
 fn keep_name_rules(before: State, after: State, edit tx: saved_state.Tx) {
   State { names, .. } = after

@@ -9,10 +9,9 @@ import server/backend { After, Staff, Tx }
 import server/members
 import server/password_reset
 import ./account_mail
-import ./look_alikes { ensure_name_shows }
 import ./roles
 import ./roles { Role }
-import ./state { database, Name, State }
+import ./state { database, ensure_name_shows, Name, State }
 
 // If the role went to whoever joined first, a stranger could take over a new server. If no admin
 // can sign in, a new ADMIN_EMAIL adds another, who can then disable the old ones.

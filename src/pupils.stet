@@ -5,7 +5,6 @@ import unicode
 import client/new_token
 import server/backend { ShownOnce, Staff, Tx }
 import ./class_code
-import ./joining
 import ./state { Name, Pupil, ResetCode, State, Teaching }
 
 pub data ListedPupil { key id: Text, name: Name, username: Text, is_away: Bool }
@@ -35,9 +34,9 @@ export mutation rename(
 ) -> Name {
   pupil = db.own_pupil(tx.user_id, id)
   name = change.over(db.name_of(id))
-  joining.ensure_fit_for_pupil(name)
-  if joining.is_name_taken(db, pupil.class_id, id, name) {
-    fail error.bad_request(joining.choose_another_name)
+  state.ensure_fit_for_pupil(name)
+  if db.is_name_taken(pupil.class_id, id, name) {
+    fail error.bad_request(state.choose_another_name)
   }
 
   db.names.put(id, name)

@@ -12,6 +12,7 @@ import ./main { play }
 import ./mix_ups { Who }
 import ./people
 import ./reports
+import ./joining
 
 with scenarios
 

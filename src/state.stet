@@ -4,6 +4,7 @@ part access, flags, saved_checks, secrecy, turns
 part rules, name_rules, class_rules, turn_rules, check_rules
 
 import calls
+import error
 import server/backend { Staff, User }
 import server/members
 import server/private_rows { Private }
@@ -20,6 +21,7 @@ import ./class_code
 import ./class_results
 import ./classes
 import ./classless
+import ./look_alikes { have_same_letters, look_the_same, looks_blank }
 import ./playing
 import ./pupils
 import ./refusals

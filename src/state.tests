@@ -5,7 +5,6 @@ import ../share/check_results { result_text }
 import ../share/messages { Message, Words }
 import ./dealing
 import ./helpers/sample_sets { cat_set }
-import ./joining
 import ./outcomes
 
 pub fn empty_state() -> State { State {} }
@@ -505,6 +504,6 @@ test "names and a set that would now be refused still play, and can be replaced"
   for i, name in names {
     report = reports.own(backend.fake_user("p{i}"), db)
     expect (report.name, report.signing.score.played, report.watching.score.played) == (name, 1, 1)
-    expect not joining.is_name_taken(db, "y5", "p{i}", "Annie")
+    expect not db.is_name_taken("y5", "p{i}", "Annie")
   }
 }
