@@ -212,7 +212,7 @@ pub fn State.ensure_may_delete(self, tx: saved_state.Tx, id: Str) {
 // Whoever has a class's code may join it, unless its teacher is disabled. Nobody could then stop
 // the code.
 pub fn State.class_with_code(self, accounts: members.Members, code: Str) -> Text? {
-  (id, class) = try @classes.find(it => it.code, class_code.key(code))
+  (id, class) = try @classes.find(it => it.code, codes.key(code))
   if accounts.get(class.teacher_id)?.disabled == false { id } else { none }
 }
 
@@ -229,7 +229,7 @@ pub fn State.pupil_with_reset_code(
   id = try accounts.by_name(username.trim())?.id
   place = try @pupils.get(id)
   (saved, class) = (try place.reset_code, try @classes.get(place.class_id))
-  works = saved.hash == class_code.hash(code)
+  works = saved.hash == codes.hash(code)
     and now < saved.made_at + reset_code_lifetime
     and accounts.get(class.teacher_id)?.disabled == false
   if works { id } else { none }

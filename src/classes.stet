@@ -1,7 +1,7 @@
 // A teacher's classes.
 import calls { Edit, Seen }
 import server/backend { Staff, Tx }
-import ./class_code
+import ./codes
 import ./state { Class, ensure_name_shows, Name, State }
 
 pub data ClassSummary { key id: Text, name: Name, code: Text?, pupil_count: Int }
@@ -22,7 +22,7 @@ export query one(teacher: Staff, db: State, class_id: Text) -> ClassSummary {
 export mutation add(_: Staff, edit db: State, edit tx: Tx, name: Name) -> Text {
   ensure_name_shows(name)
   id = tx.new_id()
-  db.classes.insert(id, Class { teacher_id: tx.user_id, name, code: class_code.random() })
+  db.classes.insert(id, Class { teacher_id: tx.user_id, name, code: codes.random() })
   id
 }
 
@@ -44,10 +44,7 @@ export mutation rename(
 export mutation set_open(_: Staff, edit db: State, edit tx: Tx, class_id: Text, is_open: Bool) {
   class = db.teaching(tx.user_id, class_id).class
   if is_open == (class.code is not none) { return }
-  db.classes.put(class_id, Class {
-    ..class,
-    code: if is_open { class_code.random() } else { none },
-  })
+  db.classes.put(class_id, Class { ..class, code: if is_open { codes.random() } else { none } })
 }
 
 // Its pupils keep their accounts, and can join another class.

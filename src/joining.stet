@@ -1,7 +1,7 @@
 // How a pupil gets into a class, with the code that their teacher shows them.
 import error
 import server/backend { After, Password, Session, Tx, User }
-import ./class_code
+import ./codes
 import ./state { database, Name, Pupil, State }
 
 // It has no @, so it's never taken for a teacher's address.
@@ -49,7 +49,7 @@ Joining is backend.Change {
 }
 
 fn ensure_class_code_works(guesser: Str, code: Str) {
-  is_right = class_code.try_guess(guesser, () => {
+  is_right = codes.try_guess(guesser, () => {
     database.state().class_with_code(database.members(), code) is not none
   })
 

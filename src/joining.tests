@@ -137,7 +137,7 @@ test "a code lets a pupil in just while a teacher who can sign in is shown it" {
     (ann, tess_id) = (other.pupil("Ann"), teacher_id(admin, "tess"))
     other.teacher.send(Server.pupils.remove(id_in(other, "Ann")))
 
-    var tess = copy room.teacher, codes = Set.of([copy room.code])
+    var tess = copy room.teacher, made = Set.of([copy room.code])
     for change in changes {
       match change {
         :close | :open => _ = tess.post_call(Server.classes.set_open(room.id, change is :open))
@@ -151,11 +151,11 @@ test "a code lets a pupil in just while a teacher who can sign in is shown it" {
         }
       }
 
-      if shown_to(tess)?.code is some(code) { _ = codes.add(code) }
+      if shown_to(tess)?.code is some(code) { _ = made.add(code) }
     }
 
     // Only the newest can work, and it's tried last.
-    for code in codes {
+    for code in made {
       reply = if has_account {
         ann.post_call(Server.joining.join(code))
       } else {

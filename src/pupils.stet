@@ -4,7 +4,7 @@ import error
 import unicode
 import client/new_token
 import server/backend { ShownOnce, Staff, Tx }
-import ./class_code
+import ./codes
 import ./state { Name, Pupil, ResetCode, State, Teaching }
 
 pub data ListedPupil { key id: Text, name: Name, username: Text, is_away: Bool }
@@ -51,8 +51,8 @@ export mutation set_away(_: Staff, edit db: State, edit tx: Tx, id: Text, is_awa
 // Pupils have no address to mail a link to, so their teacher hands them a code. It's shown just
 // this once, and ends any earlier one.
 export mutation make_reset_code(_: Staff, edit db: State, edit tx: Tx, id: Text) -> ShownOnce {
-  (place, code) = (db.own_pupil(tx.user_id, id), class_code.random())
-  hash = class_code.hash(code)
+  (place, code) = (db.own_pupil(tx.user_id, id), codes.random())
+  hash = codes.hash(code)
   db.pupils.put(id, Pupil { ..place, reset_code: ResetCode { hash, made_at: tx.now } })
 
   // Stet's own tokens have at least 20 characters, which is too many for a child to copy.

@@ -5,7 +5,7 @@ import server/backend { After, Password, Request, Session, Tx, User }
 import server/backend_password_reset
 import server/members
 import ./account_mail
-import ./class_code
+import ./codes
 import ./state { database, State }
 
 // This succeeds whether or not the address has an account, so it can't be used to look for members.
@@ -31,7 +31,7 @@ export mutation use_code(
   password: Password,
 ) -> After<NewPassword, ()> by anyone {
   // This comes first, so a visitor who has no code can't keep the server hashing passwords.
-  is_right = class_code.try_guess("{request.source()}", () => {
+  is_right = codes.try_guess("{request.source()}", () => {
     database.state().pupil_with_reset_code(database.members(), username, code, Clock.now())
       is not none
   })
@@ -62,7 +62,7 @@ pub fn set_by_code(
     (old tx).members.by_name(username.trim())?.id == opened
       and (old db).pupils.row(opened) is some(place)
       and place.reset_code is some(saved)
-      and saved.hash == class_code.hash(code)
+      and saved.hash == codes.hash(code)
       and (old tx).now < saved.made_at + 1h
       and (old db).classes.row(place.class_id) is some(class)
       and (old tx).members.get(class.teacher_id)?.disabled == false

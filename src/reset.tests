@@ -112,17 +112,17 @@ test "a code works just while it's the latest, unused, fresh, and its pupil has 
     (ann_id, tess_id) = (id_in(oak.room, "Ann"), teacher_id(admin, "tess"))
     var ann = pupil(oak, "Ann")
     var tess = copy oak.room.teacher
-    var codes: List<Text> = [code_for(oak.room, "Ann")]
+    var made: List<Text> = [code_for(oak.room, "Ann")]
     var minutes_left = 60, is_disabled = false
     for event in events + [:use_it] {
       match event {
         :new_code => {
-          codes.push(tess.send(Server.pupils.make_reset_code(ann_id)) catch _ { continue })
+          made.push(tess.send(Server.pupils.make_reset_code(ann_id)) catch _ { continue })
           minutes_left = 60
         }
-        :use_it => for i, code in codes {
+        :use_it => for i, code in made {
           reply = post_reset("Ann1", code)
-          if i == codes.size - 1 and minutes_left > 0 and not is_disabled {
+          if i == made.size - 1 and minutes_left > 0 and not is_disabled {
             expect reply.status() == 200
             ann = as_user("Ann")
               .with_login(anonymous().post_call(Server.account.sign_in("Ann1", "green-frog-hat")))
@@ -216,7 +216,7 @@ test "a code itself is never saved or logged" {
     (room, since) = (new_oak().room, checkpoint())
     code = code_for(room, "Ann")
     expect post_reset("Ann1", code).status() == 200
-    for text in [class_code.key(code), code] {
+    for text in [codes.key(code), code] {
       expect scenarios.count_writes_containing(text) == 0 and since.places_reached(text).is_empty()
     }
   })

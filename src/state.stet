@@ -17,7 +17,7 @@ import ../share/messages { SetContent }
 import ./account
 import ./board
 import ./checks
-import ./class_code
+import ./codes
 import ./class_results
 import ./classes
 import ./classless
@@ -43,7 +43,7 @@ pub data ClassIndexes { teacher: store.Index<Text>, code: store.Index<Text> }
 pub ClassIndexes is store.Indexes<Text, Class> {
   fn add_keys(edit self, _id: Text, class: Class) {
     @teacher.add(class.teacher_id)
-    if class.code is some(code) { @code.add_unique(class_code.key(code)) }
+    if class.code is some(code) { @code.add_unique(codes.key(code)) }
   }
 }
 

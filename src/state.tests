@@ -103,7 +103,7 @@ test "a pupil joins a class themselves, and then only its teacher can change the
 }
 
 test "a reset code is made by the pupil's own teacher, and never follows them to a new place" {
-  code = ResetCode { hash: class_code.hash("K7QM-2X9D"), made_at: Moment.epoch() }
+  code = ResetCode { hash: codes.hash("K7QM-2X9D"), made_at: Moment.epoch() }
   with_code = Pupil { ..place_in("y5"), reset_code: code }
   expect is_allowed("tess", db => db.pupils.put("ann", with_code))
   expect not is_allowed(each("ann", "tom", ""), db => db.pupils.put("ann", with_code))

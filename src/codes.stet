@@ -1,4 +1,5 @@
-// The codes that pupils type to join a class or to reset their password, such as K7QM-2X9D.
+// Class codes and reset codes, such as K7QM-2X9D. A pupil types the first to join a class, and the
+// second to choose a new password.
 import calls
 import sha256
 import server/rate
