@@ -130,31 +130,7 @@ pub fn recent_of(own: [Played]) -> [Played] { own[max(0, own.size - recent_count
 
 // `turns` and `checks` are oldest first. `turns` may include other pupils', and `checks` has to.
 pub fn score(part: Part, pupil_id: Str, turns: [Played], checks: [Checked]) -> Score {
-  // One partner alone never gets a pupil flagged, and nor does a turn in their other part.
-  claim if result.is_flagged and part is :signer {
-    any a in turns {
-      any b in turns {
-        a.signer_id == pupil_id
-          and b.signer_id == pupil_id
-          and a.watcher_id != b.watcher_id
-          and a.picked != a.signed
-          and b.picked != b.signed
-      }
-    }
-  }
-
-  claim if result.is_flagged and part is :watcher {
-    any a in turns {
-      any b in turns {
-        a.watcher_id == pupil_id
-          and b.watcher_id == pupil_id
-          and a.signer_id != b.signer_id
-          and a.picked != a.signed
-          and b.picked != b.signed
-      }
-    }
-  }
-
+  // flags.stet shows from this that one partner alone never gets a pupil flagged.
   claim is_right(
     result,
     part,
