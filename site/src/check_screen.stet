@@ -6,11 +6,11 @@ import ../../share/isolation { isolated }
 import ../../src/checks { CheckPlay }
 import ./current_step { CurrentStep }
 import ./layout { Shell }
-import ./score_views { part_class }
+import ./score_views { part_word }
 
 view CheckScreen(check_id: Text) at "/checks/{check_id}" in Shell {
   live play = await Server.checks.now(check_id)
-  live title = "Check of {isolated(@play.pupil)}'s {part_class(@play.part)}"
+  live title = "Check of {isolated(@play.pupil)}'s {part_word(@play.part)}"
 
   action end_early() {
     skip if running

@@ -11,13 +11,13 @@ import ../../src/rounds
 import ../../src/scoring { Part }
 import ../../src/sets
 import ./outcome_view { OutcomePictures }
-import ./score_views { part_class, PartName }
+import ./score_views { part_class, part_name, part_word, PartHeading }
 
 // `part` is the one that's offered first.
 pub view CheckButton(class_id: Str, pupil_id: Str, name: Str, part: Part) {
   var is_open = false
 
-  <button class="small" aria-label="Check {name}'s {part_class(part)}" on.click={@is_open = true}>
+  <button class="small" aria-label="Check {name}'s {part_word(part)}" on.click={@is_open = true}>
     <Icon name={icons.clipboard_check}/>"Check"
   </button>
   if @is_open {
@@ -40,7 +40,7 @@ view StartForm(class_id: Str, pupil_id: Str, name: Str, part: Part, on.cancel) {
   // Nothing is offered until both have come, since an early Start would lock the wrong set.
   live is_loaded = @all_sets is not none and @plan is not none
   live choices = (@all_sets else []).filter(set => @is_loaded and not set.is_archived)
-  live last_played = @choices.first_where(set => set.id == @plan?.last_set_id)
+  live latest_set = @choices.first_where(set => set.id == @plan?.last_set_id)
 
   // allow(unchecked-edit): the role is only a suggestion, and nothing is replaced.
   <form
@@ -55,13 +55,14 @@ view StartForm(class_id: Str, pupil_id: Str, name: Str, part: Part, on.cancel) {
     <label>
       "{isolated(name)}'s role"
       <select name="part" value={part.name}>
-        <option value="signer">"Signing"</option>
-        <option value="watcher">"Watching"</option>
+        for choice in Part.all {
+          <option value={choice.name}>{part_name(choice)}</option>
+        }
       </select>
     </label>
     <label>
       "Message set"
-      <select name="set_id" value={@last_played?.id else @choices.first()?.id else ""}>
+      <select name="set_id" value={@latest_set?.id else @choices.first()?.id else ""}>
         for set in @choices {
           <option value={set.id}>{isolated(set.content.title)}</option>
         }
@@ -93,7 +94,7 @@ pub view CheckList(listed: [ListedCheck], is_own: Bool) {
     <div class="card stack part listed-check {part_class(check.part)}">
       <header class="row">
         <hgroup>
-          <h3 class="part-heading"><PartName part={check.part}/></h3>
+          <h3 class="part-heading"><PartHeading part={check.part}/></h3>
           <p>"{locale.moment_date(check.at)} · {isolated(check.set_title)}"</p>
         </hgroup>
         if is_own {

@@ -9,7 +9,7 @@ import ../../src/scoring { Part, Score }
 import ./check_views { CheckButton, ResultBadge }
 import ./class_frame { ClassFrame }
 import ./isolated_view { Isolated }
-import ./score_views { Meter, part_class, percent, RecentTurns }
+import ./score_views { Meter, part_class, PartHeading, percent, RecentTurns }
 
 view ClassResults(class_id: Text) at "/classes/{class_id}/results" in ClassFrame {
   live scores = await Server.class_results.by_pupil(class_id)
@@ -46,10 +46,7 @@ view Flagged(class_id: Str, part: Part, scores: [PupilScores]) {
     .sorted_by(pupil => -score_as(part, pupil).missed_with)
 
   <div class="card stack part flagged {part_class(part)}">
-    <h2 class="part-heading">
-      <Icon name={if part is :signer { icons.hand } else { icons.eye }}/>
-      if part is :signer { "Signing to look at" } else { "Watching to look at" }
-    </h2>
+    <h2 class="part-heading"><PartHeading part={part} ending=" to look at"/></h2>
     if @flagged.is_empty() { <p class="muted">"Nobody is flagged."</p> }
     <ul>
       for pupil in @flagged {

@@ -12,7 +12,7 @@ import ./isolated_view { Isolated }
 import ./layout { Shell }
 import ./mix_up_list { MixUpList }
 import ./outcome_view { OutcomePictures, verdict }
-import ./score_views { Meter, part_class, PartName, RecentTurns }
+import ./score_views { Meter, part_class, part_word, PartHeading, RecentTurns }
 
 view OwnResults() at "/results" in Shell {
   live report = await Server.reports.own()
@@ -80,7 +80,7 @@ view PartCard(part: Part, report: PartReport, is_own: Bool, children: view()) {
   live score = report.score
 
   <div class="card stack part {part_class(part)}">
-    <header class="row"><h2 class="part-heading"><PartName part={part}/></h2> children()</header>
+    <header class="row"><h2 class="part-heading"><PartHeading part={part}/></h2> children()</header>
     if @score.played == 0 {
       <p class="empty">"No turns yet."</p>
     } else {
@@ -124,7 +124,7 @@ view PartCard(part: Part, report: PartReport, is_own: Bool, children: view()) {
 }
 
 fn reason_text(miss: SetAside, part: Part) -> Text {
-  (own, other) = if part is :signer { ("signing", "watching") } else { ("watching", "signing") }
+  (own, other) = (part_word(part), part_word(if part is :signer { :watcher } else { :signer }))
   match miss.reason {
     :own_clear_check => "This pupil has had a clear {own} check since."
     :partner_shaky_before => "{isolated(miss.partner)}'s last {other} check before it was shaky."

@@ -3,18 +3,24 @@ import icons { Icon }
 import ../../src/findings { Findings }
 import ../../src/scoring { Part, Score }
 
+// The CSS class that gives a part its color.
 pub table part_class(part: Part) -> Literal {
   :signer  => "signing"
   :watcher => "watching"
 }
 
-// A part's icon and name.
-pub view PartName(part: Part) {
-  if part is :signer {
-    <Icon name={icons.hand}/> "Signing"
-  } else {
-    <Icon name={icons.eye}/> "Watching"
-  }
+// What a part is called in a heading or a list.
+pub table part_name(part: Part) -> Str {
+  :signer  => "Signing"
+  :watcher => "Watching"
+}
+
+// The same, within a sentence.
+pub fn part_word(part: Part) -> Text { part_name(part).lower_ascii() }
+
+pub view PartHeading(part: Part, ending: Str = "") {
+  <Icon name={if part is :signer { icons.hand } else { icons.eye }}/>
+  "{part_name(part)}{ending}"
 }
 
 // This is none if there's nothing to go on, which isn't the same as 0.
