@@ -114,7 +114,7 @@ test "the board follows the pupils, can hide their results, and then offers new 
   })
 }
 
-test "the next round offers the set that the class played last" {
+test "the next round offers the latest round's set, even if nobody played it" {
   play(() => {
     var lesson = new_lesson(["Ann", "Bo"])
     lesson.room.teacher.send(Server.sets.add_ready_made())

@@ -1,7 +1,8 @@
 // Suggests who should play with whom, so that each pupil meets as many partners as they can.
 import ../share/groups { Group, in_groups, is_repeat, Link, links }
 
-// The turns that have been answered lately, oldest first, and those of the last round alone.
+// The turns that have been answered or are still open. `recent` has the latest, oldest first, and
+// `last_round` has those of the last round that has any.
 pub data History { recent: List<Link> = [], last_round: List<Link> = [] }
 
 // Whether all of these pupils can play without anyone signing to the same partner again. Two or

@@ -10,7 +10,8 @@ import ./refusals
 import ./sets
 import ./state { State, Teaching }
 
-// `last_set_id` is the set that the class played last, and `being_checked` is a pupil's id.
+// `last_set_id` is the set of the class's latest round, whether or not anyone played it.
+// `being_checked` is a pupil's id.
 pub data Plan {
   round: Int,
   last_set_id: Text?,
@@ -39,9 +40,9 @@ const turns_remembered = 1_000
 
 // A turn that was called off doesn't count, so a round that's started by mistake can be redone.
 fn history_of(db: State, teaching: Teaching) -> History {
-  played = db.newest_turns(teaching, turns_remembered).filter(turn => turn.stage is not :called_off)
+  dealt = db.newest_turns(teaching, turns_remembered).filter(turn => turn.stage is not :called_off)
   History {
-    recent: played.reversed().map(turn => turn.link()),
+    recent: dealt.reversed().map(turn => turn.link()),
     last_round: last_links(db, teaching),
   }
 }

@@ -18,14 +18,12 @@ import ./rounds
 import ./sets
 import ./state { database }
 
-// To keep one user from filling the server, add `calls_per_tenant` (`stet doc OVERLOAD`).
 pub fn config() -> http.Config {
-  http.Config {
-    logged_params: ["id"],  // The log shows each mutation's id, so it mustn't be a secret.
-  }
+  // The log shows each mutation's `id`. That's an account's or a set's, and never a code.
+  http.Config { logged_params: ["id"] }
 }
 
-// A file's add_routes serves its queries and mutations.
+// Serves every file's queries and mutations, and mails teachers their links.
 pub fn add(edit router: backend.Router) {
   account.add_routes(edit router)
   board.add_routes(edit router)
