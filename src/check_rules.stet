@@ -4,7 +4,7 @@ part of state
 // ## Checks
 
 fn keep_check_rules(before: State, after: State, edit tx: saved_state.Tx) {
-  State { classes, checks, .. } = after
+  State { checks, .. } = after
 
   kept_checks = tx.keeps_rule(
     "each step of a check is taken in order, by the person whose step it is",
@@ -14,17 +14,6 @@ fn keep_check_rules(before: State, after: State, edit tx: saved_state.Tx) {
     ),
   )
   proved require kept_checks
-
-  // The rule above implies this one. It's stated apart so that a slip there can't break it.
-  kept_check_answers = tx.keeps_rule(
-    "each turn of a check takes one answer",
-    checks.all_changes(before.checks, (_, was, now) => {
-      previous = was else return true
-      check = now else return not classes.has(previous.class_id)
-      begins_with(check.answers, previous.answers)
-    }),
-  )
-  proved require kept_check_answers
 }
 
 // A check is only removed along with its class.

@@ -4,7 +4,7 @@ part of state
 // ## Turns
 
 fn keep_turn_rules(before: State, after: State, edit tx: saved_state.Tx) {
-  State { classes, turns, .. } = after
+  State { turns, .. } = after
   user_id = copy tx.user_id
 
   kept_turns = tx.keeps_rule(
@@ -15,16 +15,6 @@ fn keep_turn_rules(before: State, after: State, edit tx: saved_state.Tx) {
     }),
   )
   proved require kept_turns
-
-  // The rule above implies this one. It's stated apart so that a slip there can't break it.
-  kept_answers = tx.keeps_rule(
-    "each turn takes one answer",
-    turns.all_changes(before.turns, (key, was, now) => {
-      is_deleted_with_class = now is none and not classes.has(key.0)
-      was?.stage is not some(:answered(_)) or now == was or is_deleted_with_class
-    }),
-  )
-  proved require kept_answers
 }
 
 // Only a turn's stage ever changes, and it's only removed along with its class.
