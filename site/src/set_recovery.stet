@@ -11,6 +11,7 @@ import storage
 import ../../share/isolation { isolated }
 import ../../share/messages { max_messages, Message, SetContent }
 import ../../src/sets { ListedSet }
+import ./set_fields { new_message_id }
 
 // By the draft's id, oldest first.
 live kept_versions = storage.slot("set_versions", Map<Text, List<SetContent>>(), area: :unsent)
@@ -113,5 +114,3 @@ fn let_form_follow() {
 }
 
 fn has_message(content: SetContent, id: Int?) -> Bool { content.messages.any(it => it.id == id) }
-
-pub fn new_message_id() -> Int { Random.below(1 << 50) }
