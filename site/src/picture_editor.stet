@@ -49,6 +49,8 @@ pub view PictureEditor(title: Str, edit picture: Draft<Picture>, on.close) {
   </dialog.Dialog>
 }
 
+// Every change to a picture goes through this. Its things have no key, so the form takes the
+// picture as one part, and nothing is lost by replacing it whole.
 fn change(edit picture: Draft<Picture>, make_change: fn(edit List<Sticker>)) {
   var stickers: List<Sticker> = picture.value() else []
   make_change(edit stickers)
@@ -126,14 +128,17 @@ fn on_stage(pointer: PointerEvent) -> (Int, Int) {
 
 view StickerTools(edit picture: Draft<Picture>, edit selected: Int?) {
   fn move_to_layer(position: Int, layer: Int) {
-    sticker = @picture.remove(position)
-    @picture.insert(layer, sticker)
+    change(edit @picture, (edit all) => {
+      sticker = all.remove(position)
+      all.insert(layer, sticker)
+    })
+
     @selected = layer
   }
 
   fn remove(position: Int) {
     @selected = none
-    _ = @picture.remove(position)
+    change(edit @picture, (edit all) => { _ = all.remove(position) })
   }
 
   <div class="sticker-tools" role="group" aria-label="Change the selected thing">
