@@ -262,3 +262,21 @@ test "a removed message can't be put back in a full set, until she has made room
     expect desk.saved_things(8) == [:box, :cat, :dog]
   })
 }
+
+// The form is reopened twice here, and this fails if it's late in going back between the two.
+test "her first save goes through after a message is taken out, though she had removed another" {
+  play(() => {
+    var desk = new_desk()
+    desk.laptop.click("Remove message 2")
+    desk.laptop.type("Message 1", "The cat sits on the box")
+    desk.go_away(:closes_tab)
+    desk.tablet.click("Remove message 1")
+    desk.save_on_tablet()
+    desk.come_back(:closes_tab)
+    expect desk.laptop.is_visible("Put it back")
+    desk.laptop.click("Save set")
+    expect desk.laptop.address() == "/sets"
+    expect desk.saved().messages.map(it => Text(it.words))
+      == ["Cat next to the box", "Cat under the box"]
+  })
+}

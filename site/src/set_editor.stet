@@ -11,7 +11,7 @@ import ./isolated_view { Isolated }
 import ./layout { Shell }
 import ./message_card { MessageCard }
 import ./set_fields { SetFields }
-import ./set_recovery { SetRecovery }
+import ./set_recovery { RecoveringForm }
 
 view NewSet() at "/new-set" in Shell {
   var draft = Draft<SetContent>.blank().preset((edit new) => {
@@ -58,7 +58,7 @@ view SetScreen(id: Text) at "/sets/{id}" in Shell {
       "Make a copy"
     </button>
   </header>
-  if @set.is_played { <PlayedSet content={@set.content}/> } else { <SetEditor set={@set}/> }
+  if @set.is_played { <PlayedSet content={@set.content}/> } else { <RecoveringForm set={@set}/> }
 }
 
 view PlayedSet(content: SetContent) {
@@ -86,35 +86,4 @@ view DeleteButton(set: ListedSet) {
     <Icon name={icons.trash_2}/>
     "Delete"
   </button>
-}
-
-view SetEditor(set: ListedSet) {
-  var earlier: SetContent? = none
-  live followed = @earlier else set.content
-  var draft = Draft.of(@followed)
-  var openings = 0
-
-  <SetRecovery
-    key={set.id}
-    set={set}
-    form_id="set-form"
-    draft={edit @draft}
-    earlier={edit @earlier}
-    on.reopen={@openings += 1}
-  />
-  <div key={@openings}>
-    <form
-      id="set-form"
-      class="set-form"
-      edits={edit @draft}
-      key={set.id}
-      on.submit={
-        await Server.sets.update(set.id, form)
-        router.push("/sets")
-      }
-    >
-      <drafts.Autosave name="set"/>
-      <SetFields set={edit @draft}/>
-    </form>
-  </div>
 }
