@@ -280,3 +280,25 @@ test "her first save goes through after a message is taken out, though she had r
       == ["Cat next to the box", "Cat under the box"]
   })
 }
+
+test "a closed tab's draft doesn't freeze another tab when the set is saved elsewhere" {
+  absence = each(Absence.stays, :leaves, :reloads)
+  play(() => {
+    var desk = new_desk()
+    second_tab = desk.tess.open_tab("/sets/{desk.id}")
+    click_all(second_tab, ["Picture 1", "Add dog", "Done"])
+    wait(2s)
+    second_tab.close()
+    desk.go_away(absence)
+    desk.tablet.type("Message 1", "The cat sits on the box")
+    desk.save_on_tablet()
+    desk.come_back(absence)
+    expect desk.laptop.value("Message 1") == "The cat sits on the box"
+
+    desk.laptop.reload()
+    wait(2s)
+    desk.laptop.click("Save set")
+    expect desk.saved().messages[0].words == "The cat sits on the box"
+    expect desk.saved_things(1) == [:box, :cat, :dog]
+  })
+}

@@ -69,8 +69,8 @@ pub view RecoveringForm(set: ListedSet) {
     }
   }
 
-  // While the draft is missing, shows each earlier version, newest first, and then what's saved
-  // now. Returns whether it showed any.
+  // While the draft is missing, shows each earlier version, newest first. Then it returns to what's
+  // saved now, and says whether the form should be reopened for having gone back.
   // Undocumented: Stet tries the draft again whenever the form's value changes.
   fn go_back_and_forward() -> Bool {
     if not @is_missing { return false }
@@ -82,8 +82,12 @@ pub view RecoveringForm(set: ListedSet) {
       if not @is_missing { break }
     }
 
+    // Stet may only offer to continue with a closed tab's draft, and withdraws that as the form
+    // comes forward. Wait for it to do so, or `recover` would go back and forward for ever.
+    is_only_offered = not @has_old_draft
     @earlier = none
-    not choices.is_empty()
+    if is_only_offered { await let_form_follow() }
+    not choices.is_empty() and not is_only_offered
   }
 
   // Undocumented: the form keeps a message that was removed elsewhere only if the draft has changed
