@@ -147,7 +147,7 @@ Nothing here is proved.
 - Every screen shows what it's sent, and sends what was pressed, through lost replies, old screens, races and crashes. That includes the picture editor's keys, and that each message fits its card. src/first_round.tests follows the example above.
 - Saving a set keeps what another device has saved, or asks, and unsaved changes come back beside it. src/set_drafts.tests compares drawn changes on two devices with a plain list.
 - A name, a title or a message in Arabic or Hebrew leaves the order of what's around it alone. Positions are measured in Mix-ups and a report, and elsewhere it's tested that each is isolated.
-- A class of 60 can play on the built server (test/full_class.mjs). After 30,000 turns and 500 checks, its slowest results query took about 50 ms.
+- A class of 60 can play on the built server (test/full_class.mjs). After 30,000 turns and 500 checks, its slowest results query took 50 to 70 ms.
 
 ## Limits
 - Nothing stops a pupil from looking at their partner's screen.

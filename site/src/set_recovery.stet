@@ -82,8 +82,9 @@ pub view RecoveringForm(set: ListedSet) {
       if not @is_missing { break }
     }
 
-    // Stet may only offer to continue with a closed tab's draft, and withdraws that as the form
-    // comes forward. Wait for it to do so, or `recover` would go back and forward for ever.
+    // Undocumented: Stet may only offer to continue with a closed tab's draft, and withdraws that
+    // as the form comes forward. Wait for it to do so, or `recover` would go back and forward for
+    // ever.
     is_only_offered = not @has_old_draft
     @earlier = none
     if is_only_offered { await let_form_follow() }
@@ -110,6 +111,8 @@ pub view RecoveringForm(set: ListedSet) {
     @reopenings += 1
     if not has_taken_out { return }
 
+    // Undocumented: it has to go back at once. A frame later, her first save would still be
+    // stopped.
     await race(() => await let_form_follow(), () => { await until @is_missing })
     if await go_back_and_forward() { await let_form_follow() }
     @reopenings += 1
